@@ -1,0 +1,65 @@
+// Who is calling, and which rows they may reach. The whole group may read the lab's records, but a
+// statement can only change a table through a function here, which asks for proof of the right to.
+
+import json { Json }
+import keys
+import sql { Everyone, Row, Rows, Writable }
+import server/auth
+import server/http { SignedIn, Staff }
+import server/row_ids
+import server/tables
+
+// ## Callers
+
+// In order of rank, since the library knows a role by its number.
+pub type Role = researcher | keeper
+pub Role is Json
+pub Role is Row
+
+// Anyone in the group, whether a researcher or a keeper.
+pub type Member = SignedIn<Text>
+pub type Keeper = Staff<Text>
+
+// The first migration adds this account, which is a keeper's.
+const admin_id: Str = "1"
+
+data TokenOwner is Row { id: Int, role: Role }
+
+// The admin's token is a setting. Every other is stored, as its hash.
+pub fn sign_in(request: http.SignInRequest, admin_token: keys.Key) -> auth.SignIn<Text> {
+  proof = auth.verify_key("ADMIN_TOKEN", request.bearer(), admin_token) catch e {
+    return auth.key_unavailable(e)
+  }
+
+  if proof is not none {
+    return auth.by_proof_lookup(proof, _ => :found(copy admin_id, Int(Role.keeper)))
+  }
+
+  auth.by_hash(request.bearer(), hash => {
+    owner = Accounts.whole().find_by_token<TokenOwner>("token_hash", hash) else return :unknown
+    :found("{owner.id}", Int(owner.role))
+  })
+}
+
+// ## Tables
+
+pub type Accounts {}
+
+Accounts is tables.OfMember {
+  name = "account"
+  member_column = "id"
+}
+
+pub fn accounts_to_change(keeper: Keeper) -> Writable<Accounts, Everyone> {
+  Accounts.whole().for_staff(keeper)
+}
+
+pub type Incubators {}
+Incubators is tables.Shared { name = "incubator" }
+
+pub Incubators is row_ids.Table {
+  Key = Int
+  fn column() -> row_ids.Column { Incubators.whole().ids_in("id") }
+}
+
+pub fn incubators_to_change(_: Keeper) -> Writable<Incubators, Everyone> { Incubators.rows() }
