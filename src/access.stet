@@ -62,4 +62,11 @@ pub Incubators is row_ids.Table {
   fn column() -> row_ids.Column { Incubators.whole().ids_in("id") }
 }
 
+pub fn incubators() -> Rows<Incubators> { Incubators.rows().read_only() }
 pub fn incubators_to_change(_: Keeper) -> Writable<Incubators, Everyone> { Incubators.rows() }
+
+pub type Readings {}
+Readings is tables.Shared { name = "reading" }
+
+pub fn readings() -> Rows<Readings> { Readings.rows().read_only() }
+pub fn readings_to_change(_: Keeper) -> Writable<Readings, Everyone> { Readings.rows() }

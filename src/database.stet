@@ -31,5 +31,15 @@ pub Migrations is db.Schema {
           capacity bigint not null check (capacity >= 0))
         """,
     ),
+    db.step(
+      "create_reading",
+      """
+        create table reading (
+          incubator_id bigint not null references incubator,
+          day date not null,
+          celsius numeric(3, 1) not null,
+          primary key (incubator_id, day))
+        """,
+    ),
   ]
 }

@@ -6,6 +6,7 @@ import cores
 import keys
 import settings
 import system
+import zone
 import server/config
 import server/db { Db }
 import server/http
@@ -20,7 +21,8 @@ fn add_routes(edit router: http.Router<Text>) {
   router.health("/healthz", () => true)
 }
 
-// HOSTS lists the names that the server answers to, and DATABASE_URL names the database.
+// HOSTS lists the names that the server answers to, DATABASE_URL names the database, and TZ says
+// when the lab's day begins.
 fn main() {
   system.private_file_modes()  // so that this machine's other users can't read what it saves
   host = settings.host("HOST") else "127.0.0.1"
@@ -30,6 +32,7 @@ fn main() {
     fail config.invalid("ADMIN_TOKEN", "it's under 16 bytes, so it could be guessed")
   }
 
+  lab_zone = zone.local(system.time_zone())
   http_config = http.Config { max_body: 65_536, staff_role: Int(Role.keeper) }
 
   // Check the settings first, since a migration can't be undone.
@@ -43,7 +46,7 @@ fn main() {
   // Up to four cores serve requests. They share what's created above, and the database's
   // connections. Each has its own copy of anything that's created inside this call.
   cores.each(config.core_count(port), _ => {
-    with Db = opened {
+    with Db = opened, settings.Given = settings.give(lab_zone) {
       http.serve(
         host,
         port,

@@ -42,12 +42,48 @@ test "only keepers hand out tokens, and a new token ends the last one" {
 
 // ## Incubators
 
+fn add_incubator(name: Str, celsius: Int, capacity: Int = 10) -> Int {
+  body = json.object().put("name", name).put("celsius", celsius).put("capacity", capacity)
+  keeper().post("/incubators", body.finish()).int_at("id")
+}
+
 test "a keeper adds an incubator, under a name of its own" {
   with_server(() => {
-    body = `{"name":"A","capacity":4}`
+    body = `{"name":"A","capacity":4,"celsius":25}`
     expect add_researcher("ann").post("/incubators", body).status() == 403
     expect keeper().post("/incubators", body).int_at("capacity") == 4
     expect keeper().post("/incubators", body).text_at("code") == "name_taken"
-    expect keeper().post("/incubators", `{"name":"B","capacity":-1}`).status() == 400
+    expect keeper().post("/incubators", `{"name":"B","capacity":-1,"celsius":25}`).status() == 400
+  })
+}
+
+test "an incubator can be resized, but not given another's name" {
+  with_server(() => {
+    _ = (add_incubator("A", 25), add_incubator("B", 20))
+    changed = keeper().patch("/incubators/1", `{"capacity":0}`)
+    expect changed.body == `{"id":1,"name":"A","capacity":0,"celsius":25.0}`
+    expect keeper().patch("/incubators/1", `{"name":"B"}`).status() == 409
+    expect keeper().patch("/incubators/3", `{"name":"C"}`).status() == 404
+  })
+}
+
+test "an incubator is at its latest day's temperature, and a day's reading can be corrected" {
+  with_server(() => {
+    path = "/incubators/{add_incubator("A", 25)}/temperatures"
+    expect keeper().post(path, `{"celsius":26.5}`).status() == 201
+    expect keeper().post(path, `{"celsius":18,"day":"2027-02-20"}`).status() == 201
+    expect keeper().post(path, `{"celsius":18,"day":"2027-03-02"}`).status() == 400
+    expect keeper().post(path, `{"celsius":250}`).status() == 400
+
+    expect keeper().get("/incubators").json_at("items.0.celsius") == "26.5"
+    expect keeper().get(path).json_at("items")
+      == `[{"day":"2027-03-01","celsius":26.5},{"day":"2027-02-20","celsius":18.0}]`
+  })
+}
+
+test "the day is that of the lab's time zone" {
+  test_db.run(main, database.Migrations.steps, settings: ["TZ=HST10"], () => {
+    path = "/incubators/{add_incubator("A", 25)}/temperatures"
+    expect keeper().get(path).text_at("items.0.day") == "2027-02-28"
   })
 }

@@ -1,0 +1,17 @@
+// The lab's records go by whole days, in the server's time zone.
+import error
+import settings
+import time { Date }
+import zone { Zone }
+
+pub fn today() -> Date { settings.Given<Zone>.get().to_local(Clock.now()).date }
+
+// Returns the day of something that has happened, which is today unless the keeper says otherwise.
+pub fn day_of_record(given: Date?) -> Date {
+  day = given else return today()
+  if day > today() {
+    fail error.bad_request("That day hasn't come yet.", code: "in_the_future")
+  }
+
+  day
+}
