@@ -70,3 +70,27 @@ Readings is tables.Shared { name = "reading" }
 
 pub fn readings() -> Rows<Readings> { Readings.rows().read_only() }
 pub fn readings_to_change(_: Keeper) -> Writable<Readings, Everyone> { Readings.rows() }
+
+pub type Batches {}
+Batches is tables.Shared { name = "batch" }
+
+pub fn batches() -> Rows<Batches> { Batches.rows().read_only() }
+pub fn batches_to_change(_: Keeper) -> Writable<Batches, Everyone> { Batches.rows() }
+
+pub type Trays {}
+Trays is tables.Shared { name = "tray" }
+
+pub fn trays() -> Rows<Trays> { Trays.rows().read_only() }
+pub fn trays_to_change(_: Keeper) -> Writable<Trays, Everyone> { Trays.rows() }
+
+pub type Stays {}
+Stays is tables.Shared { name = "stay" }
+
+pub fn stays() -> Rows<Stays> { Stays.rows().read_only() }
+pub fn stays_to_change(_: Keeper) -> Writable<Stays, Everyone> { Stays.rows() }
+
+pub type Cohorts {}
+Cohorts is tables.Shared { name = "cohort" }
+
+pub fn cohorts() -> Rows<Cohorts> { Cohorts.rows().read_only() }
+pub fn cohorts_to_change(_: Keeper) -> Writable<Cohorts, Everyone> { Cohorts.rows() }

@@ -1,5 +1,6 @@
 // Where each of a batch's insects is. Every change takes some from one place and puts them in
 // another, so the batch always adds up.
+import sql { Row }
 import time { Date }
 
 // A number of insects from one batch.
@@ -8,6 +9,7 @@ pub type Count = Int where 0 <= it <= 1_000_000
 // The living insects in a tray that are counted together: the adults that emerged on one day, or
 // else all those that are still developing.
 pub data Cohort { tray_id: Int, emerged_on: Date? }
+pub Cohort is Row
 
 pub type Place = alive(Cohort) | used | dead | transferred
 

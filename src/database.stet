@@ -41,5 +41,32 @@ pub Migrations is db.Schema {
           primary key (incubator_id, day))
         """,
     ),
+    db.step(
+      "create_batch",
+      """
+        create table batch (
+          id bigserial primary key,
+          collected_on date not null,
+          eggs bigint not null check (eggs > 0));
+        create table tray (
+          id bigserial primary key,
+          batch_id bigint not null references batch on delete cascade,
+          started_on date not null,
+          unique (batch_id, id));
+        create table stay (
+          tray_id bigint not null references tray on delete cascade,
+          since date not null,
+          incubator_id bigint not null references incubator,
+          primary key (tray_id, since));
+        create table cohort (
+          batch_id bigint not null,
+          tray_id bigint not null,
+          emerged_on date,
+          living bigint not null check (living >= 0),
+          foreign key (batch_id, tray_id) references tray (batch_id, id) on delete cascade);
+        create unique index cohort_key on cohort (tray_id, coalesce(emerged_on, 'infinity'));
+        create index cohort_by_batch on cohort (batch_id)
+        """,
+    ),
   ]
 }

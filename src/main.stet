@@ -13,11 +13,15 @@ import server/http
 import ./access { Role }
 import ./accounts
 import ./database
+import ./trays
+import ./batches
 import ./incubators
 
 fn add_routes(edit router: http.Router<Text>) {
   accounts.add_routes(edit router)
   incubators.add_routes(edit router)
+  batches.add_routes(edit router)
+  trays.add_routes(edit router)
   router.health("/healthz", () => true)
 }
 

@@ -87,3 +87,42 @@ test "the day is that of the lab's time zone" {
     expect keeper().get(path).text_at("items.0.day") == "2027-02-28"
   })
 }
+
+// ## Batches and trays
+
+// Returns the id of the new batch's tray.
+fn collect(eggs: Int, incubator_id: Int, day: Str = "2027-03-01") -> Int {
+  body = json.object().put("eggs", eggs).put("incubator_id", incubator_id).put("day", day)
+  keeper().post("/batches", body.finish()).int_at("trays.0.id")
+}
+
+fn move(tray_id: Int, incubator_id: Int, day: Str) -> Reply {
+  body = json.object().put("incubator_id", incubator_id).put("day", day)
+  keeper().post("/trays/{tray_id}/moves", body.finish())
+}
+
+test "collected eggs start a batch in one tray" {
+  with_server(() => {
+    _ = collect(100, add_incubator("A", 25))
+    batch = add_researcher("ann").get("/batches/1")
+    expect batch.int_at("living") == 100 and batch.int_at("trays.0.developing") == 100
+    expect keeper().get("/batches/2").status() == 404
+
+    expect keeper().post("/batches", `{"eggs":0,"incubator_id":1}`).status() == 400
+    expect keeper().post("/batches", `{"eggs":5,"incubator_id":2}`).status() == 404
+    expect keeper().get("/batches").json_at("items")
+      == `[{"id":1,"collected_on":"2027-03-01","eggs":100,"living":100}]`
+  })
+}
+
+test "a tray is where its latest move put it, whatever order the moves are recorded in" {
+  with_server(() => {
+    (a, b, c) = (add_incubator("A", 25), add_incubator("B", 20), add_incubator("C", 28))
+    tray = collect(100, a, "2027-02-20")
+    expect move(tray, b, "2027-02-25").int_at("incubator_id") == b
+    expect move(tray, c, "2027-02-22").int_at("incubator_id") == b
+    expect move(tray, c, "2027-02-25").int_at("incubator_id") == c
+    expect move(tray, a, "2027-02-19").text_at("code") == "too_early"
+    expect move(tray, a, "2027-03-02").text_at("code") == "in_the_future"
+  })
+}

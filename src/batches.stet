@@ -1,0 +1,96 @@
+// A batch is the eggs that were collected together, and all that becomes of them.
+import error
+import json { Json }
+import sql { Row, Rows }
+import time { Date }
+import server/db { Page, Tx }
+import server/http { Created }
+import server/owned
+import server/row
+import server/verbs { Verbs }
+import ./access { Keeper, Member }
+import ./calendar
+import ./census { Census, Cohort, Count }
+import ./ledger
+import ./trays { Tray }
+
+pub fn add_routes(edit router: http.Router<Text>) {
+  router.read("GET /batches", list_batches)
+  router.change("POST /batches", collect_eggs)
+  router.query("GET /batches/:id", show_batch)
+}
+
+data Batch is Json, Row { id: Int, collected_on: Date, eggs: Count, living: Count }
+
+fn current() -> Rows<Batch> {
+  """
+    select id, collected_on, eggs,
+      (select coalesce(sum(living), 0)::bigint from {access.cohorts()}
+        where cohort.batch_id = batch.id) as living
+    from {access.batches()}
+    """
+}
+
+fn find(edit tx: Tx, id: Int) -> Batch {
+  tx.find<Batch>(current(), id) else fail error.new(404, "There's no such batch.")
+}
+
+fn list_batches(_: Member, paging: owned.Wanted<100>) -> Page<Batch> {
+  db.page<Batch>(current(), "id desc", paging.page())
+}
+
+type EggCount = Count where it >= 1
+data NewBatch is Json { eggs: EggCount, incubator_id: Int, day: Date? = none }
+
+fn collect_eggs(keeper: Keeper, edit tx: Tx, new: NewBatch) -> Created<BatchView> {
+  day = calendar.day_of_record(new.day)
+  id = row.required(tx.execute_one<Int>("""
+    insert into {access.batches_to_change(keeper)} (collected_on, eggs) values ({day}, {new.eggs})
+    returning id
+    """))
+  tray_id = trays.start(edit tx, keeper, id, day, new.incubator_id)
+  ledger.open(edit tx, keeper, id, tray_id, new.eggs)
+  Created(view(edit tx, id))
+}
+
+fn show_batch(_: Member, edit tx: Tx, id: Int) -> BatchView { view(edit tx, id) }
+
+// ## How a batch is shown
+
+data BatchView is Json {
+  id: Int,
+  collected_on: Date,
+  eggs: Count,
+  living: Count,
+  used: Count,
+  dead: Count,
+  transferred: Count,
+  trays: List<TrayView>,
+}
+
+data TrayView is Json { id: Int, incubator_id: Int, developing: Count }
+
+fn view(edit tx: Tx, id: Int) -> BatchView {
+  batch = find(edit tx, id)
+  counts = ledger.census_of(edit tx, id)
+  its_trays = tx.all<Tray>("select * from {trays.current()} tray where batch_id = {id} order by id")
+
+  BatchView {
+    id,
+    collected_on: batch.collected_on,
+    eggs: counts.eggs,
+    living: batch.living,
+    used: counts.used,
+    dead: counts.dead,
+    transferred: counts.transferred,
+    trays: its_trays.map(tray => view_tray(tray, counts)),
+  }
+}
+
+fn view_tray(tray: Tray, counts: Census) -> TrayView {
+  TrayView {
+    id: tray.id,
+    incubator_id: tray.incubator_id,
+    developing: counts.count(:alive(Cohort { tray_id: tray.id, emerged_on: none })),
+  }
+}

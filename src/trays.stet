@@ -1,0 +1,68 @@
+// Trays, and the incubators that they've been in. A tray holds insects from just one batch.
+import error
+import json { Json }
+import sql { Row, Rows }
+import time { Date }
+import server/db { Tx }
+import server/http
+import server/row
+import server/verbs { Verbs }
+import ./access { Keeper }
+import ./calendar
+import ./incubators
+
+pub fn add_routes(edit router: http.Router<Text>) { router.change("POST /trays/:id/moves", move) }
+
+pub data Tray is Json, Row { id: Int, batch_id: Int, started_on: Date, incubator_id: Int }
+
+// Each tray, with the incubator that it's in now.
+pub fn current() -> Rows<Tray> {
+  """
+    select id, batch_id, started_on,
+      (select incubator_id from {access.stays()} where stay.tray_id = tray.id
+        order by since desc limit 1) as incubator_id
+    from {access.trays()}
+    """
+}
+
+pub fn find(edit tx: Tx, id: Int) -> Tray {
+  tx.find<Tray>(current(), id) else fail error.new(404, "There's no such tray.")
+}
+
+// Returns the day of something that has happened to this tray.
+pub fn Tray.day_of_record(self, given: Date?) -> Date {
+  day = calendar.day_of_record(given)
+  if day < @started_on {
+    fail error.conflict("That day is before the tray was started.", code: "too_early")
+  }
+
+  day
+}
+
+// Returns the new tray's id.
+pub fn start(edit tx: Tx, keeper: Keeper, batch_id: Int, day: Date, incubator_id: Int) -> Int {
+  id = row.required(tx.execute_one<Int>("""
+    insert into {access.trays_to_change(keeper)} (batch_id, started_on) values ({batch_id}, {day})
+    returning id
+    """))
+  put_in(edit tx, keeper, id, incubator_id, day)
+  id
+}
+
+data Move is Json { incubator_id: Int, day: Date? = none }
+
+fn move(keeper: Keeper, edit tx: Tx, id: Int, made: Move) -> Tray {
+  day = find(edit tx, id).day_of_record(made.day)
+  put_in(edit tx, keeper, id, made.incubator_id, day)
+  find(edit tx, id)
+}
+
+// A tray spends each day in one incubator, so a second move on the same day corrects the first.
+fn put_in(edit tx: Tx, keeper: Keeper, tray_id: Int, incubator_id: Int, day: Date) {
+  _ = incubators.find(edit tx, incubator_id)
+  tx.execute("""
+    insert into {access.stays_to_change(keeper)} (tray_id, since, incubator_id)
+    values ({tray_id}, {day}, {incubator_id})
+    on conflict (tray_id, since) do update set incubator_id = excluded.incubator_id
+    """)
+}
