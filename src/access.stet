@@ -94,3 +94,9 @@ Cohorts is tables.Shared { name = "cohort" }
 
 pub fn cohorts() -> Rows<Cohorts> { Cohorts.rows().read_only() }
 pub fn cohorts_to_change(_: Keeper) -> Writable<Cohorts, Everyone> { Cohorts.rows() }
+
+pub type Entries {}
+Entries is tables.Shared { name = "entry" }
+
+pub fn entries() -> Rows<Entries> { Entries.rows().read_only() }
+pub fn entries_to_change(_: Keeper) -> Writable<Entries, Everyone> { Entries.rows() }

@@ -10,7 +10,7 @@ import server/row
 import server/verbs { Verbs }
 import ./access { Keeper, Member }
 import ./calendar
-import ./census { Census, Cohort, Count }
+import ./census { Census, Cohort, Count, PositiveCount }
 import ./ledger
 import ./trays { Tray }
 
@@ -39,8 +39,7 @@ fn list_batches(_: Member, paging: owned.Wanted<100>) -> Page<Batch> {
   db.page<Batch>(current(), "id desc", paging.page())
 }
 
-type EggCount = Count where it >= 1
-data NewBatch is Json { eggs: EggCount, incubator_id: Int, day: Date? = none }
+data NewBatch is Json { eggs: PositiveCount, incubator_id: Int, day: Date? = none }
 
 fn collect_eggs(keeper: Keeper, edit tx: Tx, new: NewBatch) -> Created<BatchView> {
   day = calendar.day_of_record(new.day)
@@ -68,11 +67,13 @@ data BatchView is Json {
   trays: List<TrayView>,
 }
 
-data TrayView is Json { id: Int, incubator_id: Int, developing: Count }
+data TrayView is Json { id: Int, incubator_id: Int, developing: Count, adults: List<Adults> }
+data Adults is Json { emerged_on: Date, count: Count }
 
 fn view(edit tx: Tx, id: Int) -> BatchView {
   batch = find(edit tx, id)
   counts = ledger.census_of(edit tx, id)
+  adults = adults_by_tray(counts)
   its_trays = tx.all<Tray>("select * from {trays.current()} tray where batch_id = {id} order by id")
 
   BatchView {
@@ -83,14 +84,22 @@ fn view(edit tx: Tx, id: Int) -> BatchView {
     used: counts.used,
     dead: counts.dead,
     transferred: counts.transferred,
-    trays: its_trays.map(tray => view_tray(tray, counts)),
+    trays: its_trays.map(tray => TrayView {
+      id: tray.id,
+      incubator_id: tray.incubator_id,
+      developing: counts.count(:alive(Cohort { tray_id: tray.id, emerged_on: none })),
+      adults: adults.get(tray.id) else [],
+    }),
   }
 }
 
-fn view_tray(tray: Tray, counts: Census) -> TrayView {
-  TrayView {
-    id: tray.id,
-    incubator_id: tray.incubator_id,
-    developing: counts.count(:alive(Cohort { tray_id: tray.id, emerged_on: none })),
+fn adults_by_tray(counts: Census) -> Map<Int, List<Adults>> {
+  var adults = Map<Int, List<Adults>>()
+  for cohort, count in counts.living {
+    if cohort.emerged_on is some(emerged_on) and count > 0 {
+      adults.get_or_insert(cohort.tray_id, []).push(Adults { emerged_on, count })
+    }
   }
+
+  adults
 }

@@ -5,6 +5,7 @@ import time { Date }
 
 // A number of insects from one batch.
 pub type Count = Int where 0 <= it <= 1_000_000
+pub type PositiveCount = Count where it >= 1
 
 // The living insects in a tray that are counted together: the adults that emerged on one day, or
 // else all those that are still developing.

@@ -1,5 +1,6 @@
 // The tables.
 import server/db
+import server/db_rules
 import server/idempotency_sql
 
 pub type Migrations {}
@@ -66,6 +67,31 @@ pub Migrations is db.Schema {
           foreign key (batch_id, tray_id) references tray (batch_id, id) on delete cascade);
         create unique index cohort_key on cohort (tray_id, coalesce(emerged_on, 'infinity'));
         create index cohort_by_batch on cohort (batch_id)
+        """,
+    ),
+    db.step(
+      "create_entry",
+      """
+        create table entry (
+          id bigserial primary key,
+          batch_id bigint not null,
+          tray_id bigint not null,
+          day date not null,
+          kind text not null,
+          count bigint not null check (count > 0),
+          stage text,
+          emerged_on date check (emerged_on <= day),
+          foreign key (batch_id, tray_id) references tray (batch_id, id));
+        create index entry_by_batch on entry (batch_id, id)
+        """,
+    ),
+    db_rules.always(
+      "batch_adds_up",
+      "batch",
+      """
+        eggs = (select coalesce(sum(living), 0) from cohort where batch_id = batch.id)
+          + (select coalesce(sum(count), 0) from entry
+            where batch_id = batch.id and kind in ('bred', 'flown', 'died', 'transferred'))
         """,
     ),
   ]

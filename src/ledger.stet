@@ -1,25 +1,100 @@
-// Loads and saves each batch's census.
+// The entries that say what became of each batch's insects. All changes to a count are made here.
+import error
+import json { Json }
 import sql { Row }
+import time { Date }
 import server/db { Tx }
+import server/row
 import ./access { Keeper }
-import ./census { Census, Cohort, Count }
+import ./census { Census, Cohort, Count, Place }
+import ./development { Stage }
+import ./trays { Tray }
 
-data Counted is Row { cohort: Cohort, living: Count }
+pub type Kind = emerged | died | transferred | bred
+pub Kind is Json, Row
 
-pub fn census_of(edit tx: Tx, batch_id: Int) -> Census {
-  eggs = tx.one<Count>("select eggs from {access.batches()} where id = {batch_id}")
-    else panic("the caller has found this batch")
-  cohorts = tx.all<Counted>(
-    "select * from {access.cohorts()} where batch_id = {batch_id} order by emerged_on"
-  )
+// Something that happened to some of a tray's insects. Adults have the day that they emerged on.
+pub data Entry is Json, Row {
+  id: Int,
+  batch_id: Int,
+  tray_id: Int,
+  day: Date,
+  kind: Kind,
+  count: Count,
+  stage: Stage?,
+  emerged_on: Date?,
+}
 
-  living = Map.of(cohorts, counted => (counted.cohort, counted.living))
-  Census.of(eggs, living, 0, 0, 0) else panic("the database keeps each batch adding up")
+// Returns where the entry takes its insects from, and where it puts them.
+fn Entry.places(self) -> (Place, Place) {
+  cohort: Place = :alive(Cohort { tray_id: @tray_id, emerged_on: @emerged_on })
+  match @kind {
+    :emerged => (:alive(Cohort { tray_id: @tray_id, emerged_on: none }), cohort)
+    :died => (cohort, :dead)
+    :transferred => (cohort, :transferred)
+    :bred => (cohort, :used)
+  }
+}
+
+pub data NewEntry { kind: Kind, day: Date, count: Count, stage: Stage?, emerged_on: Date? }
+
+// Fails with 409 if the tray doesn't hold the insects.
+pub fn record(edit tx: Tx, keeper: Keeper, tray: Tray, new: NewEntry) -> Entry {
+  if new.emerged_on is some(emerged_on) and new.day < emerged_on {
+    fail error.conflict("That day is before those adults emerged.", code: "too_early")
+  }
+
+  var counts = census_of(edit tx, tray.batch_id)
+  entry = row.required(tx.execute_one<Entry>("""
+    insert into {access.entries_to_change(keeper)}
+      (batch_id, tray_id, day, kind, count, stage, emerged_on)
+    values ({tray.batch_id}, {tray.id}, {new.day}, {new.kind}, {new.count}, {new.stage},
+      {new.emerged_on})
+    returning *
+    """))
+
+  (from, to) = entry.places()
+  if not counts.shift(from, to, entry.count) {
+    fail error.conflict("The tray holds only {counts.count(from)} of those.", code: "too_few")
+  }
+
+  save_places(edit tx, keeper, tray.batch_id, counts, [from, to])
+  entry
 }
 
 // Puts a new batch's eggs in its first tray.
 pub fn open(edit tx: Tx, keeper: Keeper, batch_id: Int, tray_id: Int, eggs: Count) {
   save_cohort(edit tx, keeper, batch_id, Cohort { tray_id, emerged_on: none }, eggs)
+}
+
+data Totals is Row { eggs: Count, used: Count, dead: Count, transferred: Count }
+data Counted is Row { cohort: Cohort, living: Count }
+
+pub fn census_of(edit tx: Tx, batch_id: Int) -> Census {
+  totals = row.required(tx.one<Totals>("""
+    select eggs,
+      coalesce(sum(count) filter (where kind = 'bred'), 0)::bigint as used,
+      coalesce(sum(count) filter (where kind = 'died'), 0)::bigint as dead,
+      coalesce(sum(count) filter (where kind = 'transferred'), 0)::bigint as transferred
+    from {access.batches()} left join {access.entries()} on entry.batch_id = batch.id
+    where batch.id = {batch_id} group by eggs
+    """))
+  cohorts = tx.all<Counted>(
+    "select * from {access.cohorts()} where batch_id = {batch_id} order by emerged_on"
+  )
+
+  living = Map.of(cohorts, counted => (counted.cohort, counted.living))
+  Census.of(totals.eggs, living, totals.used, totals.dead, totals.transferred)
+    else panic("the database keeps each batch adding up")
+}
+
+// Only the living have rows of their own. The other counts are sums of entries.
+fn save_places(edit tx: Tx, keeper: Keeper, batch_id: Int, counts: Census, places: [Place]) {
+  for place in places {
+    if place is :alive(cohort) {
+      save_cohort(edit tx, keeper, batch_id, cohort, counts.count(place))
+    }
+  }
 }
 
 fn save_cohort(edit tx: Tx, keeper: Keeper, batch_id: Int, cohort: Cohort, living: Count) {

@@ -13,6 +13,7 @@ import server/http
 import ./access { Role }
 import ./accounts
 import ./database
+import ./records
 import ./trays
 import ./batches
 import ./incubators
@@ -22,6 +23,7 @@ fn add_routes(edit router: http.Router<Text>) {
   incubators.add_routes(edit router)
   batches.add_routes(edit router)
   trays.add_routes(edit router)
+  records.add_routes(edit router)
   router.health("/healthz", () => true)
 }
 

@@ -1,7 +1,9 @@
 // These tests run the real server beside an empty database, on a simulated network and clock. Each
 // scene starts on Monday 2027-03-01.
+import error
 import json
 import keys { FakeKeys }
+import tasks
 import server/db { Schema }
 import server/scenarios { Reply, TestClient, anonymous, as_user }
 import server/test_db
@@ -124,5 +126,88 @@ test "a tray is where its latest move put it, whatever order the moves are recor
     expect move(tray, c, "2027-02-25").int_at("incubator_id") == c
     expect move(tray, a, "2027-02-19").text_at("code") == "too_early"
     expect move(tray, a, "2027-03-02").text_at("code") == "in_the_future"
+  })
+}
+
+// ## Counts
+
+// Posts to one of a tray's routes, such as "deaths".
+fn record(tray_id: Int, what: Str, body: Str) -> Reply {
+  keeper().post("/trays/{tray_id}/{what}", body)
+}
+
+// Returns how many of a batch are living, used, dead and transferred.
+fn counts(batch_id: Int) -> List<Int> {
+  batch = keeper().get("/batches/{batch_id}")
+  ["living", "used", "dead", "transferred"].map(field => batch.int_at(field))
+}
+
+test "a batch accounts for every egg" {
+  with_server(() => {
+    tray = collect(100, add_incubator("A", 25), "2027-01-15")
+    _ = record(tray, "deaths", `{"count":10,"stage":"egg"}`)
+    _ = record(tray, "transfers", `{"count":20,"stage":"larva"}`)
+    _ = record(tray, "emergences", `{"count":30}`)
+    _ = record(tray, "emergences", `{"count":15,"day":"2027-02-27"}`)
+    _ = record(tray, "deaths", `{"count":1,"stage":"adult","emerged_on":"2027-03-01"}`)
+    _ = record(tray, "breeders", `{"count":12,"emerged_on":"2027-02-27"}`)
+
+    expect counts(1) == [57, 12, 11, 20]
+    batch = keeper().get("/batches/1")
+    expect batch.int_at("trays.0.developing") == 25
+    expect batch.json_at("trays.0.adults")
+      == `[{"emerged_on":"2027-02-27","count":3},{"emerged_on":"2027-03-01","count":29}]`
+  })
+}
+
+test "a record of insects that aren't there is refused" {
+  with_server(() => {
+    tray = collect(10, add_incubator("A", 25), "2027-01-15")
+    _ = record(tray, "emergences", `{"count":4,"day":"2027-02-27"}`)
+
+    for (what, body, status) in [
+      ("deaths", `{"count":7,"stage":"pupa"}`, 409),
+      ("emergences", `{"count":7}`, 409),
+      ("breeders", `{"count":5,"emerged_on":"2027-02-27"}`, 409),
+      ("breeders", `{"count":1,"emerged_on":"2027-02-28"}`, 409),
+      ("breeders", `{"count":1,"emerged_on":"2027-02-27","day":"2027-02-26"}`, 409),
+      ("deaths", `{"count":1,"stage":"adult"}`, 400),
+      ("deaths", `{"count":1,"stage":"pupa","emerged_on":"2027-02-27"}`, 400),
+      ("deaths", `{"count":-1,"stage":"pupa"}`, 400),
+    ] {
+      expect record(tray, what, body).status() == status
+    }
+
+    expect counts(1) == [10, 0, 0, 0]
+  })
+}
+
+test "keepers who record at once can't take the same insects" {
+  with_server(() => {
+    tray = collect(10, add_incubator("A", 25))
+    statuses = tasks.map_index(4, _ => record(tray, "deaths", `{"count":4,"stage":"egg"}`).status())
+    expect statuses.sorted() == [201, 201, 409, 409]
+    expect counts(1) == [2, 0, 8, 0]
+  })
+}
+
+test "a retry doesn't count deaths twice, even if a reply is lost" {
+  with_server(() => {
+    path = "/trays/{collect(10, add_incubator("A", 25))}/deaths"
+    (client, body) = (keeper().with_header("idempotency-key", "k"), `{"count":4,"stage":"egg"}`)
+    _ = simulate(only: [:lost_reply], () => client.post(path, body))
+    expect client.post(path, body).status() == 201
+    expect counts(1) == [6, 0, 4, 0]
+  })
+}
+
+test "the database itself refuses a batch that doesn't add up" {
+  with_server(() => {
+    _ = collect(10, add_incubator("A", 25))
+    with db.Pool = db.new_pool(), db.Db = test_db.of_scene() {
+      expect db.execute(db.unchecked("update cohort set living = 9")) fails error.Error { .. }
+      expect db.execute(db.unchecked("update batch set eggs = 11")) fails error.Error { .. }
+      expect db.execute(db.unchecked("update batch set eggs = 10")) == 1
+    }
   })
 }
