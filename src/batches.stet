@@ -11,13 +11,15 @@ import server/verbs { Verbs }
 import ./access { Keeper, Member }
 import ./calendar
 import ./census { Census, Cohort, Count, PositiveCount }
-import ./ledger
-import ./trays { Tray }
+import ./ledger { Entry }
+import ./trays { NewTray, Tray }
 
 pub fn add_routes(edit router: http.Router<Text>) {
   router.read("GET /batches", list_batches)
   router.change("POST /batches", collect_eggs)
   router.query("GET /batches/:id", show_batch)
+  router.change("DELETE /batches/:id", delete_batch)
+  router.query("GET /batches/:id/entries", list_entries)
 }
 
 data Batch is Json, Row { id: Int, collected_on: Date, eggs: Count, living: Count }
@@ -47,12 +49,27 @@ fn collect_eggs(keeper: Keeper, edit tx: Tx, new: NewBatch) -> Created<BatchView
     insert into {access.batches_to_change(keeper)} (collected_on, eggs) values ({day}, {new.eggs})
     returning id
     """))
-  tray_id = trays.start(edit tx, keeper, id, day, new.incubator_id)
+  tray = NewTray { batch_id: id, parent_id: none, day, incubator_id: new.incubator_id }
+  tray_id = trays.start(edit tx, keeper, tray)
   ledger.open(edit tx, keeper, id, tray_id, new.eggs)
   Created(view(edit tx, id))
 }
 
 fn show_batch(_: Member, edit tx: Tx, id: Int) -> BatchView { view(edit tx, id) }
+
+// This is for a batch that was entered by mistake.
+fn delete_batch(keeper: Keeper, edit tx: Tx, id: Int) {
+  if tx.one<Int>("select id from {access.entries()} where batch_id = {id} limit 1") is not none {
+    fail error.conflict("Undo the batch's entries first.", code: "has_entries")
+  }
+
+  tx.must_change("delete from {access.batches_to_change(keeper)} where id = {id}")
+}
+
+fn list_entries(_: Member, edit tx: Tx, id: Int, paging: owned.Wanted<100>) -> Page<Entry> {
+  _ = find(edit tx, id)
+  tx.page<Entry>(access.entries().where("batch_id = {id}"), "id", paging.page())
+}
 
 // ## How a batch is shown
 

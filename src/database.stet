@@ -94,5 +94,15 @@ pub Migrations is db.Schema {
             where batch_id = batch.id and kind in ('bred', 'flown', 'died', 'transferred'))
         """,
     ),
+    db.step(
+      "add_splits",
+      """
+        alter table tray add parent_id bigint,
+          add foreign key (batch_id, parent_id) references tray (batch_id, id);
+        alter table entry add new_tray_id bigint,
+          add foreign key (batch_id, new_tray_id) references tray (batch_id, id),
+          add check ((kind = 'split') = (new_tray_id is not null))
+        """,
+    ),
   ]
 }

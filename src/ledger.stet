@@ -10,7 +10,7 @@ import ./census { Census, Cohort, Count, Place }
 import ./development { Stage }
 import ./trays { Tray }
 
-pub type Kind = emerged | died | transferred | bred
+pub type Kind = emerged | split | died | transferred | bred
 pub Kind is Json, Row
 
 // Something that happened to some of a tray's insects. Adults have the day that they emerged on.
@@ -23,6 +23,7 @@ pub data Entry is Json, Row {
   count: Count,
   stage: Stage?,
   emerged_on: Date?,
+  new_tray_id: Int?,
 }
 
 // Returns where the entry takes its insects from, and where it puts them.
@@ -30,13 +31,24 @@ fn Entry.places(self) -> (Place, Place) {
   cohort: Place = :alive(Cohort { tray_id: @tray_id, emerged_on: @emerged_on })
   match @kind {
     :emerged => (:alive(Cohort { tray_id: @tray_id, emerged_on: none }), cohort)
+    :split => {
+      tray_id = @new_tray_id else panic("the database gives each split a new tray")
+      (cohort, :alive(Cohort { tray_id, emerged_on: @emerged_on }))
+    }
     :died => (cohort, :dead)
     :transferred => (cohort, :transferred)
     :bred => (cohort, :used)
   }
 }
 
-pub data NewEntry { kind: Kind, day: Date, count: Count, stage: Stage?, emerged_on: Date? }
+pub data NewEntry {
+  kind: Kind,
+  day: Date,
+  count: Count,
+  stage: Stage?,
+  emerged_on: Date?,
+  new_tray_id: Int? = none,
+}
 
 // Fails with 409 if the tray doesn't hold the insects.
 pub fn record(edit tx: Tx, keeper: Keeper, tray: Tray, new: NewEntry) -> Entry {
@@ -47,9 +59,9 @@ pub fn record(edit tx: Tx, keeper: Keeper, tray: Tray, new: NewEntry) -> Entry {
   var counts = census_of(edit tx, tray.batch_id)
   entry = row.required(tx.execute_one<Entry>("""
     insert into {access.entries_to_change(keeper)}
-      (batch_id, tray_id, day, kind, count, stage, emerged_on)
+      (batch_id, tray_id, day, kind, count, stage, emerged_on, new_tray_id)
     values ({tray.batch_id}, {tray.id}, {new.day}, {new.kind}, {new.count}, {new.stage},
-      {new.emerged_on})
+      {new.emerged_on}, {new.new_tray_id})
     returning *
     """))
 
@@ -60,6 +72,19 @@ pub fn record(edit tx: Tx, keeper: Keeper, tray: Tray, new: NewEntry) -> Entry {
 
   save_places(edit tx, keeper, tray.batch_id, counts, [from, to])
   entry
+}
+
+// Takes back an entry that was a mistake. Fails with 409 if its insects have since gone elsewhere.
+pub fn undo(edit tx: Tx, keeper: Keeper, id: Int) {
+  entry = error.found(tx.find<Entry>(access.entries(), id))
+  var counts = census_of(edit tx, entry.batch_id)
+  (from, to) = entry.places()
+  if not counts.shift(to, from, entry.count) {
+    fail error.conflict("Later entries have taken some of those insects.", code: "too_few")
+  }
+
+  tx.delete(access.entries_to_change(keeper), entry)
+  save_places(edit tx, keeper, entry.batch_id, counts, [from, to])
 }
 
 // Puts a new batch's eggs in its first tray.

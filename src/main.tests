@@ -182,6 +182,41 @@ test "a record of insects that aren't there is refused" {
   })
 }
 
+test "a split shares a batch between trays, and a refused one leaves no tray behind" {
+  with_server(() => {
+    (a, b) = (add_incubator("A", 25), add_incubator("B", 20))
+    tray = collect(100, a, "2027-02-20")
+    _ = move(tray, b, "2027-02-25")
+    expect record(tray, "splits", `{"count":30,"day":"2027-02-22"}`).int_at("new_tray_id") == 2
+    expect record(tray, "splits", `{"count":71}`).text_at("code") == "too_few"
+
+    batch = keeper().get("/batches/1")
+    expect counts(1) == [100, 0, 0, 0] and batch.int_at("trays.size") == 2
+    expect batch.int_at("trays.0.developing") == 70 and batch.int_at("trays.0.incubator_id") == b
+    expect batch.int_at("trays.1.developing") == 30 and batch.int_at("trays.1.incubator_id") == a
+  })
+}
+
+test "mistakes are undone, unless later entries depend on them" {
+  with_server(() => {
+    tray = collect(100, add_incubator("A", 25), "2027-01-15")
+    _ = record(tray, "emergences", `{"count":30}`)
+    _ = record(tray, "splits", `{"count":20,"emerged_on":"2027-03-01"}`)
+    _ = record(2, "deaths", `{"count":15,"stage":"adult","emerged_on":"2027-03-01"}`)
+    expect keeper().get("/batches/1/entries").int_at("items.size") == 3
+
+    expect keeper().delete("/entries/1").text_at("code") == "too_few"
+    expect keeper().delete("/entries/2").text_at("code") == "too_few"
+    expect keeper().delete("/batches/1").text_at("code") == "has_entries"
+    for id in [3, 2, 1] { expect keeper().delete("/entries/{id}").status() == 204 }
+    expect keeper().delete("/entries/1").status() == 404
+    expect keeper().get("/batches/1").int_at("trays.0.developing") == 100
+
+    expect keeper().delete("/batches/1").status() == 204
+    expect keeper().get("/batches/1").status() == 404
+  })
+}
+
 test "keepers who record at once can't take the same insects" {
   with_server(() => {
     tray = collect(10, add_incubator("A", 25))

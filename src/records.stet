@@ -9,13 +9,15 @@ import ./access { Keeper }
 import ./census { PositiveCount }
 import ./development { Stage }
 import ./ledger { Entry, Kind, NewEntry }
-import ./trays
+import ./trays { NewTray }
 
 pub fn add_routes(edit router: http.Router<Text>) {
   router.change("POST /trays/:id/emergences", record_emergence)
+  router.change("POST /trays/:id/splits", record_split)
   router.change("POST /trays/:id/deaths", record_deaths)
   router.change("POST /trays/:id/transfers", record_transfer)
   router.change("POST /trays/:id/breeders", record_breeders)
+  router.change("DELETE /entries/:id", undo_entry)
 }
 
 data Emergence is Json { count: PositiveCount, day: Date? = none }
@@ -24,6 +26,31 @@ fn record_emergence(keeper: Keeper, edit tx: Tx, id: Int, new: Emergence) -> Cre
   tray = trays.find(edit tx, id)
   day = tray.day_of_record(new.day)
   entry = NewEntry { kind: :emerged, day, count: new.count, stage: :adult, emerged_on: day }
+  Created(ledger.record(edit tx, keeper, tray, entry))
+}
+
+// With `emerged_on` it takes adults, and otherwise insects that are still developing.
+data Split is Json {
+  count: PositiveCount,
+  emerged_on: Date? = none,
+  incubator_id: Int? = none,
+  day: Date? = none,
+}
+
+fn record_split(keeper: Keeper, edit tx: Tx, id: Int, new: Split) -> Created<Entry> {
+  tray = trays.find(edit tx, id)
+  day = tray.day_of_record(new.day)
+  incubator_id = new.incubator_id else trays.incubator_on(edit tx, id, day)
+  new_tray = NewTray { batch_id: tray.batch_id, parent_id: id, day, incubator_id }
+  entry = NewEntry {
+    kind: :split,
+    day,
+    count: new.count,
+    stage: none,
+    emerged_on: new.emerged_on,
+    new_tray_id: trays.start(edit tx, keeper, new_tray),
+  }
+
   Created(ledger.record(edit tx, keeper, tray, entry))
 }
 
@@ -60,3 +87,5 @@ fn remove(edit tx: Tx, keeper: Keeper, id: Int, kind: Kind, removal: Removal) ->
   entry = NewEntry { kind, day: tray.day_of_record(day), count, stage, emerged_on }
   Created(ledger.record(edit tx, keeper, tray, entry))
 }
+
+fn undo_entry(keeper: Keeper, edit tx: Tx, id: Int) { ledger.undo(edit tx, keeper, id) }

@@ -39,14 +39,25 @@ pub fn Tray.day_of_record(self, given: Date?) -> Date {
   day
 }
 
+// A tray that's split from another has that one as its parent.
+pub data NewTray { batch_id: Int, parent_id: Int?, day: Date, incubator_id: Int }
+
 // Returns the new tray's id.
-pub fn start(edit tx: Tx, keeper: Keeper, batch_id: Int, day: Date, incubator_id: Int) -> Int {
+pub fn start(edit tx: Tx, keeper: Keeper, new: NewTray) -> Int {
   id = row.required(tx.execute_one<Int>("""
-    insert into {access.trays_to_change(keeper)} (batch_id, started_on) values ({batch_id}, {day})
-    returning id
+    insert into {access.trays_to_change(keeper)} (batch_id, parent_id, started_on)
+    values ({new.batch_id}, {new.parent_id}, {new.day}) returning id
     """))
-  put_in(edit tx, keeper, id, incubator_id, day)
+  put_in(edit tx, keeper, id, new.incubator_id, new.day)
   id
+}
+
+// Returns the id of the incubator that a tray was in, on a day since it was started.
+pub fn incubator_on(edit tx: Tx, tray_id: Int, day: Date) -> Int {
+  row.required(tx.one<Int>("""
+    select incubator_id from {access.stays()} where tray_id = {tray_id} and since <= {day}
+    order by since desc limit 1
+    """))
 }
 
 data Move is Json { incubator_id: Int, day: Date? = none }
