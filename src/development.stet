@@ -1,8 +1,109 @@
-// The stages that insects go through, and the temperatures that they develop at.
+// Estimates how far insects have developed, from the temperatures that they've experienced.
 import json { Json }
 import sql { Row }
+import time { Date }
 
 pub type Stage = egg | larva | pupa | adult
 pub Stage is Json, Row
 
 pub type Celsius = Decimal(1) where -20 <= it <= 60
+
+// Heat above the base temperature, added up over days.
+pub type DegreeDays = Decimal(1)
+pub type StageHeat = DegreeDays where 1 <= it <= 10_000
+
+// The species' degree-day model. It doesn't develop below the base, and gets no faster above the
+// peak.
+pub data Growth {
+  base_celsius: Celsius,
+  peak_celsius: Celsius,
+  egg_degree_days: StageHeat,
+  larva_degree_days: StageHeat,
+  pupa_degree_days: StageHeat,
+} where base_celsius < peak_celsius, "base_celsius must be below peak_celsius"
+
+pub Growth is Json, Row
+
+pub fn Growth.heat_per_day(self, celsius: Celsius) -> DegreeDays {
+  if celsius <= @base_celsius { return 0 }
+  DegreeDays.units(min(celsius, @peak_celsius).units - @base_celsius.units)
+}
+
+pub fn Growth.heat_to_pupate(self) -> DegreeDays { @egg_degree_days + @larva_degree_days }
+pub fn Growth.heat_to_emerge(self) -> DegreeDays { @heat_to_pupate() + @pupa_degree_days }
+
+// Heat alone never makes an insect an adult. A keeper has to see it emerge.
+pub fn Growth.stage_at(self, heat: DegreeDays) -> Stage {
+  if heat < @egg_degree_days { :egg } else if heat < @heat_to_pupate() { :larva } else { :pupa }
+}
+
+// Insects that would take longer than this to emerge count as held in the cold, and get no date.
+pub const longest_forecast = 365
+
+// Returns the days until insects that have had this much heat emerge, at a steady temperature.
+pub fn Growth.days_to_emerge(self, heat: DegreeDays, celsius: Celsius) -> Int? {
+  // It's the first day on which they've had enough heat.
+  claim if result is some(days) {
+    0 <= days <= longest_forecast
+      and heat + @heat_per_day(celsius) * days >= @heat_to_emerge()
+      and (days == 0 or heat + @heat_per_day(celsius) * (days - 1) < @heat_to_emerge())
+  }
+
+  claim (result is none) == (heat + @heat_per_day(celsius) * longest_forecast < @heat_to_emerge())
+
+  lacking = @heat_to_emerge() - heat
+  if lacking <= 0 { return 0 }
+
+  per_day = @heat_per_day(celsius)
+  if per_day * longest_forecast < lacking { return none }
+  lacking.units.ceil_div(per_day.units)
+}
+
+// ## What a tray has experienced
+
+// An incubator's temperature from this day until its next reading. Its first reading also stands
+// for the days before.
+pub data Reading { day: Date, celsius: Celsius }
+pub Reading is Json, Row
+
+// A tray is in this incubator from this day until its next stay.
+pub data Stay { since: Date, incubator_id: Int }
+pub Stay is Row
+
+// Returns the stays of a tray that was split from another, including those before the split.
+pub fn stays_with_parent(parent: [Stay], own: [Stay]) -> List<Stay> {
+  require not own.is_empty()
+
+  parent.filter(stay => stay.since < own[0].since) + own
+}
+
+// Returns the heat that a tray had before the day `until`. Its stays are in order of their days, as
+// are each incubator's readings.
+pub fn Growth.heat_before(
+  self,
+  until: Date,
+  stays: [Stay],
+  readings: Map<Int, List<Reading>>,
+) -> DegreeDays {
+  var heat: DegreeDays = 0
+  for at, stay in stays {
+    end = if stays.get(at + 1) is some(next) { min(next.since, until) } else { until }
+    log = readings.get(stay.incubator_id) else panic("every incubator has a reading")
+    heat += @heat_between(stay.since, end, log)
+  }
+
+  heat
+}
+
+fn Growth.heat_between(self, start: Date, end: Date, log: [Reading]) -> DegreeDays {
+  var heat: DegreeDays = 0, day = start
+  var at = max(log.partition_point(reading => reading.day <= start) - 1, 0)
+  while day < end {
+    steady_until = if log.get(at + 1) is some(next) { min(next.day, end) } else { end }
+    heat += @heat_per_day(log[at].celsius) * time.days_between(day, steady_until)
+    day = steady_until
+    at += 1
+  }
+
+  heat
+}

@@ -10,7 +10,7 @@ import server/row_ids { Id }
 import server/verbs { Verbs }
 import ./access { Incubators, Keeper, Member }
 import ./calendar
-import ./development { Celsius }
+import ./development { Celsius, Reading }
 
 pub fn add_routes(edit router: http.Router<Text>) {
   router.read("GET /incubators", list_incubators)
@@ -77,8 +77,6 @@ fn change_incubator(keeper: Keeper, edit tx: Tx, id: Int, patch: http.Patch<Chan
 }
 
 // ## Temperatures
-
-data Reading is Json, Row { day: Date, celsius: Celsius }
 
 fn list_temperatures(_: Member, edit tx: Tx, id: Int, paging: owned.Wanted<100>) -> Page<Reading> {
   _ = find(edit tx, id)
