@@ -100,3 +100,9 @@ Entries is tables.Shared { name = "entry" }
 
 pub fn entries() -> Rows<Entries> { Entries.rows().read_only() }
 pub fn entries_to_change(_: Keeper) -> Writable<Entries, Everyone> { Entries.rows() }
+
+pub type Colonies {}
+Colonies is tables.Shared { name = "colony" }
+
+pub fn colony() -> Rows<Colonies> { Colonies.rows().read_only() }
+pub fn colony_to_change(_: Keeper) -> Writable<Colonies, Everyone> { Colonies.rows() }

@@ -104,5 +104,30 @@ pub Migrations is db.Schema {
           add check ((kind = 'split') = (new_tray_id is not null))
         """,
     ),
+    // The first settings are rough ones for the tobacco hawkmoth, Manduca sexta.
+    db.step(
+      "create_colony",
+      """
+        create table colony (
+          id bigint primary key default 1 check (id = 1),
+          base_celsius numeric(3, 1) not null default 10,
+          peak_celsius numeric(3, 1) not null default 32,
+          egg_degree_days numeric(6, 1) not null default 60,
+          larva_degree_days numeric(6, 1) not null default 270,
+          pupa_degree_days numeric(6, 1) not null default 300,
+          egg numeric(5, 4) not null default 0.8,
+          larva numeric(5, 4) not null default 0.75,
+          pupa numeric(5, 4) not null default 0.9,
+          adult_per_day numeric(5, 4) not null default 0.98,
+          min_celsius numeric(3, 1) not null default 18,
+          max_celsius numeric(3, 1) not null default 30,
+          rearing_celsius numeric(3, 1) not null default 25,
+          breeders_per_week bigint not null default 20,
+          min_age bigint not null default 1,
+          max_age bigint not null default 5,
+          margin_percent bigint not null default 10);
+        insert into colony default values
+        """,
+    ),
   ]
 }

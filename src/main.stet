@@ -13,6 +13,7 @@ import server/http
 import ./access { Role }
 import ./accounts
 import ./database
+import ./colony_routes
 import ./records
 import ./trays
 import ./batches
@@ -24,6 +25,7 @@ fn add_routes(edit router: http.Router<Text>) {
   batches.add_routes(edit router)
   trays.add_routes(edit router)
   records.add_routes(edit router)
+  colony_routes.add_routes(edit router)
   router.health("/healthz", () => true)
 }
 

@@ -246,3 +246,23 @@ test "the database itself refuses a batch that doesn't add up" {
     }
   })
 }
+
+// ## The colony's settings
+
+test "a keeper changes some settings, and they have to make sense together" {
+  with_server(() => {
+    expect keeper().patch("/colony", `{"limits":{"max_celsius":28.5}}`).status() == 200
+    for body in [
+      `{"limits":{"max_celsius":24}}`,
+      `{"growth":{"base_celsius":24.5}}`,
+      `{"growth":{"peak_celsius":9}}`,
+      `{"breeder_ages":{"min_age":6}}`,
+      `{"guessed_survival":{"egg":0}}`,
+      `{"breeders_per_week":0}`,
+    ] {
+      expect keeper().patch("/colony", body).status() == 400
+    }
+
+    expect keeper().get("/colony").json_at("limits") == `{"min_celsius":18.0,"max_celsius":28.5}`
+  })
+}
