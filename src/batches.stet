@@ -9,8 +9,11 @@ import server/owned
 import server/row
 import server/verbs { Verbs }
 import ./access { Keeper, Member }
+import ./broods
 import ./calendar
 import ./census { Census, Cohort, Count, PositiveCount }
+import ./colony_routes
+import ./development { DegreeDays, Stage }
 import ./ledger { Entry }
 import ./trays { NewTray, Tray }
 
@@ -84,13 +87,24 @@ data BatchView is Json {
   trays: List<TrayView>,
 }
 
-data TrayView is Json { id: Int, incubator_id: Int, developing: Count, adults: List<Adults> }
+data TrayView is Json {
+  id: Int,
+  incubator_id: Int,
+  developing: Count,
+  estimate: Estimate?,
+  adults: List<Adults>,
+}
+
+// There's no `due_on` if the tray is overdue, or too cold to emerge within a year.
+data Estimate is Json { stage: Stage, degree_days: DegreeDays, due_on: Date?, is_overdue: Bool }
+
 data Adults is Json { emerged_on: Date, count: Count }
 
 fn view(edit tx: Tx, id: Int) -> BatchView {
   batch = find(edit tx, id)
   counts = ledger.census_of(edit tx, id)
   adults = adults_by_tray(counts)
+  estimates = estimates_by_tray(edit tx, id)
   its_trays = tx.all<Tray>("select * from {trays.current()} tray where batch_id = {id} order by id")
 
   BatchView {
@@ -105,9 +119,24 @@ fn view(edit tx: Tx, id: Int) -> BatchView {
       id: tray.id,
       incubator_id: tray.incubator_id,
       developing: counts.count(:alive(Cohort { tray_id: tray.id, emerged_on: none })),
+      estimate: estimates.get(tray.id),
       adults: adults.get(tray.id) else [],
     }),
   }
+}
+
+fn estimates_by_tray(edit tx: Tx, batch_id: Int) -> Map<Int, Estimate> {
+  (growth, today) = (colony_routes.load(edit tx).growth, calendar.today())
+  Map.of(broods.load(edit tx, growth, today, batch_id), brood => {
+    estimate = Estimate {
+      stage: growth.stage_at(brood.heat),
+      degree_days: brood.heat,
+      due_on: brood.days_to_emerge(growth).map(days => calendar.after(today, days)),
+      is_overdue: brood.is_overdue,
+    }
+
+    (brood.tray_id, estimate)
+  })
 }
 
 fn adults_by_tray(counts: Census) -> Map<Int, List<Adults>> {

@@ -1,6 +1,9 @@
 // Values that the tests of several modules share.
 import time { Date }
+import ./census { Count }
+import ./colony { Ages, Colony, Limits }
 import ./development { Growth }
+import ./forecast { Brood }
 import ./survival { Survival }
 
 // At 25 °C these are eggs for 4 days, larvae for 18 and pupae for 20.
@@ -19,3 +22,28 @@ pub fn day(number: Int) -> Date {
 
 // Half of the eggs become adults, and adults don't die.
 pub const even_odds = Survival { egg: 0.8, larva: 0.625, pupa: 1, adult_per_day: 1 }
+
+// It has no margin, and wants 10 breeders a week.
+pub const plain_colony = Colony {
+  growth: hawkmoth,
+  guessed_survival: even_odds,
+  limits: Limits { min_celsius: 18, max_celsius: 30 },
+  rearing_celsius: 25,
+  breeders_per_week: 10,
+  breeder_ages: Ages { min_age: 1, max_age: 5 },
+  margin_percent: 0,
+}
+
+// A tray in incubator 1, which is at 25 °C.
+pub fn brood(tray_id: Int, count: Count, days_old: Int) -> Brood {
+  Brood {
+    batch_id: tray_id,
+    tray_id,
+    incubator_id: 1,
+    celsius: 25,
+    count,
+    emerged: 0,
+    heat: hawkmoth.heat_per_day(25) * days_old,
+    is_overdue: false,
+  }
+}

@@ -266,3 +266,48 @@ test "a keeper changes some settings, and they have to make sense together" {
     expect keeper().get("/colony").json_at("limits") == `{"min_celsius":18.0,"max_celsius":28.5}`
   })
 }
+
+// ## Development
+
+fn estimate(batch_id: Int, tray: Int = 0) -> Text {
+  keeper().get("/batches/{batch_id}").json_at("trays.{tray}.estimate")
+}
+
+test "each tray's estimate follows its own temperatures, and its parent's before a split" {
+  with_server(() => {
+    (a, b) = (add_incubator("A", 25), add_incubator("B", 20))
+    tray = collect(100, a, "2027-02-19")
+    _ = record(tray, "splits", `{"count":40,"incubator_id":2,"day":"2027-02-25"}`)
+    expect estimate(1, 0)
+      == `{"stage":"larva","degree_days":150.0,"due_on":"2027-04-02","is_overdue":false}`
+    expect estimate(1, 1)
+      == `{"stage":"larva","degree_days":130.0,"due_on":"2027-04-20","is_overdue":false}`
+
+    // These are recorded late. The parent spent two days in B, and B was broken for one of them.
+    _ = (move(tray, b, "2027-02-21"), move(tray, a, "2027-02-23"))
+    for (day, celsius) in [
+      ("2027-01-01", 5),
+      ("2027-02-01", 20),
+      ("2027-02-22", 4),
+      ("2027-02-23", 20),
+    ] {
+      body = json.object().put("day", day).put("celsius", celsius).finish()
+      _ = keeper().post("/incubators/{b}/temperatures", body)
+    }
+
+    expect estimate(1, 0).contains(`"degree_days":130.0`)
+    expect estimate(1, 1).contains(`"degree_days":110.0`)
+  })
+}
+
+test "a tray that's overdue or held in the cold has no date" {
+  with_server(() => {
+    tray = collect(100, add_incubator("A", 25), "2027-01-14")
+    expect estimate(1) == `{"stage":"pupa","degree_days":690.0,"is_overdue":true}`
+    _ = record(tray, "emergences", `{"count":1}`)
+    expect estimate(1).contains(`"due_on":"2027-03-01"`)
+
+    _ = collect(100, add_incubator("Fridge", 4), "2026-01-01")
+    expect estimate(2) == `{"stage":"egg","degree_days":0.0,"is_overdue":false}`
+  })
+}
