@@ -5,7 +5,7 @@ import json { Json }
 import keys
 import sql { Everyone, Row, Rows, Writable }
 import server/auth
-import server/http { SignedIn, Staff }
+import server/http { MaybeStaff, SignedIn, Staff }
 import server/row_ids
 import server/tables
 
@@ -39,6 +39,10 @@ pub fn sign_in(request: http.SignInRequest, admin_token: keys.Key) -> auth.SignI
     owner = Accounts.whole().find_by_token<TokenOwner>("token_hash", hash) else return :unknown
     :found("{owner.id}", Int(owner.role))
   })
+}
+
+pub fn account_id(member: Member) -> Int {
+  member.id.to_int() else panic("sign_in gives each caller their account's id")
 }
 
 // ## Tables
@@ -106,3 +110,26 @@ Colonies is tables.Shared { name = "colony" }
 
 pub fn colony() -> Rows<Colonies> { Colonies.rows().read_only() }
 pub fn colony_to_change(_: Keeper) -> Writable<Colonies, Everyone> { Colonies.rows() }
+
+pub type Experiments {}
+
+Experiments is tables.Shared {
+  name = "experiment"
+  fixed = ["booked_by"]
+}
+
+pub Experiments is row_ids.Table {
+  Key = Int
+  fn column() -> row_ids.Column { Experiments.whole().ids_in("id") }
+}
+
+pub fn experiments() -> Rows<Experiments> { Experiments.rows().read_only() }
+
+pub fn own_experiments(member: Member) -> Writable<Experiments, Everyone> {
+  Experiments.rows().restrict_to("booked_by = {account_id(member)}")
+}
+
+// A keeper may change any booking, and a researcher only their own.
+pub fn experiments_to_change(user: MaybeStaff<Text>) -> Writable<Experiments, Everyone> {
+  if user.staff is none { own_experiments(user.caller) } else { Experiments.rows() }
+}

@@ -129,5 +129,19 @@ pub Migrations is db.Schema {
         insert into colony default values
         """,
     ),
+    db.step(
+      "create_experiment",
+      """
+        create table experiment (
+          id bigserial primary key,
+          title text not null,
+          day date not null,
+          moths bigint not null check (moths > 0),
+          min_age bigint not null,
+          max_age bigint not null check (max_age >= min_age),
+          booked_by bigint not null references account);
+        create index experiment_by_day on experiment (day, id)
+        """,
+    ),
   ]
 }

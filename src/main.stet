@@ -13,6 +13,8 @@ import server/http
 import ./access { Role }
 import ./accounts
 import ./database
+import ./experiments
+import ./learning
 import ./colony_routes
 import ./records
 import ./trays
@@ -26,6 +28,8 @@ fn add_routes(edit router: http.Router<Text>) {
   trays.add_routes(edit router)
   records.add_routes(edit router)
   colony_routes.add_routes(edit router)
+  learning.add_routes(edit router)
+  experiments.add_routes(edit router)
   router.health("/healthz", () => true)
 }
 

@@ -311,3 +311,90 @@ test "a tray that's overdue or held in the cold has no date" {
     expect estimate(2) == `{"stage":"egg","degree_days":0.0,"is_overdue":false}`
   })
 }
+
+// ## Survival
+
+test "survival starts at the keeper's guess, and is learned from the stages that batches finish" {
+  with_server(() => {
+    expect keeper().get("/survival").json_at("egg_to_adult") == "0.5400"
+
+    a = add_incubator("A", 25)
+    finished = collect(180, a, "2027-01-10")
+    _ = record(finished, "deaths", `{"count":90,"stage":"egg"}`)
+    _ = record(finished, "deaths", `{"count":30,"stage":"larva"}`)
+    _ = record(finished, "transfers", `{"count":10,"stage":"larva"}`)
+    _ = record(finished, "deaths", `{"count":10,"stage":"pupa"}`)
+    _ = record(finished, "emergences", `{"count":40,"day":"2027-02-24"}`)
+    _ = record(
+      finished,
+      "deaths",
+      `{"count":5,"stage":"adult","emerged_on":"2027-02-24","day":"2027-02-26"}`,
+    )
+    _ = record(finished, "breeders", `{"count":15,"emerged_on":"2027-02-24","day":"2027-02-26"}`)
+
+    // These are larvae, so they only tell of eggs. The next are too young, and the last too old.
+    _ = record(collect(100, a, "2027-02-20"), "deaths", `{"count":10,"stage":"larva"}`)
+    _ = record(collect(100, a), "deaths", `{"count":50,"stage":"egg"}`)
+    _ = record(collect(100, a, "2024-01-01"), "deaths", `{"count":100,"stage":"egg"}`)
+
+    learned = keeper().get("/survival")
+    expect learned.json_at("evidence.egg") == `{"survived":190,"died":90}`
+    expect learned.json_at("evidence.larva") == `{"survived":50,"died":30}`
+    expect learned.json_at("evidence.pupa") == `{"survived":40,"died":10}`
+    expect learned.json_at("evidence.adult_days") == `{"survived":140,"died":5}`
+    expect learned.json_at("rates")
+      == `{"egg":0.6866,"larva":0.6500,"pupa":0.8285,"adult_per_day":0.9672}`
+  })
+}
+
+// ## Experiments
+
+// Books moths that are 2 to 4 days old.
+fn book(client: TestClient, day: Str, moths: Int) -> Reply {
+  ages = json.object().put("min_age", 2).put("max_age", 4)
+  body = json.object().put("title", "Plume tracking").put("day", day).put("moths", moths)
+  client.post("/experiments", body.object("ages", ages).finish())
+}
+
+test "a booking is changed or canceled by whoever made it, or by a keeper" {
+  with_server(() => {
+    (ann, bo) = (add_researcher("ann"), add_researcher("bo"))
+    _ = (book(ann, "2027-05-03", 30), book(ann, "2027-04-05", 30))
+    expect bo.get("/experiments").int_at("items.0.id") == 2
+    expect bo.get("/experiments?from=2027-04-06").int_at("items.size") == 1
+
+    expect bo.patch("/experiments/1", `{"moths":1}`).status() == 404
+    expect bo.delete("/experiments/1").status() == 404
+    expect bo.get("/experiments/1").int_at("moths") == 30
+    expect ann.patch("/experiments/1", `{"moths":25}`).int_at("moths") == 25
+    expect ann.delete("/experiments/1").status() == 204
+    expect keeper().delete("/experiments/2").status() == 204
+  })
+}
+
+test "a booking needs a day to come, some moths and ages in order" {
+  with_server(() => {
+    expect book(keeper(), "2027-02-28", 30).text_at("code") == "in_the_past"
+    expect book(keeper(), "2027-03-01", 0).status() == 400
+    expect book(keeper(), "2027-03-01", 30).status() == 201
+    expect keeper().patch("/experiments/1", `{"ages":{"min_age":5}}`).status() == 400
+    expect keeper().patch("/experiments/1", `{"day":"2027-02-28"}`).status() == 400
+  })
+}
+
+test "a researcher can't change the colony's records" {
+  with_server(() => {
+    ann = add_researcher("ann")
+    _ = record(collect(10, add_incubator("A", 25)), "emergences", `{"count":1}`)
+    for what in ["moves", "splits", "emergences", "deaths", "transfers", "breeders"] {
+      expect ann.post("/trays/1/{what}", `{}`).status() == 403
+    }
+
+    for path in ["/accounts", "/batches", "/incubators/1/temperatures"] {
+      expect ann.post(path, `{}`).status() == 403
+    }
+
+    for path in ["/colony", "/incubators/1"] { expect ann.patch(path, `{}`).status() == 403 }
+    for path in ["/entries/1", "/batches/1"] { expect ann.delete(path).status() == 403 }
+  })
+}

@@ -1,0 +1,84 @@
+// Gathers what recent batches say about survival.
+import json { Json }
+import sql { Row }
+import time { Date }
+import server/db { Tx }
+import server/http
+import server/verbs { Verbs }
+import ./access { Member }
+import ./broods
+import ./calendar
+import ./colony_routes
+import ./development { Growth, Stage }
+import ./forecast { Brood }
+import ./ledger { Kind }
+import ./survival { BatchFates, Chance, Evidence, Survival }
+
+pub fn add_routes(edit router: http.Router<Text>) { router.query("GET /survival", show_survival) }
+
+data SurvivalView is Json { rates: Survival, egg_to_adult: Chance, evidence: Evidence }
+
+fn show_survival(_: Member, edit tx: Tx) -> SurvivalView {
+  (colony, today) = (colony_routes.load(edit tx), calendar.today())
+  developing = broods.load(edit tx, colony.growth, today)
+  evidence = load_evidence(edit tx, colony.growth, today, developing)
+  rates = evidence.survival(colony.guessed_survival)
+  SurvivalView { rates, egg_to_adult: rates.egg_to_adult(), evidence }
+}
+
+// Older batches are forgotten, since a colony's health and its diet change.
+const days_remembered = 730
+
+// `days_ago` is the days from each entry until today, added up over its insects. Splits have no
+// stage, and are left out.
+data Total is Row { batch_id: Int, kind: Kind, stage: Stage, count: Size, days_ago: Size }
+
+pub fn load_evidence(edit tx: Tx, growth: Growth, today: Date, developing: [Brood]) -> Evidence {
+  since = calendar.after(today, -days_remembered)
+  totals = tx.all<Total>("""
+    select batch_id, kind, stage, sum(count)::bigint as count,
+      sum(count * greatest({today}::date - day, 0))::bigint as days_ago
+    from {access.entries()} join {access.batches()} on batch.id = entry.batch_id
+    where collected_on >= {since} and stage is not null
+    group by batch_id, kind, stage order by batch_id
+    """)
+
+  var recorded = Map<Int, BatchFates>()
+  for batch in totals.chunks_by(total => total.batch_id) {
+    recorded[batch[0].batch_id] = recorded_fates(batch)
+  }
+
+  var living = Map<(Int, Stage), Int>()
+  for brood in developing {
+    living.get_or_insert((brood.batch_id, growth.stage_at(brood.heat)), 0) += brood.count
+  }
+
+  var evidence = Evidence {}
+  for batch in tx.all<Int>("select id from {access.batches()} where collected_on >= {since}") {
+    edit fates = recorded.get_or_insert(batch, BatchFates {})
+    for stage in Stage.all { fates.at(stage).living = living.get((batch, stage)) else 0 }
+
+    evidence.add_batch(fates)
+  }
+
+  evidence
+}
+
+// An adult has lived the days since it emerged, less the days since it died or left.
+fn recorded_fates(totals: [Total]) -> BatchFates {
+  var fates = BatchFates {}, adult_days = 0
+  for total in totals {
+    match total.kind {
+      :emerged => fates.emerged += total.count
+      :died => fates.at(total.stage).died += total.count
+      :transferred => fates.at(total.stage).transferred += total.count
+      :split | :bred => {}
+    }
+
+    if total.stage == :adult {
+      adult_days += if total.kind == :emerged { total.days_ago } else { -total.days_ago }
+    }
+  }
+
+  BatchFates { ..fates, adult_days }
+}
