@@ -1,0 +1,203 @@
+// Shares out adult moths among needs, in the order that the needs are added. Days are counted from
+// today, so a day that has passed is negative.
+
+// The days that a moth can emerge on, to be the right age when it's needed.
+pub data Window { first: Int, last: Int }
+
+pub fn Window.has(self, day: Int) -> Bool { @first <= day <= @last }
+
+// Moths that have emerged, or are expected to, in one tray on one day.
+pub data Lot { day: Int, moths: Size }
+
+pub data Need { window: Window, moths: Size }
+
+// What has become of one lot. Its shares are by the position of their need.
+pub type Stock {
+  pub readonly lot: Lot,
+  pub readonly shares: Map<Size, Size>,
+  pub readonly spare: Size,
+}
+  // No moth is promised twice.
+  claim @shares.values().sum() + @spare == @lot.moths
+
+pub fn Stock.share(self, need: Int) -> Size { @shares.get(need) else 0 }
+
+fn Stock.give(edit self, need: Size, moths: Size) {
+  require moths <= @spare
+
+  @spare -= moths
+  @shares.get_or_insert(need, 0) += moths
+}
+
+fn Stock.take_back(edit self, need: Size, moths: Size) {
+  require 1 <= moths <= @share(need)
+
+  @shares.get_or_insert(need, 0) -= moths
+  @spare += moths
+}
+
+pub type Allocation { pub readonly stocks: List<Stock>, pub readonly needs: List<Need> }
+  // A need is only promised moths of the right age.
+  claim every stock in @stocks {
+    every need, _ in stock.shares {
+      need < @needs.size and @needs[need].window.has(stock.lot.day)
+    }
+  }
+
+// The lots have to be in order of their days.
+pub fn Allocation.new(lots: [Lot]) -> Allocation {
+  require every at in 1..lots.size { lots[at - 1].day <= lots[at].day }
+
+  claim result.needs.is_empty() and result.stocks.map(stock => stock.lot) == lots
+
+  Allocation { stocks: lots.map(lot => Stock { lot, shares: Map(), spare: lot.moths }), needs: [] }
+}
+
+// How many moths a need has been promised.
+pub spec fn Allocation.promised(self, need: Int) -> Int { @stocks.sum(stock => stock.share(need)) }
+
+pub fn Allocation.served(self, need: Int) -> Int {
+  claim result == @promised(need)
+
+  @stocks.sum(stock => stock.share(need))
+}
+
+// Serves one more need as fully as can be done without costing an earlier one a moth. It takes the
+// oldest moths first, and may give earlier needs other moths in exchange for theirs.
+pub fn Allocation.add(edit self, need: Need) {
+  claim @needs == old @needs + [need]
+  claim every earlier in 0..(old @needs).size { @promised(earlier) == (old self).promised(earlier) }
+  claim @promised((old @needs).size) <= need.moths
+
+  // It isn't left short while a moth of the right age is spare.
+  claim @promised((old @needs).size) == need.moths
+    or every stock in @stocks { stock.spare == 0 or not need.window.has(stock.lot.day) }
+
+  position = @needs.size
+  @needs.push(need)
+  var lacking = need.moths
+  spec before = self
+  loop {
+    invariant @needs == before.needs and 0 <= lacking == need.moths - @promised(position)
+    invariant every earlier in 0..position { @promised(earlier) == (old self).promised(earlier) }
+
+    lacking -= @give_spare(position, lacking)
+    if lacking == 0 { return }
+
+    chain = @find_exchanges(need.window, lacking) else return
+    for exchange in chain.exchanges {
+      invariant @needs == before.needs and lacking == need.moths - @promised(position)
+      invariant every earlier in 0..position { @promised(earlier) == (old self).promised(earlier) }
+
+      @make(exchange, chain.moths)
+    }
+  }
+}
+
+// Returns how many it gave, which is at most `wanted`.
+fn Allocation.give_spare(edit self, need: Size, wanted: Size) -> Size {
+  require need < @needs.size
+
+  claim @needs == old @needs and result <= wanted
+  claim @promised(need) == (old self).promised(need) + result
+  claim every other: Int {
+    other == need or @promised(other) == (old self).promised(other)
+  }
+
+  claim result == wanted or every stock in @stocks {
+    stock.spare == 0 or not @needs[need].window.has(stock.lot.day)
+  }
+
+  window = @needs[need].window
+  var given = 0
+  for at in 0..@stocks.size {
+    invariant @promised(need) == (old self).promised(need) + given
+    invariant every other: Int {
+      other == need or @promised(other) == (old self).promised(other)
+    }
+
+    invariant given == wanted
+      or every stock in @stocks[..at] { stock.spare == 0 or not window.has(stock.lot.day) }
+
+    moths = min(@stocks[at].spare, wanted - given)
+    if moths > 0 and window.has(@stocks[at].lot.day) {
+      @stocks[at].give(need, moths)
+      given += moths
+    }
+  }
+
+  given
+}
+
+// ## Exchanges
+
+// A need hands back moths of one lot, and gets as many of another.
+data Exchange { need: Size, from: Size, to: Size }
+
+// The first exchange takes spare moths, and each later one takes those that the last handed back.
+data Chain { exchanges: List<Exchange>, moths: Size }
+
+fn Allocation.make(edit self, exchange: Exchange, moths: Size) {
+  require exchange.need < @needs.size and exchange.to < @stocks.size
+  require @needs[exchange.need].window.has(@stocks[exchange.to].lot.day)
+
+  claim @needs == old @needs
+  claim every need: Int { @promised(need) == (old self).promised(need) }
+
+  @stocks[exchange.from].take_back(exchange.need, moths)
+  @stocks[exchange.to].give(exchange.need, moths)
+}
+
+// Looks for exchanges that would free some moths in a window that has none to spare. It's a
+// breadth-first search for an augmenting path. Each window that it reaches overlaps those before,
+// so the lots that it has seen are always one run, from `start` to `end`.
+fn Allocation.find_exchanges(self, window: Window, wanted: Size) -> Chain? {
+  var (start, end) = @lots_in(window)
+  var queue = Deque<Size>(), reached_by = Map<Size, Exchange>()
+  for lot in start..end { queue.push_back(lot) }
+
+  while queue.pop_front() is some(from) {
+    if @stocks[from].spare > 0 { return @chain_to(from, reached_by, wanted) }
+
+    for need, share in @stocks[from].shares {
+      if share == 0 { continue }
+
+      (first, after) = @lots_in(@needs[need].window)
+      for (low, high) in [(first, start), (end, after)] {
+        for to in low..high {
+          reached_by[to] = Exchange { need, from, to }
+          queue.push_back(to)
+        }
+      }
+
+      start = min(start, first)
+      end = max(end, after)
+    }
+  }
+
+  none
+}
+
+// Returns the position of the first lot in the window, and the position after the last.
+fn Allocation.lots_in(self, window: Window) -> (Size, Size) {
+  (
+    @stocks.partition_point(stock => stock.lot.day < window.first),
+    @stocks.partition_point(stock => stock.lot.day <= window.last),
+  )
+}
+
+fn Allocation.chain_to(
+  self,
+  spare_lot: Size,
+  reached_by: Map<Size, Exchange>,
+  wanted: Size,
+) -> Chain {
+  var chain = Chain { exchanges: [], moths: min(wanted, @stocks[spare_lot].spare) }, lot = spare_lot
+  while reached_by.get(lot) is some(exchange) {
+    chain.exchanges.push(exchange)
+    chain.moths = min(chain.moths, @stocks[exchange.from].share(exchange.need))
+    lot = exchange.from
+  }
+
+  chain
+}
