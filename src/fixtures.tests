@@ -4,6 +4,7 @@ import ./census { Count }
 import ./colony { Ages, Colony, Limits }
 import ./development { Growth }
 import ./forecast { Brood }
+import ./lab { Adults, Booking, Lab }
 import ./survival { Survival }
 
 // At 25 °C these are eggs for 4 days, larvae for 18 and pupae for 20.
@@ -46,4 +47,16 @@ pub fn brood(tray_id: Int, count: Count, days_old: Int) -> Brood {
     heat: hawkmoth.heat_per_day(25) * days_old,
     is_overdue: false,
   }
+}
+
+// An empty lab on a Monday.
+pub fn plain_lab() -> Lab { Lab { colony: plain_colony, rates: even_odds, monday: 0 } }
+
+pub fn adults(tray_id: Int, count: Count, days_old: Int) -> Adults {
+  Adults { batch_id: tray_id, tray_id, day: -days_old, count }
+}
+
+// It flies moths that are 2 to 4 days old.
+pub fn booking(id: Int, moths: Size, in_days: Int) -> Booking {
+  Booking { id, day: in_days, moths, ages: Ages { min_age: 2, max_age: 4 } }
 }
