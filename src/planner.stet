@@ -1,13 +1,22 @@
 // Makes the plan. Breeders are reserved first, and experiments are served from what's left.
 import ./allocation { Allocation, Lot }
+import ./eggs { Rearing, Start }
+import ./forecast
 import ./lab { Demand, Lab, Source }
 
 pub data Share { source: Source, moths: Size }
 
 // How one demand is to be met.
-pub data Provision { demand: Demand, shares: List<Share> = [] }
+pub data Provision { demand: Demand, shares: List<Share> = [], start: Start? = none }
 
 pub fn Provision.assigned(self) -> Int { @shares.sum(share => share.moths) }
+
+fn Provision.lacking(self) -> Size { @demand.need.moths - @assigned() }
+
+// Returns how many moths it will lack even if the plan is followed.
+pub fn Provision.short(self) -> Size {
+  if @start is none { @lacking() } else { 0 }
+}
 
 // Each week's breeders are in order, and then the experiments as they were served.
 pub data Plan { provisions: List<Provision> }
@@ -26,7 +35,35 @@ pub fn make_plan(state: Lab) -> Plan {
     }
   }
 
+  chance = forecast.chance_to_emerge(state.colony, state.rates, 0)
+  add_starts(edit provisions, breeders.size, Rearing { days: state.colony.days_to_rear(), chance })
   Plan { provisions }
+}
+
+fn add_starts(edit provisions: List<Provision>, weeks: Size, rearing: Rearing) {
+  var experiments_emerge_on = List<Int>()
+  for edit experiment in provisions[weeks..] {
+    window = experiment.demand.need.window
+    experiment.start =
+      rearing.start_for(experiment.lacking(), window, eggs.aim_for_experiment(window))
+    if experiment.start is some(start) { experiments_emerge_on.push(start.day + rearing.days) }
+  }
+
+  for edit week in provisions[..weeks] {
+    window = week.demand.need.window
+    aim = eggs.aim_for_breeders(window, experiments_emerge_on)
+    week.start = rearing.start_for(week.lacking(), window, aim)
+  }
+}
+
+// Returns the eggs to start on each day that has any.
+pub fn Plan.eggs_by_day(self) -> Map<Int, Int> {
+  var by_day = Map<Int, Int>()
+  for provision in @provisions {
+    if provision.start is some(start) { by_day.get_or_insert(start.day, 0) += start.eggs }
+  }
+
+  by_day
 }
 
 // Returns what the breeders would get if no experiment were booked.

@@ -1,6 +1,7 @@
-import ./fixtures { adults, booking, brood, even_odds, plain_lab }
+import ./colony { Ages, Colony }
+import ./fixtures { adults, booking, brood, even_odds, plain_colony, plain_lab }
 import ./forecast { Brood }
-import ./lab { Adults, Purpose }
+import ./lab { Adults, Booking, Purpose }
 import ./survival { Survival }
 
 fn Plan.of(self, purpose: Purpose) -> Provision {
@@ -72,4 +73,70 @@ test "more are set aside if adults may die before the day" {
 test "an overdue tray isn't counted on" {
   state = Lab { ..plain_lab(), broods: [Brood { ..brood(1, 50, 46), is_overdue: true }] }
   expect make_plan(state).trays(:breeders(0)).is_empty()
+}
+
+// ## Eggs
+
+test "eggs are started for the middle of the ages, or today if that has passed" {
+  plan = make_plan(Lab {
+    ..plain_lab(),
+    bookings: [booking(1, 30, 60), booking(2, 30, 44), booking(3, 30, 43)],
+  })
+
+  expect plan.of(:experiment(1)).start == Start { day: 15, eggs: 60 }
+  expect plan.of(:experiment(2)).start == Start { day: 0, eggs: 60 }
+  expect plan.of(:experiment(3)).start is none and plan.of(:experiment(3)).short() == 30
+}
+
+test "eggs make up only what the trays lack, and allow for the margin" {
+  state = Lab { ..plain_lab(), broods: [brood(1, 60, 0)], bookings: [booking(1, 30, 45)] }
+
+  // The tray gives 30 moths on day 42, of which that week's breeders take 10.
+  expect make_plan(state).of(:experiment(1)).start == Start { day: 0, eggs: 20 }
+
+  careful = Lab { ..state, broods: [], colony: Colony { ..plain_colony, margin_percent: 20 } }
+  expect make_plan(careful).of(:experiment(1)).start == Start { day: 0, eggs: 75 }
+}
+
+test "an empty lab is told to start eggs for its breeders in every week" {
+  by_day = make_plan(plain_lab()).eggs_by_day()
+  for week in 0..lab.weeks_ahead { expect by_day.any((day, _) => day / 7 == week) }
+}
+
+type DaysAhead = Int where 0 <= it <= 20
+type FewDays = Int where 0 <= it <= 9
+type FewMoths = Int where 1 <= it <= 40
+
+// The experiment is booked on the day `made_on`, with `slack` days more notice than it has to have.
+data Wish { made_on: DaysAhead, slack: DaysAhead, moths: FewMoths, min_age: FewDays, span: FewDays }
+
+fn Wish.day(self) -> Int { @made_on + 42 + @min_age + @slack }
+
+// Each day the keeper starts the eggs that the plan asks for. By the last day it's too late to
+// start more for some experiments and weeks, and those have to be covered by trays.
+test "a keeper who follows the plan has moths for every experiment and every week's breeders" (
+  wishes: [Wish; 5],
+  breeder_span: FewDays,
+) {
+  colony = Colony { ..plain_colony, breeder_ages: Ages { min_age: 1, max_age: 1 + breeder_span } }
+  rates = Survival { egg: 1, larva: 1, pupa: 0.5, adult_per_day: 1 }
+  var started = List<(Int, Int)>()
+  for today in 0..=41 {
+    var state = Lab { ..plain_lab(), colony, rates, monday: -(today % 7) }
+    for tray_id, (day, count) in started { state.broods.push(brood(tray_id, count, today - day)) }
+
+    for id, wish in wishes {
+      if wish.made_on > today { continue }
+      ages = Ages { min_age: wish.min_age, max_age: wish.min_age + wish.span }
+      state.bookings.push(Booking { id, day: wish.day() - today, moths: wish.moths, ages })
+    }
+
+    plan = make_plan(state)
+    for provision in plan.provisions {
+      is_before_first_moths = provision.demand.need.window.last + today < 42
+      expect provision.short() == 0 or is_before_first_moths
+    }
+
+    if plan.eggs_by_day().get(0) is some(count) { started.push((today, count)) }
+  }
 }
