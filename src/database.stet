@@ -143,5 +143,13 @@ pub Migrations is db.Schema {
         create index experiment_by_day on experiment (day, id)
         """,
     ),
+    db.step(
+      "index_for_plans",
+      """
+        create index cohort_living on cohort (tray_id) where living > 0;
+        create index entry_bred on entry (day) where kind = 'bred';
+        create index batch_by_day on batch (collected_on)
+        """,
+    ),
   ]
 }

@@ -1,5 +1,6 @@
 // The lab on one day, as a plan sees it: the moths that it will have, and those that it needs. Days
 // are counted from today.
+import sql { Row }
 import ./allocation { Lot, Need, Window }
 import ./census { Count }
 import ./colony { Ages, Colony }
@@ -8,9 +9,11 @@ import ./survival { Survival }
 
 // Living adults that emerged in one tray on one day.
 pub data Adults { batch_id: Int, tray_id: Int, day: Int, count: Count }
+pub Adults is Row
 
 // An experiment that's today or later, with the moths that it has yet to fly.
 pub data Booking { id: Int, day: Int, moths: Size, ages: Ages }
+pub Booking is Row
 
 pub data Lab {
   colony: Colony,

@@ -13,6 +13,7 @@ import server/http
 import ./access { Role }
 import ./accounts
 import ./database
+import ./planning
 import ./experiments
 import ./learning
 import ./colony_routes
@@ -30,6 +31,7 @@ fn add_routes(edit router: http.Router<Text>) {
   colony_routes.add_routes(edit router)
   learning.add_routes(edit router)
   experiments.add_routes(edit router)
+  planning.add_routes(edit router)
   router.health("/healthz", () => true)
 }
 

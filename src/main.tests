@@ -398,3 +398,49 @@ test "a researcher can't change the colony's records" {
     for path in ["/entries/1", "/batches/1"] { expect ann.delete(path).status() == 403 }
   })
 }
+
+// ## The plan
+
+fn plan() -> Reply { keeper().get("/plan") }
+
+test "the plan says how many eggs to start for an experiment, and assigns them once they are" {
+  with_server(() => {
+    _ = book(add_researcher("ann"), "2027-04-15", 30)
+
+    // 33 adults leave 30 after four days. Of the eggs 54% become adults, less a margin of 10%.
+    before = plan()
+    expect before.int_at("experiments.0.to_set_aside") == 33
+    expect before.json_at("experiments.0.start") == `{"day":"2027-03-01","eggs":68}`
+    expect before.json_at("eggs_to_start.0")
+      == `{"week_of":"2027-03-01","eggs":116,"days":[{"day":"2027-03-01","eggs":116}]}`
+    expect before.int_at("eggs_to_start.1.eggs") == 48 and before.int_at("eggs_to_start.size") == 26
+
+    _ = collect(116, add_incubator("A", 25))
+    after = plan()
+    expect after.int_at("eggs_to_start.0.eggs") == 0
+    expect after.int_at("breeders.6.assigned") == 23 and after.int_at("experiments.0.short") == 0
+    expect after.json_at("experiments.0.trays")
+      == `[{"batch_id":1,"tray_id":1,"emerge_on":"2027-04-12","is_forecast":true,"moths":33}]`
+
+    // Deaths come out of the experiment's moths, and not the breeders'.
+    _ = record(1, "deaths", `{"count":50,"stage":"egg"}`)
+    expect plan().int_at("breeders.6.assigned") == 23
+    expect plan().int_at("experiments.0.assigned") == 9
+  })
+}
+
+test "poor survival in one batch raises the eggs for the next" {
+  with_server(() => {
+    tray = collect(180, add_incubator("A", 25), "2027-02-24")
+    _ = record(tray, "deaths", `{"count":116,"stage":"egg"}`)
+    expect keeper().get("/survival").json_at("rates.egg") == "0.4000"
+    expect plan().int_at("eggs_to_start.2.eggs") == 95
+  })
+}
+
+test "an experiment on the last day of the calendar can be planned" {
+  with_server(() => {
+    _ = book(keeper(), "9999-12-31", 30)
+    expect plan().text_at("experiments.0.start.day") == "9999-11-16"
+  })
+}

@@ -1,0 +1,146 @@
+// Loads the lab as it is today, and shows the plan for it. A plan is never saved, so it always
+// follows the latest records.
+import format
+import json { Json }
+import time { Date }
+import server/db { Tx }
+import server/http
+import server/row
+import server/verbs { Verbs }
+import ./access { Member }
+import ./broods
+import ./calendar
+import ./colony_routes
+import ./lab { Adults, Booking, Lab }
+import ./learning
+import ./planner { Plan, Provision }
+
+pub fn add_routes(edit router: http.Router<Text>) {
+  router.with(http.Options { cpu: 10s }, group => group.read("GET /plan", show_plan))
+}
+
+pub fn load_lab(edit tx: Tx, today: Date) -> Lab {
+  colony = colony_routes.load(edit tx)
+  developing = broods.load(edit tx, colony.growth, today)
+  evidence = learning.load_evidence(edit tx, colony.growth, today, developing)
+
+  bred_this_week = row.required(tx.one<Size>("""
+    select coalesce(sum(count), 0)::bigint from {access.entries()}
+    where kind = 'bred' and day >= {today.monday()}
+    """))
+  adults = tx.all<Adults>("""
+    select batch_id, tray_id, emerged_on - {today}::date as day, living as count
+    from {access.cohorts()} where emerged_on is not null and living > 0 order by tray_id
+    """)
+  bookings = tx.all<Booking>("""
+    select id, day - {today}::date as day, moths, min_age, max_age
+    from {access.experiments()} where day >= {today} order by id
+    """)
+
+  Lab {
+    colony,
+    rates: evidence.survival(colony.guessed_survival),
+    monday: time.days_between(today, today.monday()),
+    bred_this_week,
+    broods: developing,
+    adults,
+    bookings,
+  }
+}
+
+fn show_plan(_: Member, request: http.Request) -> PlanView {
+  today = calendar.today()
+  state = db.snapshot(tx => load_lab(edit tx, today))
+  request.compute(() => view(planner.make_plan(state), state, today))
+}
+
+// ## How a plan is shown
+
+data PlanView is Json {
+  today: Date,
+  eggs_to_start: List<WeekView>,
+  experiments: List<ExperimentView>,
+  breeders: List<BreedersView>,
+}
+
+data WeekView is Json { week_of: Date, eggs: Int, days: List<StartView> }
+data StartView is Json { day: Date, eggs: Int }
+data ExperimentView is Json { id: Int, day: Date, provision: format.Flat<ProvisionView> }
+data BreedersView is Json { week_of: Date, provision: format.Flat<ProvisionView> }
+
+data ProvisionView is Json {
+  wanted: Int,
+  to_set_aside: Int,
+  assigned: Int,
+  trays: List<ShareView>,
+  start: StartView?,
+  short: Int,
+}
+
+data ShareView is Json {
+  batch_id: Int,
+  tray_id: Int,
+  emerge_on: Date,
+  is_forecast: Bool,
+  moths: Int,
+}
+
+fn view(plan: Plan, state: Lab, today: Date) -> PlanView {
+  days = Map.of(state.bookings, booking => (booking.id, calendar.after(today, booking.day)))
+  var shown = PlanView {
+    today,
+    eggs_to_start: view_weeks(plan, state.monday, today),
+    experiments: [],
+    breeders: [],
+  }
+
+  for each_one in plan.provisions {
+    provision = format.Flat(view_provision(each_one, today))
+    match each_one.demand.purpose {
+      :breeders(monday) =>
+        shown.breeders.push(BreedersView { week_of: calendar.after(today, monday), provision })
+      :experiment(id) => {
+        day = days.get(id) else panic("only bookings are planned for")
+        shown.experiments.push(ExperimentView { id, day, provision })
+      }
+    }
+  }
+
+  shown.experiments.sort_by(experiment => (experiment.day, experiment.id))
+  shown
+}
+
+fn view_weeks(plan: Plan, this_monday: Int, today: Date) -> List<WeekView> {
+  by_day = plan.eggs_by_day()
+  List.filled_by(lab.weeks_ahead, week => {
+    monday = this_monday + week * 7
+    var days = List<StartView>()
+    for day in monday..monday + 7 {
+      if by_day.get(day) is some(eggs) {
+        days.push(StartView { day: calendar.after(today, day), eggs })
+      }
+    }
+
+    WeekView { week_of: calendar.after(today, monday), eggs: days.sum(start => start.eggs), days }
+  })
+}
+
+fn view_provision(provision: Provision, today: Date) -> ProvisionView {
+  ProvisionView {
+    wanted: provision.demand.wanted,
+    to_set_aside: provision.demand.need.moths,
+    assigned: provision.assigned(),
+    trays: provision.shares.map(share => ShareView {
+      batch_id: share.source.batch_id,
+      tray_id: share.source.tray_id,
+      emerge_on: calendar.after(today, share.source.lot.day),
+      is_forecast: share.source.is_forecast,
+      moths: share.moths,
+    }),
+    start: provision.start.map(start => StartView {
+      day: calendar.after(today, start.day),
+      eggs: start.eggs,
+    }),
+    short: provision.short(),
+  }
+}
