@@ -12,6 +12,8 @@ pub data Ages { min_age: Age, max_age: Age }
 
 pub Ages is Json, Row
 
+pub fn Ages.allow(self, age: Int) -> Bool { @min_age <= age <= @max_age }
+
 // A number of adults that's asked for.
 pub type Moths = Int where 1 <= it <= 100_000
 

@@ -151,5 +151,13 @@ pub Migrations is db.Schema {
         create index batch_by_day on batch (collected_on)
         """,
     ),
+    db.step(
+      "add_flights",
+      """
+        alter table entry add experiment_id bigint references experiment,
+          add check ((kind = 'flown') = (experiment_id is not null));
+        create index entry_by_experiment on entry (experiment_id) where experiment_id is not null
+        """,
+    ),
   ]
 }

@@ -30,17 +30,27 @@ pub data Experiment is Json, Row {
   moths: Moths,
   ages: Ages,
   booked_by: Int,
+  flown: Size,
+}
+
+// Each experiment, with the number of moths that it has had.
+pub fn current() -> Rows<Experiment> {
+  """
+    select id, title, day, moths, min_age, max_age, booked_by,
+      (select coalesce(sum(count), 0)::bigint from {access.entries()}
+        where entry.experiment_id = experiment.id) as flown
+    from {access.experiments()}
+    """
 }
 
 pub fn find(edit tx: Tx, id: Int) -> Experiment {
-  tx.find<Experiment>(access.experiments(), id)
-    else fail error.new(404, "There's no such experiment.")
+  tx.find<Experiment>(current(), id) else fail error.new(404, "There's no such experiment.")
 }
 
 data Filter is http.Query { from: Date? = none }
 
 fn list_experiments(_: Member, filter: Filter, paging: owned.Wanted<100>) -> Page<Experiment> {
-  var rows = access.experiments()
+  var rows = current()
   if filter.from is some(day) { rows = rows.where("day >= {day}") }
 
   db.page<Experiment>(rows, "day, id", paging.page())
@@ -67,10 +77,17 @@ fn book(member: Member, edit tx: Tx, new: Booking) -> Created<Experiment> {
   Created(find(edit tx, id))
 }
 
+fn refuse_flown(flown: Size) {
+  if flown > 0 {
+    fail error.conflict("That experiment has flown moths.", code: "already_flown")
+  }
+}
+
 fn rebook(user: MaybeStaff<Text>, edit tx: Tx, id: Int, patch: http.Patch<Booking>) -> Experiment {
-  Experiment { title, day, moths, ages, .. } = find(edit tx, id)
+  Experiment { title, day, moths, ages, flown, .. } = find(edit tx, id)
   new = patch.applied_to(Booking { title, day, moths, ages })
   if new.day != day { refuse_past(new.day) }
+  if new.day != day or new.ages != ages { refuse_flown(flown) }
 
   tx.must_change("""
     update {access.experiments_to_change(user)}
@@ -82,5 +99,6 @@ fn rebook(user: MaybeStaff<Text>, edit tx: Tx, id: Int, patch: http.Patch<Bookin
 }
 
 fn cancel(user: MaybeStaff<Text>, edit tx: Tx, id: Int) {
+  refuse_flown(find(edit tx, id).flown)
   tx.must_change("delete from {access.experiments_to_change(user)} where id = {id}")
 }

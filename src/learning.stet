@@ -72,7 +72,7 @@ fn recorded_fates(totals: [Total]) -> BatchFates {
       :emerged => fates.emerged += total.count
       :died => fates.at(total.stage).died += total.count
       :transferred => fates.at(total.stage).transferred += total.count
-      :split | :bred => {}
+      :split | :bred | :flown => {}
     }
 
     if total.stage == :adult {

@@ -10,7 +10,7 @@ import ./census { Census, Cohort, Count, Place }
 import ./development { Stage }
 import ./trays { Tray }
 
-pub type Kind = emerged | split | died | transferred | bred
+pub type Kind = emerged | split | died | transferred | bred | flown
 pub Kind is Json, Row
 
 // Something that happened to some of a tray's insects. Adults have the day that they emerged on.
@@ -24,6 +24,7 @@ pub data Entry is Json, Row {
   stage: Stage?,
   emerged_on: Date?,
   new_tray_id: Int?,
+  experiment_id: Int?,
 }
 
 // Returns where the entry takes its insects from, and where it puts them.
@@ -37,7 +38,7 @@ fn Entry.places(self) -> (Place, Place) {
     }
     :died => (cohort, :dead)
     :transferred => (cohort, :transferred)
-    :bred => (cohort, :used)
+    :bred | :flown => (cohort, :used)
   }
 }
 
@@ -48,6 +49,7 @@ pub data NewEntry {
   stage: Stage?,
   emerged_on: Date?,
   new_tray_id: Int? = none,
+  experiment_id: Int? = none,
 }
 
 // Fails with 409 if the tray doesn't hold the insects.
@@ -59,9 +61,9 @@ pub fn record(edit tx: Tx, keeper: Keeper, tray: Tray, new: NewEntry) -> Entry {
   var counts = census_of(edit tx, tray.batch_id)
   entry = row.required(tx.execute_one<Entry>("""
     insert into {access.entries_to_change(keeper)}
-      (batch_id, tray_id, day, kind, count, stage, emerged_on, new_tray_id)
+      (batch_id, tray_id, day, kind, count, stage, emerged_on, new_tray_id, experiment_id)
     values ({tray.batch_id}, {tray.id}, {new.day}, {new.kind}, {new.count}, {new.stage},
-      {new.emerged_on}, {new.new_tray_id})
+      {new.emerged_on}, {new.new_tray_id}, {new.experiment_id})
     returning *
     """))
 
@@ -98,7 +100,7 @@ data Counted is Row { cohort: Cohort, living: Count }
 pub fn census_of(edit tx: Tx, batch_id: Int) -> Census {
   totals = row.required(tx.one<Totals>("""
     select eggs,
-      coalesce(sum(count) filter (where kind = 'bred'), 0)::bigint as used,
+      coalesce(sum(count) filter (where kind in ('bred', 'flown')), 0)::bigint as used,
       coalesce(sum(count) filter (where kind = 'died'), 0)::bigint as dead,
       coalesce(sum(count) filter (where kind = 'transferred'), 0)::bigint as transferred
     from {access.batches()} left join {access.entries()} on entry.batch_id = batch.id

@@ -13,6 +13,7 @@ import server/http
 import ./access { Role }
 import ./accounts
 import ./database
+import ./flights
 import ./planning
 import ./experiments
 import ./learning
@@ -32,6 +33,7 @@ fn add_routes(edit router: http.Router<Text>) {
   learning.add_routes(edit router)
   experiments.add_routes(edit router)
   planning.add_routes(edit router)
+  flights.add_routes(edit router)
   router.health("/healthz", () => true)
 }
 

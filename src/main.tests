@@ -5,7 +5,7 @@ import json
 import keys { FakeKeys }
 import tasks
 import server/db { Schema }
-import server/scenarios { Reply, TestClient, anonymous, as_user }
+import server/scenarios { Reply, TestClient, anonymous, as_user, kill, start, wait }
 import server/test_db
 
 with scenarios
@@ -386,7 +386,7 @@ test "a researcher can't change the colony's records" {
   with_server(() => {
     ann = add_researcher("ann")
     _ = record(collect(10, add_incubator("A", 25)), "emergences", `{"count":1}`)
-    for what in ["moves", "splits", "emergences", "deaths", "transfers", "breeders"] {
+    for what in ["moves", "splits", "emergences", "deaths", "transfers", "breeders", "flights"] {
       expect ann.post("/trays/1/{what}", `{}`).status() == 403
     }
 
@@ -442,5 +442,74 @@ test "an experiment on the last day of the calendar can be planned" {
   with_server(() => {
     _ = book(keeper(), "9999-12-31", 30)
     expect plan().text_at("experiments.0.start.day") == "9999-11-16"
+  })
+}
+
+// ## Flights
+
+// Tray 1 has 50 adults that are 3 days old, and experiment 1 wants 40 of them today. The week's 20
+// breeders need 23 set aside.
+fn set_up_flight_day() {
+  tray = collect(50, add_incubator("A", 25), "2024-01-15")
+  _ = record(tray, "emergences", `{"count":50,"day":"2027-02-26"}`)
+  _ = book(keeper(), "2027-03-01", 40)
+}
+
+fn fly(count: Int, experiment_id: Int = 1) -> Reply {
+  body = json.object().put("experiment_id", experiment_id).put("count", count)
+  record(1, "flights", body.put("emerged_on", "2027-02-26").finish())
+}
+
+test "an experiment can't take the breeders" {
+  with_server(() => {
+    set_up_flight_day()
+    expect plan().int_at("experiments.0.assigned") == 27
+    expect fly(28).text_at("error")
+      == "23 of those moths are reserved as breeders, which leaves 27."
+    expect fly(27).status() == 201
+    expect fly(1).text_at("code") == "reserved_for_breeding"
+
+    // Once the week's breeders are in their cage, the rest are free.
+    _ = record(1, "breeders", `{"count":20,"emerged_on":"2027-02-26"}`)
+    expect fly(4).text_at("code") == "too_few"
+    expect fly(3).status() == 201
+    expect counts(1) == [0, 50, 0, 0] and plan().int_at("experiments.0.short") == 10
+  })
+}
+
+test "experiments that take moths at once leave the breeders, even from different batches" {
+  with_server(() => {
+    set_up_flight_day()
+    _ = record(collect(50, 1, "2024-01-15"), "emergences", `{"count":50,"day":"2027-02-26"}`)
+    body = `{"experiment_id":1,"count":40,"emerged_on":"2027-02-26"}`
+    statuses = tasks.map_index(2, at => record(at + 1, "flights", body).status())
+    expect statuses.sorted() == [201, 409]
+  })
+}
+
+test "a flight is on its experiment's day, with moths of its ages, and then the booking stays" {
+  with_server(() => {
+    set_up_flight_day()
+    _ = book(keeper(), "2027-03-02", 10)
+    expect fly(5, experiment_id: 2).text_at("code") == "in_the_future"
+    _ = keeper().patch("/experiments/2", `{"day":"2027-03-01","ages":{"min_age":4}}`)
+    expect fly(5, experiment_id: 2).text_at("code") == "wrong_age"
+
+    _ = fly(5)
+    expect keeper().get("/experiments/1").int_at("flown") == 5
+    expect keeper().patch("/experiments/1", `{"day":"2027-03-05"}`).text_at("code")
+      == "already_flown"
+    expect keeper().delete("/experiments/1").text_at("code") == "already_flown"
+  })
+}
+
+test "a flight that's recorded late is believed, and the lack of breeders shows" {
+  with_server(() => {
+    set_up_flight_day()
+    kill()
+    wait(24h)
+    start([])
+    expect fly(40).text_at("day") == "2027-03-01"
+    expect plan().int_at("breeders.0.short") == 13 and plan().int_at("experiments.size") == 0
   })
 }

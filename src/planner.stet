@@ -99,3 +99,27 @@ fn allocate(lots: [Lot], breeders: [Demand], experiments: [Demand]) -> Allocatio
 
   shared_out
 }
+
+// ## Taking moths today
+
+pub data Reservation { breeders: Size, spare: Size }
+
+// Divides the adults that emerged in a tray on one day into those that the breeders can't do
+// without, and the rest.
+pub fn reservation_in(state: Lab, tray_id: Int, day: Int) -> Reservation {
+  supply = state.supply()
+  at = supply.find_where(source => {
+    source.tray_id == tray_id and source.lot.day == day and not source.is_forecast
+  }) else return Reservation { breeders: 0, spare: 0 }
+
+  weeks = state.breeder_demands(supply)
+  var lots = supply.map(source => source.lot)
+  with_them = count_breeders(lots, weeks)
+  lots[at].moths = 0
+  breeders = with_them - count_breeders(lots, weeks)
+  Reservation { breeders, spare: supply[at].lot.moths - breeders }
+}
+
+fn count_breeders(lots: [Lot], weeks: [Demand]) -> Int {
+  reserve(lots, weeks).stocks.sum(stock => stock.lot.moths - stock.spare)
+}

@@ -140,3 +140,29 @@ test "a keeper who follows the plan has moths for every experiment and every wee
     if plan.eggs_by_day().get(0) is some(count) { started.push((today, count)) }
   }
 }
+
+// ## Taking moths today
+
+fn Plan.breeders(self) -> List<Int> {
+  @provisions
+    .filter(each_one => each_one.demand.purpose is :breeders(_))
+    .map(week => week.assigned())
+}
+
+test "moths are spare exactly if taking them costs no week a breeder" (
+  cages: [(FewMoths, FewDays); 2],
+  pupae: (FewMoths, FewDays),
+  bred: FewDays,
+) {
+  var state = Lab { ..plain_lab(), monday: -5, bred_this_week: bred }
+  state.colony.breeders_per_week = 25
+  state.broods.push(brood(9, pupae.0, 42 - pupae.1))
+  for tray_id, (count, age) in cages { state.adults.push(adults(tray_id, count, age / 2)) }
+
+  before = make_plan(state).breeders()
+  spare = reservation_in(state, 0, state.adults[0].day).spare
+  for taken in 1..=cages[0].0 {
+    state.adults[0].count -= 1
+    expect (make_plan(state).breeders() == before) == (taken <= spare)
+  }
+}

@@ -11,6 +11,7 @@ import ./access { Member }
 import ./broods
 import ./calendar
 import ./colony_routes
+import ./experiments
 import ./lab { Adults, Booking, Lab }
 import ./learning
 import ./planner { Plan, Provision }
@@ -33,8 +34,8 @@ pub fn load_lab(edit tx: Tx, today: Date) -> Lab {
     from {access.cohorts()} where emerged_on is not null and living > 0 order by tray_id
     """)
   bookings = tx.all<Booking>("""
-    select id, day - {today}::date as day, moths, min_age, max_age
-    from {access.experiments()} where day >= {today} order by id
+    select id, day - {today}::date as day, greatest(moths - flown, 0) as moths, min_age, max_age
+    from {experiments.current()} experiment where day >= {today} order by id
     """)
 
   Lab {
