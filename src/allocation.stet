@@ -6,6 +6,9 @@ pub data Window { first: Int, last: Int }
 
 pub fn Window.has(self, day: Int) -> Bool { @first <= day <= @last }
 
+// The middle leaves the most room for a tray to be early or late.
+pub fn Window.middle(self) -> Int { (@first + @last).floor_div(2) }
+
 // Moths that have emerged, or are expected to, in one tray on one day.
 pub data Lot { day: Int, moths: Size }
 
@@ -16,9 +19,10 @@ pub type Stock {
   pub readonly lot: Lot,
   pub readonly shares: Map<Size, Size>,
   pub readonly spare: Size,
+  withdrawn: Size = 0,
 }
   // No moth is promised twice.
-  claim @shares.values().sum() + @spare == @lot.moths
+  claim @shares.values().sum() + @spare + @withdrawn == @lot.moths
 
 pub fn Stock.share(self, need: Int) -> Size { @shares.get(need) else 0 }
 
@@ -34,6 +38,13 @@ fn Stock.take_back(edit self, need: Size, moths: Size) {
 
   @shares.get_or_insert(need, 0) -= moths
   @spare += moths
+}
+
+fn Stock.withdraw(edit self, moths: Size) {
+  require moths <= @spare
+
+  @spare -= moths
+  @withdrawn += moths
 }
 
 pub type Allocation { pub readonly stocks: List<Stock>, pub readonly needs: List<Need> }
@@ -127,6 +138,16 @@ fn Allocation.give_spare(edit self, need: Size, wanted: Size) -> Size {
   }
 
   given
+}
+
+// Takes spare moths out of a lot, as when they're to emerge on another day.
+pub fn Allocation.withdraw(edit self, lot: Size, moths: Size) {
+  require lot < @stocks.size and moths <= @stocks[lot].spare
+
+  claim @needs == old @needs
+  claim every need: Int { @promised(need) == (old self).promised(need) }
+
+  @stocks[lot].withdraw(moths)
 }
 
 // ## Exchanges

@@ -30,16 +30,13 @@ pub fn Rearing.start_for(self, lacking: Size, window: Window, aim: Int) -> Start
   Start { day: max(aim - @days, 0), eggs: survival.needed_for(lacking, @chance) }
 }
 
-// The middle of the window leaves the most room for a tray to be early or late.
-pub fn aim_for_experiment(window: Window) -> Int { (window.first + window.last).floor_div(2) }
-
 // Breeders take any moths that suit them. If their own eggs were started after an experiment's,
 // they'd take the experiment's moths in between, and it might then be too late to start more. So
-// theirs are no later than any that are planned for experiments in their window. They're also
-// before next week's window opens, for the same reason.
-pub fn aim_for_breeders(window: Window, experiments_emerge_on: [Int]) -> Int {
-  var aim = min(aim_for_experiment(window), window.first + 6)
-  for day in experiments_emerge_on {
+// theirs are no later than any moths that the plan steers into their window for others. They're
+// also before next week's window opens, for the same reason.
+pub fn aim_for_breeders(window: Window, others_emerge_on: [Int]) -> Int {
+  var aim = min(window.middle(), window.first + 6)
+  for day in others_emerge_on {
     if window.has(day) { aim = min(aim, day) }
   }
 

@@ -5,6 +5,7 @@ import ./allocation { Lot, Need, Window }
 import ./census { Count }
 import ./colony { Ages, Colony }
 import ./forecast { Brood }
+import ./moves { Shelf }
 import ./survival { Survival }
 
 // Living adults that emerged in one tray on one day.
@@ -23,6 +24,7 @@ pub data Lab {
   broods: List<Brood> = [],
   adults: List<Adults> = [],
   bookings: List<Booking> = [],
+  shelves: List<Shelf> = [],
 }
 
 // ## Supply

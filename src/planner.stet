@@ -3,15 +3,22 @@ import ./allocation { Allocation, Lot }
 import ./eggs { Rearing, Start }
 import ./forecast
 import ./lab { Demand, Lab, Source }
+import ./moves { Moves }
+import ./rescue { Rescue }
 
 pub data Share { source: Source, moths: Size }
 
 // How one demand is to be met.
-pub data Provision { demand: Demand, shares: List<Share> = [], start: Start? = none }
+pub data Provision {
+  demand: Demand,
+  shares: List<Share> = [],
+  from_moves: Size = 0,
+  start: Start? = none,
+}
 
 pub fn Provision.assigned(self) -> Int { @shares.sum(share => share.moths) }
 
-fn Provision.lacking(self) -> Size { @demand.need.moths - @assigned() }
+fn Provision.lacking(self) -> Size { @demand.need.moths - @assigned() - @from_moves }
 
 // Returns how many moths it will lack even if the plan is followed.
 pub fn Provision.short(self) -> Size {
@@ -19,12 +26,19 @@ pub fn Provision.short(self) -> Size {
 }
 
 // Each week's breeders are in order, and then the experiments as they were served.
-pub data Plan { provisions: List<Provision> }
+pub data Plan { provisions: List<Provision>, moves: Moves }
 
 pub fn make_plan(state: Lab) -> Plan {
   supply = state.supply()
   (breeders, experiments) = (state.breeder_demands(supply), state.experiment_demands())
-  shared_out = allocate(supply.map(source => source.lot), breeders, experiments)
+  rearing = Rearing {
+    days: state.colony.days_to_rear(),
+    chance: forecast.chance_to_emerge(state.colony, state.rates, 0),
+  }
+
+  var rescuer = Rescue(state, supply, experiments)
+  lots = supply.map(source => source.lot)
+  shared_out = allocate(lots, breeders, experiments, rearing, edit rescuer)
 
   var provisions = (breeders + experiments).map(demand => Provision { demand })
   for at, stock in shared_out.stocks {
@@ -35,23 +49,24 @@ pub fn make_plan(state: Lab) -> Plan {
     }
   }
 
-  chance = forecast.chance_to_emerge(state.colony, state.rates, 0)
-  add_starts(edit provisions, breeders.size, Rearing { days: state.colony.days_to_rear(), chance })
-  Plan { provisions }
+  for move in rescuer.moves.list { provisions[move.need].from_moves += move.moths }
+
+  var plan = Plan { provisions, moves: rescuer.moves }
+  plan.add_starts(breeders.size, rearing)
+  plan
 }
 
-fn add_starts(edit provisions: List<Provision>, weeks: Size, rearing: Rearing) {
-  var experiments_emerge_on = List<Int>()
-  for edit experiment in provisions[weeks..] {
+fn Plan.add_starts(edit self, weeks: Size, rearing: Rearing) {
+  var others_emerge_on = @moves.list.map(move => move.day)
+  for edit experiment in @provisions[weeks..] {
     window = experiment.demand.need.window
-    experiment.start =
-      rearing.start_for(experiment.lacking(), window, eggs.aim_for_experiment(window))
-    if experiment.start is some(start) { experiments_emerge_on.push(start.day + rearing.days) }
+    experiment.start = rearing.start_for(experiment.lacking(), window, window.middle())
+    if experiment.start is some(start) { others_emerge_on.push(start.day + rearing.days) }
   }
 
-  for edit week in provisions[..weeks] {
+  for edit week in @provisions[..weeks] {
     window = week.demand.need.window
-    aim = eggs.aim_for_breeders(window, experiments_emerge_on)
+    aim = eggs.aim_for_breeders(window, others_emerge_on)
     week.start = rearing.start_for(week.lacking(), window, aim)
   }
 }
@@ -80,7 +95,14 @@ fn reserve(lots: [Lot], breeders: [Demand]) -> Allocation {
   reserved
 }
 
-fn allocate(lots: [Lot], breeders: [Demand], experiments: [Demand]) -> Allocation {
+// Moves for the breeders are chosen before any experiment is served, so they have first pick too.
+fn allocate(
+  lots: [Lot],
+  breeders: [Demand],
+  experiments: [Demand],
+  rearing: Rearing,
+  edit rescuer: Rescue,
+) -> Allocation {
   // No experiment costs any week a breeder.
   claim every week in 0..breeders.size {
     result.promised(week) == reserve(lots, breeders).promised(week)
@@ -88,6 +110,8 @@ fn allocate(lots: [Lot], breeders: [Demand], experiments: [Demand]) -> Allocatio
 
   var shared_out = reserve(lots, breeders)
   spec reserved = shared_out
+  help_the_late(edit shared_out, 0, rearing, edit rescuer)
+
   for experiment in experiments {
     invariant shared_out.needs.size >= breeders.size
     invariant every week in 0..breeders.size {
@@ -97,7 +121,21 @@ fn allocate(lots: [Lot], breeders: [Demand], experiments: [Demand]) -> Allocatio
     shared_out.add(experiment.need)
   }
 
+  help_the_late(edit shared_out, breeders.size, rearing, edit rescuer)
   shared_out
+}
+
+// Looks for moves for each need, from the position `first` on, that new eggs would be too late for.
+fn help_the_late(edit shared_out: Allocation, first: Size, rearing: Rearing, edit rescuer: Rescue) {
+  claim shared_out.needs == (old shared_out).needs
+  claim every need: Int { shared_out.promised(need) == (old shared_out).promised(need) }
+
+  for late in first..shared_out.needs.size {
+    invariant shared_out.needs == (old shared_out).needs
+    invariant every need: Int { shared_out.promised(need) == (old shared_out).promised(need) }
+
+    if rearing.is_too_late(shared_out.needs[late].window) { rescuer.help(edit shared_out, late) }
+  }
 }
 
 // ## Taking moths today

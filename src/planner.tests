@@ -1,7 +1,9 @@
 import ./colony { Ages, Colony }
+import ./development { Celsius }
 import ./fixtures { adults, booking, brood, even_odds, plain_colony, plain_lab }
 import ./forecast { Brood }
 import ./lab { Adults, Booking, Purpose }
+import ./moves { Shelf }
 import ./survival { Survival }
 
 fn Plan.of(self, purpose: Purpose) -> Provision {
@@ -139,6 +141,97 @@ test "a keeper who follows the plan has moths for every experiment and every wee
 
     if plan.eggs_by_day().get(0) is some(count) { started.push((today, count)) }
   }
+}
+
+// ## Moves
+
+fn shelf(incubator_id: Int, celsius: Celsius, room: Size = 5) -> Shelf {
+  Shelf { incubator_id, celsius, capacity: 3 + room, trays: 3 }
+}
+
+// Trays 10 to 15 have just the breeders for the first six weeks. Tray 1 has 50 pupae that would
+// emerge on day 20, or on day 15 at 30 °C, or on day 30 at 20 °C.
+fn lab_with_pupae(bookings: List<Booking>, shelves: List<Shelf>) -> Lab {
+  var broods = List.filled_by(6, week => brood(week + 10, 10, min(45 - week * 7, 42)))
+  for edit breeders in broods {
+    breeders.count =
+      survival.needed_for(10, forecast.chance_to_emerge(plain_colony, even_odds, breeders.heat))
+  }
+
+  Lab { ..plain_lab(), broods: broods + [brood(1, 50, 22)], bookings, shelves }
+}
+
+// Returns each move's tray, number of insects and incubator.
+fn Plan.moved(self) -> List<(Int, Int, Int)> {
+  @moves.list.map(move => (move.tray_id, Int(move.count), @moves.shelves[move.to].incubator_id))
+}
+
+test "spare pupae are split between a warmer shelf and a cooler one" {
+  bookings: List<Booking> = [booking(1, 20, 18), booking(2, 20, 33), booking(3, 15, 23)]
+  plan = make_plan(lab_with_pupae(bookings, [shelf(1, 25), shelf(2, 30), shelf(3, 20)]))
+
+  // Experiment 3 can use them where they are, so it keeps its 15.
+  expect plan.moved() == [(1, 20, 2), (1, 15, 3)]
+  expect [1, 2, 3].map(id => plan.of(:experiment(id)).short()) == [0, 5, 0]
+}
+
+test "nothing is moved to a shelf that's too warm or full" {
+  bookings: List<Booking> = [booking(1, 20, 18), booking(2, 20, 18)]
+  for refused in [shelf(2, 30.1), shelf(2, 30, room: 0), Shelf { ..shelf(2, 30), capacity: 1 }] {
+    expect make_plan(lab_with_pupae(bookings, [refused])).moved().is_empty()
+  }
+
+  expect make_plan(lab_with_pupae(bookings, [shelf(2, 30, room: 1)])).moved() == [(1, 20, 2)]
+}
+
+test "a tray is moved for the breeders, even if an experiment could have used it where it is" {
+  var state = lab_with_pupae([booking(1, 50, 23)], [shelf(2, 20)])
+  state.broods.retain(breeders => breeders.tray_id != 15)
+  plan = make_plan(state)
+  expect plan.of(:breeders(35)).from_moves == 10 and plan.of(:experiment(1)).short() == 10
+}
+
+test "a tray that's held in the cold is brought out whole" {
+  var state = lab_with_pupae([booking(1, 50, 23)], [shelf(1, 25)])
+  state.broods[6].celsius = 4
+  plan = make_plan(state)
+  expect plan.moved() == [(1, 50, 1)] and not plan.moves.list[0].is_split
+}
+
+type DaysOld = Int where 0 <= it <= 42
+type Warmth = Int where 15 <= it <= 33
+
+test "a keeper who makes the moves stays within the limits, and gets what the plan promised" (
+  trays: [(FewMoths, DaysOld); 6],
+  wishes: [(FewMoths, DaysOld); 4],
+  incubators: [(Warmth, FewDays); 3],
+) {
+  var state = plain_lab()
+  state.colony.breeders_per_week = 3
+  for id, (count, days_old) in trays { state.broods.push(brood(id, count * 3, days_old)) }
+  for id, (moths, day) in wishes { state.bookings.push(booking(id, moths, day + 4)) }
+  for id, (warmth, room) in incubators {
+    state.shelves.push(shelf(id + 2, Celsius.units(warmth * 10), room / 2))
+  }
+
+  plan = make_plan(state)
+  for move in plan.moves.list {
+    edit destination = state.shelves[move.to]
+    destination.trays += 1
+    expect destination.trays <= destination.capacity and 18 <= destination.celsius <= 30
+
+    expect state.broods[move.tray_id].count >= move.count
+    state.broods[move.tray_id].count -= move.count
+    moved = Brood { ..state.broods[move.tray_id], count: move.count, celsius: destination.celsius }
+    state.broods.push(Brood { ..moved, tray_id: state.broods.size })
+  }
+
+  if plan.eggs_by_day().get(0) is some(count) { state.broods.push(brood(99, count, 0)) }
+
+  // The lists are compared in order of priority, since a moved tray may help an earlier demand too.
+  followed = make_plan(Lab { ..state, shelves: [] })
+  shortfalls = plan.provisions.map(each_one => followed.of(each_one.demand.purpose).short())
+  expect shortfalls <= plan.provisions.map(each_one => each_one.short())
 }
 
 // ## Taking moths today

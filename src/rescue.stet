@@ -1,0 +1,128 @@
+// Finds moves for needs that new eggs would be too late for. It only moves insects that no need has
+// been promised, and splits them off if the rest of their tray should stay.
+import ./allocation { Allocation, Window }
+import ./census { Count }
+import ./forecast { Brood }
+import ./lab { Demand, Lab, Source }
+import ./moves { Move, Moves, Shelf }
+import ./survival { Chance }
+
+// A tray that could be moved. One that's held in the cold has no lot.
+data Movable { brood: Brood, chance: Chance, lot: Size?, unmoved: Count, suits_experiment: Bool }
+
+// A tray and a shelf, by their positions, and the day that it would emerge there.
+data Choice { tray: Size, shelf: Size, day: Int }
+
+pub type Rescue {
+  pub readonly moves: Moves,
+  trays: List<Movable>,
+  choices_by_day: Map<Int, List<Choice>>,
+}
+
+pub fn Rescue.new(state: Lab, supply: [Source], experiments: [Demand]) -> Rescue {
+  var lots = Map<Int, Size>()
+  for at, source in supply {
+    if source.is_forecast { lots[source.tray_id] = at }
+  }
+
+  // It's too late to steer a tray whose adults have begun to emerge, or should have.
+  trays = state.broods.filter(brood => brood.emerged == 0 and not brood.is_overdue).map(brood => {
+    lot = lots.get(brood.tray_id)
+    Movable {
+      brood,
+      chance: forecast.chance_to_emerge(state.colony, state.rates, brood.heat),
+      lot,
+      unmoved: brood.count,
+      suits_experiment: lot is some(at)
+        and experiments.any(experiment => experiment.need.window.has(supply[at].lot.day)),
+    }
+  })
+
+  none_yet = Moves(state.colony.limits, state.shelves)
+  var choices_by_day = Map<Int, List<Choice>>()
+  for shelf, Shelf { celsius, .. } in state.shelves {
+    if not none_yet.can_go_to(shelf) { continue }
+
+    for tray, movable in trays {
+      day = state.colony.growth.days_to_emerge(movable.brood.heat, celsius) else continue
+      choices_by_day.get_or_insert(day, []).push(Choice { tray, shelf, day })
+    }
+  }
+
+  Rescue { moves: none_yet, trays, choices_by_day }
+}
+
+// Suggests moves that make up as much as they can of what a need lacks.
+pub fn Rescue.help(edit self, edit shared_out: Allocation, need: Size) {
+  // A move never costs a need any of the moths that it was promised.
+  claim shared_out.needs == (old shared_out).needs
+  claim every other: Int {
+    shared_out.promised(other) == (old shared_out).promised(other)
+  }
+
+  var lacking = shared_out.needs[need].moths - shared_out.served(need)
+  if lacking == 0 { return }
+
+  for choice in @best_first(shared_out, shared_out.needs[need].window, lacking) {
+    invariant shared_out.needs == (old shared_out).needs
+    invariant every other: Int {
+      shared_out.promised(other) == (old shared_out).promised(other)
+    }
+
+    if not @moves.can_go_to(choice.shelf) { continue }
+
+    edit tray = @trays[choice.tray]
+    moths = min(tray.spare_moths(shared_out), lacking)
+    if moths == 0 { continue }
+
+    count = survival.needed_for(moths, tray.chance)
+    @moves.add(Move {
+      tray_id: tray.brood.tray_id,
+      from_incubator_id: tray.brood.incubator_id,
+      count,
+      is_split: count < tray.brood.count,
+      to: choice.shelf,
+      need,
+      day: choice.day,
+      moths,
+    })
+
+    expected = tray.expected_moths()
+    tray.unmoved -= count
+    if tray.lot is some(lot) { shared_out.withdraw(lot, expected - tray.expected_moths()) }
+
+    lacking -= moths
+    if lacking == 0 { return }
+  }
+}
+
+// It prefers a tray that no experiment could use where it is, then the fewest moves, then the
+// middle of the window, and then the gentlest change of temperature.
+fn Rescue.best_first(self, shared_out: Allocation, window: Window, lacking: Int) -> List<Choice> {
+  var choices = List<Choice>()
+  for day in max(window.first, 0)..=window.last {
+    for choice in @choices_by_day.get(day) else continue {
+      if @moves.can_go_to(choice.shelf) and @trays[choice.tray].spare_moths(shared_out) > 0 {
+        choices.push(choice)
+      }
+    }
+  }
+
+  choices.sorted_by(choice => {
+    tray = @trays[choice.tray]
+    (
+      tray.suits_experiment,
+      -min(tray.spare_moths(shared_out), lacking),
+      (choice.day - window.middle()).abs(),
+      (@moves.shelves[choice.shelf].celsius.units - tray.brood.celsius.units).abs(),
+    )
+  })
+}
+
+fn Movable.expected_moths(self) -> Size { survival.survivors(@unmoved, @chance) }
+
+// Returns the adults to be had from the insects that can go, once enough are left for its promises.
+fn Movable.spare_moths(self, shared_out: Allocation) -> Size {
+  promised = if @lot is some(lot) { @expected_moths() - shared_out.stocks[lot].spare } else { 0 }
+  survival.survivors(@unmoved - survival.needed_for(promised, @chance), @chance)
+}
