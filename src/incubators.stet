@@ -33,7 +33,7 @@ pub data Incubator is Json, Row {
 }
 
 // Each incubator as it is now. It gets its first reading when it's added, so it always has one.
-fn current() -> Rows<Incubator> {
+pub fn current() -> Rows<Incubator> {
   """
     select id, name, capacity,
       (select celsius from {access.readings()} where reading.incubator_id = incubator.id

@@ -445,6 +445,57 @@ test "an experiment on the last day of the calendar can be planned" {
   })
 }
 
+// ## Moves
+
+// Tray 1 has 200 young pupae that are due on March 21, which is five days too late for the
+// experiment.
+fn set_up_late_pupae() {
+  _ = collect(200, add_incubator("A", 25), "2027-02-07")
+  _ = keeper().patch("/colony", `{"breeders_per_week":1}`)
+  _ = book(keeper(), "2027-03-18", 30)
+}
+
+fn move_for_experiment() -> Text? {
+  reply = plan()
+  moves = List.filled_by(reply.int_at("moves.size"), at => reply.json_at("moves.{at}"))
+  moves.first_where(suggested => suggested.contains("for_experiment_id"))
+}
+
+test "a suggested split, once it's made, provides for the experiment" {
+  with_server(() => {
+    set_up_late_pupae()
+    expect plan().int_at("experiments.0.short") == 33
+    _ = add_incubator("Warm", 30)
+    expect plan().int_at("experiments.0.from_moves") == 33
+    expect move_for_experiment()
+      == `{"tray_id":1,"count":41,"is_split":true,"from_incubator_id":1,"to_incubator_id":2,`
+        + `"to_celsius":30.0,"emerge_on":"2027-03-16","moths":33,"for_experiment_id":1}`
+
+    // Three more are to be moved for the breeders of March 15, who would otherwise take these.
+    expect plan().int_at("moves.0.count") == 3
+    _ = record(1, "splits", `{"count":44,"incubator_id":2}`)
+    expect plan().int_at("experiments.0.assigned") == 33 and move_for_experiment() is none
+  })
+}
+
+test "no move is suggested past the keeper's limits, or to an incubator that's full" {
+  with_server(() => {
+    set_up_late_pupae()
+    warm = add_incubator("Warm", 30, capacity: 1)
+    _ = keeper().patch("/colony", `{"limits":{"max_celsius":29.9}}`)
+    expect plan().int_at("moves.size") == 0
+    expect plan().json_at("incubators.1.is_within_limits") == "false"
+    _ = keeper().patch("/colony", `{"limits":{"max_celsius":30}}`)
+
+    // A tray takes up space for as long as anything in it is alive.
+    blocker = collect(5, warm, "2026-12-01")
+    expect plan().json_at("overdue_trays") == "[{blocker}]"
+    expect plan().int_at("moves.size") == 0 and plan().int_at("incubators.1.trays") == 1
+    _ = record(blocker, "deaths", `{"count":5,"stage":"pupa"}`)
+    expect plan().int_at("moves.size") == 1
+  })
+}
+
 // ## Flights
 
 // Tray 1 has 50 adults that are 3 days old, and experiment 1 wants 40 of them today. The week's 20

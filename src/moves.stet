@@ -1,4 +1,5 @@
 // The moves that a plan suggests. Whatever chooses them, only safe ones can be listed here.
+import json { Json }
 import sql { Row }
 import ./census { Count }
 import ./colony { Limits }
@@ -6,7 +7,7 @@ import ./development { Celsius }
 
 // An incubator as it is now. Only trays with living insects take up space.
 pub data Shelf { incubator_id: Int, celsius: Celsius, capacity: Size, trays: Size }
-pub Shelf is Row
+pub Shelf is Json, Row
 
 // Takes `count` insects to the shelf at position `to`, either in their tray or split into a new
 // one. They should give `moths` adults on `day`, for the need at position `need`.

@@ -11,10 +11,14 @@ import ./access { Member }
 import ./broods
 import ./calendar
 import ./colony_routes
+import ./development { Celsius }
 import ./experiments
+import ./incubators
 import ./lab { Adults, Booking, Lab }
 import ./learning
+import ./moves { Move, Shelf }
 import ./planner { Plan, Provision }
+import ./trays
 
 pub fn add_routes(edit router: http.Router<Text>) {
   router.with(http.Options { cpu: 10s }, group => group.read("GET /plan", show_plan))
@@ -46,7 +50,20 @@ pub fn load_lab(edit tx: Tx, today: Date) -> Lab {
     broods: developing,
     adults,
     bookings,
+    shelves: load_shelves(edit tx),
   }
+}
+
+fn load_shelves(edit tx: Tx) -> List<Shelf> {
+  tx.all<Shelf>("""
+    select incubator.id as incubator_id, celsius, capacity, coalesce(held.trays, 0) as trays
+    from {incubators.current()} incubator left join (
+      select tray.incubator_id, count(*) as trays from {trays.current()} tray
+      where tray.id in (select cohort.tray_id from {access.cohorts()} where cohort.living > 0)
+      group by tray.incubator_id
+    ) held on held.incubator_id = incubator.id
+    order by incubator.id
+    """)
 }
 
 fn show_plan(_: Member, request: http.Request) -> PlanView {
@@ -62,6 +79,9 @@ data PlanView is Json {
   eggs_to_start: List<WeekView>,
   experiments: List<ExperimentView>,
   breeders: List<BreedersView>,
+  moves: List<MoveView>,
+  incubators: List<ShelfView>,
+  overdue_trays: List<Int>,
 }
 
 data WeekView is Json { week_of: Date, eggs: Int, days: List<StartView> }
@@ -74,6 +94,7 @@ data ProvisionView is Json {
   to_set_aside: Int,
   assigned: Int,
   trays: List<ShareView>,
+  from_moves: Int,
   start: StartView?,
   short: Int,
 }
@@ -86,6 +107,22 @@ data ShareView is Json {
   moths: Int,
 }
 
+// It's either for an experiment, or for the breeders of a week.
+data MoveView is Json {
+  tray_id: Int,
+  count: Int,
+  is_split: Bool,
+  from_incubator_id: Int,
+  to_incubator_id: Int,
+  to_celsius: Celsius,
+  emerge_on: Date,
+  moths: Int,
+  for_experiment_id: Int?,
+  for_breeders_of: Date?,
+}
+
+data ShelfView is Json { shelf: format.Flat<Shelf>, is_within_limits: Bool }
+
 fn view(plan: Plan, state: Lab, today: Date) -> PlanView {
   days = Map.of(state.bookings, booking => (booking.id, calendar.after(today, booking.day)))
   var shown = PlanView {
@@ -93,6 +130,12 @@ fn view(plan: Plan, state: Lab, today: Date) -> PlanView {
     eggs_to_start: view_weeks(plan, state.monday, today),
     experiments: [],
     breeders: [],
+    moves: plan.moves.list.map(move => view_move(move, plan, today)),
+    incubators: state.shelves.map(shelf => ShelfView {
+      shelf: format.Flat(shelf),
+      is_within_limits: state.colony.limits.allow(shelf.celsius),
+    }),
+    overdue_trays: state.broods.filter(brood => brood.is_overdue).map(brood => brood.tray_id),
   }
 
   for each_one in plan.provisions {
@@ -138,10 +181,31 @@ fn view_provision(provision: Provision, today: Date) -> ProvisionView {
       is_forecast: share.source.is_forecast,
       moths: share.moths,
     }),
+    from_moves: provision.from_moves,
     start: provision.start.map(start => StartView {
       day: calendar.after(today, start.day),
       eggs: start.eggs,
     }),
     short: provision.short(),
+  }
+}
+
+fn view_move(move: Move, plan: Plan, today: Date) -> MoveView {
+  (shelf, purpose) = (plan.moves.shelves[move.to], plan.provisions[move.need].demand.purpose)
+  MoveView {
+    tray_id: move.tray_id,
+    count: move.count,
+    is_split: move.is_split,
+    from_incubator_id: move.from_incubator_id,
+    to_incubator_id: shelf.incubator_id,
+    to_celsius: shelf.celsius,
+    emerge_on: calendar.after(today, move.day),
+    moths: move.moths,
+    for_experiment_id: if purpose is :experiment(id) { id } else { none },
+    for_breeders_of: if purpose is :breeders(monday) {
+      calendar.after(today, monday)
+    } else {
+      none
+    },
   }
 }
