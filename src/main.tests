@@ -455,26 +455,19 @@ fn set_up_late_pupae() {
   _ = book(keeper(), "2027-03-18", 30)
 }
 
-fn move_for_experiment() -> Text? {
-  reply = plan()
-  moves = List.filled_by(reply.int_at("moves.size"), at => reply.json_at("moves.{at}"))
-  moves.first_where(suggested => suggested.contains("for_experiment_id"))
-}
-
 test "a suggested split, once it's made, provides for the experiment" {
   with_server(() => {
     set_up_late_pupae()
     expect plan().int_at("experiments.0.short") == 33
     _ = add_incubator("Warm", 30)
     expect plan().int_at("experiments.0.from_moves") == 33
-    expect move_for_experiment()
-      == `{"tray_id":1,"count":41,"is_split":true,"from_incubator_id":1,"to_incubator_id":2,`
-        + `"to_celsius":30.0,"emerge_on":"2027-03-16","moths":33,"for_experiment_id":1}`
+    expect plan().json_at("moves")
+      == `[{"tray_id":1,"count":44,"is_split":true,"from_incubator_id":1,"to_incubator_id":2,`
+        + `"to_celsius":30.0,"emerge_on":"2027-03-16",`
+        + `"helps":[{"breeders_of":"2027-03-15","moths":2},{"experiment_id":1,"moths":33}]}]`
 
-    // Three more are to be moved for the breeders of March 15, who would otherwise take these.
-    expect plan().int_at("moves.0.count") == 3
     _ = record(1, "splits", `{"count":44,"incubator_id":2}`)
-    expect plan().int_at("experiments.0.assigned") == 33 and move_for_experiment() is none
+    expect plan().int_at("experiments.0.assigned") == 33 and plan().int_at("moves.size") == 0
   })
 }
 

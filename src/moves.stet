@@ -9,18 +9,25 @@ import ./development { Celsius }
 pub data Shelf { incubator_id: Int, celsius: Celsius, capacity: Size, trays: Size }
 pub Shelf is Json, Row
 
-// Takes `count` insects to the shelf at position `to`, either in their tray or split into a new
-// one. They should give `moths` adults on `day`, for the need at position `need`.
+// Some insects that are moved for the need at position `need`, and the adults that they should
+// give.
+pub data Help { need: Size, count: Count, moths: Size }
+
+// Takes insects from a tray that has `tray_count` to the shelf at position `to`, where they should
+// emerge on `day`.
 pub data Move {
   tray_id: Int,
+  tray_count: Count,
   from_incubator_id: Int,
-  count: Count,
-  is_split: Bool,
   to: Size,
-  need: Size,
   day: Int,
-  moths: Size,
+  helps: List<Help> = [],
 }
+
+pub fn Move.count(self) -> Int { @helps.sum(help => help.count) }
+
+// Unless the whole tray goes, they're split into a new one.
+pub fn Move.is_split(self) -> Bool { @count() < @tray_count }
 
 // The space that a tray leaves isn't offered to another. So a keeper can make any of the moves, in
 // any order.
@@ -59,3 +66,6 @@ pub fn Moves.add(edit self, move: Move) {
   @arrivals[move.to] += 1
   @list.push(move)
 }
+
+// More insects can join a move that's listed, since they share its tray.
+pub fn Moves.add_help(edit self, at: Size, help: Help) { @list[at].helps.push(help) }

@@ -49,7 +49,9 @@ pub fn make_plan(state: Lab) -> Plan {
     }
   }
 
-  for move in rescuer.moves.list { provisions[move.need].from_moves += move.moths }
+  for move in rescuer.moves.list {
+    for help in move.helps { provisions[help.need].from_moves += help.moths }
+  }
 
   var plan = Plan { provisions, moves: rescuer.moves }
   plan.add_starts(breeders.size, rearing)

@@ -163,7 +163,7 @@ fn lab_with_pupae(bookings: List<Booking>, shelves: List<Shelf>) -> Lab {
 
 // Returns each move's tray, number of insects and incubator.
 fn Plan.moved(self) -> List<(Int, Int, Int)> {
-  @moves.list.map(move => (move.tray_id, Int(move.count), @moves.shelves[move.to].incubator_id))
+  @moves.list.map(move => (move.tray_id, move.count(), @moves.shelves[move.to].incubator_id))
 }
 
 test "spare pupae are split between a warmer shelf and a cooler one" {
@@ -181,7 +181,12 @@ test "nothing is moved to a shelf that's too warm or full" {
     expect make_plan(lab_with_pupae(bookings, [refused])).moved().is_empty()
   }
 
-  expect make_plan(lab_with_pupae(bookings, [shelf(2, 30, room: 1)])).moved() == [(1, 20, 2)]
+  // Insects from one tray share the last place, but those from another can't.
+  var state = lab_with_pupae(bookings, [shelf(2, 30, room: 1)])
+  expect make_plan(state).moved() == [(1, 40, 2)]
+  state.broods[6].count = 20
+  state.broods.push(brood(2, 20, 22))
+  expect make_plan(state).moved() == [(1, 20, 2)]
 }
 
 test "a tray is moved for the breeders, even if an experiment could have used it where it is" {
@@ -195,7 +200,7 @@ test "a tray that's held in the cold is brought out whole" {
   var state = lab_with_pupae([booking(1, 50, 23)], [shelf(1, 25)])
   state.broods[6].celsius = 4
   plan = make_plan(state)
-  expect plan.moved() == [(1, 50, 1)] and not plan.moves.list[0].is_split
+  expect plan.moved() == [(1, 50, 1)] and not plan.moves.list[0].is_split()
 }
 
 type DaysOld = Int where 0 <= it <= 42
@@ -220,9 +225,14 @@ test "a keeper who makes the moves stays within the limits, and gets what the pl
     destination.trays += 1
     expect destination.trays <= destination.capacity and 18 <= destination.celsius <= 30
 
-    expect state.broods[move.tray_id].count >= move.count
-    state.broods[move.tray_id].count -= move.count
-    moved = Brood { ..state.broods[move.tray_id], count: move.count, celsius: destination.celsius }
+    expect state.broods[move.tray_id].count >= move.count()
+    state.broods[move.tray_id].count -= move.count()
+    moved = Brood {
+      ..state.broods[move.tray_id],
+      count: move.count(),
+      celsius: destination.celsius,
+    }
+
     state.broods.push(Brood { ..moved, tray_id: state.broods.size })
   }
 

@@ -107,7 +107,6 @@ data ShareView is Json {
   moths: Int,
 }
 
-// It's either for an experiment, or for the breeders of a week.
 data MoveView is Json {
   tray_id: Int,
   count: Int,
@@ -116,10 +115,11 @@ data MoveView is Json {
   to_incubator_id: Int,
   to_celsius: Celsius,
   emerge_on: Date,
-  moths: Int,
-  for_experiment_id: Int?,
-  for_breeders_of: Date?,
+  helps: List<HelpView>,
 }
+
+// It's either for an experiment, or for the breeders of a week.
+data HelpView is Json { experiment_id: Int? = none, breeders_of: Date? = none, moths: Int }
 
 data ShelfView is Json { shelf: format.Flat<Shelf>, is_within_limits: Bool }
 
@@ -191,21 +191,21 @@ fn view_provision(provision: Provision, today: Date) -> ProvisionView {
 }
 
 fn view_move(move: Move, plan: Plan, today: Date) -> MoveView {
-  (shelf, purpose) = (plan.moves.shelves[move.to], plan.provisions[move.need].demand.purpose)
+  shelf = plan.moves.shelves[move.to]
   MoveView {
     tray_id: move.tray_id,
-    count: move.count,
-    is_split: move.is_split,
+    count: move.count(),
+    is_split: move.is_split(),
     from_incubator_id: move.from_incubator_id,
     to_incubator_id: shelf.incubator_id,
     to_celsius: shelf.celsius,
     emerge_on: calendar.after(today, move.day),
-    moths: move.moths,
-    for_experiment_id: if purpose is :experiment(id) { id } else { none },
-    for_breeders_of: if purpose is :breeders(monday) {
-      calendar.after(today, monday)
-    } else {
-      none
-    },
+    helps: move.helps.map(help => match plan.provisions[help.need].demand.purpose {
+      :experiment(id) => HelpView { experiment_id: id, moths: help.moths }
+      :breeders(monday) => HelpView {
+        breeders_of: calendar.after(today, monday),
+        moths: help.moths,
+      }
+    }),
   }
 }

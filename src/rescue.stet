@@ -4,7 +4,7 @@ import ./allocation { Allocation, Window }
 import ./census { Count }
 import ./forecast { Brood }
 import ./lab { Demand, Lab, Source }
-import ./moves { Move, Moves, Shelf }
+import ./moves { Help, Move, Moves, Shelf }
 import ./survival { Chance }
 
 // A tray that could be moved. One that's held in the cold has no lot.
@@ -17,6 +17,7 @@ pub type Rescue {
   pub readonly moves: Moves,
   trays: List<Movable>,
   choices_by_day: Map<Int, List<Choice>>,
+  listed_at: Map<Choice, Size> = Map(),
 }
 
 pub fn Rescue.new(state: Lab, supply: [Source], experiments: [Demand]) -> Rescue {
@@ -69,23 +70,13 @@ pub fn Rescue.help(edit self, edit shared_out: Allocation, need: Size) {
       shared_out.promised(other) == (old shared_out).promised(other)
     }
 
-    if not @moves.can_go_to(choice.shelf) { continue }
-
-    edit tray = @trays[choice.tray]
-    moths = min(tray.spare_moths(shared_out), lacking)
+    moths = min(@trays[choice.tray].spare_moths(shared_out), lacking)
     if moths == 0 { continue }
 
+    at = @listed(choice) else continue
+    edit tray = @trays[choice.tray]
     count = survival.needed_for(moths, tray.chance)
-    @moves.add(Move {
-      tray_id: tray.brood.tray_id,
-      from_incubator_id: tray.brood.incubator_id,
-      count,
-      is_split: count < tray.brood.count,
-      to: choice.shelf,
-      need,
-      day: choice.day,
-      moths,
-    })
+    @moves.add_help(at, Help { need, count, moths })
 
     expected = tray.expected_moths()
     tray.unmoved -= count
@@ -96,15 +87,34 @@ pub fn Rescue.help(edit self, edit shared_out: Allocation, need: Size) {
   }
 }
 
+// Returns the position of a choice's move, which it lists if that's new. It's none if there's no
+// room.
+fn Rescue.listed(edit self, choice: Choice) -> Size? {
+  if @listed_at.get(choice) is some(at) { return at }
+  if not @moves.can_go_to(choice.shelf) { return none }
+
+  at = @moves.list.size
+  brood = @trays[choice.tray].brood
+  @moves.add(Move {
+    tray_id: brood.tray_id,
+    tray_count: brood.count,
+    from_incubator_id: brood.incubator_id,
+    to: choice.shelf,
+    day: choice.day,
+  })
+
+  @listed_at[choice] = at
+  at
+}
+
 // It prefers a tray that no experiment could use where it is, then the fewest moves, then the
 // middle of the window, and then the gentlest change of temperature.
 fn Rescue.best_first(self, shared_out: Allocation, window: Window, lacking: Int) -> List<Choice> {
   var choices = List<Choice>()
   for day in max(window.first, 0)..=window.last {
     for choice in @choices_by_day.get(day) else continue {
-      if @moves.can_go_to(choice.shelf) and @trays[choice.tray].spare_moths(shared_out) > 0 {
-        choices.push(choice)
-      }
+      has_room = @moves.can_go_to(choice.shelf) or @listed_at.has(choice)
+      if has_room and @trays[choice.tray].spare_moths(shared_out) > 0 { choices.push(choice) }
     }
   }
 
@@ -112,6 +122,7 @@ fn Rescue.best_first(self, shared_out: Allocation, window: Window, lacking: Int)
     tray = @trays[choice.tray]
     (
       tray.suits_experiment,
+      not @listed_at.has(choice),
       -min(tray.spare_moths(shared_out), lacking),
       (choice.day - window.middle()).abs(),
       (@moves.shelves[choice.shelf].celsius.units - tray.brood.celsius.units).abs(),
