@@ -4,9 +4,11 @@ import error
 import json
 import keys { FakeKeys }
 import tasks
+import time { Date }
 import server/db { Schema }
 import server/scenarios { Reply, TestClient, anonymous, as_user, kill, start, wait }
 import server/test_db
+import ./fixtures
 
 with scenarios
 
@@ -555,5 +557,89 @@ test "a flight that's recorded late is believed, and the lack of breeders shows"
     start([])
     expect fly(40).text_at("day") == "2027-03-01"
     expect plan().int_at("breeders.0.short") == 13 and plan().int_at("experiments.size") == 0
+  })
+}
+
+// ## A season
+
+// Takes the moths that the plan lists for one demand, if they've emerged and are old enough.
+fn take_moths(today: Date, planned: json.Node, min_age: Int, experiment_id: Int?) {
+  var wanted = planned.at("wanted").int()
+  for share in planned.at("trays").items() {
+    emerged_on = share.at("emerge_on").decode<Date>()
+    count = min(share.at("moths").int(), wanted)
+    if count == 0 or time.days_between(emerged_on, today) < min_age { continue }
+
+    body = json.object().put("count", count).put("emerged_on", "{emerged_on}")
+    tray = share.at("tray_id").int()
+    reply = match experiment_id {
+      some(id) => record(tray, "flights", body.put("experiment_id", id).finish())
+      none => record(tray, "breeders", body.finish())
+    }
+
+    expect reply.status() == 201
+    wanted -= count
+  }
+}
+
+// The insects do just as the first settings guess. Returns how many are still developing.
+fn tend(tray: Int, living: Int, days_old: Int) -> Int {
+  (stage, percent) = match days_old {
+    4 => ("egg", 20)
+    13 => ("larva", 25)
+    42 => ("pupa", 10)
+    else => return living
+  }
+
+  dead = living * percent / 100
+  if dead > 0 {
+    _ = record(tray, "deaths", json.object().put("count", dead).put("stage", stage).finish())
+  }
+
+  if days_old == 42 {
+    _ = record(tray, "emergences", json.object().put("count", living - dead).finish())
+  }
+
+  living - dead
+}
+
+test "a keeper who follows the plan from the first eggs flies every experiment, and breeds each week" {
+  set_time_limit(120s)
+  with_server(() => {
+    incubator = add_incubator("A", 25, capacity: 100)
+    for day in ["2027-04-16", "2027-04-20", "2027-04-21"] { _ = book(keeper(), day, 30) }
+
+    var living = Map<(Int, Int), Int>()
+    for number in 0..56 {
+      today = fixtures.day(number)
+      for (tray, started) in living.keys() {
+        living[(tray, started)] = tend(tray, living[(tray, started)], number - started)
+      }
+
+      planned = json.parse(plan().body)
+      for due in planned.at("eggs_to_start").item(0).at("days").items() {
+        if due.at("day").text() != "{today}" { continue }
+        eggs = due.at("eggs").int()
+        living[(collect(eggs, incubator, "{today}"), number)] = eggs
+      }
+
+      take_moths(today, planned.at("breeders").item(0), 1, none)
+      for experiment in planned.at("experiments").items() {
+        if experiment.at("day").text() == "{today}" {
+          take_moths(today, experiment, 2, experiment.at("id").int())
+        }
+      }
+
+      // The first moths emerge in the seventh week, and from then on each Sunday is done breeding.
+      if number >= 42 and number % 7 == 6 { expect plan().int_at("breeders.0.wanted") == 0 }
+
+      kill()
+      wait(24h)
+      start([])
+    }
+
+    for id in 1..=3 {
+      expect keeper().get("/experiments/{id}").int_at("flown") == 30
+    }
   })
 }
