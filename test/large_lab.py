@@ -1,0 +1,145 @@
+#!/usr/bin/env python3
+"""Fills the built server with a large lab, and then with the most extreme values that it accepts,
+and checks each plan against the rules."""
+import collections
+import datetime
+import http.client
+import json
+import os
+import random
+import subprocess
+import time
+
+TOKEN = "the-token-for-this-script"
+INCUBATORS, BATCHES, EXPERIMENTS = 40, int(os.environ.get("BATCHES", 1000)), 1000
+
+# The server's zone is one where it's now about noon, so that its day can't change during the run.
+hours_east = 12 - datetime.datetime.now(datetime.timezone.utc).hour
+today = datetime.datetime.now(datetime.timezone(datetime.timedelta(hours=hours_east))).date()
+connection = http.client.HTTPConnection("127.0.0.1", int(os.environ["PORT"]))
+rng = random.Random(1)
+
+
+def day(offset):
+    return str(today + datetime.timedelta(offset))
+
+
+def call(method, path, body=None, status=(200, 201)):
+    headers = {"authorization": f"Bearer {TOKEN}", "content-type": "application/json"}
+    connection.request(method, path, None if body is None else json.dumps(body), headers)
+    reply = connection.getresponse()
+    text = reply.read()
+    assert reply.status in status, (method, path, body, reply.status, text)
+    return json.loads(text)
+
+
+def post(path, **body):
+    return call("POST", path, body)
+
+
+def wait_for_server():
+    for _ in range(600):
+        try:
+            return call("GET", "/colony")
+        except OSError:
+            connection.close()
+            time.sleep(0.1)
+    raise SystemExit("the server didn't start")
+
+
+def book(offset, moths, min_age, max_age):
+    ages = {"min_age": min_age, "max_age": max_age}
+    return post("/experiments", title="Flight", day=day(offset), moths=moths, ages=ages)
+
+
+def fill():
+    """Returns how many insects each tray holds."""
+    for number in range(1, INCUBATORS + 1):
+        celsius = 16 + number % 17
+        post("/incubators", name=f"Shelf {number}", capacity=BATCHES // 20, celsius=celsius)
+        for offset in range(-40, 0, 2):
+            reading = celsius + rng.randint(-9, 9) / 10
+            post(f"/incubators/{number}/temperatures", day=day(offset), celsius=reading)
+
+    held = {}
+    for _ in range(BATCHES):
+        incubator, days_old = rng.randint(1, INCUBATORS), rng.randint(0, 45)
+        tray = post("/batches", eggs=200, incubator_id=incubator, day=day(-days_old))["trays"][0]
+        held[tray["id"]] = 200
+        if days_old > 40:
+            post(f"/trays/{tray['id']}/emergences", count=100, day=day(-rng.randint(0, 3)))
+
+    for _ in range(EXPERIMENTS):
+        min_age = rng.randint(0, 5)
+        book(rng.randint(0, 60), rng.randint(10, BATCHES // 4), min_age, min_age + rng.randint(0, 4))
+    return held
+
+
+def check_plan(held):
+    began = time.monotonic()
+    plan = call("GET", "/plan")
+    print(f"a plan with {len(plan['moves'])} moves took {time.monotonic() - began:.2f} s")
+
+    taken, arriving = collections.Counter(), collections.Counter()
+    for demand in plan["breeders"] + plan["experiments"]:
+        covered = demand["assigned"] + demand["from_moves"] + demand["short"]
+        assert covered == demand["to_set_aside"] or "start" in demand, demand
+        for share in demand["trays"]:
+            taken[share["tray_id"]] += share["moths"]
+    for move in plan["moves"]:
+        assert 18 <= move["to_celsius"] <= 30, move
+        taken[move["tray_id"]] += move["count"]
+        arriving[move["to_incubator_id"]] += 1
+
+    assert all(count <= held[tray] for tray, count in taken.items())
+    for shelf in plan["incubators"]:
+        assert arriving[shelf["incubator_id"]] <= max(shelf["capacity"] - shelf["trays"], 0), shelf
+    return plan
+
+
+def fly_as_planned(plan):
+    """The plan never assigns moths that a flight is then refused."""
+    for experiment in plan["experiments"]:
+        for share in experiment["trays"]:
+            if experiment["day"] == day(0) and not share["is_forecast"]:
+                post(f"/trays/{share['tray_id']}/flights", experiment_id=experiment["id"],
+                     count=share["moths"], emerged_on=share["emerge_on"])
+                return
+    raise SystemExit("no experiment has moths today")
+
+
+def add_extremes(held):
+    for collected in ["0001-01-01", day(-700), day(0)]:
+        tray = post("/batches", eggs=1_000_000, incubator_id=1, day=collected)["trays"][0]["id"]
+        held[tray] = 1_000_000
+        post(f"/trays/{tray}/emergences", count=1000, day=collected)
+        post(f"/trays/{tray}/deaths", count=900_000, stage="egg")
+    call("POST", "/batches", {"eggs": 1, "incubator_id": 1, "day": "0000-01-01"}, status=[400])
+    call("GET", "/experiments?from=0000-01-01", status=[400])
+
+    for offset in [0, 400, (datetime.date.max - today).days]:
+        book(offset, 100_000, 0, 365)
+    call("PATCH", "/colony", {
+        "guessed_survival": {"egg": 0.0001, "larva": 0.0001, "pupa": 0.0001, "adult_per_day": 0.0001},
+        "growth": {"pupa_degree_days": 5145},
+        "breeders_per_week": 100_000,
+        "breeder_ages": {"min_age": 0, "max_age": 365},
+        "margin_percent": 90,
+    })
+
+
+settings = dict(os.environ, ADMIN_TOKEN=TOKEN, TZ=f"LAB{-hours_east}")
+with open("server.log", "w") as log:
+    server = subprocess.Popen([os.environ["PROGRAM"]], env=settings, stderr=log)
+try:
+    wait_for_server()
+    held = fill()
+    plan = check_plan(held)
+    assert plan["today"] == day(0) and plan["moves"]
+    fly_as_planned(plan)
+    add_extremes(held)
+    check_plan(held)
+    call("GET", "/survival")
+finally:
+    server.terminate()
+    server.wait()
