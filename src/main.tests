@@ -5,6 +5,7 @@ import json
 import keys { FakeKeys }
 import tasks
 import time { Date }
+import server/access_test { Customer }
 import server/db { Schema }
 import server/scenarios { Reply, TestClient, anonymous, as_user, kill, start, wait }
 import server/test_db
@@ -642,4 +643,37 @@ test "a keeper who follows the plan from the first eggs flies every experiment, 
       expect keeper().get("/experiments/{id}").int_at("flown") == 30
     }
   })
+}
+
+// ## Roles on every route
+
+// The whole group shares one lab, so this only keeps roles apart. It finds new routes by itself.
+test "the only routes that a researcher can write to are those for bookings" {
+  set_time_limit(5m)
+  access_test.run(with_server, set_up_group, [:shared("/*")])
+}
+
+fn set_up_group(name: Str) -> Customer {
+  researcher = add_researcher(name)
+  incubator = add_incubator(name, 25)
+  tray = collect(500, incubator, "2027-01-15")
+  _ = record(tray, "emergences", `{"count":400,"day":"2027-02-26"}`)
+  _ = record(tray, "splits", `{"count":1}`)
+  for what in ["deaths", "transfers"] {
+    _ = record(tray, what, `{"count":1,"stage":"pupa"}`)
+    _ = record(tray, what, `{"count":1,"stage":"adult","emerged_on":"2027-02-26"}`)
+  }
+
+  _ = record(tray, "breeders", `{"count":1,"emerged_on":"2027-02-26"}`)
+  _ = (move(tray, incubator, "2027-03-01"), collect(10, incubator))
+
+  experiment_id = book(researcher, "2027-03-01", 10).int_at("id")
+  flight = json.object().put("experiment_id", experiment_id).put("count", 1)
+  _ = record(tray, "flights", flight.put("emerged_on", "2027-02-26").finish())
+  _ = book(researcher, "2027-05-03", 10)
+
+  Customer {
+    people: [keeper(), researcher],
+    refused: [(researcher, "POST PUT PATCH DELETE /* except /experiments/*")],
+  }
 }
