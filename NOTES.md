@@ -12,3 +12,31 @@
 4. No suggested move puts a tray outside my temperature limits, or in an incubator that has no room for it.
 5. If I start the eggs that I'm told to, and they do as forecast, there are enough moths on the day.
 6. Only a keeper changes the colony's records, and no other researcher can change my booking.
+
+## Other rules that a user would notice
+Records:
+- One service keeps one colony of one species. Time goes by whole days, weeks begin on Monday, and a moth is 0 days old on the day that it emerges.
+- A record can be dated in the past, but not in the future or before its tray was started.
+- A temperature holds until the incubator's next reading, and its first reading also covers the days before. A tray spends each day in one incubator. A second reading or move for the same day replaces the first.
+- A tray that's split off shares its parent's temperatures before the split, even those that are recorded later.
+- A tray takes up one place for as long as anything in it is alive.
+- An entry can be undone unless its insects have since gone elsewhere. A batch can be deleted only if it has no entries.
+- Breeders and flown moths count as used, so a moth flies once.
+- A flight is dated on its experiment's day, and its moths have to be of that experiment's ages. After that, the booking can't be canceled, or change its day or ages.
+- A flight today is refused if it would leave any week with fewer breeders, counting those that are forecast. It may take moths that the plan gave another experiment. A flight that's recorded on a later day isn't refused, since those moths are already gone, and nor is a transfer.
+- A batch has at most 1,000,000 eggs, a booking at most 100,000 moths, an age is at most 365 days, and temperatures go from -20 to 60 °C in tenths.
+
+Estimates:
+- Development is in degree-days above the base temperature, and gets no faster above the peak. The degree-days for each stage are the keeper's, and aren't learned. A whole tray is forecast to emerge on one day, if its incubator stays as it is.
+- A tray isn't counted on if it would take over a year, or if it's overdue: more than three days late, with no emergence in the last three. Adults that have come out of a tray are taken off its forecast.
+- Survival is learned from batches of the last two years, and a stage counts once the whole batch is past it. So the pupae that never emerge have to be recorded as dead. The keeper's guess counts as 20 insects.
+- Dead larvae are expected to be recorded as they die, and dead eggs and pupae by the end of their stage. A forecast only allows for the losses that are still to come.
+- The margin is taken off forecast adults, and not off those that have been seen.
+
+Plans:
+- A plan is worked out afresh each time, so its assignments can change with any record.
+- After the breeders, the experiment whose moths have to emerge soonest is served first, and then the one that was booked first. One may be partly served.
+- Moths are set aside as if they'd wait as long as their ages allow.
+- Eggs are timed for the middle of the ages. The breeders' are brought forward if they'd otherwise take an experiment's. Eggs are only planned at the rearing temperature, and their incubator's space isn't planned.
+- A move is suggested only if it's too late for eggs, and takes only insects that aren't assigned. The breeders' moves are chosen before any experiment is served. The search is greedy, so it can miss a combination that would help more.
+- A tray that has begun to emerge is never suggested for a move, and the place that a move frees isn't offered to another in the same plan.

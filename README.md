@@ -1,3 +1,74 @@
 # Moths Ready on the Day
 
-An HTTP service on Postgres that follows batches of research moths through incubators and life stages, and works out how many eggs to start for each booked flight experiment.
+An HTTP service on Postgres that follows batches of research moths through incubators and life stages. It learns their survival, estimates when each tray will emerge, reserves the colony's breeders, assigns the rest to booked flight experiments, suggests moves to warmer or cooler incubators, and says how many eggs to start each week.
+
+## Running it
+It needs Postgres 14 or later to be installed. This builds it, and serves it at http://127.0.0.1:8080 on a development database:
+
+    stet build
+    export ADMIN_TOKEN=$(openssl rand -hex 16)
+    kit/bin/with-database tmp/main &
+
+To use a database of your own, set `DATABASE_URL` and run `tmp/main`. `TZ` is the lab's time zone, `HOST` and `PORT` say where to listen, and `HOSTS` lists the names that it answers to.
+
+`ADMIN_TOKEN` signs in the first keeper. This adds an incubator, books 30 moths for 45 days from now, asks for the plan, and records a batch of eggs:
+
+    api() { curl -s "127.0.0.1:8080$1" -H "Authorization: Bearer $ADMIN_TOKEN" "${@:2}"; echo; }
+    api /incubators --json '{"name": "A", "capacity": 12, "celsius": 25}'
+    api /experiments --json '{"title": "Plume tracking", "day": "'$(date -d '45 days' +%F)'",
+      "moths": 30, "ages": {"min_age": 2, "max_age": 4}}'
+    api /plan
+    api /batches --json '{"eggs": 150, "incubator_id": 1}'
+
+The first settings are rough guesses for *Manduca sexta*. See them with `api /colony`, and set your own before you rely on a plan:
+
+    api /colony -X PATCH --json '{"breeders_per_week": 30, "limits": {"max_celsius": 28}}'
+
+## Routes
+Anyone who's signed in may read everything and book experiments. A booking is changed by whoever made it, or by a keeper, and every other write is for keepers. A field marked `?` is optional, and a record's `day` is today unless it's given. A write that's repeated with the same `Idempotency-Key` header is done once. Lists give `items` and a `next` to pass as `?after=`.
+
+| Route | Body, or what it gives |
+|-|-|
+| `POST /accounts` | `name`, `role` (`researcher` or `keeper`) |
+| `POST /accounts/:id/token` | Gives a new bearer token, and ends the last |
+| `GET`, `PATCH /colony` | Degree-days for each stage, first guesses at survival, temperature limits, breeders and the margin |
+| `GET`, `POST /incubators` | `name`, `capacity` in trays, `celsius` |
+| `PATCH /incubators/:id` | `name?`, `capacity?` |
+| `GET`, `POST /incubators/:id/temperatures` | `celsius`, `day?` |
+| `GET`, `POST /batches` | `eggs`, `incubator_id`, `day?` |
+| `GET`, `DELETE /batches/:id` | Its counts, and each tray's adults, estimated stage and due day |
+| `POST /trays/:id/moves` | `incubator_id`, `day?` |
+| `POST /trays/:id/splits` | `count`, `emerged_on?` to take adults, `incubator_id?`, `day?` |
+| `POST /trays/:id/emergences` | `count`, `day?` |
+| `POST /trays/:id/deaths`, `/transfers` | `count`, `stage` (`egg`, `larva`, `pupa` or `adult`), `emerged_on` for adults, `day?` |
+| `POST /trays/:id/breeders` | `count`, `emerged_on`, `day?`, for adults put in the mating cage |
+| `POST /trays/:id/flights` | `count`, `emerged_on`, `experiment_id` |
+| `GET /batches/:id/entries` | Its splits, emergences, deaths, transfers, breeders and flights |
+| `DELETE /entries/:id` | Undoes one of those |
+| `GET`, `POST /experiments` | `title`, `day`, `moths`, `ages` (`min_age` and `max_age`). The list takes `?from=DAY` |
+| `GET`, `PATCH`, `DELETE /experiments/:id` | |
+| `GET /survival` | The rates that have been learned, and their evidence |
+| `GET /plan` | See below |
+| `GET /healthz` | Needs no token |
+
+## Reading a plan
+- `eggs_to_start` has the eggs still to start in each of 26 weeks, and on which days. They're to be kept at the colony's `rearing_celsius`.
+- `experiments` and `breeders` have an item for each booking and each week. `wanted` is the moths that it has yet to take, and `to_set_aside` adds some for adults that die while they wait. That's met by moths `assigned` from `trays`, then by a `start` of new eggs or, if it's too late for those, `from_moves`. **`short` is what will be missing even if the plan is followed.**
+- `moves` are to be made today, in any order. If `is_split`, split `count` insects into the other incubator, and otherwise move the tray.
+- `incubators` shows how full each is and whether it's within the limits, and `overdue_trays` are those that need counting.
+
+## What's proved, and what isn't
+Proved, for every input:
+- A batch's starting count equals its living insects plus those used, dead or transferred out. An entry takes exactly its count from one place to another, and is refused just if there aren't that many. Loading and saving the counts is only tested, but the database also checks the sum at every commit.
+- In a plan, each week's breeders are assigned exactly as many moths as if no experiment were booked.
+- No moth is assigned twice, and an experiment is only assigned moths whose day of emergence gives them its ages. Each exchange or withdrawal that the planner's searches propose is checked as it's made. The days and numbers that are forecast for a tray are estimates, and those are only tested.
+- Every suggested move is to a temperature within the limits, and no incubator is sent more trays than it has room for. Reading the incubators' temperatures and counting their trays is only tested.
+- For a given shortfall and chance of survival, the eggs asked for are the fewest that are expected to be enough. They're asked for whenever there's still time, for a day that gives moths of the right age.
+
+Only tested:
+- That each demand gets the most that it can without costing an earlier one a moth, against a slow model.
+- That a flight is refused just if it would cost a breeder, including when two are recorded at once.
+- That a keeper who follows the plan has the moths on the day, over generated bookings and one whole season, and that moves give what they promise.
+- Degree-days (against a model), learned survival, roles, retries, and the JSON that's sent.
+
+test/large_lab.py runs the built server with 1,000 trays and 1,000 experiments. With 10,000 trays, the slowest plan that we could provoke took under a second.
