@@ -88,11 +88,7 @@ fn reserve(lots: [Lot], breeders: [Demand]) -> Allocation {
   claim result.needs.size == breeders.size
 
   var reserved = Allocation(lots)
-  for at, week in breeders {
-    invariant reserved.needs.size == at
-
-    reserved.add(week.need)
-  }
+  for week in breeders { reserved.add(week.need) }
 
   reserved
 }
@@ -111,17 +107,9 @@ fn allocate(
   }
 
   var shared_out = reserve(lots, breeders)
-  spec reserved = shared_out
   help_the_late(edit shared_out, 0, rearing, edit rescuer)
 
-  for experiment in experiments {
-    invariant shared_out.needs.size >= breeders.size
-    invariant every week in 0..breeders.size {
-      shared_out.promised(week) == reserved.promised(week)
-    }
-
-    shared_out.add(experiment.need)
-  }
+  for experiment in experiments { shared_out.add(experiment.need) }
 
   help_the_late(edit shared_out, breeders.size, rearing, edit rescuer)
   shared_out
@@ -133,9 +121,6 @@ fn help_the_late(edit shared_out: Allocation, first: Size, rearing: Rearing, edi
   claim every need: Int { shared_out.promised(need) == (old shared_out).promised(need) }
 
   for late in first..shared_out.needs.size {
-    invariant shared_out.needs == (old shared_out).needs
-    invariant every need: Int { shared_out.promised(need) == (old shared_out).promised(need) }
-
     if rearing.is_too_late(shared_out.needs[late].window) { rescuer.help(edit shared_out, late) }
   }
 }

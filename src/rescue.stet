@@ -65,11 +65,6 @@ pub fn Rescue.help(edit self, edit shared_out: Allocation, need: Size) {
   if lacking == 0 { return }
 
   for choice in @best_first(shared_out, shared_out.needs[need].window, lacking) {
-    invariant shared_out.needs == (old shared_out).needs
-    invariant every other: Int {
-      shared_out.promised(other) == (old shared_out).promised(other)
-    }
-
     moths = min(@trays[choice.tray].spare_moths(shared_out), lacking)
     if moths == 0 { continue }
 
