@@ -1,9 +1,7 @@
 # Notes
 
 ## Open questions about the spec
-- **Is a shelf the same as an incubator?** Here it is: one temperature, and room for so many trays. A shelf that runs warmer than the rest of its cabinet is registered as an incubator of its own.
-- **How many breeders continue the colony?** The keeper says, as so many adults in each week. That number doesn't grow by itself when more eggs are wanted, and moths have no sex here.
-- **Do the limits and the space bind the keeper too?** Only suggestions are bound. A move that a keeper has really made is recorded even if the incubator is full or too warm, since refusing it would falsify the tray's temperatures.
+None.
 
 ## What must always hold
 1. No insect goes missing or is counted twice. A batch's starting count equals its living insects plus those used, dead or transferred out, and no count is below zero.
@@ -16,6 +14,8 @@
 ## Other rules that a user would notice
 Records:
 - One service keeps one colony of one species. Time goes by whole days, weeks begin on Monday, and a moth is 0 days old on the day that it emerges.
+- A shelf is an incubator: one temperature, and room for so many trays. A shelf that runs warmer than the rest of its cabinet is registered as an incubator of its own.
+- A move that a keeper has really made is recorded even if the incubator is full or outside the limits. Those only bind suggestions.
 - A record can be dated in the past, but not in the future or before its tray was started.
 - A temperature holds until the incubator's next reading, and its first reading also covers the days before. A tray spends each day in one incubator. A second reading or move for the same day replaces the first.
 - A tray that's split off shares its parent's temperatures before the split, even those that are recorded later.
@@ -35,6 +35,7 @@ Estimates:
 
 Plans:
 - A plan is worked out afresh each time, so its assignments can change with any record.
+- The keeper says how many breeders are needed in each week. That number doesn't grow by itself when more eggs are wanted, and moths have no sex.
 - After the breeders, the experiment whose moths have to emerge soonest is served first, and then the one that was booked first. One may be partly served.
 - Moths are set aside as if they'd wait as long as their ages allow.
 - Eggs are timed for the middle of the ages. The breeders' are brought forward if they'd otherwise take an experiment's. Eggs are only planned at the rearing temperature, and their incubator's space isn't planned.
