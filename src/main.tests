@@ -21,6 +21,22 @@ with Keys, KeyChecks =
 
 fn with_server(scene: fn()) { test_db.run(main, database.Migrations.steps, scene) }
 
+fn skip_days(days: Int) {
+  kill()
+  wait(24h * days)
+  start([])
+}
+
+// These scenes start on Saturday 2027-03-06.
+fn on_saturday(scene: fn()) {
+  with_server(() => {
+    skip_days(5)
+    scene()
+  })
+}
+
+fn from_saturday(days: Int) -> Text { "{fixtures.day(5 + days)}" }
+
 fn with_token(name: Str, token: Str) -> TestClient {
   as_user(name).with_header("authorization", "Bearer {token}")
 }
@@ -492,6 +508,114 @@ test "no move is suggested past the keeper's limits, or to an incubator that's f
   })
 }
 
+// ## Splitting a tray whose adults are emerging
+
+// Tray 1 has 100 insects at 25 °C, and an experiment would take every moth that they give.
+fn set_up_pupae(days_old: Int) {
+  _ = collect(100, add_incubator("A", 25), from_saturday(-days_old))
+  ages = json.object().put("min_age", 0).put("max_age", 5)
+  body = json.object().put("title", "All").put("day", from_saturday(2)).put("moths", 200)
+  _ = keeper().post("/experiments", body.object("ages", ages).finish())
+}
+
+fn record_count(tray_id: Int, what: Str, count: Int, days_ago: Int) -> Reply {
+  body = json.object().put("count", count).put("day", from_saturday(-days_ago))
+  reply = record(tray_id, what, body.finish())
+  expect reply.status() == 201
+  reply
+}
+
+fn emerge(tray_id: Int, count: Int, days_ago: Int = 0) {
+  _ = record_count(tray_id, "emergences", count, days_ago)
+}
+
+fn split(tray_id: Int, count: Int, days_ago: Int = 0) {
+  _ = record_count(tray_id, "splits", count, days_ago)
+}
+
+// Returns how many moths the plan counts on that haven't emerged yet.
+fn moths_forecast() -> Int {
+  planned = json.parse(plan().body)
+  var moths = 0
+  for list in ["breeders", "experiments"] {
+    for demand in planned.at(list).items() {
+      for share in demand.at("trays").items() {
+        if share.at("is_forecast").bool() { moths += share.at("moths").int() }
+      }
+    }
+  }
+
+  moths
+}
+
+test "the pupae that a spent tray leaves aren't counted on in a new tray" {
+  on_saturday(() => {
+    set_up_pupae(42)
+    emerge(1, 85)
+    expect moths_forecast() == 0
+    split(1, 15)
+    expect moths_forecast() == 0
+  })
+}
+
+test "a split shares out what's left of the forecast, and undoing it brings that back" {
+  on_saturday(() => {
+    set_up_pupae(42)
+    emerge(1, 50)
+    expect moths_forecast() == 31
+    split(1, 45)
+    expect 30 <= moths_forecast() <= 31
+    expect keeper().delete("/entries/2").status() == 204
+    expect moths_forecast() == 31
+  })
+}
+
+test "a split of a split allows for the adults of both trays" {
+  on_saturday(() => {
+    set_up_pupae(42)
+    emerge(1, 30)
+    split(1, 70)
+    emerge(2, 30)
+    split(2, 40)
+    expect 19 <= moths_forecast() <= 21
+  })
+}
+
+test "late pupae in a new tray are overdue when they would have been in the old one" {
+  on_saturday(() => {
+    set_up_pupae(47)
+    emerge(1, 40, days_ago: 1)
+    split(1, 60)
+    expect 40 <= moths_forecast() <= 41 and plan().json_at("overdue_trays") == "[]"
+    skip_days(2)
+    expect plan().json_at("overdue_trays") == "[]"
+    skip_days(1)
+    expect plan().json_at("overdue_trays") == "[2]"
+  })
+}
+
+test "a split before any adult has emerged keeps the forecast" {
+  on_saturday(() => {
+    set_up_pupae(42)
+    expect moths_forecast() == 81
+    split(1, 40)
+    expect 80 <= moths_forecast() <= 81
+  })
+}
+
+test "a tray that's split from one that has begun to emerge isn't suggested for a move" {
+  with_server(() => {
+    set_up_late_pupae()
+    _ = add_incubator("Warm", 30)
+    _ = record(1, "emergences", `{"count":1}`)
+    _ = (record(1, "splits", `{"count":150}`), record(2, "splits", `{"count":100}`))
+    expect plan().int_at("moves.size") == 0
+
+    expect keeper().delete("/entries/1").status() == 204
+    expect plan().int_at("moves.size") == 1
+  })
+}
+
 // ## Flights
 
 // Tray 1 has 50 adults that are 3 days old, and experiment 1 wants 40 of them today. The week's 20
@@ -553,9 +677,7 @@ test "a flight is on its experiment's day, with moths of its ages, and then the 
 test "a flight that's recorded late is believed, and the lack of breeders shows" {
   with_server(() => {
     set_up_flight_day()
-    kill()
-    wait(24h)
-    start([])
+    skip_days(1)
     expect fly(40).text_at("day") == "2027-03-01"
     expect plan().int_at("breeders.0.short") == 13 and plan().int_at("experiments.size") == 0
   })
@@ -634,9 +756,7 @@ test "a keeper who follows the plan from the first eggs flies every experiment, 
       // The first moths emerge in the seventh week, and from then on each Sunday is done breeding.
       if number >= 42 and number % 7 == 6 { expect plan().int_at("breeders.0.wanted") == 0 }
 
-      kill()
-      wait(24h)
-      start([])
+      skip_days(1)
     }
 
     for id in 1..=3 {
