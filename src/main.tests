@@ -616,6 +616,67 @@ test "a tray that's split from one that has begun to emerge isn't suggested for 
   })
 }
 
+type PupaeAge = Int where 42 <= it <= 50
+type DaysAgo = Int where 0 <= it <= 5
+type Sevenths = Int where 0 <= it <= 7
+
+// A part of a tray's developing insects, and the day that their record is dated.
+data Part { sevenths: Sevenths, days_ago: DaysAgo }
+
+// In one of the trays some adults emerge, some pupae die, and then some are split off.
+data Round { tray: u8, emerged: Part, died: Part, split: Part, is_undone: Bool }
+data TestTray { id: Int, developing: Int, days_old: Int }
+
+// Takes at least `least` insects, and returns their entry. It's none if there are none to take.
+fn TestTray.record(edit self, what: Str, part: Part, least: Int = 0) -> Reply? {
+  count = min(max(@developing * part.sevenths / 7, least), @developing)
+  if count == 0 { return none }
+
+  @developing -= count
+  day = from_saturday(-min(part.days_ago, @days_old))
+  var body = json.object().put("count", count).put("day", day)
+  if what == "deaths" { body = body.put("stage", "pupa") }
+  reply = record(@id, what, body.finish())
+  expect reply.status() == 201
+  reply
+}
+
+fn is_overdue(tray_id: Int) -> Bool {
+  json.parse(plan().body).at("overdue_trays").decode<List<Int>>().has(tray_id)
+}
+
+test "whatever a tray has been through, a split changes neither the forecast nor what's overdue" (
+  days_old: PupaeAge,
+  rounds: [Round; 4],
+) {
+  set_time_limit(120s)
+  on_saturday(() => {
+    set_up_pupae(days_old)
+    var made: List<TestTray> = [TestTray { id: 1, developing: 100, days_old }]
+    for round in rounds {
+      edit tray = made[Int(round.tray) % made.size]
+      _ = (tray.record("emergences", round.emerged), tray.record("deaths", round.died))
+
+      (before, was_overdue) = (moths_forecast(), is_overdue(tray.id))
+      entry = tray.record("splits", round.split, least: 1) else continue
+      (id, count) = (entry.int_at("new_tray_id"), entry.int_at("count"))
+      expect before - 1 <= moths_forecast() <= before and is_overdue(id) == was_overdue
+
+      if round.is_undone {
+        expect keeper().delete("/entries/{entry.int_at("id")}").status() == 204
+        expect moths_forecast() == before
+        tray.developing += count
+      } else {
+        made.push(TestTray {
+          id,
+          developing: count,
+          days_old: min(round.split.days_ago, tray.days_old),
+        })
+      }
+    }
+  })
+}
+
 // ## Flights
 
 // Tray 1 has 50 adults that are 3 days old, and experiment 1 wants 40 of them today. The week's 20
