@@ -9,7 +9,8 @@ None.
 3. No moth is promised twice, or promised for a day on which it's the wrong age.
 4. No suggested move puts a tray outside my temperature limits, or in an incubator that has no room for it.
 5. If I start the eggs that I'm told to, and they do as forecast, there are enough moths on the day.
-6. Only a keeper changes the colony's records, and no other researcher can change my booking.
+6. Splitting a tray never gives me more moths to count on.
+7. Only a keeper changes the colony's records, and no other researcher can change my booking.
 
 ## Other rules that a user would notice
 Records:
@@ -29,6 +30,7 @@ Records:
 Estimates:
 - Development is in degree-days above the base temperature, and gets no faster above the peak. The degree-days for each stage are the keeper's, and aren't learned. A whole tray is forecast to emerge on one day, if its incubator stays as it is.
 - A tray isn't counted on if it would take over a year, or if it's overdue: more than three days late, with no emergence in the last three. Adults that have come out of a tray are taken off its forecast.
+- A split of developing insects within one incubator leaves the forecast as it was, in all, except that rounding may lose one adult. The new tray takes its share of the adults that came out before the split, by its number of insects. It's overdue when its parent would have been, and has begun to emerge if its parent had. From then on each tray has its own history.
 - Survival is learned from batches of the last two years, and a stage counts once the whole batch is past it. So the pupae that never emerge have to be recorded as dead. The keeper's guess counts as 20 insects.
 - Dead larvae are expected to be recorded as they die, and dead eggs and pupae by the end of their stage. A forecast only allows for the losses that are still to come.
 - The margin is taken off forecast adults, and not off those that have been seen.

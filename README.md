@@ -51,6 +51,9 @@ Anyone who's signed in may read everything and book experiments. A booking is ch
 | `GET /plan` | See below |
 | `GET /healthz` | Needs no token |
 
+## Splitting a tray that has begun to emerge
+The adults that came out before a split are taken off both trays' forecasts, in proportion to their insects, and keep both from being overdue. **Adults count as having come out before a split if they're dated on an earlier day, or were recorded before it.** So record a day's events in the order that they happened.
+
 ## Reading a plan
 - `eggs_to_start` has the eggs still to start in each of 26 weeks, and on which days. They're to be kept at the colony's `rearing_celsius`.
 - `experiments` and `breeders` have an item for each booking and each week. `wanted` is the moths that it has yet to take, and `to_set_aside` adds some for adults that die while they wait. That's met by moths `assigned` from `trays`, then by a `start` of new eggs or, if it's too late for those, `from_moves`. **`short` is what will be missing even if the plan is followed.**
@@ -60,6 +63,7 @@ Anyone who's signed in may read everything and book experiments. A booking is ch
 ## What's proved, and what isn't
 Proved, for every input:
 - A batch's starting count equals its living insects plus those used, dead or transferred out. An entry takes exactly its count from one place to another, and is refused just if there aren't that many. Loading and saving the counts is only tested, but the database also checks the sum at every commit.
+- Dividing a tray's insects, and its adults in proportion, never adds an adult to the forecast and loses at most one. Working out from the entries which adults came before each split is only tested.
 - In a plan, each week's breeders are assigned exactly as many moths as if no experiment were booked.
 - No moth is assigned twice, and an experiment is only assigned moths whose day of emergence gives them its ages. Each exchange or withdrawal that the planner's searches propose is checked as it's made. The days and numbers that are forecast for a tray are estimates, and those are only tested.
 - Every suggested move is to a temperature within the limits, and no incubator is sent more trays than it has room for. Reading the incubators' temperatures and counting their trays is only tested.

@@ -5,49 +5,55 @@ import server/db { Tx }
 import ./access
 import ./census { Count }
 import ./development { Growth, Reading, Stay }
+import ./emergence { Departure, History }
 import ./forecast { Brood }
 
-data Developing is Row {
-  batch_id: Int,
-  tray_id: Int,
-  living: Count,
-  emerged: Count,
-  last_emerged_on: Date?,
-}
+data Developing is Row { batch_id: Int, tray_id: Int, living: Count }
 
 // Returns the broods of one batch, or else of all of them.
 pub fn load(edit tx: Tx, growth: Growth, today: Date, batch_id: Int? = none) -> List<Brood> {
   var cohorts = access.cohorts().where("emerged_on is null and living > 0")
   if batch_id is some(id) { cohorts = cohorts.where("batch_id = {id}") }
-  developing = tx.all<Developing>("""
-    select cohort.batch_id, cohort.tray_id, living,
-      coalesce(sum(count), 0)::bigint as emerged, max(day) as last_emerged_on
-    from {cohorts} left join {access.entries()}
-      on entry.batch_id = cohort.batch_id and entry.tray_id = cohort.tray_id and kind = 'emerged'
-    group by cohort.batch_id, cohort.tray_id, living order by cohort.tray_id
-    """)
+  developing = tx.all<Developing>("select * from {cohorts} order by tray_id")
 
   histories = load_stays(edit tx, developing.map(tray => tray.batch_id))
   earliest = histories.map((_, stays) => stays[0].since).min() else return []
   readings = load_readings(edit tx, earliest)
+  emergences = load_emergences(edit tx, developing)
 
   developing.map(tray => {
     stays = histories.get(tray.tray_id) else panic("every tray has a stay")
     incubator_id = stays[stays.size - 1].incubator_id
     latest = readings.get(incubator_id)?.last() else panic("every incubator has a reading")
+    history = emergences.get(tray.tray_id) else History {}
     Brood {
       batch_id: tray.batch_id,
       tray_id: tray.tray_id,
       incubator_id,
       celsius: latest.celsius,
       count: tray.living,
-      emerged: tray.emerged,
+      emerged: history.emerged,
+      has_begun_to_emerge: history.last_emerged_on is not none,
       heat: growth.heat_before(today, stays, readings),
-      is_overdue: forecast.is_overdue(growth, today, tray.last_emerged_on, day => {
+      is_overdue: forecast.is_overdue(growth, today, history.last_emerged_on, day => {
         growth.heat_before(day, stays, readings)
       }),
     }
   })
+}
+
+// It leaves out the batches that no adult has come out of.
+fn load_emergences(edit tx: Tx, developing: [Developing]) -> Map<Int, History> {
+  batch_ids = developing.map(tray => tray.batch_id)
+  departures = tx.all<Departure>("""
+    select tray_id, day, count, kind = 'emerged' as is_emergence, new_tray_id
+    from {access.entries()}
+    where (kind = 'emerged' or emerged_on is null) and batch_id in (
+      select batch_id from {access.entries()} where kind = 'emerged' and batch_id = any({batch_ids}))
+    order by tray_id, id
+    """)
+
+  emergence.histories(departures, Map.of(developing, tray => (tray.tray_id, tray.living)))
 }
 
 data TrayStay is Row { tray_id: Int, parent_id: Int?, stay: Stay }

@@ -44,6 +44,7 @@ pub fn brood(tray_id: Int, count: Count, days_old: Int) -> Brood {
     celsius: 25,
     count,
     emerged: 0,
+    has_begun_to_emerge: false,
     heat: hawkmoth.heat_per_day(25) * days_old,
     is_overdue: false,
   }

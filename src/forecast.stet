@@ -1,9 +1,10 @@
 // When a tray's developing insects will emerge, and how many of them can be counted on.
 import time { Date }
 import ./calendar
-import ./census { Count }
+import ./census { Count, PositiveCount }
 import ./colony { Colony }
 import ./development { Celsius, DegreeDays, Growth }
+import ./emergence { Emerged }
 import ./survival { Chance, Survival }
 
 // The insects in one tray that haven't emerged yet.
@@ -13,7 +14,8 @@ pub data Brood {
   incubator_id: Int,
   celsius: Celsius,
   count: Count,
-  emerged: Count,  // How many adults have already come out of this tray.
+  emerged: Emerged,  // Their share of the adults that have come out, here or before a split.
+  has_begun_to_emerge: Bool,
   heat: DegreeDays,
   is_overdue: Bool,
 }
@@ -63,5 +65,37 @@ pub fn Brood.expected_adults(self, chance: Chance) -> Size {
   // No more adults are counted on than there are insects.
   claim result <= @count
 
-  max(survival.survivors(@count + @emerged, chance) - @emerged, 0)
+  max(@still_to_emerge(chance), 0) / 10_000_000_000
+}
+
+// It has ten decimal places: six from `emerged`, and four from the chance.
+fn Brood.still_to_emerge(self, chance: Chance) -> Int {
+  @count * 1_000_000 * chance.units - @emerged.units * (10_000 - chance.units)
+}
+
+// Splitting a tray never adds an adult to the forecast, and loses at most one to rounding.
+pub proof fn split_keeps_the_forecast(whole: Brood, taken: PositiveCount, chance: Chance) {
+  require taken <= whole.count
+
+  spec share = emergence.share_of(whole.emerged, taken, whole.count)
+  spec moved = Brood { ..whole, count: taken, emerged: share }
+  spec left = Brood { ..whole, count: whole.count - taken, emerged: whole.emerged - share }
+  spec before = whole.expected_adults(chance)
+  claim before - 1 <= moved.expected_adults(chance) + left.expected_adults(chance) <= before
+
+  // A part's forecast is its share of the whole, give or take a millionth of an adult.
+  spec all = whole.still_to_emerge(chance)
+  spec (gone, kept) = (moved.still_to_emerge(chance), left.still_to_emerge(chance))
+  spec error = whole.emerged.units * taken - share.units * whole.count
+  prove 0 <= error < whole.count
+  prove gone + kept == all
+  prove gone * whole.count == all * taken + error * (10_000 - chance.units)
+  prove kept * whole.count == all * left.count - error * (10_000 - chance.units)
+  prove 0 <= error * (10_000 - chance.units) <= 9_999 * whole.count
+
+  // So if one part's is below zero and isn't counted, the other's is under one adult.
+  prove if gone < 0 { all < 0 and kept <= 0 }
+  prove if kept < 0 { kept >= -9_999 or all < 0 }
+  prove if kept < 0 { left.count >= 1 and all <= 9_999 * whole.count }
+  prove if kept < 0 { gone < 10_000_000_000 }
 }

@@ -603,6 +603,20 @@ test "a split before any adult has emerged keeps the forecast" {
   })
 }
 
+test "adults came out before a split if they're dated earlier, or were recorded earlier" {
+  // Each has the days ago of the split and of the adults, and whether the split is recorded first.
+  (split_on, emerged_on, is_split_first, moths) =
+    each((1, 1, false, 0), (1, 1, true, 12), (0, 1, true, 0), (1, 0, true, 12), (1, 0, false, 0))
+
+  on_saturday(() => {
+    set_up_pupae(42)
+    if is_split_first { split(1, 15, split_on) }
+    emerge(1, 85, emerged_on)
+    if not is_split_first { split(1, 15, split_on) }
+    expect moths_forecast() == moths
+  })
+}
+
 test "a tray that's split from one that has begun to emerge isn't suggested for a move" {
   with_server(() => {
     set_up_late_pupae()

@@ -27,17 +27,19 @@ pub fn Rescue.new(state: Lab, supply: [Source], experiments: [Demand]) -> Rescue
   }
 
   // It's too late to steer a tray whose adults have begun to emerge, or should have.
-  trays = state.broods.filter(brood => brood.emerged == 0 and not brood.is_overdue).map(brood => {
-    lot = lots.get(brood.tray_id)
-    Movable {
-      brood,
-      chance: forecast.chance_to_emerge(state.colony, state.rates, brood.heat),
-      lot,
-      unmoved: brood.count,
-      suits_experiment: lot is some(at)
-        and experiments.any(experiment => experiment.need.window.has(supply[at].lot.day)),
-    }
-  })
+  trays = state.broods
+    .filter(brood => not brood.has_begun_to_emerge and not brood.is_overdue)
+    .map(brood => {
+      lot = lots.get(brood.tray_id)
+      Movable {
+        brood,
+        chance: forecast.chance_to_emerge(state.colony, state.rates, brood.heat),
+        lot,
+        unmoved: brood.count,
+        suits_experiment: lot is some(at)
+          and experiments.any(experiment => experiment.need.window.has(supply[at].lot.day)),
+      }
+    })
 
   none_yet = Moves(state.colony.limits, state.shelves)
   var choices_by_day = Map<Int, List<Choice>>()
