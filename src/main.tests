@@ -508,6 +508,71 @@ test "no move is suggested past the keeper's limits, or to an incubator that's f
   })
 }
 
+// ## Following the plan
+
+// Makes the plan's moves, and starts today's eggs in incubator 1.
+fn follow_plan() {
+  planned = json.parse(plan().body)
+  for suggested in planned.at("moves").items() {
+    var body = json.object().put("incubator_id", suggested.at("to_incubator_id").int())
+    is_split = suggested.at("is_split").bool()
+    if is_split { body = body.put("count", suggested.at("count").int()) }
+    what = if is_split { "splits" } else { "moves" }
+    expect record(suggested.at("tray_id").int(), what, body.finish()).status() <= 201
+  }
+
+  today = planned.at("today").text()
+  for due in planned.at("eggs_to_start").item(0).at("days").items() {
+    if due.at("day").text() == today { _ = collect(due.at("eggs").int(), 1, today) }
+  }
+}
+
+// Tray 1 is due in 29 days. In incubator 2 it would take 37, which suits the experiment, but also
+// the breeders of the week that begins on that day.
+fn set_up_early_larvae(room: Int) {
+  _ = (add_incubator("A", 25, capacity: 12), add_incubator("B", 22, capacity: room))
+  _ = collect(85, 1, from_saturday(-13))
+  _ = book(keeper(), from_saturday(39), 30)
+}
+
+// Returns the experiment's shortfall, and then those of three weeks' breeders.
+fn shortfalls() -> List<Int> {
+  planned = json.parse(plan().body)
+  var found: List<Int> = [planned.at("experiments").item(0).at("short").int()]
+  for week in planned.at("breeders").items() {
+    if [30, 37, 44].any(days => week.at("week_of").text() == from_saturday(days)) {
+      found.push(week.at("short").int())
+    }
+  }
+
+  found
+}
+
+test "moths that are moved for an experiment aren't lost to breeders who are waiting for eggs" {
+  room = each(12, 1)
+  on_saturday(() => {
+    set_up_early_larvae(room)
+    for _ in 0..=10 {
+      expect shortfalls() == [0, 0, 0, 0]
+      follow_plan()
+      expect shortfalls() == [0, 0, 0, 0]
+      expect plan().int_at("experiments.0.assigned") == 33
+      expect plan().int_at("incubators.1.trays") <= room
+      skip_days(1)
+    }
+  })
+}
+
+test "a keeper who has made the move is still told to start all the eggs that it needs" {
+  on_saturday(() => {
+    set_up_early_larvae(1)
+    _ = record(1, "splits", `{"count":47,"incubator_id":2}`)
+    expect shortfalls() == [0, 0, 0, 0] and plan().int_at("eggs_to_start.0.eggs") == 80
+    _ = collect(40, 1, from_saturday(0))
+    expect shortfalls() == [0, 0, 0, 0] and plan().int_at("eggs_to_start.0.eggs") == 40
+  })
+}
+
 // ## Splitting a tray whose adults are emerging
 
 // Tray 1 has 100 insects at 25 °C, and an experiment would take every moth that they give.
