@@ -1,10 +1,11 @@
+import random
 import ./colony { Ages, Colony }
 import ./development { Celsius }
 import ./fixtures { adults, booking, brood, even_odds, plain_colony, plain_lab }
 import ./forecast { Brood }
 import ./lab { Adults, Booking, Purpose }
 import ./moves { Shelf }
-import ./survival { Survival }
+import ./survival { Chance, Survival }
 
 fn Plan.of(self, purpose: Purpose) -> Provision {
   @provisions.first_where(each_one => each_one.demand.purpose == purpose) else panic("it's planned")
@@ -242,6 +243,171 @@ test "a keeper who makes the moves stays within the limits, and gets what the pl
   followed = make_plan(Lab { ..state, shelves: [] })
   shortfalls = plan.provisions.map(each_one => followed.of(each_one.demand.purpose).short())
   expect shortfalls <= plan.provisions.map(each_one => each_one.short())
+}
+
+// ## Keeping promises
+
+// A lab in which the insects do just as they're forecast to. Each incubator's id is its position
+// plus one, and the first is at the rearing temperature.
+data Season { state: Lab, today: Int = 0, next_tray_id: Int = 100 }
+
+fn Season.add_tray(edit self, insects: Brood) {
+  @state.broods.push(Brood { ..insects, tray_id: @next_tray_id })
+  @next_tray_id += 1
+}
+
+fn Season.plan(edit self) -> Plan {
+  for edit each_shelf in @state.shelves { each_shelf.trays = 0 }
+  for tray in @state.broods { @state.shelves[tray.incubator_id - 1].trays += 1 }
+
+  make_plan(@state)
+}
+
+fn Season.make_moves(edit self, plan: Plan) {
+  for move in plan.moves.list {
+    at = @state.broods.find_where(tray => tray.tray_id == move.tray_id) else panic("it's there")
+    Shelf { incubator_id, celsius, .. } = @state.shelves[move.to]
+    @state.broods[at].count -= move.count()
+    @add_tray(Brood { ..@state.broods[at], count: move.count(), incubator_id, celsius })
+  }
+
+  @state.broods.retain(tray => tray.count > 0)
+}
+
+fn Season.start_eggs(edit self, count: Int?) {
+  if count is some(eggs) { @add_tray(brood(0, eggs, 0)) }
+}
+
+// Today's experiments fly their moths, and this week's breeders are caged once they're old enough.
+fn Season.take_moths(edit self, plan: Plan) {
+  for provision in plan.provisions {
+    for Share { source, moths } in provision.shares {
+      is_taken = match provision.demand.purpose {
+        :breeders(monday) => monday <= 0 and @state.colony.breeder_ages.allow(-source.lot.day)
+        :experiment(id) => @state.bookings.any(booked => booked.id == id and booked.day == 0)
+      }
+
+      if not is_taken { continue }
+      if provision.demand.purpose is :breeders(_) { @state.bred_this_week += moths }
+      edit cage = @state.adults.first_where(cage => cage.tray_id == source.tray_id)
+        else panic("they've emerged")
+      cage.count -= moths
+    }
+  }
+}
+
+fn Season.next_day(edit self) {
+  @today += 1
+  edit state = @state
+  state.monday = if state.monday == -6 { 0 } else { state.monday - 1 }
+  if state.monday == 0 { state.bred_this_week = 0 }
+  for edit booked in state.bookings { booked.day -= 1 }
+  for edit cage in state.adults { cage.day -= 1 }
+  state.bookings.retain(booked => booked.day >= 0)
+
+  growth = state.colony.growth
+  for edit tray in state.broods {
+    tray.heat += growth.heat_per_day(tray.celsius)
+    if tray.heat < growth.heat_to_emerge() { continue }
+
+    count = tray.expected_adults(forecast.chance_to_emerge(state.colony, state.rates, tray.heat))
+    state.adults.push(adults(tray.tray_id, count, 0))
+  }
+
+  state.broods.retain(tray => tray.heat < growth.heat_to_emerge())
+}
+
+// Returns each demand's shortfall. Weeks are counted from the first day, so they keep their names.
+fn Season.shortfalls(self, plan: Plan) -> Map<Purpose, Int> {
+  Map.of(plan.provisions, provision => match provision.demand.purpose {
+    :breeders(monday) => (Purpose.breeders(monday + @today), Int(provision.short()))
+    :experiment(id) => (Purpose.experiment(id), Int(provision.short()))
+  })
+}
+
+fn Season.shorter_than(self, promised: Map<Purpose, Int>, plan: Plan) -> Purpose? {
+  for purpose, short in @shortfalls(plan) {
+    if promised.get(purpose) is some(most) and short > most { return purpose }
+  }
+
+  none
+}
+
+// Returns the first demand that a plan shows shorter than it was promised, with the day. The keeper
+// follows either each day's plan, or only the first.
+fn broken_promise(take state: Lab, follows_each_plan: Bool) -> (Int, Purpose)? {
+  var season = Season { state }
+  first = season.plan()
+  var promised = season.shortfalls(first)
+  for today in 0..56 {
+    morning = season.plan()
+    if follows_each_plan or today == 0 { season.make_moves(morning) }
+    season.start_eggs(
+      if follows_each_plan { morning.eggs_by_day().get(0) } else { first.eggs_by_day().get(today) }
+    )
+
+    if season.shorter_than(promised, morning) is some(purpose) { return (today, purpose) }
+    if follows_each_plan { promised = season.shortfalls(morning) }
+
+    evening = season.plan()
+    if season.shorter_than(promised, evening) is some(purpose) { return (today, purpose) }
+    is_followed = evening.moves.list.is_empty() and not evening.eggs_by_day().has(0)
+    if follows_each_plan and is_followed { promised = season.shortfalls(evening) }
+
+    season.take_moths(evening)
+    season.next_day()
+  }
+
+  none
+}
+
+// Returns a small lab, which may be short of breeders, of moths or of room.
+fn draw_lab(seed: u64) -> Lab {
+  var rng = random.new(seed), state = plain_lab()
+  state.monday = -rng.below(7)
+  state.rates = Survival {
+    ..even_odds,
+    egg: 1,
+    larva: 1,
+    pupa: Chance.units(rng.between(5, 10) * 1000),
+  }
+
+  state.colony.margin_percent = rng.below(2) * 10
+  state.colony.breeders_per_week = rng.between(1, 25)
+  state.colony.breeder_ages.max_age = rng.between(1, 9)
+
+  for id in 1..=rng.between(1, 4) {
+    celsius = if id == 1 { 25 } else { rng.between(16, 32) }
+    capacity = rng.below(2) * 20 + rng.below(4)
+    state.shelves.push(Shelf {
+      incubator_id: id,
+      celsius: Celsius.units(celsius * 10),
+      capacity,
+      trays: 0,
+    })
+  }
+
+  for id in 0..rng.below(10) {
+    Shelf { incubator_id, celsius, .. } = state.shelves[rng.below(state.shelves.size)]
+    state.broods.push(Brood {
+      ..brood(id, rng.between(1, 120), rng.below(42)),
+      incubator_id,
+      celsius,
+    })
+  }
+
+  for id in 0..rng.below(8) {
+    min_age = rng.below(4)
+    ages = Ages { min_age, max_age: min_age + rng.below(5) }
+    state.bookings.push(Booking { id, day: rng.between(5, 55), moths: rng.between(1, 50), ages })
+  }
+
+  state
+}
+
+test "if the plan is followed, no later plan shows a demand shorter" (seed: u64) {
+  set_time_limit(120s)
+  expect broken_promise(draw_lab(seed), follows_each_plan: each(true, false)) is none
 }
 
 // ## Taking moths today
