@@ -42,4 +42,5 @@ Plans:
 - Moths are set aside as if they'd wait as long as their ages allow.
 - Eggs are timed for the middle of the ages. The breeders' are brought forward if they'd otherwise take an experiment's. Eggs are only planned at the rearing temperature, and their incubator's space isn't planned.
 - A move is suggested only if it's too late for eggs, and takes only insects that aren't assigned. The breeders' moves are chosen before any experiment is served. The search is greedy, so it can miss a combination that would help more.
+- If an earlier demand that's short would get a move's moths by an exchange, the move has enough for that demand first, and says so.
 - A tray that has begun to emerge is never suggested for a move, and the place that a move frees isn't offered to another in the same plan.

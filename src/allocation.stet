@@ -26,6 +26,8 @@ pub type Stock {
 
 pub fn Stock.share(self, need: Int) -> Size { @shares.get(need) else 0 }
 
+pub fn Stock.remaining(self) -> Lot { Lot { ..@lot, moths: @lot.moths - @withdrawn } }
+
 fn Stock.give(edit self, need: Size, moths: Size) {
   require moths <= @spare
 
@@ -37,6 +39,11 @@ fn Stock.take_back(edit self, need: Size, moths: Size) {
   require 1 <= moths <= @share(need)
 
   @shares.get_or_insert(need, 0) -= moths
+  @spare += moths
+}
+
+fn Stock.grow(edit self, moths: Size) {
+  @lot.moths += moths
   @spare += moths
 }
 
@@ -84,25 +91,61 @@ pub fn Allocation.add(edit self, need: Need) {
   claim @promised((old @needs).size) == need.moths
     or every stock in @stocks { stock.spare == 0 or not need.window.has(stock.lot.day) }
 
-  position = @needs.size
   @needs.push(need)
-  var lacking = need.moths
-  spec before = self
+  _ = @serve(@needs.size - 1, need.moths)
+}
+
+// Gives a need up to `wanted` more moths, and returns how many.
+fn Allocation.serve(edit self, need: Size, wanted: Size) -> Size {
+  require need < @needs.size
+
+  claim @needs == old @needs and result <= wanted
+  claim @promised(need) == (old self).promised(need) + result
+  claim every other: Int {
+    other == need or @promised(other) == (old self).promised(other)
+  }
+
+  claim result == wanted or every stock in @stocks {
+    stock.spare == 0 or not @needs[need].window.has(stock.lot.day)
+  }
+
+  var given = 0
   loop {
-    invariant @needs == before.needs and 0 <= lacking == need.moths - @promised(position)
-    invariant every earlier in 0..position { @promised(earlier) == (old self).promised(earlier) }
+    invariant @needs == old @needs and 0 <= given <= wanted
+    invariant @promised(need) == (old self).promised(need) + given
+    invariant every other: Int {
+      other == need or @promised(other) == (old self).promised(other)
+    }
 
-    lacking -= @give_spare(position, lacking)
-    if lacking == 0 { return }
+    given += @give_spare(need, wanted - given)
+    if given == wanted { return given }
 
-    chain = @find_exchanges(need.window, lacking) else return
+    chain = @find_exchanges(@needs[need].window, wanted - given) else return given
     for exchange in chain.exchanges {
-      invariant @needs == before.needs and lacking == need.moths - @promised(position)
-      invariant every earlier in 0..position { @promised(earlier) == (old self).promised(earlier) }
+      invariant @needs == old @needs and @promised(need) == (old self).promised(need) + given
+      invariant every other: Int {
+        other == need or @promised(other) == (old self).promised(other)
+      }
 
       @make(exchange, chain.moths)
     }
   }
+}
+
+// Adds as many of a lot's moths as will go to a need that can't be served from the others, and
+// returns how many that is.
+pub fn Allocation.offer(edit self, need: Size, lot: Lot) -> Size {
+  require need < @needs.size
+
+  at = @stocks.partition_point(stock => stock.lot.day < lot.day)
+  if @stocks.get(at)?.lot.day != lot.day {
+    @stocks.insert(at, Stock { lot: Lot { day: lot.day, moths: 0 }, shares: Map(), spare: 0 })
+  }
+
+  @stocks[at].grow(lot.moths)
+  used = @serve(need, lot.moths)
+  @stocks[at].withdraw(lot.moths - used)
+  used
 }
 
 // Returns how many it gave, which is at most `wanted`.

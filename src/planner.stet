@@ -36,9 +36,9 @@ pub fn make_plan(state: Lab) -> Plan {
     chance: forecast.chance_to_emerge(state.colony, state.rates, 0),
   }
 
-  var rescuer = Rescue(state, supply, experiments)
+  var rescuer = Rescue(state, supply, experiments, rearing)
   lots = supply.map(source => source.lot)
-  shared_out = allocate(lots, breeders, experiments, rearing, edit rescuer)
+  shared_out = allocate(lots, breeders, experiments, edit rescuer)
 
   var provisions = (breeders + experiments).map(demand => Provision { demand })
   for at, stock in shared_out.stocks {
@@ -98,7 +98,6 @@ fn allocate(
   lots: [Lot],
   breeders: [Demand],
   experiments: [Demand],
-  rearing: Rearing,
   edit rescuer: Rescue,
 ) -> Allocation {
   // No experiment costs any week a breeder.
@@ -107,22 +106,12 @@ fn allocate(
   }
 
   var shared_out = reserve(lots, breeders)
-  help_the_late(edit shared_out, 0, rearing, edit rescuer)
+  rescuer.help_the_late(edit shared_out, 0)
 
   for experiment in experiments { shared_out.add(experiment.need) }
 
-  help_the_late(edit shared_out, breeders.size, rearing, edit rescuer)
+  rescuer.help_the_late(edit shared_out, breeders.size)
   shared_out
-}
-
-// Looks for moves for each need, from the position `first` on, that new eggs would be too late for.
-fn help_the_late(edit shared_out: Allocation, first: Size, rearing: Rearing, edit rescuer: Rescue) {
-  claim shared_out.needs == (old shared_out).needs
-  claim every need: Int { shared_out.promised(need) == (old shared_out).promised(need) }
-
-  for late in first..shared_out.needs.size {
-    if rearing.is_too_late(shared_out.needs[late].window) { rescuer.help(edit shared_out, late) }
-  }
 }
 
 // ## Taking moths today

@@ -204,6 +204,18 @@ test "a tray that's held in the cold is brought out whole" {
   expect plan.moved() == [(1, 50, 1)] and not plan.moves.list[0].is_split()
 }
 
+test "a move has enough for an earlier experiment that would get its moths by an exchange" {
+  // The breeders have the moths that experiment 1 needs, and would give them up for tray 1's.
+  var state = lab_with_pupae([booking(1, 10, 20), booking(2, 20, 23)], [shelf(1, 25)])
+  state.broods[6].celsius = 4
+  plan = make_plan(state)
+  expect plan.moved() == [(1, 30, 1)]
+  expect [1, 2].map(id => plan.of(:experiment(id)).from_moves) == [10, 20]
+
+  state.broods[6].count = 25
+  expect [1, 2].map(id => make_plan(state).of(:experiment(id)).short()) == [0, 5]
+}
+
 type DaysOld = Int where 0 <= it <= 42
 type Warmth = Int where 15 <= it <= 33
 

@@ -1,10 +1,12 @@
 // Finds moves for needs that new eggs would be too late for. It only moves insects that no need has
 // been promised, and splits them off if the rest of their tray should stay.
-import ./allocation { Allocation, Window }
+import ./allocation { Allocation, Lot, Window }
 import ./census { Count }
+import ./eggs { Rearing }
 import ./forecast { Brood }
 import ./lab { Demand, Lab, Source }
 import ./moves { Help, Move, Moves, Shelf }
+import ./outlook { Outlook }
 import ./survival { Chance }
 
 // A tray that could be moved. One that's held in the cold has no lot.
@@ -15,12 +17,17 @@ data Choice { tray: Size, shelf: Size, day: Int }
 
 pub type Rescue {
   pub readonly moves: Moves,
+  pub readonly outlook: Outlook = Outlook([], []),
+  rearing: Rearing,
   trays: List<Movable>,
   choices_by_day: Map<Int, List<Choice>>,
   listed_at: Map<Choice, Size> = Map(),
+
+  // For each day, the first need that might still have a use for moths that emerge on it.
+  first_taker: Map<Int, Size> = Map(),
 }
 
-pub fn Rescue.new(state: Lab, supply: [Source], experiments: [Demand]) -> Rescue {
+pub fn Rescue.new(state: Lab, supply: [Source], experiments: [Demand], rearing: Rearing) -> Rescue {
   var lots = Map<Int, Size>()
   for at, source in supply {
     if source.is_forecast { lots[source.tray_id] = at }
@@ -52,35 +59,63 @@ pub fn Rescue.new(state: Lab, supply: [Source], experiments: [Demand]) -> Rescue
     }
   }
 
-  Rescue { moves: none_yet, trays, choices_by_day }
+  Rescue { moves: none_yet, rearing, trays, choices_by_day }
 }
 
-// Suggests moves that make up as much as they can of what a need lacks.
-pub fn Rescue.help(edit self, edit shared_out: Allocation, need: Size) {
+// Looks for moves for each need, from the position `first` on, that new eggs would be too late for.
+pub fn Rescue.help_the_late(edit self, edit shared_out: Allocation, first: Size) {
+  claim shared_out.needs == (old shared_out).needs
+  claim every need: Int { shared_out.promised(need) == (old shared_out).promised(need) }
+
+  @outlook = @after_moves(shared_out)
+  for late in first..shared_out.needs.size {
+    if @rearing.is_too_late(shared_out.needs[late].window) { @help(edit shared_out, late) }
+  }
+}
+
+// Shares out the moths as the next plan would, if the moves were made.
+fn Rescue.after_moves(self, shared_out: Allocation) -> Outlook {
+  var lots = shared_out.stocks.map(stock => stock.remaining())
+  for move in @moves.list {
+    lots.push(Lot { day: move.day, moths: move.helps.sum(help => help.moths) })
+  }
+
+  Outlook(lots, shared_out.needs)
+}
+
+// Suggests moves that make up as much as they can of what a need lacks. An earlier need that's too
+// late for eggs would take the moved moths if it could use them, so enough go for that one too.
+fn Rescue.help(edit self, edit shared_out: Allocation, need: Size) {
   // A move never costs a need any of the moths that it was promised.
   claim shared_out.needs == (old shared_out).needs
   claim every other: Int {
     shared_out.promised(other) == (old shared_out).promised(other)
   }
 
-  var lacking = shared_out.needs[need].moths - shared_out.served(need)
-  if lacking == 0 { return }
+  if @outlook.lacking[need] == 0 { return }
 
-  for choice in @best_first(shared_out, shared_out.needs[need].window, lacking) {
-    moths = min(@trays[choice.tray].spare_moths(shared_out), lacking)
-    if moths == 0 { continue }
+  for choice in @best_first(shared_out, shared_out.needs[need].window, @outlook.lacking[need]) {
+    if @trays[choice.tray].spare_moths(shared_out) == 0 { continue }
 
     at = @listed(choice) else continue
     edit tray = @trays[choice.tray]
-    count = survival.needed_for(moths, tray.chance)
-    @moves.add_help(at, Help { need, count, moths })
+    edit taker = @first_taker.get_or_insert(choice.day, 0)
+    while taker <= need {
+      spare = tray.spare_moths(shared_out)
+      if spare == 0 { break }
 
-    expected = tray.expected_moths()
-    tray.unmoved -= count
-    if tray.lot is some(lot) { shared_out.withdraw(lot, expected - tray.expected_moths()) }
+      is_late = @rearing.is_too_late(shared_out.needs[taker].window)
+      moths = if is_late { @outlook.offer(taker, choice.day, spare) } else { 0 }
+      if moths > 0 {
+        count = survival.needed_for(moths, tray.chance)
+        @moves.add_help(at, Help { need: taker, count, moths })
+        tray.part_with(edit shared_out, count)
+      }
 
-    lacking -= moths
-    if lacking == 0 { return }
+      if moths < spare { taker += 1 }
+    }
+
+    if @outlook.lacking[need] == 0 { return }
   }
 }
 
@@ -125,6 +160,12 @@ fn Rescue.best_first(self, shared_out: Allocation, window: Window, lacking: Int)
       (@moves.shelves[choice.shelf].celsius.units - tray.brood.celsius.units).abs(),
     )
   })
+}
+
+fn Movable.part_with(edit self, edit shared_out: Allocation, count: Count) {
+  expected = @expected_moths()
+  @unmoved -= count
+  if @lot is some(lot) { shared_out.withdraw(lot, expected - @expected_moths()) }
 }
 
 fn Movable.expected_moths(self) -> Size { survival.survivors(@unmoved, @chance) }
