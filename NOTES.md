@@ -40,7 +40,8 @@ Plans:
 - The keeper says how many breeders are needed in each week. That number doesn't grow by itself when more eggs are wanted, and moths have no sex.
 - After the breeders, the experiment whose moths have to emerge soonest is served first, and then the one that was booked first. One may be partly served.
 - Moths are set aside as if they'd wait as long as their ages allow.
-- Eggs are timed for the middle of the ages. The breeders' are brought forward if they'd otherwise take an experiment's. Eggs are only planned at the rearing temperature, and their incubator's space isn't planned.
+- Eggs are timed for the middle of the ages. The breeders' are brought forward if they'd otherwise take an experiment's moths, whether those come from eggs or from a move. Eggs are only planned at the rearing temperature, and their incubator's space isn't planned.
+- An experiment that's too late for eggs of its own is still given a `start` today, if those eggs would free moths for it that the breeders or an earlier experiment have now.
 - A move is suggested only if it's too late for eggs, and takes only insects that aren't assigned. The breeders' moves are chosen before any experiment is served. The search is greedy, so it can miss a combination that would help more.
 - If an earlier demand that's short would get a move's moths by an exchange, the move has enough for that demand first, and says so.
 - A tray that has begun to emerge is never suggested for a move, and the place that a move frees isn't offered to another in the same plan.

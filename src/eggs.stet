@@ -27,18 +27,11 @@ pub fn Rearing.start_for(self, lacking: Size, window: Window, aim: Int) -> Start
   }
 
   if lacking == 0 or @is_too_late(window) { return none }
-  Start { day: max(aim - @days, 0), eggs: survival.needed_for(lacking, @chance) }
+  @start_to_emerge_on(max(aim, @days), lacking)
 }
 
-// Breeders take any moths that suit them. If their own eggs were started after an experiment's,
-// they'd take the experiment's moths in between, and it might then be too late to start more. So
-// theirs are no later than any moths that the plan steers into their window for others. They're
-// also before next week's window opens, for the same reason.
-pub fn aim_for_breeders(window: Window, others_emerge_on: [Int]) -> Int {
-  var aim = min(window.middle(), window.first + 6)
-  for day in others_emerge_on {
-    if window.has(day) { aim = min(aim, day) }
-  }
+pub fn Rearing.start_to_emerge_on(self, day: Int, moths: Size) -> Start {
+  require day >= @days
 
-  aim
+  Start { day: day - @days, eggs: survival.needed_for(moths, @chance) }
 }

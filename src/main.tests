@@ -552,6 +552,7 @@ test "moths that are moved for an experiment aren't lost to breeders who are wai
   room = each(12, 1)
   on_saturday(() => {
     set_up_early_larvae(room)
+    expect plan().int_at("moves.0.count") == 47 and plan().int_at("eggs_to_start.0.eggs") == 80
     for _ in 0..=10 {
       expect shortfalls() == [0, 0, 0, 0]
       follow_plan()

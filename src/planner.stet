@@ -5,6 +5,7 @@ import ./forecast
 import ./lab { Demand, Lab, Source }
 import ./moves { Moves }
 import ./rescue { Rescue }
+import ./schedule { Schedule }
 
 pub data Share { source: Source, moths: Size }
 
@@ -13,17 +14,14 @@ pub data Provision {
   demand: Demand,
   shares: List<Share> = [],
   from_moves: Size = 0,
-  start: Start? = none,
+  starts: List<Start>,
+  short: Size,  // How many moths it will lack even if the plan is followed.
 }
 
 pub fn Provision.assigned(self) -> Int { @shares.sum(share => share.moths) }
 
-fn Provision.lacking(self) -> Size { @demand.need.moths - @assigned() - @from_moves }
-
-// Returns how many moths it will lack even if the plan is followed.
-pub fn Provision.short(self) -> Size {
-  if @start is none { @lacking() } else { 0 }
-}
+// Returns the next eggs to start for it. There are seldom any others.
+pub fn Provision.start(self) -> Start? { @starts.first() }
 
 // Each week's breeders are in order, and then the experiments as they were served.
 pub data Plan { provisions: List<Provision>, moves: Moves }
@@ -40,7 +38,14 @@ pub fn make_plan(state: Lab) -> Plan {
   lots = supply.map(source => source.lot)
   shared_out = allocate(lots, breeders, experiments, edit rescuer)
 
-  var provisions = (breeders + experiments).map(demand => Provision { demand })
+  demands = breeders + experiments
+  planned = Schedule(demands, rescuer.outlook, rearing, rescuer.would_lose_moths(shared_out))
+  var provisions = List.filled_by(demands.size, at => Provision {
+    demand: demands[at],
+    starts: planned.starts[at],
+    short: planned.outlook.lacking[at],
+  })
+
   for at, stock in shared_out.stocks {
     for need, moths in stock.shares {
       if moths > 0 {
@@ -53,31 +58,14 @@ pub fn make_plan(state: Lab) -> Plan {
     for help in move.helps { provisions[help.need].from_moves += help.moths }
   }
 
-  var plan = Plan { provisions, moves: rescuer.moves }
-  plan.add_starts(breeders.size, rearing)
-  plan
-}
-
-fn Plan.add_starts(edit self, weeks: Size, rearing: Rearing) {
-  var others_emerge_on = @moves.list.map(move => move.day)
-  for edit experiment in @provisions[weeks..] {
-    window = experiment.demand.need.window
-    experiment.start = rearing.start_for(experiment.lacking(), window, window.middle())
-    if experiment.start is some(start) { others_emerge_on.push(start.day + rearing.days) }
-  }
-
-  for edit week in @provisions[..weeks] {
-    window = week.demand.need.window
-    aim = eggs.aim_for_breeders(window, others_emerge_on)
-    week.start = rearing.start_for(week.lacking(), window, aim)
-  }
+  Plan { provisions, moves: rescuer.moves }
 }
 
 // Returns the eggs to start on each day that has any.
 pub fn Plan.eggs_by_day(self) -> Map<Int, Int> {
   var by_day = Map<Int, Int>()
   for provision in @provisions {
-    if provision.start is some(start) { by_day.get_or_insert(start.day, 0) += start.eggs }
+    for start in provision.starts { by_day.get_or_insert(start.day, 0) += start.eggs }
   }
 
   by_day

@@ -86,19 +86,41 @@ test "eggs are started for the middle of the ages, or today if that has passed" 
     bookings: [booking(1, 30, 60), booking(2, 30, 44), booking(3, 30, 43)],
   })
 
-  expect plan.of(:experiment(1)).start == Start { day: 15, eggs: 60 }
-  expect plan.of(:experiment(2)).start == Start { day: 0, eggs: 60 }
-  expect plan.of(:experiment(3)).start is none and plan.of(:experiment(3)).short() == 30
+  expect plan.of(:experiment(1)).start() == Start { day: 15, eggs: 60 }
+  expect plan.of(:experiment(2)).start() == Start { day: 0, eggs: 60 }
+  expect plan.of(:experiment(3)).start() is none and plan.of(:experiment(3)).short == 30
 }
 
 test "eggs make up only what the trays lack, and allow for the margin" {
   state = Lab { ..plain_lab(), broods: [brood(1, 60, 0)], bookings: [booking(1, 30, 45)] }
 
   // The tray gives 30 moths on day 42, of which that week's breeders take 10.
-  expect make_plan(state).of(:experiment(1)).start == Start { day: 0, eggs: 20 }
+  expect make_plan(state).of(:experiment(1)).start() == Start { day: 0, eggs: 20 }
 
   careful = Lab { ..state, broods: [], colony: Colony { ..plain_colony, margin_percent: 20 } }
-  expect make_plan(careful).of(:experiment(1)).start == Start { day: 0, eggs: 75 }
+  expect make_plan(careful).of(:experiment(1)).start() == Start { day: 0, eggs: 75 }
+}
+
+test "eggs today free the breeders' moths for an experiment that's too late for its own" {
+  // Tray 1 has just the breeders for the week of day 42, who could as well come from today's eggs.
+  bookings: List<Booking> = [booking(1, 6, 40), booking(2, 10, 44)]
+  var state = lab_with_pupae(bookings, [])
+  state.broods[6] = brood(1, 16, 4)
+
+  plan = make_plan(state)
+  expect plan.trays(:breeders(42)) == [(1, 10)] and plan.of(:experiment(1)).short == 0
+  expect plan.of(:experiment(1)).start() == Start { day: 0, eggs: 12 }
+  expect plan.eggs_by_day().get(0) == 12 + 20
+}
+
+test "breeders who'd take an experiment's eggs by an exchange have some of their own started then" {
+  // Tray 1 is due on day 46. The week of day 42 has it, and the next week would have it instead if
+  // the experiment's moths, on day 42, were there to make up for it.
+  var state = lab_with_pupae([booking(1, 10, 44)], [])
+  state.broods[6] = Brood { ..brood(1, 8, 4), celsius: 22.4 }
+
+  plan = make_plan(state)
+  expect plan.of(:breeders(49)).starts == [Start { day: 0, eggs: 10 }, Start { day: 7, eggs: 10 }]
 }
 
 test "an empty lab is told to start eggs for its breeders in every week" {
@@ -137,7 +159,7 @@ test "a keeper who follows the plan has moths for every experiment and every wee
     plan = make_plan(state)
     for provision in plan.provisions {
       is_before_first_moths = provision.demand.need.window.last + today < 42
-      expect provision.short() == 0 or is_before_first_moths
+      expect provision.short == 0 or is_before_first_moths
     }
 
     if plan.eggs_by_day().get(0) is some(count) { started.push((today, count)) }
@@ -173,7 +195,7 @@ test "spare pupae are split between a warmer shelf and a cooler one" {
 
   // Experiment 3 can use them where they are, so it keeps its 15.
   expect plan.moved() == [(1, 20, 2), (1, 15, 3)]
-  expect [1, 2, 3].map(id => plan.of(:experiment(id)).short()) == [0, 5, 0]
+  expect [1, 2, 3].map(id => plan.of(:experiment(id)).short) == [0, 5, 0]
 }
 
 test "nothing is moved to a shelf that's too warm or full" {
@@ -194,7 +216,7 @@ test "a tray is moved for the breeders, even if an experiment could have used it
   var state = lab_with_pupae([booking(1, 50, 23)], [shelf(2, 20)])
   state.broods.retain(breeders => breeders.tray_id != 15)
   plan = make_plan(state)
-  expect plan.of(:breeders(35)).from_moves == 10 and plan.of(:experiment(1)).short() == 10
+  expect plan.of(:breeders(35)).from_moves == 10 and plan.of(:experiment(1)).short == 10
 }
 
 test "a tray that's held in the cold is brought out whole" {
@@ -213,7 +235,7 @@ test "a move has enough for an earlier experiment that would get its moths by an
   expect [1, 2].map(id => plan.of(:experiment(id)).from_moves) == [10, 20]
 
   state.broods[6].count = 25
-  expect [1, 2].map(id => make_plan(state).of(:experiment(id)).short()) == [0, 5]
+  expect [1, 2].map(id => make_plan(state).of(:experiment(id)).short) == [0, 5]
 }
 
 type DaysOld = Int where 0 <= it <= 42
@@ -253,8 +275,8 @@ test "a keeper who makes the moves stays within the limits, and gets what the pl
 
   // The lists are compared in order of priority, since a moved tray may help an earlier demand too.
   followed = make_plan(Lab { ..state, shelves: [] })
-  shortfalls = plan.provisions.map(each_one => followed.of(each_one.demand.purpose).short())
-  expect shortfalls <= plan.provisions.map(each_one => each_one.short())
+  shortfalls = plan.provisions.map(each_one => followed.of(each_one.demand.purpose).short)
+  expect shortfalls <= plan.provisions.map(each_one => each_one.short)
 }
 
 // ## Keeping promises
@@ -332,8 +354,8 @@ fn Season.next_day(edit self) {
 // Returns each demand's shortfall. Weeks are counted from the first day, so they keep their names.
 fn Season.shortfalls(self, plan: Plan) -> Map<Purpose, Int> {
   Map.of(plan.provisions, provision => match provision.demand.purpose {
-    :breeders(monday) => (Purpose.breeders(monday + @today), Int(provision.short()))
-    :experiment(id) => (Purpose.experiment(id), Int(provision.short()))
+    :breeders(monday) => (Purpose.breeders(monday + @today), Int(provision.short))
+    :experiment(id) => (Purpose.experiment(id), Int(provision.short))
   })
 }
 

@@ -182,11 +182,9 @@ fn view_provision(provision: Provision, today: Date) -> ProvisionView {
       moths: share.moths,
     }),
     from_moves: provision.from_moves,
-    start: provision.start.map(start => StartView {
-      day: calendar.after(today, start.day),
-      eggs: start.eggs,
-    }),
-    short: provision.short(),
+    start: provision.start()
+      .map(start => StartView { day: calendar.after(today, start.day), eggs: start.eggs }),
+    short: provision.short,
   }
 }
 

@@ -73,6 +73,11 @@ pub fn Rescue.help_the_late(edit self, edit shared_out: Allocation, first: Size)
   }
 }
 
+// Returns whether a need that's waiting for its eggs would take moths that were moved for another.
+pub fn Rescue.would_lose_moths(self, shared_out: Allocation) -> Bool {
+  @after_moves(shared_out).lacking != @outlook.lacking
+}
+
 // Shares out the moths as the next plan would, if the moves were made.
 fn Rescue.after_moves(self, shared_out: Allocation) -> Outlook {
   var lots = shared_out.stocks.map(stock => stock.remaining())
