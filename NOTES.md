@@ -1,7 +1,7 @@
 # Notes
 
 ## Open questions about the spec
-None.
+- **Should a week's `short` allow for breeders that die while they wait?** A week's `to_set_aside` only falls in its last days, so if some of its adults die before then, it takes one or two more, from an experiment if need be, or shows them as `short` although the `wanted` are still there. For now those deaths count as news, like any other death, and not as the plan breaking its word.
 
 ## What must always hold
 1. No insect goes missing or is counted twice. A batch's starting count equals its living insects plus those used, dead or transferred out, and no count is below zero.
@@ -9,8 +9,9 @@ None.
 3. No moth is promised twice, or promised for a day on which it's the wrong age.
 4. No suggested move puts a tray outside my temperature limits, or in an incubator that has no room for it.
 5. If I start the eggs that I'm told to, and they do as forecast, there are enough moths on the day.
-6. Splitting a tray never gives me more moths to count on.
-7. Only a keeper changes the colony's records, and no other researcher can change my booking.
+6. If I follow the plan and the insects do as forecast, nothing ends up shorter than the plan told me.
+7. Splitting a tray never gives me more moths to count on.
+8. Only a keeper changes the colony's records, and no other researcher can change my booking.
 
 ## Other rules that a user would notice
 Records:
@@ -36,7 +37,7 @@ Estimates:
 - The margin is taken off forecast adults, and not off those that have been seen.
 
 Plans:
-- A plan is worked out afresh each time, so its assignments can change with any record.
+- A plan is worked out afresh each time, so its assignments can change with any record. A new booking, a setting or a change in learned survival can make a shortfall grow.
 - The keeper says how many breeders are needed in each week. That number doesn't grow by itself when more eggs are wanted, and moths have no sex.
 - After the breeders, the experiment whose moths have to emerge soonest is served first, and then the one that was booked first. One may be partly served.
 - Moths are set aside as if they'd wait as long as their ages allow.
@@ -44,4 +45,5 @@ Plans:
 - An experiment that's too late for eggs of its own is still given a `start` today, if those eggs would free moths for it that the breeders or an earlier experiment have now.
 - A move is suggested only if it's too late for eggs, and takes only insects that aren't assigned. The breeders' moves are chosen before any experiment is served. The search is greedy, so it can miss a combination that would help more.
 - If an earlier demand that's short would get a move's moths by an exchange, the move has enough for that demand first, and says so.
+- While a week is short of breeders and it's too late for its eggs, a later plan may move insects for it. So twice what it lacks is held back from experiments, out of each tray that any incubator within the limits could steer into that week, even one that's full today. Trays that develop alike count as one. Moves and eggs get that many extra, and nothing is held if no experiment is booked.
 - A tray that has begun to emerge is never suggested for a move, and the place that a move frees isn't offered to another in the same plan.

@@ -56,7 +56,9 @@ The adults that came out before a split are taken off both trays' forecasts, in 
 
 ## Reading a plan
 - `eggs_to_start` has the eggs still to start in each of 26 weeks, and on which days. They're to be kept at the colony's `rearing_celsius`.
-- `experiments` and `breeders` have an item for each booking and each week. `wanted` is the moths that it has yet to take, and `to_set_aside` adds some for adults that die while they wait. That's met by moths `assigned` from `trays`, then by a `start` of new eggs or, if it's too late for those, `from_moves`. **`short` is what will be missing even if the plan is followed.**
+- `experiments` and `breeders` have an item for each booking and each week. `wanted` is the moths that it has yet to take, and `to_set_aside` adds some for adults that die while they wait. That's met by moths `assigned` from `trays`, then by a `start` of new eggs or, if it's too late for those, `from_moves`. **`short` is what will be missing even if the plan is followed.** If you make the moves and start the eggs on their days, and the insects do as forecast, no later plan shows more.
+- A `start` or a move can help by an exchange: its moths go to an earlier demand, which gives up others of the right age. So an experiment that's too late for eggs may still have a `start` today, and it's only `assigned` those moths once the eggs are recorded.
+- While some week is short of breeders, experiments aren't promised the insects that may yet be moved for it, and moves and starts have some extra. `short` can then fall as the days pass.
 - `moves` are to be made today, in any order. If `is_split`, split `count` insects into the other incubator, and otherwise move the tray.
 - `incubators` shows how full each is and whether it's within the limits, and `overdue_trays` are those that need counting.
 
@@ -67,11 +69,12 @@ Proved, for every input:
 - In a plan, each week's breeders are assigned exactly as many moths as if no experiment were booked.
 - No moth is assigned twice, and an experiment is only assigned moths whose day of emergence gives them its ages. Each exchange or withdrawal that the planner's searches propose is checked as it's made. The days and numbers that are forecast for a tray are estimates, and those are only tested.
 - Every suggested move is to a temperature within the limits, and no incubator is sent more trays than it has room for. Reading the incubators' temperatures and counting their trays is only tested.
-- For a given shortfall and chance of survival, the eggs asked for are the fewest that are expected to be enough. They're asked for whenever there's still time, for a day that gives moths of the right age.
+- For a given shortfall and chance of survival, the eggs asked for are the fewest that are expected to be enough. A demand's own eggs are asked for whenever there's still time, for a day that gives moths of the right age. Working out the shortfall, starting eggs early or for an exchange, and adding extra are only tested.
 
 Only tested:
 - That each demand gets the most that it can without costing an earlier one a moth, against a slow model.
 - That a flight is refused just if it would cost a breeder, including when two are recorded at once.
+- That no later plan shows a demand shorter, over eight weeks in generated labs, whether the keeper follows each day's plan or only the first. In those labs the forecasts come exactly true, and adults don't die.
 - That a keeper who follows the plan has the moths on the day, over generated bookings and one whole season, and that moves give what they promise.
 - Degree-days (against a model), learned survival, roles, retries, and the JSON that's sent.
 

@@ -58,7 +58,8 @@ pub fn Lab.supply(self) -> List<Source> {
 
 // ## Demand
 
-pub type Purpose = breeders(monday: Int) | experiment(id: Int)
+// Moths that emerge on a day are `held` from experiments, if they may yet be moved for breeders.
+pub type Purpose = breeders(monday: Int) | held(day: Int) | experiment(id: Int)
 
 // The need is for more than the moths that are wanted, if some may die before their day.
 pub data Demand { purpose: Purpose, wanted: Size, need: Need }

@@ -22,9 +22,10 @@ pub data Move {
   to: Size,
   day: Int,
   helps: List<Help> = [],
+  held: Count = 0,  // These go too, in case some are moved again for the breeders.
 }
 
-pub fn Move.count(self) -> Int { @helps.sum(help => help.count) }
+pub fn Move.count(self) -> Int { @helps.sum(help => help.count) + @held }
 
 // Unless the whole tray goes, they're split into a new one.
 pub fn Move.is_split(self) -> Bool { @count() < @tray_count }
@@ -66,6 +67,8 @@ pub fn Moves.add(edit self, move: Move) {
   @arrivals[move.to] += 1
   @list.push(move)
 }
+
+pub fn Moves.add_held(edit self, at: Size, count: Count) { @list[at].held += count }
 
 // More insects can join a move that's listed, since they share its tray.
 pub fn Moves.add_help(edit self, at: Size, help: Help) { @list[at].helps.push(help) }

@@ -23,7 +23,8 @@ pub fn Provision.assigned(self) -> Int { @shares.sum(share => share.moths) }
 // Returns the next eggs to start for it. There are seldom any others.
 pub fn Provision.start(self) -> Start? { @starts.first() }
 
-// Each week's breeders are in order, and then the experiments as they were served.
+// Each week's breeders are in order, then what's held for them, and then the experiments as they
+// were served.
 pub data Plan { provisions: List<Provision>, moves: Moves }
 
 pub fn make_plan(state: Lab) -> Plan {
@@ -36,10 +37,12 @@ pub fn make_plan(state: Lab) -> Plan {
 
   var rescuer = Rescue(state, supply, experiments, rearing)
   lots = supply.map(source => source.lot)
-  shared_out = allocate(lots, breeders, experiments, edit rescuer)
+  shared_out = allocate(state, lots, breeders, experiments, edit rescuer)
 
-  demands = breeders + experiments
-  planned = Schedule(demands, rescuer.outlook, rearing, rescuer.would_lose_moths(shared_out))
+  demands = breeders + rescuer.held + experiments
+  var planned = Schedule(demands, rescuer.outlook, rearing, rescuer.would_lose_moths(shared_out))
+  planned.allow_for(rescuer.shortage, state.colony.rearing_celsius)
+
   var provisions = List.filled_by(demands.size, at => Provision {
     demand: demands[at],
     starts: planned.starts[at],
@@ -83,6 +86,7 @@ fn reserve(lots: [Lot], breeders: [Demand]) -> Allocation {
 
 // Moves for the breeders are chosen before any experiment is served, so they have first pick too.
 fn allocate(
+  state: Lab,
   lots: [Lot],
   breeders: [Demand],
   experiments: [Demand],
@@ -96,9 +100,10 @@ fn allocate(
   var shared_out = reserve(lots, breeders)
   rescuer.help_the_late(edit shared_out, 0)
 
-  for experiment in experiments { shared_out.add(experiment.need) }
+  if not experiments.is_empty() { rescuer.hold_back(state, breeders) }
+  for demand in rescuer.held + experiments { shared_out.add(demand.need) }
 
-  rescuer.help_the_late(edit shared_out, breeders.size)
+  rescuer.help_the_late(edit shared_out, breeders.size + rescuer.held.size)
   shared_out
 }
 

@@ -273,10 +273,11 @@ test "a keeper who makes the moves stays within the limits, and gets what the pl
 
   if plan.eggs_by_day().get(0) is some(count) { state.broods.push(brood(99, count, 0)) }
 
-  // The lists are compared in order of priority, since a moved tray may help an earlier demand too.
   followed = make_plan(Lab { ..state, shelves: [] })
-  shortfalls = plan.provisions.map(each_one => followed.of(each_one.demand.purpose).short)
-  expect shortfalls <= plan.provisions.map(each_one => each_one.short)
+  for each_one in plan.provisions {
+    if each_one.demand.purpose is :held(_) { continue }
+    expect followed.of(each_one.demand.purpose).short <= each_one.short
+  }
 }
 
 // ## Keeping promises
@@ -318,6 +319,7 @@ fn Season.take_moths(edit self, plan: Plan) {
     for Share { source, moths } in provision.shares {
       is_taken = match provision.demand.purpose {
         :breeders(monday) => monday <= 0 and @state.colony.breeder_ages.allow(-source.lot.day)
+        :held(_) => false
         :experiment(id) => @state.bookings.any(booked => booked.id == id and booked.day == 0)
       }
 
@@ -353,10 +355,16 @@ fn Season.next_day(edit self) {
 
 // Returns each demand's shortfall. Weeks are counted from the first day, so they keep their names.
 fn Season.shortfalls(self, plan: Plan) -> Map<Purpose, Int> {
-  Map.of(plan.provisions, provision => match provision.demand.purpose {
-    :breeders(monday) => (Purpose.breeders(monday + @today), Int(provision.short))
-    :experiment(id) => (Purpose.experiment(id), Int(provision.short))
-  })
+  var found = Map<Purpose, Int>()
+  for provision in plan.provisions {
+    match provision.demand.purpose {
+      :breeders(monday) => found[:breeders(monday + @today)] = provision.short
+      :experiment(id) => found[:experiment(id)] = provision.short
+      :held(_) => {}
+    }
+  }
+
+  found
 }
 
 fn Season.shorter_than(self, promised: Map<Purpose, Int>, plan: Plan) -> Purpose? {
@@ -393,6 +401,42 @@ fn broken_promise(take state: Lab, follows_each_plan: Bool) -> (Int, Purpose)? {
   }
 
   none
+}
+
+test "an experiment isn't promised pupae that can be moved for the breeders in a few days" {
+  // At 18 °C tray 1 would emerge on day 38. That's too late for the week of day 28, but it won't be
+  // once the tray has spent six more days where it is.
+  var state = lab_with_pupae([booking(1, 40, 23)], [shelf(1, 25), shelf(2, 18)])
+  state.broods.retain(tray => tray.tray_id < 14)
+  plan = make_plan(state)
+  expect plan.of(:breeders(35)).from_moves == 10 and plan.of(:breeders(28)).short == 10
+
+  // Twice that is held from tray 1. Tray 13 could be moved too, so its breeders come from tray 1.
+  expect plan.of(:experiment(1)).assigned() == 50 - 10 - 20 - 10
+  expect broken_promise(state, follows_each_plan: true) is none
+
+  // Splitting the tray holds back no more, and nothing is held if there's nowhere to go.
+  state.broods[4].count = 25
+  state.broods.push(brood(2, 25, 22))
+  expect make_plan(state).of(:experiment(1)).assigned() == 10
+  state.shelves[1].capacity = 0
+  expect make_plan(state).of(:experiment(1)).assigned() == 40
+}
+
+test "an experiment's eggs allow for those that will be moved somewhere warm for the breeders" {
+  // At 30 °C today's eggs would take 32 days, which suits the weeks of days 28 and 35.
+  state = Lab { ..plain_lab(), shelves: [shelf(1, 25), shelf(2, 30)] }
+  expect make_plan(state).eggs_by_day().get(0) == 20
+
+  booked = Lab { ..state, bookings: [booking(1, 30, 44)] }
+  expect make_plan(booked).eggs_by_day().get(0) == 20 + 60 + 80
+  expect broken_promise(booked, follows_each_plan: each(true, false)) is none
+}
+
+// In the first, a place comes free. In the other, a split for the breeders loses a moth to
+// rounding.
+test "promises are kept in the drawn labs that once broke them" {
+  expect broken_promise(draw_lab(each(274, 2050)), follows_each_plan: each(true, false)) is none
 }
 
 // Returns a small lab, which may be short of breeders, of moths or of room.

@@ -143,6 +143,7 @@ fn view(plan: Plan, state: Lab, today: Date) -> PlanView {
     match each_one.demand.purpose {
       :breeders(monday) =>
         shown.breeders.push(BreedersView { week_of: calendar.after(today, monday), provision })
+      :held(_) => {}
       :experiment(id) => {
         day = days.get(id) else panic("only bookings are planned for")
         shown.experiments.push(ExperimentView { id, day, provision })
@@ -198,7 +199,8 @@ fn view_move(move: Move, plan: Plan, today: Date) -> MoveView {
     to_incubator_id: shelf.incubator_id,
     to_celsius: shelf.celsius,
     emerge_on: calendar.after(today, move.day),
-    helps: move.helps.map(help => match plan.provisions[help.need].demand.purpose {
+    helps: move.helps.filter_map(help => match plan.provisions[help.need].demand.purpose {
+      :held(_) => none
       :experiment(id) => HelpView { experiment_id: id, moths: help.moths }
       :breeders(monday) => HelpView {
         breeders_of: calendar.after(today, monday),

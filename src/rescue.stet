@@ -1,12 +1,14 @@
 // Finds moves for needs that new eggs would be too late for. It only moves insects that no need has
 // been promised, and splits them off if the rest of their tray should stay.
-import ./allocation { Allocation, Lot, Window }
+import ./allocation { Allocation, Lot, Need, Window }
 import ./census { Count }
+import ./development { Celsius, DegreeDays }
 import ./eggs { Rearing }
 import ./forecast { Brood }
 import ./lab { Demand, Lab, Source }
 import ./moves { Help, Move, Moves, Shelf }
 import ./outlook { Outlook }
+import ./shortage { Shortage }
 import ./survival { Chance }
 
 // A tray that could be moved. One that's held in the cold has no lot.
@@ -18,6 +20,8 @@ data Choice { tray: Size, shelf: Size, day: Int }
 pub type Rescue {
   pub readonly moves: Moves,
   pub readonly outlook: Outlook = Outlook([], []),
+  pub readonly shortage: Shortage,
+  pub readonly held: List<Demand> = [],
   rearing: Rearing,
   trays: List<Movable>,
   choices_by_day: Map<Int, List<Choice>>,
@@ -59,7 +63,7 @@ pub fn Rescue.new(state: Lab, supply: [Source], experiments: [Demand], rearing: 
     }
   }
 
-  Rescue { moves: none_yet, rearing, trays, choices_by_day }
+  Rescue { moves: none_yet, shortage: Shortage(state, []), rearing, trays, choices_by_day }
 }
 
 // Looks for moves for each need, from the position `first` on, that new eggs would be too late for.
@@ -71,6 +75,43 @@ pub fn Rescue.help_the_late(edit self, edit shared_out: Allocation, first: Size)
   for late in first..shared_out.needs.size {
     if @rearing.is_too_late(shared_out.needs[late].window) { @help(edit shared_out, late) }
   }
+}
+
+// Once the breeders' moves are chosen, this finds the moths that later ones might take.
+pub fn Rescue.hold_back(edit self, state: Lab, weeks: [Demand]) {
+  var lacking = List<Need>()
+  for at, Demand { need, .. } in weeks {
+    if @rearing.is_too_late(need.window) {
+      lacking.push(Need { ..need, moths: @outlook.lacking[at] })
+    }
+  }
+
+  @shortage = Shortage(state, lacking)
+
+  // Trays that develop alike count as one, so that splitting one doesn't hold back more.
+  var alike = Map<(DegreeDays, Celsius), Int>()
+  for tray in @trays {
+    alike.get_or_insert((tray.brood.heat, tray.brood.celsius), 0) += tray.expected_moths()
+  }
+
+  for choice, at in @listed_at {
+    tray = @trays[choice.tray]
+    moved = survival.survivors(@moves.list[at].count(), tray.chance)
+    alike.get_or_insert((tray.brood.heat, @moves.shelves[choice.shelf].celsius), 0) += moved
+  }
+
+  var by_day = Map<Int, Int>()
+  for (heat, celsius), moths in alike {
+    day = state.colony.growth.days_to_emerge(heat, celsius) else continue
+    held = min(moths, @shortage.may_take(heat, celsius))
+    if held > 0 { by_day.get_or_insert(day, 0) += held }
+  }
+
+  @held = by_day.map((day, moths) => Demand {
+    purpose: :held(day),
+    wanted: moths,
+    need: Need { window: Window { first: day, last: day }, moths },
+  })
 }
 
 // Returns whether a need that's waiting for its eggs would take moths that were moved for another.
@@ -100,10 +141,14 @@ fn Rescue.help(edit self, edit shared_out: Allocation, need: Size) {
   if @outlook.lacking[need] == 0 { return }
 
   for choice in @best_first(shared_out, shared_out.needs[need].window, @outlook.lacking[need]) {
-    if @trays[choice.tray].spare_moths(shared_out) == 0 { continue }
+    held = @to_hold(choice)
+    if @trays[choice.tray].spare_moths(shared_out, held) == 0 { continue }
 
     at = @listed(choice) else continue
     edit tray = @trays[choice.tray]
+    @moves.add_held(at, held)
+    tray.part_with(edit shared_out, held)
+
     edit taker = @first_taker.get_or_insert(choice.day, 0)
     while taker <= need {
       spare = tray.spare_moths(shared_out)
@@ -122,6 +167,16 @@ fn Rescue.help(edit self, edit shared_out: Allocation, need: Size) {
 
     if @outlook.lacking[need] == 0 { return }
   }
+}
+
+// Returns how many more insects a choice's move has to take, to cover those that might be moved
+// again for the breeders.
+fn Rescue.to_hold(self, choice: Choice) -> Size {
+  if @listed_at.get(choice) is some(at) and @moves.list[at].held > 0 { return 0 }
+
+  tray = @trays[choice.tray]
+  at_risk = @shortage.may_take(tray.brood.heat, @moves.shelves[choice.shelf].celsius)
+  survival.needed_for(at_risk, tray.chance)
 }
 
 // Returns the position of a choice's move, which it lists if that's new. It's none if there's no
@@ -176,7 +231,7 @@ fn Movable.part_with(edit self, edit shared_out: Allocation, count: Count) {
 fn Movable.expected_moths(self) -> Size { survival.survivors(@unmoved, @chance) }
 
 // Returns the adults to be had from the insects that can go, once enough are left for its promises.
-fn Movable.spare_moths(self, shared_out: Allocation) -> Size {
+fn Movable.spare_moths(self, shared_out: Allocation, held: Size = 0) -> Size {
   promised = if @lot is some(lot) { @expected_moths() - shared_out.stocks[lot].spare } else { 0 }
-  survival.survivors(@unmoved - survival.needed_for(promised, @chance), @chance)
+  survival.survivors(max(@unmoved - survival.needed_for(promised, @chance) - held, 0), @chance)
 }

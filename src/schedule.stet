@@ -3,9 +3,12 @@
 // Breeders take any moths that they can use. If their own eggs were started after an experiment's,
 // they'd take the experiment's moths in between, and it might then be too late to start more. So
 // on any day that an experiment counts on, those who come before it get their eggs first.
+import ./development { Celsius }
 import ./eggs { Rearing, Start }
 import ./lab { Demand }
 import ./outlook { Outlook }
+import ./shortage { Shortage }
+import ./survival
 
 // The starts are by the position of their demand, and the outlook has their moths.
 pub type Schedule {
@@ -32,6 +35,8 @@ pub fn Schedule.new(
   }
 
   for (aim, at) in List.filled_by(demands.size, at => (aim_for(demands[at]), at)).sorted() {
+    if demands[at].purpose is :held(_) { continue }  // It only matters on an experiment's day.
+
     lacking = schedule.outlook.lacking[at]
     start = rearing.start_for(lacking, demands[at].need.window, aim) else continue
     day = start.day + rearing.days
@@ -42,6 +47,22 @@ pub fn Schedule.new(
   }
 
   schedule
+}
+
+// Adds to each day's eggs those that might be moved for the breeders, once they've been started.
+pub fn Schedule.allow_for(edit self, short_weeks: Shortage, celsius: Celsius) {
+  var days = Set<Int>()
+  for edit starts in @starts {
+    for edit start in starts {
+      if days.has(start.day) { continue }
+
+      days.add(start.day)
+      start.eggs += survival.needed_for(
+        short_weeks.may_take(0, celsius, start.day),
+        @rearing.chance,
+      )
+    }
+  }
 }
 
 // A week's moths emerge before next week's window opens, so that they aren't taken for that week.
