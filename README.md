@@ -78,4 +78,4 @@ Only tested:
 - That a keeper who follows the plan has the moths on the day, over generated bookings and one whole season, and that moves give what they promise.
 - Degree-days (against a model), learned survival, roles, retries, and the JSON that's sent.
 
-test/large_lab.py runs the built server with 1,000 trays and 1,000 experiments. With 10,000 trays, the slowest plan that we could provoke took under a second.
+test/large_lab.py runs the built server with 1,000 trays and 1,000 experiments. With 10,000 trays and 2,000 experiments a plan took about half a second, or under four seconds when most experiments were short.

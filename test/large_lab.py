@@ -114,6 +114,12 @@ def add_extremes(held):
         held[tray] = 1_000_000
         post(f"/trays/{tray}/emergences", count=1000, day=collected)
         post(f"/trays/{tray}/deaths", count=900_000, stage="egg")
+    tray = post("/batches", eggs=1_000_000, incubator_id=10, day=day(-42))["trays"][0]["id"]
+    held[tray] = 1_000_000
+    post(f"/trays/{tray}/emergences", count=500_000)
+    for count in range(499_999, 499_899, -1):
+        tray = post(f"/trays/{tray}/splits", count=count)["new_tray_id"]
+        held[tray] = count
     call("POST", "/batches", {"eggs": 1, "incubator_id": 1, "day": "0000-01-01"}, status=[400])
     call("GET", "/experiments?from=0000-01-01", status=[400])
 
