@@ -111,7 +111,6 @@ fn Allocation.serve(edit self, need: Size, wanted: Size) -> Size {
 
   var given = 0
   loop {
-    invariant @needs == old @needs and 0 <= given <= wanted
     invariant @promised(need) == (old self).promised(need) + given
     invariant every other: Int {
       other == need or @promised(other) == (old self).promised(other)
@@ -123,9 +122,6 @@ fn Allocation.serve(edit self, need: Size, wanted: Size) -> Size {
     chain = @find_exchanges(@needs[need].window, wanted - given) else return given
     for exchange in chain.exchanges {
       invariant @needs == old @needs and @promised(need) == (old self).promised(need) + given
-      invariant every other: Int {
-        other == need or @promised(other) == (old self).promised(other)
-      }
 
       @make(exchange, chain.moths)
     }

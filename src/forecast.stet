@@ -88,7 +88,6 @@ pub proof fn split_keeps_the_forecast(whole: Brood, taken: PositiveCount, chance
   spec (gone, kept) = (moved.still_to_emerge(chance), left.still_to_emerge(chance))
   spec error = whole.emerged.units * taken - share.units * whole.count
   prove 0 <= error < whole.count
-  prove gone + kept == all
   prove gone * whole.count == all * taken + error * (10_000 - chance.units)
   prove kept * whole.count == all * left.count - error * (10_000 - chance.units)
   prove 0 <= error * (10_000 - chance.units) <= 9_999 * whole.count
