@@ -56,7 +56,7 @@ The adults that came out before a split are taken off both trays' forecasts, in 
 
 ## Reading a plan
 - `eggs_to_start` has the eggs still to start in each of 26 weeks, and on which days. They're to be kept at the colony's `rearing_celsius`.
-- `experiments` and `breeders` have an item for each booking and each week. `wanted` is the moths that it has yet to take, and `to_set_aside` adds some for adults that die while they wait. That's met by moths `assigned` from `trays`, then by a `start` of new eggs or, if it's too late for those, `from_moves`. **`short` is what will be missing even if the plan is followed.** If you make the moves and start the eggs on their days, and the insects do as forecast, no later plan shows more.
+- `experiments` and `breeders` have an item for each booking and each week. `wanted` is the moths that it has yet to take, and `to_set_aside` adds some for adults that die while they wait. That's met by moths `assigned` from `trays`, then by a `start` of new eggs or, if it's too late for those, `from_moves`. **`short` is what will be missing even if the plan is followed.** If you make the moves and start the eggs on their days, and the insects do as forecast, no later plan shows more. NOTES.md has an open question about breeders that die while they wait.
 - A `start` or a move can help by an exchange: its moths go to an earlier demand, which gives up others of the right age. So an experiment that's too late for eggs may still have a `start` today, and it's only `assigned` those moths once the eggs are recorded.
 - While some week is short of breeders, experiments aren't promised the insects that may yet be moved for it, and moves and starts have some extra. `short` can then fall as the days pass.
 - `moves` are to be made today, in any order. If `is_split`, split `count` insects into the other incubator, and otherwise move the tray.
@@ -76,6 +76,7 @@ Only tested:
 - That a flight is refused just if it would cost a breeder, including when two are recorded at once.
 - That no later plan shows a demand shorter, over eight weeks in generated labs, whether the keeper follows each day's plan or only the first. In those labs the forecasts come exactly true, and adults don't die.
 - That a keeper who follows the plan has the moths on the day, over generated bookings and one whole season, and that moves give what they promise.
+- That a recorded split keeps the forecast and what's overdue, over generated histories with late records and undoing.
 - Degree-days (against a model), learned survival, roles, retries, and the JSON that's sent.
 
 test/large_lab.py runs the built server with 1,000 trays and 1,000 experiments. With 10,000 trays and 2,000 experiments a plan took about half a second, or under four seconds when most experiments were short.

@@ -584,19 +584,17 @@ fn set_up_pupae(days_old: Int) {
   _ = keeper().post("/experiments", body.object("ages", ages).finish())
 }
 
-fn record_count(tray_id: Int, what: Str, count: Int, days_ago: Int) -> Reply {
+fn record_count(tray_id: Int, what: Str, count: Int, days_ago: Int) {
   body = json.object().put("count", count).put("day", from_saturday(-days_ago))
-  reply = record(tray_id, what, body.finish())
-  expect reply.status() == 201
-  reply
+  expect record(tray_id, what, body.finish()).status() == 201
 }
 
 fn emerge(tray_id: Int, count: Int, days_ago: Int = 0) {
-  _ = record_count(tray_id, "emergences", count, days_ago)
+  record_count(tray_id, "emergences", count, days_ago)
 }
 
 fn split(tray_id: Int, count: Int, days_ago: Int = 0) {
-  _ = record_count(tray_id, "splits", count, days_ago)
+  record_count(tray_id, "splits", count, days_ago)
 }
 
 // Returns how many moths the plan counts on that haven't emerged yet.
