@@ -5,7 +5,7 @@ import ./fixtures { adults, booking, brood, even_odds, plain_colony, plain_lab }
 import ./forecast { Brood }
 import ./lab { Adults, Booking, Purpose }
 import ./moves { Shelf }
-import ./survival { Chance, Survival }
+import ./survival { BatchFates, Chance, Evidence, Survival }
 
 fn Plan.of(self, purpose: Purpose) -> Provision {
   @provisions.first_where(each_one => each_one.demand.purpose == purpose) else panic("it's planned")
@@ -282,9 +282,19 @@ test "a keeper who makes the moves stays within the limits, and gets what the pl
 
 // ## Keeping promises
 
-// A lab in which the insects do just as they're forecast to. Each incubator's id is its position
-// plus one, and the first is at the rearing temperature.
-data Season { state: Lab, today: Int = 0, next_tray_id: Int = 100 }
+// With the worst luck, as many die as can without lowering a tray's forecast. With fair luck they
+// die at the expected rates, rounded down, and the margin turns out not to have been needed.
+type Luck = worst | fair
+
+// A lab in which the insects do as they're forecast to. Each incubator's id is its position plus
+// one, and the first is at the rearing temperature.
+data Season {
+  state: Lab,
+  luck: Luck,
+  today: Int = 0,
+  next_tray_id: Int = 100,
+  fates: Map<Int, BatchFates> = Map(),  // These are by batch, and leave out the living.
+}
 
 fn Season.add_tray(edit self, insects: Brood) {
   @state.broods.push(Brood { ..insects, tray_id: @next_tray_id })
@@ -310,7 +320,7 @@ fn Season.make_moves(edit self, plan: Plan) {
 }
 
 fn Season.start_eggs(edit self, count: Int?) {
-  if count is some(eggs) { @add_tray(brood(0, eggs, 0)) }
+  if count is some(eggs) { @add_tray(brood(@next_tray_id, eggs, 0)) }
 }
 
 // Today's experiments fly their moths, and this week's breeders are caged once they're old enough.
@@ -341,16 +351,54 @@ fn Season.next_day(edit self) {
   for edit cage in state.adults { cage.day -= 1 }
   state.bookings.retain(booked => booked.day >= 0)
 
-  growth = state.colony.growth
-  for edit tray in state.broods {
+  @develop()
+}
+
+// Eggs die as they're due to hatch, larvae each day, and pupae as they're due to emerge.
+fn Season.develop(edit self) {
+  (colony, rates, growth) = (@state.colony, @state.rates, @state.colony.growth)
+  for edit tray in @state.broods {
+    edit fates = @fates.get_or_insert(tray.batch_id, BatchFates {})
+    stage = growth.stage_at(tray.heat)
+    before = forecast.chance_to_emerge(colony, rates, tray.heat)
     tray.heat += growth.heat_per_day(tray.celsius)
+    chance = forecast.chance_to_emerge(colony, rates, tray.heat)
+
+    if chance != before {
+      living = match @luck {
+        :worst => survival.needed_for(tray.expected_adults(before), chance)
+        :fair => (tray.count * before.units).ceil_div(chance.units)
+      }
+
+      fates.at(stage).died += tray.count - living
+      tray.count = living
+    }
+
     if tray.heat < growth.heat_to_emerge() { continue }
 
-    count = tray.expected_adults(forecast.chance_to_emerge(state.colony, state.rates, tray.heat))
-    state.adults.push(adults(tray.tray_id, count, 0))
+    count = match @luck {
+      :worst => tray.expected_adults(chance)
+      :fair => (tray.count * rates.pupa.units).ceil_div(10_000)
+    }
+
+    fates.emerged += count
+    fates.pupa.died += tray.count - count
+    @state.adults.push(adults(tray.tray_id, count, 0))
   }
 
-  state.broods.retain(tray => tray.heat < growth.heat_to_emerge())
+  @state.broods.retain(tray => tray.count > 0 and tray.heat < growth.heat_to_emerge())
+}
+
+fn Season.learned_rates(self) -> Survival {
+  var by_batch = copy @fates, evidence = Evidence {}
+  for tray in @state.broods {
+    stage = @state.colony.growth.stage_at(tray.heat)
+    by_batch.get_or_insert(tray.batch_id, BatchFates {}).at(stage).living += tray.count
+  }
+
+  for _, fates in by_batch { evidence.add_batch(fates) }
+
+  evidence.survival(@state.colony.guessed_survival)
 }
 
 // Returns each demand's shortfall. Weeks are counted from the first day, so they keep their names.
@@ -377,11 +425,26 @@ fn Season.shorter_than(self, promised: Map<Purpose, Int>, plan: Plan) -> Purpose
 
 // Returns the first demand that a plan shows shorter than it was promised, with the day. The keeper
 // follows either each day's plan, or only the first.
-fn broken_promise(take state: Lab, follows_each_plan: Bool) -> (Int, Purpose)? {
-  var season = Season { state }
+fn broken_promise(
+  take state: Lab,
+  follows_each_plan: Bool,
+  luck: Luck = :worst,
+  learns: Bool = false,
+) -> (Int, Purpose)? {
+  require follows_each_plan or not learns
+
+  var season = Season { state, luck }
   first = season.plan()
   var promised = season.shortfalls(first)
   for today in 0..56 {
+    // New rates are news, which may change a shortfall. The deaths that taught them mustn't have.
+    if learns and season.learned_rates() != season.state.rates {
+      unlearned = season.plan()
+      if season.shorter_than(promised, unlearned) is some(purpose) { return (today, purpose) }
+      season.state.rates = season.learned_rates()
+      promised.clear()
+    }
+
     morning = season.plan()
     if follows_each_plan or today == 0 { season.make_moves(morning) }
     season.start_eggs(
@@ -486,6 +549,43 @@ fn draw_lab(seed: u64) -> Lab {
 test "if the plan is followed, no later plan shows a demand shorter" (seed: u64) {
   set_time_limit(120s)
   expect broken_promise(draw_lab(seed), follows_each_plan: each(true, false)) is none
+}
+
+// Returns a lab like that, in which eggs and larvae die too.
+fn draw_lossy_lab(seed: u64) -> Lab {
+  var rng = random.new(seed +% 1), state = draw_lab(seed)
+  state.rates.egg = Chance.units(rng.between(4000, 10_000))
+  state.rates.larva = Chance.units(rng.between(4000, 10_000))
+  state.colony.guessed_survival = state.rates
+  state
+}
+
+test "a drawn season does lose eggs and larvae, and learns from them" {
+  var season = Season {
+    state: Lab { ..plain_lab(), broods: [brood(1, 200, 0)] },
+    luck: each(Luck.all),
+  }
+
+  season.state.colony.guessed_survival.egg = 0.25
+  for _ in 0..42 { season.next_day() }
+
+  fates = season.fates[1]
+  expect fates.egg.died == 40 and fates.emerged >= 100
+  expect fates.larva.died >= if season.luck == :worst { 60 } else { 50 }
+  expect season.learned_rates().egg == 0.75
+}
+
+test "the plan keeps its word while eggs and larvae die" (seed: u64, luck: Luck) {
+  set_time_limit(120s)
+  expect broken_promise(draw_lossy_lab(seed), each(true, false), luck) is none
+}
+
+test "the plan keeps its word between one change in learned survival and the next" (
+  seed: u64,
+  luck: Luck,
+) {
+  set_time_limit(120s)
+  expect broken_promise(draw_lossy_lab(seed), true, luck, learns: true) is none
 }
 
 // ## Taking moths today
