@@ -4,6 +4,7 @@ import sql { Row }
 import ./allocation { Lot, Need, Window }
 import ./census { Count }
 import ./colony { Ages, Colony }
+import ./eggs { Rearing }
 import ./forecast { Brood }
 import ./moves { Shelf }
 import ./survival { Survival }
@@ -54,6 +55,11 @@ pub fn Lab.supply(self) -> List<Source> {
 
   sources.sort_by_int(source => source.lot.day)
   sources
+}
+
+// Returns what becomes of eggs that are started now.
+pub fn Lab.rearing(self) -> Rearing {
+  Rearing { days: @colony.days_to_rear(), chance: forecast.chance_to_emerge(@colony, @rates, 0) }
 }
 
 // ## Demand

@@ -27,6 +27,10 @@ pub data Move {
 
 pub fn Move.count(self) -> Int { @helps.sum(help => help.count) + @held }
 
+pub fn Move.moths_for(self, need: Int) -> Int {
+  @helps.sum(help => if help.need == need { help.moths } else { 0 })
+}
+
 // Unless the whole tray goes, they're split into a new one.
 pub fn Move.is_split(self) -> Bool { @count() < @tray_count }
 
@@ -55,6 +59,8 @@ pub type Moves {
 pub fn Moves.new(limits: Limits, take shelves: List<Shelf>) -> Moves {
   Moves { limits, arrivals: List.filled(shelves.size, 0), shelves, list: [] }
 }
+
+pub fn Moves.moths_for(self, need: Int) -> Int { @list.sum(move => move.moths_for(need)) }
 
 pub fn Moves.can_go_to(self, at: Size) -> Bool {
   shelf = @shelves[at]

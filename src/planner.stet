@@ -30,17 +30,12 @@ pub data Plan { provisions: List<Provision>, moves: Moves }
 pub fn make_plan(state: Lab) -> Plan {
   supply = state.supply()
   (breeders, experiments) = (state.breeder_demands(supply), state.experiment_demands())
-  rearing = Rearing {
-    days: state.colony.days_to_rear(),
-    chance: forecast.chance_to_emerge(state.colony, state.rates, 0),
-  }
-
-  var rescuer = Rescue(state, supply, experiments, rearing)
   lots = supply.map(source => source.lot)
-  shared_out = allocate(state, lots, breeders, experiments, edit rescuer)
+  Draft { shared_out, rescuer } = allocate(state, supply, lots, breeders, experiments)
 
   demands = breeders + rescuer.held + experiments
-  var planned = Schedule(demands, rescuer.outlook, rearing, rescuer.would_lose_moths(shared_out))
+  var planned =
+    Schedule(demands, rescuer.outlook, state.rearing(), rescuer.would_lose_moths(shared_out))
   planned.allow_for(rescuer.shortage, state.colony.rearing_celsius)
 
   var provisions = List.filled_by(demands.size, at => Provision {
@@ -84,27 +79,59 @@ fn reserve(lots: [Lot], breeders: [Demand]) -> Allocation {
   reserved
 }
 
-// Moves for the breeders are chosen before any experiment is served, so they have first pick too.
-fn allocate(
+// The moths that have been shared out so far, and the moves that have been chosen.
+data Draft { shared_out: Allocation, rescuer: Rescue }
+
+fn Draft.help_the_late(edit self, first: Size) { @rescuer.help_the_late(edit @shared_out, first) }
+
+// Reserves the breeders, and chooses their moves. Those spare the trays that experiments could use,
+// unless some week would then get fewer moths than if nothing were booked.
+fn put_breeders_first(
   state: Lab,
+  supply: [Source],
   lots: [Lot],
   breeders: [Demand],
   experiments: [Demand],
-  edit rescuer: Rescue,
-) -> Allocation {
-  // No experiment costs any week a breeder.
-  claim every week in 0..breeders.size {
-    result.promised(week) == reserve(lots, breeders).promised(week)
+) -> Draft {
+  var unbooked = Draft {
+    shared_out: reserve(lots, breeders),
+    rescuer: Rescue(state, supply, state.rearing()),
   }
 
-  var shared_out = reserve(lots, breeders)
-  rescuer.help_the_late(edit shared_out, 0)
+  var considerate = copy unbooked
+  unbooked.help_the_late(0)
+  if experiments.is_empty() { return unbooked }
 
-  if not experiments.is_empty() { rescuer.hold_back(state, breeders) }
-  for demand in rescuer.held + experiments { shared_out.add(demand.need) }
+  considerate.rescuer.consider(experiments, lots)
+  considerate.help_the_late(0)
+  is_as_good = every week in 0..breeders.size {
+    considerate.rescuer.moves.moths_for(week) >= unbooked.rescuer.moves.moths_for(week)
+  }
 
-  rescuer.help_the_late(edit shared_out, breeders.size + rescuer.held.size)
-  shared_out
+  if is_as_good { return considerate }
+
+  unbooked.rescuer.consider(experiments, lots)
+  unbooked
+}
+
+fn allocate(
+  state: Lab,
+  supply: [Source],
+  lots: [Lot],
+  breeders: [Demand],
+  experiments: [Demand],
+) -> Draft {
+  // No experiment costs any week a breeder.
+  claim every week in 0..breeders.size {
+    result.shared_out.promised(week) == reserve(lots, breeders).promised(week)
+  }
+
+  var draft = put_breeders_first(state, supply, lots, breeders, experiments)
+  if not experiments.is_empty() { draft.rescuer.hold_back(state, breeders) }
+  for demand in draft.rescuer.held + experiments { draft.shared_out.add(demand.need) }
+
+  draft.help_the_late(breeders.size + draft.rescuer.held.size)
+  draft
 }
 
 // ## Taking moths today

@@ -1,4 +1,5 @@
 import random
+import ./census { Count }
 import ./colony { Ages, Colony }
 import ./development { Celsius }
 import ./fixtures { adults, booking, brood, even_odds, plain_colony, plain_lab }
@@ -586,6 +587,40 @@ test "the plan keeps its word between one change in learned survival and the nex
 ) {
   set_time_limit(120s)
   expect broken_promise(draw_lossy_lab(seed), true, luck, learns: true) is none
+}
+
+// ## Breeders come first
+
+// The last place has room for one tray. Tray 1 has enough for the week of day 35, and tray 2
+// hasn't.
+fn lab_with_one_place(small_tray: Count) -> Lab {
+  var state = lab_with_pupae([booking(1, 50, 23)], [shelf(2, 20, room: 1)])
+  state.broods.retain(breeders => breeders.tray_id != 15)
+  state.broods.push(Brood { ..brood(2, small_tray, 22), celsius: 4 })
+  state
+}
+
+test "an experiment's tray is only left where it is if the breeders lose nothing by that" {
+  expect make_plan(lab_with_one_place(10)).moved() == [(2, 10, 2)]
+
+  plan = make_plan(lab_with_one_place(9))
+  expect plan.moved() == [(1, 10, 2)] and plan.of(:breeders(35)).short == 0
+}
+
+fn is_any_week_shorter(plan: Plan, other: Plan) -> Bool {
+  other.provisions.any(week => {
+    week.demand.purpose is :breeders(_) and plan.of(week.demand.purpose).short > week.short
+  })
+}
+
+fn do_bookings_cost_a_breeder(state: Lab) -> Bool {
+  is_any_week_shorter(make_plan(state), make_plan(Lab { ..state, bookings: [] }))
+}
+
+expect not do_bookings_cost_a_breeder(draw_lossy_lab(each(971, 1462, 8533)))
+
+test "no week is shorter of breeders than if nothing were booked" (seed: u64) {
+  expect not do_bookings_cost_a_breeder(draw_lossy_lab(seed))
 }
 
 // ## Taking moths today

@@ -12,7 +12,7 @@ import ./shortage { Shortage }
 import ./survival { Chance }
 
 // A tray that could be moved. One that's held in the cold has no lot.
-data Movable { brood: Brood, chance: Chance, lot: Size?, unmoved: Count, suits_experiment: Bool }
+data Movable { brood: Brood, chance: Chance, lot: Size?, unmoved: Count, suits_experiment: Bool = false }
 
 // A tray and a shelf, by their positions, and the day that it would emerge there.
 data Choice { tray: Size, shelf: Size, day: Int }
@@ -31,7 +31,7 @@ pub type Rescue {
   first_taker: Map<Int, Size> = Map(),
 }
 
-pub fn Rescue.new(state: Lab, supply: [Source], experiments: [Demand], rearing: Rearing) -> Rescue {
+pub fn Rescue.new(state: Lab, supply: [Source], rearing: Rearing) -> Rescue {
   var lots = Map<Int, Size>()
   for at, source in supply {
     if source.is_forecast { lots[source.tray_id] = at }
@@ -40,16 +40,11 @@ pub fn Rescue.new(state: Lab, supply: [Source], experiments: [Demand], rearing: 
   // It's too late to steer a tray whose adults have begun to emerge, or should have.
   trays = state.broods
     .filter(brood => not brood.has_begun_to_emerge and not brood.is_overdue)
-    .map(brood => {
-      lot = lots.get(brood.tray_id)
-      Movable {
-        brood,
-        chance: forecast.chance_to_emerge(state.colony, state.rates, brood.heat),
-        lot,
-        unmoved: brood.count,
-        suits_experiment: lot is some(at)
-          and experiments.any(experiment => experiment.need.window.has(supply[at].lot.day)),
-      }
+    .map(brood => Movable {
+      brood,
+      chance: forecast.chance_to_emerge(state.colony, state.rates, brood.heat),
+      lot: lots.get(brood.tray_id),
+      unmoved: brood.count,
     })
 
   none_yet = Moves(state.colony.limits, state.shelves)
@@ -64,6 +59,14 @@ pub fn Rescue.new(state: Lab, supply: [Source], experiments: [Demand], rearing: 
   }
 
   Rescue { moves: none_yet, shortage: Shortage(state, []), rearing, trays, choices_by_day }
+}
+
+// From now on, a tray that an experiment could use where it is will be the last to be moved.
+pub fn Rescue.consider(edit self, experiments: [Demand], lots: [Lot]) {
+  for edit tray in @trays {
+    tray.suits_experiment = tray.lot is some(at)
+      and experiments.any(experiment => experiment.need.window.has(lots[at].day))
+  }
 }
 
 // Looks for moves for each need, from the position `first` on, that new eggs would be too late for.
