@@ -9,10 +9,11 @@ import ./access { Keeper }
 import ./calendar
 import ./census { PositiveCount }
 import ./experiments
+import ./lab { Adults }
 import ./ledger { Entry, NewEntry }
 import ./planner { Reservation }
 import ./planning
-import ./trays
+import ./trays { Tray }
 
 pub fn add_routes(edit router: http.Router<Text>) {
   router.with(http.Options { cpu: 10s }, group => {
@@ -31,7 +32,7 @@ fn record_flight(keeper: Keeper, edit tx: Tx, id: Int, new: Flight) -> Created<E
   }
 
   // Moths that flew on an earlier day are gone. Refusing to say so would hide a lack of breeders.
-  if day == calendar.today() { refuse_breeders(edit tx, day, id, new) }
+  if day == calendar.today() { refuse_breeders(edit tx, day, tray, new) }
 
   entry = NewEntry {
     kind: :flown,
@@ -45,11 +46,11 @@ fn record_flight(keeper: Keeper, edit tx: Tx, id: Int, new: Flight) -> Created<E
   Created(ledger.record(edit tx, keeper, tray, entry))
 }
 
-fn refuse_breeders(edit tx: Tx, today: Date, tray_id: Int, flight: Flight) {
+fn refuse_breeders(edit tx: Tx, today: Date, tray: Tray, flight: Flight) {
   state = planning.load_lab(edit tx, today)
   day = time.days_between(today, flight.emerged_on)
-  Reservation { breeders, spare } = planner.reservation_in(state, tray_id, day)
-  if breeders > 0 and flight.count > spare {
+  flown = Adults { batch_id: tray.batch_id, tray_id: tray.id, day, count: flight.count }
+  if planner.objection_to_flight(state, flown) is some(Reservation { breeders, spare }) {
     fail error.conflict(
       "{breeders} of those moths are reserved as breeders, which leaves {spare}.",
       code: "reserved_for_breeding",

@@ -2,7 +2,7 @@
 import ./allocation { Allocation, Lot }
 import ./eggs { Rearing, Start }
 import ./forecast
-import ./lab { Demand, Lab, Source }
+import ./lab { Adults, Demand, Lab, Source }
 import ./moves { Moves }
 import ./rescue { Rescue }
 import ./schedule { Schedule }
@@ -138,16 +138,29 @@ fn allocate(
 
 pub data Reservation { breeders: Size, spare: Size }
 
+// Returns how the flight's cohort is divided, if it would take some that the breeders need.
+pub fn objection_to_flight(state: Lab, flown: Adults) -> Reservation? {
+  reservation = reservation_in(state, flown.tray_id, flown.day)
+  if reservation.breeders > 0 and flown.count > reservation.spare { reservation } else { none }
+}
+
 // Divides the adults that emerged in a tray on one day into those that the breeders can't do
-// without, and the rest.
-pub fn reservation_in(state: Lab, tray_id: Int, day: Int) -> Reservation {
+// without, and the rest. Insects that are to be moved for one week can't stand in for another's.
+fn reservation_in(state: Lab, tray_id: Int, day: Int) -> Reservation {
   supply = state.supply()
   at = supply.find_where(source => {
     source.tray_id == tray_id and source.lot.day == day and not source.is_forecast
   }) else return Reservation { breeders: 0, spare: 0 }
 
   weeks = state.breeder_demands(supply)
-  var lots = supply.map(source => source.lot)
+  draft = put_breeders_first(
+    state,
+    supply,
+    supply.map(source => source.lot),
+    weeks,
+    state.experiment_demands(),
+  )
+  var lots = draft.shared_out.stocks.map(stock => stock.remaining())
   with_them = count_breeders(lots, weeks)
   lots[at].moths = 0
   breeders = with_them - count_breeders(lots, weeks)

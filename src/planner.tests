@@ -643,8 +643,57 @@ test "moths are spare exactly if taking them costs no week a breeder" (
 
   before = make_plan(state).breeders()
   spare = reservation_in(state, 0, state.adults[0].day).spare
+  var after = copy state
   for taken in 1..=cages[0].0 {
-    state.adults[0].count -= 1
-    expect (make_plan(state).breeders() == before) == (taken <= spare)
+    after.adults[0].count -= 1
+    expect (make_plan(after).breeders() == before) == (taken <= spare)
+    expect (objection_to_flight(state, Adults { ..state.adults[0], count: taken }) is none)
+      == (taken <= spare)
+  }
+}
+
+test "a flight can't push the breeders onto pupae that are to be moved for another week" {
+  // Tray 2 is due tomorrow, in time for this week. At 18 °C it would suit next week.
+  var state = Lab { ..plain_lab(), adults: [adults(1, 14, 3)], broods: [brood(2, 10, 41)] }
+  expect objection_to_flight(state, state.adults[0]) is none
+
+  state.shelves.push(shelf(2, 18))
+  expect make_plan(state).of(:breeders(7)).from_moves == 10
+  expect objection_to_flight(state, adults(1, 4, 3)) is none
+  expect objection_to_flight(state, adults(1, 5, 3)) == Reservation { breeders: 10, spare: 4 }
+}
+
+// Returns a drawn lab that has some adults, and an experiment for them today.
+fn draw_flight_day(seed: u64) -> Lab {
+  var rng = random.new(seed +% 2), state = draw_lossy_lab(seed)
+  state.rates.adult_per_day = Chance.units(rng.between(95, 100) * 100)
+  state.bred_this_week = rng.below(2) * rng.below(25)
+  state.bookings.push(booking(99, rng.between(1, 50), 0))
+  for id in 50..rng.between(51, 54) {
+    state.adults.push(adults(id, rng.between(1, 30), rng.below(6)))
+  }
+
+  state
+}
+
+test "the plan's flights are allowed, and no flight that's allowed leaves a week shorter" (
+  seed: u64,
+) {
+  state = draw_flight_day(seed)
+  plan = make_plan(state)
+  var moved = Season { state, luck: :worst }
+  moved.make_moves(plan)
+
+  for at, cage in state.adults {
+    planned =
+      plan.trays(:experiment(99)).sum(((id, moths)) => if id == cage.tray_id { moths } else { 0 })
+    objection = objection_to_flight(state, cage)
+    allowed = objection?.spare else cage.count
+    expect allowed >= planned
+      and objection_to_flight(state, Adults { ..cage, count: allowed }) is none
+
+    var flown = Lab { ..moved.state, shelves: [] }
+    flown.adults[at].count -= allowed
+    expect not is_any_week_shorter(make_plan(flown), plan)
   }
 }

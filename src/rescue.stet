@@ -12,7 +12,13 @@ import ./shortage { Shortage }
 import ./survival { Chance }
 
 // A tray that could be moved. One that's held in the cold has no lot.
-data Movable { brood: Brood, chance: Chance, lot: Size?, unmoved: Count, suits_experiment: Bool = false }
+data Movable {
+  brood: Brood,
+  chance: Chance,
+  lot: Size?,
+  unmoved: Count,
+  suits_experiment: Bool = false,
+}
 
 // A tray and a shelf, by their positions, and the day that it would emerge there.
 data Choice { tray: Size, shelf: Size, day: Int }
