@@ -676,24 +676,39 @@ fn draw_flight_day(seed: u64) -> Lab {
   state
 }
 
-test "the plan's flights are allowed, and no flight that's allowed leaves a week shorter" (
-  seed: u64,
-) {
+fn most_that_may_fly(state: Lab, cage: Adults) -> Count {
+  most = objection_to_flight(state, cage)?.spare else cage.count
+  expect objection_to_flight(state, Adults { ..cage, count: most }) is none
+  most
+}
+
+test "a flight of the moths that the plan assigns is allowed" (seed: u64) {
   state = draw_flight_day(seed)
+  for (tray_id, moths) in make_plan(state).trays(:experiment(99)) {
+    cage = state.adults.first_where(cage => cage.tray_id == tray_id) else panic("they've emerged")
+    expect most_that_may_fly(state, cage) >= moths
+  }
+}
+
+// The flight is either after all of the plan's moves, or before those that the breeders have
+// anyway.
+fn can_flight_cost_a_breeder(take state: Lab, is_after_moves: Bool) -> Bool {
+  if not is_after_moves { state.bookings.clear() }
+
   plan = make_plan(state)
   var moved = Season { state, luck: :worst }
   moved.make_moves(plan)
-
   for at, cage in state.adults {
-    planned =
-      plan.trays(:experiment(99)).sum(((id, moths)) => if id == cage.tray_id { moths } else { 0 })
-    objection = objection_to_flight(state, cage)
-    allowed = objection?.spare else cage.count
-    expect allowed >= planned
-      and objection_to_flight(state, Adults { ..cage, count: allowed }) is none
-
     var flown = Lab { ..moved.state, shelves: [] }
-    flown.adults[at].count -= allowed
-    expect not is_any_week_shorter(make_plan(flown), plan)
+    flown.adults[at].count -= most_that_may_fly(if is_after_moves { flown } else { state }, cage)
+    if is_any_week_shorter(make_plan(flown), plan) { return true }
   }
+
+  false
+}
+
+expect not can_flight_cost_a_breeder(draw_flight_day(each(12940, 15388)), each(true, false))
+
+test "no flight that's allowed leaves a week shorter" (seed: u64, is_after_moves: Bool) {
+  expect not can_flight_cost_a_breeder(draw_flight_day(seed), is_after_moves)
 }
