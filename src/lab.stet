@@ -17,10 +17,12 @@ pub Adults is Row
 pub data Booking { id: Int, day: Int, moths: Size, ages: Ages }
 pub Booking is Row
 
+pub type ThisMonday = Int where -6 <= it <= 0
+
 pub data Lab {
   colony: Colony,
   rates: Survival,
-  monday: Int,  // This week's, so it's from -6 to 0.
+  monday: ThisMonday,
   bred_this_week: Size = 0,
   broods: List<Brood> = [],
   adults: List<Adults> = [],
@@ -70,16 +72,43 @@ pub type Purpose = breeders(monday: Int) | held(day: Int) | experiment(id: Int)
 // The need is for more than the moths that are wanted, if some may die before their day.
 pub data Demand { purpose: Purpose, wanted: Size, need: Need }
 
+// Whether a moth that emerges on a day is of these ages on some day from `first_day` to `last_day`.
+pub spec fn is_of_age(emerged: Int, ages: Ages, first_day: Int, last_day: Int) -> Bool {
+  any day in first_day..=last_day { ages.min_age <= day - emerged <= ages.max_age }
+}
+
 // Returns when a moth can emerge, to be of these ages on some day from `first_day` to `last_day`.
 fn window_for(ages: Ages, first_day: Int, last_day: Int) -> Window {
   claim every emerged: Int {
-    if first_day == last_day {
-      (result.first <= emerged <= result.last)
-        == (ages.min_age <= first_day - emerged <= ages.max_age)
+    if first_day <= last_day {
+      (result.first <= emerged <= result.last) == is_of_age(emerged, ages, first_day, last_day)
     }
   }
 
+  prove every emerged: Int {
+    if first_day <= last_day and first_day - ages.max_age <= emerged <= last_day - ages.min_age {
+      is_of_age(emerged, ages, first_day, last_day)
+    }
+  } by {
+    is_of_age_on(max(first_day, emerged + ages.min_age), emerged, ages, first_day, last_day)
+  }
+
   Window { first: first_day - ages.max_age, last: last_day - ages.min_age }
+}
+
+proof fn is_of_age_on(day: Int, emerged: Int, ages: Ages, first_day: Int, last_day: Int) {
+  require first_day <= day <= last_day and ages.min_age <= day - emerged <= ages.max_age
+
+  claim is_of_age(emerged, ages, first_day, last_day)
+}
+
+// Whether the demand is for `wanted` moths or more, and takes just those that are of these ages on
+// one of these days.
+pub spec fn Demand.is_for(self, wanted: Int, ages: Ages, first_day: Int, last_day: Int) -> Bool {
+  @wanted == wanted and @need.moths >= wanted and every emerged: Int {
+    (@need.window.first <= emerged <= @need.window.last)
+      == is_of_age(emerged, ages, first_day, last_day)
+  }
 }
 
 fn Lab.demand(
@@ -90,6 +119,9 @@ fn Lab.demand(
   first_day: Int,
   last_day: Int,
 ) -> Demand {
+  claim result.purpose == purpose
+  claim if first_day <= last_day { result.is_for(wanted, ages, first_day, last_day) }
+
   longest_wait = min(last_day, ages.max_age)
   moths = survival.needed_for(wanted, @rates.adult_for(longest_wait))
   Demand { purpose, wanted, need: Need { window: window_for(ages, first_day, last_day), moths } }
@@ -98,8 +130,26 @@ fn Lab.demand(
 // A plan lists the eggs to start in this many weeks.
 pub const weeks_ahead = 26
 
+// Week 0 is what's left of this one.
+pub spec fn Lab.is_demand_of_week(self, demand: Demand, week: Int) -> Bool {
+  monday = @monday + week * 7
+  wanted = max(@colony.breeders_per_week - if week == 0 { @bred_this_week } else { 0 }, 0)
+  demand.purpose is :breeders(day)
+    and day == monday
+    and demand.is_for(wanted, @colony.breeder_ages, max(monday, 0), monday + 6)
+}
+
+pub spec fn Booking.has_demand(self, demand: Demand) -> Bool {
+  demand.purpose == :experiment(@id) and demand.is_for(@moths, @ages, @day, @day)
+}
+
 // Returns a demand for each week that could use one of these moths, or one from the plan's eggs.
 pub fn Lab.breeder_demands(self, supply: [Source]) -> List<Demand> {
+  // No week is left out, and each can use just the moths that are of breeding age on one of its
+  // days.
+  claim result.size > weeks_ahead
+  claim every week, demand in result { @is_demand_of_week(demand, week) }
+
   from_eggs = weeks_ahead * 7 + @colony.days_to_rear()
   last_emergence = if supply.last() is some(last) {
     max(last.lot.day, from_eggs)
@@ -108,8 +158,12 @@ pub fn Lab.breeder_demands(self, supply: [Source]) -> List<Demand> {
   }
 
   var demands = List<Demand>()
-  for monday in @monday..=last_emergence + @colony.breeder_ages.max_age by 7 {
-    bred = if monday == @monday { @bred_this_week } else { 0 }
+  for week in 0..(last_emergence + @colony.breeder_ages.max_age - @monday) / 7 + 1 {
+    invariant demands.size == week
+    invariant every done, demand in demands { @is_demand_of_week(demand, done) }
+
+    monday = @monday + week * 7
+    bred = if week == 0 { @bred_this_week } else { 0 }
     wanted = max(@colony.breeders_per_week - bred, 0)
     demands.push(
       @demand(:breeders(monday), wanted, @colony.breeder_ages, max(monday, 0), monday + 6)
@@ -122,6 +176,16 @@ pub fn Lab.breeder_demands(self, supply: [Source]) -> List<Demand> {
 // The experiment whose moths have to emerge soonest comes first, and then the one booked first. So
 // if one loses moths to another that could have started more eggs, it still has time to start more.
 pub fn Lab.experiment_demands(self) -> List<Demand> {
+  // Each booking has a demand, which can use just the moths that are of its ages on its day.
+  claim result.size == @bookings.size
+  claim every booking in @bookings {
+    any demand in result { booking.has_demand(demand) }
+  }
+
+  claim every demand in result {
+    any booking in @bookings { booking.has_demand(demand) }
+  }
+
   @bookings.sorted_by(booking => (booking.day - booking.ages.min_age, booking.id)).map(booking => {
     @demand(:experiment(booking.id), booking.moths, booking.ages, booking.day, booking.day)
   })
