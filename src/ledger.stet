@@ -29,6 +29,22 @@ pub data Entry is Json, Row {
 
 // Returns where the entry takes its insects from, and where it puts them.
 fn Entry.places(self) -> (Place, Place) {
+  // Insects always come from the living in the entry's own tray.
+  claim result.0 is :alive(from)
+    and from.tray_id == @tray_id
+    and from.emerged_on == if @kind == :emerged { none } else { @emerged_on }
+
+  // Each kind goes to one count, which is the one that `census_of` adds it to.
+  claim (result.1 == :used) == (@kind == :bred or @kind == :flown)
+  claim (result.1 == :dead) == (@kind == :died)
+  claim (result.1 == :transferred) == (@kind == :transferred)
+
+  // The others stay alive. Only a split changes their tray, and it doesn't change their age.
+  claim if result.1 is :alive(to) {
+    to.emerged_on == @emerged_on
+      and if @kind == :split { @new_tray_id == to.tray_id } else { to.tray_id == @tray_id }
+  }
+
   cohort: Place = :alive(Cohort { tray_id: @tray_id, emerged_on: @emerged_on })
   match @kind {
     :emerged => (:alive(Cohort { tray_id: @tray_id, emerged_on: none }), cohort)
