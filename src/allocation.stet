@@ -26,6 +26,8 @@ pub type Stock {
 
 pub fn Stock.share(self, need: Int) -> Size { @shares.get(need) else 0 }
 
+pub spec fn Stock.assigned(self) -> Int { @shares.values().sum() }
+
 pub fn Stock.remaining(self) -> Lot { Lot { ..@lot, moths: @lot.moths - @withdrawn } }
 
 fn Stock.give(edit self, need: Size, moths: Size) {
@@ -66,9 +68,20 @@ pub type Allocation { pub readonly stocks: List<Stock>, pub readonly needs: List
 pub fn Allocation.new(lots: [Lot]) -> Allocation {
   require every at in 1..lots.size { lots[at - 1].day <= lots[at].day }
 
-  claim result.needs.is_empty() and result.stocks.map(stock => stock.lot) == lots
+  claim result.needs.is_empty() and result.is_of(lots)
 
   Allocation { stocks: lots.map(lot => Stock { lot, shares: Map(), spare: lot.moths }), needs: [] }
+}
+
+pub spec fn Allocation.is_of(self, lots: [Lot]) -> Bool {
+  @stocks.size == lots.size and every at, stock in @stocks { stock.lot == lots[at] }
+}
+
+// Whether no moth has been added or withdrawn.
+pub spec fn Allocation.has_same_moths(self, other: Allocation) -> Bool {
+  @stocks.size == other.stocks.size and every at, stock in @stocks {
+    stock.lot == other.stocks[at].lot and stock.withdrawn == other.stocks[at].withdrawn
+  }
 }
 
 // How many moths a need has been promised.
@@ -83,7 +96,7 @@ pub fn Allocation.served(self, need: Int) -> Int {
 // Serves one more need as fully as can be done without costing an earlier one a moth. It takes the
 // oldest moths first, and may give earlier needs other moths in exchange for theirs.
 pub fn Allocation.add(edit self, need: Need) {
-  claim @needs == old @needs + [need]
+  claim @needs == old @needs + [need] and @has_same_moths(old self)
   claim every earlier in 0..(old @needs).size { @promised(earlier) == (old self).promised(earlier) }
   claim @promised((old @needs).size) <= need.moths
 
@@ -99,7 +112,7 @@ pub fn Allocation.add(edit self, need: Need) {
 fn Allocation.serve(edit self, need: Size, wanted: Size) -> Size {
   require need < @needs.size
 
-  claim @needs == old @needs and result <= wanted
+  claim @needs == old @needs and @has_same_moths(old self) and result <= wanted
   claim @promised(need) == (old self).promised(need) + result
   claim every other: Int {
     other == need or @promised(other) == (old self).promised(other)
@@ -111,6 +124,7 @@ fn Allocation.serve(edit self, need: Size, wanted: Size) -> Size {
 
   var given = 0
   loop {
+    invariant @has_same_moths(old self)
     invariant @promised(need) == (old self).promised(need) + given
     invariant every other: Int {
       other == need or @promised(other) == (old self).promised(other)
@@ -121,6 +135,7 @@ fn Allocation.serve(edit self, need: Size, wanted: Size) -> Size {
 
     chain = @find_exchanges(@needs[need].window, wanted - given) else return given
     for exchange in chain.exchanges {
+      invariant @has_same_moths(old self)
       invariant @needs == old @needs and @promised(need) == (old self).promised(need) + given
 
       @make(exchange, chain.moths)
@@ -148,7 +163,7 @@ pub fn Allocation.offer(edit self, need: Size, lot: Lot) -> Size {
 fn Allocation.give_spare(edit self, need: Size, wanted: Size) -> Size {
   require need < @needs.size
 
-  claim @needs == old @needs and result <= wanted
+  claim @needs == old @needs and @has_same_moths(old self) and result <= wanted
   claim @promised(need) == (old self).promised(need) + result
   claim every other: Int {
     other == need or @promised(other) == (old self).promised(other)
@@ -161,6 +176,7 @@ fn Allocation.give_spare(edit self, need: Size, wanted: Size) -> Size {
   window = @needs[need].window
   var given = 0
   for at in 0..@stocks.size {
+    invariant @has_same_moths(old self)
     invariant @promised(need) == (old self).promised(need) + given
     invariant every other: Int {
       other == need or @promised(other) == (old self).promised(other)
@@ -185,6 +201,7 @@ pub fn Allocation.withdraw(edit self, lot: Size, moths: Size) {
 
   claim @needs == old @needs
   claim every need: Int { @promised(need) == (old self).promised(need) }
+  claim every lots: List<Lot> { @is_of(lots) == (old self).is_of(lots) }
 
   @stocks[lot].withdraw(moths)
 }
@@ -201,7 +218,7 @@ fn Allocation.make(edit self, exchange: Exchange, moths: Size) {
   require exchange.need < @needs.size and exchange.to < @stocks.size
   require @needs[exchange.need].window.has(@stocks[exchange.to].lot.day)
 
-  claim @needs == old @needs
+  claim @needs == old @needs and @has_same_moths(old self)
   claim every need: Int { @promised(need) == (old self).promised(need) }
 
   @stocks[exchange.from].take_back(exchange.need, moths)

@@ -34,6 +34,8 @@ pub data Lab {
 
 pub data Source { batch_id: Int, tray_id: Int, lot: Lot, is_forecast: Bool }
 
+pub fn lots_of(supply: [Source]) -> List<Lot> { supply.map(source => source.lot) }
+
 // Returns the moths in order of emergence. On the same day, those that have been seen come first.
 pub fn Lab.supply(self) -> List<Source> {
   var sources = @adults.map(adults => Source {

@@ -1,19 +1,18 @@
 // Makes the plan. Breeders are reserved first, and experiments are served from what's left.
-import ./allocation { Allocation, Lot }
+import ./allocation { Allocation, Lot, Need }
 import ./eggs { Rearing, Start }
 import ./forecast
-import ./lab { Adults, Demand, Lab, Source }
+import ./lab { Adults, Booking, Demand, Lab, Source }
 import ./moves { Moves }
 import ./rescue { Rescue }
 import ./schedule { Schedule }
-
-pub data Share { source: Source, moths: Size }
+import ./shares { Share }
 
 // How one demand is to be met.
 pub data Provision {
   demand: Demand,
-  shares: List<Share> = [],
-  from_moves: Size = 0,
+  shares: List<Share>,
+  from_moves: Size,
   starts: List<Start>,
   short: Size,  // How many moths it will lack even if the plan is followed.
 }
@@ -27,36 +26,80 @@ pub fn Provision.start(self) -> Start? { @starts.first() }
 // were served.
 pub data Plan { provisions: List<Provision>, moves: Moves }
 
-pub fn make_plan(state: Lab) -> Plan {
-  supply = state.supply()
-  (breeders, experiments) = (state.breeder_demands(supply), state.experiment_demands())
-  lots = supply.map(source => source.lot)
-  Draft { shared_out, rescuer } = allocate(state, supply, lots, breeders, experiments)
+// How many moths it assigns to the demand at this position.
+pub spec fn Plan.assigned_to(self, at: Int) -> Int {
+  if @provisions.get(at) is some(provision) {
+    provision.shares.sum(share => share.moths)
+  } else {
+    0
+  }
+}
 
-  demands = breeders + rescuer.held + experiments
+// How many moths it assigns from the source at this position in the lab's supply.
+pub spec fn Plan.assigned_from(self, at: Int) -> Int {
+  @provisions.sum(provision => shares.moths_from(provision.shares, at))
+}
+
+pub fn make_plan(state: Lab) -> Plan {
+  // It begins with each week's breeders, who are assigned all that was reserved for them.
+  spec sources = state.supply()
+  spec alone = Reserve(state)
+  claim lab.weeks_ahead < alone.weeks.size <= result.provisions.size
+  claim every week in 0..alone.weeks.size {
+    state.is_demand_of_week(result.provisions[week].demand, week)
+      and result.assigned_to(week) == alone.shared_out.promised(week)
+  }
+
+  // No booking is left out.
+  claim every booking in state.bookings {
+    any provision in result.provisions { booking.has_demand(provision.demand) }
+  }
+
+  // A demand is only assigned the lab's moths, and only those that will be of its ages.
+  claim every provision in result.provisions {
+    every share in provision.shares { share.is_from(sources, provision.demand.need.window) }
+  }
+
+  // No moth is assigned twice.
+  claim every at, source in sources { result.assigned_from(at) <= source.lot.moths }
+
+  (reserved, experiments) = (Reserve(state), state.experiment_demands())
+  Draft { shared_out, rescuer } = allocate(state, reserved, experiments)
+
+  demands = reserved.weeks + rescuer.held + experiments
   var planned =
     Schedule(demands, rescuer.outlook, state.rearing(), rescuer.would_lose_moths(shared_out))
   planned.allow_for(rescuer.shortage, state.colony.rearing_celsius)
 
-  var provisions = List.filled_by(demands.size, at => Provision {
+  assigned = shares.by_need(shared_out, reserved.supply)
+  provisions = List.filled_by(demands.size, at => Provision {
     demand: demands[at],
+    shares: assigned[at],
+    from_moves: rescuer.moves.moths_for(at),
     starts: planned.starts[at],
     short: planned.outlook.lacking[at],
   })
 
-  for at, stock in shared_out.stocks {
-    for need, moths in stock.shares {
-      if moths > 0 {
-        provisions[need].shares.push(Share { source: supply[at], moths })
-      }
-    }
-  }
-
-  for move in rescuer.moves.list {
-    for help in move.helps { provisions[help.need].from_moves += help.moths }
-  }
-
+  prove provisions.map(provision => provision.shares) == assigned
   Plan { provisions, moves: rescuer.moves }
+}
+
+// Whatever is booked, each week's breeders are assigned as many moths.
+pub proof fn bookings_cost_no_breeder(state: Lab, bookings: List<Booking>) {
+  spec other = Lab { ..state, bookings }
+  claim if make_plan(state) returns plan
+      and make_plan(other) returns other_plan
+      and Reserve(state) returns alone {
+    every week in 0..alone.weeks.size { other_plan.assigned_to(week) == plan.assigned_to(week) }
+  }
+
+  reserve_ignores_bookings(state, bookings)
+}
+
+proof fn reserve_ignores_bookings(state: Lab, bookings: List<Booking>) {
+  claim if Reserve(state) returns alone and Reserve(Lab { ..state, bookings }) returns other {
+    identical(alone, other)
+  }
 }
 
 // Returns the eggs to start on each day that has any.
@@ -69,68 +112,84 @@ pub fn Plan.eggs_by_day(self) -> Map<Int, Int> {
   by_day
 }
 
-// Returns what the breeders would get if no experiment were booked.
-fn reserve(lots: [Lot], breeders: [Demand]) -> Allocation {
-  claim result.needs.size == breeders.size
+// ## Breeders
 
-  var reserved = Allocation(lots)
-  for week in breeders { reserved.add(week.need) }
+// The lab's moths, each week's demand, and what it would get if no experiment were booked.
+pub type Reserve { supply: List<Source>, weeks: List<Demand>, shared_out: Allocation }
+  claim @shared_out.needs == needs_of(@weeks) and @shared_out.is_of(lab.lots_of(@supply))
 
-  reserved
+spec fn needs_of(demands: [Demand]) -> [Need] { demands.map(demand => demand.need) }
+
+pub fn Reserve.new(state: Lab) -> Reserve {
+  claim result.supply == state.supply() and result.weeks == state.breeder_demands(state.supply())
+
+  supply = state.supply()
+  weeks = state.breeder_demands(supply)
+  Reserve { shared_out: share_out(lab.lots_of(supply), weeks), supply, weeks }
+}
+
+fn share_out(lots: [Lot], weeks: [Demand]) -> Allocation {
+  claim result.needs == needs_of(weeks) and result.is_of(lots)
+
+  var shared_out = Allocation(lots)
+  for week in weeks { shared_out.add(week.need) }
+
+  shared_out
 }
 
 // The moths that have been shared out so far, and the moves that have been chosen.
 data Draft { shared_out: Allocation, rescuer: Rescue }
 
+// Whether it shares the reserve's moths among its weeks and then the others, at no cost to any
+// week.
+spec fn Draft.is_for(self, reserved: Reserve, others: [Demand]) -> Bool {
+  @shared_out.is_of(lab.lots_of(reserved.supply))
+    and @shared_out.needs == needs_of(reserved.weeks + others)
+    and every week in 0..reserved.weeks.size {
+      @shared_out.promised(week) == reserved.shared_out.promised(week)
+    }
+}
+
 fn Draft.help_the_late(edit self, first: Size) { @rescuer.help_the_late(edit @shared_out, first) }
 
-// Reserves the breeders, and chooses their moves. Those spare the trays that experiments could use,
-// unless some week would then get fewer moths than if nothing were booked.
-fn put_breeders_first(
-  state: Lab,
-  supply: [Source],
-  lots: [Lot],
-  breeders: [Demand],
-  experiments: [Demand],
-) -> Draft {
-  var unbooked = Draft {
-    shared_out: reserve(lots, breeders),
-    rescuer: Rescue(state, supply, state.rearing()),
-  }
+// Chooses the breeders' moves. They spare the trays that experiments could use, unless some week
+// would then get fewer moths than if nothing were booked.
+fn move_for_breeders(state: Lab, reserved: Reserve, experiments: [Demand]) -> Draft {
+  claim result.is_for(reserved, []) and result.rescuer.held.is_empty()
 
+  rescuer = Rescue(state, reserved.supply, state.rearing())
+  var unbooked = Draft { shared_out: reserved.shared_out, rescuer }
   var considerate = copy unbooked
   unbooked.help_the_late(0)
   if experiments.is_empty() { return unbooked }
 
-  considerate.rescuer.consider(experiments, lots)
+  considerate.rescuer.consider(experiments, reserved.supply)
   considerate.help_the_late(0)
-  is_as_good = every week in 0..breeders.size {
+  is_as_good = every week in 0..reserved.weeks.size {
     considerate.rescuer.moves.moths_for(week) >= unbooked.rescuer.moves.moths_for(week)
   }
 
   if is_as_good { return considerate }
 
-  unbooked.rescuer.consider(experiments, lots)
+  unbooked.rescuer.consider(experiments, reserved.supply)
   unbooked
 }
 
-fn allocate(
-  state: Lab,
-  supply: [Source],
-  lots: [Lot],
-  breeders: [Demand],
-  experiments: [Demand],
-) -> Draft {
+fn allocate(state: Lab, reserved: Reserve, experiments: [Demand]) -> Draft {
   // No experiment costs any week a breeder.
-  claim every week in 0..breeders.size {
-    result.shared_out.promised(week) == reserve(lots, breeders).promised(week)
+  claim result.is_for(reserved, result.rescuer.held + experiments)
+
+  var draft = move_for_breeders(state, reserved, experiments)
+  if not experiments.is_empty() { draft.rescuer.hold_back(state, reserved.weeks) }
+
+  others = draft.rescuer.held + experiments
+  for at, demand in others {
+    invariant draft.is_for(reserved, others[..at])
+
+    draft.shared_out.add(demand.need)
   }
 
-  var draft = put_breeders_first(state, supply, lots, breeders, experiments)
-  if not experiments.is_empty() { draft.rescuer.hold_back(state, breeders) }
-  for demand in draft.rescuer.held + experiments { draft.shared_out.add(demand.need) }
-
-  draft.help_the_late(breeders.size + draft.rescuer.held.size)
+  draft.help_the_late(reserved.weeks.size + draft.rescuer.held.size)
   draft
 }
 
@@ -147,19 +206,13 @@ pub fn objection_to_flight(state: Lab, flown: Adults) -> Reservation? {
 // Divides the adults that emerged in a tray on one day into those that the breeders can't do
 // without, and the rest. Insects that are to be moved for one week can't stand in for another's.
 fn reservation_in(state: Lab, tray_id: Int, day: Int) -> Reservation {
-  supply = state.supply()
+  reserved = Reserve(state)
+  Reserve { supply, weeks, .. } = reserved
   at = supply.find_where(source => {
     source.tray_id == tray_id and source.lot.day == day and not source.is_forecast
   }) else return Reservation { breeders: 0, spare: 0 }
 
-  weeks = state.breeder_demands(supply)
-  draft = put_breeders_first(
-    state,
-    supply,
-    supply.map(source => source.lot),
-    weeks,
-    state.experiment_demands(),
-  )
+  draft = move_for_breeders(state, reserved, state.experiment_demands())
   var lots = draft.shared_out.stocks.map(stock => stock.remaining())
   with_them = count_breeders(lots, weeks)
   lots[at].moths = 0
@@ -168,5 +221,5 @@ fn reservation_in(state: Lab, tray_id: Int, day: Int) -> Reservation {
 }
 
 fn count_breeders(lots: [Lot], weeks: [Demand]) -> Int {
-  reserve(lots, weeks).stocks.sum(stock => stock.lot.moths - stock.spare)
+  share_out(lots, weeks).stocks.sum(stock => stock.lot.moths - stock.spare)
 }

@@ -6,6 +6,7 @@ import ./fixtures { adults, booking, brood, even_odds, plain_colony, plain_lab }
 import ./forecast { Brood }
 import ./lab { Adults, Booking, Purpose }
 import ./moves { Shelf }
+import ./shares { Share }
 import ./survival { BatchFates, Chance, Evidence, Survival }
 
 fn Plan.of(self, purpose: Purpose) -> Provision {
@@ -327,7 +328,7 @@ fn Season.start_eggs(edit self, count: Int?) {
 // Today's experiments fly their moths, and this week's breeders are caged once they're old enough.
 fn Season.take_moths(edit self, plan: Plan) {
   for provision in plan.provisions {
-    for Share { source, moths } in provision.shares {
+    for Share { source, moths, .. } in provision.shares {
       is_taken = match provision.demand.purpose {
         :breeders(monday) => monday <= 0 and @state.colony.breeder_ages.allow(-source.lot.day)
         :held(_) => false

@@ -68,16 +68,17 @@ pub fn Rescue.new(state: Lab, supply: [Source], rearing: Rearing) -> Rescue {
 }
 
 // From now on, a tray that an experiment could use where it is will be the last to be moved.
-pub fn Rescue.consider(edit self, experiments: [Demand], lots: [Lot]) {
+pub fn Rescue.consider(edit self, experiments: [Demand], supply: [Source]) {
   for edit tray in @trays {
     tray.suits_experiment = tray.lot is some(at)
-      and experiments.any(experiment => experiment.need.window.has(lots[at].day))
+      and experiments.any(experiment => experiment.need.window.has(supply[at].lot.day))
   }
 }
 
 // Looks for moves for each need, from the position `first` on, that new eggs would be too late for.
 pub fn Rescue.help_the_late(edit self, edit shared_out: Allocation, first: Size) {
   claim shared_out.needs == (old shared_out).needs
+  claim every lots: List<Lot> { shared_out.is_of(lots) == (old shared_out).is_of(lots) }
   claim every need: Int { shared_out.promised(need) == (old shared_out).promised(need) }
 
   @outlook = @after_moves(shared_out)
@@ -143,6 +144,7 @@ fn Rescue.after_moves(self, shared_out: Allocation) -> Outlook {
 fn Rescue.help(edit self, edit shared_out: Allocation, need: Size) {
   // A move never costs a need any of the moths that it was promised.
   claim shared_out.needs == (old shared_out).needs
+  claim every lots: List<Lot> { shared_out.is_of(lots) == (old shared_out).is_of(lots) }
   claim every other: Int {
     shared_out.promised(other) == (old shared_out).promised(other)
   }
