@@ -30,6 +30,16 @@ pub data Lab {
   shelves: List<Shelf> = [],
 }
 
+// Returns the lab once these adults have left it.
+pub fn Lab.without(self, gone: Adults) -> Lab {
+  adults = @adults.map(cage => {
+    is_theirs = cage.tray_id == gone.tray_id and cage.day == gone.day
+    Adults { ..cage, count: if is_theirs { max(cage.count - gone.count, 0) } else { cage.count } }
+  })
+
+  Lab { ..self, adults }
+}
+
 // ## Supply
 
 pub data Source { batch_id: Int, tray_id: Int, lot: Lot, is_forecast: Bool }

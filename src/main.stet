@@ -6,6 +6,7 @@ import cores
 import keys
 import settings
 import system
+import time
 import zone
 import server/config
 import server/db { Db }
@@ -22,6 +23,31 @@ import ./records
 import ./trays
 import ./batches
 import ./incubators
+import ./calendar
+import ./ledger
+import ./planner
+
+// Whatever the route, today's flight is only recorded if the planner has let it take those moths,
+// from the lab as it was loaded in the same transaction.
+claim before ledger.record(_, _, tray, new) inside db.change {
+  if new.kind == :flown {
+    last calendar.today() returned today
+      and if new.day == today {
+        last planning.load_lab(_, loaded_for) returned loaded
+          and loaded_for == today
+          and last planner.objection_to_flight(state, flown) returned none
+          and identical(state, loaded)
+          and flown.tray_id == tray.id
+          and flown.count == new.count
+          and new.emerged_on is some(emerged_on)
+          and flown.day == time.days_between(today, emerged_on)
+      }
+  }
+}
+
+// Entries and counts are only written by the ledger.
+claim never uses access.entries_to_change except [ledger.record, ledger.undo]
+claim never uses access.cohorts_to_change except [ledger.record, ledger.undo, ledger.open]
 
 fn add_routes(edit router: http.Router<Text>) {
   accounts.add_routes(edit router)

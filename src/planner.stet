@@ -199,14 +199,46 @@ pub data Reservation { breeders: Size, spare: Size }
 
 // Returns how the flight's cohort is divided, if it would take some that the breeders need.
 pub fn objection_to_flight(state: Lab, flown: Adults) -> Reservation? {
-  reservation = reservation_in(state, flown.tray_id, flown.day)
-  if reservation.breeders > 0 and flown.count > reservation.spare { reservation } else { none }
+  claim if result is none { Reserve(state.without(flown)).serves_as_many(Reserve(state)) }
+
+  before = Reserve(state)
+  reservation = reservation_in(state, before, flown.tray_id, flown.day)
+  takes_reserved = reservation.breeders > 0 and flown.count > reservation.spare
+  if takes_reserved or not Reserve(state.without(flown)).serves_as_many(before) {
+    return reservation
+  }
+
+  none
+}
+
+// After a flight that's allowed, the next plan assigns each week as many breeders. The flight also
+// changes its booking, so this is for any bookings.
+pub proof fn flights_cost_no_breeder(state: Lab, flown: Adults, bookings: List<Booking>) {
+  claim if objection_to_flight(state, flown) returns none
+      and state.without(flown) returns left
+      and make_plan(state) returns plan
+      and make_plan(Lab { ..left, bookings }) returns next_plan
+      and Reserve(state) returns alone {
+    every week in 0..alone.weeks.size { next_plan.assigned_to(week) == plan.assigned_to(week) }
+  }
+
+  if state.without(flown) returns left { reserve_ignores_bookings(left, bookings) }
+}
+
+fn Reserve.serves_as_many(self, other: Reserve) -> Bool {
+  claim if result {
+    @weeks.size == other.weeks.size and every week in 0..@weeks.size {
+      @shared_out.promised(week) == other.shared_out.promised(week)
+    }
+  }
+
+  @weeks.size == other.weeks.size
+    and every week in 0..@weeks.size { @shared_out.served(week) == other.shared_out.served(week) }
 }
 
 // Divides the adults that emerged in a tray on one day into those that the breeders can't do
 // without, and the rest. Insects that are to be moved for one week can't stand in for another's.
-fn reservation_in(state: Lab, tray_id: Int, day: Int) -> Reservation {
-  reserved = Reserve(state)
+fn reservation_in(state: Lab, reserved: Reserve, tray_id: Int, day: Int) -> Reservation {
   Reserve { supply, weeks, .. } = reserved
   at = supply.find_where(source => {
     source.tray_id == tray_id and source.lot.day == day and not source.is_forecast

@@ -643,10 +643,11 @@ test "moths are spare exactly if taking them costs no week a breeder" (
   for tray_id, (count, age) in cages { state.adults.push(adults(tray_id, count, age / 2)) }
 
   before = make_plan(state).breeders()
-  spare = reservation_in(state, 0, state.adults[0].day).spare
+  spare = reservation_in(state, Reserve(state), 0, state.adults[0].day).spare
   var after = copy state
   for taken in 1..=cages[0].0 {
     after.adults[0].count -= 1
+    expect state.without(Adults { ..state.adults[0], count: taken }) == after
     expect (make_plan(after).breeders() == before) == (taken <= spare)
     expect (objection_to_flight(state, Adults { ..state.adults[0], count: taken }) is none)
       == (taken <= spare)
