@@ -40,15 +40,16 @@ pub fn Growth.stage_at(self, heat: DegreeDays) -> Stage {
 // Insects that would take longer than this to emerge count as held in the cold, and get no date.
 pub const longest_forecast = 365
 
+// Whether insects with this much heat first have enough to emerge after so many days.
+pub spec fn Growth.is_due_in(self, days: Int, heat: DegreeDays, celsius: Celsius) -> Bool {
+  0 <= days <= longest_forecast
+    and heat + @heat_per_day(celsius) * days >= @heat_to_emerge()
+    and (days == 0 or heat + @heat_per_day(celsius) * (days - 1) < @heat_to_emerge())
+}
+
 // Returns the days until insects that have had this much heat emerge, at a steady temperature.
 pub fn Growth.days_to_emerge(self, heat: DegreeDays, celsius: Celsius) -> Int? {
-  // It's the first day on which they've had enough heat.
-  claim if result is some(days) {
-    0 <= days <= longest_forecast
-      and heat + @heat_per_day(celsius) * days >= @heat_to_emerge()
-      and (days == 0 or heat + @heat_per_day(celsius) * (days - 1) < @heat_to_emerge())
-  }
-
+  claim if result is some(days) { @is_due_in(days, heat, celsius) }
   claim (result is none) == (heat + @heat_per_day(celsius) * longest_forecast < @heat_to_emerge())
 
   lacking = @heat_to_emerge() - heat

@@ -7,7 +7,7 @@ import ./colony { Ages, Colony }
 import ./eggs { Rearing }
 import ./forecast { Brood }
 import ./moves { Shelf }
-import ./survival { Survival }
+import ./survival { Chance, Survival }
 
 // Living adults that emerged in one tray on one day.
 pub data Adults { batch_id: Int, tray_id: Int, day: Int, count: Count }
@@ -44,6 +44,10 @@ pub fn Lab.without(self, gone: Adults) -> Lab {
 
 pub data Source { batch_id: Int, tray_id: Int, lot: Lot, is_forecast: Bool }
 
+pub fn Lab.chance_of(self, brood: Brood) -> Chance {
+  forecast.chance_to_emerge(@colony, @rates, brood.heat)
+}
+
 pub fn lots_of(supply: [Source]) -> List<Lot> { supply.map(source => source.lot) }
 
 // Returns the moths in order of emergence. On the same day, those that have been seen come first.
@@ -57,7 +61,7 @@ pub fn Lab.supply(self) -> List<Source> {
 
   for brood in @broods {
     day = brood.days_to_emerge(@colony.growth) else continue
-    moths = brood.expected_adults(forecast.chance_to_emerge(@colony, @rates, brood.heat))
+    moths = brood.expected_adults(@chance_of(brood))
     lot = Lot { day, moths }
     sources.push(Source {
       batch_id: brood.batch_id,

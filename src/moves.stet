@@ -3,7 +3,10 @@ import json { Json }
 import sql { Row }
 import ./census { Count }
 import ./colony { Limits }
-import ./development { Celsius }
+import ./development { Celsius, Growth }
+import ./forecast { Brood }
+import ./lab { Lab }
+import ./survival { Chance }
 
 // An incubator as it is now. Only trays with living insects take up space.
 pub data Shelf { incubator_id: Int, celsius: Celsius, capacity: Size, trays: Size }
@@ -13,36 +16,46 @@ pub Shelf is Json, Row
 // give.
 pub data Help { need: Size, count: Count, moths: Size }
 
-// Takes insects from a tray that has `tray_count` to the shelf at position `to`, where they should
+// A tray's developing insects, and the chance that each has of becoming an adult.
+pub data Tray { brood: Brood, chance: Chance }
+
+// It's too late to steer a tray whose adults have begun to emerge, or should have.
+pub fn Tray.is_movable(self) -> Bool { not @brood.has_begun_to_emerge and not @brood.is_overdue }
+
+// Takes insects from the tray at position `from` to the shelf at position `to`, where they should
 // emerge on `day`.
 pub data Move {
-  tray_id: Int,
-  tray_count: Count,
-  from_incubator_id: Int,
+  from: Size,
   to: Size,
   day: Int,
   helps: List<Help> = [],
   held: Count = 0,  // These go too, in case some are moved again for the breeders.
 }
 
-pub fn Move.count(self) -> Int { @helps.sum(help => help.count) + @held }
+pub spec fn Move.insects(self) -> Int { @helps.sum(help => help.count) + @held }
+
+pub fn Move.count(self) -> Int {
+  claim result == @insects()
+
+  @helps.sum(help => help.count) + @held
+}
 
 pub fn Move.moths_for(self, need: Int) -> Int {
   @helps.sum(help => if help.need == need { help.moths } else { 0 })
 }
 
-// Unless the whole tray goes, they're split into a new one.
-pub fn Move.is_split(self) -> Bool { @count() < @tray_count }
-
 // The space that a tray leaves isn't offered to another. So a keeper can make any of the moves, in
 // any order.
 pub type Moves {
   pub readonly limits: Limits,
+  pub readonly growth: Growth,
   pub readonly shelves: List<Shelf>,
+  pub readonly trays: List<Tray>,
   pub readonly list: List<Move>,
+  pub readonly unmoved: List<Count>,
   arrivals: List<Size>,
 }
-  claim @arrivals.size == @shelves.size
+  claim @arrivals.size == @shelves.size and @unmoved.size == @trays.size
   claim every at in 0..@shelves.size { @arrivals[at] == @list.count(move => move.to == at) }
 
   // Every move is to a temperature within the keeper's limits.
@@ -56,25 +69,94 @@ pub type Moves {
     @list.count(move => move.to == at) <= max(@shelves[at].capacity - @shelves[at].trays, 0)
   }
 
-pub fn Moves.new(limits: Limits, take shelves: List<Shelf>) -> Moves {
-  Moves { limits, arrivals: List.filled(shelves.size, 0), shelves, list: [] }
+  // A tray's moves take no more insects than it has.
+  claim every at in 0..@trays.size {
+    @list.sum(move => if move.from == at { move.insects() } else { 0 }) + @unmoved[at]
+      == @trays[at].brood.count
+  }
+
+  // A move's insects are due on its day, and there are enough for the moths that it promises.
+  claim every move in @list {
+    move.from < @trays.size
+      and @trays[move.from].is_movable()
+      and @growth.is_due_in(move.day, @trays[move.from].brood.heat, @shelves[move.to].celsius)
+      and every help in move.helps {
+        help.moths * 10_000 <= help.count * @trays[move.from].chance.units
+      }
+  }
+
+// Whether its limits, incubators and trays are the lab's own.
+pub spec fn Moves.is_for(self, state: Lab) -> Bool {
+  @limits == state.colony.limits
+    and @growth == state.colony.growth
+    and @shelves == state.shelves
+    and @trays.size == state.broods.size
+    and every at, tray in @trays {
+      tray.brood == state.broods[at] and tray.chance == state.chance_of(tray.brood)
+    }
+}
+
+pub spec fn Moves.has_same_lab(self, other: Moves) -> Bool {
+  @limits == other.limits
+    and @growth == other.growth
+    and @shelves == other.shelves
+    and @trays == other.trays
+}
+
+pub fn Moves.new(state: Lab) -> Moves {
+  claim result.is_for(state) and result.list.is_empty()
+
+  Moves {
+    limits: state.colony.limits,
+    growth: state.colony.growth,
+    shelves: state.shelves,
+    trays: state.broods.map(brood => Tray { brood, chance: state.chance_of(brood) }),
+    list: [],
+    unmoved: state.broods.map(brood => brood.count),
+    arrivals: List.filled(state.shelves.size, 0),
+  }
 }
 
 pub fn Moves.moths_for(self, need: Int) -> Int { @list.sum(move => move.moths_for(need)) }
+
+// Unless the whole tray goes, they're split into a new one.
+pub fn Moves.is_split(self, move: Move) -> Bool { move.count() < @trays[move.from].brood.count }
 
 pub fn Moves.can_go_to(self, at: Size) -> Bool {
   shelf = @shelves[at]
   @limits.allow(shelf.celsius) and shelf.trays + @arrivals[at] < shelf.capacity
 }
 
-pub fn Moves.add(edit self, move: Move) {
-  proved require move.to < @shelves.size and @can_go_to(move.to)
-
-  @arrivals[move.to] += 1
-  @list.push(move)
+// Returns the day that a tray would emerge on a shelf, or none if it can't be steered by that.
+pub fn Moves.day_if_moved(self, from: Size, to: Size) -> Int? {
+  if not @trays[from].is_movable() { return none }
+  @growth.days_to_emerge(@trays[from].brood.heat, @shelves[to].celsius)
 }
 
-pub fn Moves.add_held(edit self, at: Size, count: Count) { @list[at].held += count }
+// Lists a move that takes no insects yet, and returns its position. It's none if it isn't safe.
+pub fn Moves.add(edit self, from: Size, to: Size) -> Size? {
+  if not @can_go_to(to) { return none }
 
-// More insects can join a move that's listed, since they share its tray.
-pub fn Moves.add_help(edit self, at: Size, help: Help) { @list[at].helps.push(help) }
+  day = try @day_if_moved(from, to)
+  @arrivals[to] += 1
+  @list.push(Move { from, to, day })
+  @list.size - 1
+}
+
+pub fn Moves.add_held(edit self, at: Size, count: Size) {
+  proved require at < @list.size and count <= @unmoved[@list[at].from]
+
+  @unmoved[@list[at].from] -= count
+  @list[at].held += count
+}
+
+// Has a move that's listed take enough more insects to give a need these moths.
+pub fn Moves.add_help(edit self, at: Size, need: Size, moths: Size) {
+  proved require at < @list.size
+    and moths * 10_000 <= @unmoved[@list[at].from] * @trays[@list[at].from].chance.units
+
+  from = @list[at].from
+  count = survival.needed_for(moths, @trays[from].chance)
+  @unmoved[from] -= count
+  @list[at].helps.push(Help { need, count, moths })
+}

@@ -22,6 +22,8 @@ pub fn Outlook.new(lots: [Lot], needs: [Need]) -> Outlook {
 // Has up to `most` more moths emerge on a day, for a need. Returns how many it can use, whether
 // they suit it or free others that do.
 pub fn Outlook.offer(edit self, need: Size, day: Int, most: Size) -> Size {
+  claim result <= most
+
   moths = min(most, @lacking[need])
   if moths == 0 { return 0 }
 

@@ -63,6 +63,9 @@ pub fn make_plan(state: Lab) -> Plan {
   // No moth is assigned twice.
   claim every at, source in sources { result.assigned_from(at) <= source.lot.moths }
 
+  // The claims of its moves are about the colony's own limits, and the lab's incubators and trays.
+  claim result.moves.is_for(state)
+
   (reserved, experiments) = (Reserve(state), state.experiment_demands())
   Draft { shared_out, rescuer } = allocate(state, reserved, experiments)
 
@@ -156,6 +159,7 @@ fn Draft.help_the_late(edit self, first: Size) { @rescuer.help_the_late(edit @sh
 // would then get fewer moths than if nothing were booked.
 fn move_for_breeders(state: Lab, reserved: Reserve, experiments: [Demand]) -> Draft {
   claim result.is_for(reserved, []) and result.rescuer.held.is_empty()
+  claim result.rescuer.moves.is_for(state)
 
   rescuer = Rescue(state, reserved.supply, state.rearing())
   var unbooked = Draft { shared_out: reserved.shared_out, rescuer }
@@ -178,6 +182,7 @@ fn move_for_breeders(state: Lab, reserved: Reserve, experiments: [Demand]) -> Dr
 fn allocate(state: Lab, reserved: Reserve, experiments: [Demand]) -> Draft {
   // No experiment costs any week a breeder.
   claim result.is_for(reserved, result.rescuer.held + experiments)
+  claim result.rescuer.moves.is_for(state)
 
   var draft = move_for_breeders(state, reserved, experiments)
   if not experiments.is_empty() { draft.rescuer.hold_back(state, reserved.weeks) }

@@ -188,7 +188,13 @@ fn lab_with_pupae(bookings: List<Booking>, shelves: List<Shelf>) -> Lab {
 
 // Returns each move's tray, number of insects and incubator.
 fn Plan.moved(self) -> List<(Int, Int, Int)> {
-  @moves.list.map(move => (move.tray_id, move.count(), @moves.shelves[move.to].incubator_id))
+  @moves.list.map(
+    move => (
+      @moves.trays[move.from].brood.tray_id,
+      move.count(),
+      @moves.shelves[move.to].incubator_id,
+    )
+  )
 }
 
 test "spare pupae are split between a warmer shelf and a cooler one" {
@@ -225,7 +231,7 @@ test "a tray that's held in the cold is brought out whole" {
   var state = lab_with_pupae([booking(1, 50, 23)], [shelf(1, 25)])
   state.broods[6].celsius = 4
   plan = make_plan(state)
-  expect plan.moved() == [(1, 50, 1)] and not plan.moves.list[0].is_split()
+  expect plan.moved() == [(1, 50, 1)] and not plan.moves.is_split(plan.moves.list[0])
 }
 
 test "a move has enough for an earlier experiment that would get its moths by an exchange" {
@@ -262,13 +268,9 @@ test "a keeper who makes the moves stays within the limits, and gets what the pl
     destination.trays += 1
     expect destination.trays <= destination.capacity and 18 <= destination.celsius <= 30
 
-    expect state.broods[move.tray_id].count >= move.count()
-    state.broods[move.tray_id].count -= move.count()
-    moved = Brood {
-      ..state.broods[move.tray_id],
-      count: move.count(),
-      celsius: destination.celsius,
-    }
+    expect state.broods[move.from].count >= move.count()
+    state.broods[move.from].count -= move.count()
+    moved = Brood { ..state.broods[move.from], count: move.count(), celsius: destination.celsius }
 
     state.broods.push(Brood { ..moved, tray_id: state.broods.size })
   }
@@ -312,7 +314,8 @@ fn Season.plan(edit self) -> Plan {
 
 fn Season.make_moves(edit self, plan: Plan) {
   for move in plan.moves.list {
-    at = @state.broods.find_where(tray => tray.tray_id == move.tray_id) else panic("it's there")
+    tray_id = plan.moves.trays[move.from].brood.tray_id
+    at = @state.broods.find_where(tray => tray.tray_id == tray_id) else panic("it's there")
     Shelf { incubator_id, celsius, .. } = @state.shelves[move.to]
     @state.broods[at].count -= move.count()
     @add_tray(Brood { ..@state.broods[at], count: move.count(), incubator_id, celsius })

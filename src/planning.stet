@@ -190,12 +190,12 @@ fn view_provision(provision: Provision, today: Date) -> ProvisionView {
 }
 
 fn view_move(move: Move, plan: Plan, today: Date) -> MoveView {
-  shelf = plan.moves.shelves[move.to]
+  (brood, shelf) = (plan.moves.trays[move.from].brood, plan.moves.shelves[move.to])
   MoveView {
-    tray_id: move.tray_id,
+    tray_id: brood.tray_id,
     count: move.count(),
-    is_split: move.is_split(),
-    from_incubator_id: move.from_incubator_id,
+    is_split: plan.moves.is_split(move),
+    from_incubator_id: brood.incubator_id,
     to_incubator_id: shelf.incubator_id,
     to_celsius: shelf.celsius,
     emerge_on: calendar.after(today, move.day),

@@ -1,7 +1,6 @@
 // Finds moves for needs that new eggs would be too late for. It only moves insects that no need has
 // been promised, and splits them off if the rest of their tray should stay.
 import ./allocation { Allocation, Lot, Need, Window }
-import ./census { Count }
 import ./development { Celsius, DegreeDays }
 import ./eggs { Rearing }
 import ./forecast { Brood }
@@ -10,15 +9,6 @@ import ./moves { Help, Move, Moves, Shelf }
 import ./outlook { Outlook }
 import ./shortage { Shortage }
 import ./survival { Chance }
-
-// A tray that could be moved. One that's held in the cold has no lot.
-data Movable {
-  brood: Brood,
-  chance: Chance,
-  lot: Size?,
-  unmoved: Count,
-  suits_experiment: Bool = false,
-}
 
 // A tray and a shelf, by their positions, and the day that it would emerge there.
 data Choice { tray: Size, shelf: Size, day: Int }
@@ -29,54 +19,61 @@ pub type Rescue {
   pub readonly shortage: Shortage,
   pub readonly held: List<Demand> = [],
   rearing: Rearing,
-  trays: List<Movable>,
+
+  // These are by the position of their tray. One that's held in the cold has no lot.
+  lots: List<Size?>,
+  suits_experiment: List<Bool>,
+
   choices_by_day: Map<Int, List<Choice>>,
   listed_at: Map<Choice, Size> = Map(),
 
   // For each day, the first need that might still have a use for moths that emerge on it.
   first_taker: Map<Int, Size> = Map(),
 }
-
-pub fn Rescue.new(state: Lab, supply: [Source], rearing: Rearing) -> Rescue {
-  var lots = Map<Int, Size>()
-  for at, source in supply {
-    if source.is_forecast { lots[source.tray_id] = at }
+  claim every choice, at in @listed_at {
+    at < @moves.list.size and @moves.list[at].from == choice.tray
   }
 
-  // It's too late to steer a tray whose adults have begun to emerge, or should have.
-  trays = state.broods
-    .filter(brood => not brood.has_begun_to_emerge and not brood.is_overdue)
-    .map(brood => Movable {
-      brood,
-      chance: forecast.chance_to_emerge(state.colony, state.rates, brood.heat),
-      lot: lots.get(brood.tray_id),
-      unmoved: brood.count,
-    })
+pub fn Rescue.new(state: Lab, supply: [Source], rearing: Rearing) -> Rescue {
+  claim result.moves.is_for(state) and result.held.is_empty()
 
-  none_yet = Moves(state.colony.limits, state.shelves)
+  var by_tray = Map<Int, Size>()
+  for at, source in supply {
+    if source.is_forecast { by_tray[source.tray_id] = at }
+  }
+
+  none_yet = Moves(state)
   var choices_by_day = Map<Int, List<Choice>>()
-  for shelf, Shelf { celsius, .. } in state.shelves {
+  for shelf in 0..state.shelves.size {
     if not none_yet.can_go_to(shelf) { continue }
 
-    for tray, movable in trays {
-      day = state.colony.growth.days_to_emerge(movable.brood.heat, celsius) else continue
+    for tray in 0..state.broods.size {
+      day = none_yet.day_if_moved(tray, shelf) else continue
       choices_by_day.get_or_insert(day, []).push(Choice { tray, shelf, day })
     }
   }
 
-  Rescue { moves: none_yet, shortage: Shortage(state, []), rearing, trays, choices_by_day }
+  Rescue {
+    moves: none_yet,
+    shortage: Shortage(state, []),
+    rearing,
+    lots: state.broods.map(brood => by_tray.get(brood.tray_id)),
+    suits_experiment: List.filled(state.broods.size, false),
+    choices_by_day,
+  }
 }
 
 // From now on, a tray that an experiment could use where it is will be the last to be moved.
 pub fn Rescue.consider(edit self, experiments: [Demand], supply: [Source]) {
-  for edit tray in @trays {
-    tray.suits_experiment = tray.lot is some(at)
+  @suits_experiment = @lots.map(lot => {
+    lot is some(at)
       and experiments.any(experiment => experiment.need.window.has(supply[at].lot.day))
-  }
+  })
 }
 
 // Looks for moves for each need, from the position `first` on, that new eggs would be too late for.
 pub fn Rescue.help_the_late(edit self, edit shared_out: Allocation, first: Size) {
+  claim @moves.has_same_lab(old @moves)
   claim shared_out.needs == (old shared_out).needs
   claim every lots: List<Lot> { shared_out.is_of(lots) == (old shared_out).is_of(lots) }
   claim every need: Int { shared_out.promised(need) == (old shared_out).promised(need) }
@@ -100,14 +97,15 @@ pub fn Rescue.hold_back(edit self, state: Lab, weeks: [Demand]) {
 
   // Trays that develop alike count as one, so that splitting one doesn't hold back more.
   var alike = Map<(DegreeDays, Celsius), Int>()
-  for tray in @trays {
-    alike.get_or_insert((tray.brood.heat, tray.brood.celsius), 0) += tray.expected_moths()
+  for at, tray in @moves.trays {
+    if not tray.is_movable() { continue }
+    alike.get_or_insert((tray.brood.heat, tray.brood.celsius), 0) += @expected_moths(at)
   }
 
-  for choice, at in @listed_at {
-    tray = @trays[choice.tray]
-    moved = survival.survivors(@moves.list[at].count(), tray.chance)
-    alike.get_or_insert((tray.brood.heat, @moves.shelves[choice.shelf].celsius), 0) += moved
+  for move in @moves.list {
+    tray = @moves.trays[move.from]
+    moved = survival.survivors(move.count(), tray.chance)
+    alike.get_or_insert((tray.brood.heat, @moves.shelves[move.to].celsius), 0) += moved
   }
 
   var by_day = Map<Int, Int>()
@@ -143,6 +141,7 @@ fn Rescue.after_moves(self, shared_out: Allocation) -> Outlook {
 // late for eggs would take the moved moths if it could use them, so enough go for that one too.
 fn Rescue.help(edit self, edit shared_out: Allocation, need: Size) {
   // A move never costs a need any of the moths that it was promised.
+  claim @moves.has_same_lab(old @moves)
   claim shared_out.needs == (old shared_out).needs
   claim every lots: List<Lot> { shared_out.is_of(lots) == (old shared_out).is_of(lots) }
   claim every other: Int {
@@ -153,29 +152,30 @@ fn Rescue.help(edit self, edit shared_out: Allocation, need: Size) {
 
   for choice in @best_first(shared_out, shared_out.needs[need].window, @outlook.lacking[need]) {
     held = @to_hold(choice)
-    if @trays[choice.tray].spare_moths(shared_out, held) == 0 { continue }
+    if @spare_moths(shared_out, choice.tray, held) == 0 { continue }
 
     at = @listed(choice) else continue
-    edit tray = @trays[choice.tray]
+    expected = @expected_moths(choice.tray)
     @moves.add_held(at, held)
-    tray.part_with(edit shared_out, held)
+    @withdraw_moved(edit shared_out, choice.tray, expected)
 
-    edit taker = @first_taker.get_or_insert(choice.day, 0)
+    var taker = @first_taker.get(choice.day) else 0
     while taker <= need {
-      spare = tray.spare_moths(shared_out)
+      spare = @spare_moths(shared_out, choice.tray)
       if spare == 0 { break }
 
       is_late = @rearing.is_too_late(shared_out.needs[taker].window)
       moths = if is_late { @outlook.offer(taker, choice.day, spare) } else { 0 }
       if moths > 0 {
-        count = survival.needed_for(moths, tray.chance)
-        @moves.add_help(at, Help { need: taker, count, moths })
-        tray.part_with(edit shared_out, count)
+        before = @expected_moths(choice.tray)
+        @moves.add_help(at, taker, moths)
+        @withdraw_moved(edit shared_out, choice.tray, before)
       }
 
       if moths < spare { taker += 1 }
     }
 
+    @first_taker[choice.day] = taker
     if @outlook.lacking[need] == 0 { return }
   }
 }
@@ -185,7 +185,7 @@ fn Rescue.help(edit self, edit shared_out: Allocation, need: Size) {
 fn Rescue.to_hold(self, choice: Choice) -> Size {
   if @listed_at.get(choice) is some(at) and @moves.list[at].held > 0 { return 0 }
 
-  tray = @trays[choice.tray]
+  tray = @moves.trays[choice.tray]
   at_risk = @shortage.may_take(tray.brood.heat, @moves.shelves[choice.shelf].celsius)
   survival.needed_for(at_risk, tray.chance)
 }
@@ -194,18 +194,8 @@ fn Rescue.to_hold(self, choice: Choice) -> Size {
 // room.
 fn Rescue.listed(edit self, choice: Choice) -> Size? {
   if @listed_at.get(choice) is some(at) { return at }
-  if not @moves.can_go_to(choice.shelf) { return none }
 
-  at = @moves.list.size
-  brood = @trays[choice.tray].brood
-  @moves.add(Move {
-    tray_id: brood.tray_id,
-    tray_count: brood.count,
-    from_incubator_id: brood.incubator_id,
-    to: choice.shelf,
-    day: choice.day,
-  })
-
+  at = try @moves.add(choice.tray, choice.shelf)
   @listed_at[choice] = at
   at
 }
@@ -217,32 +207,47 @@ fn Rescue.best_first(self, shared_out: Allocation, window: Window, lacking: Int)
   for day in max(window.first, 0)..=window.last {
     for choice in @choices_by_day.get(day) else continue {
       has_room = @moves.can_go_to(choice.shelf) or @listed_at.has(choice)
-      if has_room and @trays[choice.tray].spare_moths(shared_out) > 0 { choices.push(choice) }
+      if has_room and @spare_moths(shared_out, choice.tray) > 0 { choices.push(choice) }
     }
   }
 
   choices.sorted_by(choice => {
-    tray = @trays[choice.tray]
+    tray = @moves.trays[choice.tray]
     (
-      tray.suits_experiment,
+      @suits_experiment[choice.tray],
       not @listed_at.has(choice),
-      -min(tray.spare_moths(shared_out), lacking),
+      -min(@spare_moths(shared_out, choice.tray), lacking),
       (choice.day - window.middle()).abs(),
       (@moves.shelves[choice.shelf].celsius.units - tray.brood.celsius.units).abs(),
     )
   })
 }
 
-fn Movable.part_with(edit self, edit shared_out: Allocation, count: Count) {
-  expected = @expected_moths()
-  @unmoved -= count
-  if @lot is some(lot) { shared_out.withdraw(lot, expected - @expected_moths()) }
+// Takes out of a tray's lot the moths that it has lost to moves, since it was `expected` to give.
+fn Rescue.withdraw_moved(self, edit shared_out: Allocation, tray: Size, expected: Size) {
+  if @lots[tray] is some(lot) { shared_out.withdraw(lot, expected - @expected_moths(tray)) }
 }
 
-fn Movable.expected_moths(self) -> Size { survival.survivors(@unmoved, @chance) }
+fn Rescue.expected_moths(self, tray: Size) -> Size {
+  survival.survivors(@moves.unmoved[tray], @moves.trays[tray].chance)
+}
 
 // Returns the adults to be had from the insects that can go, once enough are left for its promises.
-fn Movable.spare_moths(self, shared_out: Allocation, held: Size = 0) -> Size {
-  promised = if @lot is some(lot) { @expected_moths() - shared_out.stocks[lot].spare } else { 0 }
-  survival.survivors(max(@unmoved - survival.needed_for(promised, @chance) - held, 0), @chance)
+fn Rescue.spare_moths(self, shared_out: Allocation, tray: Size, held: Size = 0) -> Size {
+  claim tray < @moves.trays.size
+  claim if result > 0 {
+    result * 10_000 <= (@moves.unmoved[tray] - held) * @moves.trays[tray].chance.units
+  }
+
+  chance = @moves.trays[tray].chance
+  promised = if @lots[tray] is some(lot) {
+    @expected_moths(tray) - shared_out.stocks[lot].spare
+  } else {
+    0
+  }
+
+  survival.survivors(
+    max(@moves.unmoved[tray] - survival.needed_for(promised, chance) - held, 0),
+    chance,
+  )
 }
