@@ -28,6 +28,8 @@ pub fn Stock.share(self, need: Int) -> Size { @shares.get(need) else 0 }
 
 pub spec fn Stock.assigned(self) -> Int { @shares.values().sum() }
 
+pub spec fn Stock.left(self) -> Int { @lot.moths - @withdrawn }
+
 pub fn Stock.remaining(self) -> Lot { Lot { ..@lot, moths: @lot.moths - @withdrawn } }
 
 fn Stock.give(edit self, need: Size, moths: Size) {
@@ -82,6 +84,14 @@ pub spec fn Allocation.has_same_moths(self, other: Allocation) -> Bool {
   @stocks.size == other.stocks.size and every at, stock in @stocks {
     stock.lot == other.stocks[at].lot and stock.withdrawn == other.stocks[at].withdrawn
   }
+}
+
+// Whether it differs just in spare moths that have been withdrawn.
+pub spec fn Allocation.has_same_promises(self, other: Allocation) -> Bool {
+  @needs == other.needs
+    and @stocks.size == other.stocks.size
+    and (every at, stock in @stocks { stock.lot == other.stocks[at].lot })
+    and every need: Int { @promised(need) == other.promised(need) }
 }
 
 // How many moths a need has been promised.
@@ -199,9 +209,10 @@ fn Allocation.give_spare(edit self, need: Size, wanted: Size) -> Size {
 pub fn Allocation.withdraw(edit self, lot: Size, moths: Size) {
   require lot < @stocks.size and moths <= @stocks[lot].spare
 
-  claim @needs == old @needs
-  claim every need: Int { @promised(need) == (old self).promised(need) }
-  claim every lots: List<Lot> { @is_of(lots) == (old self).is_of(lots) }
+  claim @has_same_promises(old self)
+  claim every at, stock in @stocks {
+    stock.left() == (old @stocks)[at].left() - if at == lot { moths } else { 0 }
+  }
 
   @stocks[lot].withdraw(moths)
 }

@@ -65,6 +65,10 @@ pub fn Brood.expected_adults(self, chance: Chance) -> Size {
   // No more adults are counted on than there are insects.
   claim result <= @count
 
+  // It's their expected survivors, rounded down, or fewer once some have come out.
+  claim result * 10_000 <= @count * chance.units
+  claim if @emerged == 0 { @count * chance.units < (result + 1) * 10_000 }
+
   max(@still_to_emerge(chance), 0) / 10_000_000_000
 }
 

@@ -42,7 +42,33 @@ pub fn Lab.without(self, gone: Adults) -> Lab {
 
 // ## Supply
 
-pub data Source { batch_id: Int, tray_id: Int, lot: Lot, is_forecast: Bool }
+// A position in the lab's adults, or in its broods.
+pub type Origin = adults(Size) | brood(Size)
+
+pub data Source { batch_id: Int, tray_id: Int, lot: Lot, origin: Origin }
+
+pub fn Source.is_forecast(self) -> Bool { @origin is :brood(_) }
+
+// Whether it's some of the lab's adults as they were counted, or a brood as it's forecast.
+pub spec fn Lab.has_source(self, source: Source) -> Bool {
+  match source.origin {
+    :adults(at) => @adults.get(at) is some(cage)
+      and source.tray_id == cage.tray_id
+      and source.lot.day == cage.day
+      and source.lot.moths == cage.count
+    :brood(at) => @broods.get(at) is some(brood)
+      and source.tray_id == brood.tray_id
+      and not brood.is_overdue
+      and @colony.growth.is_due_in(source.lot.day, brood.heat, brood.celsius)
+      and source.lot.moths == brood.expected_adults(@chance_of(brood))
+  }
+}
+
+pub spec fn has_no_repeats(supply: [Source]) -> Bool {
+  every second in 0..supply.size {
+    every first in 0..second { supply[first].origin != supply[second].origin }
+  }
+}
 
 pub fn Lab.chance_of(self, brood: Brood) -> Chance {
   forecast.chance_to_emerge(@colony, @rates, brood.heat)
@@ -52,22 +78,26 @@ pub fn lots_of(supply: [Source]) -> List<Lot> { supply.map(source => source.lot)
 
 // Returns the moths in order of emergence. On the same day, those that have been seen come first.
 pub fn Lab.supply(self) -> List<Source> {
-  var sources = @adults.map(adults => Source {
-    batch_id: adults.batch_id,
-    tray_id: adults.tray_id,
-    lot: Lot { day: adults.day, moths: adults.count },
-    is_forecast: false,
+  claim every source in result { @has_source(source) }
+  claim has_no_repeats(result)
+
+  var sources = List.filled_by(@adults.size, at => {
+    Adults { batch_id, tray_id, day, count } = @adults[at]
+    Source { batch_id, tray_id, lot: Lot { day, moths: count }, origin: :adults(at) }
   })
 
-  for brood in @broods {
+  for at, brood in @broods {
+    invariant has_no_repeats(sources) and every source in sources {
+      @has_source(source) and if source.origin is :brood(earlier) { earlier < at }
+    }
+
     day = brood.days_to_emerge(@colony.growth) else continue
-    moths = brood.expected_adults(@chance_of(brood))
-    lot = Lot { day, moths }
+    lot = Lot { day, moths: brood.expected_adults(@chance_of(brood)) }
     sources.push(Source {
       batch_id: brood.batch_id,
       tray_id: brood.tray_id,
       lot,
-      is_forecast: true,
+      origin: :brood(at),
     })
   }
 

@@ -119,6 +119,15 @@ pub fn Moves.new(state: Lab) -> Moves {
 
 pub fn Moves.moths_for(self, need: Int) -> Int { @list.sum(move => move.moths_for(need)) }
 
+// Returns the adults that are expected of the insects that stay in a tray.
+pub fn Moves.moths_left_in(self, at: Size) -> Size {
+  require at < @trays.size
+
+  claim never panics
+
+  Brood { ..@trays[at].brood, count: @unmoved[at] }.expected_adults(@trays[at].chance)
+}
+
 // Unless the whole tray goes, they're split into a new one.
 pub fn Moves.is_split(self, move: Move) -> Bool { move.count() < @trays[move.from].brood.count }
 
@@ -135,6 +144,16 @@ pub fn Moves.day_if_moved(self, from: Size, to: Size) -> Int? {
 
 // Lists a move that takes no insects yet, and returns its position. It's none if it isn't safe.
 pub fn Moves.add(edit self, from: Size, to: Size) -> Size? {
+  claim @has_same_lab(old self) and @unmoved == old @unmoved
+  claim if result is some(at) {
+    at == (old @list).size
+      and @list.size == at + 1
+      and @list[..at] == old @list
+      and @list[at].from == from
+  } else {
+    @list == old @list
+  }
+
   if not @can_go_to(to) { return none }
 
   day = try @day_if_moved(from, to)
@@ -143,17 +162,35 @@ pub fn Moves.add(edit self, from: Size, to: Size) -> Size? {
   @list.size - 1
 }
 
+// Whether it differs just in having more insects in the move at this position.
+pub spec fn Moves.has_grown(self, before: Moves, at: Int) -> Bool {
+  @has_same_lab(before)
+    and @list.size == before.list.size
+    and 0 <= at < @list.size
+    and (every other, move in @list { move.from == before.list[other].from })
+    and every tray, count in @unmoved { tray == @list[at].from or count == before.unmoved[tray] }
+}
+
 pub fn Moves.add_held(edit self, at: Size, count: Size) {
   proved require at < @list.size and count <= @unmoved[@list[at].from]
+
+  claim @has_grown(old self, at)
 
   @unmoved[@list[at].from] -= count
   @list[at].held += count
 }
 
+// Whether the move's tray has enough insects left for this many more moths.
+pub spec fn Moves.can_give(self, at: Int, moths: Int) -> Bool {
+  @list.get(at) is some(move)
+    and moths * 10_000 <= @unmoved[move.from] * @trays[move.from].chance.units
+}
+
 // Has a move that's listed take enough more insects to give a need these moths.
 pub fn Moves.add_help(edit self, at: Size, need: Size, moths: Size) {
-  proved require at < @list.size
-    and moths * 10_000 <= @unmoved[@list[at].from] * @trays[@list[at].from].chance.units
+  proved require @can_give(at, moths)
+
+  claim @has_grown(old self, at)
 
   from = @list[at].from
   count = survival.needed_for(moths, @trays[from].chance)

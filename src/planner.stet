@@ -66,6 +66,13 @@ pub fn make_plan(state: Lab) -> Plan {
   // The claims of its moves are about the colony's own limits, and the lab's incubators and trays.
   claim result.moves.is_for(state)
 
+  // The insects that its moves leave in a tray are expected to give all that's assigned from it.
+  claim every at, source in sources {
+    if source.origin is :brood(tray) {
+      result.assigned_from(at) <= result.moves.moths_left_in(tray)
+    }
+  }
+
   (reserved, experiments) = (Reserve(state), state.experiment_demands())
   Draft { shared_out, rescuer } = allocate(state, reserved, experiments)
 
@@ -123,7 +130,12 @@ pub type Reserve { supply: List<Source>, weeks: List<Demand>, shared_out: Alloca
 
 spec fn needs_of(demands: [Demand]) -> [Need] { demands.map(demand => demand.need) }
 
+spec fn Reserve.is_for(self, state: Lab) -> Bool {
+  lab.has_no_repeats(@supply) and every source in @supply { state.has_source(source) }
+}
+
 pub fn Reserve.new(state: Lab) -> Reserve {
+  claim result.is_for(state)
   claim result.supply == state.supply() and result.weeks == state.breeder_demands(state.supply())
 
   supply = state.supply()
@@ -147,19 +159,24 @@ data Draft { shared_out: Allocation, rescuer: Rescue }
 // week.
 spec fn Draft.is_for(self, reserved: Reserve, others: [Demand]) -> Bool {
   @shared_out.is_of(lab.lots_of(reserved.supply))
+    and @rescuer.leaves_enough(@shared_out)
     and @shared_out.needs == needs_of(reserved.weeks + others)
     and every week in 0..reserved.weeks.size {
       @shared_out.promised(week) == reserved.shared_out.promised(week)
     }
 }
 
-fn Draft.help_the_late(edit self, first: Size) { @rescuer.help_the_late(edit @shared_out, first) }
+inline fn Draft.help_the_late(edit self, first: Size) {
+  @rescuer.help_the_late(edit @shared_out, first)
+}
 
 // Chooses the breeders' moves. They spare the trays that experiments could use, unless some week
 // would then get fewer moths than if nothing were booked.
 fn move_for_breeders(state: Lab, reserved: Reserve, experiments: [Demand]) -> Draft {
+  proved require reserved.is_for(state)
+
   claim result.is_for(reserved, []) and result.rescuer.held.is_empty()
-  claim result.rescuer.moves.is_for(state)
+  claim result.rescuer.is_for(state, reserved.supply)
 
   rescuer = Rescue(state, reserved.supply, state.rearing())
   var unbooked = Draft { shared_out: reserved.shared_out, rescuer }
@@ -180,9 +197,11 @@ fn move_for_breeders(state: Lab, reserved: Reserve, experiments: [Demand]) -> Dr
 }
 
 fn allocate(state: Lab, reserved: Reserve, experiments: [Demand]) -> Draft {
+  proved require reserved.is_for(state)
+
   // No experiment costs any week a breeder.
   claim result.is_for(reserved, result.rescuer.held + experiments)
-  claim result.rescuer.moves.is_for(state)
+  claim result.rescuer.is_for(state, reserved.supply)
 
   var draft = move_for_breeders(state, reserved, experiments)
   if not experiments.is_empty() { draft.rescuer.hold_back(state, reserved.weeks) }
@@ -244,9 +263,11 @@ fn Reserve.serves_as_many(self, other: Reserve) -> Bool {
 // Divides the adults that emerged in a tray on one day into those that the breeders can't do
 // without, and the rest. Insects that are to be moved for one week can't stand in for another's.
 fn reservation_in(state: Lab, reserved: Reserve, tray_id: Int, day: Int) -> Reservation {
+  proved require reserved.is_for(state)
+
   Reserve { supply, weeks, .. } = reserved
   at = supply.find_where(source => {
-    source.tray_id == tray_id and source.lot.day == day and not source.is_forecast
+    source.tray_id == tray_id and source.lot.day == day and not source.is_forecast()
   }) else return Reservation { breeders: 0, spare: 0 }
 
   draft = move_for_breeders(state, reserved, state.experiment_demands())

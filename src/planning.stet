@@ -179,7 +179,7 @@ fn view_provision(provision: Provision, today: Date) -> ProvisionView {
       batch_id: share.source.batch_id,
       tray_id: share.source.tray_id,
       emerge_on: calendar.after(today, share.source.lot.day),
-      is_forecast: share.source.is_forecast,
+      is_forecast: share.source.is_forecast(),
       moths: share.moths,
     }),
     from_moves: provision.from_moves,

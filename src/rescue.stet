@@ -30,16 +30,53 @@ pub type Rescue {
   // For each day, the first need that might still have a use for moths that emerge on it.
   first_taker: Map<Int, Size> = Map(),
 }
+  claim @lots.size == @moves.trays.size
   claim every choice, at in @listed_at {
     at < @moves.list.size and @moves.list[at].from == choice.tray
   }
 
-pub fn Rescue.new(state: Lab, supply: [Source], rearing: Rearing) -> Rescue {
-  claim result.moves.is_for(state) and result.held.is_empty()
+// Whether `lots` gives the position in the supply of each tray that's there, and of no other.
+spec fn are_lots_in(lots: [Size?], supply: [Source]) -> Bool {
+  (every at, source in supply {
+    if source.origin is :brood(tray) { tray < lots.size and lots[tray] is some(lot) and lot == at }
+  })
+    and every tray, lot in lots {
+      if lot is some(at) {
+        at < supply.size and supply[at].origin is :brood(its) and its == tray
+      }
+    }
+}
 
-  var by_tray = Map<Int, Size>()
+pub spec fn Rescue.is_for(self, state: Lab, supply: [Source]) -> Bool {
+  @moves.is_for(state) and are_lots_in(@lots, supply)
+}
+
+pub spec fn Rescue.has_same_lab(self, other: Rescue) -> Bool {
+  @moves.has_same_lab(other.moves) and @lots == other.lots and @held == other.held
+}
+
+// Whether the insects that stay in each tray are expected to give all that's left of its lot.
+pub spec fn Rescue.leaves_enough(self, shared_out: Allocation) -> Bool {
+  every tray, lot in @lots {
+    if lot is some(at) {
+      at < shared_out.stocks.size and shared_out.stocks[at].left() <= @moves.moths_left_in(tray)
+    }
+  }
+}
+
+pub fn Rescue.new(state: Lab, supply: [Source], rearing: Rearing) -> Rescue {
+  proved require lab.has_no_repeats(supply) and every source in supply { state.has_source(source) }
+
+  claim result.is_for(state, supply) and result.held.is_empty()
+  claim every tray, lot in result.lots {
+    if lot is some(at) { supply[at].lot.moths == result.moves.moths_left_in(tray) }
+  }
+
+  var lots = List<Size?>.filled(state.broods.size, none)
   for at, source in supply {
-    if source.is_forecast { by_tray[source.tray_id] = at }
+    invariant lots.size == state.broods.size and are_lots_in(lots, supply[..at])
+
+    if source.origin is :brood(tray) { lots[tray] = at }
   }
 
   none_yet = Moves(state)
@@ -57,7 +94,7 @@ pub fn Rescue.new(state: Lab, supply: [Source], rearing: Rearing) -> Rescue {
     moves: none_yet,
     shortage: Shortage(state, []),
     rearing,
-    lots: state.broods.map(brood => by_tray.get(brood.tray_id)),
+    lots,
     suits_experiment: List.filled(state.broods.size, false),
     choices_by_day,
   }
@@ -73,13 +110,18 @@ pub fn Rescue.consider(edit self, experiments: [Demand], supply: [Source]) {
 
 // Looks for moves for each need, from the position `first` on, that new eggs would be too late for.
 pub fn Rescue.help_the_late(edit self, edit shared_out: Allocation, first: Size) {
-  claim @moves.has_same_lab(old @moves)
-  claim shared_out.needs == (old shared_out).needs
-  claim every lots: List<Lot> { shared_out.is_of(lots) == (old shared_out).is_of(lots) }
-  claim every need: Int { shared_out.promised(need) == (old shared_out).promised(need) }
+  proved require @leaves_enough(shared_out)
+
+  claim @leaves_enough(shared_out) and @has_same_lab(old self)
+
+  // A move never costs a need any of the moths that it was promised.
+  claim shared_out.has_same_promises(old shared_out)
 
   @outlook = @after_moves(shared_out)
   for late in first..shared_out.needs.size {
+    invariant @leaves_enough(shared_out) and @has_same_lab(old self)
+    invariant shared_out.has_same_promises(old shared_out)
+
     if @rearing.is_too_late(shared_out.needs[late].window) { @help(edit shared_out, late) }
   }
 }
@@ -99,7 +141,7 @@ pub fn Rescue.hold_back(edit self, state: Lab, weeks: [Demand]) {
   var alike = Map<(DegreeDays, Celsius), Int>()
   for at, tray in @moves.trays {
     if not tray.is_movable() { continue }
-    alike.get_or_insert((tray.brood.heat, tray.brood.celsius), 0) += @expected_moths(at)
+    alike.get_or_insert((tray.brood.heat, tray.brood.celsius), 0) += @moves.moths_left_in(at)
   }
 
   for move in @moves.list {
@@ -137,47 +179,83 @@ fn Rescue.after_moves(self, shared_out: Allocation) -> Outlook {
   Outlook(lots, shared_out.needs)
 }
 
-// Suggests moves that make up as much as they can of what a need lacks. An earlier need that's too
-// late for eggs would take the moved moths if it could use them, so enough go for that one too.
+// Suggests moves that make up as much as they can of what a need lacks.
 fn Rescue.help(edit self, edit shared_out: Allocation, need: Size) {
-  // A move never costs a need any of the moths that it was promised.
-  claim @moves.has_same_lab(old @moves)
-  claim shared_out.needs == (old shared_out).needs
-  claim every lots: List<Lot> { shared_out.is_of(lots) == (old shared_out).is_of(lots) }
-  claim every other: Int {
-    shared_out.promised(other) == (old shared_out).promised(other)
-  }
+  proved require @leaves_enough(shared_out)
+
+  claim @leaves_enough(shared_out) and @has_same_lab(old self)
+  claim shared_out.has_same_promises(old shared_out)
 
   if @outlook.lacking[need] == 0 { return }
 
   for choice in @best_first(shared_out, shared_out.needs[need].window, @outlook.lacking[need]) {
-    held = @to_hold(choice)
-    if @spare_moths(shared_out, choice.tray, held) == 0 { continue }
+    invariant @leaves_enough(shared_out) and @has_same_lab(old self)
+    invariant shared_out.has_same_promises(old shared_out)
 
-    at = @listed(choice) else continue
-    expected = @expected_moths(choice.tray)
-    @moves.add_held(at, held)
-    @withdraw_moved(edit shared_out, choice.tray, expected)
-
-    var taker = @first_taker.get(choice.day) else 0
-    while taker <= need {
-      spare = @spare_moths(shared_out, choice.tray)
-      if spare == 0 { break }
-
-      is_late = @rearing.is_too_late(shared_out.needs[taker].window)
-      moths = if is_late { @outlook.offer(taker, choice.day, spare) } else { 0 }
-      if moths > 0 {
-        before = @expected_moths(choice.tray)
-        @moves.add_help(at, taker, moths)
-        @withdraw_moved(edit shared_out, choice.tray, before)
-      }
-
-      if moths < spare { taker += 1 }
-    }
-
-    @first_taker[choice.day] = taker
+    at = @begin_move(edit shared_out, choice) else continue
+    @fill_move(edit shared_out, at, need)
     if @outlook.lacking[need] == 0 { return }
   }
+}
+
+// Has a choice's move take the insects that it has to hold, and returns its position. It's none if
+// there's no room, or if there would be no moths to spare.
+fn Rescue.begin_move(edit self, edit shared_out: Allocation, choice: Choice) -> Size? {
+  proved require @leaves_enough(shared_out)
+
+  claim @leaves_enough(shared_out) and @has_same_lab(old self)
+  claim shared_out.has_same_promises(old shared_out)
+
+  held = @to_hold(choice)
+  if @spare_moths(shared_out, choice.tray, held) == 0 { return none }
+
+  at = try @listed(choice)
+  expected = @moves.moths_left_in(choice.tray)
+  @moves.add_held(at, held)
+  @withdraw_moved(edit shared_out, choice.tray, expected)
+  at
+}
+
+// Adds insects to a move for a need. An earlier need that's too late for eggs would take the moved
+// moths if it could use them, so enough go for that one too.
+fn Rescue.fill_move(edit self, edit shared_out: Allocation, at: Size, need: Size) {
+  proved require @leaves_enough(shared_out)
+
+  claim @leaves_enough(shared_out) and @has_same_lab(old self)
+  claim shared_out.has_same_promises(old shared_out)
+
+  day = @moves.list[at].day
+  var taker = @first_taker.get(day) else 0
+  while taker <= need {
+    invariant @leaves_enough(shared_out) and @has_same_lab(old self)
+    invariant shared_out.has_same_promises(old shared_out)
+
+    spare = @spare_moths(shared_out, @moves.list[at].from)
+    if spare == 0 { break }
+
+    is_late = @rearing.is_too_late(shared_out.needs[taker].window)
+    moths = if is_late { @send(edit shared_out, at, taker, spare) } else { 0 }
+    if moths < spare { taker += 1 }
+  }
+
+  @first_taker[day] = taker
+}
+
+// Has a move give a need up to `most` more moths, and returns how many it could use.
+fn Rescue.send(edit self, edit shared_out: Allocation, at: Size, need: Size, most: Size) -> Size {
+  proved require @leaves_enough(shared_out) and @moves.can_give(at, most)
+
+  claim @leaves_enough(shared_out) and @has_same_lab(old self)
+  claim shared_out.has_same_promises(old shared_out)
+
+  moths = @outlook.offer(need, @moves.list[at].day, most)
+  if moths == 0 { return 0 }
+
+  tray = @moves.list[at].from
+  expected = @moves.moths_left_in(tray)
+  @moves.add_help(at, need, moths)
+  @withdraw_moved(edit shared_out, tray, expected)
+  moths
 }
 
 // Returns how many more insects a choice's move has to take, to cover those that might be moved
@@ -193,6 +271,11 @@ fn Rescue.to_hold(self, choice: Choice) -> Size {
 // Returns the position of a choice's move, which it lists if that's new. It's none if there's no
 // room.
 fn Rescue.listed(edit self, choice: Choice) -> Size? {
+  claim @has_same_lab(old self) and @moves.unmoved == old @moves.unmoved
+  claim if result is some(at) {
+    at < @moves.list.size and @moves.list[at].from == choice.tray
+  }
+
   if @listed_at.get(choice) is some(at) { return at }
 
   at = try @moves.add(choice.tray, choice.shelf)
@@ -225,11 +308,9 @@ fn Rescue.best_first(self, shared_out: Allocation, window: Window, lacking: Int)
 
 // Takes out of a tray's lot the moths that it has lost to moves, since it was `expected` to give.
 fn Rescue.withdraw_moved(self, edit shared_out: Allocation, tray: Size, expected: Size) {
-  if @lots[tray] is some(lot) { shared_out.withdraw(lot, expected - @expected_moths(tray)) }
-}
-
-fn Rescue.expected_moths(self, tray: Size) -> Size {
-  survival.survivors(@moves.unmoved[tray], @moves.trays[tray].chance)
+  if @lots[tray] is some(lot) {
+    shared_out.withdraw(lot, expected - @moves.moths_left_in(tray))
+  }
 }
 
 // Returns the adults to be had from the insects that can go, once enough are left for its promises.
@@ -241,7 +322,7 @@ fn Rescue.spare_moths(self, shared_out: Allocation, tray: Size, held: Size = 0) 
 
   chance = @moves.trays[tray].chance
   promised = if @lots[tray] is some(lot) {
-    @expected_moths(tray) - shared_out.stocks[lot].spare
+    @moves.moths_left_in(tray) - shared_out.stocks[lot].spare
   } else {
     0
   }
