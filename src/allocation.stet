@@ -12,6 +12,10 @@ pub fn Window.middle(self) -> Int { (@first + @last).floor_div(2) }
 // Moths that have emerged, or are expected to, in one tray on one day.
 pub data Lot { day: Int, moths: Size }
 
+pub spec fn moths_in(lots: [Lot], day: Int) -> Int {
+  lots.sum(lot => if lot.day == day { lot.moths } else { 0 })
+}
+
 pub data Need { window: Window, moths: Size }
 
 // What has become of one lot. Its shares are by the position of their need.
@@ -71,6 +75,7 @@ pub fn Allocation.new(lots: [Lot]) -> Allocation {
   require every at in 1..lots.size { lots[at - 1].day <= lots[at].day }
 
   claim result.needs.is_empty() and result.is_of(lots)
+  claim every day: Int { result.moths_on(day) == moths_in(lots, day) }
 
   Allocation { stocks: lots.map(lot => Stock { lot, shares: Map(), spare: lot.moths }), needs: [] }
 }
@@ -97,6 +102,17 @@ pub spec fn Allocation.has_same_promises(self, other: Allocation) -> Bool {
 // How many moths a need has been promised.
 pub spec fn Allocation.promised(self, need: Int) -> Int { @stocks.sum(stock => stock.share(need)) }
 
+// How many moths emerge on a day, leaving out those that were withdrawn.
+pub spec fn Allocation.moths_on(self, day: Int) -> Int {
+  @stocks.sum(stock => if stock.lot.day == day { stock.left() } else { 0 })
+}
+
+pub proof fn same_moths_each_day(one: Allocation, other: Allocation) {
+  require one.has_same_moths(other)
+
+  claim every day: Int { one.moths_on(day) == other.moths_on(day) }
+}
+
 pub fn Allocation.served(self, need: Int) -> Int {
   claim result == @promised(need)
 
@@ -109,6 +125,7 @@ pub fn Allocation.add(edit self, need: Need) {
   claim @needs == old @needs + [need] and @has_same_moths(old self)
   claim every earlier in 0..(old @needs).size { @promised(earlier) == (old self).promised(earlier) }
   claim @promised((old @needs).size) <= need.moths
+  claim every day: Int { @moths_on(day) == (old self).moths_on(day) }
 
   // It isn't left short while a moth of the right age is spare.
   claim @promised((old @needs).size) == need.moths
@@ -116,6 +133,7 @@ pub fn Allocation.add(edit self, need: Need) {
 
   @needs.push(need)
   _ = @serve(@needs.size - 1, need.moths)
+  proof same_moths_each_day(self, old self)
 }
 
 // Gives a need up to `wanted` more moths, and returns how many.
@@ -158,13 +176,27 @@ fn Allocation.serve(edit self, need: Size, wanted: Size) -> Size {
 pub fn Allocation.offer(edit self, need: Size, lot: Lot) -> Size {
   require need < @needs.size
 
+  claim @needs == old @needs and result <= lot.moths
+  claim every other: Int {
+    @promised(other) == (old self).promised(other) + if other == need { result } else { 0 }
+  }
+
+  claim every day: Int {
+    @moths_on(day) == (old self).moths_on(day) + if day == lot.day { result } else { 0 }
+  }
+
+  // Moths of the right age are all taken.
+  claim if @needs[need].window.has(lot.day) { result == lot.moths }
+
   at = @stocks.partition_point(stock => stock.lot.day < lot.day)
   if @stocks.get(at)?.lot.day != lot.day {
     @stocks.insert(at, Stock { lot: Lot { day: lot.day, moths: 0 }, shares: Map(), spare: 0 })
   }
 
   @stocks[at].grow(lot.moths)
+  spec grown = self
   used = @serve(need, lot.moths)
+  proof same_moths_each_day(self, grown)
   @stocks[at].withdraw(lot.moths - used)
   used
 }

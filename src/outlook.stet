@@ -4,25 +4,67 @@
 // So new moths are only safe for a need once no earlier need that's lacking could use them.
 import ./allocation { Allocation, Lot, Need }
 
-pub type Outlook { shared_out: Allocation, pub readonly lacking: List<Size> }
+pub type Outlook { pub readonly shared_out: Allocation, pub readonly lacking: List<Size> }
+  // Whatever a need doesn't lack, it has been promised.
+  claim @lacking.size == @shared_out.needs.size
+  claim every at, need in @shared_out.needs {
+    @shared_out.promised(at) + @lacking[at] == need.moths
+  }
 
-// Trays don't matter here, so each day's moths make one lot.
+pub spec fn Outlook.moths_on(self, day: Int) -> Int { @shared_out.moths_on(day) }
+
 pub fn Outlook.new(lots: [Lot], needs: [Need]) -> Outlook {
-  by_day = lots.sorted_by(lot => lot.day)
-  var shared_out = Allocation(by_day.chunks_by(lot => lot.day).map(same_day => {
-    Lot { day: same_day[0].day, moths: same_day.sum(lot => lot.moths) }
-  }))
+  claim result.shared_out.needs == needs
+  claim every day: Int { result.moths_on(day) == allocation.moths_in(lots, day) }
 
-  for need in needs { shared_out.add(need) }
+  var shared_out = Allocation(one_for_each_day(lots))
+  for at, need in needs {
+    invariant shared_out.needs == needs[..at]
+    invariant every day: Int { shared_out.moths_on(day) == allocation.moths_in(lots, day) }
+
+    shared_out.add(need)
+  }
 
   lacking = List.filled_by(needs.size, at => Size(needs[at].moths - shared_out.served(at)))
   Outlook { shared_out, lacking }
 }
 
+// Trays don't matter here, so each day's moths make one lot.
+fn one_for_each_day(lots: [Lot]) -> List<Lot> {
+  claim every day: Int {
+    allocation.moths_in(result, day) == allocation.moths_in(lots, day)
+  }
+
+  in_order = lots.sorted_by(lot => lot.day)
+  var merged = List<Lot>()
+  for at, lot in in_order {
+    invariant every day: Int {
+      allocation.moths_in(merged, day) == allocation.moths_in(in_order[..at], day)
+    }
+
+    if merged.last()?.day == lot.day {
+      merged[merged.size - 1].moths += lot.moths
+    } else {
+      merged.push(lot)
+    }
+  }
+
+  merged
+}
+
 // Has up to `most` more moths emerge on a day, for a need. Returns how many it can use, whether
 // they suit it or free others that do.
 pub fn Outlook.offer(edit self, need: Size, day: Int, most: Size) -> Size {
-  claim result <= most
+  claim need < @lacking.size and @shared_out.needs == old @shared_out.needs and result <= most
+  claim every at, moths in @lacking {
+    moths == (old @lacking)[at] - if at == need { result } else { 0 }
+  }
+
+  claim every other: Int {
+    @moths_on(other) == (old self).moths_on(other) + if other == day { result } else { 0 }
+  }
+
+  claim if @shared_out.needs[need].window.has(day) { result == min(most, (old @lacking)[need]) }
 
   moths = min(most, @lacking[need])
   if moths == 0 { return 0 }
