@@ -12,37 +12,31 @@ pub fn Rearing.is_too_late(self, window: Window) -> Bool { window.last < @days }
 // The adults that a start's eggs are expected to give.
 pub spec fn Rearing.moths_from(self, start: Start) -> Int { start.eggs * @chance.units / 10_000 }
 
+pub spec fn Rearing.moths_on(self, starts: [Start], day: Int) -> Int {
+  starts.sum(start => if start.day + @days == day { @moths_from(start) } else { 0 })
+}
+
 // Whether it isn't in the past, and one egg fewer would give fewer moths.
 pub spec fn Rearing.is_thrifty(self, start: Start) -> Bool {
   start.day >= 0 and (start.eggs - 1) * @chance.units < @moths_from(start) * 10_000
 }
 
-// Returns the eggs that give the moths that are lacking, as near as they can to the day `aim`.
-pub fn Rearing.start_for(self, lacking: Size, window: Window, aim: Int) -> Start? {
+// Returns the day in the window that's nearest to `aim`, of those that new eggs could emerge on.
+pub fn Rearing.day_for(self, window: Window, aim: Int) -> Int? {
   require window.has(aim)
 
-  // Eggs are asked for whenever they'd help.
-  claim (result is not none) == (lacking > 0 and @days <= window.last)
+  // There's one whenever there's still time, and its moths are the right age.
+  claim (result is not none) == (@days <= window.last)
+  claim if result is some(day) { day >= @days and window.first <= day <= window.last }
 
-  // They're never asked for in the past, and their moths are the right age.
-  claim if result is some(start) {
-    start.day >= 0 and window.first <= start.day + @days <= window.last
-  }
-
-  // There are enough of them, and one fewer wouldn't do.
-  claim if result is some(start) {
-    (start.eggs - 1) * @chance.units < lacking * 10_000 <= start.eggs * @chance.units
-      and @moths_from(start) == lacking
-      and @is_thrifty(start)
-  }
-
-  if lacking == 0 or @is_too_late(window) { return none }
-  @start_to_emerge_on(max(aim, @days), lacking)
+  if @is_too_late(window) { none } else { max(aim, @days) }
 }
 
 pub fn Rearing.start_to_emerge_on(self, day: Int, moths: Size) -> Start {
-  require day >= @days
+  proved require day >= @days
 
+  // There are enough eggs, and one fewer wouldn't do.
+  claim (result.eggs - 1) * @chance.units < moths * 10_000 <= result.eggs * @chance.units
   claim result.day + @days == day and @moths_from(result) == moths and @is_thrifty(result)
 
   Start { day: day - @days, eggs: survival.needed_for(moths, @chance) }

@@ -73,6 +73,15 @@ pub fn make_plan(state: Lab) -> Plan {
     }
   }
 
+  // No eggs are asked for in the past, and nothing is left short while there's still time for some.
+  claim every provision in result.provisions {
+    (every start in provision.starts { start.day >= 0 })
+      and if provision.demand.purpose is not :held(_)
+          and state.rearing().days <= provision.demand.need.window.last {
+            provision.short == 0
+          }
+  }
+
   (reserved, experiments) = (Reserve(state), state.experiment_demands())
   Draft { shared_out, rescuer } = allocate(state, reserved, experiments)
 
@@ -201,6 +210,7 @@ fn allocate(state: Lab, reserved: Reserve, experiments: [Demand]) -> Draft {
 
   // No experiment costs any week a breeder.
   claim result.is_for(reserved, result.rescuer.held + experiments)
+  claim result.rescuer.outlook.shared_out.needs == result.shared_out.needs
   claim result.rescuer.is_for(state, reserved.supply)
 
   var draft = move_for_breeders(state, reserved, experiments)

@@ -55,6 +55,10 @@ pub spec fn Rescue.has_same_lab(self, other: Rescue) -> Bool {
   @moves.has_same_lab(other.moves) and @lots == other.lots and @held == other.held
 }
 
+spec fn Rescue.follows(self, earlier: Rescue) -> Bool {
+  @has_same_lab(earlier) and @outlook.shared_out.needs == earlier.outlook.shared_out.needs
+}
+
 // Whether the insects that stay in each tray are expected to give all that's left of its lot.
 pub spec fn Rescue.leaves_enough(self, shared_out: Allocation) -> Bool {
   every tray, lot in @lots {
@@ -114,12 +118,15 @@ pub fn Rescue.help_the_late(edit self, edit shared_out: Allocation, first: Size)
 
   claim @leaves_enough(shared_out) and @has_same_lab(old self)
 
+  claim @outlook.shared_out.needs == shared_out.needs
+
   // A move never costs a need any of the moths that it was promised.
   claim shared_out.has_same_promises(old shared_out)
 
   @outlook = @after_moves(shared_out)
+  spec fresh = self
   for late in first..shared_out.needs.size {
-    invariant @leaves_enough(shared_out) and @has_same_lab(old self)
+    invariant @leaves_enough(shared_out) and @follows(fresh)
     invariant shared_out.has_same_promises(old shared_out)
 
     if @rearing.is_too_late(shared_out.needs[late].window) { @help(edit shared_out, late) }
@@ -183,13 +190,13 @@ fn Rescue.after_moves(self, shared_out: Allocation) -> Outlook {
 fn Rescue.help(edit self, edit shared_out: Allocation, need: Size) {
   proved require @leaves_enough(shared_out)
 
-  claim @leaves_enough(shared_out) and @has_same_lab(old self)
+  claim @leaves_enough(shared_out) and @follows(old self)
   claim shared_out.has_same_promises(old shared_out)
 
   if @outlook.lacking[need] == 0 { return }
 
   for choice in @best_first(shared_out, shared_out.needs[need].window, @outlook.lacking[need]) {
-    invariant @leaves_enough(shared_out) and @has_same_lab(old self)
+    invariant @leaves_enough(shared_out) and @follows(old self)
     invariant shared_out.has_same_promises(old shared_out)
 
     at = @begin_move(edit shared_out, choice) else continue
@@ -203,7 +210,7 @@ fn Rescue.help(edit self, edit shared_out: Allocation, need: Size) {
 fn Rescue.begin_move(edit self, edit shared_out: Allocation, choice: Choice) -> Size? {
   proved require @leaves_enough(shared_out)
 
-  claim @leaves_enough(shared_out) and @has_same_lab(old self)
+  claim @leaves_enough(shared_out) and @follows(old self)
   claim shared_out.has_same_promises(old shared_out)
 
   held = @to_hold(choice)
@@ -221,13 +228,13 @@ fn Rescue.begin_move(edit self, edit shared_out: Allocation, choice: Choice) -> 
 fn Rescue.fill_move(edit self, edit shared_out: Allocation, at: Size, need: Size) {
   proved require @leaves_enough(shared_out)
 
-  claim @leaves_enough(shared_out) and @has_same_lab(old self)
+  claim @leaves_enough(shared_out) and @follows(old self)
   claim shared_out.has_same_promises(old shared_out)
 
   day = @moves.list[at].day
   var taker = @first_taker.get(day) else 0
   while taker <= need {
-    invariant @leaves_enough(shared_out) and @has_same_lab(old self)
+    invariant @leaves_enough(shared_out) and @follows(old self)
     invariant shared_out.has_same_promises(old shared_out)
 
     spare = @spare_moths(shared_out, @moves.list[at].from)
@@ -245,7 +252,7 @@ fn Rescue.fill_move(edit self, edit shared_out: Allocation, at: Size, need: Size
 fn Rescue.send(edit self, edit shared_out: Allocation, at: Size, need: Size, most: Size) -> Size {
   proved require @leaves_enough(shared_out) and @moves.can_give(at, most)
 
-  claim @leaves_enough(shared_out) and @has_same_lab(old self)
+  claim @leaves_enough(shared_out) and @follows(old self)
   claim shared_out.has_same_promises(old shared_out)
 
   moths = @outlook.offer(need, @moves.list[at].day, most)
@@ -271,7 +278,7 @@ fn Rescue.to_hold(self, choice: Choice) -> Size {
 // Returns the position of a choice's move, which it lists if that's new. It's none if there's no
 // room.
 fn Rescue.listed(edit self, choice: Choice) -> Size? {
-  claim @has_same_lab(old self) and @moves.unmoved == old @moves.unmoved
+  claim @follows(old self) and @moves.unmoved == old @moves.unmoved
   claim if result is some(at) {
     at < @moves.list.size and @moves.list[at].from == choice.tray
   }

@@ -14,7 +14,32 @@ import ./survival
 pub type Schedule {
   pub readonly starts: List<List<Start>>,
   pub readonly outlook: Outlook,
-  rearing: Rearing,
+  pub readonly rearing: Rearing,
+}
+  claim @starts.size == @outlook.lacking.size
+
+// How many moths its eggs are expected to give on a day.
+pub spec fn Schedule.moths_on(self, day: Int) -> Int {
+  @starts.sum(starts => @rearing.moths_on(starts, day))
+}
+
+// Whether its eggs are the fewest that make up what each demand no longer lacks, and their moths
+// are all that has been added to the outlook.
+pub spec fn Schedule.accounts_for(self, before: Outlook) -> Bool {
+  @outlook.shared_out.needs == before.shared_out.needs
+    and (every day: Int {
+      @outlook.moths_on(day) == before.moths_on(day) + @moths_on(day)
+    })
+    and every at, starts in @starts {
+      starts.sum(start => @rearing.moths_from(start)) == before.lacking[at] - @outlook.lacking[at]
+        and every start in starts { @rearing.is_thrifty(start) }
+    }
+}
+
+spec fn Schedule.adds_to(self, earlier: Schedule) -> Bool {
+  @rearing == earlier.rearing
+    and @outlook.shared_out.needs == earlier.outlook.shared_out.needs
+    and (every at, moths in @outlook.lacking { moths <= earlier.outlook.lacking[at] })
 }
 
 // With `has_moths_to_guard`, some of the moths that are moved would be taken by a demand that's
@@ -25,6 +50,17 @@ pub fn Schedule.new(
   rearing: Rearing,
   has_moths_to_guard: Bool,
 ) -> Schedule {
+  proved require outlook.shared_out.needs == demands.map(demand => demand.need)
+
+  claim result.rearing == rearing and result.accounts_for(outlook)
+
+  // No week or experiment is left short while there's still time for eggs.
+  claim every at, demand in demands {
+    if demand.purpose is not :held(_) and rearing.days <= demand.need.window.last {
+      result.outlook.lacking[at] == 0
+    }
+  }
+
   var schedule = Schedule { starts: List.filled(demands.size, []), outlook, rearing }
   first_experiment = demands.count(demand => demand.purpose is not :experiment(_))
 
@@ -34,16 +70,28 @@ pub fn Schedule.new(
     schedule.start_early(first_experiment + late, rearing.days)
   }
 
-  for (aim, at) in List.filled_by(demands.size, at => (aim_for(demands[at]), at)).sorted() {
-    if demands[at].purpose is :held(_) { continue }  // It only matters on an experiment's day.
+  by_aim = List.filled_by(demands.size, at => (aim_for(demands[at]), at)).sorted()
+  prove every at in 0..demands.size {
+    any pair in by_aim { pair.1 == at }
+  }
 
-    lacking = schedule.outlook.lacking[at]
-    start = rearing.start_for(lacking, demands[at].need.window, aim) else continue
-    day = start.day + rearing.days
+  for done, (aim, at) in by_aim {
+    invariant schedule.rearing == rearing and schedule.accounts_for(outlook)
+    invariant every pair in by_aim[..done] {
+      0 <= pair.1 < demands.size
+        and if demands[pair.1].purpose is not :held(_)
+            and rearing.days <= demands[pair.1].need.window.last {
+              schedule.outlook.lacking[pair.1] == 0
+            }
+    }
+
+    // What's held only matters on an experiment's day.
+    if demands[at].purpose is :held(_) or schedule.outlook.lacking[at] == 0 { continue }
+
+    day = rearing.day_for(demands[at].need.window, aim) else continue
     if at >= first_experiment { schedule.start_early(first_experiment, day) }
 
-    _ = schedule.outlook.offer(at, day, lacking)
-    schedule.starts[at].push(start)
+    schedule.start_for(at, day)
   }
 
   schedule
@@ -51,6 +99,11 @@ pub fn Schedule.new(
 
 // Adds to each day's eggs those that might be moved for the breeders, once they've been started.
 pub fn Schedule.allow_for(edit self, short_weeks: Shortage, celsius: Celsius) {
+  claim identical(@outlook, old @outlook) and @rearing == old @rearing
+  claim every at, starts in @starts { have_no_fewer(starts, (old @starts)[at]) }
+  claim every day: Int { @moths_on(day) >= (old self).moths_on(day) }
+  claim if short_weeks.is_empty() { @starts == old @starts }
+
   var days = Set<Int>()
   for edit starts in @starts {
     for edit start in starts {
@@ -63,6 +116,29 @@ pub fn Schedule.allow_for(edit self, short_weeks: Shortage, celsius: Celsius) {
       )
     }
   }
+
+  prove every day: Int { @moths_on(day) >= (old self).moths_on(day) } by {
+    prove every at, starts in @starts {
+      @rearing.moths_on(starts, day) >= @rearing.moths_on((old @starts)[at], day)
+    } by {
+      more_eggs_give_no_fewer(@rearing, starts, (old @starts)[at], day)
+    }
+  }
+}
+
+// Whether they're on the same days as the others, with at least as many eggs.
+pub spec fn have_no_fewer(starts: [Start], others: [Start]) -> Bool {
+  starts.size == others.size and every at, start in starts {
+    start.day == others[at].day and start.eggs >= others[at].eggs
+  }
+}
+
+proof fn more_eggs_give_no_fewer(rearing: Rearing, starts: [Start], others: [Start], day: Int) {
+  require have_no_fewer(starts, others)
+
+  claim rearing.moths_on(starts, day) >= rearing.moths_on(others, day)
+
+  prove every at, start in starts { rearing.moths_from(start) >= rearing.moths_from(others[at]) }
 }
 
 // A week's moths emerge before next week's window opens, so that they aren't taken for that week.
@@ -87,8 +163,34 @@ fn Schedule.would_help(self, first: Size, end: Size) -> Bool {
 
 // Starts eggs for all that the demands before the position `end` could gain from moths on `day`.
 fn Schedule.start_early(edit self, end: Size, day: Int) {
-  for at in 0..end {
-    moths = @outlook.offer(at, day, @outlook.lacking[at])
-    if moths > 0 { @starts[at].push(@rearing.start_to_emerge_on(day, moths)) }
+  proved require day >= @rearing.days
+
+  claim @adds_to(old self)
+  claim every before: Outlook {
+    if (old self).accounts_for(before) { @accounts_for(before) }
   }
+
+  for at in 0..end {
+    invariant @adds_to(old self)
+    invariant every before: Outlook {
+      if (old self).accounts_for(before) { @accounts_for(before) }
+    }
+
+    @start_for(at, day)
+  }
+}
+
+// Starts eggs for all that a demand could gain from moths on `day`. Every start is made here.
+fn Schedule.start_for(edit self, at: Size, day: Int) {
+  proved require day >= @rearing.days
+
+  claim @adds_to(old self) and at < @starts.size
+  claim every before: Outlook {
+    if (old self).accounts_for(before) { @accounts_for(before) }
+  }
+
+  claim if @outlook.shared_out.needs[at].window.has(day) { @outlook.lacking[at] == 0 }
+
+  moths = @outlook.offer(at, day, @outlook.lacking[at])
+  if moths > 0 { @starts[at].push(@rearing.start_to_emerge_on(day, moths)) }
 }

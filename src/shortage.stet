@@ -24,6 +24,8 @@ pub fn Shortage.new(state: Lab, weeks: [Need]) -> Shortage {
   }
 }
 
+pub spec fn Shortage.is_empty(self) -> Bool { @weeks.is_empty() }
+
 // Returns the most moths that could be taken from insects that will have had this much heat on
 // `day`, and are kept at this temperature.
 pub fn Shortage.may_take(self, heat: DegreeDays, celsius: Celsius, day: Int = 0) -> Size {
