@@ -34,6 +34,12 @@ pub spec fn Stock.assigned(self) -> Int { @shares.values().sum() }
 
 pub spec fn Stock.left(self) -> Int { @lot.moths - @withdrawn }
 
+pub fn Stock.assigned_part(self) -> Lot {
+  claim result.day == @lot.day and result.moths == @assigned()
+
+  Lot { ..@lot, moths: @lot.moths - @withdrawn - @spare }
+}
+
 pub fn Stock.remaining(self) -> Lot { Lot { ..@lot, moths: @lot.moths - @withdrawn } }
 
 fn Stock.give(edit self, need: Size, moths: Size) {
@@ -96,7 +102,8 @@ pub spec fn Allocation.has_same_promises(self, other: Allocation) -> Bool {
   @needs == other.needs
     and @stocks.size == other.stocks.size
     and (every at, stock in @stocks { stock.lot == other.stocks[at].lot })
-    and every need: Int { @promised(need) == other.promised(need) }
+    and (every need: Int { @promised(need) == other.promised(need) })
+    and every day: Int { @assigned_on(day) == other.assigned_on(day) }
 }
 
 // How many moths a need has been promised.
@@ -105,6 +112,10 @@ pub spec fn Allocation.promised(self, need: Int) -> Int { @stocks.sum(stock => s
 // How many moths emerge on a day, leaving out those that were withdrawn.
 pub spec fn Allocation.moths_on(self, day: Int) -> Int {
   @stocks.sum(stock => if stock.lot.day == day { stock.left() } else { 0 })
+}
+
+pub spec fn Allocation.assigned_on(self, day: Int) -> Int {
+  @stocks.sum(stock => if stock.lot.day == day { stock.assigned() } else { 0 })
 }
 
 pub proof fn same_moths_each_day(one: Allocation, other: Allocation) {

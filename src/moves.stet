@@ -40,6 +40,8 @@ pub fn Move.count(self) -> Int {
   @helps.sum(help => help.count) + @held
 }
 
+pub spec fn Move.moths(self) -> Int { @helps.sum(help => help.moths) }
+
 pub fn Move.moths_for(self, need: Int) -> Int {
   @helps.sum(help => if help.need == need { help.moths } else { 0 })
 }
@@ -119,6 +121,11 @@ pub fn Moves.new(state: Lab) -> Moves {
 
 pub fn Moves.moths_for(self, need: Int) -> Int { @list.sum(move => move.moths_for(need)) }
 
+// How many of the moths that its moves promise are due on a day.
+pub spec fn Moves.moths_on(self, day: Int) -> Int {
+  @list.sum(move => if move.day == day { move.moths() } else { 0 })
+}
+
 // Returns the adults that are expected of the insects that stay in a tray.
 pub fn Moves.moths_left_in(self, at: Size) -> Size {
   require at < @trays.size
@@ -145,6 +152,7 @@ pub fn Moves.day_if_moved(self, from: Size, to: Size) -> Int? {
 // Lists a move that takes no insects yet, and returns its position. It's none if it isn't safe.
 pub fn Moves.add(edit self, from: Size, to: Size) -> Size? {
   claim @has_same_lab(old self) and @unmoved == old @unmoved
+  claim every day: Int { @moths_on(day) == (old self).moths_on(day) }
   claim if result is some(at) {
     at == (old @list).size
       and @list.size == at + 1
@@ -156,9 +164,9 @@ pub fn Moves.add(edit self, from: Size, to: Size) -> Size? {
 
   if not @can_go_to(to) { return none }
 
-  day = try @day_if_moved(from, to)
+  due = try @day_if_moved(from, to)
   @arrivals[to] += 1
-  @list.push(Move { from, to, day })
+  @list.push(Move { from, to, day: due })
   @list.size - 1
 }
 
@@ -175,6 +183,7 @@ pub fn Moves.add_held(edit self, at: Size, count: Size) {
   proved require at < @list.size and count <= @unmoved[@list[at].from]
 
   claim @has_grown(old self, at)
+  claim every day: Int { @moths_on(day) == (old self).moths_on(day) }
 
   @unmoved[@list[at].from] -= count
   @list[at].held += count
@@ -191,6 +200,9 @@ pub fn Moves.add_help(edit self, at: Size, need: Size, moths: Size) {
   proved require @can_give(at, moths)
 
   claim @has_grown(old self, at)
+  claim every day: Int {
+    @moths_on(day) == (old self).moths_on(day) + if day == (old @list)[at].day { moths } else { 0 }
+  }
 
   from = @list[at].from
   count = survival.needed_for(moths, @trays[from].chance)

@@ -40,6 +40,24 @@ pub spec fn Plan.assigned_from(self, at: Int) -> Int {
   @provisions.sum(provision => shares.moths_from(provision.shares, at))
 }
 
+// How many moths it shows as emerging on a day: from trays, from moves and from new eggs.
+pub spec fn Plan.moths_on(self, day: Int, rearing: Rearing) -> Int {
+  @provisions.sum(provision => shares.moths_on(provision.shares, day))
+    + @moves.moths_on(day)
+    + @provisions.sum(provision => rearing.moths_on(provision.starts, day))
+}
+
+// Whether this way of sharing out moths gives each demand all but its `short`, from no more on any
+// day than the plan shows. An allocation only gives moths of the right age, and none twice.
+pub spec fn Plan.is_kept_by(self, sharing: Allocation, rearing: Rearing) -> Bool {
+  sharing.needs.size == @provisions.size
+    and (every day: Int { sharing.moths_on(day) <= @moths_on(day, rearing) })
+    and every at, provision in @provisions {
+      sharing.needs[at] == provision.demand.need
+        and sharing.promised(at) + provision.short == provision.demand.need.moths
+    }
+}
+
 pub fn make_plan(state: Lab) -> Plan {
   // It begins with each week's breeders, who are assigned all that was reserved for them.
   spec sources = state.supply()
@@ -82,6 +100,9 @@ pub fn make_plan(state: Lab) -> Plan {
           }
   }
 
+  // Its trays, moves and eggs are enough for every demand at once, apart from what's `short`.
+  claim any sharing: Allocation { result.is_kept_by(sharing, state.rearing()) }
+
   (reserved, experiments) = (Reserve(state), state.experiment_demands())
   Draft { shared_out, rescuer } = allocate(state, reserved, experiments)
 
@@ -100,7 +121,10 @@ pub fn make_plan(state: Lab) -> Plan {
   })
 
   prove provisions.map(provision => provision.shares) == assigned
-  Plan { provisions, moves: rescuer.moves }
+  prove provisions.map(provision => provision.starts) == planned.starts
+  plan = Plan { provisions, moves: rescuer.moves }
+  prove plan.is_kept_by(planned.outlook.shared_out, state.rearing())
+  plan
 }
 
 // Whatever is booked, each week's breeders are assigned as many moths.
@@ -121,11 +145,31 @@ proof fn reserve_ignores_bookings(state: Lab, bookings: List<Booking>) {
   }
 }
 
+spec fn eggs_on(starts: [Start], day: Int) -> Int {
+  starts.sum(start => if start.day == day { start.eggs } else { 0 })
+}
+
 // Returns the eggs to start on each day that has any.
 pub fn Plan.eggs_by_day(self) -> Map<Int, Int> {
+  claim every day: Int {
+    (result.get(day) else 0) == @provisions.sum(provision => eggs_on(provision.starts, day))
+  }
+
   var by_day = Map<Int, Int>()
-  for provision in @provisions {
-    for start in provision.starts { by_day.get_or_insert(start.day, 0) += start.eggs }
+  for at, provision in @provisions {
+    invariant every day: Int {
+      (by_day.get(day) else 0) == @provisions[..at].sum(done => eggs_on(done.starts, day))
+    }
+
+    for counted, start in provision.starts {
+      invariant every day: Int {
+        (by_day.get(day) else 0)
+          == @provisions[..at].sum(done => eggs_on(done.starts, day))
+            + eggs_on(provision.starts[..counted], day)
+      }
+
+      by_day.get_or_insert(start.day, 0) += start.eggs
+    }
   }
 
   by_day
@@ -210,7 +254,7 @@ fn allocate(state: Lab, reserved: Reserve, experiments: [Demand]) -> Draft {
 
   // No experiment costs any week a breeder.
   claim result.is_for(reserved, result.rescuer.held + experiments)
-  claim result.rescuer.outlook.shared_out.needs == result.shared_out.needs
+  claim result.rescuer.is_outlook_of(result.shared_out)
   claim result.rescuer.is_for(state, reserved.supply)
 
   var draft = move_for_breeders(state, reserved, experiments)

@@ -593,6 +593,25 @@ test "the plan keeps its word between one change in learned survival and the nex
   expect broken_promise(draw_lossy_lab(seed), true, luck, learns: true) is none
 }
 
+// There are only extra eggs if a week is short of breeders before any experiment is served.
+fn does_each_demand_add_up(state: Lab) -> Bool {
+  is_week_short = make_plan(Lab { ..state, bookings: [] }).provisions.any(week => week.short > 0)
+  make_plan(state).provisions.all(provision => {
+    left =
+      provision.demand.need.moths - provision.assigned() - provision.from_moves - provision.short
+    from_eggs =
+      provision.starts.sum(start => survival.survivors(start.eggs, state.rearing().chance))
+    left == from_eggs or (0 < left < from_eggs and is_week_short)
+  })
+}
+
+// Here a move that's made for an experiment makes up the week, after the extra has been decided.
+expect does_each_demand_add_up(draw_flight_day(4963))
+
+test "each demand's trays, moves, eggs and shortfall add up to what it needs" (seed: u64) {
+  expect does_each_demand_add_up(draw_flight_day(seed))
+}
+
 // ## Breeders come first
 
 // The last place has room for one tray. Tray 1 has enough for the week of day 35, and tray 2

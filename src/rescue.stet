@@ -55,8 +55,20 @@ pub spec fn Rescue.has_same_lab(self, other: Rescue) -> Bool {
   @moves.has_same_lab(other.moves) and @lots == other.lots and @held == other.held
 }
 
+// Whether its outlook has just the moths that are assigned, and those that its moves promise.
+pub spec fn Rescue.is_outlook_of(self, shared_out: Allocation) -> Bool {
+  @outlook.shared_out.needs == shared_out.needs and every day: Int {
+    @outlook.moths_on(day) == shared_out.assigned_on(day) + @moves.moths_on(day)
+  }
+}
+
 spec fn Rescue.follows(self, earlier: Rescue) -> Bool {
-  @has_same_lab(earlier) and @outlook.shared_out.needs == earlier.outlook.shared_out.needs
+  @has_same_lab(earlier)
+    and @outlook.shared_out.needs == earlier.outlook.shared_out.needs
+    and every day: Int {
+      @outlook.moths_on(day) - earlier.outlook.moths_on(day)
+        == @moves.moths_on(day) - earlier.moves.moths_on(day)
+    }
 }
 
 // Whether the insects that stay in each tray are expected to give all that's left of its lot.
@@ -118,7 +130,7 @@ pub fn Rescue.help_the_late(edit self, edit shared_out: Allocation, first: Size)
 
   claim @leaves_enough(shared_out) and @has_same_lab(old self)
 
-  claim @outlook.shared_out.needs == shared_out.needs
+  claim @is_outlook_of(shared_out)
 
   // A move never costs a need any of the moths that it was promised.
   claim shared_out.has_same_promises(old shared_out)
@@ -176,14 +188,22 @@ pub fn Rescue.would_lose_moths(self, shared_out: Allocation) -> Bool {
   @after_moves(shared_out).lacking != @outlook.lacking
 }
 
-// Shares out the moths as the next plan would, if the moves were made.
+// Shares out the moths as the next plan would, if the moves were made. It leaves out the spare
+// ones, which no need that's lacking can use, and which a move may yet take.
 fn Rescue.after_moves(self, shared_out: Allocation) -> Outlook {
-  var lots = shared_out.stocks.map(stock => stock.remaining())
-  for move in @moves.list {
-    lots.push(Lot { day: move.day, moths: move.helps.sum(help => help.moths) })
+  claim result.shared_out.needs == shared_out.needs
+  claim every day: Int {
+    result.moths_on(day) == shared_out.assigned_on(day) + @moves.moths_on(day)
   }
 
-  Outlook(lots, shared_out.needs)
+  assigned = shared_out.stocks.map(stock => stock.assigned_part())
+  moved = @moves.list.map(move => Lot { day: move.day, moths: move.helps.sum(help => help.moths) })
+  prove every day: Int {
+    allocation.moths_in(assigned, day) == shared_out.assigned_on(day)
+  }
+
+  prove every day: Int { allocation.moths_in(moved, day) == @moves.moths_on(day) }
+  Outlook(assigned + moved, shared_out.needs)
 }
 
 // Suggests moves that make up as much as they can of what a need lacks.

@@ -13,6 +13,10 @@ pub spec fn moths_from(shares: [Share], at: Int) -> Int {
   shares.sum(share => if share.at == at { share.moths } else { 0 })
 }
 
+pub spec fn moths_on(shares: [Share], day: Int) -> Int {
+  shares.sum(share => if share.source.lot.day == day { share.moths } else { 0 })
+}
+
 pub fn by_need(shared_out: Allocation, supply: [Source]) -> List<List<Share>> {
   proved require shared_out.is_of(lab.lots_of(supply))
 
@@ -27,6 +31,10 @@ pub fn by_need(shared_out: Allocation, supply: [Source]) -> List<List<Share>> {
     result.sum(shares => moths_from(shares, at)) == stock.assigned()
   }
 
+  claim every day: Int {
+    result.sum(shares => moths_on(shares, day)) == shared_out.assigned_on(day)
+  }
+
   var listed = List.filled(shared_out.needs.size, List<Share>())
   for at, stock in shared_out.stocks {
     invariant listed.size == shared_out.needs.size
@@ -38,6 +46,15 @@ pub fn by_need(shared_out: Allocation, supply: [Source]) -> List<List<Share>> {
     invariant every other, its_stock in shared_out.stocks {
       listed.sum(shares => moths_from(shares, other))
         == if other < at { its_stock.assigned() } else { 0 }
+    }
+
+    invariant every day: Int {
+      listed.sum(shares => moths_on(shares, day))
+        == shared_out.stocks[..at].sum(done => if done.lot.day == day {
+          done.assigned()
+        } else {
+          0
+        })
     }
 
     add_shares(edit listed, at, supply[at], stock.shares)
@@ -66,6 +83,12 @@ fn add_shares(edit listed: List<List<Share>>, at: Size, source: Source, by_need:
         + if other == at { by_need.values().sum() } else { 0 }
   }
 
+  claim every day: Int {
+    listed.sum(shares => moths_on(shares, day))
+      == (old listed).sum(shares => moths_on(shares, day))
+        + if day == source.lot.day { by_need.values().sum() } else { 0 }
+  }
+
   spec entries = by_need.entry_list()
   for done, entry in by_need.entry_list() {
     invariant listed.size == (old listed).size
@@ -83,6 +106,12 @@ fn add_shares(edit listed: List<List<Share>>, at: Size, source: Source, by_need:
       listed.sum(shares => moths_from(shares, other))
         == (old listed).sum(shares => moths_from(shares, other))
           + if other == at { entries[..done].sum(each_one => each_one.value) } else { 0 }
+    }
+
+    invariant every day: Int {
+      listed.sum(shares => moths_on(shares, day))
+        == (old listed).sum(shares => moths_on(shares, day))
+          + if day == source.lot.day { entries[..done].sum(each_one => each_one.value) } else { 0 }
     }
 
     if entry.value > 0 {
