@@ -1,5 +1,7 @@
 // Works out which adults have come out of each tray's brood. Insects that are split off take their
 // share of that history with them, so that it doesn't matter which cage they wait in.
+part proofs/emergence
+
 import sql { Row }
 import time { Date }
 import ./census { Count, PositiveCount }
@@ -23,38 +25,165 @@ pub Departure is Row
 // Returns the history of each tray that the departures name. They're in order of their trays' ids,
 // so a parent comes first, and then as they were recorded. A tray with none left isn't in `living`.
 pub fn histories(departures: [Departure], living: Map<Int, Count>) -> Map<Int, History> {
-  var by_tray = Map<Int, History>()
-  for recorded in departures.chunks_by(departure => departure.tray_id) {
-    tray_id = recorded[0].tray_id
-    var history = by_tray.get(tray_id) else History {}
-    var count = (living.get(tray_id) else 0) + recorded.sum(departure => departure.count)
-    for departure in in_order(recorded) {
-      if departure.is_emergence { history.add_adults(departure.count, departure.day) }
-      if departure.new_tray_id is some(new_tray_id) {
-        taken = share_of(history.emerged, departure.count, count)
-        by_tray[new_tray_id] = History { ..history, emerged: taken }
-        history.emerged -= taken
-      }
+  // If a tray's latest entry is a split, and no later tray's entries name either of the two, they
+  // have the shares that `split_keeps_the_forecast` is about.
+  spec trays = departures.chunks_by(departure => departure.tray_id)
+  claim every at, recorded in trays {
+    if every later in trays[at + 1..] { leaves_alone(later, recorded) } {
+      has_shares(result, recorded, living)
+    }
+  }
 
-      count -= departure.count
+  var by_tray = Map<Int, History>()
+  for done, recorded in departures.chunks_by(departure => departure.tray_id) {
+    invariant every at, earlier in trays[..done] {
+      if every later in trays[at + 1..done] { leaves_alone(later, earlier) } {
+        has_shares(by_tray, earlier, living)
+      }
     }
 
-    by_tray[tray_id] = history
+    add_tray(edit by_tray, recorded, living)
   }
 
   by_tray
 }
 
+spec fn names(recorded: [Departure], tray_id: Int) -> Bool {
+  any departure in recorded {
+    departure.tray_id == tray_id or departure.new_tray_id == tray_id
+  }
+}
+
+spec fn leaves_alone(later: [Departure], recorded: [Departure]) -> Bool {
+  if recorded.last() is some(split) and split.new_tray_id is some(new_tray_id) {
+    not names(later, recorded[0].tray_id) and not names(later, new_tray_id)
+  }
+}
+
+spec fn has_shares(
+  by_tray: Map<Int, History>,
+  recorded: [Departure],
+  living: Map<Int, Count>,
+) -> Bool {
+  if recorded.last() is some(split)
+      and split.new_tray_id is some(new_tray_id)
+      and new_tray_id != recorded[0].tray_id {
+    by_tray.get(recorded[0].tray_id) is some(left)
+      and by_tray.get(new_tray_id) is some(moved)
+      and are_shares(left, moved, living.get(recorded[0].tray_id) else 0, split.count)
+  }
+}
+
+// Whether two trays have divided their adults in proportion to their insects, and share the rest.
+pub spec fn are_shares(left: History, moved: History, staying: Int, taken: PositiveCount) -> Bool {
+  staying >= 0
+    and moved.last_emerged_on == left.last_emerged_on
+    and moved.emerged.units
+      == (left.emerged.units + moved.emerged.units) * taken / (staying + taken)
+}
+
+fn add_tray(edit by_tray: Map<Int, History>, recorded: [Departure], living: Map<Int, Count>) {
+  require not recorded.is_empty()
+
+  claim has_shares(by_tray, recorded, living)
+  claim every other: Int {
+    names(recorded, other) or by_tray.get(other) == (old by_tray).get(other)
+  }
+
+  tray_id = recorded[0].tray_id
+  tally = Tally.of(by_tray.get(tray_id) else History {}, recorded, living.get(tray_id) else 0)
+  for at, (new_tray_id, history) in tally.split_off {
+    invariant every other: Int {
+      names(recorded, other) or by_tray.get(other) == (old by_tray).get(other)
+    }
+
+    invariant at == 0 or by_tray.get(tally.split_off[at - 1].0) == tally.split_off[at - 1].1
+
+    by_tray[new_tray_id] = history
+  }
+
+  by_tray[tray_id] = tally.history
+}
+
+// One tray after some of its entries: its insects, its history, and those of the trays split off.
+data Tally { count: Int, history: History, split_off: List<(Int, History)> = [] }
+
+fn Tally.of(inherited: History, recorded: [Departure], living: Count) -> Tally {
+  claim every pair in result.split_off { names(recorded, pair.0) }
+  claim if recorded.last() is some(split) and split.new_tray_id is some(new_tray_id) {
+    result.split_off.last() is some((id, moved))
+      and id == new_tray_id
+      and are_shares(result.history, moved, living, split.count)
+  }
+
+  count = living + recorded.sum(departure => departure.count)
+  Tally { count, history: inherited }.after_all(in_order(recorded))
+}
+
+fn Tally.after_all(self, ordered: [Departure]) -> Tally {
+  claim result.count == @count - ordered.sum(departure => departure.count)
+  claim every pair in result.split_off { @split_off.has(pair) or names(ordered, pair.0) }
+  claim if ordered.last() is some(split) and split.new_tray_id is some(new_tray_id) {
+    result.split_off.last() is some((id, moved))
+      and id == new_tray_id
+      and are_shares(result.history, moved, result.count, split.count)
+  }
+
+  var tally = self
+  for at, departure in ordered {
+    invariant tally.count == @count - ordered[..at].sum(done => done.count)
+    invariant every pair in tally.split_off { @split_off.has(pair) or names(ordered, pair.0) }
+    invariant if ordered[..at].last() is some(split) and split.new_tray_id is some(new_tray_id) {
+      tally.split_off.last() is some((id, moved))
+        and id == new_tray_id
+        and are_shares(tally.history, moved, tally.count, split.count)
+    }
+
+    if departure.is_emergence { tally.history.add_adults(departure.count, departure.day) }
+    if departure.new_tray_id is some(new_tray_id) {
+      taken = share_of(tally.history.emerged, departure.count, tally.count)
+      tally.split_off.push((new_tray_id, History { ..tally.history, emerged: taken }))
+      tally.history.emerged -= taken
+    }
+
+    tally.count -= departure.count
+  }
+
+  tally
+}
+
 // A tray's entries go by day, and then as they were recorded. But a split never goes before one
 // that was recorded earlier, or dating it in the past would change the forecast.
 fn in_order(recorded: [Departure]) -> List<Departure> {
-  var departures = copy recorded, latest = recorded[0].day
-  for edit departure in departures {
-    latest = max(latest, departure.day)
-    if departure.new_tray_id is not none { departure.day = latest }
+  claim result.sum(departure => departure.count) == recorded.sum(departure => departure.count)
+  claim every departure in result {
+    any original in recorded { departure == Departure { ..original, day: departure.day } }
   }
 
-  departures.sorted_by(departure => departure.day)
+  claim if recorded.last() is some(split) and split.new_tray_id is not none {
+    result.last() is some(last) and last == Departure { ..split, day: last.day }
+  }
+
+  var ordered = List<Departure>()
+  for at, next in recorded {
+    invariant ordered.sum(departure => departure.count)
+      == recorded[..at].sum(departure => departure.count)
+    invariant every departure in ordered {
+      any original in recorded { departure == Departure { ..original, day: departure.day } }
+    }
+
+    invariant if recorded[..at].last() is some(split) and split.new_tray_id is not none {
+      ordered.last() is some(last) and last == Departure { ..split, day: last.day }
+    }
+
+    if next.new_tray_id is none {
+      ordered.insert(ordered.partition_point(earlier => earlier.day <= next.day), next)
+    } else {
+      ordered.push(Departure { ..next, day: max(next.day, ordered.last()?.day else next.day) })
+    }
+  }
+
+  ordered
 }
 
 fn History.add_adults(edit self, count: Count, day: Date) {

@@ -4,7 +4,7 @@ import ./calendar
 import ./census { Count, PositiveCount }
 import ./colony { Colony }
 import ./development { Celsius, DegreeDays, Growth }
-import ./emergence { Emerged }
+import ./emergence { Emerged, History }
 import ./survival { Chance, Survival }
 
 // The insects in one tray that haven't emerged yet.
@@ -77,20 +77,28 @@ fn Brood.still_to_emerge(self, chance: Chance) -> Int {
   @count * 1_000_000 * chance.units - @emerged.units * (10_000 - chance.units)
 }
 
-// Splitting a tray never adds an adult to the forecast, and loses at most one to rounding.
-pub proof fn split_keeps_the_forecast(whole: Brood, taken: PositiveCount, chance: Chance) {
+// Splitting a tray never adds an adult to the forecast, and loses at most one to rounding. What it
+// requires is what `emergence.histories` and `emergence.split_keeps_the_adults` claim.
+pub proof fn split_keeps_the_forecast(
+  whole: Brood,
+  taken: PositiveCount,
+  old_tray: History,
+  new_tray: History,
+  chance: Chance,
+) {
   require taken <= whole.count
+    and emergence.are_shares(old_tray, new_tray, whole.count - taken, taken)
+  require old_tray.emerged.units + new_tray.emerged.units == whole.emerged.units
 
-  spec share = emergence.share_of(whole.emerged, taken, whole.count)
-  spec moved = Brood { ..whole, count: taken, emerged: share }
-  spec left = Brood { ..whole, count: whole.count - taken, emerged: whole.emerged - share }
+  spec moved = Brood { ..whole, count: taken, emerged: new_tray.emerged }
+  spec left = Brood { ..whole, count: whole.count - taken, emerged: old_tray.emerged }
   spec before = whole.expected_adults(chance)
   claim before - 1 <= moved.expected_adults(chance) + left.expected_adults(chance) <= before
 
   // A part's forecast is its share of the whole, give or take a millionth of an adult.
   spec all = whole.still_to_emerge(chance)
   spec (gone, kept) = (moved.still_to_emerge(chance), left.still_to_emerge(chance))
-  spec error = whole.emerged.units * taken - share.units * whole.count
+  spec error = whole.emerged.units * taken - moved.emerged.units * whole.count
   prove 0 <= error < whole.count
   prove gone * whole.count == all * taken + error * (10_000 - chance.units)
   prove kept * whole.count == all * left.count - error * (10_000 - chance.units)
