@@ -107,6 +107,16 @@ pub fn Lab.supply(self) -> List<Source> {
 
 // Returns what becomes of eggs that are started now.
 pub fn Lab.rearing(self) -> Rearing {
+  claim @colony.growth.is_due_in(result.days, 0, @colony.rearing_celsius)
+
+  // Their chance allows for every stage's losses and the margin, and is rounded down by under
+  // 0.0003.
+  spec exact =
+    @rates.egg.units * @rates.larva.units * @rates.pupa.units * (100 - @colony.margin_percent)
+  claim result.chance.units == 1 or result.chance.units * 10_000_000_000 <= exact
+  claim exact < (result.chance.units + 3) * 10_000_000_000
+
+  prove exact <= (@rates.egg_to_adult().units + 2) * 100_000_000 * (100 - @colony.margin_percent)
   Rearing { days: @colony.days_to_rear(), chance: forecast.chance_to_emerge(@colony, @rates, 0) }
 }
 

@@ -236,6 +236,99 @@ test "mistakes are undone, unless later entries depend on them" {
   })
 }
 
+type Happening = emergence | split | death | transfer | breeding | flight | undoing
+type Handful = Int where 1 <= it <= 12
+data Step { happening: Happening, tray: u8, is_adult: Bool, count: Handful }
+type Steps = List<Step> where it.size <= 12
+
+// A model's entry. A place is "used", "dead", "transferred", or a tray's pupae or adults.
+data Shift { id: Int, from: Text, to: Text, count: Int }
+
+// Returns the step's route and body, and the places that it should take insects from and to.
+fn Step.request(self, tray: Int, next_tray: Int) -> (Text, Text, Text, Text) {
+  is_adult = @happening is :breeding | :flight or (@is_adult and @happening != :emergence)
+  stage = if is_adult { "adult" } else { "pupa" }
+  var body = json.object().put("count", @count)
+  if is_adult { body = body.put("emerged_on", "2027-02-26") }
+  if @happening is :death | :transfer { body = body.put("stage", stage) }
+  if @happening is :emergence | :split { body = body.put("day", "2027-02-26") }
+  if @happening is :flight { body = body.put("experiment_id", 1) }
+
+  (route, to): (Text, Text) = match @happening {
+    :emergence => ("emergences", "adult {tray}")
+    :split => ("splits", "{stage} {next_tray}")
+    :death => ("deaths", "dead")
+    :transfer => ("transfers", "transferred")
+    :breeding => ("breeders", "used")
+    :flight => ("flights", "used")
+    :undoing => panic("that isn't posted")
+  }
+
+  (route, body.finish(), "{stage} {tray}", to)
+}
+
+test "a batch's counts agree with a plain tally, whatever is recorded or undone" (steps: Steps) {
+  set_time_limit(120s)
+  with_server(() => {
+    var tray_ids: List<Int> = [collect(40, add_incubator("A", 25), "2027-01-15")]
+    var made = List<Shift>()
+    _ = record(1, "emergences", `{"count":20,"day":"2027-02-26"}`)
+    var model = Map<Text, Int>()
+    (model["pupa 1"], model["adult 1"]) = (20, 20)
+
+    // These moths are too old to breed, so none are reserved.
+    _ = keeper().patch("/colony", `{"breeder_ages":{"min_age":0,"max_age":0}}`)
+    _ = book(keeper(), "2027-03-01", 100)
+
+    var next_tray = 2
+    for step in steps {
+      if step.happening == :undoing {
+        if made.is_empty() { continue }
+        at = Int(step.tray) % made.size
+        Shift { id, from, to, count } = made[at]
+        is_possible = (model.get(to) else 0) >= count
+        expect keeper().delete("/entries/{id}").status() == if is_possible { 204 } else { 409 }
+        if is_possible {
+          model.get_or_insert(to, 0) -= count
+          model.get_or_insert(from, 0) += count
+          made.remove(at)
+        }
+      } else {
+        tray = tray_ids[Int(step.tray) % tray_ids.size]
+        (route, body, from, to) = step.request(tray, next_tray)
+        is_possible = (model.get(from) else 0) >= step.count
+        reply = record(tray, route, body)
+        expect reply.status() == if is_possible { 201 } else { 409 }
+        if is_possible {
+          model.get_or_insert(from, 0) -= step.count
+          model.get_or_insert(to, 0) += step.count
+          made.push(Shift { id: reply.int_at("id"), from, to, count: step.count })
+          if step.happening == :split { tray_ids.push(next_tray) }
+        }
+
+        if step.happening == :split { next_tray += 1 }  // A refused split uses up an id too.
+      }
+
+      expect shown_counts(1) == model.filter((_, count) => count > 0)
+    }
+  })
+}
+
+// Returns a batch's count in each place that has any.
+fn shown_counts(batch_id: Int) -> Map<Text, Int> {
+  batch = json.parse(keeper().get("/batches/{batch_id}").body)
+  var shown = Map<Text, Int>()
+  for place in ["used", "dead", "transferred"] { shown[place] = batch.at(place).int() }
+  for tray in batch.at("trays").items() {
+    id = tray.at("id").int()
+    shown["pupa {id}"] = tray.at("developing").int()
+    for adults in tray.at("adults").items() { shown["adult {id}"] = adults.at("count").int() }
+  }
+
+  shown.retain((_, count) => count > 0)
+  shown
+}
+
 test "keepers who record at once can't take the same insects" {
   with_server(() => {
     tray = collect(10, add_incubator("A", 25))
@@ -784,6 +877,21 @@ test "an experiment can't take the breeders" {
     expect fly(4).text_at("code") == "too_few"
     expect fly(3).status() == 201
     expect counts(1) == [0, 50, 0, 0] and plan().int_at("experiments.0.short") == 10
+  })
+}
+
+test "a flight leaves this week's breeders if the pupae that could stand in are to be moved" {
+  with_server(() => {
+    set_up_flight_day()
+
+    // These are due tomorrow, in time for this week. At 18 °C they would suit next week.
+    _ = collect(29, 1, "2027-01-19")
+    expect fly(51).text_at("code") == "too_few"
+    _ = add_incubator("Cool", 18)
+    expect plan().int_at("breeders.1.from_moves") == 23
+    expect fly(28).text_at("code") == "reserved_for_breeding"
+    expect fly(27).status() == 201
+    expect plan().int_at("breeders.0.short") == 0 and plan().int_at("breeders.1.short") == 0
   })
 }
 

@@ -11,6 +11,9 @@ const certain = 10_000
 
 // Returns the chance that both things happen, rounded down as far as a chance can be.
 pub fn both(first: Chance, second: Chance) -> Chance {
+  claim first.units * second.units < (result.units + 1) * 10_000
+  claim result.units == 1 or result.units * 10_000 <= first.units * second.units
+
   Chance.units(max(first.units * second.units / certain, 1))
 }
 
@@ -33,7 +36,15 @@ pub fn needed_for(wanted: Size, chance: Chance) -> Size {
 pub data Survival { egg: Chance, larva: Chance, pupa: Chance, adult_per_day: Chance }
 pub Survival is Json, Row
 
-pub fn Survival.egg_to_adult(self) -> Chance { both(@egg, both(@larva, @pupa)) }
+pub fn Survival.egg_to_adult(self) -> Chance {
+  spec exact = @egg.units * @larva.units * @pupa.units
+  claim result.units == 1 or result.units * 100_000_000 <= exact
+  claim exact < (result.units + 2) * 100_000_000
+
+  later = both(@larva, @pupa)
+  prove exact <= @egg.units * (later.units + 1) * 10_000
+  both(@egg, later)
+}
 
 pub fn Survival.adult_for(self, days: Int) -> Chance {
   var chance: Chance = 1

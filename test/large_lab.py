@@ -18,6 +18,7 @@ hours_east = 12 - datetime.datetime.now(datetime.timezone.utc).hour
 today = datetime.datetime.now(datetime.timezone(datetime.timedelta(hours=hours_east))).date()
 connection = http.client.HTTPConnection("127.0.0.1", int(os.environ["PORT"]))
 rng = random.Random(1)
+booked = {}
 
 
 def day(offset):
@@ -49,7 +50,8 @@ def wait_for_server():
 
 def book(offset, moths, min_age, max_age):
     ages = {"min_age": min_age, "max_age": max_age}
-    return post("/experiments", title="Flight", day=day(offset), moths=moths, ages=ages)
+    experiment = post("/experiments", title="Flight", day=day(offset), moths=moths, ages=ages)
+    booked[experiment["id"]] = experiment
 
 
 def fill():
@@ -69,10 +71,57 @@ def fill():
         if days_old > 40:
             post(f"/trays/{tray['id']}/emergences", count=100, day=day(-rng.randint(0, 3)))
 
+    return held
+
+
+def book_experiments():
     for _ in range(EXPERIMENTS):
         min_age = rng.randint(0, 5)
         book(rng.randint(0, 60), rng.randint(10, BATCHES // 4), min_age, min_age + rng.randint(0, 4))
-    return held
+
+
+def days_between(first, last):
+    return (datetime.date.fromisoformat(last) - datetime.date.fromisoformat(first)).days
+
+
+def check_ages(plan):
+    for experiment in plan["experiments"]:
+        ages = booked[experiment["id"]]["ages"]
+        for share in experiment["trays"]:
+            age = days_between(share["emerge_on"], experiment["day"])
+            assert ages["min_age"] <= age <= ages["max_age"], experiment
+
+    ages = call("GET", "/colony")["breeder_ages"]
+    for week in plan["breeders"]:
+        first_day = max(week["week_of"], plan["today"])
+        for share in week["trays"]:
+            assert days_between(share["emerge_on"], first_day) <= ages["max_age"], week
+            assert days_between(share["emerge_on"], week["week_of"]) + 6 >= ages["min_age"], week
+
+
+def check_lists_agree(plan):
+    """What each demand says of its trays, moves and eggs is in the lists that a keeper works from."""
+    assert sorted(experiment["id"] for experiment in plan["experiments"]) == sorted(booked)
+
+    moved, started = collections.Counter(), collections.Counter()
+    for move in plan["moves"]:
+        for helped in move["helps"]:
+            moved[helped.get("experiment_id") or helped["breeders_of"]] += helped["moths"]
+    for demand in plan["breeders"] + plan["experiments"]:
+        assert demand["assigned"] == sum(share["moths"] for share in demand["trays"]), demand
+        assert demand["from_moves"] == moved[demand.get("id") or demand["week_of"]], demand
+        if "start" in demand:
+            started[demand["start"]["day"]] += demand["start"]["eggs"]
+
+    listed = {due["day"]: due["eggs"] for week in plan["eggs_to_start"] for due in week["days"]}
+    for start_on, eggs in started.items():
+        is_far_off = days_between(plan["eggs_to_start"][-1]["week_of"], start_on) >= 7
+        assert is_far_off or listed[start_on] >= eggs, start_on
+
+
+def check_breeders_come_first(plan, unbooked):
+    for week, alone in zip(plan["breeders"], unbooked["breeders"], strict=True):
+        assert week["assigned"] == alone["assigned"] and week["short"] <= alone["short"], week
 
 
 def check_plan(held):
@@ -91,6 +140,8 @@ def check_plan(held):
         taken[move["tray_id"]] += move["count"]
         arriving[move["to_incubator_id"]] += 1
 
+    check_ages(plan)
+    check_lists_agree(plan)
     assert all(count <= held[tray] for tray, count in taken.items())
     for shelf in plan["incubators"]:
         assert arriving[shelf["incubator_id"]] <= max(shelf["capacity"] - shelf["trays"], 0), shelf
@@ -140,7 +191,10 @@ with open("server.log", "w") as log:
 try:
     wait_for_server()
     held = fill()
+    unbooked = check_plan(held)
+    book_experiments()
     plan = check_plan(held)
+    check_breeders_come_first(plan, unbooked)
     assert plan["today"] == day(0) and plan["moves"]
     fly_as_planned(plan)
     add_extremes(held)
