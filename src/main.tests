@@ -216,6 +216,15 @@ test "a split shares a batch between trays, and a refused one leaves no tray beh
   })
 }
 
+test "a split on the day of a move stays in the new incubator" {
+  with_server(() => {
+    (a, b) = (add_incubator("A", 25), add_incubator("B", 20))
+    tray = collect(100, a, "2027-02-20")
+    _ = (move(tray, b, "2027-03-01"), record(tray, "splits", `{"count":30}`))
+    expect keeper().get("/batches/1").int_at("trays.1.incubator_id") == b
+  })
+}
+
 test "mistakes are undone, unless later entries depend on them" {
   with_server(() => {
     tray = collect(100, add_incubator("A", 25), "2027-01-15")
@@ -412,6 +421,17 @@ test "each tray's estimate follows its own temperatures, and its parent's before
   })
 }
 
+test "a tray is due by its incubator's latest temperature" {
+  with_server(() => {
+    _ = collect(100, add_incubator("A", 20), "2027-02-19")
+    _ = keeper().post("/incubators/1/temperatures", `{"celsius":25,"day":"2027-02-01"}`)
+
+    // It has had 150 degree-days, and the other 480 take 48 days at today's 20 °C.
+    expect estimate(1)
+      == `{"stage":"larva","degree_days":150.0,"due_on":"2027-04-18","is_overdue":false}`
+  })
+}
+
 test "a tray that's overdue or held in the cold has no date" {
   with_server(() => {
     tray = collect(100, add_incubator("A", 25), "2027-01-14")
@@ -459,6 +479,15 @@ test "survival starts at the keeper's guess, and is learned from the stages that
   })
 }
 
+test "a batch is forgotten after two years" {
+  with_server(() => {
+    a = add_incubator("A", 25)
+    _ = record(collect(7, a, "2025-03-01"), "deaths", `{"count":7,"stage":"egg"}`)
+    _ = record(collect(5, a, "2025-02-28"), "deaths", `{"count":5,"stage":"egg"}`)
+    expect keeper().get("/survival").int_at("evidence.egg.died") == 7
+  })
+}
+
 // ## Experiments
 
 // Books moths that are 2 to 4 days old.
@@ -491,6 +520,10 @@ test "a booking needs a day to come, some moths and ages in order" {
     expect book(keeper(), "2027-03-01", 30).status() == 201
     expect keeper().patch("/experiments/1", `{"ages":{"min_age":5}}`).status() == 400
     expect keeper().patch("/experiments/1", `{"day":"2027-02-28"}`).status() == 400
+
+    // One that has passed can still be corrected.
+    skip_days(1)
+    expect keeper().patch("/experiments/1", `{"moths":20}`).int_at("moths") == 20
   })
 }
 
@@ -550,6 +583,38 @@ test "poor survival in one batch raises the eggs for the next" {
   })
 }
 
+test "eggs are listed in their week, whichever day of it they're for" {
+  weekday = each(0..7)
+  with_server(() => {
+    _ = book(keeper(), "{fixtures.day(weekday + 7 + 45)}", 30)
+    planned = plan()
+    expect planned.text_at("experiments.0.start.day") == "{fixtures.day(weekday + 7)}"
+
+    // From Wednesday on, the next week's breeders could take its moths, so their eggs come forward.
+    expect planned.int_at("eggs_to_start.1.eggs") == 48 + 68 + if weekday >= 2 { 48 } else { 0 }
+  })
+}
+
+test "only the breeders that were caged since Monday count for this week" {
+  with_server(() => {
+    tray = collect(50, add_incubator("A", 25), "2024-01-15")
+    _ = record(tray, "emergences", `{"count":50,"day":"2027-02-26"}`)
+    _ = record(tray, "breeders", `{"count":7,"emerged_on":"2027-02-26","day":"2027-02-28"}`)
+    _ = record(tray, "breeders", `{"count":5,"emerged_on":"2027-02-26"}`)
+    planned = plan()
+    expect planned.int_at("breeders.0.wanted") == 15
+      and planned.int_at("breeders.0.to_set_aside") == 17
+    expect planned.int_at("breeders.1.wanted") == 20
+  })
+}
+
+test "the plan lists experiments by their days" {
+  with_server(() => {
+    for day in ["2027-05-03", "2027-04-05"] { _ = book(keeper(), day, 30) }
+    expect plan().int_at("experiments.0.id") == 2
+  })
+}
+
 test "an experiment on the last day of the calendar can be planned" {
   with_server(() => {
     _ = book(keeper(), "9999-12-31", 30)
@@ -598,6 +663,27 @@ test "no move is suggested past the keeper's limits, or to an incubator that's f
     expect plan().int_at("moves.size") == 0 and plan().int_at("incubators.1.trays") == 1
     _ = record(blocker, "deaths", `{"count":5,"stage":"pupa"}`)
     expect plan().int_at("moves.size") == 1
+  })
+}
+
+test "every tray takes a place, even if it shares a batch or has only adults" {
+  with_server(() => {
+    set_up_late_pupae()
+    other = collect(5, add_incubator("Warm", 30, capacity: 2), "2026-12-01")
+    expect plan().int_at("moves.size") == 1
+    _ = record(other, "emergences", `{"count":2,"day":"2027-01-01"}`)
+    _ = record(other, "splits", `{"count":2,"emerged_on":"2027-01-01"}`)
+    expect plan().int_at("incubators.1.trays") == 2 and plan().int_at("moves.size") == 0
+  })
+}
+
+test "a tray that's needed whole is moved, and not split" {
+  with_server(() => {
+    _ = (add_incubator("A", 25), add_incubator("Fridge", 4))
+    _ = move(collect(10, 1, "2027-02-01"), 2, "2027-02-23")
+    planned = plan()
+    expect planned.int_at("moves.0.count") == 10 and planned.json_at("moves.0.is_split") == "false"
+    expect planned.int_at("moves.0.from_incubator_id") == 2
   })
 }
 
@@ -723,6 +809,16 @@ test "a split shares out what's left of the forecast, and undoing it brings that
     split(1, 45)
     expect 30 <= moths_forecast() <= 31
     expect keeper().delete("/entries/2").status() == 204
+    expect moths_forecast() == 31
+  })
+}
+
+test "adults that leave a tray don't take any of its history with them" {
+  on_saturday(() => {
+    set_up_pupae(42)
+    emerge(1, 50)
+    adults = json.object().put("count", 40).put("emerged_on", from_saturday(0))
+    expect record(1, "splits", adults.finish()).status() == 201
     expect moths_forecast() == 31
   })
 }
@@ -917,6 +1013,8 @@ test "a flight is on its experiment's day, with moths of its ages, and then the 
     expect keeper().get("/experiments/1").int_at("flown") == 5
     expect keeper().patch("/experiments/1", `{"day":"2027-03-05"}`).text_at("code")
       == "already_flown"
+    expect keeper().patch("/experiments/1", `{"ages":{"min_age":4}}`).text_at("code")
+      == "already_flown"
     expect keeper().delete("/experiments/1").text_at("code") == "already_flown"
   })
 }
@@ -927,6 +1025,25 @@ test "a flight that's recorded late is believed, and the lack of breeders shows"
     skip_days(1)
     expect fly(40).text_at("day") == "2027-03-01"
     expect plan().int_at("breeders.0.short") == 13 and plan().int_at("experiments.size") == 0
+  })
+}
+
+test "a late record of a flight goes by the moths' age on the experiment's day" {
+  with_server(() => {
+    set_up_flight_day()
+    _ = book(keeper(), "2027-03-03", 10)
+    skip_days(2)
+    expect fly(5).status() == 201
+    expect fly(5, experiment_id: 2).text_at("code") == "wrong_age"
+  })
+}
+
+test "an experiment that has flown more than it booked wants no more" {
+  with_server(() => {
+    set_up_flight_day()
+    _ = book(keeper(), "2027-03-01", 10)
+    expect fly(12, experiment_id: 2).status() == 201
+    expect plan().int_at("experiments.1.wanted") == 0 and plan().int_at("experiments.1.short") == 0
   })
 }
 
