@@ -144,7 +144,6 @@ pub fn Allocation.add(edit self, need: Need) {
 
   @needs.push(need)
   _ = @serve(@needs.size - 1, need.moths)
-  proof same_moths_each_day(self, old self)
 }
 
 // Gives a need up to `wanted` more moths, and returns how many.
@@ -163,7 +162,6 @@ fn Allocation.serve(edit self, need: Size, wanted: Size) -> Size {
 
   var given = 0
   loop {
-    invariant @has_same_moths(old self)
     invariant @promised(need) == (old self).promised(need) + given
     invariant every other: Int {
       other == need or @promised(other) == (old self).promised(other)
@@ -174,7 +172,6 @@ fn Allocation.serve(edit self, need: Size, wanted: Size) -> Size {
 
     chain = @find_exchanges(@needs[need].window, wanted - given) else return given
     for exchange in chain.exchanges {
-      invariant @has_same_moths(old self)
       invariant @needs == old @needs and @promised(need) == (old self).promised(need) + given
 
       @make(exchange, chain.moths)

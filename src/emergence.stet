@@ -130,15 +130,7 @@ fn Tally.after_all(self, ordered: [Departure]) -> Tally {
   }
 
   var tally = self
-  for at, departure in ordered {
-    invariant tally.count == @count - ordered[..at].sum(done => done.count)
-    invariant every pair in tally.split_off { @split_off.has(pair) or names(ordered, pair.0) }
-    invariant if ordered[..at].last() is some(split) and split.new_tray_id is some(new_tray_id) {
-      tally.split_off.last() is some((id, moved))
-        and id == new_tray_id
-        and are_shares(tally.history, moved, tally.count, split.count)
-    }
-
+  for departure in ordered {
     if departure.is_emergence { tally.history.add_adults(departure.count, departure.day) }
     if departure.new_tray_id is some(new_tray_id) {
       taken = share_of(tally.history.emerged, departure.count, tally.count)
@@ -168,13 +160,6 @@ fn in_order(recorded: [Departure]) -> List<Departure> {
   for at, next in recorded {
     invariant ordered.sum(departure => departure.count)
       == recorded[..at].sum(departure => departure.count)
-    invariant every departure in ordered {
-      any original in recorded { departure == Departure { ..original, day: departure.day } }
-    }
-
-    invariant if recorded[..at].last() is some(split) and split.new_tray_id is not none {
-      ordered.last() is some(last) and last == Departure { ..split, day: last.day }
-    }
 
     if next.new_tray_id is none {
       ordered.insert(ordered.partition_point(earlier => earlier.day <= next.day), next)

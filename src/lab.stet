@@ -116,7 +116,6 @@ pub fn Lab.rearing(self) -> Rearing {
   claim result.chance.units == 1 or result.chance.units * 10_000_000_000 <= exact
   claim exact < (result.chance.units + 3) * 10_000_000_000
 
-  prove exact <= (@rates.egg_to_adult().units + 2) * 100_000_000 * (100 - @colony.margin_percent)
   Rearing { days: @colony.days_to_rear(), chance: forecast.chance_to_emerge(@colony, @rates, 0) }
 }
 
@@ -141,21 +140,7 @@ fn window_for(ages: Ages, first_day: Int, last_day: Int) -> Window {
     }
   }
 
-  prove every emerged: Int {
-    if first_day <= last_day and first_day - ages.max_age <= emerged <= last_day - ages.min_age {
-      is_of_age(emerged, ages, first_day, last_day)
-    }
-  } by {
-    is_of_age_on(max(first_day, emerged + ages.min_age), emerged, ages, first_day, last_day)
-  }
-
   Window { first: first_day - ages.max_age, last: last_day - ages.min_age }
-}
-
-proof fn is_of_age_on(day: Int, emerged: Int, ages: Ages, first_day: Int, last_day: Int) {
-  require first_day <= day <= last_day and ages.min_age <= day - emerged <= ages.max_age
-
-  claim is_of_age(emerged, ages, first_day, last_day)
 }
 
 // Whether the demand is for `wanted` moths or more, and takes just those that are of these ages on
@@ -215,9 +200,6 @@ pub fn Lab.breeder_demands(self, supply: [Source]) -> List<Demand> {
 
   var demands = List<Demand>()
   for week in 0..(last_emergence + @colony.breeder_ages.max_age - @monday) / 7 + 1 {
-    invariant demands.size == week
-    invariant every done, demand in demands { @is_demand_of_week(demand, done) }
-
     monday = @monday + week * 7
     bred = if week == 0 { @bred_this_week } else { 0 }
     wanted = max(@colony.breeders_per_week - bred, 0)

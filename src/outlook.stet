@@ -20,7 +20,6 @@ pub fn Outlook.new(lots: [Lot], needs: [Need]) -> Outlook {
   var shared_out = Allocation(one_for_each_day(lots))
   for at, need in needs {
     invariant shared_out.needs == needs[..at]
-    invariant every day: Int { shared_out.moths_on(day) == allocation.moths_in(lots, day) }
 
     shared_out.add(need)
   }

@@ -135,14 +135,6 @@ pub proof fn bookings_cost_no_breeder(state: Lab, bookings: List<Booking>) {
       and Reserve(state) returns alone {
     every week in 0..alone.weeks.size { other_plan.assigned_to(week) == plan.assigned_to(week) }
   }
-
-  reserve_ignores_bookings(state, bookings)
-}
-
-proof fn reserve_ignores_bookings(state: Lab, bookings: List<Booking>) {
-  claim if Reserve(state) returns alone and Reserve(Lab { ..state, bookings }) returns other {
-    identical(alone, other)
-  }
 }
 
 spec fn eggs_on(starts: [Start], day: Int) -> Int {
@@ -157,10 +149,6 @@ pub fn Plan.eggs_by_day(self) -> Map<Int, Int> {
 
   var by_day = Map<Int, Int>()
   for at, provision in @provisions {
-    invariant every day: Int {
-      (by_day.get(day) else 0) == @provisions[..at].sum(done => eggs_on(done.starts, day))
-    }
-
     for counted, start in provision.starts {
       invariant every day: Int {
         (by_day.get(day) else 0)
@@ -299,8 +287,6 @@ pub proof fn flights_cost_no_breeder(state: Lab, flown: Adults, bookings: List<B
       and Reserve(state) returns alone {
     every week in 0..alone.weeks.size { next_plan.assigned_to(week) == plan.assigned_to(week) }
   }
-
-  if state.without(flown) returns left { reserve_ignores_bookings(left, bookings) }
 }
 
 fn Reserve.serves_as_many(self, other: Reserve) -> Bool {

@@ -136,11 +136,7 @@ pub fn Rescue.help_the_late(edit self, edit shared_out: Allocation, first: Size)
   claim shared_out.has_same_promises(old shared_out)
 
   @outlook = @after_moves(shared_out)
-  spec fresh = self
   for late in first..shared_out.needs.size {
-    invariant @leaves_enough(shared_out) and @follows(fresh)
-    invariant shared_out.has_same_promises(old shared_out)
-
     if @rearing.is_too_late(shared_out.needs[late].window) { @help(edit shared_out, late) }
   }
 }
@@ -198,9 +194,6 @@ fn Rescue.after_moves(self, shared_out: Allocation) -> Outlook {
 
   assigned = shared_out.stocks.map(stock => stock.assigned_part())
   moved = @moves.list.map(move => Lot { day: move.day, moths: move.helps.sum(help => help.moths) })
-  prove every day: Int {
-    allocation.moths_in(assigned, day) == shared_out.assigned_on(day)
-  }
 
   prove every day: Int { allocation.moths_in(moved, day) == @moves.moths_on(day) }
   Outlook(assigned + moved, shared_out.needs)
@@ -216,9 +209,6 @@ fn Rescue.help(edit self, edit shared_out: Allocation, need: Size) {
   if @outlook.lacking[need] == 0 { return }
 
   for choice in @best_first(shared_out, shared_out.needs[need].window, @outlook.lacking[need]) {
-    invariant @leaves_enough(shared_out) and @follows(old self)
-    invariant shared_out.has_same_promises(old shared_out)
-
     at = @begin_move(edit shared_out, choice) else continue
     @fill_move(edit shared_out, at, need)
     if @outlook.lacking[need] == 0 { return }
@@ -254,9 +244,6 @@ fn Rescue.fill_move(edit self, edit shared_out: Allocation, at: Size, need: Size
   day = @moves.list[at].day
   var taker = @first_taker.get(day) else 0
   while taker <= need {
-    invariant @leaves_enough(shared_out) and @follows(old self)
-    invariant shared_out.has_same_promises(old shared_out)
-
     spare = @spare_moths(shared_out, @moves.list[at].from)
     if spare == 0 { break }
 

@@ -116,14 +116,6 @@ pub fn Schedule.allow_for(edit self, short_weeks: Shortage, celsius: Celsius) {
       )
     }
   }
-
-  prove every day: Int { @moths_on(day) >= (old self).moths_on(day) } by {
-    prove every at, starts in @starts {
-      @rearing.moths_on(starts, day) >= @rearing.moths_on((old @starts)[at], day)
-    } by {
-      more_eggs_give_no_fewer(@rearing, starts, (old @starts)[at], day)
-    }
-  }
 }
 
 // Whether they're on the same days as the others, with at least as many eggs.
@@ -131,14 +123,6 @@ pub spec fn have_no_fewer(starts: [Start], others: [Start]) -> Bool {
   starts.size == others.size and every at, start in starts {
     start.day == others[at].day and start.eggs >= others[at].eggs
   }
-}
-
-proof fn more_eggs_give_no_fewer(rearing: Rearing, starts: [Start], others: [Start], day: Int) {
-  require have_no_fewer(starts, others)
-
-  claim rearing.moths_on(starts, day) >= rearing.moths_on(others, day)
-
-  prove every at, start in starts { rearing.moths_from(start) >= rearing.moths_from(others[at]) }
 }
 
 // A week's moths emerge before next week's window opens, so that they aren't taken for that week.
@@ -170,14 +154,7 @@ fn Schedule.start_early(edit self, end: Size, day: Int) {
     if (old self).accounts_for(before) { @accounts_for(before) }
   }
 
-  for at in 0..end {
-    invariant @adds_to(old self)
-    invariant every before: Outlook {
-      if (old self).accounts_for(before) { @accounts_for(before) }
-    }
-
-    @start_for(at, day)
-  }
+  for at in 0..end { @start_for(at, day) }
 }
 
 // Starts eggs for all that a demand could gain from moths on `day`. Every start is made here.

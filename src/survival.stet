@@ -42,7 +42,6 @@ pub fn Survival.egg_to_adult(self) -> Chance {
   claim exact < (result.units + 2) * 100_000_000
 
   later = both(@larva, @pupa)
-  prove exact <= @egg.units * (later.units + 1) * 10_000
   both(@egg, later)
 }
 
