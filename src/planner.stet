@@ -1,7 +1,6 @@
 // Makes the plan. Breeders are reserved first, and experiments are served from what's left.
 import ./allocation { Allocation, Lot, Need }
 import ./eggs { Rearing, Start }
-import ./forecast
 import ./lab { Adults, Booking, Demand, Lab, Source }
 import ./moves { Moves }
 import ./rescue { Rescue }
@@ -68,7 +67,12 @@ pub fn make_plan(state: Lab) -> Plan {
       and result.assigned_to(week) == alone.shared_out.promised(week)
   }
 
-  // No booking is left out.
+  // Each of the others is held for them or is a booking's, and no booking is left out.
+  claim every provision in result.provisions[alone.weeks.size..] {
+    provision.demand.purpose is :held(_)
+      or any booking in state.bookings { booking.has_demand(provision.demand) }
+  }
+
   claim every booking in state.bookings {
     any provision in result.provisions { booking.has_demand(provision.demand) }
   }

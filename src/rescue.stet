@@ -3,12 +3,11 @@
 import ./allocation { Allocation, Lot, Need, Window }
 import ./development { Celsius, DegreeDays }
 import ./eggs { Rearing }
-import ./forecast { Brood }
 import ./lab { Demand, Lab, Source }
-import ./moves { Help, Move, Moves, Shelf }
+import ./moves { Moves }
 import ./outlook { Outlook }
 import ./shortage { Shortage }
-import ./survival { Chance }
+import ./survival
 
 // A tray and a shelf, by their positions, and the day that it would emerge there.
 data Choice { tray: Size, shelf: Size, day: Int }
@@ -31,6 +30,7 @@ pub type Rescue {
   first_taker: Map<Int, Size> = Map(),
 }
   claim @lots.size == @moves.trays.size
+  claim every demand in @held { demand.purpose is :held(_) }
   claim every choice, at in @listed_at {
     at < @moves.list.size and @moves.list[at].from == choice.tray
   }
@@ -129,7 +129,6 @@ pub fn Rescue.help_the_late(edit self, edit shared_out: Allocation, first: Size)
   proved require @leaves_enough(shared_out)
 
   claim @leaves_enough(shared_out) and @has_same_lab(old self)
-
   claim @is_outlook_of(shared_out)
 
   // A move never costs a need any of the moths that it was promised.
