@@ -2,6 +2,7 @@
 
 ## Open questions about the spec
 - **Should a week's `short` allow for breeders that die while they wait?** A week's `to_set_aside` only falls in its last days, so if some of its adults die before then, it takes one or two more, from an experiment if need be, or shows them as `short` although the `wanted` are still there. For now those deaths count as news, like any other death, and not as the plan breaking its word.
+- **When in their stage do larvae die?** The forecast takes off the losses that are still to come evenly with degree-days, which fits if more die early than late. If they die at a steady number a day, it's up to 2% too high half way through, at the first settings, and more if fewer survive. The margin covers that, but a `short` can rise a little. For now "as forecast" means the first.
 
 ## What must always hold
 1. No insect goes missing or is counted twice. A batch's starting count equals its living insects plus those used, dead or transferred out, and no count is below zero.

@@ -63,20 +63,29 @@ The adults that came out before a split are taken off both trays' forecasts, in 
 - `incubators` shows how full each is and whether it's within the limits, and `overdue_trays` are those that need counting.
 
 ## What's proved, and what isn't
+The proofs about plans start from the lab as it was loaded, and stop at the plan. The SQL that loads it and the JSON that shows it are only tested. They also take a tray's forecast as given, and say nothing of a call that panics.
+
 Proved, for every input:
-- A batch's starting count equals its living insects plus those used, dead or transferred out. An entry takes exactly its count from one place to another, and is refused just if there aren't that many. Loading and saving the counts is only tested, but the database also checks the sum at every commit.
-- Dividing a tray's insects, and its adults in proportion, never adds an adult to the forecast and loses at most one. Working out from the entries which adults came before each split is only tested.
-- In a plan, each week's breeders are assigned exactly as many moths as if no experiment were booked.
-- No moth is assigned twice, and an experiment is only assigned moths whose day of emergence gives them its ages. Each exchange or withdrawal that the planner's searches propose is checked as it's made. The days and numbers that are forecast for a tray are estimates, and those are only tested.
-- Every suggested move is to a temperature within the limits, and no incubator is sent more trays than it has room for. Reading the incubators' temperatures and counting their trays is only tested.
-- For a given shortfall and chance of survival, the eggs asked for are the fewest that are expected to be enough. A demand's own eggs are asked for whenever there's still time, for a day that gives moths of the right age. Working out the shortfall, starting eggs early or for an exchange, and adding extra are only tested.
+- **Counts.** A batch's starting count equals its living insects plus those used, dead or transferred out. An entry takes exactly its count from its own tray, and is refused just if there aren't that many. Deaths go to the dead, transfers to the transferred, breeders and flights to the used, and emergences and splits stay alive. Only the ledger writes entries and counts. Loading and saving them is only tested, but the database also checks the sum at every commit.
+- **Breeders.** A plan assigns each week's breeders exactly as many moths as if no experiment were booked. That a booking can't cost them a move's moths is only tested.
+- **Ages.** A plan lists every week for 26 weeks or more, and every booking. Each is only assigned moths that are of its ages on its day, or on some day that's left of its week.
+- **No moth twice.** No more moths are assigned from a tray than were counted or forecast there. Its moves take no more insects than it has, and those that stay are expected to give all that's assigned from it.
+- **Moves.** Every move is to a temperature within the colony's limits, and no incubator is sent more trays than it has room for. A move's insects are due on the day that it says, and there are enough for the moths that it promises. No tray is moved that's overdue or has begun to emerge.
+- **`short`.** The trays, moves and eggs in a plan can be shared out so that every demand has all of its `to_set_aside` but its `short`, at once and of the right ages. That may take exchanges, so it needn't be the listed `trays`. `short` is 0 whenever there's still time for eggs. That it's otherwise no larger than it has to be, and that later plans share the moths out that way, are only tested.
+- **Eggs.** No start is in the past. Each one, including those that are early or for an exchange, is the fewest eggs that are expected to give the moths that it makes up, before any extra is added for a week that's short. That allows for every stage's losses and the margin, unless they come to a chance below 0.0001. Which day is chosen, and how many extra, are only tested.
+- **Splits.** When a split has just been recorded, the two trays have the tray's earlier adults between them, in proportion to their insects, and the same day of last emergence. Such shares never add an adult to the forecast, and lose at most one. That the tray's earlier adults are all there is proved of one tray's entries, given what it inherited. Passing that down through several splits, and building each tray's forecast from it, are only tested.
+
+Checked at run time:
+- **Flights.** Each of today's flights is checked by working out the breeders with and without its moths. It's proved that no route records one without that check, on the lab that was loaded in the same transaction, and that the next plan then assigns each week as many. That it also leaves the breeders' moves, and that no harmless flight is refused, are only tested.
+- Each exchange or withdrawal that the planner's searches propose is checked as it's made.
 
 Only tested:
 - That each demand gets the most that it can without costing an earlier one a moth, against a slow model.
-- That a flight is refused just if it would cost a breeder, including when two are recorded at once.
-- That no later plan shows a demand shorter, over eight weeks in generated labs, whether the keeper follows each day's plan or only the first. In those labs the forecasts come exactly true, and adults don't die.
-- That a keeper who follows the plan has the moths on the day, over generated bookings and one whole season, and that moves give what they promise.
-- That a recorded split keeps the forecast and what's overdue, over generated histories with late records and undoing.
-- Degree-days (against a model), learned survival, roles, retries, and the JSON that's sent.
+- That each demand's `assigned`, `from_moves`, eggs and `short` add up to its `to_set_aside`.
+- That no later plan shows a demand shorter, over eight weeks in generated labs, whether the keeper follows each day's plan or only the first. Eggs, larvae and pupae die there, either at the expected rates or as fast as the forecast allows. Where survival is learned too, the promise is held from each change in the rates until the next. Adults don't die.
+- That a keeper who follows the plan has the moths on the day, over generated bookings and one whole season, and that the plan's own flights are allowed.
+- That a batch's counts agree with a plain tally, and that a recorded split keeps the forecast and what's overdue, over generated histories with undoing.
+- Records and flights that are made at once.
+- Degree-days (against a model), the chance of larvae and pupae, learned survival, roles and retries.
 
-test/large_lab.py runs the built server with 1,000 trays and 1,000 experiments. With 10,000 trays and 2,000 experiments a plan took about half a second, or under four seconds when most experiments were short.
+test/large_lab.py runs the built server with 1,000 trays and 1,000 experiments, and checks its plans' JSON against these rules. With 10,000 trays and 2,000 experiments a plan took under a second, or under four seconds when most experiments were short.
