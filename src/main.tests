@@ -991,6 +991,25 @@ test "a flight leaves this week's breeders if the pupae that could stand in are 
   })
 }
 
+test "the breeders still have their move after a flight that the plan assigned" {
+  with_server(() => {
+    set_up_flight_day()
+    cool = add_incubator("Cool", 18)
+
+    // These are due in 3, 5 and 7 days. Only the second could be slowed enough for the third week.
+    _ = (
+      collect(29, 1, "2027-01-21"),
+      collect(29, 1, "2027-01-23"),
+      collect(29, cool, "2026-12-19"),
+    )
+    expect plan().int_at("experiments.0.assigned") == 40
+    expect plan().int_at("breeders.2.from_moves") == 23
+
+    expect fly(40).status() == 201
+    expect [0, 1, 2].map(week => plan().int_at("breeders.{week}.short")) == [0, 0, 0]
+  })
+}
+
 test "experiments that take moths at once leave the breeders, even from different batches" {
   with_server(() => {
     set_up_flight_day()
