@@ -265,11 +265,25 @@ fn allocate(state: Lab, reserved: Reserve, experiments: [Demand]) -> Draft {
 
 // ## Taking moths today
 
+// Returns the moths that each week gets from the moves that are chosen for the breeders.
+fn moved_for_breeders(state: Lab) -> List<Int> {
+  reserved = Reserve(state)
+  draft = move_for_breeders(state, reserved, state.experiment_demands())
+  List.filled_by(reserved.weeks.size, week => draft.rescuer.moves.moths_for(week))
+}
+
 pub data Reservation { breeders: Size, spare: Size }
 
 // Returns how the flight's cohort is divided, if it would take some that the breeders need.
 pub fn objection_to_flight(state: Lab, flown: Adults) -> Reservation? {
   claim if result is none { Reserve(state.without(flown)).serves_as_many(Reserve(state)) }
+
+  // Nor would the moves that are then chosen for the breeders give any week fewer.
+  claim if result is none {
+    every week, moths in moved_for_breeders(state) {
+      moved_for_breeders(state.without(flown))[week] >= moths
+    }
+  }
 
   before = Reserve(state)
   reservation = reservation_in(state, before, flown.tray_id, flown.day)

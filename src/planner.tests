@@ -736,3 +736,90 @@ expect not can_flight_cost_a_breeder(draw_flight_day(each(12940, 15388)), each(t
 test "no flight that's allowed leaves a week shorter" (seed: u64, is_after_moves: Bool) {
   expect not can_flight_cost_a_breeder(draw_flight_day(seed), is_after_moves)
 }
+
+// Returns a lab with a few adults and trays for the next weeks' breeders, and too few after those.
+fn draw_thin_colony(seed: u64) -> Lab {
+  var rng = random.new(seed), state = plain_lab()
+  state.monday = -rng.below(7)
+  state.rates.pupa = Chance.units(rng.between(8, 10) * 1000)
+  state.colony.breeder_ages.max_age = rng.between(5, 9)
+  state.adults = List.filled_by(2, id => adults(id + 50, rng.between(1, 15), rng.below(5)))
+  state.shelves = [
+    Shelf { incubator_id: 1, celsius: 25, capacity: 20, trays: 0 },
+    Shelf { incubator_id: 2, celsius: 18, capacity: rng.between(4, 9), trays: 0 },
+  ]
+
+  for id in 0..6 {
+    edit place = state.shelves[rng.below(2)]
+    place.trays += 1
+    state.broods.push(Brood {
+      ..brood(id, rng.between(5, 20), rng.between(34, 41)),
+      incubator_id: place.incubator_id,
+      celsius: place.celsius,
+    })
+  }
+
+  state
+}
+
+fn can_flight_cost_a_move(state: Lab) -> Bool {
+  plan = make_plan(state)
+  for cage in state.adults {
+    for count in 1..=cage.count {
+      flown = Adults { ..cage, count }
+      is_allowed = objection_to_flight(state, flown) is none
+      if is_allowed and is_any_week_shorter(make_plan(state.without(flown)), plan) { return true }
+    }
+  }
+
+  false
+}
+
+test "after a flight that's allowed, the next plan's own moves leave no week shorter" (seed: u64) {
+  expect not can_flight_cost_a_move(draw_thin_colony(seed))
+}
+
+// Fewer than one lab in a hundred puts this to the test, so a short run could miss them all.
+test "no flight costs the breeders a move in the first 400 thin colonies" {
+  set_time_limit(120s)
+  for seed in 0..400 {
+    expect not can_flight_cost_a_move(draw_thin_colony(u64(seed)))
+  }
+}
+
+// Makes the plan's moves, and then tries moving two more moths from each tray to each incubator.
+// One alone could be lost to rounding. Returns whether that helps a week, at no cost to another.
+fn is_a_move_missed(take state: Lab) -> Bool {
+  var season = Season { state, luck: :worst }
+  plan = season.plan()
+  season.make_moves(plan)
+  _ = season.plan()  // This counts each incubator's trays.
+
+  moved = Lab { ..season.state, shelves: [] }
+  before = make_plan(moved)
+  for Shelf { celsius, capacity, trays, .. } in season.state.shelves {
+    if trays >= capacity { continue }
+
+    for at, tray in moved.broods {
+      count = survival.needed_for(2, moved.chance_of(tray))
+      if count > tray.count { continue }
+
+      var tried = copy moved
+      tried.broods[at].count -= count
+      if is_any_week_shorter(make_plan(tried), before) { continue }
+
+      day = moved.colony.growth.days_to_emerge(tray.heat, celsius) else continue
+      if before.provisions.any(week => week.short > 0 and week.demand.need.window.has(day)) {
+        return true
+      }
+    }
+  }
+
+  false
+}
+
+test "no week is left short while insects that the others can do without could be moved for it" (
+  seed: u64,
+) {
+  expect not is_a_move_missed(draw_thin_colony(seed))
+}
