@@ -44,7 +44,7 @@ Plans:
 - Moths are set aside as if they'd wait as long as their ages allow.
 - Eggs are timed for the middle of the ages. The breeders' are brought forward if they'd otherwise take an experiment's moths, whether those come from eggs or from a move. Eggs are only planned at the rearing temperature, and their incubator's space isn't planned.
 - An experiment that's too late for eggs of its own is still given a `start` today, if those eggs would free moths for it that the breeders or an earlier experiment have now.
-- A move is suggested only if it's too late for eggs, and takes only insects that aren't assigned. The breeders' moves are chosen before any experiment is served, and spare the trays that experiments could use unless that would cost some week a moth. The search is greedy, so it can miss a combination that would help more.
+- A move is suggested only if it's too late for eggs, and one for an experiment takes only insects that aren't assigned. One for the breeders may also take another week's, if spare ones can stand in. The breeders' moves are chosen before any experiment is served, and spare the trays that experiments could use unless that would cost some week a moth. The search is greedy, so it can miss a combination that would help more.
 - If an earlier demand that's short would get a move's moths by an exchange, the move has enough for that demand first, and says so.
 - While a week is short of breeders and it's too late for its eggs, a later plan may move insects for it. So twice what it lacks is held back from experiments, out of each tray that any incubator within the limits could steer into that week, even one that's full today. Trays that develop alike count as one. Moves and eggs get that many extra, and nothing is held if no experiment is booked.
 - A tray that has begun to emerge is never suggested for a move, and the place that a move frees isn't offered to another in the same plan.

@@ -97,13 +97,17 @@ pub spec fn Allocation.has_same_moths(self, other: Allocation) -> Bool {
   }
 }
 
-// Whether it differs just in spare moths that have been withdrawn.
-pub spec fn Allocation.has_same_promises(self, other: Allocation) -> Bool {
+// Whether it has the same lots, and promises each need as many moths.
+pub spec fn Allocation.serves_alike(self, other: Allocation) -> Bool {
   @needs == other.needs
     and @stocks.size == other.stocks.size
     and (every at, stock in @stocks { stock.lot == other.stocks[at].lot })
-    and (every need: Int { @promised(need) == other.promised(need) })
-    and every day: Int { @assigned_on(day) == other.assigned_on(day) }
+    and every need: Int { @promised(need) == other.promised(need) }
+}
+
+// Whether it differs just in spare moths that have been withdrawn.
+pub spec fn Allocation.has_same_promises(self, other: Allocation) -> Bool {
+  @serves_alike(other) and every day: Int { @assigned_on(day) == other.assigned_on(day) }
 }
 
 // How many moths a need has been promised.
@@ -170,7 +174,8 @@ fn Allocation.serve(edit self, need: Size, wanted: Size) -> Size {
     given += @give_spare(need, wanted - given)
     if given == wanted { return given }
 
-    chain = @find_exchanges(@needs[need].window, wanted - given) else return given
+    (start, end) = @lots_in(@needs[need].window)
+    chain = @find_exchanges(start, end, wanted - given) else return given
     for exchange in chain.exchanges {
       invariant @needs == old @needs and @promised(need) == (old self).promised(need) + given
 
@@ -257,6 +262,28 @@ pub fn Allocation.withdraw(edit self, lot: Size, moths: Size) {
   @stocks[lot].withdraw(moths)
 }
 
+// Frees a lot's moths until `wanted` or all of them are spare, by giving their needs spare ones
+// from other lots. Returns false if it runs out of exchanges first.
+pub fn Allocation.free(edit self, lot: Size, wanted: Size) -> Bool {
+  claim @needs == old @needs and @has_same_moths(old self)
+  claim every need: Int { @promised(need) == (old self).promised(need) }
+
+  while @stocks[lot].spare < min(wanted, @stocks[lot].remaining().moths) {
+    invariant @needs == old @needs and @has_same_moths(old self)
+    invariant every need: Int { @promised(need) == (old self).promised(need) }
+
+    chain = @find_exchanges(lot, lot + 1, wanted - @stocks[lot].spare) else return false
+    for exchange in chain.exchanges {
+      invariant @needs == old @needs and @has_same_moths(old self)
+      invariant every need: Int { @promised(need) == (old self).promised(need) }
+
+      @make(exchange, chain.moths)
+    }
+  }
+
+  true
+}
+
 // ## Exchanges
 
 // A need hands back moths of one lot, and gets as many of another.
@@ -276,16 +303,17 @@ fn Allocation.make(edit self, exchange: Exchange, moths: Size) {
   @stocks[exchange.to].give(exchange.need, moths)
 }
 
-// Looks for exchanges that would free some moths in a window that has none to spare. It's a
+// Looks for exchanges that would free some more moths in the lots from `start` up to `end`. It's a
 // breadth-first search for an augmenting path. Each window that it reaches overlaps those before,
-// so the lots that it has seen are always one run, from `start` to `end`.
-fn Allocation.find_exchanges(self, window: Window, wanted: Size) -> Chain? {
-  var (start, end) = @lots_in(window)
+// so the lots that it has seen are always one such run.
+fn Allocation.find_exchanges(self, take start: Size, take end: Size, wanted: Size) -> Chain? {
   var queue = Deque<Size>(), reached_by = Map<Size, Exchange>()
   for lot in start..end { queue.push_back(lot) }
 
   while queue.pop_front() is some(from) {
-    if @stocks[from].spare > 0 { return @chain_to(from, reached_by, wanted) }
+    if @stocks[from].spare > 0 and reached_by.has(from) {
+      return @chain_to(from, reached_by, wanted)
+    }
 
     for need, share in @stocks[from].shares {
       if share == 0 { continue }

@@ -211,8 +211,8 @@ spec fn Draft.is_for(self, reserved: Reserve, others: [Demand]) -> Bool {
     }
 }
 
-inline fn Draft.help_the_late(edit self, first: Size) {
-  @rescuer.help_the_late(edit @shared_out, first)
+inline fn Draft.help_the_breeders(edit self, spare_first: Bool) {
+  @rescuer.help_the_breeders(edit @shared_out, spare_first)
 }
 
 // Chooses the breeders' moves. They spare the trays that experiments could use, unless some week
@@ -226,11 +226,11 @@ fn move_for_breeders(state: Lab, reserved: Reserve, experiments: [Demand]) -> Dr
   rescuer = Rescue(state, reserved.supply, state.rearing())
   var unbooked = Draft { shared_out: reserved.shared_out, rescuer }
   var considerate = copy unbooked
-  unbooked.help_the_late(0)
+  unbooked.help_the_breeders(spare_first: false)
   if experiments.is_empty() { return unbooked }
 
   considerate.rescuer.consider(experiments, reserved.supply)
-  considerate.help_the_late(0)
+  considerate.help_the_breeders(spare_first: true)
   is_as_good = every week in 0..reserved.weeks.size {
     considerate.rescuer.moves.moths_for(week) >= unbooked.rescuer.moves.moths_for(week)
   }
@@ -259,7 +259,7 @@ fn allocate(state: Lab, reserved: Reserve, experiments: [Demand]) -> Draft {
     draft.shared_out.add(demand.need)
   }
 
-  draft.help_the_late(reserved.weeks.size + draft.rescuer.held.size)
+  draft.rescuer.help_the_late(edit draft.shared_out, reserved.weeks.size + draft.rescuer.held.size)
   draft
 }
 

@@ -793,7 +793,9 @@ fn is_a_move_missed(take state: Lab) -> Bool {
   var season = Season { state, luck: :worst }
   plan = season.plan()
   season.make_moves(plan)
-  _ = season.plan()  // This counts each incubator's trays.
+
+  // The place that a move frees isn't offered to another in the same plan.
+  for move in plan.moves.list { season.state.shelves[move.to].trays += 1 }
 
   moved = Lab { ..season.state, shelves: [] }
   before = make_plan(moved)
@@ -817,6 +819,9 @@ fn is_a_move_missed(take state: Lab) -> Bool {
 
   false
 }
+
+// In these, a tray leaves a full incubator.
+expect not is_a_move_missed(draw_thin_colony(each(59758, 101146)))
 
 test "no week is left short while insects that the others can do without could be moved for it" (
   seed: u64,

@@ -1,5 +1,5 @@
-// Finds moves for needs that new eggs would be too late for. It only moves insects that no need has
-// been promised, and splits them off if the rest of their tray should stay.
+// Finds moves for needs that new eggs would be too late for. It only moves insects that the other
+// needs can do without, and splits them off if the rest of their tray should stay.
 import ./allocation { Allocation, Lot, Need, Window }
 import ./development { Celsius, DegreeDays }
 import ./eggs { Rearing }
@@ -140,6 +140,24 @@ pub fn Rescue.help_the_late(edit self, edit shared_out: Allocation, first: Size)
   }
 }
 
+// Looks for moves for each week that new eggs would be too late for. These may take insects that
+// another week was given, if others can stand in. Those might have suited an experiment, so with
+// `spare_first` that's a last resort.
+pub fn Rescue.help_the_breeders(edit self, edit shared_out: Allocation, spare_first: Bool) {
+  proved require @leaves_enough(shared_out)
+
+  claim @leaves_enough(shared_out) and @has_same_lab(old self)
+  claim shared_out.serves_alike(old shared_out)
+
+  @outlook = @after_moves(shared_out)
+  for week in 0..shared_out.needs.size {
+    if not @rearing.is_too_late(shared_out.needs[week].window) { continue }
+    if spare_first { @help(edit shared_out, week) }
+
+    @help_by_exchange(edit shared_out, week)
+  }
+}
+
 // Once the breeders' moves are chosen, this finds the moths that later ones might take.
 pub fn Rescue.hold_back(edit self, state: Lab, weeks: [Demand]) {
   var lacking = List<Need>()
@@ -207,7 +225,33 @@ fn Rescue.help(edit self, edit shared_out: Allocation, need: Size) {
 
   if @outlook.lacking[need] == 0 { return }
 
-  for choice in @best_first(shared_out, shared_out.needs[need].window, @outlook.lacking[need]) {
+  for choice in @best_first(shared_out, need, tray => @spare_moths(shared_out, tray)) {
+    at = @begin_move(edit shared_out, choice) else continue
+    @fill_move(edit shared_out, at, need)
+    if @outlook.lacking[need] == 0 { return }
+  }
+}
+
+// Does the same, but first frees each tray's insects by giving their needs spare ones. No need
+// that's lacking could have had either, so the outlook still says what each one lacks.
+fn Rescue.help_by_exchange(edit self, edit shared_out: Allocation, need: Size) {
+  proved require @leaves_enough(shared_out)
+
+  claim @leaves_enough(shared_out) and @has_same_lab(old self)
+  claim shared_out.serves_alike(old shared_out)
+
+  if @outlook.lacking[need] == 0 { return }
+
+  // If one lot can't be freed, nor can the others of its day.
+  var tied_days = Set<Int>()
+  for choice in @best_first(shared_out, need, tray => @moves.moths_left_in(tray)) {
+    if not @has_room_for(choice) { continue }
+
+    if @lots[choice.tray] is some(lot) and not tied_days.has(shared_out.stocks[lot].lot.day) {
+      wanted = @outlook.lacking[need] + 1  // The split may lose one to rounding.
+      if not shared_out.free(lot, wanted) { tied_days.add(shared_out.stocks[lot].lot.day) }
+    }
+
     at = @begin_move(edit shared_out, choice) else continue
     @fill_move(edit shared_out, at, need)
     if @outlook.lacking[need] == 0 { return }
@@ -296,14 +340,24 @@ fn Rescue.listed(edit self, choice: Choice) -> Size? {
   at
 }
 
+fn Rescue.has_room_for(self, choice: Choice) -> Bool {
+  @moves.can_go_to(choice.shelf) or @listed_at.has(choice)
+}
+
 // It prefers a tray that no experiment could use where it is, then the fewest moves, then the
-// middle of the window, and then the gentlest change of temperature.
-fn Rescue.best_first(self, shared_out: Allocation, window: Window, lacking: Int) -> List<Choice> {
+// middle of the window, and then the gentlest change of temperature. `most_from` gives the moths
+// that might be had from a tray.
+fn Rescue.best_first(
+  self,
+  shared_out: Allocation,
+  need: Size,
+  most_from: fn(Size) -> Size,
+) -> List<Choice> {
+  (window, lacking) = (shared_out.needs[need].window, @outlook.lacking[need])
   var choices = List<Choice>()
   for day in max(window.first, 0)..=window.last {
     for choice in @choices_by_day.get(day) else continue {
-      has_room = @moves.can_go_to(choice.shelf) or @listed_at.has(choice)
-      if has_room and @spare_moths(shared_out, choice.tray) > 0 { choices.push(choice) }
+      if @has_room_for(choice) and most_from(choice.tray) > 0 { choices.push(choice) }
     }
   }
 
@@ -313,6 +367,7 @@ fn Rescue.best_first(self, shared_out: Allocation, window: Window, lacking: Int)
       @suits_experiment[choice.tray],
       not @listed_at.has(choice),
       -min(@spare_moths(shared_out, choice.tray), lacking),
+      -min(most_from(choice.tray), lacking),
       (choice.day - window.middle()).abs(),
       (@moves.shelves[choice.shelf].celsius.units - tray.brood.celsius.units).abs(),
     )
