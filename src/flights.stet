@@ -50,10 +50,15 @@ fn refuse_breeders(edit tx: Tx, today: Date, tray: Tray, flight: Flight) {
   state = planning.load_lab(edit tx, today)
   day = time.days_between(today, flight.emerged_on)
   flown = Adults { batch_id: tray.batch_id, tray_id: tray.id, day, count: flight.count }
-  if planner.objection_to_flight(state, flown) is some(Reservation { breeders, spare }) {
-    fail error.conflict(
+  objection = planner.objection_to_flight(state, flown) else return
+  fail match objection {
+    :reserved(Reservation { breeders, spare }) => error.conflict(
       "{breeders} of those moths are reserved as breeders, which leaves {spare}.",
       code: "reserved_for_breeding",
+    )
+    :moves_come_first => error.conflict(
+      "Make and record the plan's moves for the breeders first.",
+      code: "moves_come_first",
     )
   }
 }

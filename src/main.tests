@@ -991,20 +991,32 @@ test "a flight leaves this week's breeders if the pupae that could stand in are 
   })
 }
 
+// Trays 2 to 4 are due in 3, 5 and 7 days. Only tray 3 could be slowed enough for the third week,
+// in the one place that's left in the cool incubator.
+fn set_up_move_for_breeders() {
+  set_up_flight_day()
+  cool = add_incubator("Cool", 18, capacity: 2)
+  _ = (collect(29, 1, "2027-01-21"), collect(29, 1, "2027-01-23"), collect(29, cool, "2026-12-19"))
+}
+
 test "the breeders still have their move after a flight that the plan assigned" {
   with_server(() => {
-    set_up_flight_day()
-    cool = add_incubator("Cool", 18)
-
-    // These are due in 3, 5 and 7 days. Only the second could be slowed enough for the third week.
-    _ = (
-      collect(29, 1, "2027-01-21"),
-      collect(29, 1, "2027-01-23"),
-      collect(29, cool, "2026-12-19"),
-    )
+    set_up_move_for_breeders()
     expect plan().int_at("experiments.0.assigned") == 40
     expect plan().int_at("breeders.2.from_moves") == 23
 
+    expect fly(40).status() == 201
+    expect [0, 1, 2].map(week => plan().int_at("breeders.{week}.short")) == [0, 0, 0]
+  })
+}
+
+test "a flight has to wait for the breeders' move, if the next plan would choose a worse one" {
+  with_server(() => {
+    set_up_move_for_breeders()
+    _ = collect(15, 1, "2027-01-26")  // This small tray could take the place instead.
+    expect fly(40).text_at("code") == "moves_come_first"
+
+    follow_plan()
     expect fly(40).status() == 201
     expect [0, 1, 2].map(week => plan().int_at("breeders.{week}.short")) == [0, 0, 0]
   })

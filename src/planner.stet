@@ -265,17 +265,13 @@ fn allocate(state: Lab, reserved: Reserve, experiments: [Demand]) -> Draft {
 
 // ## Taking moths today
 
-// Returns the moths that each week gets from the moves that are chosen for the breeders.
-fn moved_for_breeders(state: Lab) -> List<Int> {
-  reserved = Reserve(state)
-  draft = move_for_breeders(state, reserved, state.experiment_demands())
-  List.filled_by(reserved.weeks.size, week => draft.rescuer.moves.moths_for(week))
-}
-
 pub data Reservation { breeders: Size, spare: Size }
 
-// Returns how the flight's cohort is divided, if it would take some that the breeders need.
-pub fn objection_to_flight(state: Lab, flown: Adults) -> Reservation? {
+// Either a flight would take moths that the breeders need, or the next plan wouldn't find moves for
+// them that are as good as today's. Those can't be lost once they've been made.
+pub type Objection = reserved(Reservation) | moves_come_first
+
+pub fn objection_to_flight(state: Lab, flown: Adults) -> Objection? {
   claim if result is none { Reserve(state.without(flown)).serves_as_many(Reserve(state)) }
 
   // Nor would the moves that are then chosen for the breeders give any week fewer.
@@ -285,14 +281,14 @@ pub fn objection_to_flight(state: Lab, flown: Adults) -> Reservation? {
     }
   }
 
-  before = Reserve(state)
+  (before, left) = (Reserve(state), state.without(flown))
   reservation = reservation_in(state, before, flown.tray_id, flown.day)
   takes_reserved = reservation.breeders > 0 and flown.count > reservation.spare
-  if takes_reserved or not Reserve(state.without(flown)).serves_as_many(before) {
-    return reservation
-  }
+  if takes_reserved or not Reserve(left).serves_as_many(before) { return :reserved(reservation) }
 
-  none
+  (moved, then_moved) = (moved_for_breeders(state), moved_for_breeders(left))
+  keeps_the_moves = every week, moths in moved { then_moved[week] >= moths }
+  if keeps_the_moves { none } else { :moves_come_first }
 }
 
 // After a flight that's allowed, the next plan assigns each week as many breeders. The flight also
@@ -316,6 +312,13 @@ fn Reserve.serves_as_many(self, other: Reserve) -> Bool {
 
   @weeks.size == other.weeks.size
     and every week in 0..@weeks.size { @shared_out.served(week) == other.shared_out.served(week) }
+}
+
+// Returns the moths that each week gets from the moves that are chosen for the breeders.
+fn moved_for_breeders(state: Lab) -> List<Int> {
+  reserved = Reserve(state)
+  draft = move_for_breeders(state, reserved, state.experiment_demands())
+  List.filled_by(reserved.weeks.size, week => draft.rescuer.moves.moths_for(week))
 }
 
 // Divides the adults that emerged in a tray on one day into those that the breeders can't do

@@ -684,7 +684,8 @@ test "a flight can't push the breeders onto pupae that are to be moved for anoth
   state.shelves.push(shelf(2, 18))
   expect make_plan(state).of(:breeders(7)).from_moves == 10
   expect objection_to_flight(state, adults(1, 4, 3)) is none
-  expect objection_to_flight(state, adults(1, 5, 3)) == Reservation { breeders: 10, spare: 4 }
+  expect objection_to_flight(state, adults(1, 5, 3))
+    == :reserved(Reservation { breeders: 10, spare: 4 })
 }
 
 // Returns a drawn lab that has some adults, and an experiment for them today.
@@ -701,9 +702,26 @@ fn draw_flight_day(seed: u64) -> Lab {
 }
 
 fn most_that_may_fly(state: Lab, cage: Adults) -> Count {
-  most = objection_to_flight(state, cage)?.spare else cage.count
-  expect objection_to_flight(state, Adults { ..cage, count: most }) is none
+  most = if objection_to_flight(state, cage) is some(:reserved(divided)) {
+    divided.spare
+  } else {
+    cage.count
+  }
+
+  expect is_allowed_in_the_end(state, Adults { ..cage, count: most })
   most
+}
+
+// A keeper who's told to make the plan's moves first does so.
+fn is_allowed_in_the_end(take state: Lab, flown: Adults) -> Bool {
+  var season = Season { state, luck: :worst }
+  while objection_to_flight(season.state, flown) == :moves_come_first {
+    plan = season.plan()
+    if plan.moves.list.is_empty() { return false }
+    season.make_moves(plan)
+  }
+
+  objection_to_flight(season.state, flown) is none
 }
 
 test "a flight of the moths that the plan assigns is allowed" (seed: u64) {
@@ -778,6 +796,15 @@ fn can_flight_cost_a_move(state: Lab) -> Bool {
 test "after a flight that's allowed, the next plan's own moves leave no week shorter" (seed: u64) {
   expect not can_flight_cost_a_move(draw_thin_colony(seed))
 }
+
+test "a flight waits for a move that the next plan would miss" {
+  // Afterwards the cool incubator's last place would go to a smaller tray.
+  (state, flown) = (draw_thin_colony(28563), adults(51, 14, 4))
+  expect objection_to_flight(state, flown) == :moves_come_first
+  expect is_allowed_in_the_end(state, flown)
+}
+
+expect not can_flight_cost_a_move(draw_thin_colony(each(6425, 20295, 31332)))
 
 // Fewer than one lab in a hundred puts this to the test, so a short run could miss them all.
 test "no flight costs the breeders a move in the first 400 thin colonies" {
