@@ -479,6 +479,23 @@ test "survival starts at the keeper's guess, and is learned from the stages that
   })
 }
 
+test "giving away the larvae that survived doesn't make the stage look deadlier" {
+  given_away = each(0, 600, 750)
+  with_server(() => {
+    // These are pupae by now. They did just as the first settings guess.
+    tray = collect(1250, add_incubator("A", 25), "2027-02-04")
+    _ = record(tray, "deaths", `{"count":250,"stage":"egg","day":"2027-02-08"}`)
+    _ = record(tray, "deaths", `{"count":250,"stage":"larva","day":"2027-02-23"}`)
+    if given_away > 0 {
+      body = json.object().put("count", given_away).put("stage", "larva").put("day", "2027-02-24")
+      expect record(tray, "transfers", body.finish()).status() == 201
+    }
+
+    expect keeper().get("/survival").json_at("rates.larva") == "0.7500"
+    expect plan().int_at("eggs_to_start.8.eggs") == 48
+  })
+}
+
 test "a batch is forgotten after two years" {
   with_server(() => {
     a = add_incubator("A", 25)
