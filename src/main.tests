@@ -496,6 +496,55 @@ test "giving away the larvae that survived doesn't make the stage look deadlier"
   })
 }
 
+type Tenths = Int where 0 <= it <= 6
+type EarlyStage = egg | larva | pupa
+
+// On one day some of a tray's insects are found dead, and some are given away.
+data Losses { died: Tenths, transferred: Tenths, is_transfer_first: Bool }
+
+test "a stage's survival is the share that lived through each day, whatever was given away" (
+  stage: EarlyStage,
+  days: [Losses; 3],
+  is_recorded_backwards: Bool,
+) {
+  set_time_limit(120s)
+
+  // There are enough insects for every share to be a whole number.
+  var living = 1_000_000, in_thousandths = 1, diary = List<List<(Text, Text)>>()
+  for number, losses in days {
+    var records = List<(Text, Text)>()
+    for is_transfer in [losses.is_transfer_first, not losses.is_transfer_first] {
+      count = living * (if is_transfer { losses.transferred } else { losses.died }) / 10
+      if count == 0 { continue }
+
+      living -= count
+      body = json.object().put("count", count).put("stage", stage.name)
+      what = if is_transfer { "transfers" } else { "deaths" }
+      records.push((what, body.put("day", "{fixtures.day(number - 5)}").finish()))
+    }
+
+    diary.push(records)
+    in_thousandths *= 10 - losses.died
+  }
+
+  if is_recorded_backwards { diary.reverse() }
+
+  with_server(() => {
+    tray = collect(1_000_000, add_incubator("A", 25), "2027-01-15")
+    for records in diary {
+      for (what, body) in records { expect record(tray, what, body).status() == 201 }
+    }
+
+    _ = record(tray, "emergences", json.object().put("count", living).finish())
+
+    // The deaths are in that proportion to the survivors, to the nearest whole one above.
+    learned = keeper().get("/survival")
+    expect learned.int_at("evidence.{stage.name}.survived") == living
+    expect learned.int_at("evidence.{stage.name}.died")
+      == (living * (1000 - in_thousandths)).ceil_div(in_thousandths)
+  })
+}
+
 test "a batch is forgotten after two years" {
   with_server(() => {
     a = add_incubator("A", 25)
