@@ -35,12 +35,19 @@ data Total is Row { batch_id: Int, kind: Kind, stage: Stage, count: Size, days_a
 
 pub fn load_evidence(edit tx: Tx, growth: Growth, today: Date, developing: [Brood]) -> Evidence {
   since = calendar.after(today, -days_remembered)
+
+  // Entries are added up between one transfer and the next, so that each transfer keeps its place.
   totals = tx.all<Total>("""
     select batch_id, kind, stage, sum(count)::bigint as count,
       sum(count * greatest({today}::date - day, 0))::bigint as days_ago
-    from {access.entries()} join {access.batches()} on batch.id = entry.batch_id
-    where collected_on >= {since} and stage is not null
-    group by batch_id, kind, stage order by batch_id
+    from (
+      select batch_id, kind, stage, count, day,
+        count(*) filter (where kind = 'transferred')
+          over (partition by batch_id order by day, entry.id) as transfers
+      from {access.entries()} join {access.batches()} on batch.id = entry.batch_id
+      where collected_on >= {since} and stage is not null
+    ) entry
+    group by batch_id, transfers, kind, stage order by batch_id, transfers, kind <> 'transferred'
     """)
 
   var recorded = Map<Int, BatchFates>()
@@ -71,7 +78,7 @@ fn recorded_fates(totals: [Total]) -> BatchFates {
     match total.kind {
       :emerged => fates.emerged += total.count
       :died => fates.at(total.stage).died += total.count
-      :transferred => fates.at(total.stage).transferred += total.count
+      :transferred => fates.at(total.stage).add_transfer(total.count)
       :split | :bred | :flown => {}
     }
 

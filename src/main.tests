@@ -471,11 +471,11 @@ test "survival starts at the keeper's guess, and is learned from the stages that
 
     learned = keeper().get("/survival")
     expect learned.json_at("evidence.egg") == `{"survived":190,"died":90}`
-    expect learned.json_at("evidence.larva") == `{"survived":50,"died":30}`
+    expect learned.json_at("evidence.larva") == `{"survived":50,"died":25}`
     expect learned.json_at("evidence.pupa") == `{"survived":40,"died":10}`
     expect learned.json_at("evidence.adult_days") == `{"survived":140,"died":5}`
     expect learned.json_at("rates")
-      == `{"egg":0.6866,"larva":0.6500,"pupa":0.8285,"adult_per_day":0.9672}`
+      == `{"egg":0.6866,"larva":0.6842,"pupa":0.8285,"adult_per_day":0.9672}`
   })
 }
 

@@ -1,6 +1,7 @@
 // Learns what share of insects survive each stage, and works out numbers from those shares.
 import json { Json }
 import sql { Row }
+import ./census { PositiveCount }
 import ./development { Stage }
 
 // A chance is never zero, so that some number of eggs is always enough.
@@ -64,8 +65,15 @@ pub data Evidence is Json {
   adult_days: Outcomes = Outcomes {},
 }
 
-// How many of a batch's insects have got to one stage, and no further.
-pub data Fates { living: Size = 0, died: Size = 0, transferred: Size = 0 }
+// Insects that left for good, once so many of the batch had died in the same stage.
+pub data Transfer { count: PositiveCount, died_before: Size }
+
+// How many of a batch's insects have got to one stage, and no further. The transfers are in order.
+pub data Fates { living: Size = 0, died: Size = 0, transfers: List<Transfer> = [] }
+
+pub fn Fates.add_transfer(edit self, count: PositiveCount) {
+  @transfers.push(Transfer { count, died_before: @died })
+}
 
 pub data BatchFates {
   egg: Fates = Fates {},
@@ -85,7 +93,24 @@ pub fn BatchFates.at(self, stage: Stage) -> edit Fates {
   }
 }
 
-fn Fates.total(self) -> Size { @living + @died + @transferred }
+fn Fates.total(self) -> Size { @living + @died + @transfers.sum(transfer => transfer.count) }
+
+// Returns the deaths to set against the insects that were seen to survive the stage, rounded up. A
+// transfer takes its share of the deaths so far, or those that stay would be charged with them all.
+// This gives the Kaplan-Meier estimate.
+fn Fates.deaths_beside(self, survived: Size) -> Size {
+  var alive = @total() + survived, counted = 0, millionths = 0
+  for Transfer { count, died_before } in @transfers {
+    alive -= died_before - counted
+    millionths += (died_before - counted) * 1_000_000
+    counted = died_before
+
+    millionths = millionths * (alive - count) / alive
+    alive -= count
+  }
+
+  millionths.ceil_div(1_000_000) + @died - counted
+}
 
 // A stage only counts once the whole batch is past it. Until then its deaths would be known and its
 // survivors wouldn't. Insects that were transferred out tell nothing about the stage they left in.
@@ -95,11 +120,11 @@ pub fn Evidence.add_batch(edit self, batch: BatchFates) {
 
   @adult_days.add(batch.adult_days, batch.adult.died)
   if batch.egg.living > 0 { return }
-  @egg.add(hatched, batch.egg.died)
+  @egg.add(hatched, batch.egg.deaths_beside(hatched))
   if batch.larva.living > 0 { return }
-  @larva.add(pupated, batch.larva.died)
+  @larva.add(pupated, batch.larva.deaths_beside(pupated))
   if batch.pupa.living > 0 { return }
-  @pupa.add(batch.emerged, batch.pupa.died)
+  @pupa.add(batch.emerged, batch.pupa.deaths_beside(batch.emerged))
 }
 
 fn Outcomes.add(edit self, survived: Size, died: Size) {

@@ -16,7 +16,7 @@ expect Evidence {}.survival(even_odds) == even_odds
 test "a finished batch teaches every stage" {
   evidence = evidence_of(BatchFates {
     egg: Fates { died: 80 },
-    larva: Fates { died: 20, transferred: 20 },
+    larva: Fates { died: 20, transfers: [Transfer { count: 20, died_before: 0 }] },
     pupa: Fates { died: 30 },
     adult: Fates { died: 10 },
     emerged: 30,
@@ -27,6 +27,14 @@ test "a finished batch teaches every stage" {
   expect evidence.larva == Outcomes { survived: 60, died: 20 }
   expect evidence.survival(even_odds)
     == Survival { egg: 0.58, larva: 0.725, pupa: 0.625, adult_per_day: 0.95 }
+}
+
+test "transfers of one insect at a time teach the same as one of them all" {
+  var singly = Fates { died: 250_000 }, at_once = Fates { died: 250_000 }
+  for _ in 0..1000 { singly.add_transfer(1) }
+  at_once.add_transfer(1000)
+
+  expect singly.deaths_beside(749_000) == 249_667 and at_once.deaths_beside(749_000) == 249_667
 }
 
 test "a stage teaches nothing while some of the batch have yet to finish it" {
