@@ -1,4 +1,5 @@
 import random
+import tasks
 import ./census { Count }
 import ./colony { Ages, Colony }
 import ./development { Celsius }
@@ -244,6 +245,20 @@ test "a move has enough for an earlier experiment that would get its moths by an
 
   state.broods[6].count = 25
   expect [1, 2].map(id => make_plan(state).of(:experiment(id)).short) == [0, 5]
+}
+
+test "a plan that needs no moves takes memory for its trays plus its shelves, not for each pair" {
+  (trays, shelves) = each((4000, 100), (1000, 1000), (100, 4000))
+  state = Lab {
+    ..plain_lab(),
+    bred_this_week: 10,
+    broods: List.filled_by(trays, id => brood(id, 100, id % 42)),
+    shelves: List.filled_by(shelves, id => shelf(id + 1, Celsius.units(180 + id % 121))),
+    bookings: [booking(1, 10, 20)],
+  }
+
+  limits = tasks.Limits { memory: (trays + shelves) * 2000 }
+  expect tasks.isolated(limits: limits, () => make_plan(state).moves.list.size) == 0
 }
 
 type DaysOld = Int where 0 <= it <= 42
