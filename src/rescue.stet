@@ -23,7 +23,10 @@ pub type Rescue {
   lots: List<Size?>,
   suits_experiment: List<Bool>,
 
-  choices_by_day: Map<Int, List<Choice>>,
+  // The trays that can be moved, most developed first, and the shelves that began with room.
+  soonest_first: List<Size>,
+  open_shelves: List<Size>,
+
   listed_at: Map<Choice, Size> = Map(),
 
   // For each day, the first need that might still have a use for moths that emerge on it.
@@ -96,15 +99,13 @@ pub fn Rescue.new(state: Lab, supply: [Source], rearing: Rearing) -> Rescue {
   }
 
   none_yet = Moves(state)
-  var choices_by_day = Map<Int, List<Choice>>()
-  for shelf in 0..state.shelves.size {
-    if not none_yet.can_go_to(shelf) { continue }
-
-    for tray in 0..state.broods.size {
-      day = none_yet.day_if_moved(tray, shelf) else continue
-      choices_by_day.get_or_insert(day, []).push(Choice { tray, shelf, day })
-    }
-  }
+  soonest_first = List<Size>
+    .filled_by(state.broods.size, tray => tray)
+    .filter(tray => none_yet.trays[tray].is_movable())
+    .sorted_by(tray => -state.broods[tray].heat.units)
+  open_shelves = List<Size>
+    .filled_by(state.shelves.size, shelf => shelf)
+    .filter(shelf => none_yet.can_go_to(shelf))
 
   Rescue {
     moves: none_yet,
@@ -112,7 +113,8 @@ pub fn Rescue.new(state: Lab, supply: [Source], rearing: Rearing) -> Rescue {
     rearing,
     lots,
     suits_experiment: List.filled(state.broods.size, false),
-    choices_by_day,
+    soonest_first,
+    open_shelves,
   }
 }
 
@@ -355,9 +357,17 @@ fn Rescue.best_first(
 ) -> List<Choice> {
   (window, lacking) = (shared_out.needs[need].window, @outlook.lacking[need])
   var choices = List<Choice>()
-  for day in max(window.first, 0)..=window.last {
-    for choice in @choices_by_day.get(day) else continue {
-      if @has_room_for(choice) and most_from(choice.tray) > 0 { choices.push(choice) }
+  for shelf in @open_shelves {
+    too_soon = @soonest_first.partition_point(tray => {
+      @moves.day_if_moved(tray, shelf) is some(day) and day < window.first
+    })
+
+    for tray in @soonest_first[too_soon..] {
+      day = @moves.day_if_moved(tray, shelf) else break
+      if day > window.last { break }
+
+      choice = Choice { tray, shelf, day }
+      if @has_room_for(choice) and most_from(tray) > 0 { choices.push(choice) }
     }
   }
 
@@ -370,6 +380,7 @@ fn Rescue.best_first(
       -min(most_from(choice.tray), lacking),
       (choice.day - window.middle()).abs(),
       (@moves.shelves[choice.shelf].celsius.units - tray.brood.celsius.units).abs(),
+      (choice.day, choice.shelf, choice.tray),
     )
   })
 }
