@@ -77,10 +77,16 @@ pub type Moves {
       == @trays[at].brood.count
   }
 
+  // No tray is moved that's overdue or has begun to emerge.
+  claim every move in @list {
+    @trays.get(move.from) is some(tray)
+      and not tray.brood.is_overdue
+      and not tray.brood.has_begun_to_emerge
+  }
+
   // A move's insects are due on its day, and there are enough for the moths that it promises.
   claim every move in @list {
     move.from < @trays.size
-      and @trays[move.from].is_movable()
       and @growth.is_due_in(move.day, @trays[move.from].brood.heat, @shelves[move.to].celsius)
       and every help in move.helps {
         help.moths * 10_000 <= help.count * @trays[move.from].chance.units
