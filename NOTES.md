@@ -1,8 +1,11 @@
 # Notes
 
 ## Open questions about the spec
-- **Should a week's `short` allow for breeders that die while they wait?** A week's `to_set_aside` only falls in its last days, so if some of its adults die before then, it takes one or two more, from an experiment if need be, or shows them as `short` although the `wanted` are still there. For now those deaths count as news, like any other death, and not as the plan breaking its word.
+- **Should a week's `short` allow for breeders that die while they wait?** A week's `to_set_aside` only falls in its last days, so if some of its adults die before then, it takes one or two more, from an experiment if need be, or shows them as `short` although the `wanted` are still there. For example, 56 moths emerge on Wednesday for Sunday's flight of 30 and next week's 20 breeders, and nothing is short. They die at the expected 2% a day, and on Sunday only 29 of the 52 may fly. For now those deaths count as news, like any other death, and not as the plan breaking its word. The alternative is to set aside only enough for breeders that are caged on the first day that they can be, which protects them less.
 - **When in their stage do larvae die?** The forecast takes off the losses that are still to come evenly with degree-days, which fits if more die early than late. If they die at a steady number a day, it's up to 2% too high half way through, at the first settings, and more if fewer survive. The margin covers that, but a `short` can rise a little. For now "as forecast" means the first.
+- **Should eggs and pupae that are found dead early count toward their stage's losses?** For now the whole stage's losses are still expected of the rest. So recording the expected 10 dead of 100 pupae lowers their forecast from 81 to 72 until they emerge, and a `short` can rise. The alternative would keep it at 81, but would count on too many from a batch that's sick. In the same way, pupae that are transferred out of an emerging tray are taken to be sound, so its expected losses all fall on those that stay.
+- **How are insects entered that the lab already has, or buys in?** A batch always begins as eggs. If 200 pupae are entered as 200 eggs, the service learns that 98% of eggs and of larvae survive, and asks for 30 eggs a week where 48 are needed. For now the keeper has to enter the original eggs and the deaths, or estimates of them. The alternative is to let a batch begin at a later stage, and learn only from there on.
+- **Should room be kept for the eggs that a plan asks for?** For now it isn't, since the plan doesn't know which incubator they'll go in. A move can take the last place at the rearing temperature on a day when eggs are to be started, as it did in 2% of drawn labs. The alternative is for the keeper to name a rearing incubator.
 
 ## What must always hold
 1. No insect goes missing or is counted twice. A batch's starting count equals its living insects plus those used, dead or transferred out, and no count is below zero.
@@ -35,7 +38,7 @@ Estimates:
 - A split of developing insects within one incubator leaves the forecast as it was, in all, except that rounding may lose one adult. The new tray takes its share of the adults that came out before the split, by its number of insects. It's overdue when its parent would have been, and has begun to emerge if its parent had. From then on each tray has its own history.
 - Survival is learned from batches of the last two years, and a stage counts once the whole batch is past it. So the pupae that never emerge have to be recorded as dead. The keeper's guess counts as 20 insects.
 - Insects that are transferred out take their share of that stage's deaths so far, so giving some away neither raises nor lowers the batch's rate. Entries go by their days, and then as they were recorded.
-- Dead larvae are expected to be recorded as they die, and dead eggs and pupae by the end of their stage. A forecast only allows for the losses that are still to come.
+- Dead larvae are expected to be recorded as they die, and dead eggs and pupae by the end of their stage. A forecast allows for all of the egg or pupal stage's losses until that stage ends, and for the larval losses that are still to come.
 - The margin is taken off forecast adults, and not off those that have been seen.
 
 Plans:

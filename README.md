@@ -20,6 +20,8 @@ To use a database of your own, set `DATABASE_URL` and run `tmp/main`. `TZ` is th
     api /plan
     api /batches --json '{"eggs": 150, "incubator_id": 1}'
 
+To enter insects that you already have, give their batch's original eggs and day, and then record its deaths. If you give only those that are alive, the service learns that none die, and asks for too few eggs.
+
 The first settings are rough guesses for *Manduca sexta*. See them with `api /colony`, and set your own before you rely on a plan:
 
     api /colony -X PATCH --json '{"breeders_per_week": 30, "limits": {"max_celsius": 28}}'
@@ -56,10 +58,11 @@ The adults that came out before a split are taken off both trays' forecasts, in 
 
 ## Reading a plan
 - `eggs_to_start` has the eggs still to start in each of 26 weeks, and on which days. They're to be kept at the colony's `rearing_celsius`.
-- `experiments` and `breeders` have an item for each booking and each week. `wanted` is the moths that it has yet to take, and `to_set_aside` adds some for adults that die while they wait. That's met by moths `assigned` from `trays`, then by a `start` of new eggs or, if it's too late for those, `from_moves`. **`short` is what will be missing even if the plan is followed.** If you make the moves and start the eggs on their days, and the insects do as forecast, no later plan shows more. NOTES.md has an open question about breeders that die while they wait.
+- `experiments` and `breeders` have an item for each booking and each week. `wanted` is the moths that it has yet to take, and `to_set_aside` adds some for adults that die while they wait. That's met by moths `assigned` from `trays`, then by a `start` of new eggs or, if it's too late for those, `from_moves`. **`short` is what will be missing even if the plan is followed.** If you make the moves and start the eggs on their days, and the insects do as forecast, no later plan shows more. NOTES.md has open questions about the exceptions: breeders that die while they wait, larvae that die late, and eggs or pupae that are found dead early.
+- A week's `start` is only its next one, and it may have another. `eggs_to_start` has them all.
 - A `start` or a move can help by an exchange: its moths go to an earlier demand, which gives up others of the right age. So an experiment that's too late for eggs may still have a `start` today, and it's only `assigned` those moths once the eggs are recorded.
 - While some week is short of breeders, experiments aren't promised the insects that may yet be moved for it, and moves and starts have some extra. `short` can then fall as the days pass.
-- `moves` are to be made today, in any order. If `is_split`, split `count` insects into the other incubator, and otherwise move the tray.
+- `moves` are to be made today, in any order. If `is_split`, split `count` insects into the other incubator, and otherwise move the tray. Record them before the day's flights and breeders, since a plan that's made after those may choose other moves. A flight that would lose the breeders a move gets 409 `moves_come_first` until then.
 - `incubators` shows how full each is and whether it's within the limits, and `overdue_trays` are those that need counting.
 
 ## What's proved, and what isn't
@@ -68,7 +71,7 @@ The proofs about plans start from the lab as it was loaded, and stop at the plan
 Proved, for every input:
 - **Counts.** A batch's starting count equals its living insects plus those used, dead or transferred out. An entry takes exactly its count from its own tray, and is refused just if there aren't that many. Deaths go to the dead, transfers to the transferred, breeders and flights to the used, and emergences and splits stay alive. Only the ledger writes entries and counts. Loading and saving them is only tested, but the database also checks the sum at every commit.
 - **Breeders.** A plan assigns each week's breeders exactly as many moths as if no experiment were booked. That a booking can't cost them a move's moths is only tested.
-- **Ages.** A plan lists every week for 26 weeks or more, and every booking. Each is only assigned moths that are of its ages on its day, or on some day that's left of its week.
+- **Ages.** A plan lists every week for 26 weeks or more, and every booking. Each is only assigned moths that are of its ages on its day, or on some day that's left of its week. How many more than `wanted` are set aside is only tested.
 - **No moth twice.** No more moths are assigned from a tray than were counted or forecast there. Its moves take no more insects than it has, and those that stay are expected to give all that's assigned from it.
 - **Moves.** Every move is to a temperature within the colony's limits, and no incubator is sent more trays than it has room for. A move's insects are due on the day that it says, and there are enough for the moths that it promises. No tray is moved that's overdue or has begun to emerge.
 - **`short`.** The trays, moves and eggs in a plan can be shared out so that every demand has all of its `to_set_aside` but its `short`, at once and of the right ages. That may take exchanges, so it needn't be the listed `trays`. `short` is 0 whenever there's still time for eggs. That it's otherwise no larger than it has to be, and that later plans share the moths out that way, are only tested.
@@ -76,16 +79,17 @@ Proved, for every input:
 - **Splits.** When a split has just been recorded, the two trays have the tray's earlier adults between them, in proportion to their insects, and the same day of last emergence. Such shares never add an adult to the forecast, and lose at most one. That the tray's earlier adults are all there is proved of one tray's entries, given what it inherited. Passing that down through several splits, and building each tray's forecast from it, are only tested.
 
 Checked at run time:
-- **Flights.** Each of today's flights is checked by working out the breeders with and without its moths. It's proved that no route records one without that check, on the lab that was loaded in the same transaction, and that the next plan then assigns each week as many. That it also leaves the breeders' moves, and that no harmless flight is refused, are only tested.
+- **Flights.** Each of today's flights is checked by working out the breeders and their moves, with and without its moths. It's proved that no route records one without that check, on the lab that was loaded in the same transaction. It's also proved that the next plan then assigns each week as many, and that the moves chosen for the breeders give each week as many. Taking the flight's moths out of the lab for that check is only tested, as are that the next plan shows those moves and that no harmless flight is refused.
 - Each exchange or withdrawal that the planner's searches propose is checked as it's made.
 
 Only tested:
 - That each demand gets the most that it can without costing an earlier one a moth, against a slow model.
 - That each demand's `assigned`, `from_moves`, eggs and `short` add up to its `to_set_aside`.
 - That no later plan shows a demand shorter, over eight weeks in generated labs, whether the keeper follows each day's plan or only the first. Eggs, larvae and pupae die there, either at the expected rates or as fast as the forecast allows. Where survival is learned too, the promise is held from each change in the rates until the next. Adults don't die.
-- That a keeper who follows the plan has the moths on the day, over generated bookings and one whole season, and that the plan's own flights are allowed.
+- That a keeper who follows the plan has the moths on the day, over generated bookings and one whole season, and that the plan's own flights are allowed once its moves are made.
+- That no week is left short while one more move would help it at no cost to another, by trying each move in generated labs.
 - That a batch's counts agree with a plain tally, and that a recorded split keeps the forecast and what's overdue, over generated histories with undoing.
 - Records and flights that are made at once.
-- Degree-days (against a model), the chance of larvae and pupae, learned survival, roles and retries.
+- Degree-days (against a model), the chance of larvae and pupae, learned survival (with deaths and transfers in any order), roles and retries.
 
-test/large_lab.py runs the built server with 1,000 trays and 1,000 experiments, and checks its plans' JSON against these rules. With 10,000 trays and 2,000 experiments a plan took under a second, or under four seconds when most experiments were short.
+test/large_lab.py runs the built server with 1,000 trays and 1,000 experiments, and checks its plans' JSON against these rules. With 10,000 trays in 40 incubators and 2,000 experiments a plan took under a second, or under four seconds when most experiments were short. test/many_shelves.py runs it with thousands of incubators. The search for moves grows with trays times incubators: with 10,000 trays in 500, a plan took 0.2 s, or 3 s with 2,000 experiments. Asking that lab for 100,000 breeders a week took a flight past its limit of 10 s.
