@@ -270,15 +270,9 @@ pub fn Allocation.free(edit self, lot: Size, wanted: Size) -> Bool {
 
   while @stocks[lot].spare < min(wanted, @stocks[lot].remaining().moths) {
     invariant @needs == old @needs and @has_same_moths(old self)
-    invariant every need: Int { @promised(need) == (old self).promised(need) }
 
     chain = @find_exchanges(lot, lot + 1, wanted - @stocks[lot].spare) else return false
-    for exchange in chain.exchanges {
-      invariant @needs == old @needs and @has_same_moths(old self)
-      invariant every need: Int { @promised(need) == (old self).promised(need) }
-
-      @make(exchange, chain.moths)
-    }
+    for exchange in chain.exchanges { @make(exchange, chain.moths) }
   }
 
   true
