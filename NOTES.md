@@ -1,11 +1,7 @@
 # Notes
 
 ## Open questions about the spec
-- **Should a week's `short` allow for breeders that die while they wait?** A week's `to_set_aside` only falls in its last days, so if some of its adults die before then, it takes one or two more, from an experiment if need be, or shows them as `short` although the `wanted` are still there. For example, 56 moths emerge on Wednesday for Sunday's flight of 30 and next week's 20 breeders, and nothing is short. They die at the expected 2% a day, and on Sunday only 29 of the 52 may fly. For now those deaths count as news, like any other death, and not as the plan breaking its word. The alternative is to set aside only enough for breeders that are caged on the first day that they can be, which protects them less.
-- **When in their stage do larvae die?** The forecast takes off the losses that are still to come evenly with degree-days, which fits if more die early than late. If they die at a steady number a day, it's up to 2% too high half way through, at the first settings, and more if fewer survive. The margin covers that, but a `short` can rise a little. For now "as forecast" means the first.
-- **Should eggs and pupae that are found dead early count toward their stage's losses?** For now the whole stage's losses are still expected of the rest. So recording the expected 10 dead of 100 pupae lowers their forecast from 81 to 72 until they emerge, and a `short` can rise. The alternative would keep it at 81, but would count on too many from a batch that's sick. In the same way, pupae that are transferred out of an emerging tray are taken to be sound, so its expected losses all fall on those that stay.
-- **How are insects entered that the lab already has, or buys in?** A batch always begins as eggs. If 200 pupae are entered as 200 eggs, the service learns that 98% of eggs and of larvae survive, and asks for 30 eggs a week where 48 are needed. For now the keeper has to enter the original eggs and the deaths, or estimates of them. The alternative is to let a batch begin at a later stage, and learn only from there on.
-- **Should room be kept for the eggs that a plan asks for?** For now it isn't, since the plan doesn't know which incubator they'll go in. A move can take the last place at the rearing temperature on a day when eggs are to be started, as it did in 2% of drawn labs. The alternative is for the keeper to name a rearing incubator.
+None.
 
 ## What must always hold
 1. No insect goes missing or is counted twice. A batch's starting count equals its living insects plus those used, dead or transferred out, and no count is below zero.
@@ -13,15 +9,17 @@
 3. No moth is promised twice, or promised for a day on which it's the wrong age.
 4. No suggested move puts a tray outside my temperature limits, or in an incubator that has no room for it.
 5. If I start the eggs that I'm told to, and they do as forecast, there are enough moths on the day.
-6. If I follow the plan and the insects do as forecast, nothing ends up shorter than the plan told me.
+6. If I follow the plan and the insects do as forecast, nothing ends up shorter than the plan told me. That includes adults that die at the expected rate, within the limits that README.md gives.
 7. Splitting a tray never gives me more moths to count on.
 8. Only a keeper changes the colony's records, and no other researcher can change my booking.
+9. Entering larvae or pupae never changes what's learned about the stage that they came in, or an earlier one.
 
 ## Other rules that a user would notice
 Records:
 - One service keeps one colony of one species. Time goes by whole days, weeks begin on Monday, and a moth is 0 days old on the day that it emerges.
 - A shelf is an incubator: one temperature, and room for so many trays. A shelf that runs warmer than the rest of its cabinet is registered as an incubator of its own.
 - A move that a keeper has really made is recorded even if the incubator is full or outside the limits. Those only bind suggestions.
+- A batch begins as eggs, larvae or pupae. A death or transfer in an earlier stage than that is refused, in any of its trays.
 - A record can be dated in the past, but not in the future or before its tray was started.
 - A temperature holds until the incubator's next reading, and its first reading also covers the days before. A tray spends each day in one incubator. A second reading or move for the same day replaces the first.
 - A tray that's split off shares its parent's temperatures before the split, even those that are recorded later.
@@ -30,23 +28,28 @@ Records:
 - Breeders and flown moths count as used, so a moth flies once.
 - A flight is dated on its experiment's day, and its moths have to be of that experiment's ages. After that, the booking can't be canceled, or change its day or ages.
 - A flight today is refused if it would leave any week with fewer breeders, counting those that are forecast, and those from the moves that are chosen for the breeders before any experiment is served. If the next plan would merely choose worse moves for them, the flight is refused until today's have been recorded. It may take moths that the plan gave another experiment, and so undo a move that was suggested for one. A flight that's recorded on a later day isn't refused, since those moths are already gone, and nor is a transfer.
-- A batch has at most 1,000,000 eggs, a booking at most 100,000 moths, an age is at most 365 days, and temperatures go from -20 to 60 °C in tenths.
+- A batch has at most 1,000,000 insects, a booking at most 100,000 moths, an age is at most 365 days, and temperatures go from -20 to 60 °C in tenths.
 
 Estimates:
 - Development is in degree-days above the base temperature, and gets no faster above the peak. The degree-days for each stage are the keeper's, and aren't learned. A whole tray is forecast to emerge on one day, if its incubator stays as it is.
+- A batch of larvae or pupae begins with the degree-days of the earlier stages, by the current settings. So changing those stages' degree-days doesn't change its due day.
 - A tray isn't counted on if it would take over a year, or if it's overdue: more than three days late, with no emergence in the last three. Adults that have come out of a tray are taken off its forecast.
 - A split of developing insects within one incubator leaves the forecast as it was, in all, except that rounding may lose one adult. The new tray takes its share of the adults that came out before the split, by its number of insects. It's overdue when its parent would have been, and has begun to emerge if its parent had. From then on each tray has its own history.
 - Survival is learned from batches of the last two years, and a stage counts once the whole batch is past it. So the pupae that never emerge have to be recorded as dead. The keeper's guess counts as 20 insects.
+- A batch of larvae or pupae only teaches the stages after the one that it began in, adults included. Its two years run from the day that it was entered for.
 - Insects that are transferred out take their share of that stage's deaths so far, so giving some away neither raises nor lowers the batch's rate. Entries go by their days, and then as they were recorded.
 - Dead larvae are expected to be recorded as they die, and dead eggs and pupae by the end of their stage. A forecast allows for all of the egg or pupal stage's losses until that stage ends, and for the larval losses that are still to come.
+- Larvae are taken to die evenly with degree-days. If they die at a steady number a day, the forecast is up to 2% too high half way through, at the first settings, and a `short` can rise a little.
+- Eggs and pupae that are found dead early come on top of their stage's expected losses. So recording 10 dead of 100 pupae lowers their forecast from 81 to 72 until they emerge. Pupae that are transferred out of an emerging tray are taken to be sound, so its expected losses all fall on those that stay.
 - The margin is taken off forecast adults, and not off those that have been seen.
 
 Plans:
 - A plan is worked out afresh each time, so its assignments can change with any record. A new booking, a setting or a change in learned survival can make a shortfall grow.
 - The keeper says how many breeders are needed in each week. That number doesn't grow by itself when more eggs are wanted, and moths have no sex.
 - After the breeders, the experiment whose moths have to emerge soonest is served first, and then the one that was booked first. One may be partly served.
-- Moths are set aside as if they'd wait as long as their ages allow.
-- Eggs are timed for the middle of the ages. The breeders' are brought forward if they'd otherwise take an experiment's moths, whether those come from eggs or from a move. Eggs are only planned at the rearing temperature, and their incubator's space isn't planned.
+- An experiment's moths are set aside as if they'd wait as long as its ages allow.
+- Breeders are set aside as if they'll be caged on the first day that they can be. That wait is the days until the week's Monday, or their `min_age` if that's more, and never more than their `max_age` or the days until its Sunday. Plans and the check on flights both go by it.
+- Eggs are timed for the middle of the ages. The breeders' are brought forward if they'd otherwise take an experiment's moths, whether those come from eggs or from a move. Eggs are only planned at the rearing temperature. No room is kept for them, so a move can take the last place there on a day when eggs are to be started.
 - An experiment that's too late for eggs of its own is still given a `start` today, if those eggs would free moths for it that the breeders or an earlier experiment have now.
 - A move is suggested only if it's too late for eggs, and one for an experiment takes only insects that aren't assigned. One for the breeders may also take another week's, if spare ones can stand in. The breeders' moves are chosen before any experiment is served, and spare the trays that experiments could use unless that would cost some week a moth. The search is greedy, so it can miss a combination that would help more.
 - If an earlier demand that's short would get a move's moths by an exchange, the move has enough for that demand first, and says so.
