@@ -674,6 +674,23 @@ test "only the breeders that were caged since Monday count for this week" {
   })
 }
 
+test "breeders are set aside for the wait until they can first be caged" {
+  (weekday, min_age, max_age, moths) = each(
+    (0, 1, 5, [21, 23, 23]),
+    (4, 1, 5, [21, 22, 23]),
+    (6, 1, 5, [20, 21, 23]),
+    (0, 3, 7, [22, 24, 24]),
+    (6, 3, 7, [20, 22, 24]),
+  )
+
+  with_server(() => {
+    skip_days(weekday)
+    ages = json.object().put("min_age", min_age).put("max_age", max_age)
+    _ = keeper().patch("/colony", json.object().object("breeder_ages", ages).finish())
+    expect [0, 1, 2].map(week => plan().int_at("breeders.{week}.to_set_aside")) == moths
+  })
+}
+
 test "the plan lists experiments by their days" {
   with_server(() => {
     for day in ["2027-05-03", "2027-04-05"] { _ = book(keeper(), day, 30) }
@@ -1085,6 +1102,41 @@ test "a flight has to wait for the breeders' move, if the next plan would choose
     follow_plan()
     expect fly(40).status() == 201
     expect [0, 1, 2].map(week => plan().int_at("breeders.{week}.short")) == [0, 0, 0]
+  })
+}
+
+// Returns a demand's `to_set_aside` and its `short`.
+fn set_aside_and_short(demand: Str) -> (Int, Int) {
+  planned = plan()
+  (planned.int_at("{demand}.to_set_aside"), planned.int_at("{demand}.short"))
+}
+
+test "a flight that the plan covered is allowed, after the deaths that it expected" {
+  with_server(() => {
+    skip_days(2)
+    _ = keeper().patch("/colony", `{"breeders_per_week":100}`)
+    _ = book(keeper(), "2027-03-07", 30)
+    tray = collect(246, add_incubator("A", 25), "2027-01-20")
+    _ = record(tray, "emergences", `{"count":102,"day":"2027-03-02"}`)
+    _ = record(tray, "deaths", `{"count":2,"stage":"adult","emerged_on":"2027-03-02"}`)
+    _ = record(tray, "breeders", `{"count":100,"emerged_on":"2027-03-02"}`)
+    _ = record(tray, "emergences", `{"count":144}`)
+    expect set_aside_and_short("breeders.1") == (111, 0)
+    expect set_aside_and_short("experiments.0") == (33, 0)
+
+    // These are Thursday to Sunday.
+    wednesdays = json.object().put("emerged_on", "2027-03-03")
+    for (died, breeders, fliers) in [(2, 107, 32), (3, 106, 32), (3, 104, 31), (3, 102, 30)] {
+      skip_days(1)
+      _ = record(tray, "deaths", wednesdays.put("stage", "adult").put("count", died).finish())
+      expect set_aside_and_short("breeders.1") == (breeders, 0)
+      expect set_aside_and_short("experiments.0") == (fliers, 0)
+    }
+
+    flight = wednesdays.put("experiment_id", 1)
+    expect record(tray, "flights", flight.put("count", 32).finish()).text_at("code")
+      == "reserved_for_breeding"
+    expect record(tray, "flights", flight.put("count", 30).finish()).status() == 201
   })
 }
 
