@@ -152,6 +152,23 @@ pub spec fn Demand.is_for(self, wanted: Int, ages: Ages, first_day: Int, last_da
   }
 }
 
+// The days that a moth has yet to live as an adult, if it's taken as soon as it can be.
+spec fn wait_for(emerged: Int, ages: Ages, first_day: Int) -> Int {
+  max(emerged + ages.min_age, first_day) - max(emerged, 0)
+}
+
+// Whether the demand is for the fewest moths of which the wanted are expected to outlive the
+// longest wait that any of them could have.
+pub spec fn Demand.allows_for_wait(self, rates: Survival, ages: Ages, first_day: Int) -> Bool {
+  any slowest in @need.window.first..=@need.window.last {
+    longest = wait_for(slowest, ages, first_day)
+    @need.moths == survival.needed_for(@wanted, rates.adult_for(longest))
+      and every emerged in @need.window.first..=@need.window.last {
+        wait_for(emerged, ages, first_day) <= longest
+      }
+  }
+}
+
 fn Lab.demand(
   self,
   purpose: Purpose,
@@ -162,6 +179,7 @@ fn Lab.demand(
 ) -> Demand {
   claim result.purpose == purpose
   claim if first_day <= last_day { result.is_for(wanted, ages, first_day, last_day) }
+  claim if 0 <= first_day <= last_day { result.allows_for_wait(@rates, ages, first_day) }
 
   longest_wait = min(last_day, ages.max_age)
   moths = survival.needed_for(wanted, @rates.adult_for(longest_wait))
@@ -178,6 +196,7 @@ pub spec fn Lab.is_demand_of_week(self, demand: Demand, week: Int) -> Bool {
   demand.purpose is :breeders(day)
     and day == monday
     and demand.is_for(wanted, @colony.breeder_ages, max(monday, 0), monday + 6)
+    and demand.allows_for_wait(@rates, @colony.breeder_ages, max(monday, 0))
 }
 
 pub spec fn Booking.has_demand(self, demand: Demand) -> Bool {

@@ -362,6 +362,25 @@ fn Season.take_moths(edit self, plan: Plan) {
   }
 }
 
+// The adults that are still set aside die at the expected rate, rounded down for each demand. A
+// week's are spared once its Monday is within `min_age` days, which is a limit in README.md.
+fn Season.lose_adults(edit self, plan: Plan) {
+  for provision in plan.provisions {
+    is_waiting = match provision.demand.purpose {
+      :breeders(monday) => monday > @state.colony.breeder_ages.min_age
+      :held(_) => true
+      :experiment(id) => @state.bookings.any(booked => booked.id == id and booked.day > 0)
+    }
+
+    for Share { source, moths, .. } in provision.shares {
+      if not is_waiting or source.is_forecast() { continue }
+      edit cage = @state.adults.first_where(cage => cage.tray_id == source.tray_id)
+        else panic("they've emerged")
+      cage.count -= moths * (10_000 - @state.rates.adult_per_day.units) / 10_000
+    }
+  }
+}
+
 fn Season.next_day(edit self) {
   @today += 1
   edit state = @state
@@ -480,6 +499,7 @@ fn broken_promise(
     if follows_each_plan and is_followed { promised = season.shortfalls(evening) }
 
     season.take_moths(evening)
+    season.lose_adults(evening)
     season.next_day()
   }
 
@@ -606,6 +626,20 @@ test "the plan keeps its word between one change in learned survival and the nex
 ) {
   set_time_limit(120s)
   expect broken_promise(draw_lossy_lab(seed), true, luck, learns: true) is none
+}
+
+// Returns a lab like that, in which adults die too.
+fn draw_mortal_lab(seed: u64) -> Lab {
+  var rng = random.new(seed +% 3), state = draw_lossy_lab(seed)
+  state.rates.adult_per_day = Chance.units(rng.between(7000, 9900))
+  min_age = rng.below(4)
+  state.colony.breeder_ages = Ages { min_age, max_age: min_age + rng.below(8) }
+  state
+}
+
+test "the plan keeps its word while adults die" (seed: u64, luck: Luck) {
+  set_time_limit(120s)
+  expect broken_promise(draw_mortal_lab(seed), each(true, false), luck) is none
 }
 
 // There are only extra eggs if a week is short of breeders before any experiment is served.
