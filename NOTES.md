@@ -1,7 +1,7 @@
 # Notes
 
 ## Open questions about the spec
-None.
+- **Should the breeders' wait fall below `min_age` once the moths are old enough?** For now it doesn't, as the owner's rule says. So deaths in the last `min_age` days before Monday show as `short` until the moths are caged, even if they were old enough to breed. That goes a little beyond the owner's limit of deaths before that age. At the first settings it's 1 or 2 of 100 breeders, on Monday only. With `breeder_ages` 3 to 7 it grows to about 6 from Saturday to Monday, and a flight on those days may have to give them up. The alternative is to go by the ages of the moths that are assigned, so that `to_set_aside` would depend on the trays.
 
 ## What must always hold
 1. No insect goes missing or is counted twice. A batch's starting count equals its living insects plus those used, dead or transferred out, and no count is below zero.

@@ -181,7 +181,8 @@ fn Lab.demand(
   claim if first_day <= last_day { result.is_for(wanted, ages, first_day, last_day) }
   claim if 0 <= first_day <= last_day { result.allows_for_wait(@rates, ages, first_day) }
 
-  longest_wait = min(last_day, ages.max_age)
+  // Moths are taken on the first of these days that they're old enough.
+  longest_wait = min(max(first_day, ages.min_age), min(last_day, ages.max_age))
   moths = survival.needed_for(wanted, @rates.adult_for(longest_wait))
   Demand { purpose, wanted, need: Need { window: window_for(ages, first_day, last_day), moths } }
 }

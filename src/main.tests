@@ -669,7 +669,7 @@ test "only the breeders that were caged since Monday count for this week" {
     _ = record(tray, "breeders", `{"count":5,"emerged_on":"2027-02-26"}`)
     planned = plan()
     expect planned.int_at("breeders.0.wanted") == 15
-      and planned.int_at("breeders.0.to_set_aside") == 17
+      and planned.int_at("breeders.0.to_set_aside") == 16
     expect planned.int_at("breeders.1.wanted") == 20
   })
 }
@@ -1030,7 +1030,7 @@ test "whatever a tray has been through, a split changes neither the forecast nor
 // ## Flights
 
 // Tray 1 has 50 adults that are 3 days old, and experiment 1 wants 40 of them today. The week's 20
-// breeders need 23 set aside.
+// breeders need 21 set aside.
 fn set_up_flight_day() {
   tray = collect(50, add_incubator("A", 25), "2024-01-15")
   _ = record(tray, "emergences", `{"count":50,"day":"2027-02-26"}`)
@@ -1045,16 +1045,16 @@ fn fly(count: Int, experiment_id: Int = 1) -> Reply {
 test "an experiment can't take the breeders" {
   with_server(() => {
     set_up_flight_day()
-    expect plan().int_at("experiments.0.assigned") == 27
-    expect fly(28).text_at("error")
-      == "23 of those moths are reserved as breeders, which leaves 27."
-    expect fly(27).status() == 201
+    expect plan().int_at("experiments.0.assigned") == 29
+    expect fly(30).text_at("error")
+      == "21 of those moths are reserved as breeders, which leaves 29."
+    expect fly(29).status() == 201
     expect fly(1).text_at("code") == "reserved_for_breeding"
 
     // Once the week's breeders are in their cage, the rest are free.
     _ = record(1, "breeders", `{"count":20,"emerged_on":"2027-02-26"}`)
-    expect fly(4).text_at("code") == "too_few"
-    expect fly(3).status() == 201
+    expect fly(2).text_at("code") == "too_few"
+    expect fly(1).status() == 201
     expect counts(1) == [0, 50, 0, 0] and plan().int_at("experiments.0.short") == 10
   })
 }
@@ -1068,8 +1068,8 @@ test "a flight leaves this week's breeders if the pupae that could stand in are 
     expect fly(51).text_at("code") == "too_few"
     _ = add_incubator("Cool", 18)
     expect plan().int_at("breeders.1.from_moves") == 23
-    expect fly(28).text_at("code") == "reserved_for_breeding"
-    expect fly(27).status() == 201
+    expect fly(30).text_at("code") == "reserved_for_breeding"
+    expect fly(29).status() == 201
     expect plan().int_at("breeders.0.short") == 0 and plan().int_at("breeders.1.short") == 0
   })
 }
@@ -1096,7 +1096,7 @@ test "the breeders still have their move after a flight that the plan assigned" 
 test "a flight has to wait for the breeders' move, if the next plan would choose a worse one" {
   with_server(() => {
     set_up_move_for_breeders()
-    _ = collect(15, 1, "2027-01-26")  // This small tray could take the place instead.
+    _ = collect(17, 1, "2027-01-26")  // This small tray could take the place instead.
     expect fly(40).text_at("code") == "moves_come_first"
 
     follow_plan()
@@ -1137,6 +1137,13 @@ test "a flight that the plan covered is allowed, after the deaths that it expect
     expect record(tray, "flights", flight.put("count", 32).finish()).text_at("code")
       == "reserved_for_breeding"
     expect record(tray, "flights", flight.put("count", 30).finish()).status() == 201
+
+    // The breeders are there on Monday. Until they're caged, a day's wait is still allowed for.
+    skip_days(1)
+    _ = record(tray, "deaths", wednesdays.put("stage", "adult").put("count", 2).finish())
+    expect set_aside_and_short("breeders.0") == (102, 1)
+    expect record(tray, "breeders", wednesdays.put("count", 100).finish()).status() == 201
+    expect set_aside_and_short("breeders.0") == (0, 0)
   })
 }
 
@@ -1173,7 +1180,7 @@ test "a flight that's recorded late is believed, and the lack of breeders shows"
     set_up_flight_day()
     skip_days(1)
     expect fly(40).text_at("day") == "2027-03-01"
-    expect plan().int_at("breeders.0.short") == 13 and plan().int_at("experiments.size") == 0
+    expect plan().int_at("breeders.0.short") == 11 and plan().int_at("experiments.size") == 0
   })
 }
 
