@@ -554,6 +554,29 @@ test "a batch is forgotten after two years" {
   })
 }
 
+// ## Insects that the lab already has
+
+// `field` is "eggs", "larvae" or "pupae". The first batch is in tray 1, and incubator 1.
+fn enter(field: Str, count: Int, days_ago: Int) -> Reply {
+  body = json.object().put(field, count).put("day", "{fixtures.day(-days_ago)}")
+  keeper().post("/batches", body.put("incubator_id", 1).finish())
+}
+
+// Returns the learned rates for eggs, larvae and pupae.
+fn stage_rates() -> List<Text> {
+  learned = keeper().get("/survival")
+  ["egg", "larva", "pupa"].map(stage => learned.json_at("rates.{stage}"))
+}
+
+test "pupae that were bought don't change the eggs that the colony needs" {
+  with_server(() => {
+    _ = add_incubator("A", 25)
+    expect enter("pupae", 200, days_ago: 10).status() == 201
+    expect stage_rates() == ["0.8000", "0.7500", "0.9000"]
+    expect plan().int_at("eggs_to_start.10.eggs") == 48
+  })
+}
+
 // ## Experiments
 
 // Books moths that are 2 to 4 days old.
