@@ -6,6 +6,9 @@ import time { Date }
 pub type Stage = egg | larva | pupa | adult
 pub Stage is Json, Row
 
+// The stage that a batch begins in. Adults are entered as pupae that then emerged.
+pub type FirstStage = Stage where it != :adult
+
 pub type Celsius = Decimal(1) where -20 <= it <= 60
 
 // Heat above the base temperature, added up over days.

@@ -577,6 +577,97 @@ test "pupae that were bought don't change the eggs that the colony needs" {
   })
 }
 
+type LaterStage = larva | pupa
+type DaysSince = Int where 0 <= it <= 45
+type Deed = move | split | death | transfer | emergence | adult_death
+
+// `percent` of the days since the batch was entered have passed when it's done.
+data Event { deed: Deed, tray: u8, is_pupa: Bool, count: Handful, percent: Percent }
+type Percent = Int where 0 <= it <= 100
+
+// Records what it can of a history, in the batch whose first tray this is. Returns each status.
+fn record_history(first_tray: Int, stage: LaterStage, days_ago: Int, events: [Event]) -> List<Int> {
+  var tray_ids: List<Int> = [first_tray], statuses = List<Int>()
+  for Event { deed, tray, is_pupa, count, percent } in events {
+    day = "{fixtures.day(days_ago * percent / 100 - days_ago)}"
+    (dated, counted) = (json.object().put("day", day), json.object().put("count", count))
+    staged = counted.put("stage", if is_pupa { "pupa" } else { stage.name })
+    (what, body) = match deed {
+      :move => ("moves", dated.put("incubator_id", 2))
+      :split => ("splits", dated.put("count", count * 3))
+      :death => ("deaths", staged.put("day", day))
+      :transfer => ("transfers", staged.put("day", day))
+      :emergence => ("emergences", counted.put("day", "{fixtures.day(-min(days_ago, 2))}"))
+      :adult_death => (
+        "deaths",
+        counted.put("stage", "adult").put("emerged_on", "{fixtures.day(-min(days_ago, 2))}"),
+      )
+    }
+
+    reply = record(tray_ids[Int(tray) % tray_ids.size], what, body.finish())
+    if deed == :split and reply.status() == 201 { tray_ids.push(reply.int_at("new_tray_id")) }
+    statuses.push(reply.status())
+  }
+
+  statuses
+}
+
+// Has all that are still developing in a batch emerge.
+fn finish_batch(batch_id: Int) {
+  for tray in json.parse(keeper().get("/batches/{batch_id}").body).at("trays").items() {
+    count = tray.at("developing").int()
+    if count == 0 { continue }
+
+    body = json.object().put("count", count).finish()
+    expect record(tray.at("id").int(), "emergences", body).status() == 201
+  }
+}
+
+// Returns each tray's estimate, if it has one.
+fn estimates(batch_id: Int) -> List<Text?> {
+  batch = json.parse(keeper().get("/batches/{batch_id}").body)
+  batch.at("trays").items().map(tray => {
+    if tray.at("developing").int() > 0 { tray.at("estimate").json() } else { none }
+  })
+}
+
+// Returns the survivors and the deaths that have been learned from, for each stage in turn.
+fn outcomes() -> List<Int> {
+  learned = keeper().get("/survival")
+  ["egg", "larva", "pupa", "adult_days"].flat_map(stage => {
+    ["survived", "died"].map(outcome => learned.int_at("evidence.{stage}.{outcome}"))
+  })
+}
+
+test "larvae or pupae develop as eggs of their age would, and teach just the later stages" (
+  stage: LaterStage,
+  days_ago: DaysSince,
+  events: [Event; 6],
+  is_finished: Bool,
+) {
+  set_time_limit(120s)
+  (field, days_before, untaught) = match stage {
+    :larva => ("larvae", 4, 4)
+    :pupa => ("pupae", 22, 6)
+  }
+
+  with_server(() => {
+    _ = (add_incubator("A", 25), add_incubator("B", 20))
+    statuses =
+      record_history(enter(field, 100, days_ago).int_at("trays.0.id"), stage, days_ago, events)
+    estimated = estimates(1)
+    if is_finished { finish_batch(1) }
+    taught = outcomes()
+    expect taught[..untaught].all(count => count == 0)
+
+    // The same happens to a batch of eggs, which adds as much again to the later stages.
+    twin = enter("eggs", 100, days_ago + days_before).int_at("trays.0.id")
+    expect record_history(twin, stage, days_ago, events) == statuses and estimates(2) == estimated
+    if is_finished { finish_batch(2) }
+    expect outcomes()[untaught..] == taught[untaught..].map(count => count * 2)
+  })
+}
+
 // ## Experiments
 
 // Books moths that are 2 to 4 days old.

@@ -2,7 +2,7 @@
 import json { Json }
 import sql { Row }
 import ./census { PositiveCount }
-import ./development { Stage }
+import ./development { FirstStage, Stage }
 
 // A chance is never zero, so that some number of eggs is always enough.
 pub type Chance = Decimal(4) where 0.0001 <= it <= 1
@@ -76,6 +76,7 @@ pub fn Fates.add_transfer(edit self, count: PositiveCount) {
 }
 
 pub data BatchFates {
+  first_stage: FirstStage = :egg,
   egg: Fates = Fates {},
   larva: Fates = Fates {},
   pupa: Fates = Fates {},
@@ -115,6 +116,10 @@ fn Fates.deaths_beside(self, survived: Size) -> Size {
 // A stage only counts once the whole batch is past it. Until then its deaths would be known and its
 // survivors wouldn't. Insects that were transferred out tell nothing about the stage they left in.
 pub fn Evidence.add_batch(edit self, batch: BatchFates) {
+  // Larvae or pupae teach nothing about the stage that they came in, or an earlier one.
+  claim if batch.first_stage != :egg { @egg == old @egg and @larva == old @larva }
+  claim if batch.first_stage == :pupa { @pupa == old @pupa }
+
   pupated = batch.pupa.total() + batch.emerged
   hatched = batch.larva.total() + pupated
 
