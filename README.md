@@ -20,7 +20,9 @@ To use a database of your own, set `DATABASE_URL` and run `tmp/main`. `TZ` is th
     api /plan
     api /batches --json '{"eggs": 150, "incubator_id": 1}'
 
-To enter insects that you already have, give their batch's original eggs and day, and then record its deaths. If you give only those that are alive, the service learns that none die, and asks for too few eggs.
+To enter insects that you already have, give `larvae` or `pupae` in place of `eggs`, and the day that they hatched or pupated, as near as you know. Such a batch only teaches the survival of later stages. Enter adults as pupae, and then record their emergence.
+
+    api /batches --json '{"pupae": 200, "incubator_id": 1, "day": "'$(date -d '10 days ago' +%F)'"}'
 
 The first settings are rough guesses for *Manduca sexta*. See them with `api /colony`, and set your own before you rely on a plan:
 
@@ -37,7 +39,7 @@ Anyone who's signed in may read everything and book experiments. A booking is ch
 | `GET`, `POST /incubators` | `name`, `capacity` in trays, `celsius` |
 | `PATCH /incubators/:id` | `name?`, `capacity?` |
 | `GET`, `POST /incubators/:id/temperatures` | `celsius`, `day?` |
-| `GET`, `POST /batches` | `eggs`, `incubator_id`, `day?` |
+| `GET`, `POST /batches` | One of `eggs`, `larvae` and `pupae`, `incubator_id`, `day?`. The batch is shown with that field, and its day as `collected_on` |
 | `GET`, `DELETE /batches/:id` | Its counts, and each tray's adults, estimated stage and due day |
 | `POST /trays/:id/moves` | `incubator_id`, `day?` |
 | `POST /trays/:id/splits` | `count`, `emerged_on?` to take adults, `incubator_id?`, `day?` |
@@ -81,6 +83,7 @@ Proved, for every input:
 - **Moves.** Every move is to a temperature within the colony's limits, and no incubator is sent more trays than it has room for. A move's insects are due on the day that it says, and there are enough for the moths that it promises. No tray is moved that's overdue or has begun to emerge.
 - **`short`.** The trays, moves and eggs in a plan can be shared out so that every demand has all of its `to_set_aside` but its `short`, at once and of the right ages. That may take exchanges, so it needn't be the listed `trays`. `short` is 0 whenever there's still time for eggs. That it's otherwise no larger than it has to be, and that later plans share the moths out that way, are only tested.
 - **Eggs.** No start is in the past. Each one, including those that are early or for an exchange, is the fewest eggs that are expected to give the moths that it makes up, before any extra is added for a week that's short. That allows for every stage's losses and the margin, unless they come to a chance below 0.0001. Which day is chosen, and how many extra, are only tested.
+- **Larvae and pupae.** A batch that's known to have begun as larvae or pupae adds nothing to the evidence for that stage, or an earlier one. Saving and loading its first stage are only tested, as are that it develops like eggs of its age and teaches the later stages as they would.
 - **Splits.** When a split has just been recorded, the two trays have the tray's earlier adults between them, in proportion to their insects, and the same day of last emergence. Such shares never add an adult to the forecast, and lose at most one. That the tray's earlier adults are all there is proved of one tray's entries, given what it inherited. Passing that down through several splits, and building each tray's forecast from it, are only tested.
 
 Checked at run time:

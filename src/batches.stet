@@ -1,5 +1,6 @@
-// A batch is the eggs that were collected together, and all that becomes of them.
+// A batch is the eggs, larvae or pupae that were entered together, and all that becomes of them.
 import error
+import format
 import json { Json }
 import sql { Row, Rows }
 import time { Date }
@@ -13,23 +14,56 @@ import ./broods
 import ./calendar
 import ./census { Census, Cohort, Count, PositiveCount }
 import ./colony_routes
-import ./development { DegreeDays, Stage }
+import ./development { DegreeDays, FirstStage, Stage }
 import ./ledger { Entry }
 import ./trays { NewTray, Tray }
 
 pub fn add_routes(edit router: http.Router<Text>) {
   router.read("GET /batches", list_batches)
-  router.change("POST /batches", collect_eggs)
+  router.change("POST /batches", add_batch)
   router.query("GET /batches/:id", show_batch)
   router.change("DELETE /batches/:id", delete_batch)
   router.query("GET /batches/:id/entries", list_entries)
 }
 
-data Batch is Json, Row { id: Int, collected_on: Date, eggs: Count, living: Count }
+// In JSON, a starting count is the one field that's named for its stage.
+data StartingCount is Json {
+  eggs: PositiveCount? = none,
+  larvae: PositiveCount? = none,
+  pupae: PositiveCount? = none,
+}
+
+// Returns none unless there's exactly one field.
+fn StartingCount.stage_and_count(self) -> (FirstStage, PositiveCount)? {
+  match (@eggs, @larvae, @pupae) {
+    (some(count), none, none) => (:egg, count)
+    (none, some(count), none) => (:larva, count)
+    (none, none, some(count)) => (:pupa, count)
+    else => none
+  }
+}
+
+data Batch is Row {
+  id: Int,
+  collected_on: Date,
+  first_stage: FirstStage,
+  starting_count: PositiveCount,
+  living: Count,
+}
+
+fn Batch.began_with(self) -> StartingCount {
+  claim result.stage_and_count() == (@first_stage, @starting_count)
+
+  StartingCount {
+    eggs: if @first_stage == :egg { @starting_count } else { none },
+    larvae: if @first_stage == :larva { @starting_count } else { none },
+    pupae: if @first_stage == :pupa { @starting_count } else { none },
+  }
+}
 
 fn current() -> Rows<Batch> {
   """
-    select id, collected_on, eggs,
+    select id, collected_on, first_stage, eggs as starting_count,
       (select coalesce(sum(living), 0)::bigint from {access.cohorts()}
         where cohort.batch_id = batch.id) as living
     from {access.batches()}
@@ -40,21 +74,39 @@ fn find(edit tx: Tx, id: Int) -> Batch {
   tx.find<Batch>(current(), id) else fail error.new(404, "There's no such batch.")
 }
 
-fn list_batches(_: Member, paging: owned.Wanted<100>) -> Page<Batch> {
-  db.page<Batch>(current(), "id desc", paging.page())
+data ListedBatch is Json {
+  id: Int,
+  collected_on: Date,
+  began_with: format.Flat<StartingCount>,
+  living: Count,
 }
 
-data NewBatch is Json { eggs: PositiveCount, incubator_id: Int, day: Date? = none }
+fn list_batches(_: Member, paging: owned.Wanted<100>) -> Page<ListedBatch> {
+  page = db.page<Batch>(current(), "id desc", paging.page())
+  items = page.items.map(batch => ListedBatch {
+    id: batch.id,
+    collected_on: batch.collected_on,
+    began_with: format.Flat(batch.began_with()),
+    living: batch.living,
+  })
 
-fn collect_eggs(keeper: Keeper, edit tx: Tx, new: NewBatch) -> Created<BatchView> {
+  Page { items, next: page.next }
+}
+
+// For larvae or pupae, the day is the one that they hatched or pupated on.
+data NewBatch is Json { insects: format.Flat<StartingCount>, incubator_id: Int, day: Date? = none }
+
+fn add_batch(keeper: Keeper, edit tx: Tx, new: NewBatch) -> Created<BatchView> {
+  (first_stage, count) = new.insects.value.stage_and_count()
+    else fail error.bad_request("Give exactly one of eggs, larvae and pupae.")
   day = calendar.day_of_record(new.day)
   id = row.required(tx.execute_one<Int>("""
-    insert into {access.batches_to_change(keeper)} (collected_on, eggs) values ({day}, {new.eggs})
-    returning id
+    insert into {access.batches_to_change(keeper)} (collected_on, first_stage, eggs)
+    values ({day}, {first_stage}, {count}) returning id
     """))
   tray = NewTray { batch_id: id, parent_id: none, day, incubator_id: new.incubator_id }
   tray_id = trays.start(edit tx, keeper, tray)
-  ledger.open(edit tx, keeper, id, tray_id, new.eggs)
+  ledger.open(edit tx, keeper, id, tray_id, count)
   Created(view(edit tx, id))
 }
 
@@ -79,7 +131,7 @@ fn list_entries(_: Member, edit tx: Tx, id: Int, paging: owned.Wanted<100>) -> P
 data BatchView is Json {
   id: Int,
   collected_on: Date,
-  eggs: Count,
+  began_with: format.Flat<StartingCount>,
   living: Count,
   used: Count,
   dead: Count,
@@ -110,7 +162,7 @@ fn view(edit tx: Tx, id: Int) -> BatchView {
   BatchView {
     id,
     collected_on: batch.collected_on,
-    eggs: counts.eggs,
+    began_with: format.Flat(batch.began_with()),
     living: batch.living,
     used: counts.used,
     dead: counts.dead,

@@ -4,17 +4,20 @@ import time { Date }
 import server/db { Tx }
 import ./access
 import ./census { Count }
-import ./development { Growth, Reading, Stay }
+import ./development { FirstStage, Growth, Reading, Stay }
 import ./emergence { Departure, History }
 import ./forecast { Brood }
 
-data Developing is Row { batch_id: Int, tray_id: Int, living: Count }
+data Developing is Row { batch_id: Int, tray_id: Int, living: Count, first_stage: FirstStage }
 
 // Returns the broods of one batch, or else of all of them.
 pub fn load(edit tx: Tx, growth: Growth, today: Date, batch_id: Int? = none) -> List<Brood> {
   var cohorts = access.cohorts().where("emerged_on is null and living > 0")
   if batch_id is some(id) { cohorts = cohorts.where("batch_id = {id}") }
-  developing = tx.all<Developing>("select * from {cohorts} order by tray_id")
+  developing = tx.all<Developing>("""
+    select batch_id, tray_id, living, first_stage
+    from {cohorts} join {access.batches()} on batch.id = cohort.batch_id order by tray_id
+    """)
 
   histories = load_stays(edit tx, developing.map(tray => tray.batch_id))
   earliest = histories.map((_, stays) => stays[0].since).min() else return []
@@ -26,6 +29,7 @@ pub fn load(edit tx: Tx, growth: Growth, today: Date, batch_id: Int? = none) -> 
     incubator_id = stays[stays.size - 1].incubator_id
     latest = readings.get(incubator_id)?.last() else panic("every incubator has a reading")
     history = emergences.get(tray.tray_id) else History {}
+    first_heat = growth.heat_to_begin(tray.first_stage)
     Brood {
       batch_id: tray.batch_id,
       tray_id: tray.tray_id,
@@ -34,9 +38,9 @@ pub fn load(edit tx: Tx, growth: Growth, today: Date, batch_id: Int? = none) -> 
       count: tray.living,
       emerged: history.emerged,
       has_begun_to_emerge: history.last_emerged_on is not none,
-      heat: growth.heat_before(today, stays, readings),
+      heat: first_heat + growth.heat_before(today, stays, readings),
       is_overdue: forecast.is_overdue(growth, today, history.last_emerged_on, day => {
-        growth.heat_before(day, stays, readings)
+        first_heat + growth.heat_before(day, stays, readings)
       }),
     }
   })
@@ -58,7 +62,7 @@ fn load_emergences(edit tx: Tx, developing: [Developing]) -> Map<Int, History> {
 
 data TrayStay is Row { tray_id: Int, parent_id: Int?, stay: Stay }
 
-// Returns each tray's stays since its eggs were collected. Those before a split are looked up and
+// Returns each tray's stays since its batch began. Those before a split are looked up and
 // not copied, so that a move which is recorded late reaches the trays that were split off after it.
 fn load_stays(edit tx: Tx, batch_ids: [Int]) -> Map<Int, List<Stay>> {
   rows = tx.all<TrayStay>("""

@@ -159,5 +159,13 @@ pub Migrations is db.Schema {
         create index entry_by_experiment on entry (experiment_id) where experiment_id is not null
         """,
     ),
+    // Whatever its first stage, a batch's starting count is in the column `eggs`.
+    db.step(
+      "add_first_stage",
+      """
+        alter table batch add first_stage text not null default 'egg'
+          check (first_stage in ('egg', 'larva', 'pupa'))
+        """,
+    ),
   ]
 }

@@ -40,6 +40,14 @@ pub fn Growth.stage_at(self, heat: DegreeDays) -> Stage {
   if heat < @egg_degree_days { :egg } else if heat < @heat_to_pupate() { :larva } else { :pupa }
 }
 
+// Returns the heat that insects have had as they begin a stage.
+pub fn Growth.heat_to_begin(self, stage: FirstStage) -> DegreeDays {
+  claim @stage_at(result) == stage
+  claim if stage == :egg { result == 0 } else { @stage_at(result - 0.1) != stage }
+
+  if stage == :egg { 0 } else if stage == :larva { @egg_degree_days } else { @heat_to_pupate() }
+}
+
 // Insects that would take longer than this to emerge count as held in the cold, and get no date.
 pub const longest_forecast = 365
 

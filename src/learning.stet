@@ -9,7 +9,7 @@ import ./access { Member }
 import ./broods
 import ./calendar
 import ./colony_routes
-import ./development { Growth, Stage }
+import ./development { FirstStage, Growth, Stage }
 import ./forecast { Brood }
 import ./ledger { Kind }
 import ./survival { BatchFates, Chance, Evidence, Survival }
@@ -32,6 +32,8 @@ const days_remembered = 730
 // `days_ago` is the days from each entry until today, added up over its insects. Splits have no
 // stage, and are left out.
 data Total is Row { batch_id: Int, kind: Kind, stage: Stage, count: Size, days_ago: Size }
+
+data RecentBatch is Row { id: Int, first_stage: FirstStage }
 
 pub fn load_evidence(edit tx: Tx, growth: Growth, today: Date, developing: [Brood]) -> Evidence {
   since = calendar.after(today, -days_remembered)
@@ -60,10 +62,12 @@ pub fn load_evidence(edit tx: Tx, growth: Growth, today: Date, developing: [Broo
     living.get_or_insert((brood.batch_id, growth.stage_at(brood.heat)), 0) += brood.count
   }
 
+  recent = tx.all<RecentBatch>("select * from {access.batches()} where collected_on >= {since}")
   var evidence = Evidence {}
-  for batch in tx.all<Int>("select id from {access.batches()} where collected_on >= {since}") {
-    edit fates = recorded.get_or_insert(batch, BatchFates {})
-    for stage in Stage.all { fates.at(stage).living = living.get((batch, stage)) else 0 }
+  for RecentBatch { id, first_stage } in recent {
+    edit fates = recorded.get_or_insert(id, BatchFates {})
+    fates.first_stage = first_stage
+    for stage in Stage.all { fates.at(stage).living = living.get((id, stage)) else 0 }
 
     evidence.add_batch(fates)
   }

@@ -556,7 +556,7 @@ test "a batch is forgotten after two years" {
 
 // ## Insects that the lab already has
 
-// `field` is "eggs", "larvae" or "pupae". The first batch is in tray 1, and incubator 1.
+// Puts a batch in incubator 1. `field` is "eggs", "larvae" or "pupae".
 fn enter(field: Str, count: Int, days_ago: Int) -> Reply {
   body = json.object().put(field, count).put("day", "{fixtures.day(-days_ago)}")
   keeper().post("/batches", body.put("incubator_id", 1).finish())
@@ -574,6 +574,73 @@ test "pupae that were bought don't change the eggs that the colony needs" {
     expect enter("pupae", 200, days_ago: 10).status() == 201
     expect stage_rates() == ["0.8000", "0.7500", "0.9000"]
     expect plan().int_at("eggs_to_start.10.eggs") == 48
+  })
+}
+
+test "a batch has exactly one starting count, and is shown with it" {
+  field = each("eggs", "larvae", "pupae")
+  with_server(() => {
+    _ = add_incubator("A", 25)
+    for body in [
+      `{"eggs":5,"pupae":5,"incubator_id":1}`,
+      `{"eggs":5,"larvae":5,"incubator_id":1}`,
+      `{"larvae":5,"pupae":5,"incubator_id":1}`,
+      `{"incubator_id":1}`,
+      `{"larvae":0,"incubator_id":1}`,
+      `{"pupae":1000001,"incubator_id":1}`,
+      `{"pupae":5,"adults":5,"incubator_id":1}`,
+    ] {
+      expect keeper().post("/batches", body).status() == 400
+    }
+
+    shown = `{"id":1,"collected_on":"2027-02-19","` + field + `":1000000,"living":1000000`
+    expect enter(field, 1_000_000, days_ago: 10).body.starts_with(shown)
+    expect keeper().get("/batches/1").body.starts_with(shown)
+    expect keeper().get("/batches").json_at("items") == "[{shown}\}]"
+  })
+}
+
+test "pupae begin with the degree-days of the earlier stages, by the current settings" {
+  with_server(() => {
+    _ = (add_incubator("A", 25), enter("pupae", 200, days_ago: 10))
+    expected = `{"stage":"pupa","degree_days":480.0,"due_on":"2027-03-11","is_overdue":false}`
+    expect estimate(1) == expected
+
+    book_new_moths("2027-03-11")
+    expect moths_forecast() == 162
+
+    _ = record(1, "splits", `{"count":50}`)
+    expect estimate(1, 0) == expected and estimate(1, 1) == expected
+    _ = keeper().patch("/colony", `{"growth":{"larva_degree_days":300}}`)
+    for tray in [0, 1] { expect estimate(1, tray) == expected.replace("480", "510") }
+  })
+}
+
+// Books more moths than there are, of those that emerge on the day.
+fn book_new_moths(day: Str) {
+  body = json.object().put("title", "All").put("day", day).put("moths", 500)
+  ages = json.object().put("min_age", 0).put("max_age", 0)
+  expect keeper().post("/experiments", body.object("ages", ages).finish()).status() == 201
+}
+
+test "larvae are forecast with the losses that are still to come" {
+  with_server(() => {
+    _ = (add_incubator("A", 25), enter("larvae", 100, days_ago: 6))
+    expect estimate(1)
+      == `{"stage":"larva","degree_days":150.0,"due_on":"2027-04-02","is_overdue":false}`
+    book_new_moths("2027-04-02")
+    expect moths_forecast() == 67
+  })
+}
+
+test "larvae teach the survival of pupae, and not their own" {
+  with_server(() => {
+    _ = (add_incubator("A", 25), enter("larvae", 100, days_ago: 38))
+    _ = record(1, "deaths", `{"count":20,"stage":"larva"}`)
+    _ = record(1, "deaths", `{"count":16,"stage":"pupa"}`)
+    _ = record(1, "emergences", `{"count":64}`)
+    expect keeper().get("/batches/1").int_at("larvae") == 100 and counts(1) == [64, 0, 36, 0]
+    expect stage_rates() == ["0.8000", "0.7500", "0.8200"]
   })
 }
 
@@ -1420,6 +1487,7 @@ fn set_up_group(name: Str) -> Customer {
 
   _ = record(tray, "breeders", `{"count":1,"emerged_on":"2027-02-26"}`)
   _ = (move(tray, incubator, "2027-03-01"), collect(10, incubator))
+  _ = (enter("larvae", 10, days_ago: 0), enter("pupae", 10, days_ago: 0))
 
   experiment_id = book(researcher, "2027-03-01", 10).int_at("id")
   flight = json.object().put("experiment_id", experiment_id).put("count", 1)

@@ -115,6 +115,7 @@ fn Fates.deaths_beside(self, survived: Size) -> Size {
 
 // A stage only counts once the whole batch is past it. Until then its deaths would be known and its
 // survivors wouldn't. Insects that were transferred out tell nothing about the stage they left in.
+// Nor do larvae or pupae about the stage they came in, since the keeper only has its survivors.
 pub fn Evidence.add_batch(edit self, batch: BatchFates) {
   // Larvae or pupae teach nothing about the stage that they came in, or an earlier one.
   claim if batch.first_stage != :egg { @egg == old @egg and @larva == old @larva }
@@ -125,10 +126,10 @@ pub fn Evidence.add_batch(edit self, batch: BatchFates) {
 
   @adult_days.add(batch.adult_days, batch.adult.died)
   if batch.egg.living > 0 { return }
-  @egg.add(hatched, batch.egg.deaths_beside(hatched))
+  if batch.first_stage == :egg { @egg.add(hatched, batch.egg.deaths_beside(hatched)) }
   if batch.larva.living > 0 { return }
-  @larva.add(pupated, batch.larva.deaths_beside(pupated))
-  if batch.pupa.living > 0 { return }
+  if batch.first_stage == :egg { @larva.add(pupated, batch.larva.deaths_beside(pupated)) }
+  if batch.pupa.living > 0 or batch.first_stage == :pupa { return }
   @pupa.add(batch.emerged, batch.pupa.deaths_beside(batch.emerged))
 }
 
