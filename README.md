@@ -44,7 +44,7 @@ Anyone who's signed in may read everything and book experiments. A booking is ch
 | `POST /trays/:id/moves` | `incubator_id`, `day?` |
 | `POST /trays/:id/splits` | `count`, `emerged_on?` to take adults, `incubator_id?`, `day?` |
 | `POST /trays/:id/emergences` | `count`, `day?` |
-| `POST /trays/:id/deaths`, `/transfers` | `count`, `stage` (`egg`, `larva`, `pupa` or `adult`), `emerged_on` for adults, `day?` |
+| `POST /trays/:id/deaths`, `/transfers` | `count`, `stage` (`egg`, `larva`, `pupa` or `adult`), `emerged_on` for adults, `day?`. A stage before the batch's first gets 409 `before_first_stage` |
 | `POST /trays/:id/breeders` | `count`, `emerged_on`, `day?`, for adults put in the mating cage |
 | `POST /trays/:id/flights` | `count`, `emerged_on`, `experiment_id` |
 | `GET /batches/:id/entries` | Its splits, emergences, deaths, transfers, breeders and flights |

@@ -6,6 +6,8 @@ import time { Date }
 pub type Stage = egg | larva | pupa | adult
 pub Stage is Json, Row
 
+pub fn Stage.is_before(self, other: Stage) -> Bool { Int(self) < Int(other) }
+
 // The stage that a batch begins in. Adults are entered as pupae that then emerged.
 pub type FirstStage = Stage where it != :adult
 

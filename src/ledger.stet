@@ -7,7 +7,7 @@ import server/db { Tx }
 import server/row
 import ./access { Keeper }
 import ./census { Census, Cohort, Count, Place }
-import ./development { Stage }
+import ./development { FirstStage, Stage }
 import ./trays { Tray }
 
 pub type Kind = emerged | split | died | transferred | bred | flown
@@ -74,6 +74,10 @@ pub fn record(edit tx: Tx, keeper: Keeper, tray: Tray, new: NewEntry) -> Entry {
     fail error.conflict("That day is before those adults emerged.", code: "too_early")
   }
 
+  if new.stage is some(stage) and stage.is_before(first_stage_of(edit tx, tray.batch_id)) {
+    fail error.conflict("The batch began after that stage.", code: "before_first_stage")
+  }
+
   var counts = census_of(edit tx, tray.batch_id)
   entry = row.required(tx.execute_one<Entry>("""
     insert into {access.entries_to_change(keeper)}
@@ -90,6 +94,12 @@ pub fn record(edit tx: Tx, keeper: Keeper, tray: Tray, new: NewEntry) -> Entry {
 
   save_places(edit tx, keeper, tray.batch_id, counts, [from, to])
   entry
+}
+
+fn first_stage_of(edit tx: Tx, batch_id: Int) -> FirstStage {
+  row.required(
+    tx.one<FirstStage>("select first_stage from {access.batches()} where id = {batch_id}")
+  )
 }
 
 // Takes back an entry that was a mistake. Fails with 409 if its insects have since gone elsewhere.

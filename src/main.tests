@@ -644,6 +644,38 @@ test "larvae teach the survival of pupae, and not their own" {
   })
 }
 
+test "a death or transfer is refused in a stage before the batch began, in any of its trays" {
+  (field, refused) = each(("eggs", 0), ("larvae", 1), ("pupae", 2))
+  with_server(() => {
+    _ = (add_incubator("A", 25), enter(field, 200, days_ago: 20))
+    _ = record(1, "splits", `{"count":50}`)
+    for tray in [1, 2] {
+      for what in ["deaths", "transfers"] {
+        for at, stage in ["egg", "larva", "pupa"] {
+          reply = record(tray, what, json.object().put("count", 1).put("stage", stage).finish())
+          expect reply.status() == if at < refused { 409 } else { 201 }
+          if at < refused { expect reply.text_at("code") == "before_first_stage" }
+        }
+      }
+    }
+
+    taken = (3 - refused) * 2
+    expect counts(1) == [200 - taken * 2, 0, taken, taken]
+  })
+}
+
+test "adults are entered as pupae that then emerged, and teach nothing about earlier stages" {
+  with_server(() => {
+    _ = (add_incubator("A", 25), enter("pupae", 200, days_ago: 20))
+    expect record(1, "deaths", `{"count":1,"stage":"larva"}`).status() == 409
+    expect record(1, "transfers", `{"count":1,"stage":"egg"}`).status() == 409
+    expect keeper().get("/batches/1/entries").int_at("items.size") == 0
+
+    expect record(1, "emergences", `{"count":200}`).status() == 201
+    expect stage_rates() == ["0.8000", "0.7500", "0.9000"]
+  })
+}
+
 type LaterStage = larva | pupa
 type DaysSince = Int where 0 <= it <= 45
 type Deed = move | split | death | transfer | emergence | adult_death
