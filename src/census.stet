@@ -15,25 +15,25 @@ pub Cohort is Row
 pub type Place = alive(Cohort) | used | dead | transferred
 
 pub type Census {
-  pub readonly eggs: Count,
+  pub readonly starting_count: Count,
   pub readonly living: Map<Cohort, Count>,
   pub readonly used: Count,
   pub readonly dead: Count,
   pub readonly transferred: Count,
 }
   // The starting count equals the living insects plus those used, dead or transferred out.
-  claim @eggs == @living.values().sum() + @used + @dead + @transferred
+  claim @starting_count == @living.values().sum() + @used + @dead + @transferred
 
 // Returns none if the counts don't add up.
 pub fn Census.of(
-  eggs: Count,
+  starting_count: Count,
   take living: Map<Cohort, Count>,
   used: Count,
   dead: Count,
   transferred: Count,
 ) -> Census? {
-  if eggs != living.values().sum() + used + dead + transferred { return none }
-  Census { eggs, living, used, dead, transferred }
+  if starting_count != living.values().sum() + used + dead + transferred { return none }
+  Census { starting_count, living, used, dead, transferred }
 }
 
 pub fn Census.count(self, place: Place) -> Count {
@@ -50,7 +50,7 @@ pub fn Census.shift(edit self, from: Place, to: Place, count: Count) -> Bool {
   require from != to
 
   claim result == (count <= (old self).count(from))
-  claim @eggs == old @eggs
+  claim @starting_count == old @starting_count
   claim if not result { identical(self, old self) }
   claim if result {
     @count(from) == (old self).count(from) - count and @count(to) == (old self).count(to) + count

@@ -115,17 +115,17 @@ pub fn undo(edit tx: Tx, keeper: Keeper, id: Int) {
   save_places(edit tx, keeper, entry.batch_id, counts, [from, to])
 }
 
-// Puts a new batch's eggs in its first tray.
-pub fn open(edit tx: Tx, keeper: Keeper, batch_id: Int, tray_id: Int, eggs: Count) {
-  save_cohort(edit tx, keeper, batch_id, Cohort { tray_id, emerged_on: none }, eggs)
+// Puts a new batch's insects in its first tray.
+pub fn open(edit tx: Tx, keeper: Keeper, batch_id: Int, tray_id: Int, count: Count) {
+  save_cohort(edit tx, keeper, batch_id, Cohort { tray_id, emerged_on: none }, count)
 }
 
-data Totals is Row { eggs: Count, used: Count, dead: Count, transferred: Count }
+data Totals is Row { starting_count: Count, used: Count, dead: Count, transferred: Count }
 data Counted is Row { cohort: Cohort, living: Count }
 
 pub fn census_of(edit tx: Tx, batch_id: Int) -> Census {
   totals = row.required(tx.one<Totals>("""
-    select eggs,
+    select eggs as starting_count,
       coalesce(sum(count) filter (where kind in ('bred', 'flown')), 0)::bigint as used,
       coalesce(sum(count) filter (where kind = 'died'), 0)::bigint as dead,
       coalesce(sum(count) filter (where kind = 'transferred'), 0)::bigint as transferred
@@ -137,7 +137,7 @@ pub fn census_of(edit tx: Tx, batch_id: Int) -> Census {
   )
 
   living = Map.of(cohorts, counted => (counted.cohort, counted.living))
-  Census.of(totals.eggs, living, totals.used, totals.dead, totals.transferred)
+  Census.of(totals.starting_count, living, totals.used, totals.dead, totals.transferred)
     else panic("the database keeps each batch adding up")
 }
 
