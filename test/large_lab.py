@@ -165,6 +165,13 @@ def add_extremes(held):
         held[tray] = 1_000_000
         post(f"/trays/{tray}/emergences", count=1000, day=collected)
         post(f"/trays/{tray}/deaths", count=900_000, stage="egg")
+        for field, stage in [("larvae", "larva"), ("pupae", "pupa")]:
+            batch = post("/batches", incubator_id=9, day=collected, **{field: 1_000_000})
+            tray = batch["trays"][0]["id"]
+            held[tray] = batch[field]
+            post(f"/trays/{tray}/emergences", count=1000, day=collected)
+            post(f"/trays/{tray}/deaths", count=900_000, stage=stage)
+            call("POST", f"/trays/{tray}/deaths", {"count": 1, "stage": "egg"}, status=[409])
     tray = post("/batches", eggs=1_000_000, incubator_id=10, day=day(-42))["trays"][0]["id"]
     held[tray] = 1_000_000
     post(f"/trays/{tray}/emergences", count=500_000)
