@@ -36,7 +36,7 @@ Estimates:
 - A tray isn't counted on if it would take over a year, or if it's overdue: more than three days late, with no emergence in the last three. Adults that have come out of a tray are taken off its forecast.
 - A split of developing insects within one incubator leaves the forecast as it was, in all, except that rounding may lose one adult. The new tray takes its share of the adults that came out before the split, by its number of insects. It's overdue when its parent would have been, and has begun to emerge if its parent had. From then on each tray has its own history.
 - Survival is learned from batches of the last two years, and a stage counts once the whole batch is past it. So the pupae that never emerge have to be recorded as dead. The keeper's guess counts as 20 insects.
-- A batch of larvae or pupae only teaches the stages after the one that it began in, adults included. Its two years run from the day that it was entered for.
+- A batch of larvae or pupae only teaches the stages after the one that it began in, adults included. Its two years run from the day that they hatched or pupated.
 - Insects that are transferred out take their share of that stage's deaths so far, so giving some away neither raises nor lowers the batch's rate. Entries go by their days, and then as they were recorded.
 - Dead larvae are expected to be recorded as they die, and dead eggs and pupae by the end of their stage. A forecast allows for all of the egg or pupal stage's losses until that stage ends, and for the larval losses that are still to come.
 - Larvae are taken to die evenly with degree-days. If they die at a steady number a day, the forecast is up to 2% too high half way through, at the first settings, and a `short` can rise a little.
