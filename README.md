@@ -78,7 +78,7 @@ Proved, for every input:
 - **Counts.** A batch's starting count equals its living insects plus those used, dead or transferred out. An entry takes exactly its count from its own tray, and is refused just if there aren't that many. Deaths go to the dead, transfers to the transferred, breeders and flights to the used, and emergences and splits stay alive. Only the ledger writes entries and counts. Loading and saving them is only tested, but the database also checks the sum at every commit.
 - **Breeders.** A plan assigns each week's breeders exactly as many moths as if no experiment were booked. That a booking can't cost them a move's moths is only tested.
 - **Ages.** A plan lists every week for 26 weeks or more, and every booking. Each is only assigned moths that are of its ages on its day, or on some day that's left of its week.
-- **Waiting.** A week's `to_set_aside` is the fewest moths of which its `wanted` are expected to outlive the longest wait that one could have, if each is caged on the first day that it can be. The chance of living that long is only tested. An experiment's is worked out by the same function.
+- **Waiting.** A week's `to_set_aside` is the fewest moths of which its `wanted` are expected to outlive the longest wait that one could have, if each is caged on the first day that it can be. The chance of living that long is only tested, as is an experiment's `to_set_aside`.
 - **No moth twice.** No more moths are assigned from a tray than were counted or forecast there. Its moves take no more insects than it has, and those that stay are expected to give all that's assigned from it.
 - **Moves.** Every move is to a temperature within the colony's limits, and no incubator is sent more trays than it has room for. A move's insects are due on the day that it says, and there are enough for the moths that it promises. No tray is moved that's overdue or has begun to emerge.
 - **`short`.** The trays, moves and eggs in a plan can be shared out so that every demand has all of its `to_set_aside` but its `short`, at once and of the right ages. That may take exchanges, so it needn't be the listed `trays`. `short` is 0 whenever there's still time for eggs. That it's otherwise no larger than it has to be, and that later plans share the moths out that way, are only tested.
@@ -93,7 +93,7 @@ Checked at run time:
 Only tested:
 - That each demand gets the most that it can without costing an earlier one a moth, against a slow model.
 - That each demand's `assigned`, `from_moves`, eggs and `short` add up to its `to_set_aside`.
-- That no later plan shows a demand shorter, over eight weeks in generated labs, whether the keeper follows each day's plan or only the first. Eggs, larvae and pupae die there, either at the expected rates or as fast as the forecast allows. Where survival is learned too, the promise is held from each change in the rates until the next. In other labs, the adults that are set aside die at the expected rate, within the three limits above.
+- That no later plan shows a demand shorter, over eight weeks in generated labs, whether the keeper follows each day's plan or only the first. Eggs, larvae and pupae die there, either at the expected rates or as fast as the forecast allows. Where survival is learned too, the promise is held from each change in the rates until the next. In other labs, the adults that are set aside die at the expected rate, rounded down, and a week's stop dying `min_age` days before its Monday.
 - That a keeper who follows the plan has the moths on the day, over generated bookings and one whole season, and that the plan's own flights are allowed once its moves are made.
 - That no week is left short while one more move would help it at no cost to another, by trying each move in generated labs.
 - That a batch's counts agree with a plain tally, and that a recorded split keeps the forecast and what's overdue, over generated histories with undoing.
