@@ -1,16 +1,16 @@
 # Notes
 
 ## Open questions about the spec
-- **Should the breeders' wait fall below `min_age` once the moths are old enough?** For now it doesn't, as the owner's rule says. So deaths in the last `min_age` days before Monday show as `short` until the moths are caged, even if they were old enough to breed. That goes a little beyond the owner's limit of deaths before that age. At the first settings it's 1 or 2 of 100 breeders, on Monday only. With `breeder_ages` 3 to 7 it grows to about 6 from Saturday to Monday, and a flight on those days may have to give them up. The alternative is to go by the ages of the moths that are assigned, so that `to_set_aside` would depend on the trays.
+- **Should yesterday's early adults come off today first?** For now they do, as "taken off the forecast for today and the days before" says. So if a tray of 40, 40, 40 and 40 gives 65 on its first day, it shows 33, 33 and 33 that evening, and 20, 40 and 40 the next morning. A booking that needs the second day's moths may then show a `short` until they come out. The alternative is to take them off every day after their own, in proportion, so that the forecast wouldn't change overnight.
 
 ## What must always hold
 1. No insect goes missing or is counted twice. A batch's starting count equals its living insects plus those used, dead or transferred out, and no count is below zero.
 2. No experiment costs the colony a breeder. Breeders are reserved before any experiment is served.
-3. No moth is promised twice, or promised for a day on which it's the wrong age.
+3. No moth is promised twice, or promised for a day on which it's forecast to be the wrong age.
 4. No suggested move puts a tray outside my temperature limits, or in an incubator that has no room for it.
 5. If I start the eggs that I'm told to, and they do as forecast, there are enough moths on the day.
-6. If I follow the plan and the insects do as forecast, nothing ends up shorter than the plan told me. That includes adults that die at the expected rate, within the limits that README.md gives.
-7. Splitting a tray never gives me more moths to count on.
+6. If I follow the plan and the insects emerge day by day as forecast, nothing ends up shorter than the plan told me. That includes adults that die at the expected rate, within the limits that README.md gives.
+7. A tray's days together never promise more adults than it's expected to have left, and splitting it never adds a moth to any day.
 8. Only a keeper changes the colony's records, and no other researcher can change my booking.
 9. Entering larvae or pupae never changes what's learned about the stage that they came in, or an earlier one.
 
@@ -31,10 +31,15 @@ Records:
 - A batch has at most 1,000,000 insects, a booking at most 100,000 moths, an age is at most 365 days, and temperatures go from -20 to 60 °C in tenths.
 
 Estimates:
-- Development is in degree-days above the base temperature, and gets no faster above the peak. The degree-days for each stage are the keeper's, and aren't learned. A whole tray is forecast to emerge on one day, if its incubator stays as it is.
+- Development is in degree-days above the base temperature, and gets no faster above the peak. Hatching and pupating go by the keeper's degree-days, and only emergence is learned.
+- The keeper's guess counts as 20 insects, whose needs are evenly spaced from `spread_degree_days` below the three stages' total to that far above. The spread is at least 0, and below `pupa_degree_days`.
+- A batch that began as eggs in the last two years adds its adults, once nothing in it is still developing. Each needed the mean of its tray's degree-days on the day that it emerged and the day before, by the current settings. Needs are rounded up to a tenth, and one that's `pupa_degree_days` or more from the total is left out as a mistake.
+- With all N in order of need, the kth twentieth of every tray needs what the insect at place N × (2k − 1) / 40, rounded up, did. It's due on the first day that its tray has those degree-days, if the incubator stays as it is, and gives a twentieth of the tray's forecast adults. Each day's moths are rounded down, once, at the end.
+- A tray's `due_on`, a move's `emerge_on` and the timing of eggs go by the tenth twentieth.
 - A batch of larvae or pupae begins with the degree-days of the earlier stages, by the current settings. So changing those stages' degree-days doesn't change its due day.
-- A tray isn't counted on if it would take over a year, or if it's overdue: more than three days late, with no emergence in the last three. Adults that have come out of a tray are taken off its forecast.
-- A split of developing insects within one incubator leaves the forecast as it was, in all, except that rounding may lose one adult. The new tray takes its share of the adults that came out before the split, by its number of insects. It's overdue when its parent would have been, and has begun to emerge if its parent had. From then on each tray has its own history.
+- A twentieth isn't counted on if it would take over a year. Nor is a tray that's overdue: its last twentieth is more than three days late, with no emergence in the last three.
+- Adults that have come out are taken off the forecast for today and the days before, and any that are late are expected today. Those that only make up the margin of their own day, or earlier ones, don't lower a later day's forecast. Any more come off the days after today, in proportion.
+- A split of developing insects within one incubator leaves each day's forecast as it was, in all, except that rounding may lose one adult on each. The new tray takes its share of the adults that came out before the split, by its number of insects. It's overdue when its parent would have been, and has begun to emerge if its parent had. From then on each tray has its own history.
 - Survival is learned from batches of the last two years, and a stage counts once the whole batch is past it. So the pupae that never emerge have to be recorded as dead. The keeper's guess counts as 20 insects.
 - A batch of larvae or pupae only teaches the stages after the one that it began in, adults included. Its two years run from the day that they hatched or pupated.
 - Insects that are transferred out take their share of that stage's deaths so far, so giving some away neither raises nor lowers the batch's rate. Entries go by their days, and then as they were recorded.
@@ -44,12 +49,14 @@ Estimates:
 - The margin is taken off forecast adults, and not off those that have been seen.
 
 Plans:
-- A plan is worked out afresh each time, so its assignments can change with any record. A new booking, a setting or a change in learned survival can make a shortfall grow.
+- A plan is worked out afresh each time, so its assignments can change with any record. A new booking, a setting or a change in learned survival or timing can make a shortfall grow.
 - The keeper says how many breeders are needed in each week. That number doesn't grow by itself when more eggs are wanted, and moths have no sex.
 - After the breeders, the experiment whose moths have to emerge soonest is served first, and then the one that was booked first. One may be partly served.
 - An experiment's moths are set aside as if they'd wait as long as its ages allow.
-- Breeders are set aside as if they'll be caged on the first day that they can be. That wait is the days until the week's Monday, or their `min_age` if that's more, and never more than their `max_age` or the days until its Sunday. Plans and the check on flights both go by it.
+- Breeders are set aside as if they'll be caged on the first day that they can be. That wait is the days until the week's Monday, or their `min_age` if that's more, and never more than their `max_age` or the days until its Sunday. It stays at `min_age` even for moths that are already old enough. Plans and the check on flights both go by it.
 - Eggs are timed for the middle of the ages. The breeders' are brought forward if they'd otherwise take an experiment's moths, whether those come from eggs or from a move. Eggs are only planned at the rearing temperature. No room is kept for them, so a move can take the last place there on a day when eggs are to be started.
+- Assignments and the check on flights go by each day's moths, so a tray may be listed for several days.
+- A start or a move has the fewest insects whose moths of the right age make up what's lacking, once earlier demands have taken theirs. Its other moths aren't counted on until it's recorded. A move leaves enough behind for each day that's assigned.
 - An experiment that's too late for eggs of its own is still given a `start` today, if those eggs would free moths for it that the breeders or an earlier experiment have now.
 - A move is suggested only if it's too late for eggs, and one for an experiment takes only insects that aren't assigned. One for the breeders may also take another week's, if spare ones can stand in. The breeders' moves are chosen before any experiment is served, and spare the trays that experiments could use unless that would cost some week a moth. The search is greedy, so it can miss a combination that would help more.
 - If an earlier demand that's short would get a move's moths by an exchange, the move has enough for that demand first, and says so.
