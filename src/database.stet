@@ -167,5 +167,9 @@ pub Migrations is db.Schema {
           check (first_stage in ('egg', 'larva', 'pupa'))
         """,
     ),
+    db.step(
+      "add_spread",
+      "alter table colony add spread_degree_days numeric(6, 1) not null default 0",
+    ),
   ]
 }

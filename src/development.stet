@@ -25,7 +25,11 @@ pub data Growth {
   egg_degree_days: StageHeat,
   larva_degree_days: StageHeat,
   pupa_degree_days: StageHeat,
-} where base_celsius < peak_celsius, "base_celsius must be below peak_celsius"
+  spread_degree_days: DegreeDays,  // An adult may need this much more or less than the total.
+}
+  where base_celsius < peak_celsius, "base_celsius must be below peak_celsius",
+    0 <= spread_degree_days < pupa_degree_days,
+    "spread_degree_days must be at least 0, and below pupa_degree_days"
 
 pub Growth is Json, Row
 

@@ -14,6 +14,7 @@ pub const hawkmoth = Growth {
   egg_degree_days: 60,
   larva_degree_days: 270,
   pupa_degree_days: 300,
+  spread_degree_days: 0,
 }
 
 // Day 0 is Monday 2027-03-01.

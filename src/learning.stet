@@ -13,8 +13,14 @@ import ./development { FirstStage, Growth, Stage }
 import ./forecast { Brood }
 import ./ledger { Kind }
 import ./survival { BatchFates, Chance, Evidence, Survival }
+import ./timing { Timing }
 
-pub fn add_routes(edit router: http.Router<Text>) { router.query("GET /survival", show_survival) }
+pub fn add_routes(edit router: http.Router<Text>) {
+  router.query("GET /survival", show_survival)
+  router.query("GET /timing", show_timing)
+}
+
+fn show_timing(_: Member, edit tx: Tx) -> Timing { Timing(colony_routes.load(edit tx).growth, []) }
 
 data SurvivalView is Json { rates: Survival, egg_to_adult: Chance, evidence: Evidence }
 

@@ -767,6 +767,38 @@ test "larvae or pupae develop as eggs of their age would, and teach just the lat
   })
 }
 
+// ## Timing
+
+// At 25 °C this spreads a tray evenly over four days.
+fn set_spread() {
+  expect keeper().patch("/colony", `{"growth":{"spread_degree_days":28.5}}`).status() == 200
+}
+
+// Each run is some degree-days, and how many twentieths need them.
+fn has_timing(adults: Int, runs: [(Str, Int)]) -> Bool {
+  needs = runs.flat_map(((need, twentieths)) => List.filled(twentieths, need)).join(",")
+  keeper().get("/timing").body == "\{\"degree_days\":[{needs}],\"adults\":{adults}\}"
+}
+
+test "the timing starts as the keeper's guess, whose spread has to fit in the pupal stage" {
+  with_server(() => {
+    expect has_timing(0, [("630.0", 20)])
+    set_spread()
+    shown = json.parse(add_researcher("ann").get("/timing").body)
+    expect shown.at("degree_days").decode<List<F64>>()
+      == List.filled_by(20, at => 601.5 + F64(at * 3))
+    expect anonymous().get("/timing").status() == 401
+
+    for body in [
+      `{"growth":{"spread_degree_days":-1}}`,
+      `{"growth":{"spread_degree_days":300}}`,
+      `{"growth":{"pupa_degree_days":28}}`,
+    ] {
+      expect keeper().patch("/colony", body).status() == 400
+    }
+  })
+}
+
 // ## Experiments
 
 // Books moths that are 2 to 4 days old.

@@ -1,0 +1,45 @@
+// Learns how much heat insects need to emerge, which isn't the same for all of a tray.
+import json { Json }
+import ./development { DegreeDays, Growth }
+
+// Insects that needed the same heat to emerge.
+pub data Sample { need: DegreeDays, count: Size }
+
+// What each twentieth of a tray needs, in order, and how many adults that was learned from.
+pub data Timing is Json { degree_days: [DegreeDays; 20], adults: Size }
+
+pub fn Timing.new(growth: Growth, seen: [Sample]) -> Timing {
+  // A need that's a whole pupal stage from the keeper's total is a mistake in the records.
+  believed = seen.filter(sample => {
+    (sample.need.units - growth.heat_to_emerge().units).abs() < growth.pupa_degree_days.units
+  })
+
+  in_order = (guess(growth) + believed).sorted_by(sample => sample.need.units)
+  adults = believed.sum(sample => sample.count)
+  var degree_days = [DegreeDays.units(0); 20]
+  for at in 0..20 {
+    degree_days[at] = need_at(in_order, ((adults + 20) * (2 * at + 1)).ceil_div(40))
+  }
+
+  Timing { degree_days, adults }
+}
+
+// The keeper's guess counts as 20 insects, whose needs are evenly spaced and rounded up.
+fn guess(growth: Growth) -> List<Sample> {
+  (total, spread) = (growth.heat_to_emerge().units, growth.spread_degree_days.units)
+  List.filled_by(20, at => Sample {
+    need: DegreeDays.units(total - spread + (2 * spread * at).ceil_div(19)),
+    count: 1,
+  })
+}
+
+// The first insect's place is 1.
+fn need_at(in_order: [Sample], place: Int) -> DegreeDays {
+  var passed = 0
+  for sample in in_order {
+    passed += sample.count
+    if passed >= place { return sample.need }
+  }
+
+  panic("no place is after the last insect's")
+}

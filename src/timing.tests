@@ -1,0 +1,26 @@
+import ./fixtures { hawkmoth }
+
+test "the guess is rounded up to tenths" {
+  needs = Timing(Growth { ..hawkmoth, spread_degree_days: 1 }, []).degree_days
+  expect needs[0] == 629 and needs[1] == 629.2 and needs[10] == 630.1 and needs[19] == 631
+}
+
+test "a need that's a whole pupal stage from the total is left out" {
+  (need, adults) = each((3300, 0), (3301, 5), (9299, 5), (9300, 0))
+  expect Timing(hawkmoth, [Sample { need: DegreeDays.units(need), count: 5 }]).adults == adults
+}
+
+test "each twentieth needs what the insect in its middle did" (seen: List<(u8, u8)>) {
+  samples = seen.map(((need, count)) => Sample { need: DegreeDays.units(6200 + Int(need)), count })
+  insects = samples.flat_map(sample => List.filled(sample.count, sample.need.units))
+  in_order = (insects + List.filled(20, 6300)).sorted()
+
+  learned = Timing(hawkmoth, samples)
+  expect learned.adults == insects.size
+  for k in 1..=20 {
+    var place = 1
+    while place * 40 < in_order.size * (2 * k - 1) { place += 1 }
+
+    expect learned.degree_days[k - 1].units == in_order[place - 1]
+  }
+}
