@@ -4,7 +4,7 @@ import time { Date }
 import server/db { Tx }
 import ./access
 import ./census { Count }
-import ./development { FirstStage, Growth, Reading, Stay }
+import ./development { DegreeDays, FirstStage, Growth, Reading, Stay }
 import ./emergence { Departure, History }
 import ./forecast { Brood }
 
@@ -19,15 +19,13 @@ pub fn load(edit tx: Tx, growth: Growth, today: Date, batch_id: Int? = none) -> 
     from {cohorts} join {access.batches()} on batch.id = cohort.batch_id order by tray_id
     """)
 
-  histories = load_stays(edit tx, developing.map(tray => tray.batch_id))
-  earliest = histories.map((_, stays) => stays[0].since).min() else return []
-  readings = load_readings(edit tx, earliest)
+  past = load_temperatures(edit tx, developing.map(tray => tray.batch_id)) else return []
   emergences = load_emergences(edit tx, developing)
 
   developing.map(tray => {
-    stays = histories.get(tray.tray_id) else panic("every tray has a stay")
-    incubator_id = stays[stays.size - 1].incubator_id
-    latest = readings.get(incubator_id)?.last() else panic("every incubator has a reading")
+    stay = past.stays.get(tray.tray_id)?.last() else panic("every tray has a stay")
+    incubator_id = stay.incubator_id
+    latest = past.readings.get(incubator_id)?.last() else panic("every incubator has a reading")
     history = emergences.get(tray.tray_id) else History {}
     first_heat = growth.heat_to_begin(tray.first_stage)
     Brood {
@@ -38,9 +36,9 @@ pub fn load(edit tx: Tx, growth: Growth, today: Date, batch_id: Int? = none) -> 
       count: tray.living,
       emerged: history.emerged,
       has_begun_to_emerge: history.last_emerged_on is not none,
-      heat: first_heat + growth.heat_before(today, stays, readings),
+      heat: first_heat + past.heat_before(growth, tray.tray_id, today),
       is_overdue: forecast.is_overdue(growth, today, history.last_emerged_on, day => {
-        first_heat + growth.heat_before(day, stays, readings)
+        first_heat + past.heat_before(growth, tray.tray_id, day)
       }),
     }
   })
@@ -58,6 +56,22 @@ fn load_emergences(edit tx: Tx, developing: [Developing]) -> Map<Int, History> {
     """)
 
   emergence.histories(departures, Map.of(developing, tray => (tray.tray_id, tray.living)))
+}
+
+// Where some batches' trays have been, and how warm it was there.
+pub type Temperatures { stays: Map<Int, List<Stay>>, readings: Map<Int, List<Reading>> }
+
+// Returns none if there are no batches.
+pub fn load_temperatures(edit tx: Tx, batch_ids: [Int]) -> Temperatures? {
+  stays = load_stays(edit tx, batch_ids)
+  earliest = try stays.map((_, its_stays) => its_stays[0].since).min()
+  Temperatures { stays, readings: load_readings(edit tx, earliest) }
+}
+
+// Returns the heat that a tray had from the start of its batch, before the day `until`.
+pub fn Temperatures.heat_before(self, growth: Growth, tray_id: Int, until: Date) -> DegreeDays {
+  stays = @stays.get(tray_id) else panic("every tray has a stay")
+  growth.heat_before(until, stays, @readings)
 }
 
 data TrayStay is Row { tray_id: Int, parent_id: Int?, stay: Stay }

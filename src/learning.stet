@@ -1,4 +1,4 @@
-// Gathers what recent batches say about survival.
+// Gathers what recent batches say about survival, and about when adults emerge.
 import json { Json }
 import sql { Row }
 import time { Date }
@@ -13,14 +13,12 @@ import ./development { FirstStage, Growth, Stage }
 import ./forecast { Brood }
 import ./ledger { Kind }
 import ./survival { BatchFates, Chance, Evidence, Survival }
-import ./timing { Timing }
+import ./timing { Sample, Timing }
 
 pub fn add_routes(edit router: http.Router<Text>) {
   router.query("GET /survival", show_survival)
   router.query("GET /timing", show_timing)
 }
-
-fn show_timing(_: Member, edit tx: Tx) -> Timing { Timing(colony_routes.load(edit tx).growth, []) }
 
 data SurvivalView is Json { rates: Survival, egg_to_adult: Chance, evidence: Evidence }
 
@@ -98,4 +96,36 @@ fn recorded_fates(totals: [Total]) -> BatchFates {
   }
 
   BatchFates { ..fates, adult_days }
+}
+
+// ## Timing
+
+fn show_timing(_: Member, edit tx: Tx) -> Timing {
+  load_timing(edit tx, colony_routes.load(edit tx).growth, calendar.today())
+}
+
+// The adults that came out of one tray on one day.
+data Emergence is Row { batch_id: Int, tray_id: Int, day: Date, count: Size }
+
+// A batch only counts once nothing in it is developing, since its fastest insects come out first.
+// Larvae and pupae never do, since their earlier heat is a guess.
+pub fn load_timing(edit tx: Tx, growth: Growth, today: Date) -> Timing {
+  emergences = tx.all<Emergence>("""
+    select batch_id, tray_id, day, sum(count)::bigint as count
+    from {access.entries()} join {access.batches()} on batch.id = entry.batch_id
+    where kind = 'emerged' and first_stage = 'egg'
+      and collected_on >= {calendar.after(today, -days_remembered)}
+      and batch_id not in (
+        select batch_id from {access.cohorts()} where emerged_on is null and living > 0)
+    group by batch_id, tray_id, day
+    """)
+
+  batch_ids = Set.of(emergences.map(emergence => emergence.batch_id)).keys()
+  past = broods.load_temperatures(edit tx, batch_ids) else return Timing(growth, [])
+  samples = emergences.map((Emergence { tray_id, day, count, .. }) => {
+    heat_the_day_before = past.heat_before(growth, tray_id, calendar.after(day, -1))
+    Sample.between(heat_the_day_before, past.heat_before(growth, tray_id, day), count)
+  })
+
+  Timing(growth, samples)
 }

@@ -799,6 +799,59 @@ test "the timing starts as the keeper's guess, whose spread has to fit in the pu
   })
 }
 
+// Records adults in a batch that was entered with `enter`.
+fn emerge_ago(tray_id: Int, count: Int, days_ago: Int) {
+  body = json.object().put("count", count).put("day", "{fixtures.day(-days_ago)}")
+  expect record(tray_id, "emergences", body.finish()).status() == 201
+}
+
+test "a batch of eggs teaches the timing once nothing in it is developing" {
+  with_server(() => {
+    _ = (add_incubator("A", 25), enter("eggs", 100, days_ago: 50))
+    for (count, days_old) in [(20, 44), (40, 45), (20, 46)] { emerge_ago(1, count, 50 - days_old) }
+    expect has_timing(0, [("630.0", 20)])
+
+    _ = record(1, "deaths", `{"count":20,"stage":"pupa"}`)
+    expect has_timing(80, [("630.0", 4), ("652.5", 4), ("667.5", 8), ("682.5", 4)])
+
+    expect keeper().delete("/entries/4").status() == 204
+    expect has_timing(0, [("630.0", 20)])
+  })
+}
+
+test "the timing isn't learned from larvae, or from adults that are far too early or late" {
+  with_server(() => {
+    _ = (
+      add_incubator("A", 25),
+      enter("larvae", 100, days_ago: 50),
+      enter("eggs", 100, days_ago: 70),
+    )
+    for (tray, count, days_ago) in [(1, 100, 5), (2, 50, 60), (2, 50, 7)] {
+      emerge_ago(tray, count, days_ago)
+    }
+
+    expect has_timing(0, [("630.0", 20)])
+  })
+}
+
+test "adults teach their own tray's heat, by the current settings, for two years" {
+  with_server(() => {
+    _ = (add_incubator("A", 25), add_incubator("B", 20), enter("eggs", 20, days_ago: 730))
+    _ = record(1, "splits", `{"count":10,"incubator_id":2,"day":"2025-04-10"}`)
+    emerge_ago(1, 10, 730 - 44)
+    expect has_timing(0, [("630.0", 20)])
+
+    // The new tray had 40 days in A, and then 4 in B.
+    emerge_ago(2, 10, 730 - 44)
+    expect has_timing(20, [("630.0", 10), ("635.0", 5), ("652.5", 5)])
+    _ = keeper().patch("/colony", `{"growth":{"base_celsius":11}}`)
+    expect has_timing(20, [("591.5", 5), ("609.0", 5), ("630.0", 10)])
+
+    skip_days(1)
+    expect has_timing(0, [("630.0", 20)])
+  })
+}
+
 // ## Experiments
 
 // Books moths that are 2 to 4 days old.

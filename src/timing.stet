@@ -5,6 +5,11 @@ import ./development { DegreeDays, Growth }
 // Insects that needed the same heat to emerge.
 pub data Sample { need: DegreeDays, count: Size }
 
+// Adults got the heat that they needed at some time in their last day, so this takes the mean.
+pub fn Sample.between(heat_the_day_before: DegreeDays, heat: DegreeDays, count: Size) -> Sample {
+  Sample { need: DegreeDays.units((heat_the_day_before + heat).units.ceil_div(2)), count }
+}
+
 // What each twentieth of a tray needs, in order, and how many adults that was learned from.
 pub data Timing is Json { degree_days: [DegreeDays; 20], adults: Size }
 

@@ -5,6 +5,8 @@ test "the guess is rounded up to tenths" {
   expect needs[0] == 629 and needs[1] == 629.2 and needs[10] == 630.1 and needs[19] == 631
 }
 
+expect Sample.between(630, 645.1, 1).need == 637.6
+
 test "a need that's a whole pupal stage from the total is left out" {
   (need, adults) = each((3300, 0), (3301, 5), (9299, 5), (9300, 0))
   expect Timing(hawkmoth, [Sample { need: DegreeDays.units(need), count: 5 }]).adults == adults
