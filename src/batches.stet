@@ -10,11 +10,10 @@ import server/owned
 import server/row
 import server/verbs { Verbs }
 import ./access { Keeper, Member }
-import ./broods
 import ./calendar
 import ./census { Census, Cohort, Count, PositiveCount }
-import ./colony_routes
 import ./development { DegreeDays, FirstStage, Stage }
+import ./learning
 import ./ledger { Entry }
 import ./trays { NewTray, Tray }
 
@@ -148,7 +147,15 @@ data TrayView is Json {
 }
 
 // There's no `due_on` if the tray is overdue, or too cold to emerge within a year.
-data Estimate is Json { stage: Stage, degree_days: DegreeDays, due_on: Date?, is_overdue: Bool }
+data Estimate is Json {
+  stage: Stage,
+  degree_days: DegreeDays,
+  due_on: Date?,
+  is_overdue: Bool,
+  emergence: List<Emergence>,
+}
+
+data Emergence is Json { day: Date, moths: Int }
 
 data Adults is Json { emerged_on: Date, count: Count }
 
@@ -178,13 +185,18 @@ fn view(edit tx: Tx, id: Int) -> BatchView {
 }
 
 fn estimates_by_tray(edit tx: Tx, batch_id: Int) -> Map<Int, Estimate> {
-  (growth, today) = (colony_routes.load(edit tx).growth, calendar.today())
-  Map.of(broods.load(edit tx, growth, today, batch_id), brood => {
+  today = calendar.today()
+  learned = learning.load(edit tx, today)
+  Map.of(learned.broods.filter(brood => brood.batch_id == batch_id), brood => {
+    expected = brood.forecast(learned.colony, learned.rates, learned.timing)
     estimate = Estimate {
-      stage: growth.stage_at(brood.heat),
+      stage: learned.colony.growth.stage_at(brood.heat),
       degree_days: brood.heat,
-      due_on: brood.days_to_emerge(growth).map(days => calendar.after(today, days)),
+      due_on: expected.spread.due_day().map(days => calendar.after(today, days)),
       is_overdue: brood.is_overdue,
+      emergence: expected.lots()
+        .filter(lot => lot.moths > 0)
+        .map(lot => Emergence { day: calendar.after(today, lot.day), moths: lot.moths }),
     }
 
     (brood.tray_id, estimate)

@@ -7,13 +7,12 @@ import ./census { Count }
 import ./development { DegreeDays, FirstStage, Growth, Reading, Stay }
 import ./emergence { Departure, History }
 import ./forecast { Brood }
+import ./timing { Timing }
 
 data Developing is Row { batch_id: Int, tray_id: Int, living: Count, first_stage: FirstStage }
 
-// Returns the broods of one batch, or else of all of them.
-pub fn load(edit tx: Tx, growth: Growth, today: Date, batch_id: Int? = none) -> List<Brood> {
-  var cohorts = access.cohorts().where("emerged_on is null and living > 0")
-  if batch_id is some(id) { cohorts = cohorts.where("batch_id = {id}") }
+pub fn load(edit tx: Tx, growth: Growth, needs: Timing, today: Date) -> List<Brood> {
+  cohorts = access.cohorts().where("emerged_on is null and living > 0")
   developing = tx.all<Developing>("""
     select batch_id, tray_id, living, first_stage
     from {cohorts} join {access.batches()} on batch.id = cohort.batch_id order by tray_id
@@ -37,7 +36,7 @@ pub fn load(edit tx: Tx, growth: Growth, today: Date, batch_id: Int? = none) -> 
       emerged: history.emerged,
       has_begun_to_emerge: history.last_emerged_on is not none,
       heat: first_heat + past.heat_before(growth, tray.tray_id, today),
-      is_overdue: forecast.is_overdue(growth, today, history.last_emerged_on, day => {
+      is_overdue: forecast.is_overdue(needs, today, history.last_emerged_on, day => {
         first_heat + past.heat_before(growth, tray.tray_id, day)
       }),
     }

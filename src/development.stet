@@ -57,24 +57,35 @@ pub fn Growth.heat_to_begin(self, stage: FirstStage) -> DegreeDays {
 // Insects that would take longer than this to emerge count as held in the cold, and get no date.
 pub const longest_forecast = 365
 
-// Whether insects with this much heat first have enough to emerge after so many days.
-pub spec fn Growth.is_due_in(self, days: Int, heat: DegreeDays, celsius: Celsius) -> Bool {
+// Whether insects with this much heat first have what they `need` after so many days.
+pub spec fn Growth.is_due_in(
+  self,
+  days: Int,
+  need: DegreeDays,
+  heat: DegreeDays,
+  celsius: Celsius,
+) -> Bool {
   0 <= days <= longest_forecast
-    and heat + @heat_per_day(celsius) * days >= @heat_to_emerge()
-    and (days == 0 or heat + @heat_per_day(celsius) * (days - 1) < @heat_to_emerge())
+    and heat + @heat_per_day(celsius) * days >= need
+    and (days == 0 or heat + @heat_per_day(celsius) * (days - 1) < need)
 }
 
-// Returns the days until insects that have had this much heat emerge, at a steady temperature.
-pub fn Growth.days_to_emerge(self, heat: DegreeDays, celsius: Celsius) -> Int? {
-  claim if result is some(days) { @is_due_in(days, heat, celsius) }
-  claim (result is none) == (heat + @heat_per_day(celsius) * longest_forecast < @heat_to_emerge())
+// Returns the days until insects with this much heat have what they need, at a steady temperature.
+pub fn Growth.days_to_reach(self, need: DegreeDays, heat: DegreeDays, celsius: Celsius) -> Int? {
+  claim if result is some(days) { @is_due_in(days, need, heat, celsius) }
+  claim (result is none) == (heat + @heat_per_day(celsius) * longest_forecast < need)
 
-  lacking = @heat_to_emerge() - heat
+  lacking = need - heat
   if lacking <= 0 { return 0 }
 
   per_day = @heat_per_day(celsius)
   if per_day * longest_forecast < lacking { return none }
   lacking.units.ceil_div(per_day.units)
+}
+
+// This goes by the keeper's total, and not by what has been learned.
+pub fn Growth.days_to_emerge(self, heat: DegreeDays, celsius: Celsius) -> Int? {
+  @days_to_reach(@heat_to_emerge(), heat, celsius)
 }
 
 // ## What a tray has experienced

@@ -1,11 +1,13 @@
 // When a tray's developing insects will emerge, and how many of them can be counted on.
 import time { Date }
+import ./allocation { Lot }
 import ./calendar
 import ./census { Count, PositiveCount }
 import ./colony { Colony }
 import ./development { Celsius, DegreeDays, Growth }
 import ./emergence { Emerged, History }
 import ./survival { Chance, Survival }
+import ./timing { Spread, Timing }
 
 // The insects in one tray that haven't emerged yet.
 pub data Brood {
@@ -23,17 +25,17 @@ pub data Brood {
 // Adults don't all come out on the estimated day, so a tray has this long before it's given up on.
 const grace_days = 3
 
-// An overdue tray should have emerged a while ago, and nothing has come out of it lately. What's
-// left in it is likely to be dead. `heat_before` gives the heat that it had before a day.
+// All of an overdue tray should have emerged a while ago, and nothing has come out of it lately.
+// What's left in it is likely to be dead. `heat_before` gives the heat that it had before a day.
 pub fn is_overdue(
-  growth: Growth,
+  needs: Timing,
   today: Date,
   last_emerged_on: Date?,
   heat_before: fn(Date) -> DegreeDays,
 ) -> Bool {
   cutoff = calendar.after(today, -grace_days - 1)
   if last_emerged_on is some(day) and day > cutoff { return false }
-  heat_before(cutoff) >= growth.heat_to_emerge()
+  heat_before(cutoff) >= needs.last()
 }
 
 // Returns the days until they emerge if they stay where they are, or none if they aren't expected.
@@ -75,6 +77,47 @@ pub fn Brood.expected_adults(self, chance: Chance) -> Size {
 // It has ten decimal places: six from `emerged`, and four from the chance.
 fn Brood.still_to_emerge(self, chance: Chance) -> Int {
   @count * 1_000_000 * chance.units - @emerged.units * (10_000 - chance.units)
+}
+
+// ## Day by day
+
+// What a brood is expected to give, if its incubator stays as it is.
+pub data Forecast { spread: Spread, chance: Chance, count: Count, emerged: Emerged }
+
+pub fn Brood.forecast(self, colony: Colony, rates: Survival, needs: Timing) -> Forecast {
+  Forecast {
+    spread: if @is_overdue { Spread {} } else { needs.spread(colony.growth, @heat, @celsius) },
+    chance: chance_to_emerge(colony, rates, @heat),
+    count: @count,
+    emerged: @emerged,
+  }
+}
+
+// A forecast is worked out exactly, in parts of an adult. They allow for the six decimal places of
+// `emerged`, the four of a chance, and twentieths.
+const parts_per_moth = 1_000_000 * 10_000 * 20
+
+// Returns the parts that each twentieth of the whole brood gives, including those that have
+// emerged.
+fn Forecast.per_twentieth(self) -> Int { (@count * 1_000_000 + @emerged.units) * @chance.units }
+
+// Adults that have emerged use up the forecast, so that the dead pupae they leave aren't counted
+// on.
+fn Forecast.parts_left(self) -> Int { max(@per_twentieth() * 20 - @emerged.units * 200_000, 0) }
+
+// Adults come off today and the days before, and only then off the later days, in proportion.
+pub fn Forecast.moths_on(self, day: Int) -> Size {
+  due_later = 20 - @spread.twentieths_on(0)
+  later = min(@parts_left(), @per_twentieth() * due_later)
+  if day == 0 { return (@parts_left() - later) / parts_per_moth }
+  if later == 0 { return 0 }
+
+  later * @spread.twentieths_on(day) / (due_later * parts_per_moth)
+}
+
+// Returns the moths of each day that some twentieth is due on, even if they round down to none.
+pub fn Forecast.lots(self) -> List<Lot> {
+  @spread.days().map(day => Lot { day, moths: @moths_on(day) })
 }
 
 // Splitting a tray never adds an adult to the forecast, and loses at most one to rounding. What it

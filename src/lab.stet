@@ -59,7 +59,12 @@ pub spec fn Lab.has_source(self, source: Source) -> Bool {
     :brood(at) => @broods.get(at) is some(brood)
       and source.tray_id == brood.tray_id
       and not brood.is_overdue
-      and @colony.growth.is_due_in(source.lot.day, brood.heat, brood.celsius)
+      and @colony.growth.is_due_in(
+        source.lot.day,
+        @colony.growth.heat_to_emerge(),
+        brood.heat,
+        brood.celsius,
+      )
       and source.lot.moths == brood.expected_adults(@chance_of(brood))
   }
 }
@@ -107,7 +112,12 @@ pub fn Lab.supply(self) -> List<Source> {
 
 // Returns what becomes of eggs that are started now.
 pub fn Lab.rearing(self) -> Rearing {
-  claim @colony.growth.is_due_in(result.days, 0, @colony.rearing_celsius)
+  claim @colony.growth.is_due_in(
+    result.days,
+    @colony.growth.heat_to_emerge(),
+    0,
+    @colony.rearing_celsius,
+  )
 
   // Their chance allows for every stage's losses and the margin, and is rounded down by under
   // 0.0003.

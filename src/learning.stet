@@ -8,6 +8,7 @@ import server/verbs { Verbs }
 import ./access { Member }
 import ./broods
 import ./calendar
+import ./colony { Colony }
 import ./colony_routes
 import ./development { FirstStage, Growth, Stage }
 import ./forecast { Brood }
@@ -20,11 +21,26 @@ pub fn add_routes(edit router: http.Router<Text>) {
   router.query("GET /timing", show_timing)
 }
 
+// All that forecasts go by. Even one tray's depends on the others, since they teach survival.
+pub data Learned { colony: Colony, rates: Survival, timing: Timing, broods: List<Brood> }
+
+pub fn load(edit tx: Tx, today: Date) -> Learned {
+  colony = colony_routes.load(edit tx)
+  needs = load_timing(edit tx, colony.growth, today)
+  developing = broods.load(edit tx, colony.growth, needs, today)
+  rates = load_evidence(edit tx, colony.growth, today, developing).survival(colony.guessed_survival)
+  Learned { colony, rates, timing: needs, broods: developing }
+}
+
+// ## Survival
+
 data SurvivalView is Json { rates: Survival, egg_to_adult: Chance, evidence: Evidence }
 
 fn show_survival(_: Member, edit tx: Tx) -> SurvivalView {
   (colony, today) = (colony_routes.load(edit tx), calendar.today())
-  developing = broods.load(edit tx, colony.growth, today)
+
+  // Only their stages matter here, and those don't go by the timing that has been learned.
+  developing = broods.load(edit tx, colony.growth, Timing(colony.growth, []), today)
   evidence = load_evidence(edit tx, colony.growth, today, developing)
   rates = evidence.survival(colony.guessed_survival)
   SurvivalView { rates, egg_to_adult: rates.egg_to_adult(), evidence }
@@ -39,7 +55,7 @@ data Total is Row { batch_id: Int, kind: Kind, stage: Stage, count: Size, days_a
 
 data RecentBatch is Row { id: Int, first_stage: FirstStage }
 
-pub fn load_evidence(edit tx: Tx, growth: Growth, today: Date, developing: [Brood]) -> Evidence {
+fn load_evidence(edit tx: Tx, growth: Growth, today: Date, developing: [Brood]) -> Evidence {
   since = calendar.after(today, -days_remembered)
 
   // Entries are added up between one transfer and the next, so that each transfer keeps its place.
@@ -109,7 +125,7 @@ data Emergence is Row { batch_id: Int, tray_id: Int, day: Date, count: Size }
 
 // A batch only counts once nothing in it is developing, since its fastest insects come out first.
 // Larvae and pupae never do, since their earlier heat is a guess.
-pub fn load_timing(edit tx: Tx, growth: Growth, today: Date) -> Timing {
+fn load_timing(edit tx: Tx, growth: Growth, today: Date) -> Timing {
   emergences = tx.all<Emergence>("""
     select batch_id, tray_id, day, sum(count)::bigint as count
     from {access.entries()} join {access.batches()} on batch.id = entry.batch_id

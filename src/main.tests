@@ -37,6 +37,10 @@ fn on_saturday(scene: fn()) {
 
 fn from_saturday(days: Int) -> Text { "{fixtures.day(5 + days)}" }
 
+fn from_today(days: Int) -> Text { "{calendar.after(lab_today(), days)}" }
+
+fn lab_today() -> Date { json.parse(plan().body).at("today").decode<Date>() }
+
 fn with_token(name: Str, token: Str) -> TestClient {
   as_user(name).with_header("authorization", "Bearer {token}")
 }
@@ -390,8 +394,15 @@ test "a keeper changes some settings, and they have to make sense together" {
 
 // ## Development
 
-fn estimate(batch_id: Int, tray: Int = 0) -> Text {
+fn whole_estimate(batch_id: Int, tray: Int = 0) -> Text {
   keeper().get("/batches/{batch_id}").json_at("trays.{tray}.estimate")
+}
+
+// Leaves out an estimate's last field, which goes by survival as well as development.
+fn without_emergence(whole: Str) -> Text { whole.cut_text(`,"emergence":`).0 + "\}" }
+
+fn estimate(batch_id: Int, tray: Int = 0) -> Text {
+  without_emergence(whole_estimate(batch_id, tray))
 }
 
 test "each tray's estimate follows its own temperatures, and its parent's before a split" {
@@ -629,7 +640,7 @@ test "larvae are forecast with the losses that are still to come" {
     expect estimate(1)
       == `{"stage":"larva","degree_days":150.0,"due_on":"2027-04-02","is_overdue":false}`
     book_new_moths("2027-04-02")
-    expect moths_forecast() == 67
+    expect moths_forecast() == 67 and emergence(1) == [(32, 67)]
   })
 }
 
@@ -754,15 +765,16 @@ test "larvae or pupae develop as eggs of their age would, and teach just the lat
     _ = (add_incubator("A", 25), add_incubator("B", 20))
     statuses =
       record_history(enter(field, 100, days_ago).int_at("trays.0.id"), stage, days_ago, events)
-    estimated = estimates(1)
+    estimated = estimates(1).map(shown => shown.map(without_emergence))
     if is_finished { finish_batch(1) }
     taught = outcomes()
     expect taught[..untaught].all(count => count == 0)
 
     // The same happens to a batch of eggs, which adds as much again to the later stages.
     twin = enter("eggs", 100, days_ago + days_before).int_at("trays.0.id")
-    expect record_history(twin, stage, days_ago, events) == statuses and estimates(2) == estimated
-    if is_finished { finish_batch(2) }
+    expect record_history(twin, stage, days_ago, events) == statuses
+    expect estimates(2).map(shown => shown.map(without_emergence)) == estimated
+    if is_finished { finish_batch(2) } else { expect estimates(2) == estimates(1) }
     expect outcomes()[untaught..] == taught[untaught..].map(count => count * 2)
   })
 }
@@ -813,9 +825,11 @@ test "a batch of eggs teaches the timing once nothing in it is developing" {
 
     _ = record(1, "deaths", `{"count":20,"stage":"pupa"}`)
     expect has_timing(80, [("630.0", 4), ("652.5", 4), ("667.5", 8), ("682.5", 4)])
+    expect enter("eggs", 100, days_ago: 0).text_at("trays.0.estimate.due_on") == from_today(45)
 
     expect keeper().delete("/entries/4").status() == 204
     expect has_timing(0, [("630.0", 20)])
+    expect keeper().get("/batches/2").text_at("trays.0.estimate.due_on") == from_today(42)
   })
 }
 
@@ -849,6 +863,56 @@ test "adults teach their own tray's heat, by the current settings, for two years
 
     skip_days(1)
     expect has_timing(0, [("630.0", 20)])
+  })
+}
+
+// ## Emerging day by day
+
+// Returns a tray's moths, with the days until they emerge.
+fn emergence(batch_id: Int, tray: Int = 0) -> List<(Int, Int)> {
+  (today, shown) = (lab_today(), json.parse(whole_estimate(batch_id, tray)))
+  shown.at("emergence").items().map(due => {
+    (time.days_between(today, due.at("day").decode<Date>()), due.at("moths").int())
+  })
+}
+
+test "a tray emerges over several days, and a split shares each of them" {
+  with_server(() => {
+    set_spread()
+    _ = add_incubator("A", 25)
+    expect enter("pupae", 200, days_ago: 10).text_at("trays.0.estimate.due_on") == from_today(10)
+    expect emergence(1) == [(9, 40), (10, 40), (11, 40), (12, 40)]
+
+    _ = record(1, "splits", `{"count":50}`)
+    expect emergence(1, 0) == [(9, 30), (10, 30), (11, 30), (12, 30)]
+    expect emergence(1, 1) == [(9, 10), (10, 10), (11, 10), (12, 10)]
+    expect enter("pupae", 4, days_ago: 10).json_at("trays.0.estimate.emergence") == "[]"
+  })
+}
+
+test "late adults are expected today, until the last twentieth is overdue" {
+  with_server(() => {
+    set_spread()
+    _ = (
+      add_incubator("A", 25),
+      enter("pupae", 200, days_ago: 25),
+      enter("pupae", 200, days_ago: 26),
+    )
+    expect emergence(1) == [(0, 162)] and estimate(1).contains(`"due_on":"2027-03-01"`)
+    expect whole_estimate(2)
+      == `{"stage":"pupa","degree_days":720.0,"is_overdue":true,"emergence":[]}`
+    expect plan().json_at("overdue_trays") == "[2]"
+  })
+}
+
+test "keepers who enter batches at once are each shown their own" {
+  with_server(() => {
+    _ = add_incubator("A", 25)
+    moths = tasks.map_index(8, at => {
+      enter("pupae", (at + 1) * 100, days_ago: 10).int_at("trays.0.estimate.emergence.0.moths")
+    })
+
+    expect moths == List.filled_by(8, at => (at + 1) * 81)
   })
 }
 

@@ -87,7 +87,12 @@ pub type Moves {
   // A move's insects are due on its day, and there are enough for the moths that it promises.
   claim every move in @list {
     move.from < @trays.size
-      and @growth.is_due_in(move.day, @trays[move.from].brood.heat, @shelves[move.to].celsius)
+      and @growth.is_due_in(
+        move.day,
+        @growth.heat_to_emerge(),
+        @trays[move.from].brood.heat,
+        @shelves[move.to].celsius,
+      )
       and every help in move.helps {
         help.moths * 10_000 <= help.count * @trays[move.from].chance.units
       }

@@ -8,9 +8,7 @@ import server/http
 import server/row
 import server/verbs { Verbs }
 import ./access { Member }
-import ./broods
 import ./calendar
-import ./colony_routes
 import ./development { Celsius }
 import ./experiments
 import ./incubators
@@ -25,10 +23,7 @@ pub fn add_routes(edit router: http.Router<Text>) {
 }
 
 pub fn load_lab(edit tx: Tx, today: Date) -> Lab {
-  colony = colony_routes.load(edit tx)
-  developing = broods.load(edit tx, colony.growth, today)
-  evidence = learning.load_evidence(edit tx, colony.growth, today, developing)
-
+  learned = learning.load(edit tx, today)
   bred_this_week = row.required(tx.one<Size>("""
     select coalesce(sum(count), 0)::bigint from {access.entries()}
     where kind = 'bred' and day >= {today.monday()}
@@ -43,11 +38,11 @@ pub fn load_lab(edit tx: Tx, today: Date) -> Lab {
     """)
 
   Lab {
-    colony,
-    rates: evidence.survival(colony.guessed_survival),
+    colony: learned.colony,
+    rates: learned.rates,
     monday: time.days_between(today, today.monday()),
     bred_this_week,
-    broods: developing,
+    broods: learned.broods,
     adults,
     bookings,
     shelves: load_shelves(edit tx),

@@ -1,6 +1,7 @@
 // Learns how much heat insects need to emerge, which isn't the same for all of a tray.
+import arrays
 import json { Json }
-import ./development { DegreeDays, Growth }
+import ./development { Celsius, DegreeDays, Growth }
 
 // Insects that needed the same heat to emerge.
 pub data Sample { need: DegreeDays, count: Size }
@@ -47,4 +48,45 @@ fn need_at(in_order: [Sample], place: Int) -> DegreeDays {
   }
 
   panic("no place is after the last insect's")
+}
+
+// A tray is due with its tenth twentieth.
+pub fn Timing.middle(self) -> DegreeDays { @degree_days[9] }
+pub fn Timing.last(self) -> DegreeDays { @degree_days[19] }
+
+// ## When a tray emerges
+
+pub type Twentieths = Int where 0 <= it <= 20
+
+// The days until each twentieth of a tray is due. It's none for one that isn't counted on.
+pub data Spread { due: [Int?; 20] = [none; 20] }
+
+// It's for insects that have had this much heat, and stay at this temperature.
+pub fn Timing.spread(self, growth: Growth, heat: DegreeDays, celsius: Celsius) -> Spread {
+  claim every at, need in @degree_days {
+    match result.due[at] {
+      some(days) => growth.is_due_in(days, need, heat, celsius)
+      none => heat + growth.heat_per_day(celsius) * development.longest_forecast < need
+    }
+  }
+
+  Spread { due: arrays.map(@degree_days, need => growth.days_to_reach(need, heat, celsius)) }
+}
+
+pub fn Spread.due_day(self) -> Int? { @due[9] }
+
+pub fn Spread.twentieths_on(self, day: Int) -> Twentieths { @due.count(due => due == day) }
+
+// Returns the days that some twentieth is due on.
+pub fn Spread.days(self) -> List<Int> {
+  claim every second in 0..result.size {
+    every first in 0..second { result[first] < result[second] }
+  }
+
+  var days = List<Int>()
+  for due in @due {
+    if due is some(day) and (days.is_empty() or days[days.size - 1] < day) { days.push(day) }
+  }
+
+  days
 }
