@@ -6,7 +6,7 @@ import ./access
 import ./census { Count }
 import ./development { DegreeDays, FirstStage, Growth, Reading, Stay }
 import ./emergence { Departure, History }
-import ./forecast { Brood }
+import ./forecast { Brood, Turnout, Turnouts }
 import ./timing { Timing }
 
 data Developing is Row { batch_id: Int, tray_id: Int, living: Count, first_stage: FirstStage }
@@ -27,6 +27,10 @@ pub fn load(edit tx: Tx, growth: Growth, needs: Timing, today: Date) -> List<Bro
     latest = past.readings.get(incubator_id)?.last() else panic("every incubator has a reading")
     history = emergences.get(tray.tray_id) else History {}
     first_heat = growth.heat_to_begin(tray.first_stage)
+    turnouts = history.diary.days.sorted_by(((day, _)) => day).map(((day, adults)) => {
+      Turnout { heat: first_heat + past.heat_before(growth, tray.tray_id, day), adults }
+    })
+
     Brood {
       batch_id: tray.batch_id,
       tray_id: tray.tray_id,
@@ -34,6 +38,7 @@ pub fn load(edit tx: Tx, growth: Growth, needs: Timing, today: Date) -> List<Bro
       celsius: latest.celsius,
       count: tray.living,
       emerged: history.emerged,
+      turnouts: Turnouts { count: history.diary.count, days: turnouts },
       has_begun_to_emerge: history.last_emerged_on is not none,
       heat: first_heat + past.heat_before(growth, tray.tray_id, today),
       is_overdue: forecast.is_overdue(needs, today, history.last_emerged_on, day => {

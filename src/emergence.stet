@@ -9,7 +9,11 @@ import ./census { Count, PositiveCount }
 // A number of adults, which a split may have divided.
 pub type Emerged = Decimal(6) where 0 <= it <= 1_000_000
 
-pub data History { emerged: Emerged = 0, last_emerged_on: Date? = none }
+// The adults that came out on each day, for a tray with `count` insects still developing. A split
+// leaves it as it is in both trays, so that rounding can't make their shares of it add up to more.
+pub data Diary { count: Count = 0, days: List<(Date, Emerged)> = [] }
+
+pub data History { emerged: Emerged = 0, last_emerged_on: Date? = none, diary: Diary = Diary {} }
 
 // An entry that took developing insects from a tray. Only a split has a new tray.
 pub data Departure {
@@ -78,6 +82,7 @@ spec fn has_shares(
 pub spec fn are_shares(left: History, moved: History, staying: Int, taken: PositiveCount) -> Bool {
   staying >= 0
     and moved.last_emerged_on == left.last_emerged_on
+    and moved.diary == left.diary
     and moved.emerged.units
       == (left.emerged.units + moved.emerged.units) * taken / (staying + taken)
 }
@@ -136,6 +141,8 @@ fn Tally.after_all(self, ordered: [Departure]) -> Tally {
       taken = share_of(tally.history.emerged, departure.count, tally.count)
       tally.split_off.push((new_tray_id, History { ..tally.history, emerged: taken }))
       tally.history.emerged -= taken
+    } else {
+      tally.history.diary.add(departure, tally.count)
     }
 
     tally.count -= departure.count
@@ -174,6 +181,19 @@ fn in_order(recorded: [Departure]) -> List<Departure> {
 fn History.add_adults(edit self, count: Count, day: Date) {
   @emerged += Emerged.units(count * 1_000_000)
   @last_emerged_on = max(@last_emerged_on else day, day)
+}
+
+// Notes insects that have left a tray of `count` for good, after taking its share from any splits.
+fn Diary.add(edit self, departure: Departure, count: Count) {
+  if count < @count {
+    @days = @days.map(((day, adults)) => (day, share_of(adults, count, @count)))
+  }
+
+  @count = count - departure.count
+  if not departure.is_emergence { return }
+
+  if @days.last()?.0 != departure.day { @days.push((departure.day, 0)) }
+  @days[@days.size - 1].1 += Emerged.units(departure.count * 1_000_000)
 }
 
 // Returns the share that goes with `taken` of a tray's `count` developing insects.

@@ -11,9 +11,12 @@ fn split(tray_id: Int, count: PositiveCount, on: Int, new_tray_id: Int) -> Depar
 test "a split of a split takes its share of the adults that its parent inherited" {
   departures = [emerged(1, 20, 0), split(1, 60, 1, 2), emerged(2, 10, 2), split(2, 10, 3, 3)]
   found = histories(departures, Map.of_pairs([(1, 20), (2, 40), (3, 10)]))
-  expect found.get(1) == History { emerged: 5, last_emerged_on: day(0) }
-  expect found.get(2) == History { emerged: 20, last_emerged_on: day(2) }
-  expect found.get(3) == History { emerged: 5, last_emerged_on: day(2) }
+
+  first = Diary { count: 80, days: [(day(0), 20)] }
+  second = Diary { count: 50, days: [(day(0), 15), (day(2), 10)] }
+  expect found.get(1) == History { emerged: 5, last_emerged_on: day(0), diary: first }
+  expect found.get(2) == History { emerged: 20, last_emerged_on: day(2), diary: second }
+  expect found.get(3) == History { emerged: 5, last_emerged_on: day(2), diary: second }
 }
 
 type FewDays = Int where 0 <= it <= 3

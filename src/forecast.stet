@@ -9,6 +9,12 @@ import ./emergence { Emerged, History }
 import ./survival { Chance, Survival }
 import ./timing { Spread, Timing }
 
+// Adults that came out on a day when their tray had this much heat.
+pub data Turnout { heat: DegreeDays, adults: Emerged }
+
+// A tray's `emergence.Diary`, with the heat of each day, in order.
+pub data Turnouts { count: Count = 0, days: List<Turnout> = [] }
+
 // The insects in one tray that haven't emerged yet.
 pub data Brood {
   batch_id: Int,
@@ -17,6 +23,7 @@ pub data Brood {
   celsius: Celsius,
   count: Count,
   emerged: Emerged,  // Their share of the adults that have come out, here or before a split.
+  turnouts: Turnouts = Turnouts {},
   has_begun_to_emerge: Bool,
   heat: DegreeDays,
   is_overdue: Bool,
@@ -44,12 +51,14 @@ pub fn Brood.days_to_emerge(self, growth: Growth) -> Int? {
 }
 
 // Returns each insect's chance of becoming an adult, less the keeper's margin.
-//
+pub fn chance_to_emerge(colony: Colony, rates: Survival, heat: DegreeDays) -> Chance {
+  colony.with_margin(full_chance(colony.growth, rates, heat))
+}
+
 // Dead larvae are seen as they die, so only the rest of that stage's losses are still to come. Dead
 // eggs and pupae only show when the others hatch or emerge.
-pub fn chance_to_emerge(colony: Colony, rates: Survival, heat: DegreeDays) -> Chance {
-  growth = colony.growth
-  colony.with_margin(match growth.stage_at(heat) {
+fn full_chance(growth: Growth, rates: Survival, heat: DegreeDays) -> Chance {
+  match growth.stage_at(heat) {
     :egg => rates.egg_to_adult()
     :larva => {
       loss = 10_000 - rates.larva.units
@@ -58,7 +67,7 @@ pub fn chance_to_emerge(colony: Colony, rates: Survival, heat: DegreeDays) -> Ch
       survival.both(Chance.units(10_000 - to_come), rates.pupa)
     }
     :pupa | :adult => rates.pupa
-  })
+  }
 }
 
 // Adults that have emerged use up the forecast, so that the dead pupae they leave aren't counted
@@ -81,34 +90,73 @@ fn Brood.still_to_emerge(self, chance: Chance) -> Int {
 
 // ## Day by day
 
+// A forecast is worked out exactly, in parts of an adult. They allow for the six decimal places of
+// `Emerged`, the four of a chance, and twentieths.
+type Parts = Int where 0 <= it <= 1_000_000 * parts_per_moth
+
+const parts_per_moth = 1_000_000 * 10_000 * 20
+
+fn parts_of(adults: Emerged) -> Parts { adults.units * 200_000 }
+
 // What a brood is expected to give, if its incubator stays as it is.
-pub data Forecast { spread: Spread, chance: Chance, count: Count, emerged: Emerged }
+pub data Forecast {
+  spread: Spread,
+  chance: Chance,
+  full_chance: Chance,  // This one has no margin taken off.
+  count: Count,
+  emerged: Emerged,
+  in_margin: Parts,  // Of the adults that have emerged, these only made up the margin.
+}
 
 pub fn Brood.forecast(self, colony: Colony, rates: Survival, needs: Timing) -> Forecast {
+  full = full_chance(colony.growth, rates, @heat)
+  chance = colony.with_margin(full)
   Forecast {
     spread: if @is_overdue { Spread {} } else { needs.spread(colony.growth, @heat, @celsius) },
-    chance: chance_to_emerge(colony, rates, @heat),
+    chance,
+    full_chance: full,
     count: @count,
     emerged: @emerged,
+    in_margin: share_of(@turnouts.in_margin(needs, chance, full), @count, @turnouts.count),
   }
 }
 
-// A forecast is worked out exactly, in parts of an adult. They allow for the six decimal places of
-// `emerged`, the four of a chance, and twentieths.
-const parts_per_moth = 1_000_000 * 10_000 * 20
+// Each day's adults first make up what was forecast up to that day, and then the margin on that.
+// Returns those that went to a margin.
+fn Turnouts.in_margin(self, needs: Timing, chance: Chance, full: Chance) -> Parts {
+  brood = @count * 1_000_000 + @days.sum(day => day.adults.units)
+  var seen = 0, in_margin = 0
+  for Turnout { heat, adults } in @days {
+    seen += parts_of(adults)
+    due = brood * needs.degree_days.count(need => need <= heat)
+    beyond_forecast = min(seen, due * full.units) - due * chance.units
+    in_margin += (beyond_forecast - in_margin).clamp(0, parts_of(adults))
+  }
 
-// Returns the parts that each twentieth of the whole brood gives, including those that have
-// emerged.
-fn Forecast.per_twentieth(self) -> Int { (@count * 1_000_000 + @emerged.units) * @chance.units }
+  in_margin
+}
+
+// Returns the share that goes with `count` of the developing insects, of which there were `of_all`.
+fn share_of(parts: Parts, count: Count, of_all: Count) -> Parts {
+  if count >= of_all { parts } else { Int(i128(parts) * count / of_all) }
+}
+
+// Returns the parts that each twentieth of the brood gives, counting those that have emerged.
+fn Forecast.per_twentieth(self, chance: Chance) -> Int {
+  (@count * 1_000_000 + @emerged.units) * chance.units
+}
 
 // Adults that have emerged use up the forecast, so that the dead pupae they leave aren't counted
 // on.
-fn Forecast.parts_left(self) -> Int { max(@per_twentieth() * 20 - @emerged.units * 200_000, 0) }
+fn Forecast.parts_left(self) -> Int {
+  in_all = min(@per_twentieth(@chance) * 20 + @in_margin, @per_twentieth(@full_chance) * 20)
+  max(in_all - parts_of(@emerged), 0)
+}
 
 // Adults come off today and the days before, and only then off the later days, in proportion.
 pub fn Forecast.moths_on(self, day: Int) -> Size {
   due_later = 20 - @spread.twentieths_on(0)
-  later = min(@parts_left(), @per_twentieth() * due_later)
+  later = min(@parts_left(), @per_twentieth(@chance) * due_later)
   if day == 0 { return (@parts_left() - later) / parts_per_moth }
   if later == 0 { return 0 }
 

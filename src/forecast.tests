@@ -44,3 +44,48 @@ test "only the twentieths that are due within a year are counted on" {
   expect Brood { ..brood(1, 200, 41), celsius: 4 }.days() == [(0, 40)]
   expect Brood { ..brood(1, 200, 38), celsius: 10.1 }.days() == [(315, 8), (345, 8)]
 }
+
+// Returns a tray of 200 on its 42nd day, once these adults have come out on the days up to then.
+fn after_turnouts(adults: [Int]) -> Brood {
+  days = List.filled_by(adults.size, at => Turnout {
+    heat: hawkmoth.heat_per_day(25) * (43 - adults.size + at),
+    adults: Emerged.units(adults[at] * 1_000_000),
+  })
+
+  count = 200 - adults.sum()
+  emerged = Emerged.units(adults.sum() * 1_000_000)
+  Brood { ..brood(1, count, 42), emerged, turnouts: Turnouts { count, days } }
+}
+
+test "adults can make up the margin of their own day or an earlier one, but not a later one's" {
+  expect after_turnouts([45, 10]).days() == [(0, 30), (1, 40), (2, 40)]
+  expect after_turnouts([0, 90]).days() == [(0, 0), (1, 40), (2, 40)]
+  expect after_turnouts([45, 0, 0]).days() == [(0, 36), (1, 40), (2, 40)]
+  expect after_turnouts([65, 0]).days() == [(0, 20), (1, 40), (2, 40)]
+  expect after_turnouts([100, 0]).days() == [(0, 0), (1, 33), (2, 33)]
+}
+
+type Few = Int where 0 <= it <= 50
+
+test "the forecast is what following each adult gives" (adults: [Few; 4]) {
+  // These are in half moths. The first two days have nothing due, and the others 40.5 and 4.5.
+  var forecast = 0, margin = 0, too_many = 0
+  for at, count in adults {
+    if at >= 2 {
+      forecast += 81
+      margin += 9
+    }
+
+    while too_many > 0 and forecast > 0 {
+      too_many -= 1
+      forecast -= 1
+    }
+
+    for _ in 0..count * 2 {
+      if forecast > 0 { forecast -= 1 } else if margin > 0 { margin -= 1 } else { too_many += 1 }
+    }
+  }
+
+  later = max(162 - too_many, 0) / 4
+  expect after_turnouts(adults).days() == [(0, forecast / 2), (1, later), (2, later)]
+}

@@ -890,6 +890,23 @@ test "a tray emerges over several days, and a split shares each of them" {
   })
 }
 
+test "adults that only make up the margin don't lower a later day, and any more do" {
+  with_server(() => {
+    set_spread()
+    _ = (add_incubator("A", 25), enter("pupae", 200, days_ago: 20))
+    expect emergence(1) == [(0, 81), (1, 40), (2, 40)]
+    emerge_ago(1, 45, 1)
+    expect emergence(1) == [(0, 40), (1, 40), (2, 40)]
+    emerge_ago(1, 45, 0)
+    expect emergence(1) == [(1, 40), (2, 40)]
+    emerge_ago(1, 20, 0)
+    expect emergence(1) == [(1, 30), (2, 30)]
+
+    _ = record(1, "splits", `{"count":30}`)
+    expect emergence(1, 0) == [(1, 20), (2, 20)] and emergence(1, 1) == [(1, 10), (2, 10)]
+  })
+}
+
 test "late adults are expected today, until the last twentieth is overdue" {
   with_server(() => {
     set_spread()

@@ -15,6 +15,7 @@ pub proof fn split_keeps_the_adults(inherited: History, recorded: [Departure], l
       and after.split_off[..after.split_off.size - 1] == before.split_off
       and after.history.emerged.units + moved.emerged.units == before.history.emerged.units
       and after.history.last_emerged_on == before.history.last_emerged_on
+      and after.history.diary == before.history.diary
   }
 
   split_goes_last(recorded)
@@ -49,6 +50,7 @@ proof fn last_step(start: Tally, ordered: [Departure]) {
       and after.split_off[..after.split_off.size - 1] == before.split_off
       and after.history.emerged.units + moved.emerged.units == before.history.emerged.units
       and after.history.last_emerged_on == before.history.last_emerged_on
+      and after.history.diary == before.history.diary
   }
 
   spec earlier = ordered[..ordered.size - 1]
