@@ -6,6 +6,7 @@ import ./development { Growth }
 import ./forecast { Brood }
 import ./lab { Adults, Booking, Lab }
 import ./survival { Survival }
+import ./timing { Timing }
 
 // At 25 °C these are eggs for 4 days, larvae for 18 and pupae for 20.
 pub const hawkmoth = Growth {
@@ -52,7 +53,9 @@ pub fn brood(tray_id: Int, count: Count, days_old: Int) -> Brood {
 }
 
 // An empty lab on a Monday.
-pub fn plain_lab() -> Lab { Lab { colony: plain_colony, rates: even_odds, monday: 0 } }
+pub fn plain_lab() -> Lab {
+  Lab { colony: plain_colony, rates: even_odds, timing: Timing(hawkmoth, []), monday: 0 }
+}
 
 pub fn adults(tray_id: Int, count: Count, days_old: Int) -> Adults {
   Adults { batch_id: tray_id, tray_id, day: -days_old, count }

@@ -45,11 +45,6 @@ pub fn is_overdue(
   heat_before(cutoff) >= needs.last()
 }
 
-// Returns the days until they emerge if they stay where they are, or none if they aren't expected.
-pub fn Brood.days_to_emerge(self, growth: Growth) -> Int? {
-  if @is_overdue { none } else { growth.days_to_emerge(@heat, @celsius) }
-}
-
 // Returns each insect's chance of becoming an adult, less the keeper's margin.
 pub fn chance_to_emerge(colony: Colony, rates: Survival, heat: DegreeDays) -> Chance {
   colony.with_margin(full_chance(colony.growth, rates, heat))
@@ -68,24 +63,6 @@ fn full_chance(growth: Growth, rates: Survival, heat: DegreeDays) -> Chance {
     }
     :pupa | :adult => rates.pupa
   }
-}
-
-// Adults that have emerged use up the forecast, so that the dead pupae they leave aren't counted
-// on.
-pub fn Brood.expected_adults(self, chance: Chance) -> Size {
-  // No more adults are counted on than there are insects.
-  claim result <= @count
-
-  // It's their expected survivors, rounded down, or fewer once some have come out.
-  claim result * 10_000 <= @count * chance.units
-  claim if @emerged == 0 { @count * chance.units < (result + 1) * 10_000 }
-
-  max(@still_to_emerge(chance), 0) / 10_000_000_000
-}
-
-// It has ten decimal places: six from `emerged`, and four from the chance.
-fn Brood.still_to_emerge(self, chance: Chance) -> Int {
-  @count * 1_000_000 * chance.units - @emerged.units * (10_000 - chance.units)
 }
 
 // ## Day by day
@@ -168,14 +145,17 @@ pub fn Forecast.lots(self) -> List<Lot> {
   @spread.days().map(day => Lot { day, moths: @moths_on(day) })
 }
 
-// Splitting a tray never adds an adult to the forecast, and loses at most one to rounding. What it
-// requires is what `emergence.histories` and `emergence.split_keeps_the_adults` claim.
+// Splitting a tray never adds a moth to any day, and loses at most one of each day's to rounding.
+// What it requires is what `emergence.histories` and `emergence.split_keeps_the_adults` claim.
 pub proof fn split_keeps_the_forecast(
   whole: Brood,
   taken: PositiveCount,
   old_tray: History,
   new_tray: History,
-  chance: Chance,
+  colony: Colony,
+  rates: Survival,
+  needs: Timing,
+  day: Int,
 ) {
   require taken <= whole.count
     and emergence.are_shares(old_tray, new_tray, whole.count - taken, taken)
@@ -183,21 +163,9 @@ pub proof fn split_keeps_the_forecast(
 
   spec moved = Brood { ..whole, count: taken, emerged: new_tray.emerged }
   spec left = Brood { ..whole, count: whole.count - taken, emerged: old_tray.emerged }
-  spec before = whole.expected_adults(chance)
-  claim before - 1 <= moved.expected_adults(chance) + left.expected_adults(chance) <= before
-
-  // A part's forecast is its share of the whole, give or take a millionth of an adult.
-  spec all = whole.still_to_emerge(chance)
-  spec (gone, kept) = (moved.still_to_emerge(chance), left.still_to_emerge(chance))
-  spec error = whole.emerged.units * taken - moved.emerged.units * whole.count
-  prove 0 <= error < whole.count
-  prove gone * whole.count == all * taken + error * (10_000 - chance.units)
-  prove kept * whole.count == all * left.count - error * (10_000 - chance.units)
-  prove 0 <= error * (10_000 - chance.units) <= 9_999 * whole.count
-
-  // So if one part's is below zero and isn't counted, the other's is under one adult.
-  prove if gone < 0 { all < 0 and kept <= 0 }
-  prove if kept < 0 { kept >= -9_999 or all < 0 }
-  prove if kept < 0 { left.count >= 1 and all <= 9_999 * whole.count }
-  prove if kept < 0 { gone < 10_000_000_000 }
+  claim if whole.forecast(colony, rates, needs) returns before
+      and moved.forecast(colony, rates, needs) returns gone
+      and left.forecast(colony, rates, needs) returns kept {
+    before.moths_on(day) - 1 <= gone.moths_on(day) + kept.moths_on(day) <= before.moths_on(day)
+  }
 }

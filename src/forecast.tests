@@ -9,6 +9,10 @@ test "the chance of emerging rises as the losses are left behind" {
   expect chance_to_emerge(Colony { ..plain_colony, margin_percent: 10 }, rates, 330) == 0.81
 }
 
+fn Brood.expected_adults(self, chance: Chance) -> Int {
+  @forecast(plain_colony, Survival { ..even_odds, pupa: chance }, Timing(hawkmoth, [])).moths_on(0)
+}
+
 expect brood(1, 100, 42).expected_adults(0.9) == 90
 expect Brood { ..brood(1, 20, 42), emerged: 80 }.expected_adults(0.9) == 10
 expect Brood { ..brood(1, 5, 42), emerged: 95 }.expected_adults(0.9) == 0

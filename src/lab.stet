@@ -5,9 +5,10 @@ import ./allocation { Lot, Need, Window }
 import ./census { Count }
 import ./colony { Ages, Colony }
 import ./eggs { Rearing }
-import ./forecast { Brood }
+import ./forecast { Brood, Forecast }
 import ./moves { Shelf }
-import ./survival { Chance, Survival }
+import ./survival { Survival }
+import ./timing { Timing }
 
 // Living adults that emerged in one tray on one day.
 pub data Adults { batch_id: Int, tray_id: Int, day: Int, count: Count }
@@ -22,6 +23,7 @@ pub type ThisMonday = Int where -6 <= it <= 0
 pub data Lab {
   colony: Colony,
   rates: Survival,
+  timing: Timing,
   monday: ThisMonday,
   bred_this_week: Size = 0,
   broods: List<Brood> = [],
@@ -49,7 +51,7 @@ pub data Source { batch_id: Int, tray_id: Int, lot: Lot, origin: Origin }
 
 pub fn Source.is_forecast(self) -> Bool { @origin is :brood(_) }
 
-// Whether it's some of the lab's adults as they were counted, or a brood as it's forecast.
+// Whether it's some of the lab's adults as they were counted, or a brood's day as it's forecast.
 pub spec fn Lab.has_source(self, source: Source) -> Bool {
   match source.origin {
     :adults(at) => @adults.get(at) is some(cage)
@@ -59,25 +61,21 @@ pub spec fn Lab.has_source(self, source: Source) -> Bool {
     :brood(at) => @broods.get(at) is some(brood)
       and source.tray_id == brood.tray_id
       and not brood.is_overdue
-      and @colony.growth.is_due_in(
-        source.lot.day,
-        @colony.growth.heat_to_emerge(),
-        brood.heat,
-        brood.celsius,
-      )
-      and source.lot.moths == brood.expected_adults(@chance_of(brood))
+      and @forecast_of(brood).spread.twentieths_on(source.lot.day) > 0
+      and source.lot.moths == @forecast_of(brood).moths_on(source.lot.day)
   }
 }
 
 pub spec fn has_no_repeats(supply: [Source]) -> Bool {
   every second in 0..supply.size {
-    every first in 0..second { supply[first].origin != supply[second].origin }
+    every first in 0..second {
+      supply[first].origin != supply[second].origin
+        or supply[first].lot.day != supply[second].lot.day
+    }
   }
 }
 
-pub fn Lab.chance_of(self, brood: Brood) -> Chance {
-  forecast.chance_to_emerge(@colony, @rates, brood.heat)
-}
+pub fn Lab.forecast_of(self, brood: Brood) -> Forecast { brood.forecast(@colony, @rates, @timing) }
 
 pub fn lots_of(supply: [Source]) -> List<Lot> { supply.map(source => source.lot) }
 
@@ -96,14 +94,9 @@ pub fn Lab.supply(self) -> List<Source> {
       @has_source(source) and if source.origin is :brood(earlier) { earlier < at }
     }
 
-    day = brood.days_to_emerge(@colony.growth) else continue
-    lot = Lot { day, moths: brood.expected_adults(@chance_of(brood)) }
-    sources.push(Source {
-      batch_id: brood.batch_id,
-      tray_id: brood.tray_id,
-      lot,
-      origin: :brood(at),
-    })
+    sources.append(@forecast_of(brood).lots().map(lot => {
+      Source { batch_id: brood.batch_id, tray_id: brood.tray_id, lot, origin: :brood(at) }
+    }))
   }
 
   sources.sort_by_int(source => source.lot.day)

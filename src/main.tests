@@ -39,7 +39,7 @@ fn from_saturday(days: Int) -> Text { "{fixtures.day(5 + days)}" }
 
 fn from_today(days: Int) -> Text { "{calendar.after(lab_today(), days)}" }
 
-fn lab_today() -> Date { json.parse(plan().body).at("today").decode<Date>() }
+fn lab_today() -> Date { zone.Zone.new_utc().to_local(Clock.now()).date }
 
 fn with_token(name: Str, token: Str) -> TestClient {
   as_user(name).with_header("authorization", "Bearer {token}")
@@ -569,7 +569,7 @@ test "a batch is forgotten after two years" {
 
 // Puts a batch in incubator 1. `field` is "eggs", "larvae" or "pupae".
 fn enter(field: Str, count: Int, days_ago: Int) -> Reply {
-  body = json.object().put(field, count).put("day", "{fixtures.day(-days_ago)}")
+  body = json.object().put(field, count).put("day", from_today(-days_ago))
   keeper().post("/batches", body.put("incubator_id", 1).finish())
 }
 
@@ -887,6 +887,53 @@ test "a tray emerges over several days, and a split shares each of them" {
     expect emergence(1, 0) == [(9, 30), (10, 30), (11, 30), (12, 30)]
     expect emergence(1, 1) == [(9, 10), (10, 10), (11, 10), (12, 10)]
     expect enter("pupae", 4, days_ago: 10).json_at("trays.0.estimate.emergence") == "[]"
+  })
+}
+
+// These scenes start on Sunday 2027-03-07, with a spread and one incubator at 25 °C.
+fn on_sunday(scene: fn()) {
+  with_server(() => {
+    skip_days(6)
+    set_spread()
+    _ = add_incubator("A", 25)
+    scene()
+  })
+}
+
+fn book_ages(moths: Int, min_age: Int, max_age: Int, in_days: Int) {
+  body = json.object().put("title", "Flight").put("day", from_today(in_days)).put("moths", moths)
+  ages = json.object().put("min_age", min_age).put("max_age", max_age)
+  expect keeper().post("/experiments", body.object("ages", ages).finish()).status() == 201
+}
+
+// Returns the moths that are assigned to the first experiment, with the days until they emerge.
+fn assigned_days() -> List<(Int, Int)> {
+  (today, planned) = (lab_today(), json.parse(plan().body))
+  planned.at("experiments").item(0).at("trays").items().map(share => {
+    (time.days_between(today, share.at("emerge_on").decode<Date>()), share.at("moths").int())
+  })
+}
+
+test "a booking is only assigned the days of a tray that are of its ages" {
+  on_sunday(() => {
+    _ = enter("pupae", 200, days_ago: 10)
+    book_ages(100, 0, 1, in_days: 10)
+    expect assigned_days() == [(9, 40), (10, 40)]
+    expect plan().int_at("experiments.0.to_set_aside") == 103
+  })
+}
+
+test "a flight may take the breeders that a tray's first day can replace, and no more" {
+  with_server(() => {
+    // Tray 2 is due on Sunday, which is too late for this week.
+    set_up_flight_day()
+    _ = enter("pupae", 80, days_ago: 14)
+    expect fly(30).text_at("code") == "reserved_for_breeding"
+
+    set_spread()
+    expect emergence(2) == [(5, 16), (6, 16), (7, 16), (8, 16)]
+    expect fly(46).text_at("error") == "5 of those moths are reserved as breeders, which leaves 45."
+    expect fly(45).status() == 201
   })
 }
 

@@ -4,7 +4,7 @@ import sql { Row }
 import ./census { Count }
 import ./colony { Limits }
 import ./development { Celsius, Growth }
-import ./forecast { Brood }
+import ./forecast { Brood, Forecast }
 import ./lab { Lab }
 import ./survival { Chance }
 
@@ -16,8 +16,11 @@ pub Shelf is Json, Row
 // give.
 pub data Help { need: Size, count: Count, moths: Size }
 
-// A tray's developing insects, and the chance that each has of becoming an adult.
-pub data Tray { brood: Brood, chance: Chance }
+// A tray's developing insects, and what they'd give if they all stayed.
+pub data Tray { brood: Brood, forecast: Forecast }
+
+// Returns the chance that each of them has of becoming an adult.
+pub fn Tray.chance(self) -> Chance { @forecast.chance }
 
 // It's too late to steer a tray whose adults have begun to emerge, or should have.
 pub fn Tray.is_movable(self) -> Bool { not @brood.has_begun_to_emerge and not @brood.is_overdue }
@@ -94,7 +97,7 @@ pub type Moves {
         @shelves[move.to].celsius,
       )
       and every help in move.helps {
-        help.moths * 10_000 <= help.count * @trays[move.from].chance.units
+        help.moths * 10_000 <= help.count * @trays[move.from].chance().units
       }
   }
 
@@ -105,7 +108,7 @@ pub spec fn Moves.is_for(self, state: Lab) -> Bool {
     and @shelves == state.shelves
     and @trays.size == state.broods.size
     and every at, tray in @trays {
-      tray.brood == state.broods[at] and tray.chance == state.chance_of(tray.brood)
+      tray.brood == state.broods[at] and tray.forecast == state.forecast_of(tray.brood)
     }
 }
 
@@ -123,7 +126,7 @@ pub fn Moves.new(state: Lab) -> Moves {
     limits: state.colony.limits,
     growth: state.colony.growth,
     shelves: state.shelves,
-    trays: state.broods.map(brood => Tray { brood, chance: state.chance_of(brood) }),
+    trays: state.broods.map(brood => Tray { brood, forecast: state.forecast_of(brood) }),
     list: [],
     unmoved: state.broods.map(brood => brood.count),
     arrivals: List.filled(state.shelves.size, 0),
@@ -137,13 +140,18 @@ pub spec fn Moves.moths_on(self, day: Int) -> Int {
   @list.sum(move => if move.day == day { move.moths() } else { 0 })
 }
 
-// Returns the adults that are expected of the insects that stay in a tray.
-pub fn Moves.moths_left_in(self, at: Size) -> Size {
+// Returns the adults that are expected on a day, of the insects that stay in a tray.
+pub fn Moves.moths_left_on(self, at: Size, day: Int) -> Size {
   require at < @trays.size
 
   claim never panics
 
-  Brood { ..@trays[at].brood, count: @unmoved[at] }.expected_adults(@trays[at].chance)
+  Forecast { ..@trays[at].forecast, count: @unmoved[at] }.moths_on(day)
+}
+
+// Returns the adults that are expected in all, of the insects that stay in a movable tray.
+pub fn Moves.moths_left_in(self, at: Size) -> Size {
+  survival.survivors(@unmoved[at], @trays[at].chance())
 }
 
 // Unless the whole tray goes, they're split into a new one.
@@ -203,7 +211,7 @@ pub fn Moves.add_held(edit self, at: Size, count: Size) {
 // Whether the move's tray has enough insects left for this many more moths.
 pub spec fn Moves.can_give(self, at: Int, moths: Int) -> Bool {
   @list.get(at) is some(move)
-    and moths * 10_000 <= @unmoved[move.from] * @trays[move.from].chance.units
+    and moths * 10_000 <= @unmoved[move.from] * @trays[move.from].chance().units
 }
 
 // Has a move that's listed take enough more insects to give a need these moths.
@@ -216,7 +224,7 @@ pub fn Moves.add_help(edit self, at: Size, need: Size, moths: Size) {
   }
 
   from = @list[at].from
-  count = survival.needed_for(moths, @trays[from].chance)
+  count = survival.needed_for(moths, @trays[from].chance())
   @unmoved[from] -= count
   @list[at].helps.push(Help { need, count, moths })
 }

@@ -88,10 +88,11 @@ pub fn make_plan(state: Lab) -> Plan {
   // The claims of its moves are about the colony's own limits, and the lab's incubators and trays.
   claim result.moves.is_for(state)
 
-  // The insects that its moves leave in a tray are expected to give all that's assigned from it.
+  // The insects that its moves leave in a tray are expected to give all that's assigned from it,
+  // on each day.
   claim every at, source in sources {
     if source.origin is :brood(tray) {
-      result.assigned_from(at) <= result.moves.moths_left_in(tray)
+      result.assigned_from(at) <= result.moves.moths_left_on(tray, source.lot.day)
     }
   }
 

@@ -405,7 +405,7 @@ fn Season.develop(edit self) {
 
     if chance != before {
       living = match @luck {
-        :worst => survival.needed_for(tray.expected_adults(before), chance)
+        :worst => survival.needed_for(survival.survivors(tray.count, before), chance)
         :fair => (tray.count * before.units).ceil_div(chance.units)
       }
 
@@ -416,7 +416,7 @@ fn Season.develop(edit self) {
     if tray.heat < growth.heat_to_emerge() { continue }
 
     count = match @luck {
-      :worst => tray.expected_adults(chance)
+      :worst => survival.survivors(tray.count, chance)
       :fair => (tray.count * rates.pupa.units).ceil_div(10_000)
     }
 
@@ -879,7 +879,7 @@ fn is_a_move_missed(take state: Lab) -> Bool {
     if trays >= capacity { continue }
 
     for at, tray in moved.broods {
-      count = survival.needed_for(2, moved.chance_of(tray))
+      count = survival.needed_for(2, moved.forecast_of(tray).chance)
       if count > tray.count { continue }
 
       var tried = copy moved

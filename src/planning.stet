@@ -40,6 +40,7 @@ pub fn load_lab(edit tx: Tx, today: Date) -> Lab {
   Lab {
     colony: learned.colony,
     rates: learned.rates,
+    timing: learned.timing,
     monday: time.days_between(today, today.monday()),
     bred_this_week,
     broods: learned.broods,

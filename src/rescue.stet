@@ -19,8 +19,8 @@ pub type Rescue {
   pub readonly held: List<Demand> = [],
   rearing: Rearing,
 
-  // These are by the position of their tray. One that's held in the cold has no lot.
-  lots: List<Size?>,
+  // These are by the position of their tray. It has a lot for each day that it's due to give some.
+  lots: List<List<Size>>,
   suits_experiment: List<Bool>,
 
   // The trays that can be moved, most developed first, and the shelves that began with room.
@@ -38,13 +38,15 @@ pub type Rescue {
     at < @moves.list.size and @moves.list[at].from == choice.tray
   }
 
-// Whether `lots` gives the position in the supply of each tray that's there, and of no other.
-spec fn are_lots_in(lots: [Size?], supply: [Source]) -> Bool {
+// Whether `lots` gives the positions in the supply of each tray's days, and of no others.
+spec fn are_lots_in(lots: [List<Size>], supply: [Source]) -> Bool {
   (every at, source in supply {
-    if source.origin is :brood(tray) { tray < lots.size and lots[tray] is some(lot) and lot == at }
+    if source.origin is :brood(tray) {
+      tray < lots.size and any lot in lots[tray] { lot == at }
+    }
   })
-    and every tray, lot in lots {
-      if lot is some(at) {
+    and every tray, its_lots in lots {
+      every at in its_lots {
         at < supply.size and supply[at].origin is :brood(its) and its == tray
       }
     }
@@ -74,11 +76,13 @@ spec fn Rescue.follows(self, earlier: Rescue) -> Bool {
     }
 }
 
-// Whether the insects that stay in each tray are expected to give all that's left of its lot.
+// Whether the insects that stay in each tray are expected to give all that's left of its lots.
 pub spec fn Rescue.leaves_enough(self, shared_out: Allocation) -> Bool {
-  every tray, lot in @lots {
-    if lot is some(at) {
-      at < shared_out.stocks.size and shared_out.stocks[at].left() <= @moves.moths_left_in(tray)
+  every tray, its_lots in @lots {
+    every at in its_lots {
+      at < shared_out.stocks.size
+        and shared_out.stocks[at].left()
+          <= @moves.moths_left_on(tray, shared_out.stocks[at].lot.day)
     }
   }
 }
@@ -87,15 +91,17 @@ pub fn Rescue.new(state: Lab, supply: [Source], rearing: Rearing) -> Rescue {
   proved require lab.has_no_repeats(supply) and every source in supply { state.has_source(source) }
 
   claim result.is_for(state, supply) and result.held.is_empty()
-  claim every tray, lot in result.lots {
-    if lot is some(at) { supply[at].lot.moths == result.moves.moths_left_in(tray) }
+  claim every tray, its_lots in result.lots {
+    every at in its_lots {
+      supply[at].lot.moths == result.moves.moths_left_on(tray, supply[at].lot.day)
+    }
   }
 
-  var lots = List<Size?>.filled(state.broods.size, none)
+  var lots = List.filled(state.broods.size, List<Size>())
   for at, source in supply {
     invariant lots.size == state.broods.size and are_lots_in(lots, supply[..at])
 
-    if source.origin is :brood(tray) { lots[tray] = at }
+    if source.origin is :brood(tray) { lots[tray].push(at) }
   }
 
   none_yet = Moves(state)
@@ -120,10 +126,9 @@ pub fn Rescue.new(state: Lab, supply: [Source], rearing: Rearing) -> Rescue {
 
 // From now on, a tray that an experiment could use where it is will be the last to be moved.
 pub fn Rescue.consider(edit self, experiments: [Demand], supply: [Source]) {
-  @suits_experiment = @lots.map(lot => {
-    lot is some(at)
-      and experiments.any(experiment => experiment.need.window.has(supply[at].lot.day))
-  })
+  @suits_experiment = @lots.map(its_lots => its_lots.any(at => {
+    experiments.any(experiment => experiment.need.window.has(supply[at].lot.day))
+  }))
 }
 
 // Looks for moves for each need, from the position `first` on, that new eggs would be too late for.
@@ -180,7 +185,7 @@ pub fn Rescue.hold_back(edit self, state: Lab, weeks: [Demand]) {
 
   for move in @moves.list {
     tray = @moves.trays[move.from]
-    moved = survival.survivors(move.count(), tray.chance)
+    moved = survival.survivors(move.count(), tray.chance())
     alike.get_or_insert((tray.brood.heat, @moves.shelves[move.to].celsius), 0) += moved
   }
 
@@ -249,7 +254,9 @@ fn Rescue.help_by_exchange(edit self, edit shared_out: Allocation, need: Size) {
   for choice in @best_first(shared_out, need, tray => @moves.moths_left_in(tray)) {
     if not @has_room_for(choice) { continue }
 
-    if @lots[choice.tray] is some(lot) and not tied_days.has(shared_out.stocks[lot].lot.day) {
+    for lot in @lots[choice.tray] {
+      if tied_days.has(shared_out.stocks[lot].lot.day) { continue }
+
       wanted = @outlook.lacking[need] + 1  // The split may lose one to rounding.
       if not shared_out.free(lot, wanted) { tied_days.add(shared_out.stocks[lot].lot.day) }
     }
@@ -272,9 +279,8 @@ fn Rescue.begin_move(edit self, edit shared_out: Allocation, choice: Choice) -> 
   if @spare_moths(shared_out, choice.tray, held) == 0 { return none }
 
   at = try @listed(choice)
-  expected = @moves.moths_left_in(choice.tray)
   @moves.add_held(at, held)
-  @withdraw_moved(edit shared_out, choice.tray, expected)
+  @withdraw_moved(edit shared_out, choice.tray)
   at
 }
 
@@ -310,10 +316,8 @@ fn Rescue.send(edit self, edit shared_out: Allocation, at: Size, need: Size, mos
   moths = @outlook.offer(need, @moves.list[at].day, most)
   if moths == 0 { return 0 }
 
-  tray = @moves.list[at].from
-  expected = @moves.moths_left_in(tray)
   @moves.add_help(at, need, moths)
-  @withdraw_moved(edit shared_out, tray, expected)
+  @withdraw_moved(edit shared_out, @moves.list[at].from)
   moths
 }
 
@@ -324,7 +328,7 @@ fn Rescue.to_hold(self, choice: Choice) -> Size {
 
   tray = @moves.trays[choice.tray]
   at_risk = @shortage.may_take(tray.brood.heat, @moves.shelves[choice.shelf].celsius)
-  survival.needed_for(at_risk, tray.chance)
+  survival.needed_for(at_risk, tray.chance())
 }
 
 // Returns the position of a choice's move, which it lists if that's new. It's none if there's no
@@ -385,10 +389,11 @@ fn Rescue.best_first(
   })
 }
 
-// Takes out of a tray's lot the moths that it has lost to moves, since it was `expected` to give.
-fn Rescue.withdraw_moved(self, edit shared_out: Allocation, tray: Size, expected: Size) {
-  if @lots[tray] is some(lot) {
-    shared_out.withdraw(lot, expected - @moves.moths_left_in(tray))
+// Takes out of a tray's lots the moths that it has lost to moves.
+fn Rescue.withdraw_moved(self, edit shared_out: Allocation, tray: Size) {
+  for lot in @lots[tray] {
+    Lot { day, moths } = shared_out.stocks[lot].remaining()
+    shared_out.withdraw(lot, moths - @moves.moths_left_on(tray, day))
   }
 }
 
@@ -396,18 +401,23 @@ fn Rescue.withdraw_moved(self, edit shared_out: Allocation, tray: Size, expected
 fn Rescue.spare_moths(self, shared_out: Allocation, tray: Size, held: Size = 0) -> Size {
   claim tray < @moves.trays.size
   claim if result > 0 {
-    result * 10_000 <= (@moves.unmoved[tray] - held) * @moves.trays[tray].chance.units
+    result * 10_000 <= (@moves.unmoved[tray] - held) * @moves.trays[tray].chance().units
   }
 
-  chance = @moves.trays[tray].chance
-  promised = if @lots[tray] is some(lot) {
-    @moves.moths_left_in(tray) - shared_out.stocks[lot].spare
-  } else {
-    0
+  survival.survivors(max(@spare_insects(shared_out, tray) - held, 0), @moves.trays[tray].chance())
+}
+
+// Returns the insects that can leave a movable tray, once enough stay for each day's promises.
+fn Rescue.spare_insects(self, shared_out: Allocation, tray: Size) -> Size {
+  claim tray < @moves.trays.size and result <= @moves.unmoved[tray]
+
+  expected = @moves.trays[tray].forecast
+  var staying = 0
+  for lot in @lots[tray] {
+    Lot { day, moths } = shared_out.stocks[lot].assigned_part()
+    per_insect = expected.chance.units * expected.spread.twentieths_on(day)
+    staying = max(staying, (moths * 200_000).ceil_div(per_insect))
   }
 
-  survival.survivors(
-    max(@moves.unmoved[tray] - survival.needed_for(promised, chance) - held, 0),
-    chance,
-  )
+  max(@moves.unmoved[tray] - staying, 0)
 }
