@@ -328,6 +328,30 @@ fn Allocation.find_exchanges(self, take start: Size, take end: Size, wanted: Siz
   none
 }
 
+// Returns the days whose moths a need with this window could use, whether they suit it or free
+// others that do.
+pub fn Allocation.reach(self, window: Window) -> Window {
+  var reach = window, start = @lots_in(window).0, end = start
+  loop {
+    at = if end < @stocks.size and @stocks[end].lot.day <= reach.last {
+      end += 1
+      end - 1
+    } else if start > 0 and @stocks[start - 1].lot.day >= reach.first {
+      start -= 1
+      start
+    } else {
+      return reach
+    }
+
+    for need, share in @stocks[at].shares {
+      if share == 0 { continue }
+
+      reach.first = min(reach.first, @needs[need].window.first)
+      reach.last = max(reach.last, @needs[need].window.last)
+    }
+  }
+}
+
 // Returns the position of the first lot in the window, and the position after the last.
 fn Allocation.lots_in(self, window: Window) -> (Size, Size) {
   (

@@ -40,11 +40,6 @@ pub data Colony {
 
 pub Colony is Json, Row
 
-// Returns the days from egg to adult at the rearing temperature.
-pub fn Colony.days_to_rear(self) -> Int {
-  @growth.days_to_emerge(0, @rearing_celsius) else panic("a colony's eggs do become adults")
-}
-
 // Takes the margin off a chance.
 pub fn Colony.with_margin(self, chance: Chance) -> Chance {
   survival.both(chance, Chance.units((100 - @margin_percent) * 100))

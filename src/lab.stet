@@ -4,6 +4,7 @@ import sql { Row }
 import ./allocation { Lot, Need, Window }
 import ./census { Count }
 import ./colony { Ages, Colony }
+import ./development
 import ./eggs { Rearing }
 import ./forecast { Brood, Forecast }
 import ./moves { Shelf }
@@ -105,12 +106,7 @@ pub fn Lab.supply(self) -> List<Source> {
 
 // Returns what becomes of eggs that are started now.
 pub fn Lab.rearing(self) -> Rearing {
-  claim @colony.growth.is_due_in(
-    result.days,
-    @colony.growth.heat_to_emerge(),
-    0,
-    @colony.rearing_celsius,
-  )
+  claim result.spread == @timing.spread(@colony.growth, 0, @colony.rearing_celsius)
 
   // Their chance allows for every stage's losses and the margin, and is rounded down by under
   // 0.0003.
@@ -119,7 +115,10 @@ pub fn Lab.rearing(self) -> Rearing {
   claim result.chance.units == 1 or result.chance.units * 10_000_000_000 <= exact
   claim exact < (result.chance.units + 3) * 10_000_000_000
 
-  Rearing { days: @colony.days_to_rear(), chance: forecast.chance_to_emerge(@colony, @rates, 0) }
+  Rearing {
+    spread: @timing.spread(@colony.growth, 0, @colony.rearing_celsius),
+    chance: forecast.chance_to_emerge(@colony, @rates, 0),
+  }
 }
 
 // ## Demand
@@ -214,7 +213,7 @@ pub fn Lab.breeder_demands(self, supply: [Source]) -> List<Demand> {
   claim result.size > weeks_ahead
   claim every week, demand in result { @is_demand_of_week(demand, week) }
 
-  from_eggs = weeks_ahead * 7 + @colony.days_to_rear()
+  from_eggs = weeks_ahead * 7 + (@rearing().days() else development.longest_forecast)
   last_emergence = if supply.last() is some(last) {
     max(last.lot.day, from_eggs)
   } else {

@@ -923,6 +923,31 @@ test "a booking is only assigned the days of a tray that are of its ages" {
   })
 }
 
+// Records all the eggs that the plan asks for today, as one batch.
+fn start_todays_eggs() {
+  due = json.parse(plan().body).at("eggs_to_start").item(0).at("days").item(0)
+  expect due.at("day").text() == from_today(0)
+  _ = enter("eggs", due.at("eggs").int(), days_ago: 0)
+}
+
+test "a start has enough moths of the right age, even once the breeders have taken theirs" {
+  weekday = each(0..7)
+  with_server(() => {
+    skip_days(weekday)
+    set_spread()
+    _ = add_incubator("A", 25)
+    book_ages(30, 2, 4, in_days: 45)
+    if weekday == 0 {
+      expect plan().json_at("experiments.0.start") == `{"day":"2027-03-01","eggs":91}`
+    }
+
+    start_todays_eggs()
+    expect set_aside_and_short("experiments.0") == (33, 0)
+    expect assigned_days().sum(((_, moths)) => moths) == 33
+    expect assigned_days().all(((day, _)) => 41 <= day <= 43)
+  })
+}
+
 test "a flight may take the breeders that a tray's first day can replace, and no more" {
   with_server(() => {
     // Tray 2 is due on Sunday, which is too late for this week.

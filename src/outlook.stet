@@ -72,3 +72,37 @@ pub fn Outlook.offer(edit self, need: Size, day: Int, most: Size) -> Size {
   @lacking[need] -= used
   used
 }
+
+// Offers a need each of these lots. Returns the moths that it takes, and leaves the rest.
+pub fn Outlook.offer_all(edit self, need: Size, edit lots: List<Lot>) -> List<Lot> {
+  claim @shared_out.needs == old @shared_out.needs
+  claim every at, moths in @lacking {
+    moths == (old @lacking)[at] - if at == need { result.sum(lot => lot.moths) } else { 0 }
+  }
+
+  claim every day: Int {
+    @moths_on(day) == (old self).moths_on(day) + allocation.moths_in(result, day)
+      and allocation.moths_in(result, day) + allocation.moths_in(lots, day)
+        == allocation.moths_in(old lots, day)
+  }
+
+  claim if need < @lacking.size
+      and every lot in old lots { @shared_out.needs[need].window.has(lot.day) } {
+    @lacking[need] == max((old @lacking)[need] - (old lots).sum(lot => lot.moths), 0)
+  }
+
+  var taken = List<Lot>()
+  for edit lot in lots {
+    moths = @offer(need, lot.day, lot.moths)
+    lot.moths -= moths
+    taken.push(Lot { day: lot.day, moths })
+  }
+
+  taken
+}
+
+// Returns whether a need would gain from more moths on a day.
+pub fn Outlook.can_use(self, need: Size, day: Int) -> Bool {
+  window = @shared_out.needs[need].window
+  @lacking[need] > 0 and (window.has(day) or @shared_out.reach(window).has(day))
+}

@@ -100,7 +100,7 @@ pub fn make_plan(state: Lab) -> Plan {
   claim every provision in result.provisions {
     (every start in provision.starts { start.day >= 0 })
       and if provision.demand.purpose is not :held(_)
-          and state.rearing().days <= provision.demand.need.window.last {
+          and state.rearing().can_be_due_by(provision.demand.need.window.last) {
             provision.short == 0
           }
   }
@@ -114,6 +114,7 @@ pub fn make_plan(state: Lab) -> Plan {
   demands = reserved.weeks + rescuer.held + experiments
   var planned =
     Schedule(demands, rescuer.outlook, state.rearing(), rescuer.would_lose_moths(shared_out))
+  planned.allow_for_rivals(demands, rescuer.outlook)
   planned.allow_for(rescuer.shortage, state.colony.rearing_celsius)
 
   assigned = shares.by_need(shared_out, reserved.supply)

@@ -9,6 +9,7 @@ import ./lab { Adults, Booking, Purpose }
 import ./moves { Shelf }
 import ./shares { Share }
 import ./survival { BatchFates, Chance, Evidence, Survival }
+import ./timing { Sample, Timing }
 
 fn Plan.of(self, purpose: Purpose) -> Provision {
   @provisions.first_where(each_one => each_one.demand.purpose == purpose) else panic("it's planned")
@@ -297,6 +298,43 @@ test "a keeper who makes the moves stays within the limits, and gets what the pl
     if each_one.demand.purpose is :held(_) { continue }
     expect followed.of(each_one.demand.purpose).short <= each_one.short
   }
+}
+
+// ## Emerging day by day
+
+// At 25 °C this spreads a tray evenly over the days 41 to 44.
+fn with_spread(take state: Lab) -> Lab {
+  state.colony.growth.spread_degree_days = 28.5
+  Lab { ..state, timing: Timing(state.colony.growth, []) }
+}
+
+test "a start has just enough more for a week that would take its first day's moths" {
+  // On a Sunday, the week of day 36 is too late for eggs, but can use the moths of day 41. The next
+  // two have tray 1's, from day 45 on.
+  var state = with_spread(Lab { ..plain_lab(), monday: -6, bookings: [booking(1, 30, 44)] })
+  state.broods.push(Brood { ..brood(1, 9000, 0), celsius: 23.5 })
+  (breeders, eggs) = each((1, 128), (4, 136), (10, 160), (29, 240), (1000, 240))
+  state.colony.breeders_per_week = breeders
+
+  plan = make_plan(state)
+  expect plan.of(:experiment(1)).start() == Start { day: 0, eggs }
+  expect plan.of(:breeders(36)).start() is none and plan.of(:breeders(36)).short == breeders
+
+  state.broods.push(brood(2, eggs, 0))
+  expect make_plan(state).of(:experiment(1)).assigned() == 30
+  state.broods[1].count -= 1
+  expect make_plan(state).of(:experiment(1)).assigned() < 30
+}
+
+test "no eggs are asked for once they've been learned to take over a year" {
+  var state = Lab { ..plain_lab(), bookings: [booking(1, 30, 500)] }
+  state.colony.limits.min_celsius = 10
+  state.colony.rearing_celsius = 11.8
+  expect make_plan(state).of(:experiment(1)).short == 0
+
+  state.timing = Timing(state.colony.growth, [Sample { need: 700, count: 100 }])
+  expect make_plan(state).of(:experiment(1)).short == 30
+    and make_plan(state).eggs_by_day().is_empty()
 }
 
 // ## Keeping promises

@@ -7,6 +7,7 @@ import ./development { Celsius }
 import ./eggs { Rearing, Start }
 import ./lab { Demand }
 import ./outlook { Outlook }
+import ./rivals { Rivals }
 import ./shortage { Shortage }
 import ./survival
 
@@ -23,16 +24,14 @@ pub spec fn Schedule.moths_on(self, day: Int) -> Int {
   @starts.sum(starts => @rearing.moths_on(starts, day))
 }
 
-// Whether its eggs are the fewest that make up what each demand no longer lacks, and their moths
-// are all that has been added to the outlook.
+// Whether the outlook has gained no more moths than its eggs give, and no start is in the past.
 pub spec fn Schedule.accounts_for(self, before: Outlook) -> Bool {
   @outlook.shared_out.needs == before.shared_out.needs
     and (every day: Int {
-      @outlook.moths_on(day) == before.moths_on(day) + @moths_on(day)
+      @outlook.moths_on(day) <= before.moths_on(day) + @moths_on(day)
     })
-    and every at, starts in @starts {
-      starts.sum(start => @rearing.moths_from(start)) == before.lacking[at] - @outlook.lacking[at]
-        and every start in starts { @rearing.is_thrifty(start) }
+    and every starts in @starts {
+      every start in starts { start.day >= 0 }
     }
 }
 
@@ -56,7 +55,7 @@ pub fn Schedule.new(
 
   // No week or experiment is left short while there's still time for eggs.
   claim every at, demand in demands {
-    if demand.purpose is not :held(_) and rearing.days <= demand.need.window.last {
+    if demand.purpose is not :held(_) and rearing.can_be_due_by(demand.need.window.last) {
       result.outlook.lacking[at] == 0
     }
   }
@@ -66,8 +65,9 @@ pub fn Schedule.new(
 
   // Today's eggs can't be flown in these, but can stand in for the moths that others would take.
   late = demands[first_experiment..].count(demand => rearing.is_too_late(demand.need.window))
-  if has_moths_to_guard or schedule.would_help(first_experiment, first_experiment + late) {
-    schedule.start_early(first_experiment + late, rearing.days)
+  if rearing.days() is some(due) {
+    would_help = any at in first_experiment..first_experiment + late { outlook.can_use(at, due) }
+    if has_moths_to_guard or would_help { schedule.start_early(first_experiment + late, due) }
   }
 
   by_aim = List.filled_by(demands.size, at => (aim_for(demands[at]), at)).sorted()
@@ -80,7 +80,7 @@ pub fn Schedule.new(
     invariant every pair in by_aim[..done] {
       0 <= pair.1 < demands.size
         and if demands[pair.1].purpose is not :held(_)
-            and rearing.days <= demands[pair.1].need.window.last {
+            and rearing.can_be_due_by(demands[pair.1].need.window.last) {
               schedule.outlook.lacking[pair.1] == 0
             }
     }
@@ -95,6 +95,47 @@ pub fn Schedule.new(
   }
 
   schedule
+}
+
+// Adds to each start the eggs whose moths an earlier demand would take on the days around its due
+// day. Those moths aren't promised to that demand, since a later plan may ask for other eggs.
+pub fn Schedule.allow_for_rivals(edit self, demands: [Demand], before: Outlook) {
+  claim identical(@outlook, old @outlook) and @rearing == old @rearing
+  claim every at, starts in @starts { have_no_fewer(starts, (old @starts)[at]) }
+  claim every day: Int { @moths_on(day) >= (old self).moths_on(day) }
+
+  // On the due day itself, earlier demands have been given eggs of their own.
+  if @rearing.spread.days().size <= 1 { return }
+
+  extra = @eggs_for_rivals(demands, before)
+  for at, edit starts in @starts {
+    for edit start in starts { start.eggs += extra[(start.day, at)] }
+  }
+}
+
+// Shares out each start's moths in turn, as a later plan would. Returns the eggs that it has to
+// have added, by its day and the position of its demand.
+fn Schedule.eggs_for_rivals(self, demands: [Demand], take later: Outlook) -> Map<(Int, Int), Size> {
+  var in_order = List<(Int, Size, Size)>()
+  for at, starts in @starts {
+    for start in starts { in_order.push((start.day, at, start.eggs)) }
+  }
+
+  // If an experiment takes another's moths while it waits for eggs, there's time to start more.
+  var others = Rivals(demands.map(demand => {
+    demand.purpose is not :experiment(_) or @rearing.is_too_late(demand.need.window)
+  }))
+
+  var extra = Map<(Int, Int), Size>()
+  for (day, at, eggs) in in_order.sorted() {
+    given = @rearing.crop(day, demands[at].need.window)
+    plenty = @rearing.plenty_for(later.lacking[..at + 1].sum())
+    enough = max(given.fewest_for(others.moths_needed(later, at, given, plenty)), eggs)
+    _ = others.share(edit later, at, given.lots(enough))
+    extra[(day, at)] = enough - eggs
+  }
+
+  extra
 }
 
 // Adds to each day's eggs those that might be moved for the breeders, once they've been started.
@@ -135,19 +176,9 @@ fn aim_for(demand: Demand) -> Int {
   }
 }
 
-// Returns whether eggs today would gain a moth for a demand from the position `first` up to `end`.
-fn Schedule.would_help(self, first: Size, end: Size) -> Bool {
-  var trial = copy @outlook
-  for at in first..end {
-    if trial.offer(at, @rearing.days, 1) > 0 { return true }
-  }
-
-  false
-}
-
 // Starts eggs for all that the demands before the position `end` could gain from moths on `day`.
 fn Schedule.start_early(edit self, end: Size, day: Int) {
-  proved require day >= @rearing.days
+  proved require @rearing.can_be_due_by(day)
 
   claim @adds_to(old self)
   claim every before: Outlook {
@@ -159,7 +190,7 @@ fn Schedule.start_early(edit self, end: Size, day: Int) {
 
 // Starts eggs for all that a demand could gain from moths on `day`. Every start is made here.
 fn Schedule.start_for(edit self, at: Size, day: Int) {
-  proved require day >= @rearing.days
+  proved require @rearing.can_be_due_by(day)
 
   claim @adds_to(old self) and at < @starts.size
   claim every before: Outlook {
@@ -168,6 +199,15 @@ fn Schedule.start_for(edit self, at: Size, day: Int) {
 
   claim if @outlook.shared_out.needs[at].window.has(day) { @outlook.lacking[at] == 0 }
 
-  moths = @outlook.offer(at, day, @outlook.lacking[at])
-  if moths > 0 { @starts[at].push(@rearing.start_to_emerge_on(day, moths)) }
+  if not @outlook.can_use(at, day) { return }
+
+  start_on = day - (@rearing.days() else panic("they can be due"))
+  given = @rearing.crop(start_on, @outlook.shared_out.needs[at].window)
+  var no_rivals = Rivals([])
+  moths = no_rivals.moths_needed(@outlook, at, given, @rearing.plenty_for(@outlook.lacking[at]))
+  eggs = given.fewest_for(moths)
+
+  var lots = given.lots(eggs)
+  _ = @outlook.offer_all(at, edit lots)
+  @starts[at].push(Start { day: start_on, eggs })
 }

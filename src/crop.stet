@@ -1,0 +1,58 @@
+// The moths that a start of eggs or a move would give a need, by the number of its insects.
+import ./allocation { Lot, Window }
+import ./survival { Chance }
+import ./timing { Spread }
+
+// None of its insects has emerged yet. Their spread is counted from the day `begins`, and only the
+// moths of its `days` are counted on.
+pub data Crop { spread: Spread, chance: Chance, begins: Int, days: List<Int> }
+
+// How many moths `count` insects give on a day, if so many twentieths of them are due on it.
+pub spec fn moths_of(count: Int, chance: Chance, twentieths: Int) -> Int {
+  count * chance.units * twentieths / 200_000
+}
+
+// Returns the fewest insects that give these moths on such a day.
+pub fn insects_for(moths: Size, chance: Chance, twentieths: Int) -> Size {
+  (moths * 200_000).ceil_div(chance.units * twentieths)
+}
+
+// A need that it's due in time for counts on the moths of the right age. Any other is helped by an
+// exchange, and counts on the rest, since it might take a vast number to fill it from an outlying
+// day.
+pub fn Crop.new(spread: Spread, chance: Chance, begins: Int, window: Window) -> Crop {
+  is_direct = spread.due_day() is some(due) and window.has(begins + due)
+  days = spread.days().map(day => begins + day).filter(day => window.has(day) == is_direct)
+  Crop { spread, chance, begins, days }
+}
+
+pub fn Crop.moths_on(self, day: Int, count: Size) -> Size {
+  count * @chance.units * @spread.twentieths_on(day - @begins) / 200_000
+}
+
+pub fn Crop.lots(self, count: Size) -> List<Lot> {
+  @days.map(day => Lot { day, moths: @moths_on(day, count) })
+}
+
+pub fn Crop.moths(self, count: Size) -> Size { @days.sum(day => @moths_on(day, count)) }
+
+// Returns the fewest insects that give these moths, over all of its days.
+pub fn Crop.fewest_for(self, moths: Size) -> Size {
+  claim @moths(result) >= moths
+  claim result == 0 or @moths(result - 1) < moths
+
+  var enough: Size = moths
+  while @moths(enough) < moths { enough *= 2 }
+
+  fewest(0, enough, count => @moths(count) >= moths)
+}
+
+// Returns the first number from `low` on that's enough, given that `high` is.
+pub inline fn fewest(take low: Size, take high: Size, is_enough: fn(Size) -> Bool) -> Size {
+  while low < high {
+    middle = (low + high) / 2
+    if is_enough(middle) { high = middle } else { low = middle + 1 }
+  }
+
+  high
+}
