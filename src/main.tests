@@ -919,7 +919,21 @@ test "a booking is only assigned the days of a tray that are of its ages" {
     _ = enter("pupae", 200, days_ago: 10)
     book_ages(100, 0, 1, in_days: 10)
     expect assigned_days() == [(9, 40), (10, 40)]
-    expect plan().int_at("experiments.0.to_set_aside") == 103
+    expect set_aside_and_short("experiments.0") == (103, 23)
+  })
+}
+
+test "a move takes just enough for the moths of the right age" {
+  on_sunday(() => {
+    _ = (enter("pupae", 400, days_ago: 10), add_incubator("Warm", 30))
+    book_ages(40, 0, 0, in_days: 8)
+    expect plan().json_at("moves")
+      == `[{"tray_id":1,"count":165,"is_split":true,"from_incubator_id":1,"to_incubator_id":2,`
+        + `"to_celsius":30.0,"emerge_on":"2027-03-15","helps":[{"experiment_id":1,"moths":40}]}]`
+    expect set_aside_and_short("experiments.0") == (40, 0)
+
+    _ = record(1, "splits", `{"count":165,"incubator_id":2}`)
+    expect emergence(1, 1) == [(7, 46), (8, 40), (9, 46)] and assigned_days() == [(8, 40)]
   })
 }
 

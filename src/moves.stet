@@ -1,20 +1,20 @@
 // The moves that a plan suggests. Whatever chooses them, only safe ones can be listed here.
 import json { Json }
 import sql { Row }
+import ./allocation { Window }
 import ./census { Count }
 import ./colony { Limits }
+import ./crop { Crop }
 import ./development { Celsius, Growth }
 import ./forecast { Brood, Forecast }
 import ./lab { Lab }
+import ./rivals { Help }
 import ./survival { Chance }
+import ./timing { Spread, Timing }
 
 // An incubator as it is now. Only trays with living insects take up space.
 pub data Shelf { incubator_id: Int, celsius: Celsius, capacity: Size, trays: Size }
 pub Shelf is Json, Row
-
-// Some insects that are moved for the need at position `need`, and the adults that they should
-// give.
-pub data Help { need: Size, count: Count, moths: Size }
 
 // A tray's developing insects, and what they'd give if they all stayed.
 pub data Tray { brood: Brood, forecast: Forecast }
@@ -22,31 +22,30 @@ pub data Tray { brood: Brood, forecast: Forecast }
 // Returns the chance that each of them has of becoming an adult.
 pub fn Tray.chance(self) -> Chance { @forecast.chance }
 
+// Returns what its insects give where they are, if it's movable.
+pub fn Tray.crop(self) -> Crop {
+  Crop { spread: @forecast.spread, chance: @chance(), begins: 0, days: @forecast.spread.days() }
+}
+
 // It's too late to steer a tray whose adults have begun to emerge, or should have.
 pub fn Tray.is_movable(self) -> Bool { not @brood.has_begun_to_emerge and not @brood.is_overdue }
 
 // Takes insects from the tray at position `from` to the shelf at position `to`, where they should
-// emerge on `day`.
+// be due on `day`.
 pub data Move {
   from: Size,
   to: Size,
   day: Int,
+  spread: Spread,
   helps: List<Help> = [],
-  held: Count = 0,  // These go too, in case some are moved again for the breeders.
+  helping: Count = 0,  // These insects give the moths of its helps.
+  held: Count = 0,     // These go too, in case some are moved again for the breeders.
 }
 
-pub spec fn Move.insects(self) -> Int { @helps.sum(help => help.count) + @held }
-
-pub fn Move.count(self) -> Int {
-  claim result == @insects()
-
-  @helps.sum(help => help.count) + @held
-}
-
-pub spec fn Move.moths(self) -> Int { @helps.sum(help => help.moths) }
+pub fn Move.count(self) -> Int { @helping + @held }
 
 pub fn Move.moths_for(self, need: Int) -> Int {
-  @helps.sum(help => if help.need == need { help.moths } else { 0 })
+  @helps.sum(help => if help.need == need { help.moths() } else { 0 })
 }
 
 // The space that a tray leaves isn't offered to another. So a keeper can make any of the moves, in
@@ -54,6 +53,7 @@ pub fn Move.moths_for(self, need: Int) -> Int {
 pub type Moves {
   pub readonly limits: Limits,
   pub readonly growth: Growth,
+  pub readonly timing: Timing,
   pub readonly shelves: List<Shelf>,
   pub readonly trays: List<Tray>,
   pub readonly list: List<Move>,
@@ -76,7 +76,7 @@ pub type Moves {
 
   // A tray's moves take no more insects than it has.
   claim every at in 0..@trays.size {
-    @list.sum(move => if move.from == at { move.insects() } else { 0 }) + @unmoved[at]
+    @list.sum(move => if move.from == at { move.count() } else { 0 }) + @unmoved[at]
       == @trays[at].brood.count
   }
 
@@ -87,17 +87,16 @@ pub type Moves {
       and not tray.brood.has_begun_to_emerge
   }
 
-  // A move's insects are due on its day, and there are enough for the moths that it promises.
+  // A move's insects are due on its day, and there are enough for the moths that it promises on
+  // each day.
   claim every move in @list {
     move.from < @trays.size
-      and @growth.is_due_in(
-        move.day,
-        @growth.heat_to_emerge(),
-        @trays[move.from].brood.heat,
-        @shelves[move.to].celsius,
-      )
-      and every help in move.helps {
-        help.moths * 10_000 <= help.count * @trays[move.from].chance().units
+      and move.spread
+        == @timing.spread(@growth, @trays[move.from].brood.heat, @shelves[move.to].celsius)
+      and move.spread.due_day() == move.day
+      and every day: Int {
+        rivals.moths_on(move.helps, day) * 200_000
+          <= move.helping * @trays[move.from].chance().units * move.spread.twentieths_on(day)
       }
   }
 
@@ -105,6 +104,7 @@ pub type Moves {
 pub spec fn Moves.is_for(self, state: Lab) -> Bool {
   @limits == state.colony.limits
     and @growth == state.colony.growth
+    and @timing == state.timing
     and @shelves == state.shelves
     and @trays.size == state.broods.size
     and every at, tray in @trays {
@@ -115,6 +115,7 @@ pub spec fn Moves.is_for(self, state: Lab) -> Bool {
 pub spec fn Moves.has_same_lab(self, other: Moves) -> Bool {
   @limits == other.limits
     and @growth == other.growth
+    and @timing == other.timing
     and @shelves == other.shelves
     and @trays == other.trays
 }
@@ -125,6 +126,7 @@ pub fn Moves.new(state: Lab) -> Moves {
   Moves {
     limits: state.colony.limits,
     growth: state.colony.growth,
+    timing: state.timing,
     shelves: state.shelves,
     trays: state.broods.map(brood => Tray { brood, forecast: state.forecast_of(brood) }),
     list: [],
@@ -137,7 +139,7 @@ pub fn Moves.moths_for(self, need: Int) -> Int { @list.sum(move => move.moths_fo
 
 // How many of the moths that its moves promise are due on a day.
 pub spec fn Moves.moths_on(self, day: Int) -> Int {
-  @list.sum(move => if move.day == day { move.moths() } else { 0 })
+  @list.sum(move => rivals.moths_on(move.helps, day))
 }
 
 // Returns the adults that are expected on a day, of the insects that stay in a tray.
@@ -162,10 +164,19 @@ pub fn Moves.can_go_to(self, at: Size) -> Bool {
   @limits.allow(shelf.celsius) and shelf.trays + @arrivals[at] < shelf.capacity
 }
 
-// Returns the day that a tray would emerge on a shelf, or none if it can't be steered by that.
+// Returns the day that a tray would be due on a shelf, or none if it can't be steered by that.
 pub fn Moves.day_if_moved(self, from: Size, to: Size) -> Int? {
   if not @trays[from].is_movable() { return none }
-  @growth.days_to_emerge(@trays[from].brood.heat, @shelves[to].celsius)
+  @growth.days_to_reach(@timing.middle(), @trays[from].brood.heat, @shelves[to].celsius)
+}
+
+pub fn Moves.spread_if_moved(self, from: Size, to: Size) -> Spread {
+  @timing.spread(@growth, @trays[from].brood.heat, @shelves[to].celsius)
+}
+
+// Returns what a tray's insects would give a need with this window, if they went to a shelf.
+pub fn Moves.crop_if_moved(self, from: Size, to: Size, window: Window) -> Crop {
+  Crop(@spread_if_moved(from, to), @trays[from].chance(), 0, window)
 }
 
 // Lists a move that takes no insects yet, and returns its position. It's none if it isn't safe.
@@ -185,7 +196,7 @@ pub fn Moves.add(edit self, from: Size, to: Size) -> Size? {
 
   due = try @day_if_moved(from, to)
   @arrivals[to] += 1
-  @list.push(Move { from, to, day: due })
+  @list.push(Move { from, to, day: due, spread: @spread_if_moved(from, to) })
   @list.size - 1
 }
 
@@ -208,23 +219,20 @@ pub fn Moves.add_held(edit self, at: Size, count: Size) {
   @list[at].held += count
 }
 
-// Whether the move's tray has enough insects left for this many more moths.
-pub spec fn Moves.can_give(self, at: Int, moths: Int) -> Bool {
-  @list.get(at) is some(move)
-    and moths * 10_000 <= @unmoved[move.from] * @trays[move.from].chance().units
-}
-
-// Has a move that's listed take enough more insects to give a need these moths.
-pub fn Moves.add_help(edit self, at: Size, need: Size, moths: Size) {
-  proved require @can_give(at, moths)
+// Has a move that's listed take `count` more insects, which give these helps.
+pub fn Moves.add_helps(edit self, at: Size, count: Size, helps: [Help]) {
+  require at < @list.size and count <= @unmoved[@list[at].from]
+  proved require every day: Int {
+    rivals.moths_on(helps, day)
+      <= crop.moths_of(count, @trays[@list[at].from].chance(), @list[at].spread.twentieths_on(day))
+  }
 
   claim @has_grown(old self, at)
   claim every day: Int {
-    @moths_on(day) == (old self).moths_on(day) + if day == (old @list)[at].day { moths } else { 0 }
+    @moths_on(day) == (old self).moths_on(day) + rivals.moths_on(helps, day)
   }
 
-  from = @list[at].from
-  count = survival.needed_for(moths, @trays[from].chance())
-  @unmoved[from] -= count
-  @list[at].helps.push(Help { need, count, moths })
+  @unmoved[@list[at].from] -= count
+  @list[at].helping += count
+  @list[at].helps.extend(helps)
 }

@@ -1,7 +1,7 @@
 import random
 import tasks
 import ./census { Count }
-import ./colony { Ages, Colony }
+import ./colony { Age, Ages, Colony }
 import ./development { Celsius }
 import ./fixtures { adults, booking, brood, even_odds, plain_colony, plain_lab }
 import ./forecast { Brood }
@@ -324,6 +324,36 @@ test "a start has just enough more for a week that would take its first day's mo
   expect make_plan(state).of(:experiment(1)).assigned() == 30
   state.broods[1].count -= 1
   expect make_plan(state).of(:experiment(1)).assigned() < 30
+}
+
+// Returns a lab whose breeders are all provided for by trays that can't be moved. Tray 1 would give
+// a quarter of its pupae on each of the days 19 to 22. At 30 °C it would give 3, 7, 7 and 3
+// twentieths on the days 14 to 17.
+fn spread_lab_with_pupae(pupae: Count, bookings: List<Booking>) -> Lab {
+  var state = with_spread(Lab { ..plain_lab(), bookings, shelves: [shelf(2, 30)] })
+  state.colony.breeders_per_week = 1
+  state.colony.breeder_ages.max_age = 100
+  state.adults.push(adults(50, 100, 10))
+  state.broods.push(brood(1, pupae, 22))
+  state
+}
+
+// It flies moths on the day that they emerge, or up to `max_age` days later.
+fn young(id: Int, moths: Size, in_days: Int, max_age: Age = 0) -> Booking {
+  Booking { id, day: in_days, moths, ages: Ages { min_age: 0, max_age } }
+}
+
+test "a move leaves enough behind for each day that's assigned" {
+  plan = make_plan(spread_lab_with_pupae(200, [young(1, 60, 15), young(2, 30, 22)]))
+  expect plan.moved() == [(1, 80, 2)] and plan.of(:experiment(2)).assigned() == 30
+  expect plan.of(:experiment(1)).from_moves == 28
+}
+
+test "a move has enough for an earlier experiment that would take one of its days" {
+  // Experiment 1 is before the move's due day, and takes 5 of the 8 from the day before.
+  plan = make_plan(spread_lab_with_pupae(200, [young(1, 5, 14), young(2, 21, 15, max_age: 1)]))
+  expect plan.moved() == [(1, 54, 2)]
+  expect [1, 2].map(id => plan.of(:experiment(id)).from_moves) == [5, 21]
 }
 
 test "no eggs are asked for once they've been learned to take over a year" {

@@ -197,10 +197,10 @@ fn view_move(move: Move, plan: Plan, today: Date) -> MoveView {
     emerge_on: calendar.after(today, move.day),
     helps: move.helps.filter_map(help => match plan.provisions[help.need].demand.purpose {
       :held(_) => none
-      :experiment(id) => HelpView { experiment_id: id, moths: help.moths }
+      :experiment(id) => HelpView { experiment_id: id, moths: help.moths() }
       :breeders(monday) => HelpView {
         breeders_of: calendar.after(today, monday),
-        moths: help.moths,
+        moths: help.moths(),
       }
     }),
   }

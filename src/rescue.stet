@@ -1,15 +1,17 @@
 // Finds moves for needs that new eggs would be too late for. It only moves insects that the other
 // needs can do without, and splits them off if the rest of their tray should stay.
 import ./allocation { Allocation, Lot, Need, Window }
+import ./crop { Crop }
 import ./development { Celsius, DegreeDays }
 import ./eggs { Rearing }
 import ./lab { Demand, Lab, Source }
-import ./moves { Moves }
+import ./moves { Move, Moves }
 import ./outlook { Outlook }
+import ./rivals { Rivals }
 import ./shortage { Shortage }
 import ./survival
 
-// A tray and a shelf, by their positions, and the day that it would emerge there.
+// A tray and a shelf, by their positions, and the day that it would be due there.
 data Choice { tray: Size, shelf: Size, day: Int }
 
 pub type Rescue {
@@ -29,8 +31,8 @@ pub type Rescue {
 
   listed_at: Map<Choice, Size> = Map(),
 
-  // For each day, the first need that might still have a use for moths that emerge on it.
-  first_taker: Map<Int, Size> = Map(),
+  // The needs that are too late for eggs, which would take moved moths from those after them.
+  late: Rivals = Rivals([]),
 }
   claim @lots.size == @moves.trays.size
   claim every demand in @held { demand.purpose is :held(_) }
@@ -141,7 +143,7 @@ pub fn Rescue.help_the_late(edit self, edit shared_out: Allocation, first: Size)
   // A move never costs a need any of the moths that it was promised.
   claim shared_out.has_same_promises(old shared_out)
 
-  @outlook = @after_moves(shared_out)
+  @look_ahead(shared_out)
   for late in first..shared_out.needs.size {
     if @rearing.is_too_late(shared_out.needs[late].window) { @help(edit shared_out, late) }
   }
@@ -156,7 +158,7 @@ pub fn Rescue.help_the_breeders(edit self, edit shared_out: Allocation, spare_fi
   claim @leaves_enough(shared_out) and @has_same_lab(old self)
   claim shared_out.serves_alike(old shared_out)
 
-  @outlook = @after_moves(shared_out)
+  @look_ahead(shared_out)
   for week in 0..shared_out.needs.size {
     if not @rearing.is_too_late(shared_out.needs[week].window) { continue }
     if spare_first { @help(edit shared_out, week) }
@@ -208,6 +210,11 @@ pub fn Rescue.would_lose_moths(self, shared_out: Allocation) -> Bool {
   @after_moves(shared_out).lacking != @outlook.lacking
 }
 
+inline fn Rescue.look_ahead(edit self, shared_out: Allocation) {
+  @outlook = @after_moves(shared_out)
+  @late = Rivals(shared_out.needs.map(need => @rearing.is_too_late(need.window)))
+}
+
 // Shares out the moths as the next plan would, if the moves were made. It leaves out the spare
 // ones, which no need that's lacking can use, and which a move may yet take.
 fn Rescue.after_moves(self, shared_out: Allocation) -> Outlook {
@@ -217,7 +224,7 @@ fn Rescue.after_moves(self, shared_out: Allocation) -> Outlook {
   }
 
   assigned = shared_out.stocks.map(stock => stock.assigned_part())
-  moved = @moves.list.map(move => Lot { day: move.day, moths: move.helps.sum(help => help.moths) })
+  moved = @moves.list.flat_map(move => move.helps.flat_map(help => help.lots))
 
   prove every day: Int { allocation.moths_in(moved, day) == @moves.moths_on(day) }
   Outlook(assigned + moved, shared_out.needs)
@@ -233,7 +240,7 @@ fn Rescue.help(edit self, edit shared_out: Allocation, need: Size) {
   if @outlook.lacking[need] == 0 { return }
 
   for choice in @best_first(shared_out, need, tray => @spare_moths(shared_out, tray)) {
-    at = @begin_move(edit shared_out, choice) else continue
+    at = @begin_move(edit shared_out, choice, need) else continue
     @fill_move(edit shared_out, at, need)
     if @outlook.lacking[need] == 0 { return }
   }
@@ -254,14 +261,17 @@ fn Rescue.help_by_exchange(edit self, edit shared_out: Allocation, need: Size) {
   for choice in @best_first(shared_out, need, tray => @moves.moths_left_in(tray)) {
     if not @has_room_for(choice) { continue }
 
+    count = @crop_of(choice, need).fewest_for(@outlook.lacking[need])
+    leaving = @moves.trays[choice.tray].crop()
     for lot in @lots[choice.tray] {
-      if tied_days.has(shared_out.stocks[lot].lot.day) { continue }
+      day = shared_out.stocks[lot].lot.day
+      if tied_days.has(day) { continue }
 
-      wanted = @outlook.lacking[need] + 1  // The split may lose one to rounding.
-      if not shared_out.free(lot, wanted) { tied_days.add(shared_out.stocks[lot].lot.day) }
+      wanted = leaving.moths_on(day, count) + 1  // The split may lose one to rounding.
+      if not shared_out.free(lot, wanted) { tied_days.add(day) }
     }
 
-    at = @begin_move(edit shared_out, choice) else continue
+    at = @begin_move(edit shared_out, choice, need) else continue
     @fill_move(edit shared_out, at, need)
     if @outlook.lacking[need] == 0 { return }
   }
@@ -269,14 +279,15 @@ fn Rescue.help_by_exchange(edit self, edit shared_out: Allocation, need: Size) {
 
 // Has a choice's move take the insects that it has to hold, and returns its position. It's none if
 // there's no room, or if there would be no moths to spare.
-fn Rescue.begin_move(edit self, edit shared_out: Allocation, choice: Choice) -> Size? {
+fn Rescue.begin_move(edit self, edit shared_out: Allocation, choice: Choice, need: Size) -> Size? {
   proved require @leaves_enough(shared_out)
 
   claim @leaves_enough(shared_out) and @follows(old self)
   claim shared_out.has_same_promises(old shared_out)
 
   held = @to_hold(choice)
-  if @spare_moths(shared_out, choice.tray, held) == 0 { return none }
+  spare = @spare_insects(shared_out, choice.tray)
+  if spare <= held or @crop_of(choice, need).moths(spare - held) == 0 { return none }
 
   at = try @listed(choice)
   @moves.add_held(at, held)
@@ -293,32 +304,34 @@ fn Rescue.fill_move(edit self, edit shared_out: Allocation, at: Size, need: Size
   claim shared_out.has_same_promises(old shared_out)
 
   day = @moves.list[at].day
-  var taker = @first_taker.get(day) else 0
-  while taker <= need {
-    spare = @spare_moths(shared_out, @moves.list[at].from)
-    if spare == 0 { break }
-
-    is_late = @rearing.is_too_late(shared_out.needs[taker].window)
-    moths = if is_late { @send(edit shared_out, at, taker, spare) } else { 0 }
-    if moths < spare { taker += 1 }
+  while @late.first_on(day, @outlook, need) is some(rival) {
+    @send(edit shared_out, at, rival)
+    if @outlook.can_use(rival, day) { break }
   }
 
-  @first_taker[day] = taker
+  @send(edit shared_out, at, need)
 }
 
-// Has a move give a need up to `most` more moths, and returns how many it could use.
-fn Rescue.send(edit self, edit shared_out: Allocation, at: Size, need: Size, most: Size) -> Size {
-  proved require @leaves_enough(shared_out) and @moves.can_give(at, most)
+// Has a move take the fewest more insects that give a need all that the tray's spare ones can.
+fn Rescue.send(edit self, edit shared_out: Allocation, at: Size, need: Size) {
+  proved require @leaves_enough(shared_out)
 
   claim @leaves_enough(shared_out) and @follows(old self)
   claim shared_out.has_same_promises(old shared_out)
 
-  moths = @outlook.offer(need, @moves.list[at].day, most)
-  if moths == 0 { return 0 }
+  Move { from, to, day, .. } = @moves.list[at]
+  given = @crop_of(Choice { tray: from, shelf: to, day }, need)
+  moths = @late.moths_needed(@outlook, need, given, @spare_insects(shared_out, from))
+  if moths == 0 { return }
 
-  @moves.add_help(at, need, moths)
-  @withdraw_moved(edit shared_out, @moves.list[at].from)
-  moths
+  count = given.fewest_for(moths)
+  helps = @late.share(edit @outlook, need, given.lots(count))
+  @moves.add_helps(at, count, helps)
+  @withdraw_moved(edit shared_out, from)
+}
+
+fn Rescue.crop_of(self, choice: Choice, need: Size) -> Crop {
+  @moves.crop_if_moved(choice.tray, choice.shelf, @outlook.shared_out.needs[need].window)
 }
 
 // Returns how many more insects a choice's move has to take, to cover those that might be moved
@@ -350,9 +363,10 @@ fn Rescue.has_room_for(self, choice: Choice) -> Bool {
   @moves.can_go_to(choice.shelf) or @listed_at.has(choice)
 }
 
-// It prefers a tray that no experiment could use where it is, then the fewest moves, then the
-// middle of the window, and then the gentlest change of temperature. `most_from` gives the moths
-// that might be had from a tray.
+// Returns the choices that are due in a need's window. It prefers a tray that no experiment could
+// use where it is, then the fewest moves, then the most moths of the right age, then the middle of
+// the window, and then the gentlest change of temperature. `most_from` gives the moths that might
+// be had from a tray.
 fn Rescue.best_first(
   self,
   shared_out: Allocation,
@@ -377,13 +391,16 @@ fn Rescue.best_first(
 
   choices.sorted_by(choice => {
     tray = @moves.trays[choice.tray]
+    celsius = @moves.shelves[choice.shelf].celsius
+    twentieths = @moves.timing.twentieths_in(window, @moves.growth, tray.brood.heat, celsius)
     (
       @suits_experiment[choice.tray],
       not @listed_at.has(choice),
-      -min(@spare_moths(shared_out, choice.tray), lacking),
-      -min(most_from(choice.tray), lacking),
+      -min(@spare_moths(shared_out, choice.tray) * twentieths / 20, lacking),
+      -min(most_from(choice.tray) * twentieths / 20, lacking),
+      -twentieths,
       (choice.day - window.middle()).abs(),
-      (@moves.shelves[choice.shelf].celsius.units - tray.brood.celsius.units).abs(),
+      (celsius.units - tray.brood.celsius.units).abs(),
       (choice.day, choice.shelf, choice.tray),
     )
   })
@@ -398,13 +415,8 @@ fn Rescue.withdraw_moved(self, edit shared_out: Allocation, tray: Size) {
 }
 
 // Returns the adults to be had from the insects that can go, once enough are left for its promises.
-fn Rescue.spare_moths(self, shared_out: Allocation, tray: Size, held: Size = 0) -> Size {
-  claim tray < @moves.trays.size
-  claim if result > 0 {
-    result * 10_000 <= (@moves.unmoved[tray] - held) * @moves.trays[tray].chance().units
-  }
-
-  survival.survivors(max(@spare_insects(shared_out, tray) - held, 0), @moves.trays[tray].chance())
+fn Rescue.spare_moths(self, shared_out: Allocation, tray: Size) -> Size {
+  survival.survivors(@spare_insects(shared_out, tray), @moves.trays[tray].chance())
 }
 
 // Returns the insects that can leave a movable tray, once enough stay for each day's promises.
@@ -415,8 +427,10 @@ fn Rescue.spare_insects(self, shared_out: Allocation, tray: Size) -> Size {
   var staying = 0
   for lot in @lots[tray] {
     Lot { day, moths } = shared_out.stocks[lot].assigned_part()
-    per_insect = expected.chance.units * expected.spread.twentieths_on(day)
-    staying = max(staying, (moths * 200_000).ceil_div(per_insect))
+    if moths == 0 { continue }
+
+    twentieths = expected.spread.twentieths_on(day)
+    staying = max(staying, crop.insects_for(moths, expected.chance, twentieths))
   }
 
   max(@moves.unmoved[tray] - staying, 0)

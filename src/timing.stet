@@ -1,6 +1,7 @@
 // Learns how much heat insects need to emerge, which isn't the same for all of a tray.
 import arrays
 import json { Json }
+import ./allocation { Window }
 import ./development { Celsius, DegreeDays, Growth }
 
 // Insects that needed the same heat to emerge.
@@ -71,6 +72,24 @@ pub fn Timing.spread(self, growth: Growth, heat: DegreeDays, celsius: Celsius) -
   }
 
   Spread { due: arrays.map(@degree_days, need => growth.days_to_reach(need, heat, celsius)) }
+}
+
+// Returns how many twentieths of that spread are due in a window. This is quicker than making it.
+pub fn Timing.twentieths_in(
+  self,
+  window: Window,
+  growth: Growth,
+  heat: DegreeDays,
+  celsius: Celsius,
+) -> Int {
+  @due_by(window.last, growth, heat, celsius) - @due_by(window.first - 1, growth, heat, celsius)
+}
+
+fn Timing.due_by(self, day: Int, growth: Growth, heat: DegreeDays, celsius: Celsius) -> Int {
+  if day < 0 { return 0 }
+
+  by_then = heat + growth.heat_per_day(celsius) * min(day, development.longest_forecast)
+  @degree_days.count(need => need <= by_then)
 }
 
 pub fn Spread.due_day(self) -> Int? { @due[9] }

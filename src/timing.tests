@@ -26,3 +26,18 @@ test "each twentieth needs what the insect in its middle did" (seen: List<(u8, u
     expect learned.degree_days[k - 1].units == in_order[place - 1]
   }
 }
+
+test "a window has the twentieths of each of its days" (
+  heat: u16,
+  warmth: u8,
+  first: i8,
+  days: u8,
+) {
+  needs = Timing(Growth { ..hawkmoth, spread_degree_days: 200 }, [])
+  (had, celsius) = (DegreeDays.units(heat / 8), Celsius.units(90 + Int(warmth)))
+  window = Window { first: Int(first) * 3, last: Int(first) * 3 + days }
+
+  spread = needs.spread(hawkmoth, had, celsius)
+  expect needs.twentieths_in(window, hawkmoth, had, celsius)
+    == spread.days().filter(day => window.has(day)).sum(day => spread.twentieths_on(day))
+}
