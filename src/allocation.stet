@@ -175,7 +175,7 @@ fn Allocation.serve(edit self, need: Size, wanted: Size) -> Size {
     if given == wanted { return given }
 
     (start, end) = @lots_in(@needs[need].window)
-    chain = @find_exchanges(start, end, wanted - given) else return given
+    chain = @find_exchanges(start, end, wanted - given, []) else return given
     for exchange in chain.exchanges {
       invariant @needs == old @needs and @promised(need) == (old self).promised(need) + given
 
@@ -263,19 +263,55 @@ pub fn Allocation.withdraw(edit self, lot: Size, moths: Size) {
 }
 
 // Frees a lot's moths until `wanted` or all of them are spare, by giving their needs spare ones
-// from other lots. Returns false if it runs out of exchanges first.
-pub fn Allocation.free(edit self, lot: Size, wanted: Size) -> Bool {
+// from lots that aren't in `kept`. Returns false if it runs out of exchanges first.
+pub fn Allocation.free(edit self, lot: Size, wanted: Size, kept: [Size]) -> Bool {
   claim @needs == old @needs and @has_same_moths(old self)
   claim every need: Int { @promised(need) == (old self).promised(need) }
 
   while @stocks[lot].spare < min(wanted, @stocks[lot].remaining().moths) {
     invariant @needs == old @needs and @has_same_moths(old self)
 
-    chain = @find_exchanges(lot, lot + 1, wanted - @stocks[lot].spare) else return false
+    chain = @find_exchanges(lot, lot + 1, wanted - @stocks[lot].spare, kept) else return false
     for exchange in chain.exchanges { @make(exchange, chain.moths) }
   }
 
   true
+}
+
+// Exchanges moths among these lots, so that the fullest has as small a part of it assigned as it
+// can.
+pub fn Allocation.even_out(edit self, lots: [Size]) {
+  claim @needs == old @needs and @has_same_moths(old self)
+  claim every need: Int { @promised(need) == (old self).promised(need) }
+
+  while @find_uneven(lots) is some((exchange, moths)) {
+    invariant @needs == old @needs and @has_same_moths(old self)
+
+    @make(exchange, moths)
+  }
+}
+
+// Returns an exchange that leaves both of its lots less full than the one that it takes from was.
+fn Allocation.find_uneven(self, lots: [Size]) -> (Exchange, Size)? {
+  for from in lots {
+    for need, share in @stocks[from].shares {
+      for to in lots {
+        if share == 0 or not @needs[need].window.has(@stocks[to].lot.day) { continue }
+
+        moths = @stocks[from].surplus_over(@stocks[to])
+        if moths > 0 { return (Exchange { need, from, to }, min(moths, share)) }
+      }
+    }
+  }
+
+  none
+}
+
+// Returns how many assigned moths should go to the other lot, for both to be about as full.
+fn Stock.surplus_over(self, other: Stock) -> Size {
+  (size, other_size) = (@remaining().moths, other.remaining().moths)
+  surplus = @assigned_part().moths * other_size - other.assigned_part().moths * size
+  if surplus <= size { 0 } else { max(surplus / (size + other_size), 1) }
 }
 
 // ## Exchanges
@@ -300,12 +336,18 @@ fn Allocation.make(edit self, exchange: Exchange, moths: Size) {
 // Looks for exchanges that would free some more moths in the lots from `start` up to `end`. It's a
 // breadth-first search for an augmenting path. Each window that it reaches overlaps those before,
 // so the lots that it has seen are always one such run.
-fn Allocation.find_exchanges(self, take start: Size, take end: Size, wanted: Size) -> Chain? {
+fn Allocation.find_exchanges(
+  self,
+  take start: Size,
+  take end: Size,
+  wanted: Size,
+  kept: [Size],
+) -> Chain? {
   var queue = Deque<Size>(), reached_by = Map<Size, Exchange>()
   for lot in start..end { queue.push_back(lot) }
 
   while queue.pop_front() is some(from) {
-    if @stocks[from].spare > 0 and reached_by.has(from) {
+    if @stocks[from].spare > 0 and reached_by.has(from) and not kept.has(from) {
       return @chain_to(from, reached_by, wanted)
     }
 

@@ -51,3 +51,18 @@ test "each need gets the most that it can without costing an earlier one anythin
 
   expect served_from(lots, needs) == granted.map(each_need => Int(each_need.moths))
 }
+
+test "evening out leaves the fullest lot as empty as it can be" (sizes: [Few; 4], moths: u8) {
+  var allocation = Allocation(List.filled_by(4, day => Lot { day, moths: sizes[day] * 5 }))
+  allocation.add(need(0, 3, moths))
+  served = allocation.served(0)
+  allocation.even_out([0, 1, 2, 3])
+  expect allocation.served(0) == served
+
+  // If every lot were less full than the fullest is, they couldn't hold as many.
+  fullest = allocation.stocks.max_by(stock => stock.share(0) * 3600 / max(stock.lot.moths, 1))
+    else panic("there are lots")
+  expect served == 0
+    or sizes.sum(size => max((size * 5 * fullest.share(0)).ceil_div(fullest.lot.moths) - 1, 0))
+      < served
+}

@@ -326,8 +326,8 @@ test "a start has just enough more for a week that would take its first day's mo
   expect make_plan(state).of(:experiment(1)).assigned() < 30
 }
 
-// Returns a lab whose breeders are all provided for by trays that can't be moved. Tray 1 would give
-// a quarter of its pupae on each of the days 19 to 22. At 30 °C it would give 3, 7, 7 and 3
+// Returns a lab that needs one breeder a week, and has adults for the next 90 days. Tray 1 would
+// give a quarter of its pupae on each of the days 19 to 22. At 30 °C it would give 3, 7, 7 and 3
 // twentieths on the days 14 to 17.
 fn spread_lab_with_pupae(pupae: Count, bookings: List<Booking>) -> Lab {
   var state = with_spread(Lab { ..plain_lab(), bookings, shelves: [shelf(2, 30)] })
@@ -347,6 +347,21 @@ test "a move leaves enough behind for each day that's assigned" {
   plan = make_plan(spread_lab_with_pupae(200, [young(1, 60, 15), young(2, 30, 22)]))
   expect plan.moved() == [(1, 80, 2)] and plan.of(:experiment(2)).assigned() == 30
   expect plan.of(:experiment(1)).from_moves == 28
+}
+
+test "an experiment that could use any of a tray's days doesn't keep it all from being moved" {
+  // With five weeks' breeders, 17 are needed on some day.
+  plan = make_plan(spread_lab_with_pupae(200, [young(1, 60, 15), young(2, 60, 22, max_age: 3)]))
+  expect plan.moved() == [(1, 200 - 17 * 4, 2)] and plan.of(:experiment(1)).from_moves == 46
+  expect plan.of(:experiment(2)).assigned() == 60
+}
+
+test "nor does a week, if another week needs the move" {
+  // The weeks of days 14 and 21 have the first two of tray 1's days, and the next week has none.
+  var state =
+    with_spread(Lab { ..plain_lab(), broods: [brood(1, 40, 22)], shelves: [shelf(2, 22)] })
+  state.colony.breeder_ages.min_age = 0
+  expect make_plan(state).of(:breeders(28)).from_moves == 10
 }
 
 test "a move has enough for an earlier experiment that would take one of its days" {

@@ -141,8 +141,9 @@ pub fn Rescue.help_the_late(edit self, edit shared_out: Allocation, first: Size)
   claim @is_outlook_of(shared_out)
 
   // A move never costs a need any of the moths that it was promised.
-  claim shared_out.has_same_promises(old shared_out)
+  claim shared_out.serves_alike(old shared_out)
 
+  @loosen_trays(edit shared_out, first)
   @look_ahead(shared_out)
   for late in first..shared_out.needs.size {
     if @rearing.is_too_late(shared_out.needs[late].window) { @help(edit shared_out, late) }
@@ -262,19 +263,48 @@ fn Rescue.help_by_exchange(edit self, edit shared_out: Allocation, need: Size) {
     if not @has_room_for(choice) { continue }
 
     count = @crop_of(choice, need).fewest_for(@outlook.lacking[need])
-    leaving = @moves.trays[choice.tray].crop()
-    for lot in @lots[choice.tray] {
-      day = shared_out.stocks[lot].lot.day
-      if tied_days.has(day) { continue }
-
-      wanted = leaving.moths_on(day, count) + 1  // The split may lose one to rounding.
-      if not shared_out.free(lot, wanted) { tied_days.add(day) }
-    }
-
+    @free(edit shared_out, choice.tray, count, edit tied_days)
     at = @begin_move(edit shared_out, choice, need) else continue
     @fill_move(edit shared_out, at, need)
     if @outlook.lacking[need] == 0 { return }
   }
+}
+
+// Frees what each of a tray's days would lose if `count` insects left it, as far as it can.
+fn Rescue.free(
+  self,
+  edit shared_out: Allocation,
+  tray: Size,
+  count: Size,
+  edit tied_days: Set<Int>,
+) {
+  claim shared_out.serves_alike(old shared_out) and shared_out.has_same_moths(old shared_out)
+
+  (lots, leaving) = (@lots[tray], @moves.trays[tray].crop())
+  for lot in lots {
+    day = shared_out.stocks[lot].lot.day
+    if tied_days.has(day) { continue }
+
+    wanted = leaving.moths_on(day, count) + 1  // The split may lose one to rounding.
+    if not shared_out.free(lot, wanted, lots) { tied_days.add(day) }
+  }
+
+  shared_out.even_out(lots)
+}
+
+// Needs take the oldest moths first, and one day that's all assigned keeps a whole tray where it
+// is. So if a move is wanted for a need from the position `first` on, this spreads them over its
+// days.
+fn Rescue.loosen_trays(self, edit shared_out: Allocation, first: Size) {
+  claim shared_out.serves_alike(old shared_out) and shared_out.has_same_moths(old shared_out)
+
+  is_move_wanted = any at in first..shared_out.needs.size {
+    @rearing.is_too_late(shared_out.needs[at].window)
+      and shared_out.served(at) < shared_out.needs[at].moths
+  }
+
+  if not is_move_wanted { return }
+  for tray in @soonest_first { shared_out.even_out(@lots[tray]) }
 }
 
 // Has a choice's move take the insects that it has to hold, and returns its position. It's none if
