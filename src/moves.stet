@@ -44,9 +44,7 @@ pub data Move {
 
 pub fn Move.count(self) -> Int { @helping + @held }
 
-pub fn Move.moths_for(self, need: Int) -> Int {
-  @helps.sum(help => if help.need == need { help.moths() } else { 0 })
-}
+pub fn Move.moths_for(self, need: Int) -> Int { @helps.sum(help => help.moths_for(need)) }
 
 // The space that a tray leaves isn't offered to another. So a keeper can make any of the moves, in
 // any order.

@@ -73,8 +73,9 @@ pub fn Outlook.offer(edit self, need: Size, day: Int, most: Size) -> Size {
   used
 }
 
-// Offers a need each of these lots. Returns the moths that it takes, and leaves the rest.
-pub fn Outlook.offer_all(edit self, need: Size, edit lots: List<Lot>) -> List<Lot> {
+// Offers a need up to `most` moths from these lots. Returns the moths that it takes, and leaves the
+// rest.
+pub fn Outlook.offer_all(edit self, need: Size, edit lots: List<Lot>, most: Size) -> List<Lot> {
   claim @shared_out.needs == old @shared_out.needs
   claim every at, moths in @lacking {
     moths == (old @lacking)[at] - if at == need { result.sum(lot => lot.moths) } else { 0 }
@@ -88,12 +89,13 @@ pub fn Outlook.offer_all(edit self, need: Size, edit lots: List<Lot>) -> List<Lo
 
   claim if need < @lacking.size
       and every lot in old lots { @shared_out.needs[need].window.has(lot.day) } {
-    @lacking[need] == max((old @lacking)[need] - (old lots).sum(lot => lot.moths), 0)
+    @lacking[need] == max((old @lacking)[need] - min((old lots).sum(lot => lot.moths), most), 0)
   }
 
-  var taken = List<Lot>()
+  var taken = List<Lot>(), room = most
   for edit lot in lots {
-    moths = @offer(need, lot.day, lot.moths)
+    moths = @offer(need, lot.day, min(lot.moths, room))
+    room -= moths
     lot.moths -= moths
     taken.push(Lot { day: lot.day, moths })
   }

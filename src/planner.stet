@@ -114,7 +114,6 @@ pub fn make_plan(state: Lab) -> Plan {
   demands = reserved.weeks + rescuer.held + experiments
   var planned =
     Schedule(demands, rescuer.outlook, state.rearing(), rescuer.would_lose_moths(shared_out))
-  planned.allow_for_rivals(demands, rescuer.outlook)
   planned.allow_for(rescuer.shortage, state.colony.rearing_celsius)
 
   assigned = shares.by_need(shared_out, reserved.supply)

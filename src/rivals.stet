@@ -9,6 +9,10 @@ pub data Help { need: Size, lots: List<Lot> }
 
 pub fn Help.moths(self) -> Int { @lots.sum(lot => lot.moths) }
 
+pub fn Help.moths_for(self, need: Int) -> Int {
+  if @need == need { @moths() } else { 0 }
+}
+
 pub spec fn moths_on(helps: [Help], day: Int) -> Int {
   helps.sum(help => allocation.moths_in(help.lots, day))
 }
@@ -56,23 +60,14 @@ pub fn Rivals.share(
   var helps = List<Help>()
   loop {
     taker = @first_for(lots, expected, need) else need
-    help = Help { need: taker, lots: expected.offer_all(taker, edit lots) }
+    help = Help { need: taker, lots: expected.offer_all(taker, edit lots, expected.lacking[taker]) }
     if help.moths() > 0 { helps.push(help) }
     if taker == need { return helps }
   }
 }
 
-// What a need would still lack, and how many of the moths would be taken in all.
-data Outcome { lacking: Size, taken: Int }
-
-fn Rivals.outcome(self, expected: Outlook, need: Size, lots: [Lot]) -> Outcome {
-  var rivals = copy self, trial = copy expected
-  taken = rivals.share(edit trial, need, lots).sum(help => help.moths())
-  Outcome { lacking: trial.lacking[need], taken }
-}
-
-// Returns the fewest moths that a crop has to give, to make up what a need lacks once its rivals
-// have taken theirs. If `most` insects can't, it's the fewest that do as much good.
+// Returns the fewest moths that a crop has to give, to make up all that it can of what a need lacks
+// once its rivals have taken theirs. It has at most `most` insects.
 pub fn Rivals.moths_needed(
   edit self,
   expected: Outlook,
@@ -80,33 +75,21 @@ pub fn Rivals.moths_needed(
   given: Crop,
   most: Size,
 ) -> Size {
-  (lacking, window) = (expected.lacking[need], expected.shared_out.needs[need].window)
+  (lacking, in_all) = (expected.lacking[need], given.moths(most))
+  is_direct = given.days.all(day => expected.shared_out.needs[need].window.has(day))
   is_contested = @first_for(given.lots(most), expected, need) is not none
-  if not is_contested and given.days.all(day => window.has(day)) {
-    return min(lacking, given.moths(most))
-  }
+  if is_direct and not is_contested { return min(lacking, in_all) }
 
-  best = @outcome(expected, need, given.lots(most))
-  least = if best.lacking > 0 { best.taken } else { lacking }
-  if least == given.moths(most) or @does_as_well(best, expected, need, given, least) {
-    return least
-  }
+  best = @gain(expected, need, given, in_all)
+  if is_direct and best < lacking { return in_all }
+  if @gain(expected, need, given, best) == best { return best }
 
-  crop.fewest(
-    least + 1,
-    given.moths(most),
-    moths => @does_as_well(best, expected, need, given, moths),
-  )
+  crop.fewest(best + 1, in_all, moths => @gain(expected, need, given, moths) == best)
 }
 
-fn Rivals.does_as_well(
-  self,
-  best: Outcome,
-  expected: Outlook,
-  need: Size,
-  given: Crop,
-  moths: Size,
-) -> Bool {
-  tried = @outcome(expected, need, given.lots(given.fewest_for(moths)))
-  tried.lacking == 0 or tried == best
+// Returns how many moths a need would gain, if a crop gave this many.
+fn Rivals.gain(self, expected: Outlook, need: Size, given: Crop, moths: Size) -> Size {
+  var rivals = copy self, trial = copy expected
+  _ = rivals.share(edit trial, need, given.lots(given.fewest_for(moths)))
+  expected.lacking[need] - trial.lacking[need]
 }

@@ -11,11 +11,16 @@ import ./rivals { Rivals }
 import ./shortage { Shortage }
 import ./survival
 
-// The starts are by the position of their demand, and the outlook has their moths.
+// The starts are by the position of their demand, and the outlook has the moths that they promise.
 pub type Schedule {
   pub readonly starts: List<List<Start>>,
   pub readonly outlook: Outlook,
   pub readonly rearing: Rearing,
+
+  // This also has the moths that earlier demands would take from a start, on the days around its
+  // due day. They aren't promised those, since a later plan may ask for other eggs.
+  later: Outlook,
+  earlier: Rivals,
 }
   claim @starts.size == @outlook.lacking.size
 
@@ -60,7 +65,19 @@ pub fn Schedule.new(
     }
   }
 
-  var schedule = Schedule { starts: List.filled(demands.size, []), outlook, rearing }
+  // If an experiment takes another's moths while it waits for eggs, there's time to start more.
+  earlier = Rivals(demands.map(demand => {
+    demand.purpose is not :experiment(_) or rearing.is_too_late(demand.need.window)
+  }))
+
+  var schedule = Schedule {
+    starts: List.filled(demands.size, []),
+    outlook,
+    rearing,
+    later: outlook,
+    earlier,
+  }
+
   first_experiment = demands.count(demand => demand.purpose is not :experiment(_))
 
   // Today's eggs can't be flown in these, but can stand in for the moths that others would take.
@@ -95,47 +112,6 @@ pub fn Schedule.new(
   }
 
   schedule
-}
-
-// Adds to each start the eggs whose moths an earlier demand would take on the days around its due
-// day. Those moths aren't promised to that demand, since a later plan may ask for other eggs.
-pub fn Schedule.allow_for_rivals(edit self, demands: [Demand], before: Outlook) {
-  claim identical(@outlook, old @outlook) and @rearing == old @rearing
-  claim every at, starts in @starts { have_no_fewer(starts, (old @starts)[at]) }
-  claim every day: Int { @moths_on(day) >= (old self).moths_on(day) }
-
-  // On the due day itself, earlier demands have been given eggs of their own.
-  if @rearing.spread.days().size <= 1 { return }
-
-  extra = @eggs_for_rivals(demands, before)
-  for at, edit starts in @starts {
-    for edit start in starts { start.eggs += extra[(start.day, at)] }
-  }
-}
-
-// Shares out each start's moths in turn, as a later plan would. Returns the eggs that it has to
-// have added, by its day and the position of its demand.
-fn Schedule.eggs_for_rivals(self, demands: [Demand], take later: Outlook) -> Map<(Int, Int), Size> {
-  var in_order = List<(Int, Size, Size)>()
-  for at, starts in @starts {
-    for start in starts { in_order.push((start.day, at, start.eggs)) }
-  }
-
-  // If an experiment takes another's moths while it waits for eggs, there's time to start more.
-  var others = Rivals(demands.map(demand => {
-    demand.purpose is not :experiment(_) or @rearing.is_too_late(demand.need.window)
-  }))
-
-  var extra = Map<(Int, Int), Size>()
-  for (day, at, eggs) in in_order.sorted() {
-    given = @rearing.crop(day, demands[at].need.window)
-    plenty = @rearing.plenty_for(later.lacking[..at + 1].sum())
-    enough = max(given.fewest_for(others.moths_needed(later, at, given, plenty)), eggs)
-    _ = others.share(edit later, at, given.lots(enough))
-    extra[(day, at)] = enough - eggs
-  }
-
-  extra
 }
 
 // Adds to each day's eggs those that might be moved for the breeders, once they've been started.
@@ -199,15 +175,18 @@ fn Schedule.start_for(edit self, at: Size, day: Int) {
 
   claim if @outlook.shared_out.needs[at].window.has(day) { @outlook.lacking[at] == 0 }
 
-  if not @outlook.can_use(at, day) { return }
+  (window, lacking) = (@outlook.shared_out.needs[at].window, @outlook.lacking[at])
+  if lacking == 0 or not (window.has(day) or @later.can_use(at, day)) { return }
 
   start_on = day - (@rearing.days() else panic("they can be due"))
-  given = @rearing.crop(start_on, @outlook.shared_out.needs[at].window)
-  var no_rivals = Rivals([])
-  moths = no_rivals.moths_needed(@outlook, at, given, @rearing.plenty_for(@outlook.lacking[at]))
-  eggs = given.fewest_for(moths)
+  given = @rearing.crop(start_on, window)
+  plenty = @rearing.plenty_for(@later.lacking[..at + 1].sum())
+  moths = @earlier.moths_needed(@later, at, given, plenty)
+  eggs = given.fewest_for(if window.has(day) { max(moths, lacking) } else { moths })
+  if eggs == 0 { return }
 
   var lots = given.lots(eggs)
-  _ = @outlook.offer_all(at, edit lots)
+  gained = @earlier.share(edit @later, at, lots).sum(help => help.moths_for(at))
+  _ = @outlook.offer_all(at, edit lots, if window.has(day) { lacking } else { gained })
   @starts[at].push(Start { day: start_on, eggs })
 }
