@@ -1,7 +1,7 @@
 // The moves that a plan suggests. Whatever chooses them, only safe ones can be listed here.
 import json { Json }
 import sql { Row }
-import ./allocation { Window }
+import ./allocation { Lot, Window }
 import ./census { Count }
 import ./colony { Limits }
 import ./crop { Crop }
@@ -43,6 +43,9 @@ pub data Move {
 }
 
 pub fn Move.count(self) -> Int { @helping + @held }
+
+// Returns the moths that it promises.
+pub fn Move.lots(self) -> List<Lot> { @helps.flat_map(help => help.lots) }
 
 pub fn Move.moths_for(self, need: Int) -> Int { @helps.sum(help => help.moths_for(need)) }
 

@@ -2,14 +2,16 @@ import random
 import tasks
 import ./census { Count }
 import ./colony { Age, Ages, Colony }
-import ./development { Celsius }
+import ./development { Celsius, DegreeDays }
 import ./fixtures { adults, booking, brood, even_odds, plain_colony, plain_lab }
-import ./forecast { Brood }
+import ./emergence { Emerged }
+import ./forecast { Brood, Forecast, Turnout, Turnouts }
 import ./lab { Adults, Booking, Purpose }
 import ./moves { Shelf }
 import ./shares { Share }
 import ./survival { BatchFates, Chance, Evidence, Survival }
 import ./timing { Sample, Timing }
+import ./crop
 
 fn Plan.of(self, purpose: Purpose) -> Provision {
   @provisions.first_where(each_one => each_one.demand.purpose == purpose) else panic("it's planned")
@@ -326,6 +328,15 @@ test "a start has just enough more for a week that would take its first day's mo
   expect make_plan(state).of(:experiment(1)).assigned() < 30
 }
 
+test "more is held for a short week if a move's moths would be spread over days" {
+  // At 30 °C today's eggs would be due in 32 days, which suits the weeks of days 28 and 35.
+  state =
+    with_spread(Lab { ..plain_lab(), bookings: [booking(1, 30, 45)], shelves: [shelf(1, 25)] })
+  usual = make_plan(state).eggs_by_day()[0]
+  warm = Lab { ..state, shelves: [shelf(1, 25), shelf(2, 30)] }
+  expect make_plan(warm).eggs_by_day()[0] == usual + ((3 * 10 + 20) * 2 + 1) * 2
+}
+
 // Returns a lab that needs one breeder a week, and has adults for the next 90 days. Tray 1 would
 // give a quarter of its pupae on each of the days 19 to 22. At 30 °C it would give 3, 7, 7 and 3
 // twentieths on the days 14 to 17.
@@ -426,6 +437,10 @@ fn Season.start_eggs(edit self, count: Int?) {
   if count is some(eggs) { @add_tray(brood(@next_tray_id, eggs, 0)) }
 }
 
+fn Adults.is_of(self, source: Source) -> Bool {
+  @tray_id == source.tray_id and @day == source.lot.day
+}
+
 // Today's experiments fly their moths, and this week's breeders are caged once they're old enough.
 fn Season.take_moths(edit self, plan: Plan) {
   for provision in plan.provisions {
@@ -438,8 +453,8 @@ fn Season.take_moths(edit self, plan: Plan) {
 
       if not is_taken { continue }
       if provision.demand.purpose is :breeders(_) { @state.bred_this_week += moths }
-      edit cage = @state.adults.first_where(cage => cage.tray_id == source.tray_id)
-        else panic("they've emerged")
+      edit cage =
+        @state.adults.first_where(cage => cage.is_of(source)) else panic("they've emerged")
       cage.count -= moths
     }
   }
@@ -457,8 +472,8 @@ fn Season.lose_adults(edit self, plan: Plan) {
 
     for Share { source, moths, .. } in provision.shares {
       if not is_waiting or source.is_forecast() { continue }
-      edit cage = @state.adults.first_where(cage => cage.tray_id == source.tray_id)
-        else panic("they've emerged")
+      edit cage =
+        @state.adults.first_where(cage => cage.is_of(source)) else panic("they've emerged")
       cage.count -= moths * (10_000 - @state.rates.adult_per_day.units) / 10_000
     }
   }
@@ -476,39 +491,71 @@ fn Season.next_day(edit self) {
   @develop()
 }
 
-// Eggs die as they're due to hatch, larvae each day, and pupae as they're due to emerge.
+// Eggs die as they're due to hatch, and larvae each day.
 fn Season.develop(edit self) {
   (colony, rates, growth) = (@state.colony, @state.rates, @state.colony.growth)
   for edit tray in @state.broods {
     edit fates = @fates.get_or_insert(tray.batch_id, BatchFates {})
     stage = growth.stage_at(tray.heat)
-    before = forecast.chance_to_emerge(colony, rates, tray.heat)
+    before = tray.forecast(colony, rates, @state.timing)
     tray.heat += growth.heat_per_day(tray.celsius)
     chance = forecast.chance_to_emerge(colony, rates, tray.heat)
 
-    if chance != before {
+    if chance != before.chance {
       living = match @luck {
-        :worst => survival.needed_for(survival.survivors(tray.count, before), chance)
-        :fair => (tray.count * before.units).ceil_div(chance.units)
+        :worst => fewest_to_keep(before, chance)
+        :fair => (tray.count * before.chance.units).ceil_div(chance.units)
       }
 
       fates.at(stage).died += tray.count - living
       tray.count = living
     }
-
-    if tray.heat < growth.heat_to_emerge() { continue }
-
-    count = match @luck {
-      :worst => survival.survivors(tray.count, chance)
-      :fair => (tray.count * rates.pupa.units).ceil_div(10_000)
-    }
-
-    fates.emerged += count
-    fates.pupa.died += tray.count - count
-    @state.adults.push(adults(tray.tray_id, count, 0))
   }
 
-  @state.broods.retain(tray => tray.count > 0 and tray.heat < growth.heat_to_emerge())
+  @emerge()
+}
+
+// Returns the fewest insects that give as many moths at a new chance, in all and on each day.
+fn fewest_to_keep(before: Forecast, chance: Chance) -> Int {
+  var living = survival.needed_for(survival.survivors(before.count, before.chance), chance)
+  for Lot { day, moths } in before.lots() {
+    living = max(living, crop.insects_for(moths, chance, before.spread.twentieths_on(day)))
+  }
+
+  living
+}
+
+// Today's adults come out. The pupae that are left after a tray's last twentieth are found dead.
+fn Season.emerge(edit self) {
+  for edit tray in @state.broods {
+    expected = tray.forecast(@state.colony, @state.rates, @state.timing)
+    due = expected.spread.twentieths_on(0)
+    if due == 0 { continue }
+
+    emerged = tray.emerged.units / 1_000_000
+    sound = (tray.count + emerged) * @state.rates.pupa.units * due
+    count = match @luck {
+      :worst => expected.moths_on(0)
+      :fair => (if due == 20 { sound.ceil_div(200_000) } else { sound / 200_000 }) - emerged
+    }
+
+    @state.adults.push(adults(tray.tray_id, count, 0))
+    if count > 0 { tray.add_adults(count) }
+
+    edit fates = @fates.get_or_insert(tray.batch_id, BatchFates {})
+    fates.emerged += count
+    if due == 20 { fates.pupa.died += replace(edit tray.count, 0) }
+  }
+
+  @state.broods.retain(tray => tray.count > 0)
+}
+
+fn Brood.add_adults(edit self, count: Count) {
+  turnout = Turnout { heat: @heat, adults: Emerged.units(count * 1_000_000) }
+  @count -= count
+  @emerged += turnout.adults
+  @turnouts = Turnouts { count: @count, days: @turnouts.days + [turnout] }
+  @has_begun_to_emerge = true
 }
 
 fn Season.learned_rates(self) -> Survival {
@@ -723,6 +770,58 @@ fn draw_mortal_lab(seed: u64) -> Lab {
 test "the plan keeps its word while adults die" (seed: u64, luck: Luck) {
   set_time_limit(120s)
   expect broken_promise(draw_mortal_lab(seed), each(true, false), luck) is none
+}
+
+// Gives a drawn lab a timing, which is either a guess or has been learned from uneven adults. Its
+// trays have more insects, since they're shared among more days.
+fn with_drawn_timing(take state: Lab, seed: u64) -> Lab {
+  var rng = random.new(seed +% 4)
+  state.colony.growth.spread_degree_days = DegreeDays.units(rng.between(1, 700))
+  seen = List.filled_by(rng.below(2) * 6, _ => Sample {
+    need: DegreeDays.units(rng.between(5800, 7100)),
+    count: rng.below(40),
+  })
+
+  for edit tray in state.broods { tray.count *= rng.between(1, 4) }
+  if seed % 7 == 0 { state.colony.growth.spread_degree_days *= 4 }
+
+  state.timing = Timing(state.colony.growth, seen)
+  var season = Season { state, luck: :worst }
+  season.emerge()
+  season.state
+}
+
+// In half of these, there's more to move and experiments want every moth.
+fn draw_spread_lab(seed: u64) -> Lab {
+  var state = draw_lossy_lab(seed)
+  if seed % 8 >= 4 {
+    for edit place in state.shelves { place.capacity += 3 }
+    for edit tray in state.broods { tray.count *= 3 }
+    for edit booked in state.bookings { booked.moths *= 4 }
+  }
+
+  with_drawn_timing(state, seed)
+}
+
+test "the plan keeps its word while trays emerge day by day" (seed: u64, luck: Luck) {
+  set_time_limit(120s)
+  expect broken_promise(draw_spread_lab(seed), each(true, false), luck) is none
+}
+
+test "the plan keeps its word while trays emerge day by day, and adults die" (
+  seed: u64,
+  luck: Luck,
+) {
+  set_time_limit(120s)
+  state = with_drawn_timing(draw_mortal_lab(seed), seed)
+  expect broken_promise(state, each(true, false), luck) is none
+}
+
+// These broke by rounding in what's held, or by an exchange for moths that were held.
+test "promises are kept in the spread labs that once broke them" {
+  set_time_limit(120s)
+  seed: u64 = each(1030, 2897, 4535, 4849, 6002, 6701, 10413)
+  expect broken_promise(draw_spread_lab(seed), each(true, false), each(Luck.all)) is none
 }
 
 // There are only extra eggs if a week is short of breeders before any experiment is served.

@@ -8,7 +8,7 @@ import ./lab { Demand, Lab, Source }
 import ./moves { Move, Moves }
 import ./outlook { Outlook }
 import ./rivals { Rivals }
-import ./shortage { Shortage }
+import ./shortage { Alike, Shortage }
 import ./survival
 
 // A tray and a shelf, by their positions, and the day that it would be due there.
@@ -24,6 +24,7 @@ pub type Rescue {
   // These are by the position of their tray. It has a lot for each day that it's due to give some.
   lots: List<List<Size>>,
   suits_experiment: List<Bool>,
+  slack: List<Size>,
 
   // The trays that can be moved, most developed first, and the shelves that began with room.
   soonest_first: List<Size>,
@@ -121,6 +122,7 @@ pub fn Rescue.new(state: Lab, supply: [Source], rearing: Rearing) -> Rescue {
     rearing,
     lots,
     suits_experiment: List.filled(state.broods.size, false),
+    slack: List.filled(state.broods.size, 0),
     soonest_first,
     open_shelves,
   }
@@ -146,7 +148,9 @@ pub fn Rescue.help_the_late(edit self, edit shared_out: Allocation, first: Size)
   @loosen_trays(edit shared_out, first)
   @look_ahead(shared_out)
   for late in first..shared_out.needs.size {
-    if @rearing.is_too_late(shared_out.needs[late].window) { @help(edit shared_out, late) }
+    if @rearing.is_too_late(shared_out.needs[late].window) {
+      @help(edit shared_out, late, is_week: false)
+    }
   }
 }
 
@@ -162,7 +166,7 @@ pub fn Rescue.help_the_breeders(edit self, edit shared_out: Allocation, spare_fi
   @look_ahead(shared_out)
   for week in 0..shared_out.needs.size {
     if not @rearing.is_too_late(shared_out.needs[week].window) { continue }
-    if spare_first { @help(edit shared_out, week) }
+    if spare_first { @help(edit shared_out, week, is_week: true) }
 
     @help_by_exchange(edit shared_out, week)
   }
@@ -178,25 +182,34 @@ pub fn Rescue.hold_back(edit self, state: Lab, weeks: [Demand]) {
   }
 
   @shortage = Shortage(state, lacking)
+  @slack =
+    @moves.trays.map(tray => @shortage.slack(tray.chance(), tray.brood.heat, tray.brood.celsius))
 
   // Trays that develop alike count as one, so that splitting one doesn't hold back more.
-  var alike = Map<(DegreeDays, Celsius), Int>()
+  var alike = Map<(DegreeDays, Celsius), Alike>()
   for at, tray in @moves.trays {
     if not tray.is_movable() { continue }
-    alike.get_or_insert((tray.brood.heat, tray.brood.celsius), 0) += @moves.moths_left_in(at)
+
+    edit trays = alike.get_or_insert((tray.brood.heat, tray.brood.celsius), Alike {})
+    trays.moths += @moves.moths_left_in(at)
+    trays.lots.append(tray.crop().lots(@moves.unmoved[at]))
   }
 
   for move in @moves.list {
     tray = @moves.trays[move.from]
     moved = survival.survivors(move.count(), tray.chance())
-    alike.get_or_insert((tray.brood.heat, @moves.shelves[move.to].celsius), 0) += moved
+    edit trays = alike.get_or_insert((tray.brood.heat, @moves.shelves[move.to].celsius), Alike {})
+    trays.moths += moved
+    trays.lots.append(
+      if state.timing.is_spread() { move.lots() } else { [Lot { day: move.day, moths: moved }] }
+    )
   }
 
   var by_day = Map<Int, Int>()
-  for (heat, celsius), moths in alike {
-    day = state.colony.growth.days_to_emerge(heat, celsius) else continue
-    held = min(moths, @shortage.may_take(heat, celsius))
-    if held > 0 { by_day.get_or_insert(day, 0) += held }
+  for (heat, celsius), trays in alike {
+    for Lot { day, moths } in @shortage.to_hold(heat, celsius, trays) {
+      if moths > 0 { by_day.get_or_insert(day, 0) += moths }
+    }
   }
 
   @held = by_day.map((day, moths) => Demand {
@@ -225,14 +238,14 @@ fn Rescue.after_moves(self, shared_out: Allocation) -> Outlook {
   }
 
   assigned = shared_out.stocks.map(stock => stock.assigned_part())
-  moved = @moves.list.flat_map(move => move.helps.flat_map(help => help.lots))
+  moved = @moves.list.flat_map(move => move.lots())
 
   prove every day: Int { allocation.moths_in(moved, day) == @moves.moths_on(day) }
   Outlook(assigned + moved, shared_out.needs)
 }
 
 // Suggests moves that make up as much as they can of what a need lacks.
-fn Rescue.help(edit self, edit shared_out: Allocation, need: Size) {
+fn Rescue.help(edit self, edit shared_out: Allocation, need: Size, is_week: Bool) {
   proved require @leaves_enough(shared_out)
 
   claim @leaves_enough(shared_out) and @follows(old self)
@@ -241,7 +254,7 @@ fn Rescue.help(edit self, edit shared_out: Allocation, need: Size) {
   if @outlook.lacking[need] == 0 { return }
 
   for choice in @best_first(shared_out, need, tray => @spare_moths(shared_out, tray)) {
-    at = @begin_move(edit shared_out, choice, need) else continue
+    at = @begin_move(edit shared_out, choice, need, is_week) else continue
     @fill_move(edit shared_out, at, need)
     if @outlook.lacking[need] == 0 { return }
   }
@@ -264,7 +277,7 @@ fn Rescue.help_by_exchange(edit self, edit shared_out: Allocation, need: Size) {
 
     count = @crop_of(choice, need).fewest_for(@outlook.lacking[need])
     @free(edit shared_out, choice.tray, count, edit tied_days)
-    at = @begin_move(edit shared_out, choice, need) else continue
+    at = @begin_move(edit shared_out, choice, need, is_week: true) else continue
     @fill_move(edit shared_out, at, need)
     if @outlook.lacking[need] == 0 { return }
   }
@@ -308,8 +321,14 @@ fn Rescue.loosen_trays(self, edit shared_out: Allocation, first: Size) {
 }
 
 // Has a choice's move take the insects that it has to hold, and returns its position. It's none if
-// there's no room, or if there would be no moths to spare.
-fn Rescue.begin_move(edit self, edit shared_out: Allocation, choice: Choice, need: Size) -> Size? {
+// there's no room, or if there would be too few moths to spare.
+fn Rescue.begin_move(
+  edit self,
+  edit shared_out: Allocation,
+  choice: Choice,
+  need: Size,
+  is_week: Bool,
+) -> Size? {
   proved require @leaves_enough(shared_out)
 
   claim @leaves_enough(shared_out) and @follows(old self)
@@ -317,7 +336,15 @@ fn Rescue.begin_move(edit self, edit shared_out: Allocation, choice: Choice, nee
 
   held = @to_hold(choice)
   spare = @spare_insects(shared_out, choice.tray)
-  if spare <= held or @crop_of(choice, need).moths(spare - held) == 0 { return none }
+  if spare <= held { return none }
+
+  given = @crop_of(choice, need)
+  moths = given.moths(spare - held)
+  is_part = is_week and moths < @outlook.lacking[need]
+  if moths == 0
+      or (is_part and not @shortage.covers(given.fewest_for(moths), given.chance, moths)) {
+    return none
+  }
 
   at = try @listed(choice)
   @moves.add_held(at, held)
@@ -370,8 +397,7 @@ fn Rescue.to_hold(self, choice: Choice) -> Size {
   if @listed_at.get(choice) is some(at) and @moves.list[at].held > 0 { return 0 }
 
   tray = @moves.trays[choice.tray]
-  at_risk = @shortage.may_take(tray.brood.heat, @moves.shelves[choice.shelf].celsius)
-  survival.needed_for(at_risk, tray.chance())
+  @shortage.extra(tray.chance(), tray.brood.heat, @moves.shelves[choice.shelf].celsius)
 }
 
 // Returns the position of a choice's move, which it lists if that's new. It's none if there's no
@@ -463,5 +489,5 @@ fn Rescue.spare_insects(self, shared_out: Allocation, tray: Size) -> Size {
     staying = max(staying, crop.insects_for(moths, expected.chance, twentieths))
   }
 
-  max(@moves.unmoved[tray] - staying, 0)
+  max(@moves.unmoved[tray] - staying - @slack[tray], 0)
 }

@@ -9,7 +9,6 @@ import ./lab { Demand }
 import ./outlook { Outlook }
 import ./rivals { Rivals }
 import ./shortage { Shortage }
-import ./survival
 
 // The starts are by the position of their demand, and the outlook has the moths that they promise.
 pub type Schedule {
@@ -127,10 +126,7 @@ pub fn Schedule.allow_for(edit self, short_weeks: Shortage, celsius: Celsius) {
       if days.has(start.day) { continue }
 
       days.add(start.day)
-      start.eggs += survival.needed_for(
-        short_weeks.may_take(0, celsius, start.day),
-        @rearing.chance,
-      )
+      start.eggs += short_weeks.extra(@rearing.chance, 0, celsius, start.day)
     }
   }
 }

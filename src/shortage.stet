@@ -3,11 +3,20 @@
 // Breeders come first, so that plan would take the insects even if an experiment had been promised
 // them. A move that's no use today may be possible on another day: the timing changes as a tray
 // develops, a place comes free, or eggs are started that could go somewhere warmer.
-import ./allocation { Need }
+import ./allocation { Lot, Need }
 import ./development { Celsius, DegreeDays, Growth }
 import ./lab { Lab }
+import ./survival { Chance }
+import ./timing { Timing }
 
-pub type Shortage { growth: Growth, weeks: List<Need>, coolest: Celsius, warmest: Celsius }
+pub type Shortage {
+  growth: Growth,
+  timing: Timing,
+  weeks: List<Need>,
+  coolest: Celsius,
+  warmest: Celsius,
+  per_moth: Size,  // The most moths that a tray may lose, for each that it gives a week.
+}
 
 // `weeks` has what each week lacks, if it's too late for eggs.
 pub fn Shortage.new(state: Lab, weeks: [Need]) -> Shortage {
@@ -16,24 +25,104 @@ pub fn Shortage.new(state: Lab, weeks: [Need]) -> Shortage {
     .map(shelf => shelf.celsius)
 
   // With nowhere to go, no temperature is cooler or warmer than a tray's own.
+  (coolest, warmest) = (usable.min() else 60, usable.max() else -20)
+
+  // Only some of a move's moths are the right age. A week may also be made up one moth at a time,
+  // and each of those splits may lose one to rounding.
+  in_week = fewest_in_a_week(state.timing, state.colony.growth.heat_per_day(coolest))
   Shortage {
     growth: state.colony.growth,
+    timing: state.timing,
     weeks: weeks.filter(week => week.moths > 0),
-    coolest: usable.min() else 60,
-    warmest: usable.max() else -20,
+    coolest,
+    warmest,
+    per_moth: 20.ceil_div(in_week) + 1,
   }
+}
+
+// Returns the fewest twentieths of a tray that are sure to emerge in any week that it's due in.
+fn fewest_in_a_week(needs: Timing, per_day: DegreeDays) -> Int {
+  var fewest = 20
+  for days_before in 0..=6 {
+    first = needs.middle() - per_day * days_before
+    fewest = min(fewest, needs.degree_days.count(need => first <= need <= first + per_day * 6))
+  }
+
+  fewest
 }
 
 pub spec fn Shortage.is_empty(self) -> Bool { @weeks.is_empty() }
 
+// Returns whether what's held would cover a move that gives a week only some of what it lacks. One
+// of a few insects may not be, since each of its days is rounded down.
+pub fn Shortage.covers(self, count: Size, chance: Chance, moths: Size) -> Bool {
+  survival.survivors(count, chance) < moths * @per_moth
+}
+
 // Returns the most moths that could be taken from insects that will have had this much heat on
 // `day`, and are kept at this temperature.
-pub fn Shortage.may_take(self, heat: DegreeDays, celsius: Celsius, day: Int = 0) -> Size {
-  soonest = @growth.days_to_emerge(heat, max(celsius, @warmest)) else return 0
-  latest = @growth.days_to_emerge(heat, min(celsius, @coolest)) else development.longest_forecast
+fn Shortage.may_take(self, heat: DegreeDays, celsius: Celsius, day: Int = 0) -> Size {
+  if @weeks_within(@timing.middle(), @timing.middle(), heat, celsius, day).is_empty() { return 0 }
 
-  // A week may be made up one moth at a time, and each of those splits may lose one to rounding.
-  @weeks
-    .filter(week => week.window.first <= day + latest and day + soonest <= week.window.last)
-    .sum(week => week.moths * 2)
+  // The move that makes a week up may need another moth on each of its days, because of rounding.
+  rounding = if @timing.is_spread() { 20 } else { 0 }
+  @weeks_within(@timing.first(), @timing.last(), heat, celsius, day)
+    .sum(week => week.moths * @per_moth + rounding)
+}
+
+// Returns the weeks that such insects could be steered into, if they need from `least` to `most`.
+fn Shortage.weeks_within(
+  self,
+  least: DegreeDays,
+  most: DegreeDays,
+  heat: DegreeDays,
+  celsius: Celsius,
+  day: Int,
+) -> List<Need> {
+  soonest = @growth.days_to_reach(least, heat, max(celsius, @warmest)) else return []
+  latest =
+    @growth.days_to_reach(most, heat, min(celsius, @coolest)) else development.longest_forecast
+  @weeks.filter(week => week.window.first <= day + latest and day + soonest <= week.window.last)
+}
+
+// Trays that develop alike: the moths that they give in all, and those that a plan counts on.
+pub data Alike { moths: Size = 0, lots: List<Lot> = [] }
+
+// Returns the moths that each of their days would lose, if the most were taken.
+pub fn Shortage.to_hold(self, heat: DegreeDays, celsius: Celsius, trays: Alike) -> List<Lot> {
+  taken = @may_take(heat, celsius)
+  if taken == 0 { return [] }
+
+  spread = @timing.spread(@growth, heat, celsius)
+  spread.days().map(day => {
+    left = max(trays.moths - taken, 0) * spread.twentieths_on(day) / 20
+    Lot {
+      day,
+      moths: max(trays.lots.sum(lot => if lot.day == day { lot.moths } else { 0 }) - left, 0),
+    }
+  })
+}
+
+// Returns how many more such insects it takes, to leave as many moths once those are held.
+pub fn Shortage.extra(
+  self,
+  chance: Chance,
+  heat: DegreeDays,
+  celsius: Celsius,
+  day: Int = 0,
+) -> Size {
+  claim if @is_empty() { result == 0 }
+
+  taken = @may_take(heat, celsius, day)
+  if taken == 0 { return 0 }
+
+  // What's left is rounded down before it's shared among the days.
+  survival.needed_for(if @timing.is_spread() { taken + 1 } else { taken }, chance)
+}
+
+// Returns how many insects have to stay in such a tray, beyond those that are assigned. Once it's
+// split, rounding may hold one more moth on each of its days.
+pub fn Shortage.slack(self, chance: Chance, heat: DegreeDays, celsius: Celsius) -> Size {
+  is_held = @timing.is_spread() and @may_take(heat, celsius) > 0
+  if is_held { survival.needed_for(21, chance) } else { 0 }
 }

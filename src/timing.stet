@@ -53,7 +53,10 @@ fn need_at(in_order: [Sample], place: Int) -> DegreeDays {
 
 // A tray is due with its tenth twentieth.
 pub fn Timing.middle(self) -> DegreeDays { @degree_days[9] }
+pub fn Timing.first(self) -> DegreeDays { @degree_days[0] }
 pub fn Timing.last(self) -> DegreeDays { @degree_days[19] }
+
+pub fn Timing.is_spread(self) -> Bool { @first() < @last() }
 
 // ## When a tray emerges
 
