@@ -195,9 +195,9 @@ pub fn Moves.add(edit self, from: Size, to: Size) -> Size? {
 
   if not @can_go_to(to) { return none }
 
-  due = try @day_if_moved(from, to)
+  move = Move { from, to, day: try @day_if_moved(from, to), spread: @spread_if_moved(from, to) }
   @arrivals[to] += 1
-  @list.push(Move { from, to, day: due, spread: @spread_if_moved(from, to) })
+  @list.push(move)
   @list.size - 1
 }
 

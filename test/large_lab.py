@@ -1,6 +1,6 @@
 #!/usr/bin/env python3
 """Fills the built server with a large lab, and then with the most extreme values that it accepts,
-and checks each plan against the rules."""
+and checks each plan against the rules. It does so with no spread, and then with one."""
 import collections
 import datetime
 import http.client
@@ -148,6 +148,34 @@ def check_plan(held):
     return plan
 
 
+def check_days(plan):
+    """No day of a tray is assigned more moths than the tray's estimate shows."""
+    assigned, batches = collections.Counter(), {}
+    for demand in plan["breeders"] + plan["experiments"]:
+        for share in demand["trays"]:
+            if share["is_forecast"]:
+                assigned[share["tray_id"], share["emerge_on"]] += share["moths"]
+                batches[share["tray_id"]] = share["batch_id"]
+
+    for tray_id in rng.sample(sorted(batches), 20):
+        trays = call("GET", f"/batches/{batches[tray_id]}")["trays"]
+        estimate = next(tray["estimate"] for tray in trays if tray["id"] == tray_id)
+        shown = {due["day"]: due["moths"] for due in estimate["emergence"]}
+        assert all(moths <= shown[on] for (tray, on), moths in assigned.items() if tray == tray_id)
+
+
+def teach_timing(held):
+    """Adds old batches that emerged over a week, in the incubator that's at about 25 °C."""
+    call("PATCH", "/colony", {"growth": {"spread_degree_days": 50}})
+    for _ in range(BATCHES // 20):
+        started = -rng.randint(60, 730)
+        tray = post("/batches", eggs=160, incubator_id=9, day=day(started))["trays"][0]["id"]
+        held[tray] = 160
+        for days_old, count in enumerate([10, 20, 30, 40, 30, 20, 10], start=41):
+            post(f"/trays/{tray}/emergences", count=count, day=day(started + days_old))
+    assert call("GET", "/timing")["adults"] == BATCHES // 20 * 160
+
+
 def fly_as_planned(plan):
     """The plan never assigns moths that a flight is then refused."""
     for experiment in plan["experiments"]:
@@ -204,7 +232,13 @@ try:
     check_breeders_come_first(plan, unbooked)
     assert plan["today"] == day(0) and plan["moves"]
     fly_as_planned(plan)
+    teach_timing(held)
+    plan = check_plan(held)
+    check_days(plan)
+    fly_as_planned(plan)
     add_extremes(held)
+    check_plan(held)
+    call("PATCH", "/colony", {"growth": {"spread_degree_days": 5144.9}})
     check_plan(held)
     call("GET", "/survival")
 finally:

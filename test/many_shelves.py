@@ -54,11 +54,13 @@ def check():
     call("POST", "/experiments", title="Today", day=day(0), moths=10, ages=ages)
     call("POST", "/experiments", title="Large", day=day(20), moths=TRAYS * 10, ages=ages)
 
-    began = time.monotonic()
-    plan = call("GET", "/plan")
-    print(f"a plan with {len(plan['moves'])} moves took {time.monotonic() - began:.2f} s")
-    assert plan["experiments"][1]["from_moves"] > 0 and plan["experiments"][1]["short"] == 0
-    call("POST", "/trays/1/flights", experiment_id=1, count=10, emerged_on=day(0))
+    for spread in [0, 50]:
+        call("PATCH", "/colony", growth={"spread_degree_days": spread})
+        began = time.monotonic()
+        plan = call("GET", "/plan")
+        print(f"a plan with {len(plan['moves'])} moves took {time.monotonic() - began:.2f} s")
+        assert plan["experiments"][1]["from_moves"] > 0 and plan["experiments"][1]["short"] == 0
+        call("POST", "/trays/1/flights", experiment_id=1, count=10, emerged_on=day(0))
 
 
 settings = dict(os.environ, ADMIN_TOKEN=TOKEN, TZ=f"LAB{-hours_east}")
