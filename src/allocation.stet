@@ -69,6 +69,8 @@ fn Stock.withdraw(edit self, moths: Size) {
 }
 
 pub type Allocation { pub readonly stocks: List<Stock>, pub readonly needs: List<Need> }
+  claim every at in 1..@stocks.size { @stocks[at - 1].lot.day <= @stocks[at].lot.day }
+
   // A need is only promised moths of the right age.
   claim every stock in @stocks {
     every need, _ in stock.shares {
@@ -229,8 +231,9 @@ fn Allocation.give_spare(edit self, need: Size, wanted: Size) -> Size {
   }
 
   window = @needs[need].window
+  (start, end) = @lots_in(window)
   var given = 0
-  for at in 0..@stocks.size {
+  for at in start..end {
     invariant @has_same_moths(old self)
     invariant @promised(need) == (old self).promised(need) + given
     invariant every other: Int {
@@ -333,6 +336,10 @@ fn Allocation.make(edit self, exchange: Exchange, moths: Size) {
   @stocks[exchange.to].give(exchange.need, moths)
 }
 
+// The lots from `start` up to `end`, which a need could have in place of its moths of the lot
+// `from`.
+data Run { start: Size, end: Size, need: Size, from: Size }
+
 // Looks for exchanges that would free some more moths in the lots from `start` up to `end`. It's a
 // breadth-first search for an augmenting path. Each window that it reaches overlaps those before,
 // so the lots that it has seen are always one such run.
@@ -343,31 +350,32 @@ fn Allocation.find_exchanges(
   wanted: Size,
   kept: [Size],
 ) -> Chain? {
-  var queue = Deque<Size>(), reached_by = Map<Size, Exchange>()
-  for lot in start..end { queue.push_back(lot) }
+  var runs = List<Run>(), searched = 0, next = (start, end)
+  loop {
+    for from in next.0..next.1 {
+      for need, share in @stocks[from].shares {
+        window = @needs[need].window
+        goes_further = (start > 0 and window.first <= @stocks[start - 1].lot.day)
+          or (end < @stocks.size and @stocks[end].lot.day <= window.last)
+        if share == 0 or not goes_further { continue }
 
-  while queue.pop_front() is some(from) {
-    if @stocks[from].spare > 0 and reached_by.has(from) and not kept.has(from) {
-      return @chain_to(from, reached_by, wanted)
-    }
-
-    for need, share in @stocks[from].shares {
-      if share == 0 { continue }
-
-      (first, after) = @lots_in(@needs[need].window)
-      for (low, high) in [(first, start), (end, after)] {
-        for to in low..high {
-          reached_by[to] = Exchange { need, from, to }
-          queue.push_back(to)
+        (first, after) = @lots_in(window)
+        for (low, high) in [(first, start), (end, after)] {
+          runs.push(Run { start: low, end: high, need, from })
+          for to in low..high {
+            if @stocks[to].spare > 0 and not kept.has(to) { return @chain_to(to, runs, wanted) }
+          }
         }
+
+        start = min(start, first)
+        end = max(end, after)
       }
-
-      start = min(start, first)
-      end = max(end, after)
     }
-  }
 
-  none
+    run = try runs.get(searched)
+    next = (run.start, run.end)
+    searched += 1
+  }
 }
 
 // Returns the days whose moths a need with this window could use, whether they suit it or free
@@ -396,23 +404,21 @@ pub fn Allocation.reach(self, window: Window) -> Window {
 
 // Returns the position of the first lot in the window, and the position after the last.
 fn Allocation.lots_in(self, window: Window) -> (Size, Size) {
+  claim result.0 <= @stocks.size and result.1 <= @stocks.size
+  claim every at, stock in @stocks { window.has(stock.lot.day) == (result.0 <= at < result.1) }
+
   (
     @stocks.partition_point(stock => stock.lot.day < window.first),
     @stocks.partition_point(stock => stock.lot.day <= window.last),
   )
 }
 
-fn Allocation.chain_to(
-  self,
-  spare_lot: Size,
-  reached_by: Map<Size, Exchange>,
-  wanted: Size,
-) -> Chain {
+fn Allocation.chain_to(self, spare_lot: Size, runs: [Run], wanted: Size) -> Chain {
   var chain = Chain { exchanges: [], moths: min(wanted, @stocks[spare_lot].spare) }, lot = spare_lot
-  while reached_by.get(lot) is some(exchange) {
-    chain.exchanges.push(exchange)
-    chain.moths = min(chain.moths, @stocks[exchange.from].share(exchange.need))
-    lot = exchange.from
+  while runs.first_where(run => run.start <= lot < run.end) is some(Run { need, from, .. }) {
+    chain.exchanges.push(Exchange { need, from, to: lot })
+    chain.moths = min(chain.moths, @stocks[from].share(need))
+    lot = from
   }
 
   chain

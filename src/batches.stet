@@ -19,8 +19,13 @@ import ./trays { NewTray, Tray }
 
 pub fn add_routes(edit router: http.Router<Text>) {
   router.read("GET /batches", list_batches)
-  router.change("POST /batches", add_batch)
-  router.query("GET /batches/:id", show_batch)
+
+  // Estimates go by what the whole lab teaches.
+  router.with(http.Options { cpu: 10s }, group => {
+    group.change("POST /batches", add_batch)
+    group.query("GET /batches/:id", show_batch)
+  })
+
   router.change("DELETE /batches/:id", delete_batch)
   router.query("GET /batches/:id/entries", list_entries)
 }

@@ -26,6 +26,11 @@ pub fn Crop.new(spread: Spread, chance: Chance, begins: Int, window: Window) -> 
   Crop { spread, chance, begins, days }
 }
 
+// It counts on every day's moths, of insects that are in the lab today.
+pub fn Crop.whole(spread: Spread, chance: Chance) -> Crop {
+  Crop { spread, chance, begins: 0, days: spread.days() }
+}
+
 pub fn Crop.moths_on(self, day: Int, count: Size) -> Size {
   count * @chance.units * @spread.twentieths_on(day - @begins) / 200_000
 }

@@ -18,7 +18,7 @@ import ./timing { Sample, Timing }
 
 pub fn add_routes(edit router: http.Router<Text>) {
   router.query("GET /survival", show_survival)
-  router.query("GET /timing", show_timing)
+  router.with(http.Options { cpu: 10s }, group => group.query("GET /timing", show_timing))
 }
 
 // All that forecasts go by. Even one tray's depends on the others, since they teach survival.

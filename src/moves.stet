@@ -23,9 +23,7 @@ pub data Tray { brood: Brood, forecast: Forecast }
 pub fn Tray.chance(self) -> Chance { @forecast.chance }
 
 // Returns what its insects give where they are, if it's movable.
-pub fn Tray.crop(self) -> Crop {
-  Crop { spread: @forecast.spread, chance: @chance(), begins: 0, days: @forecast.spread.days() }
-}
+pub fn Tray.crop(self) -> Crop { Crop.whole(@forecast.spread, @chance()) }
 
 // It's too late to steer a tray whose adults have begun to emerge, or should have.
 pub fn Tray.is_movable(self) -> Bool { not @brood.has_begun_to_emerge and not @brood.is_overdue }

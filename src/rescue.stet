@@ -29,6 +29,7 @@ pub type Rescue {
   // The trays that can be moved, most developed first, and the shelves that began with room.
   soonest_first: List<Size>,
   open_shelves: List<Size>,
+  warmest_shelf: Size?,
 
   listed_at: Map<Choice, Size> = Map(),
 
@@ -125,6 +126,7 @@ pub fn Rescue.new(state: Lab, supply: [Source], rearing: Rearing) -> Rescue {
     slack: List.filled(state.broods.size, 0),
     soonest_first,
     open_shelves,
+    warmest_shelf: open_shelves.max_by(shelf => state.shelves[shelf].celsius.units),
   }
 }
 
@@ -146,6 +148,7 @@ pub fn Rescue.help_the_late(edit self, edit shared_out: Allocation, first: Size)
   claim shared_out.serves_alike(old shared_out)
 
   @loosen_trays(edit shared_out, first)
+  @soonest_first = @soonest_first.filter(tray => @has_a_moth_to_spare(shared_out, tray))
   @look_ahead(shared_out)
   for late in first..shared_out.needs.size {
     if @rearing.is_too_late(shared_out.needs[late].window) {
@@ -256,6 +259,12 @@ fn Rescue.help(edit self, edit shared_out: Allocation, need: Size, is_week: Bool
   for choice in @best_first(shared_out, need, tray => @spare_moths(shared_out, tray)) {
     at = @begin_move(edit shared_out, choice, need, is_week) else continue
     @fill_move(edit shared_out, at, need)
+
+    // Only the breeders can free more of a tray.
+    if not is_week and not @has_a_moth_to_spare(shared_out, choice.tray) {
+      @soonest_first.retain(tray => tray != choice.tray)
+    }
+
     if @outlook.lacking[need] == 0 { return }
   }
 }
@@ -468,6 +477,14 @@ fn Rescue.withdraw_moved(self, edit shared_out: Allocation, tray: Size) {
     Lot { day, moths } = shared_out.stocks[lot].remaining()
     shared_out.withdraw(lot, moths - @moves.moths_left_on(tray, day))
   }
+}
+
+// Rounding leaves most trays a few spare insects. They're only worth trying if they'd give a moth
+// on the warmest shelf, where they'd be spread over the fewest days.
+fn Rescue.has_a_moth_to_spare(self, shared_out: Allocation, tray: Size) -> Bool {
+  warmest = @warmest_shelf else return false
+  spread = @moves.spread_if_moved(tray, warmest)
+  Crop.whole(spread, @moves.trays[tray].chance()).moths(@spare_insects(shared_out, tray)) > 0
 }
 
 // Returns the adults to be had from the insects that can go, once enough are left for its promises.
