@@ -1492,6 +1492,45 @@ test "whatever a tray has been through, a split changes neither the forecast nor
   })
 }
 
+// Returns the moths of all of batch 1's trays, on each of the next five days.
+fn moths_by_day() -> List<Int> {
+  var days = List.filled(5, 0)
+  for at, shown in estimates(1) {
+    if shown is none { continue }
+    for (day, moths) in emergence(1, at) { days[day] += moths }
+  }
+
+  days
+}
+
+type SpreadAge = Int where 40 <= it <= 46
+
+test "whatever a spread tray has been through, a split adds no moth to any day" (
+  days_old: SpreadAge,
+  rounds: [Round; 4],
+) {
+  set_time_limit(120s)
+  on_saturday(() => {
+    set_spread()
+    set_up_pupae(days_old)
+    var made: List<TestTray> = [TestTray { id: 1, developing: 100, days_old }]
+    for round in rounds {
+      edit tray = made[Int(round.tray) % made.size]
+      _ = (tray.record("emergences", round.emerged), tray.record("deaths", round.died))
+
+      before = moths_by_day()
+      entry = tray.record("splits", round.split, least: 1) else continue
+      for day, moths in moths_by_day() { expect before[day] - 1 <= moths <= before[day] }
+
+      made.push(TestTray {
+        id: entry.int_at("new_tray_id"),
+        developing: entry.int_at("count"),
+        days_old: min(round.split.days_ago, tray.days_old),
+      })
+    }
+  })
+}
+
 // ## Flights
 
 // Tray 1 has 50 adults that are 3 days old, and experiment 1 wants 40 of them today. The week's 20

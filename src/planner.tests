@@ -843,6 +843,39 @@ test "each demand's trays, moves, eggs and shortfall add up to what it needs" (s
   expect does_each_demand_add_up(draw_flight_day(seed))
 }
 
+test "when trays emerge day by day, a demand has a start just if the rest don't add up" (
+  seed: u64,
+) {
+  for provision in make_plan(draw_spread_lab(seed)).provisions {
+    left =
+      provision.demand.need.moths - provision.assigned() - provision.from_moves - provision.short
+    expect left >= 0 and (left == 0) == provision.starts.is_empty()
+  }
+}
+
+test "a move's new tray has the moths that it promised, and one insect fewer wouldn't" (seed: u64) {
+  state = draw_spread_lab(seed)
+  plan = make_plan(state)
+  for move in plan.moves.list {
+    moved = Brood { ..state.broods[move.from], celsius: state.shelves[move.to].celsius }
+    expect has_moths(state, Brood { ..moved, count: move.count() }, move.lots())
+    expect state.forecast_of(moved).spread.due_day() == move.day and move.helps.size > 0
+
+    // Each help is worked out by itself, so rounding may leave several with some to spare.
+    [help] = move.helps else continue
+    expect not has_moths(state, Brood { ..moved, count: move.helping - 1 }, help.lots)
+
+    window = plan.provisions[help.need].demand.need.window
+    expect not window.has(move.day) or help.lots.all(lot => window.has(lot.day))
+  }
+}
+
+fn has_moths(state: Lab, tray: Brood, lots: [Lot]) -> Bool {
+  lots.group_by(lot => lot.day).all((day, its_lots) => {
+    its_lots.sum(lot => lot.moths) <= state.forecast_of(tray).moths_on(day)
+  })
+}
+
 // ## Breeders come first
 
 // The last place has room for one tray. Tray 1 has enough for the week of day 35, and tray 2
@@ -875,6 +908,10 @@ expect not do_bookings_cost_a_breeder(draw_lossy_lab(each(971, 1462, 8533)))
 
 test "no week is shorter of breeders than if nothing were booked" (seed: u64) {
   expect not do_bookings_cost_a_breeder(draw_lossy_lab(seed))
+}
+
+test "no booking costs a breeder when trays emerge day by day" (seed: u64) {
+  expect not do_bookings_cost_a_breeder(draw_spread_lab(seed))
 }
 
 // ## Taking moths today
@@ -984,6 +1021,19 @@ expect not can_flight_cost_a_breeder(draw_flight_day(each(12940, 15388)), each(t
 
 test "no flight that's allowed leaves a week shorter" (seed: u64, is_after_moves: Bool) {
   expect not can_flight_cost_a_breeder(draw_flight_day(seed), is_after_moves)
+}
+
+test "when trays emerge day by day, the plan's flights are allowed, and none costs a breeder" (
+  seed: u64,
+) {
+  state = with_drawn_timing(draw_flight_day(seed), seed)
+  for Share { source, moths, .. } in make_plan(state).of(:experiment(99)).shares {
+    cage = state.adults.first_where(cage => cage.is_of(source)) else panic("they've emerged")
+    expect most_that_may_fly(state, cage) >= moths
+  }
+
+  expect not can_flight_cost_a_breeder(state, each(true, false))
+  expect not can_flight_cost_a_move(with_drawn_timing(draw_thin_colony(seed), seed))
 }
 
 // Returns a lab with a few adults and trays for the next weeks' breeders, and too few after those.
