@@ -5,7 +5,13 @@ import ./timing { Spread }
 
 // None of its insects has emerged yet. Their spread is counted from the day `begins`, and only the
 // moths of its `days` are counted on.
-pub data Crop { spread: Spread, chance: Chance, begins: Int, days: List<Int> }
+pub type Crop {
+  pub readonly spread: Spread,
+  pub readonly chance: Chance,
+  pub readonly begins: Int,
+  pub readonly days: List<Int>,
+}
+  claim timing.is_ascending(@days)
 
 // How many moths `count` insects give on a day, if so many twentieths of them are due on it.
 pub spec fn moths_of(count: Int, chance: Chance, twentieths: Int) -> Int {
@@ -17,10 +23,15 @@ pub fn insects_for(moths: Size, chance: Chance, twentieths: Int) -> Size {
   (moths * 200_000).ceil_div(chance.units * twentieths)
 }
 
-// A need that it's due in time for counts on the moths of the right age. Any other is helped by an
+// A need whose window it's due in counts on the moths of the right age. Any other is helped by an
 // exchange, and counts on the rest, since it might take a vast number to fill it from an outlying
 // day.
 pub fn Crop.new(spread: Spread, chance: Chance, begins: Int, window: Window) -> Crop {
+  claim result.spread == spread and result.chance == chance and result.begins == begins
+  claim if spread.due_day() is some(due) and window.first <= begins + due <= window.last {
+    every day in result.days { window.has(day) }
+  }
+
   is_direct = spread.due_day() is some(due) and window.has(begins + due)
   days = spread.days().map(day => begins + day).filter(day => window.has(day) == is_direct)
   Crop { spread, chance, begins, days }
@@ -31,20 +42,50 @@ pub fn Crop.whole(spread: Spread, chance: Chance) -> Crop {
   Crop { spread, chance, begins: 0, days: spread.days() }
 }
 
+pub spec fn Crop.gives_on(self, day: Int, count: Int) -> Int {
+  moths_of(count, @chance, @spread.count_on(day - @begins))
+}
+
+pub spec fn Crop.gives(self, count: Int) -> Int { @days.sum(day => @gives_on(day, count)) }
+
 pub fn Crop.moths_on(self, day: Int, count: Size) -> Size {
+  claim result == @gives_on(day, count)
+
   count * @chance.units * @spread.twentieths_on(day - @begins) / 200_000
 }
 
 pub fn Crop.lots(self, count: Size) -> List<Lot> {
-  @days.map(day => Lot { day, moths: @moths_on(day, count) })
+  claim result.sum(lot => lot.moths) == @gives(count)
+  claim every lot in result { @days.has(lot.day) }
+  claim every day: Int { allocation.moths_in(result, day) <= @gives_on(day, count) }
+
+  var lots = List<Lot>()
+  for at, next in @days {
+    invariant lots.sum(lot => lot.moths) == @days[..at].sum(day => @gives_on(day, count))
+    invariant every lot in lots { @days[..at].has(lot.day) }
+    invariant every day: Int {
+      allocation.moths_in(lots, day) == if @days[..at].has(day) { @gives_on(day, count) } else { 0 }
+    }
+
+    lots.push(Lot { day: next, moths: @moths_on(next, count) })
+  }
+
+  lots
 }
 
-pub fn Crop.moths(self, count: Size) -> Size { @days.sum(day => @moths_on(day, count)) }
+pub fn Crop.moths(self, count: Size) -> Size {
+  claim result == @gives(count)
+
+  @days.sum(day => @moths_on(day, count))
+}
 
 // Returns the fewest insects that give these moths, over all of its days.
 pub fn Crop.fewest_for(self, moths: Size) -> Size {
-  claim @moths(result) >= moths
-  claim result == 0 or @moths(result - 1) < moths
+  claim @gives(result) >= moths
+  claim result == 0 or @gives(result - 1) < moths
+
+  // So the last of them adds a moth to some day.
+  claim result == 0 or any day in @days { @gives_on(day, result - 1) < @gives_on(day, result) }
 
   var enough: Size = moths
   while @moths(enough) < moths { enough *= 2 }

@@ -18,7 +18,15 @@ pub fn Rearing.is_too_late(self, window: Window) -> Bool { not @can_be_due_by(wi
 
 // The adults that these starts' eggs are expected to give on a day.
 pub spec fn Rearing.moths_on(self, starts: [Start], day: Int) -> Int {
-  starts.sum(start => crop.moths_of(start.eggs, @chance, @spread.twentieths_on(day - start.day)))
+  starts.sum(start => crop.moths_of(start.eggs, @chance, @spread.count_on(day - start.day)))
+}
+
+// Whether it isn't in the past, and one egg fewer would give fewer moths on some day.
+pub spec fn Rearing.is_thrifty(self, start: Start) -> Bool {
+  start.day >= 0 and any days: Int {
+    crop.moths_of(start.eggs - 1, @chance, @spread.count_on(days))
+      < crop.moths_of(start.eggs, @chance, @spread.count_on(days))
+  }
 }
 
 // Returns the day in the window that's nearest to `aim`, of those that new eggs could be due on.

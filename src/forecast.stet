@@ -1,9 +1,12 @@
 // When a tray's developing insects will emerge, and how many of them can be counted on.
+part proofs/forecast
+
 import time { Date }
 import ./allocation { Lot }
 import ./calendar
 import ./census { Count, PositiveCount }
 import ./colony { Colony }
+import ./crop
 import ./development { Celsius, DegreeDays, Growth }
 import ./emergence { Emerged, History }
 import ./survival { Chance, Survival }
@@ -83,9 +86,18 @@ pub data Forecast {
   count: Count,
   emerged: Emerged,
   in_margin: Parts,  // Of the adults that have emerged, these only made up the margin.
-}
+} where chance <= full_chance
 
 pub fn Brood.forecast(self, colony: Colony, rates: Survival, needs: Timing) -> Forecast {
+  claim result.count == @count and result.emerged == @emerged
+  claim result.chance == chance_to_emerge(colony, rates, @heat)
+  claim if @turnouts.days.is_empty() { result.in_margin == 0 }
+  claim if @is_overdue {
+    every due in result.spread.due { due is none }
+  } else {
+    result.spread == needs.spread(colony.growth, @heat, @celsius)
+  }
+
   full = full_chance(colony.growth, rates, @heat)
   chance = colony.with_margin(full)
   Forecast {
@@ -132,40 +144,26 @@ fn Forecast.parts_left(self) -> Int {
 
 // Adults come off today and the days before, and only then off the later days, in proportion.
 pub fn Forecast.moths_on(self, day: Int) -> Size {
+  // Until adults come out, each twentieth gives a twentieth of the expected survivors.
+  claim if @emerged == 0 and @in_margin == 0 {
+    result == crop.moths_of(@count, @chance, @spread.count_on(day))
+  }
+
   due_later = 20 - @spread.twentieths_on(0)
   later = min(@parts_left(), @per_twentieth(@chance) * due_later)
   if day == 0 { return (@parts_left() - later) / parts_per_moth }
   if later == 0 { return 0 }
 
+  proof days_cancel(@count * @chance.units * @spread.count_on(day), due_later)
   later * @spread.twentieths_on(day) / (due_later * parts_per_moth)
 }
 
 // Returns the moths of each day that some twentieth is due on, even if they round down to none.
 pub fn Forecast.lots(self) -> List<Lot> {
-  @spread.days().map(day => Lot { day, moths: @moths_on(day) })
-}
-
-// Splitting a tray never adds a moth to any day, and loses at most one of each day's to rounding.
-// What it requires is what `emergence.histories` and `emergence.split_keeps_the_adults` claim.
-pub proof fn split_keeps_the_forecast(
-  whole: Brood,
-  taken: PositiveCount,
-  old_tray: History,
-  new_tray: History,
-  colony: Colony,
-  rates: Survival,
-  needs: Timing,
-  day: Int,
-) {
-  require taken <= whole.count
-    and emergence.are_shares(old_tray, new_tray, whole.count - taken, taken)
-  require old_tray.emerged.units + new_tray.emerged.units == whole.emerged.units
-
-  spec moved = Brood { ..whole, count: taken, emerged: new_tray.emerged }
-  spec left = Brood { ..whole, count: whole.count - taken, emerged: old_tray.emerged }
-  claim if whole.forecast(colony, rates, needs) returns before
-      and moved.forecast(colony, rates, needs) returns gone
-      and left.forecast(colony, rates, needs) returns kept {
-    before.moths_on(day) - 1 <= gone.moths_on(day) + kept.moths_on(day) <= before.moths_on(day)
+  claim timing.is_ascending(result.map(lot => lot.day))
+  claim every lot in result {
+    @spread.count_on(lot.day) > 0 and lot.moths == @moths_on(lot.day)
   }
+
+  @spread.days().map(day => Lot { day, moths: @moths_on(day) })
 }

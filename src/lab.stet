@@ -62,7 +62,7 @@ pub spec fn Lab.has_source(self, source: Source) -> Bool {
     :brood(at) => @broods.get(at) is some(brood)
       and source.tray_id == brood.tray_id
       and not brood.is_overdue
-      and @forecast_of(brood).spread.twentieths_on(source.lot.day) > 0
+      and @forecast_of(brood).spread.count_on(source.lot.day) > 0
       and source.lot.moths == @forecast_of(brood).moths_on(source.lot.day)
   }
 }

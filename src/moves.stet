@@ -95,7 +95,7 @@ pub type Moves {
       and move.spread.due_day() == move.day
       and every day: Int {
         rivals.moths_on(move.helps, day) * 200_000
-          <= move.helping * @trays[move.from].chance().units * move.spread.twentieths_on(day)
+          <= move.helping * @trays[move.from].chance().units * move.spread.count_on(day)
       }
   }
 
@@ -223,7 +223,7 @@ pub fn Moves.add_helps(edit self, at: Size, count: Size, helps: [Help]) {
   require at < @list.size and count <= @unmoved[@list[at].from]
   proved require every day: Int {
     rivals.moths_on(helps, day)
-      <= crop.moths_of(count, @trays[@list[at].from].chance(), @list[at].spread.twentieths_on(day))
+      <= crop.moths_of(count, @trays[@list[at].from].chance(), @list[at].spread.count_on(day))
   }
 
   claim @has_grown(old self, at)

@@ -83,12 +83,13 @@ spec fn Rescue.follows(self, earlier: Rescue) -> Bool {
 // Whether the insects that stay in each tray are expected to give all that's left of its lots.
 pub spec fn Rescue.leaves_enough(self, shared_out: Allocation) -> Bool {
   every tray, its_lots in @lots {
-    every at in its_lots {
-      at < shared_out.stocks.size
-        and shared_out.stocks[at].left()
-          <= @moves.moths_left_on(tray, shared_out.stocks[at].lot.day)
-    }
+    every at in its_lots { @leaves_enough_of(shared_out, tray, at) }
   }
+}
+
+spec fn Rescue.leaves_enough_of(self, shared_out: Allocation, tray: Size, lot: Size) -> Bool {
+  lot < shared_out.stocks.size
+    and shared_out.stocks[lot].left() <= @moves.moths_left_on(tray, shared_out.stocks[lot].lot.day)
 }
 
 pub fn Rescue.new(state: Lab, supply: [Source], rearing: Rearing) -> Rescue {
@@ -473,7 +474,18 @@ fn Rescue.best_first(
 
 // Takes out of a tray's lots the moths that it has lost to moves.
 fn Rescue.withdraw_moved(self, edit shared_out: Allocation, tray: Size) {
-  for lot in @lots[tray] {
+  claim shared_out.has_same_promises(old shared_out)
+  claim every at, stock in shared_out.stocks { stock.left() <= (old shared_out).stocks[at].left() }
+  claim tray < @lots.size and every at in @lots[tray] { @leaves_enough_of(shared_out, tray, at) }
+
+  for done, lot in @lots[tray] {
+    invariant shared_out.has_same_promises(old shared_out)
+    invariant every at, stock in shared_out.stocks {
+      stock.left() <= (old shared_out).stocks[at].left()
+    }
+
+    invariant every at in @lots[tray][..done] { @leaves_enough_of(shared_out, tray, at) }
+
     Lot { day, moths } = shared_out.stocks[lot].remaining()
     shared_out.withdraw(lot, moths - @moves.moths_left_on(tray, day))
   }

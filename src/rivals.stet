@@ -59,9 +59,16 @@ pub fn Rivals.share(
 
   var helps = List<Help>()
   loop {
+    invariant expected.shared_out.needs == old expected.shared_out.needs
+    invariant every day: Int {
+      expected.moths_on(day) == (old expected).moths_on(day) + moths_on(helps, day)
+        and moths_on(helps, day) + allocation.moths_in(lots, day)
+          == allocation.moths_in(old lots, day)
+    }
+
     taker = @first_for(lots, expected, need) else need
     help = Help { need: taker, lots: expected.offer_all(taker, edit lots, expected.lacking[taker]) }
-    if help.moths() > 0 { helps.push(help) }
+    if help.lots.any(lot => lot.moths > 0) { helps.push(help) }
     if taker == need { return helps }
   }
 }

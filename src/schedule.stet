@@ -28,14 +28,14 @@ pub spec fn Schedule.moths_on(self, day: Int) -> Int {
   @starts.sum(starts => @rearing.moths_on(starts, day))
 }
 
-// Whether the outlook has gained no more moths than its eggs give, and no start is in the past.
+// Whether the outlook has gained no more moths than its eggs give, and none has an egg to spare.
 pub spec fn Schedule.accounts_for(self, before: Outlook) -> Bool {
   @outlook.shared_out.needs == before.shared_out.needs
     and (every day: Int {
       @outlook.moths_on(day) <= before.moths_on(day) + @moths_on(day)
     })
     and every starts in @starts {
-      every start in starts { start.day >= 0 }
+      every start in starts { @rearing.is_thrifty(start) }
     }
 }
 
@@ -180,6 +180,8 @@ fn Schedule.start_for(edit self, at: Size, day: Int) {
   moths = @earlier.moths_needed(@later, at, given, plenty)
   eggs = given.fewest_for(if window.has(day) { max(moths, lacking) } else { moths })
   if eggs == 0 { return }
+
+  prove @rearing.is_thrifty(Start { day: start_on, eggs })
 
   var lots = given.lots(eggs)
   gained = @earlier.share(edit @later, at, lots).sum(help => help.moths_for(at))

@@ -97,13 +97,26 @@ fn Timing.due_by(self, day: Int, growth: Growth, heat: DegreeDays, celsius: Cels
 
 pub fn Spread.due_day(self) -> Int? { @due[9] }
 
-pub fn Spread.twentieths_on(self, day: Int) -> Twentieths { @due.count(due => due == day) }
+// How many twentieths are due on a day.
+pub spec fn Spread.count_on(self, day: Int) -> Int {
+  @due.count(due => due is some(its) and its == day)
+}
+
+pub fn Spread.twentieths_on(self, day: Int) -> Twentieths {
+  claim result == @count_on(day)
+
+  @due.count(due => due == day)
+}
+
+pub spec fn is_ascending(days: [Int]) -> Bool {
+  every second in 0..days.size {
+    every first in 0..second { days[first] < days[second] }
+  }
+}
 
 // Returns the days that some twentieth is due on.
 pub fn Spread.days(self) -> List<Int> {
-  claim every second in 0..result.size {
-    every first in 0..second { result[first] < result[second] }
-  }
+  claim is_ascending(result) and every day in result { @count_on(day) > 0 }
 
   var days = List<Int>()
   for due in @due {
