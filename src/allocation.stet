@@ -272,8 +272,6 @@ pub fn Allocation.free(edit self, lot: Size, wanted: Size, kept: [Size]) -> Bool
   claim every need: Int { @promised(need) == (old self).promised(need) }
 
   while @stocks[lot].spare < min(wanted, @stocks[lot].remaining().moths) {
-    invariant @needs == old @needs and @has_same_moths(old self)
-
     chain = @find_exchanges(lot, lot + 1, wanted - @stocks[lot].spare, kept) else return false
     for exchange in chain.exchanges { @make(exchange, chain.moths) }
   }
@@ -287,11 +285,7 @@ pub fn Allocation.even_out(edit self, lots: [Size]) {
   claim @needs == old @needs and @has_same_moths(old self)
   claim every need: Int { @promised(need) == (old self).promised(need) }
 
-  while @find_uneven(lots) is some((exchange, moths)) {
-    invariant @needs == old @needs and @has_same_moths(old self)
-
-    @make(exchange, moths)
-  }
+  while @find_uneven(lots) is some((exchange, moths)) { @make(exchange, moths) }
 }
 
 // Returns an exchange that leaves both of its lots less full than the one that it takes from was.

@@ -61,8 +61,6 @@ pub fn Crop.lots(self, count: Size) -> List<Lot> {
 
   var lots = List<Lot>()
   for at, next in @days {
-    invariant lots.sum(lot => lot.moths) == @days[..at].sum(day => @gives_on(day, count))
-    invariant every lot in lots { @days[..at].has(lot.day) }
     invariant every day: Int {
       allocation.moths_in(lots, day) == if @days[..at].has(day) { @gives_on(day, count) } else { 0 }
     }

@@ -478,14 +478,7 @@ fn Rescue.withdraw_moved(self, edit shared_out: Allocation, tray: Size) {
   claim every at, stock in shared_out.stocks { stock.left() <= (old shared_out).stocks[at].left() }
   claim tray < @lots.size and every at in @lots[tray] { @leaves_enough_of(shared_out, tray, at) }
 
-  for done, lot in @lots[tray] {
-    invariant shared_out.has_same_promises(old shared_out)
-    invariant every at, stock in shared_out.stocks {
-      stock.left() <= (old shared_out).stocks[at].left()
-    }
-
-    invariant every at in @lots[tray][..done] { @leaves_enough_of(shared_out, tray, at) }
-
+  for lot in @lots[tray] {
     Lot { day, moths } = shared_out.stocks[lot].remaining()
     shared_out.withdraw(lot, moths - @moves.moths_left_on(tray, day))
   }

@@ -59,7 +59,6 @@ pub fn Rivals.share(
 
   var helps = List<Help>()
   loop {
-    invariant expected.shared_out.needs == old expected.shared_out.needs
     invariant every day: Int {
       expected.moths_on(day) == (old expected).moths_on(day) + moths_on(helps, day)
         and moths_on(helps, day) + allocation.moths_in(lots, day)

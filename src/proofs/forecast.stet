@@ -117,8 +117,7 @@ proof fn margin_is_shared(parts: Parts, count: Count, taken: PositiveCount, of_a
   claim gone + kept <= all <= gone + kept + 1
   claim is_share(gone, all, taken, count) and is_share(kept, all, count - taken, count)
 
-  prove all == parts * count / of_all and gone == parts * taken / of_all
-  prove kept == parts * (count - taken) / of_all
+  // Each part is rounded down by itself.
   floors_are_shares(parts, count, taken, of_all, all, gone)
   floors_are_shares(parts, count, count - taken, of_all, all, kept)
 }
@@ -129,13 +128,6 @@ proof fn floors_are_shares(parts: Int, count: Int, taken: Int, of_all: Int, all:
   require part * of_all <= parts * taken < (part + 1) * of_all
 
   claim is_share(part, all, taken, count)
-
-  prove part * of_all * count <= parts * taken * count
-  prove parts * count * taken <= (all + 1) * of_all * taken
-  prove part * count <= (all + 1) * taken
-  prove all * of_all * taken <= parts * count * taken
-  prove parts * taken * count < (part + 1) * of_all * count
-  prove all * taken < (part + 1) * count
 }
 
 // Whether two forecasts are those of a tray's two parts.
@@ -179,9 +171,10 @@ proof fn parts_are_alike(
   claim if stayed < 0 { went < parts_per_moth }
 
   spec error = whole.emerged.units * gone.count - gone.emerged.units * whole.count
-  prove 0 <= error < whole.count
   spec drift = error * (200_000 - rate)
   prove 0 <= drift <= (whole.count - 1) * 200_000
+
+  // Rounding the new tray's adults down favors it, and costs the old tray as much.
   prove -whole.count < went * whole.count - all * gone.count - drift <= gone.count
   prove -whole.count < stayed * whole.count - all * kept.count + drift <= kept.count
   one_is_small(whole.count, gone.count, all, went, stayed, drift)
@@ -195,12 +188,6 @@ proof fn one_is_small(count: Int, taken: Int, all: Int, went: Int, stayed: Int, 
 
   claim if went < 0 { stayed < parts_per_moth }
   claim if stayed < 0 { went < parts_per_moth }
-
-  prove if went < 0 { all < 0 }
-  prove if all <= 0 { stayed <= 1 and went <= 200_001 }
-  prove if stayed < 0 and all > 0 { all * (count - taken) < drift }
-  prove if taken == count { stayed >= 0 }
-  prove if stayed < 0 and all > 0 { stayed >= -200_000 }
 }
 
 proof fn parts_add_no_moth(whole: Forecast, gone: Forecast, kept: Forecast, day: Int) {
