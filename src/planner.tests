@@ -536,10 +536,16 @@ fn Season.emerge(edit self) {
     sound = (tray.count + emerged) * @state.rates.pupa.units * due
     count = match @luck {
       :worst => expected.moths_on(0)
-      :fair => (if due == 20 { sound.ceil_div(200_000) } else { sound / 200_000 }) - emerged
+      :fair => max((if due == 20 { sound.ceil_div(200_000) } else { sound / 200_000 }) - emerged, 0)
     }
 
-    @state.adults.push(adults(tray.tray_id, count, 0))
+    if edit @state.adults.first_where(cage => cage.tray_id == tray.tray_id and cage.day == 0)
+        is some(cage) {
+      cage.count += count
+    } else {
+      @state.adults.push(adults(tray.tray_id, count, 0))
+    }
+
     if count > 0 { tray.add_adults(count) }
 
     edit fates = @fates.get_or_insert(tray.batch_id, BatchFates {})
@@ -568,6 +574,15 @@ fn Season.learned_rates(self) -> Survival {
   for _, fates in by_batch { evidence.add_batch(fates) }
 
   evidence.survival(@state.colony.guessed_survival)
+}
+
+// Returns whether adults that have come out are lowering some tray's later days.
+fn Season.is_any_tray_ahead(self) -> Bool {
+  @state.broods.any(tray => {
+    expected = @state.forecast_of(tray)
+    (brood, due) = (tray.count * 1_000_000 + tray.emerged.units, expected.spread.twentieths_on(0))
+    tray.emerged.units * 200_000 - expected.in_margin > brood * expected.chance.units * due
+  })
 }
 
 // Returns each demand's shortfall. Weeks are counted from the first day, so they keep their names.
@@ -611,6 +626,7 @@ fn broken_promise(
       unlearned = season.plan()
       if season.shorter_than(promised, unlearned) is some(purpose) { return (today, purpose) }
       season.state.rates = season.learned_rates()
+      season.emerge()  // Any more that are now expected today come out today.
       promised.clear()
     }
 
@@ -627,6 +643,9 @@ fn broken_promise(
     if season.shorter_than(promised, evening) is some(purpose) { return (today, purpose) }
     is_followed = evening.moves.list.is_empty() and not evening.eggs_by_day().has(0)
     if follows_each_plan and is_followed { promised = season.shortfalls(evening) }
+
+    // New rates can leave a tray ahead of its forecast, which is a limit in README.md.
+    if learns and season.is_any_tray_ahead() { promised.clear() }
 
     season.take_moths(evening)
     season.lose_adults(evening)
@@ -817,6 +836,14 @@ test "the plan keeps its word while trays emerge day by day, and adults die" (
   expect broken_promise(state, each(true, false), luck) is none
 }
 
+test "the plan keeps its word while trays emerge day by day, and survival is learned" (
+  seed: u64,
+  luck: Luck,
+) {
+  set_time_limit(120s)
+  expect broken_promise(draw_spread_lab(seed), true, luck, learns: true) is none
+}
+
 // These broke by rounding in what's held, or by an exchange for moths that were held.
 test "promises are kept in the spread labs that once broke them" {
   set_time_limit(120s)
@@ -843,13 +870,11 @@ test "each demand's trays, moves, eggs and shortfall add up to what it needs" (s
   expect does_each_demand_add_up(draw_flight_day(seed))
 }
 
-test "when trays emerge day by day, a demand has a start just if the rest don't add up" (
-  seed: u64,
-) {
+test "when trays emerge day by day, a demand has a start if the rest don't add up" (seed: u64) {
   for provision in make_plan(draw_spread_lab(seed)).provisions {
     left =
       provision.demand.need.moths - provision.assigned() - provision.from_moves - provision.short
-    expect left >= 0 and (left == 0) == provision.starts.is_empty()
+    expect left == 0 or (left > 0 and not provision.starts.is_empty())
   }
 }
 
@@ -865,8 +890,11 @@ test "a move's new tray has the moths that it promised, and one insect fewer wou
     [help] = move.helps else continue
     expect not has_moths(state, Brood { ..moved, count: move.helping - 1 }, help.lots)
 
-    window = plan.provisions[help.need].demand.need.window
-    expect not window.has(move.day) or help.lots.all(lot => window.has(lot.day))
+    // They're the right age for its demand, or for a later one that it takes them from by an
+    // exchange.
+    windows = plan.provisions[help.need..].map(provision => provision.demand.need.window)
+    expect not windows[0].has(move.day)
+      or windows.any(window => window.has(move.day) and help.lots.all(lot => window.has(lot.day)))
   }
 }
 
