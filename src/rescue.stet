@@ -204,6 +204,8 @@ pub fn Rescue.hold_back(edit self, state: Lab, weeks: [Demand]) {
     moved = survival.survivors(move.count(), tray.chance())
     edit trays = alike.get_or_insert((tray.brood.heat, @moves.shelves[move.to].celsius), Alike {})
     trays.moths += moved
+
+    // A spread move's other moths aren't counted on yet, so none of those have to be held.
     trays.lots.append(
       if state.timing.is_spread() { move.lots() } else { [Lot { day: move.day, moths: moved }] }
     )
@@ -321,9 +323,9 @@ fn Rescue.free(
 fn Rescue.loosen_trays(self, edit shared_out: Allocation, first: Size) {
   claim shared_out.serves_alike(old shared_out) and shared_out.has_same_moths(old shared_out)
 
-  is_move_wanted = any at in first..shared_out.needs.size {
-    @rearing.is_too_late(shared_out.needs[at].window)
-      and shared_out.served(at) < shared_out.needs[at].moths
+  lacking = @after_moves(shared_out).lacking
+  is_move_wanted = any at in first..lacking.size {
+    lacking[at] > 0 and @rearing.is_too_late(shared_out.needs[at].window)
   }
 
   if not is_move_wanted { return }
