@@ -2,6 +2,8 @@
 
 ## Open questions about the spec
 - **Should yesterday's early adults come off today first?** For now they do, as "taken off the forecast for today and the days before" says. So if a tray of 40, 40, 40 and 40 gives 65 on its first day, it shows 33, 33 and 33 that evening, and 20, 40 and 40 the next morning. A booking that needs the second day's moths may then show a `short` until they come out. The alternative is to take them off every day after their own, in proportion, so that the forecast wouldn't change overnight.
+- **Should a move be able to take insects whose moths are assigned to the very demand that it's for?** For now it can't, since a move "leaves enough behind for each day that's assigned". So if only a tray's first or last day suits a booking or a week, and all of that day is assigned to it, the tray stays where it is, though moving it might have filled that demand. The alternative is to give up those moths whenever the move more than replaces them.
+- **Is the hold for a short week still the "usual extra" when it's larger?** A move for the breeders now takes moths of the wrong age too, so twice what a week lacks no longer keeps the plan's word. With a spread it's at least three times that, plus 20. In a new lab with an incubator at 30 °C and a booking, that about doubles the extra eggs. The alternative is to hold less, and let an experiment's `short` sometimes grow.
 
 ## What must always hold
 1. No insect goes missing or is counted twice. A batch's starting count equals its living insects plus those used, dead or transferred out, and no count is below zero.
@@ -39,7 +41,7 @@ Estimates:
 - A batch of larvae or pupae begins with the degree-days of the earlier stages, by the current settings. So changing those stages' degree-days doesn't change its due day.
 - A twentieth isn't counted on if it would take over a year. Nor is a tray that's overdue: its last twentieth is more than three days late, with no emergence in the last three.
 - Adults that have come out are taken off the forecast for today and the days before, and any that are late are expected today. Those that only make up the margin of their own day, or earlier ones, don't lower a later day's forecast. Any more come off the days after today, in proportion.
-- A split of developing insects within one incubator leaves each day's forecast as it was, in all, except that rounding may lose one adult on each. The new tray takes its share of the adults that came out before the split, by its number of insects. It's overdue when its parent would have been, and has begun to emerge if its parent had. From then on each tray has its own history.
+- A split of developing insects within one incubator leaves each day's forecast as it was, in all, except for what rounding loses, which is about one adult on each. The new tray takes its share of the adults that came out before the split, by its number of insects. It's overdue when its parent would have been, and has begun to emerge if its parent had. From then on each tray has its own history.
 - Survival is learned from batches of the last two years, and a stage counts once the whole batch is past it. So the pupae that never emerge have to be recorded as dead. The keeper's guess counts as 20 insects.
 - A batch of larvae or pupae only teaches the stages after the one that it began in, adults included. Its two years run from the day that they hatched or pupated.
 - Insects that are transferred out take their share of that stage's deaths so far, so giving some away neither raises nor lowers the batch's rate. Entries go by their days, and then as they were recorded.
@@ -56,9 +58,12 @@ Plans:
 - Breeders are set aside as if they'll be caged on the first day that they can be. That wait is the days until the week's Monday, or their `min_age` if that's more, and never more than their `max_age` or the days until its Sunday. It stays at `min_age` even for moths that are already old enough. Plans and the check on flights both go by it.
 - Eggs are timed for the middle of the ages. The breeders' are brought forward if they'd otherwise take an experiment's moths, whether those come from eggs or from a move. Eggs are only planned at the rearing temperature. No room is kept for them, so a move can take the last place there on a day when eggs are to be started.
 - Assignments and the check on flights go by each day's moths, so a tray may be listed for several days.
-- A start or a move has the fewest insects whose moths of the right age make up what's lacking, once earlier demands have taken theirs. Its other moths aren't counted on until it's recorded. A move leaves enough behind for each day that's assigned.
+- A start or a move has the fewest insects whose moths of the right age make up what's lacking, once earlier demands have taken theirs. Its other moths aren't counted on until it's recorded. An earlier demand isn't promised what it would take from another's start, so its `short` may fall then.
+- If eggs have been learned to take over a year at the rearing temperature, it's too late for eggs for every demand, and none are asked for.
+- A move is only suggested if its `emerge_on` suits the demand that it's for, and leaves enough behind for each day that's assigned. Demands take the oldest moths first, but when a move is wanted they're spread evenly over the days of a tray that suit them, so that more of it can go.
 - An experiment that's too late for eggs of its own is still given a `start` today, if those eggs would free moths for it that the breeders or an earlier experiment have now.
 - A move is suggested only if it's too late for eggs, and one for an experiment takes only insects that aren't assigned. One for the breeders may also take another week's, if spare ones can stand in. The breeders' moves are chosen before any experiment is served, and spare the trays that experiments could use unless that would cost some week a moth. The search is greedy, so it can miss a combination that would help more.
 - If an earlier demand that's short would get a move's moths by an exchange, the move has enough for that demand first, and says so.
 - While a week is short of breeders and it's too late for its eggs, a later plan may move insects for it. So twice what it lacks is held back from experiments, out of each tray that any incubator within the limits could steer into that week, even one that's full today. Trays that develop alike count as one. Moves and eggs get that many extra, and nothing is held if no experiment is booked.
+- If the twentieths' needs differ, what's held is shared among the tray's days. For each moth that a week lacks, it's one more than the moths that it could take to get one into that week, in the coolest incubator within the limits. That's three if at least half of a tray is sure to emerge in the week that it's due in. Each such week adds 20 for rounding, and a move for an experiment leaves 21 more in such a tray. A split that would give a week only part of what it lacks, at a worse rate than that, isn't suggested.
 - A tray that has begun to emerge is never suggested for a move, and the place that a move frees isn't offered to another in the same plan.
