@@ -1,5 +1,4 @@
 // Learns how much heat insects need to emerge, which isn't the same for all of a tray.
-import arrays
 import json { Json }
 import ./allocation { Window }
 import ./development { Celsius, DegreeDays, Growth }
@@ -74,7 +73,10 @@ pub fn Timing.spread(self, growth: Growth, heat: DegreeDays, celsius: Celsius) -
     }
   }
 
-  Spread { due: arrays.map(@degree_days, need => growth.days_to_reach(need, heat, celsius)) }
+  var spread = Spread {}
+  for at, need in @degree_days { spread.due[at] = growth.days_to_reach(need, heat, celsius) }
+
+  spread
 }
 
 // Returns how many twentieths of that spread are due in a window. This is quicker than making it.
