@@ -97,7 +97,7 @@ Proved, for every input:
 
 Checked at run time:
 - **Flights.** Each of today's flights is checked by working out the breeders and their moves, with and without its moths. It's proved that no route records one without that check, on the lab that was loaded in the same transaction. It's also proved that the next plan then assigns each week as many, and that the moves chosen for the breeders give each week as many. Taking the flight's moths out of the lab for that check is only tested, as are that the next plan shows those moves and that no harmless flight is refused.
-- Each exchange, withdrawal or number of insects to move that the planner's searches propose is checked as it's made.
+- Each exchange or withdrawal that the planner's searches propose is checked as it's made.
 
 Only tested:
 - That each demand gets the most that it can without costing an earlier one a moth, against a slow model.

@@ -91,6 +91,16 @@ pub fn Crop.fewest_for(self, moths: Size) -> Size {
   fewest(0, enough, count => @moths(count) >= moths)
 }
 
+pub proof fn more_give_no_fewer(given: Crop, few: Int, many: Int) {
+  require 0 <= few
+
+  claim if few <= many { given.gives(few) <= given.gives(many) }
+
+  if few <= many {
+    sum_le(given.days, day => given.gives_on(day, few), day => given.gives_on(day, many))
+  }
+}
+
 // Returns the first number from `low` on that's enough, given that `high` is.
 pub inline fn fewest(take low: Size, take high: Size, is_enough: fn(Size) -> Bool) -> Size {
   while low < high {

@@ -220,7 +220,7 @@ pub fn Moves.add_held(edit self, at: Size, count: Size) {
 
 // Has a move that's listed take `count` more insects, which give these helps.
 pub fn Moves.add_helps(edit self, at: Size, count: Size, helps: [Help]) {
-  require at < @list.size and count <= @unmoved[@list[at].from]
+  proved require at < @list.size and count <= @unmoved[@list[at].from]
   proved require every day: Int {
     rivals.moths_on(helps, day)
       <= crop.moths_of(count, @trays[@list[at].from].chance(), @list[at].spread.count_on(day))

@@ -390,10 +390,12 @@ fn Rescue.send(edit self, edit shared_out: Allocation, at: Size, need: Size) {
 
   Move { from, to, day, .. } = @moves.list[at]
   given = @crop_of(Choice { tray: from, shelf: to, day }, need)
-  moths = @late.moths_needed(@outlook, need, given, @spare_insects(shared_out, from))
+  spare = @spare_insects(shared_out, from)
+  moths = @late.moths_needed(@outlook, need, given, spare)
   if moths == 0 { return }
 
   count = given.fewest_for(moths)
+  proof crop.more_give_no_fewer(given, spare, count - 1)
   helps = @late.share(edit @outlook, need, given.lots(count))
   @moves.add_helps(at, count, helps)
   @withdraw_moved(edit shared_out, from)

@@ -26,6 +26,8 @@ pub fn Rivals.new(take is_rival: List<Bool>) -> Rivals { Rivals { is_rival } }
 
 // Returns the first rival before a need that could use more moths on a day.
 pub fn Rivals.first_on(edit self, day: Int, expected: Outlook, need: Size) -> Size? {
+  claim if result is some(rival) { rival < need and expected.lacking[rival] > 0 }
+
   edit first = @first.get_or_insert(day, 0)
   while first < min(need, @is_rival.size) {
     if @is_rival[first] and expected.can_use(first, day) { return first }
@@ -36,6 +38,8 @@ pub fn Rivals.first_on(edit self, day: Int, expected: Outlook, need: Size) -> Si
 }
 
 fn Rivals.first_for(edit self, lots: [Lot], expected: Outlook, need: Size) -> Size? {
+  claim if result is some(rival) { rival < need and expected.lacking[rival] > 0 }
+
   var earliest = need
   for lot in lots {
     if lot.moths > 0 and @first_on(lot.day, expected, earliest) is some(rival) { earliest = rival }
@@ -81,13 +85,21 @@ pub fn Rivals.moths_needed(
   given: Crop,
   most: Size,
 ) -> Size {
+  claim result <= given.gives(most)
+
+  // With no rival, it's for no more moths of the right age than the need lacks.
+  claim if (every earlier in 0..need { expected.lacking[earlier] == 0 })
+      and every day in given.days { expected.shared_out.needs[need].window.has(day) } {
+    result == min(expected.lacking[need], given.gives(most))
+  }
+
   (lacking, in_all) = (expected.lacking[need], given.moths(most))
   is_direct = given.days.all(day => expected.shared_out.needs[need].window.has(day))
   is_contested = @first_for(given.lots(most), expected, need) is not none
   if is_direct and not is_contested { return min(lacking, in_all) }
 
   best = @gain(expected, need, given, in_all)
-  if is_direct and best < lacking { return in_all }
+  if best >= in_all or (is_direct and best < lacking) { return in_all }
   if @gain(expected, need, given, best) == best { return best }
 
   crop.fewest(best + 1, in_all, moths => @gain(expected, need, given, moths) == best)

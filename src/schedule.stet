@@ -28,14 +28,16 @@ pub spec fn Schedule.moths_on(self, day: Int) -> Int {
   @starts.sum(starts => @rearing.moths_on(starts, day))
 }
 
-// Whether the outlook has gained no more moths than its eggs give, and none has an egg to spare.
+// Whether the outlook has gained no more moths than its eggs give, only for demands that have a
+// start, and no start has an egg to spare.
 pub spec fn Schedule.accounts_for(self, before: Outlook) -> Bool {
   @outlook.shared_out.needs == before.shared_out.needs
     and (every day: Int {
       @outlook.moths_on(day) <= before.moths_on(day) + @moths_on(day)
     })
-    and every starts in @starts {
-      every start in starts { @rearing.is_thrifty(start) }
+    and every at, starts in @starts {
+      (not starts.is_empty() or @outlook.lacking[at] == before.lacking[at])
+        and every start in starts { @rearing.is_thrifty(start) }
     }
 }
 
