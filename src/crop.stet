@@ -95,10 +95,6 @@ pub proof fn more_give_no_fewer(given: Crop, few: Int, many: Int) {
   require 0 <= few
 
   claim if few <= many { given.gives(few) <= given.gives(many) }
-
-  if few <= many {
-    sum_le(given.days, day => given.gives_on(day, few), day => given.gives_on(day, many))
-  }
 }
 
 // Returns the first number from `low` on that's enough, given that `high` is.

@@ -89,6 +89,8 @@ pub fn Schedule.new(
   }
 
   by_aim = List.filled_by(demands.size, at => (aim_for(demands[at]), at)).sorted()
+
+  // Sorting leaves no demand out.
   prove every at in 0..demands.size {
     any pair in by_aim { pair.1 == at }
   }
