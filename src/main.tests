@@ -1235,6 +1235,86 @@ test "a tray that's needed whole is moved, and not split" {
   })
 }
 
+// ## Moves that go by each day's moths
+
+// It's a Sunday. Tray 1 is in A, where 400 pupae would give 48 and 32 moths in turn, in 12 to 19
+// days. At 30 °C they would emerge in 9 to 15 days, and be due in 12.
+fn with_two_incubators(scene: fn(), pupae: Int = 400, b_celsius: Int = 30, b_room: Int = 10) {
+  on_sunday(() => {
+    _ = keeper().patch("/colony", `{"growth":{"spread_degree_days":57}}`)
+    _ = (add_incubator("B", b_celsius, b_room), enter("pupae", pupae, days_ago: 5))
+    scene()
+  })
+}
+
+// Returns each of the plan's moves as its count and the days until it's due. All are splits into B.
+fn splits_into_b() -> List<(Int, Int)> {
+  (today, planned) = (lab_today(), json.parse(plan().body))
+  planned.at("moves").items().map(split => {
+    expect split.at("is_split").bool() and split.at("to_incubator_id").int() == 2
+    (split.at("count").int(), time.days_between(today, split.at("emerge_on").decode<Date>()))
+  })
+}
+
+// The weeks that begin in 8, 15 and 22 days have their breeders, both before and after.
+fn record_splits_into_b() {
+  expect [2, 3, 4].map(week => plan().int_at("breeders.{week}.assigned")) == [23, 23, 23]
+  for (count, _) in splits_into_b() {
+    body = json.object().put("count", count).put("incubator_id", 2)
+    expect record(1, "splits", body.finish()).status() == 201
+  }
+
+  expect [2, 3, 4].map(week => plan().int_at("breeders.{week}.assigned")) == [23, 23, 23]
+}
+
+// Returns a booking's `assigned`, `from_moves` and `short`.
+fn provided(experiment: Int = 0) -> List<Int> {
+  planned = plan()
+  ["assigned", "from_moves", "short"].map(field => {
+    planned.int_at("experiments.{experiment}.{field}")
+  })
+}
+
+test "a split fills a booking from its first days, though it's due too late for it" {
+  with_two_incubators(() => {
+    book_ages(30, 2, 4, in_days: 13)
+    expect splits_into_b() == [(91, 12)] and provided() == [0, 33, 0]
+
+    record_splits_into_b()
+    expect assigned_days() == [(9, 11), (10, 11), (11, 11)] and splits_into_b().is_empty()
+  })
+}
+
+test "a split into a cooler incubator fills a booking from its last days" {
+  with_two_incubators(pupae: 600, b_celsius: 20, () => {
+    book_ages(30, 2, 4, in_days: 28)
+    expect splits_into_b().map(((_, due)) => due) == [23] and provided() == [0, 33, 0]
+
+    record_splits_into_b()
+    expect provided() == [33, 0, 0]
+  })
+}
+
+test "a split gives a booking what it can, if only its first day suits" {
+  with_two_incubators(() => {
+    book_ages(100, 2, 4, in_days: 11)
+    short = provided()[2]
+    expect splits_into_b().size == 1 and 61 < short < 109
+
+    record_splits_into_b()
+    expect provided()[2] <= short
+  })
+}
+
+test "no split is suggested if no moth could be ready, or it would be too warm or have no room" {
+  (in_days, b_celsius, b_room) = each((10, 30, 10), (13, 31, 10), (13, 30, 0))
+  with_two_incubators(b_celsius: b_celsius, b_room: b_room, () => {
+    book_ages(30, 2, 4, in_days)
+    expect splits_into_b().is_empty() and provided() == [0, 0, 33]
+    record_splits_into_b()
+  })
+}
+
 // ## Following the plan
 
 // Makes the plan's moves, and starts today's eggs in incubator 1.
