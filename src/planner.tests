@@ -904,6 +904,71 @@ fn has_moths(state: Lab, tray: Brood, lots: [Lot]) -> Bool {
   })
 }
 
+// ## No split that would help a booking is missed
+
+// Returns a lab with one tray of pupae, one other incubator, and booking 1. There may be an earlier
+// booking too. A week that the tray can't fill has moths of its own, so nothing is held.
+fn draw_one_tray(seed: u64) -> Lab {
+  var rng = random.new(seed), state = plain_lab()
+  state.monday = -rng.below(7)
+  state.rates.pupa = Chance.units(rng.between(5000, 10_000))
+  state.colony.breeders_per_week = rng.between(1, 30)
+  state.colony.growth.spread_degree_days = DegreeDays.units(rng.between(100, 900))
+  state.timing = Timing(state.colony.growth, [])
+  state.broods.push(brood(1, rng.between(20, 500), rng.between(22, 34)))
+  for week in make_plan(state).provisions {
+    state.adults.push(adults(50 + state.adults.size, week.short, -week.demand.need.window.middle()))
+  }
+
+  celsius = Celsius.units(if rng.below(2) == 0 { rng.between(180, 240) } else { 300 })
+  state.shelves.push(shelf(2, celsius))
+
+  // It's for moths that emerge at about the time that the tray would there.
+  days = state.timing.spread(state.colony.growth, state.broods[0].heat, celsius).days()
+  day = min(rng.between(days[0], days[days.size - 1] + 3), 41)
+  earlier = young(2, rng.between(1, 10), max(day - rng.between(1, 9), 0), rng.below(5))
+  if make_plan(Lab { ..state, bookings: [earlier], shelves: [] }).of(:experiment(2)).short == 0 {
+    state.bookings.push(earlier)
+  }
+
+  state.bookings.push(young(1, rng.between(1, 100), day, rng.below(5)))
+  state
+}
+
+// Tries every split of the lab's one tray into its one incubator. Returns the least that booking 1
+// could be short, and the fewest insects that it takes.
+fn best_split(state: Lab) -> (Int, Int) {
+  (tray, unmoved) = (state.broods[0], make_plan(Lab { ..state, shelves: [] }))
+  Provision { demand, short, .. } = unmoved.of(:experiment(1))
+  promised = unmoved.provisions.map(provision => Need {
+    window: provision.demand.need.window,
+    moths: provision.shares.filter(share => share.source.is_forecast()).sum(share => share.moths),
+  })
+
+  var best: (Int, Int) = (short, 0)
+  for count in 1..=tray.count {
+    var stay = Allocation(state.forecast_of(Brood { ..tray, count: tray.count - count }).lots())
+    for need in promised { stay.add(need) }
+    if any at in 0..promised.size { stay.served(at) < promised[at].moths } { break }
+
+    moved = state.forecast_of(Brood { ..tray, count, celsius: state.shelves[0].celsius })
+    gained = moved.lots().filter(lot => demand.need.window.has(lot.day)).sum(lot => lot.moths)
+    if max(short - gained, 0) < best.0 { best = (max(short - gained, 0), count) }
+  }
+
+  best
+}
+
+fn planned_split(state: Lab) -> (Int, Int) {
+  plan = make_plan(state)
+  (plan.of(:experiment(1)).short, plan.moves.list.sum(move => move.count()))
+}
+
+test "a booking's move is the smallest of the splits that give it the most" (seed: u64) {
+  state = draw_one_tray(seed)
+  expect planned_split(state) == best_split(state)
+}
+
 // ## Breeders come first
 
 // The last place has room for one tray. Tray 1 has enough for the week of day 35, and tray 2
