@@ -71,6 +71,31 @@ pub fn Crop.lots(self, count: Size) -> List<Lot> {
   lots
 }
 
+// Returns what's left of those lots, once these moths have been promised.
+pub fn Crop.lots_beyond(self, count: Size, promised: [Lot]) -> List<Lot> {
+  claim every day: Int {
+    allocation.moths_in(result, day)
+      <= max(@gives_on(day, count) - allocation.moths_in(promised, day), 0)
+  }
+
+  var lots = List<Lot>()
+  for at, next in @days {
+    invariant every day: Int {
+      allocation.moths_in(lots, day)
+        <= if @days[..at].has(day) {
+          max(@gives_on(day, count) - allocation.moths_in(promised, day), 0)
+        } else {
+          0
+        }
+    }
+
+    taken = promised.sum(lot => if lot.day == next { lot.moths } else { 0 })
+    lots.push(Lot { day: next, moths: @moths_on(next, count) - taken })
+  }
+
+  lots
+}
+
 pub fn Crop.moths(self, count: Size) -> Size {
   claim result == @gives(count)
 

@@ -45,6 +45,21 @@ pub fn Move.count(self) -> Int { @helping + @held }
 // Returns the moths that it promises.
 pub fn Move.lots(self) -> List<Lot> { @helps.flat_map(help => help.lots) }
 
+// Adds to what it promises a need, so that each is listed once.
+fn Move.add_help(edit self, help: Help) {
+  claim identical(self, Move { ..old self, helps: @helps })
+  claim every day: Int {
+    rivals.moths_on(@helps, day)
+      == rivals.moths_on(old @helps, day) + allocation.moths_in(help.lots, day)
+  }
+
+  if @helps.find_where(listed => listed.need == help.need) is some(at) {
+    @helps[at].lots.extend(help.lots)
+  } else {
+    @helps.push(help)
+  }
+}
+
 pub fn Move.moths_for(self, need: Int) -> Int { @helps.sum(help => help.moths_for(need)) }
 
 // The space that a tray leaves isn't offered to another. So a keeper can make any of the moves, in
@@ -234,4 +249,30 @@ pub fn Moves.add_helps(edit self, at: Size, count: Size, helps: [Help]) {
   @unmoved[@list[at].from] -= count
   @list[at].helping += count
   @list[at].helps.extend(helps)
+}
+
+// Does the same with helps that may also come from the insects that it had already.
+pub fn Moves.pool_helps(edit self, at: Size, count: Size, helps: [Help]) {
+  proved require at < @list.size and count <= @unmoved[@list[at].from]
+  proved require every day: Int {
+    rivals.moths_on(helps, day) <= max(
+      crop.moths_of(
+        @list[at].helping + count,
+        @trays[@list[at].from].chance(),
+        @list[at].spread.count_on(day),
+      ) - rivals.moths_on(@list[at].helps, day),
+      0,
+    )
+  }
+
+  claim @has_grown(old self, at)
+  claim @unmoved[@list[at].from] == (old @unmoved)[@list[at].from] - count
+  claim every day: Int {
+    @moths_on(day) == (old self).moths_on(day) + rivals.moths_on(helps, day)
+  }
+
+  @unmoved[@list[at].from] -= count
+  edit move = @list[at]
+  move.helping += count
+  for help in helps { move.add_help(help) }
 }

@@ -29,7 +29,7 @@ pub fn Outlook.new(lots: [Lot], needs: [Need]) -> Outlook {
 }
 
 // Trays don't matter here, so each day's moths make one lot.
-fn one_for_each_day(lots: [Lot]) -> List<Lot> {
+pub fn one_for_each_day(lots: [Lot]) -> List<Lot> {
   claim every day: Int {
     allocation.moths_in(result, day) == allocation.moths_in(lots, day)
   }

@@ -382,6 +382,21 @@ test "a move has enough for an earlier experiment that would take one of its day
   expect [1, 2].map(id => plan.of(:experiment(id)).from_moves) == [5, 21]
 }
 
+test "later bookings have a move's other days, and it only grows by what they still lack" {
+  // The 40 insects that give 6 moths on day 14 give 14 on each of the next two.
+  bookings: List<Booking> = [young(1, 6, 14), young(2, 14, 15), young(3, each(14, 21), 16)]
+  plan = make_plan(spread_lab_with_pupae(200, bookings))
+  expect plan.moved() == [(1, if bookings[2].moths == 14 { 40 } else { 60 }, 2)]
+  expect bookings.all(booked => plan.of(:experiment(booked.id)).from_moves == booked.moths)
+}
+
+test "the last place goes to the tray that fills a booking, whichever is due nearer to its day" {
+  var state = spread_lab_with_pupae(200, [young(1, 20, 14)])
+  state.shelves = [shelf(2, 30, room: 1)]
+  state.broods.push(brood(2, 30, 24))
+  expect make_plan(state).moved() == [(1, 134, 2)]
+}
+
 test "no eggs are asked for once they've been learned to take over a year" {
   var state = Lab { ..plain_lab(), bookings: [booking(1, 30, 500)] }
   state.colony.limits.min_celsius = 10
@@ -935,25 +950,26 @@ fn draw_one_tray(seed: u64) -> Lab {
   state
 }
 
-// Tries every split of the lab's one tray into its one incubator. Returns the least that booking 1
-// could be short, and the fewest insects that it takes.
+// Tries every split of the lab's one tray into its one incubator. Returns the most moths that
+// booking 1 could have, and the fewest insects that it takes.
 fn best_split(state: Lab) -> (Int, Int) {
   (tray, unmoved) = (state.broods[0], make_plan(Lab { ..state, shelves: [] }))
-  Provision { demand, short, .. } = unmoved.of(:experiment(1))
+  (wish, assigned) = (unmoved.of(:experiment(1)).demand.need, unmoved.of(:experiment(1)).assigned())
   promised = unmoved.provisions.map(provision => Need {
     window: provision.demand.need.window,
     moths: provision.shares.filter(share => share.source.is_forecast()).sum(share => share.moths),
   })
 
-  var best: (Int, Int) = (short, 0)
+  var best: (Int, Int) = (assigned, 0)
   for count in 1..=tray.count {
     var stay = Allocation(state.forecast_of(Brood { ..tray, count: tray.count - count }).lots())
     for need in promised { stay.add(need) }
     if any at in 0..promised.size { stay.served(at) < promised[at].moths } { break }
 
     moved = state.forecast_of(Brood { ..tray, count, celsius: state.shelves[0].celsius })
-    gained = moved.lots().filter(lot => demand.need.window.has(lot.day)).sum(lot => lot.moths)
-    if max(short - gained, 0) < best.0 { best = (max(short - gained, 0), count) }
+    from_move = moved.lots().filter(lot => wish.window.has(lot.day)).sum(lot => lot.moths)
+    in_all = min(assigned + from_move, wish.moths)
+    if in_all > best.0 { best = (in_all, count) }
   }
 
   best
@@ -961,7 +977,8 @@ fn best_split(state: Lab) -> (Int, Int) {
 
 fn planned_split(state: Lab) -> (Int, Int) {
   plan = make_plan(state)
-  (plan.of(:experiment(1)).short, plan.moves.list.sum(move => move.count()))
+  provision = plan.of(:experiment(1))
+  (provision.assigned() + provision.from_moves, plan.moves.list.sum(move => move.count()))
 }
 
 test "a booking's move is the smallest of the splits that give it the most" (seed: u64) {

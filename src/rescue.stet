@@ -1,5 +1,7 @@
 // Finds moves for needs that new eggs would be too late for. It only moves insects that the other
 // needs can do without, and splits them off if the rest of their tray should stay.
+part steering
+
 import ./allocation { Allocation, Lot, Need, Window }
 import ./crop { Crop }
 import ./development { Celsius, DegreeDays }
@@ -151,6 +153,8 @@ pub fn Rescue.help_the_late(edit self, edit shared_out: Allocation, first: Size)
   @loosen_trays(edit shared_out, first)
   @soonest_first = @soonest_first.filter(tray => @has_a_moth_to_spare(shared_out, tray))
   @look_ahead(shared_out)
+  if @moves.timing.is_spread() { return @steer_by_day(edit shared_out, first) }
+
   for late in first..shared_out.needs.size {
     if @rearing.is_too_late(shared_out.needs[late].window) {
       @help(edit shared_out, late, is_week: false)
@@ -250,7 +254,7 @@ fn Rescue.after_moves(self, shared_out: Allocation) -> Outlook {
   Outlook(assigned + moved, shared_out.needs)
 }
 
-// Suggests moves that make up as much as they can of what a need lacks.
+// Suggests moves that are due in a need's window, and make up as much as they can of what it lacks.
 fn Rescue.help(edit self, edit shared_out: Allocation, need: Size, is_week: Bool) {
   proved require @leaves_enough(shared_out)
 

@@ -1,6 +1,6 @@
 // New moths go to the first need that's lacking and can use them, whatever they were meant for. So
 // a start or a move has to have enough for the rivals of its own need.
-import ./allocation { Lot }
+import ./allocation { Lot, Window }
 import ./crop { Crop }
 import ./outlook { Outlook }
 
@@ -48,6 +48,30 @@ fn Rivals.first_for(edit self, lots: [Lot], expected: Outlook, need: Size) -> Si
   if earliest < need { earliest } else { none }
 }
 
+// Offers the moths to a need's rivals in turn. Returns what each one takes, and leaves the rest.
+fn Rivals.serve(edit self, edit expected: Outlook, need: Size, edit lots: List<Lot>) -> List<Help> {
+  claim expected.shared_out.needs == old expected.shared_out.needs
+  claim every day: Int {
+    expected.moths_on(day) == (old expected).moths_on(day) + moths_on(result, day)
+      and moths_on(result, day) + allocation.moths_in(lots, day)
+        == allocation.moths_in(old lots, day)
+  }
+
+  var helps = List<Help>()
+  while @first_for(lots, expected, need) is some(rival) {
+    invariant every day: Int {
+      expected.moths_on(day) == (old expected).moths_on(day) + moths_on(helps, day)
+        and moths_on(helps, day) + allocation.moths_in(lots, day)
+          == allocation.moths_in(old lots, day)
+    }
+
+    taken = expected.offer_all(rival, edit lots, expected.lacking[rival])
+    helps.push(Help { need: rival, lots: taken })
+  }
+
+  helps
+}
+
 // Offers the moths to a need's rivals in turn, and then to it. Returns what each one takes.
 pub fn Rivals.share(
   edit self,
@@ -61,19 +85,53 @@ pub fn Rivals.share(
       and moths_on(result, day) <= allocation.moths_in(old lots, day)
   }
 
-  var helps = List<Help>()
-  loop {
-    invariant every day: Int {
-      expected.moths_on(day) == (old expected).moths_on(day) + moths_on(helps, day)
-        and moths_on(helps, day) + allocation.moths_in(lots, day)
-          == allocation.moths_in(old lots, day)
-    }
+  var helps = @serve(edit expected, need, edit lots)
+  help = Help { need, lots: expected.offer_all(need, edit lots, expected.lacking[need]) }
+  if help.lots.any(lot => lot.moths > 0) { helps.push(help) }
 
-    taker = @first_for(lots, expected, need) else need
-    help = Help { need: taker, lots: expected.offer_all(taker, edit lots, expected.lacking[taker]) }
-    if help.lots.any(lot => lot.moths > 0) { helps.push(help) }
-    if taker == need { return helps }
+  helps
+}
+
+// Does the same with the moths that are the right age for the need. If a rival would take some of
+// those, the rivals have the others first.
+pub fn Rivals.share_by_age(
+  edit self,
+  edit expected: Outlook,
+  need: Size,
+  lots: [Lot],
+) -> List<Help> {
+  claim expected.shared_out.needs == old expected.shared_out.needs
+  claim every day: Int {
+    expected.moths_on(day) == (old expected).moths_on(day) + moths_on(result, day)
+      and moths_on(result, day) <= allocation.moths_in(lots, day)
   }
+
+  var (right, wrong) = by_age(lots, expected.shared_out.needs[need].window)
+  if @first_for(right, expected, need) is none { wrong.clear() }
+
+  @serve(edit expected, need, edit wrong) + @share(edit expected, need, right)
+}
+
+// Returns how many moths of the right age that would leave for the need, whatever it lacks.
+pub fn Rivals.left_for(edit self, expected: Outlook, need: Size, lots: [Lot]) -> Size {
+  var (right, wrong) = by_age(lots, expected.shared_out.needs[need].window)
+  if @first_for(right, expected, need) is not none {
+    var rivals = copy self, trial = copy expected
+    _ = rivals.serve(edit trial, need, edit wrong)
+    _ = rivals.serve(edit trial, need, edit right)
+  }
+
+  right.sum(lot => lot.moths)
+}
+
+// Returns the lots that are in the window, and then the others.
+fn by_age(lots: [Lot], window: Window) -> (List<Lot>, List<Lot>) {
+  claim every day: Int {
+    allocation.moths_in(result.0, day) + allocation.moths_in(result.1, day)
+      == allocation.moths_in(lots, day)
+  }
+
+  (lots.filter(lot => window.has(lot.day)), lots.filter(lot => not window.has(lot.day)))
 }
 
 // Returns the fewest moths that a crop has to give, to make up all that it can of what a need lacks
