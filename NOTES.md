@@ -62,7 +62,7 @@ Plans:
 - If eggs have been learned to take over a year at the rearing temperature, it's too late for eggs for every demand, and none are asked for.
 - A move for a booking goes by each day's moths, to a warmer incubator or a cooler one, whether or not its `emerge_on` suits the booking. One for the breeders is only suggested if its `emerge_on` suits the week. No move is suggested whose `emerge_on` would be over a year away.
 - With a spread, a booking first has the moths of the right age that the moves already listed will give anyway. Then it takes the move that's likely to give the most of what it lacks. If an earlier demand that's short would take that move's moths, it's promised the other days' first.
-- A move leaves enough behind for each day that's assigned. Demands take the oldest moths first, but when a move is wanted they're spread evenly over the days of a tray that suit them, so that more of it can go.
+- A move leaves enough behind for each day that's assigned. Demands take the oldest moths first, but when a move is wanted they're spread evenly over the days of a tray that suit them, so that more of it can go. For a booking's move, they'll take whichever of that tray's days let the most go.
 - An experiment that's too late for eggs of its own is still given a `start` today, if those eggs would free moths for it that the breeders or an earlier experiment have now.
 - A move is suggested only if it's too late for eggs, and one for an experiment takes only insects that aren't assigned. One for the breeders may also take another week's, if spare ones can stand in. The breeders' moves are chosen before any experiment is served, and spare the trays that experiments could use unless that would cost some week a moth. The search is greedy, so it can miss a combination that would help more.
 - If an earlier demand that's short would get a move's moths by an exchange, the move has enough for that demand first, and says so.

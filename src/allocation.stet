@@ -203,17 +203,30 @@ pub fn Allocation.offer(edit self, need: Size, lot: Lot) -> Size {
   // Moths of the right age are all taken.
   claim if @needs[need].window.has(lot.day) { result == lot.moths }
 
+  at = @add_spare(lot)
+  spec grown = self
+  used = @serve(need, lot.moths)
+  proof same_moths_each_day(self, grown)
+  @stocks[at].withdraw(lot.moths - used)
+  used
+}
+
+// Adds moths to the first lot of their day, and returns its position.
+pub fn Allocation.add_spare(edit self, lot: Lot) -> Size {
+  claim @needs == old @needs and result < @stocks.size
+  claim @stocks[result].lot.day == lot.day and @stocks[result].spare >= lot.moths
+  claim every need: Int { @promised(need) == (old self).promised(need) }
+  claim every day: Int {
+    @moths_on(day) == (old self).moths_on(day) + if day == lot.day { lot.moths } else { 0 }
+  }
+
   at = @stocks.partition_point(stock => stock.lot.day < lot.day)
   if @stocks.get(at)?.lot.day != lot.day {
     @stocks.insert(at, Stock { lot: Lot { day: lot.day, moths: 0 }, shares: Map(), spare: 0 })
   }
 
   @stocks[at].grow(lot.moths)
-  spec grown = self
-  used = @serve(need, lot.moths)
-  proof same_moths_each_day(self, grown)
-  @stocks[at].withdraw(lot.moths - used)
-  used
+  at
 }
 
 // Returns how many it gave, which is at most `wanted`.
@@ -277,6 +290,62 @@ pub fn Allocation.free(edit self, lot: Size, wanted: Size, kept: [Size]) -> Bool
   }
 
   true
+}
+
+// Withdraws these moths from the first lot of each one's day, by giving their needs spare ones.
+// Returns false if it runs out of exchanges first.
+pub fn Allocation.do_without(edit self, lost: [Lot]) -> Bool {
+  claim @serves_alike(old self)
+  claim every at, stock in @stocks { stock.left() <= (old @stocks)[at].left() }
+  claim if result {
+    every day: Int {
+      @moths_on(day) == (old self).moths_on(day) - moths_in(lost, day)
+    }
+  }
+
+  for done, Lot { day, moths } in lost {
+    invariant @serves_alike(old self)
+    invariant every at, stock in @stocks { stock.left() <= (old @stocks)[at].left() }
+    invariant every each_day: Int {
+      @moths_on(each_day) == (old self).moths_on(each_day) - moths_in(lost[..done], each_day)
+    }
+
+    if moths == 0 { continue }
+
+    at = @stocks.partition_point(stock => stock.lot.day < day)
+    if @stocks.get(at)?.lot.day != day { return false }
+
+    spec before = self
+    if not @free(at, moths, []) or @stocks[at].spare < moths { return false }
+
+    proof same_moths_each_day(self, before)
+    @stocks[at].withdraw(moths)
+  }
+
+  true
+}
+
+// Returns an allocation of just these lots, which have to be in order.
+pub fn Allocation.part(self, lots: [Size]) -> Allocation {
+  require every at in 1..lots.size { lots[at - 1] < lots[at] }
+
+  claim result.needs == @needs and result.stocks.size == lots.size
+  claim every at, lot in lots {
+    lot < @stocks.size and identical(result.stocks[at], @stocks[lot])
+  }
+
+  Allocation { stocks: lots.map(lot => @stocks[lot]), needs: @needs }
+}
+
+// Has these lots be as they are in a part that was made of them.
+pub fn Allocation.put_back(edit self, lots: [Size], part: Allocation) {
+  for at, lot in lots { @stocks[lot] = part.stocks[at] }
+}
+
+pub fn Allocation.assigned_lots(self) -> List<Lot> {
+  claim every day: Int { moths_in(result, day) == @assigned_on(day) }
+
+  @stocks.map(stock => stock.assigned_part())
 }
 
 // Exchanges moths among these lots, so that the fullest has as small a part of it assigned as it

@@ -103,6 +103,21 @@ pub fn Outlook.offer_all(edit self, need: Size, edit lots: List<Lot>, most: Size
   taken
 }
 
+// Returns the outlook with some moths in place of others. It's none if a need would then lose any.
+pub fn Outlook.with_replaced(self, gone: [Lot], added: [Lot]) -> Outlook? {
+  claim if result is some(next) {
+    next.shared_out.needs == @shared_out.needs and every day: Int {
+      next.moths_on(day)
+        == @moths_on(day) + allocation.moths_in(added, day) - allocation.moths_in(gone, day)
+    }
+  }
+
+  var shared_out = copy @shared_out
+  for lot in added { _ = shared_out.add_spare(lot) }
+
+  if shared_out.do_without(gone) { Outlook { shared_out, lacking: copy @lacking } } else { none }
+}
+
 // Returns whether a need would gain from more moths on a day.
 pub fn Outlook.can_use(self, need: Size, day: Int) -> Bool {
   window = @shared_out.needs[need].window

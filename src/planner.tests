@@ -981,6 +981,12 @@ fn planned_split(state: Lab) -> (Int, Int) {
   (provision.assigned() + provision.from_moves, plan.moves.list.sum(move => move.count()))
 }
 
+// In these, a week has to take other days of the tray for the most to go.
+test "no split is missed in the drawn labs where one was" {
+  state = draw_one_tray(each(20, 73, 277))
+  expect planned_split(state) == best_split(state)
+}
+
 test "a booking's move is the smallest of the splits that give it the most" (seed: u64) {
   state = draw_one_tray(seed)
   expect planned_split(state) == best_split(state)

@@ -6,9 +6,11 @@ import ./allocation { Allocation, Lot, Need, Window }
 import ./crop { Crop }
 import ./development { Celsius, DegreeDays }
 import ./eggs { Rearing }
+import ./forecast { Forecast }
 import ./lab { Demand, Lab, Source }
 import ./moves { Move, Moves }
 import ./outlook { Outlook }
+import ./remainder { Remainder }
 import ./rivals { Rivals }
 import ./shortage { Alike, Shortage }
 import ./survival
@@ -151,10 +153,10 @@ pub fn Rescue.help_the_late(edit self, edit shared_out: Allocation, first: Size)
   claim shared_out.serves_alike(old shared_out)
 
   @loosen_trays(edit shared_out, first)
-  @soonest_first = @soonest_first.filter(tray => @has_a_moth_to_spare(shared_out, tray))
   @look_ahead(shared_out)
   if @moves.timing.is_spread() { return @steer_by_day(edit shared_out, first) }
 
+  @soonest_first = @soonest_first.filter(tray => @has_a_moth_to_spare(shared_out, tray))
   for late in first..shared_out.needs.size {
     if @rearing.is_too_late(shared_out.needs[late].window) {
       @help(edit shared_out, late, is_week: false)
@@ -247,7 +249,7 @@ fn Rescue.after_moves(self, shared_out: Allocation) -> Outlook {
     result.moths_on(day) == shared_out.assigned_on(day) + @moves.moths_on(day)
   }
 
-  assigned = shared_out.stocks.map(stock => stock.assigned_part())
+  assigned = shared_out.assigned_lots()
   moved = @moves.list.flat_map(move => move.lots())
 
   prove every day: Int { allocation.moths_in(moved, day) == @moves.moths_on(day) }
@@ -480,7 +482,7 @@ fn Rescue.best_first(
   })
 }
 
-// Takes out of a tray's lots the moths that it has lost to moves.
+// Takes out of a tray's lots the moths that it has lost to moves, unless they're out already.
 fn Rescue.withdraw_moved(self, edit shared_out: Allocation, tray: Size) {
   claim shared_out.has_same_promises(old shared_out)
   claim every at, stock in shared_out.stocks { stock.left() <= (old shared_out).stocks[at].left() }
@@ -488,16 +490,20 @@ fn Rescue.withdraw_moved(self, edit shared_out: Allocation, tray: Size) {
 
   for lot in @lots[tray] {
     Lot { day, moths } = shared_out.stocks[lot].remaining()
-    shared_out.withdraw(lot, moths - @moves.moths_left_on(tray, day))
+    shared_out.withdraw(lot, max(moths - @moves.moths_left_on(tray, day), 0))
   }
+}
+
+fn Rescue.has_a_moth_to_spare(self, shared_out: Allocation, tray: Size) -> Bool {
+  @would_give_a_moth(tray, @spare_insects(shared_out, tray))
 }
 
 // Rounding leaves most trays a few spare insects. They're only worth trying if they'd give a moth
 // on the warmest shelf, where they'd be spread over the fewest days.
-fn Rescue.has_a_moth_to_spare(self, shared_out: Allocation, tray: Size) -> Bool {
+fn Rescue.would_give_a_moth(self, tray: Size, count: Size) -> Bool {
   warmest = @warmest_shelf else return false
   spread = @moves.spread_if_moved(tray, warmest)
-  Crop.whole(spread, @moves.trays[tray].chance()).moths(@spare_insects(shared_out, tray)) > 0
+  Crop.whole(spread, @moves.trays[tray].chance()).moths(count) > 0
 }
 
 // Returns the adults to be had from the insects that can go, once enough are left for its promises.

@@ -26,6 +26,8 @@ fn Rescue.steer_by_day(edit self, edit shared_out: Allocation, first: Size) {
     groups: @open_shelves.group_by(shelf => @moves.shelves[shelf].celsius).values(),
   }
 
+  @soonest_first = @soonest_first.filter(tray => @can_spare_a_moth(shared_out, tray))
+
   // A move for the breeders has no extra insects, so its other moths may not be safe to promise.
   for at, Move { from, to, day, .. } in @moves.list {
     if @to_hold(Choice { tray: from, shelf: to, day }) == 0 { search.note(at, @moves.list[at]) }
@@ -67,7 +69,7 @@ fn Rescue.steer_trays(edit self, edit shared_out: Allocation, edit search: Searc
     choice = @choice_among(tray, search.groups[group]) else continue
     at = @steer(edit shared_out, choice, booking) else continue
     search.note(at, @moves.list[at])
-    if not @has_a_moth_to_spare(shared_out, tray) { @soonest_first.retain(other => other != tray) }
+    if not @can_spare_a_moth(shared_out, tray) { @soonest_first.retain(other => other != tray) }
     if @outlook.lacking[booking] == 0 { return }
   }
 }
@@ -81,17 +83,37 @@ fn Rescue.steer(edit self, edit shared_out: Allocation, choice: Choice, booking:
   claim shared_out.has_same_promises(old shared_out)
 
   held = @to_hold(choice)
-  most = try Size.of(@spare_insects(shared_out, choice.tray) - held)
+  stay = @remainder(shared_out, choice.tray)
+  most = try Size.of(stay.most_to_leave() - held)
   moved = @surplus_of(choice)
   gain = min(@late.left_for(@outlook, booking, moved.lots(most)), @outlook.lacking[booking])
   if gain == 0 { return none }
 
   count = crop.fewest(0, most, more => @late.left_for(@outlook, booking, moved.lots(more)) >= gain)
-  at = try @listed(choice)
+  if count + held > @spare_insects(shared_out, choice.tray) {
+    after = try stay.without(count + held)
+    @outlook = try @outlook.with_replaced(stay.shared_out.assigned_lots(), after.assigned_lots())
+    shared_out.put_back(@lots[choice.tray], after)
+  }
+
+  at = @listed(choice) else panic("there was room for it")
   @moves.add_held(at, held)
   @promise(at, count, booking)
   @withdraw_moved(edit shared_out, choice.tray)
   at
+}
+
+fn Rescue.can_spare_a_moth(self, shared_out: Allocation, tray: Size) -> Bool {
+  @has_a_moth_to_spare(shared_out, tray)
+    or @would_give_a_moth(tray, @remainder(shared_out, tray).most_to_leave())
+}
+
+fn Rescue.remainder(self, shared_out: Allocation, tray: Size) -> Remainder {
+  count = max(@moves.unmoved[tray] - @slack[tray], 0)
+  Remainder {
+    shared_out: shared_out.part(@lots[tray]),
+    expected: Forecast { ..@moves.trays[tray].forecast, count },
+  }
 }
 
 // Adds insects to a move, and shares out the moths that it then has and hasn't promised.
