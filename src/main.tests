@@ -1315,6 +1315,45 @@ test "no split is suggested if no moth could be ready, or it would be too warm o
   })
 }
 
+test "a split takes insects that a booking was assigned, if it then has more in all" {
+  with_two_incubators(() => {
+    book_ages(60, 2, 4, in_days: 14)
+    expect splits_into_b() == [(66, 12)] and set_aside_and_short("experiments.0") == (66, 0)
+    expect provided() == [40, 26, 0] and assigned_days() == [(12, 40)]
+
+    record_splits_into_b()
+    expect provided() == [66, 0, 0]
+  })
+}
+
+test "a week takes the day that a booking gives up, if the split leaves too few on its own" {
+  with_two_incubators(() => {
+    book_ages(90, 2, 4, in_days: 14)
+    expect splits_into_b().size == 1 and provided()[2] == 0
+
+    record_splits_into_b()
+    expect provided() == [98, 0, 0]
+  })
+}
+
+test "a split doesn't take the insects that another booking is assigned" {
+  with_two_incubators(() => {
+    for moths in [44, 30] { book_ages(moths, 2, 4, in_days: 14) }
+    expect provided() == [48, 0, 0]
+
+    record_splits_into_b()
+    expect provided() == [48, 0, 0]
+  })
+}
+
+test "nothing is split for a booking that its tray fills where it is" {
+  with_two_incubators(() => {
+    book_ages(30, 2, 4, in_days: 14)
+    expect splits_into_b().is_empty() and assigned_days() == [(12, 33)]
+    record_splits_into_b()
+  })
+}
+
 // ## Following the plan
 
 // Makes the plan's moves, and starts today's eggs in incubator 1.
