@@ -955,24 +955,35 @@ fn draw_one_tray(seed: u64) -> Lab {
 fn best_split(state: Lab) -> (Int, Int) {
   (tray, unmoved) = (state.broods[0], make_plan(Lab { ..state, shelves: [] }))
   (wish, assigned) = (unmoved.of(:experiment(1)).demand.need, unmoved.of(:experiment(1)).assigned())
+
+  // These are the tray's moths that each demand has. Booking 1's are last.
   promised = unmoved.provisions.map(provision => Need {
     window: provision.demand.need.window,
     moths: provision.shares.filter(share => share.source.is_forecast()).sum(share => share.moths),
   })
 
+  (moved, last) = (Brood { ..tray, celsius: state.shelves[0].celsius }, promised.size - 1)
+  suits_better = twentieths_for(wish, state, moved) > twentieths_for(wish, state, tray)
   var best: (Int, Int) = (assigned, 0)
   for count in 1..=tray.count {
     var stay = Allocation(state.forecast_of(Brood { ..tray, count: tray.count - count }).lots())
     for need in promised { stay.add(need) }
-    if any at in 0..promised.size { stay.served(at) < promised[at].moths } { break }
 
-    moved = state.forecast_of(Brood { ..tray, count, celsius: state.shelves[0].celsius })
-    from_move = moved.lots().filter(lot => wish.window.has(lot.day)).sum(lot => lot.moths)
-    in_all = min(assigned + from_move, wish.moths)
+    given_up = promised[last].moths - stay.served(last)
+    if any at in 0..last { stay.served(at) < promised[at].moths } { break }
+    if given_up > 0 and not suits_better { break }
+
+    lots = state.forecast_of(Brood { ..moved, count }).lots()
+    from_move = lots.filter(lot => wish.window.has(lot.day)).sum(lot => lot.moths)
+    in_all = min(assigned - given_up + from_move, wish.moths)
     if in_all > best.0 { best = (in_all, count) }
   }
 
   best
+}
+
+fn twentieths_for(need: Need, state: Lab, tray: Brood) -> Int {
+  state.forecast_of(tray).spread.due.count(due => due is some(day) and need.window.has(day))
 }
 
 fn planned_split(state: Lab) -> (Int, Int) {
@@ -985,6 +996,14 @@ fn planned_split(state: Lab) -> (Int, Int) {
 test "no split is missed in the drawn labs where one was" {
   state = draw_one_tray(each(20, 73, 277))
   expect planned_split(state) == best_split(state)
+}
+
+test "each of the first 200 such labs has the best split" {
+  set_time_limit(120s)
+  for seed in 0..200 {
+    state = draw_one_tray(u64(seed))
+    expect planned_split(state) == best_split(state)
+  }
 }
 
 test "a booking's move is the smallest of the splits that give it the most" (seed: u64) {
