@@ -1,15 +1,13 @@
 # Notes
 
 ## Open questions about the spec
-- **Should yesterday's early adults come off today first?** For now they do, as "taken off the forecast for today and the days before" says. So if a tray of 40, 40, 40 and 40 gives 65 on its first day, it shows 33, 33 and 33 that evening, and 20, 40 and 40 the next morning. A booking that needs the second day's moths may then show a `short` until they come out. The alternative is to take them off every day after their own, in proportion, so that the forecast wouldn't change overnight.
-- **Should a move be able to take insects whose moths are assigned to the very demand that it's for?** For now it can't, since a move "leaves enough behind for each day that's assigned". So if only a tray's first or last day suits a booking or a week, and all of that day is assigned to it, the tray stays where it is, though moving it might have filled that demand. The alternative is to give up those moths whenever the move more than replaces them.
-- **Is the hold for a short week still the "usual extra" when it's larger?** A move for the breeders now takes moths of the wrong age too, so twice what a week lacks no longer keeps the plan's word. With a spread it's at least three times that, plus 20. In a new lab with an incubator at 30 °C and a booking, that about doubles the extra eggs. The alternative is to hold less, and let an experiment's `short` sometimes grow.
+None.
 
 ## What must always hold
 1. No insect goes missing or is counted twice. A batch's starting count equals its living insects plus those used, dead or transferred out, and no count is below zero.
 2. No experiment costs the colony a breeder. Breeders are reserved before any experiment is served.
-3. No moth is promised twice, or promised for a day on which it's forecast to be the wrong age.
-4. No suggested move puts a tray outside my temperature limits, or in an incubator that has no room for it.
+3. No moth is promised twice, such as both where it is and from a move, or promised for a day on which it's forecast to be the wrong age.
+4. No suggested move puts a tray outside my temperature limits, or in an incubator that has no room for it. No move for a booking costs the colony a breeder, or another booking a moth that it's assigned.
 5. If I start the eggs that I'm told to, and they do as forecast, there are enough moths on the day.
 6. If I follow the plan and the insects emerge day by day as forecast, nothing ends up shorter than the plan told me. That includes adults that die at the expected rate, within the limits that README.md gives.
 7. A tray's days together never promise more adults than it's expected to have left, and splitting it never adds a moth to any day.
@@ -41,6 +39,7 @@ Estimates:
 - A batch of larvae or pupae begins with the degree-days of the earlier stages, by the current settings. So changing those stages' degree-days doesn't change its due day.
 - A twentieth isn't counted on if it would take over a year. Nor is a tray that's overdue: its last twentieth is more than three days late, with no emergence in the last three.
 - Adults that have come out are taken off the forecast for today and the days before, and any that are late are expected today. Those that only make up the margin of their own day, or earlier ones, don't lower a later day's forecast. Any more come off the days after today, in proportion.
+- Adults that came early on an earlier day come off today first. So if a tray of 40, 40, 40 and 40 gives 65 on its first day, it shows 33, 33 and 33 that evening, and 20, 40 and 40 the next morning.
 - A split of developing insects within one incubator leaves each day's forecast as it was, in all, except for what rounding loses, which is about one adult on each. The new tray takes its share of the adults that came out before the split, by its number of insects. It's overdue when its parent would have been, and has begun to emerge if its parent had. From then on each tray has its own history.
 - Survival is learned from batches of the last two years, and a stage counts once the whole batch is past it. So the pupae that never emerge have to be recorded as dead. The keeper's guess counts as 20 insects.
 - A batch of larvae or pupae only teaches the stages after the one that it began in, adults included. Its two years run from the day that they hatched or pupated.
@@ -62,10 +61,11 @@ Plans:
 - If eggs have been learned to take over a year at the rearing temperature, it's too late for eggs for every demand, and none are asked for.
 - A move for a booking goes by each day's moths, to a warmer incubator or a cooler one, whether or not its `emerge_on` suits the booking. One for the breeders is only suggested if its `emerge_on` suits the week. No move is suggested whose `emerge_on` would be over a year away.
 - With a spread, a booking first has the moths of the right age that the moves already listed will give anyway. Then it takes the move that's likely to give the most of what it lacks. If an earlier demand that's short would take that move's moths, it's promised the other days' first.
+- A move for a booking may take insects whose moths are assigned to that booking, if it then has more in all, and more of the tray's twentieths would be of its ages in the other incubator. Its `assigned` and `trays` show only the moths that stay, and `from_moves` has the others. Other demands may be given the days that it gives up, unless a booking that's still short could then take a later one's moths.
 - A move leaves enough behind for each day that's assigned. Demands take the oldest moths first, but when a move is wanted they're spread evenly over the days of a tray that suit them, so that more of it can go. For a booking's move, they'll take whichever of that tray's days let the most go.
 - An experiment that's too late for eggs of its own is still given a `start` today, if those eggs would free moths for it that the breeders or an earlier experiment have now.
-- A move is suggested only if it's too late for eggs, and one for an experiment takes only insects that aren't assigned. One for the breeders may also take another week's, if spare ones can stand in. The breeders' moves are chosen before any experiment is served, and spare the trays that experiments could use unless that would cost some week a moth. The search is greedy, so it can miss a combination that would help more.
+- A move is suggested only if it's too late for eggs, and one for an experiment leaves enough in the tray for every other booking and week. One for the breeders may take another week's insects, if spare ones can stand in, but never those whose moths its own week needs. The breeders' moves are chosen before any experiment is served, and spare the trays that experiments could use unless that would cost some week a moth. The search is greedy, so it can miss a combination that would help more.
 - If an earlier demand that's short would get a move's moths by an exchange, the move has enough for that demand first, and says so.
 - While a week is short of breeders and it's too late for its eggs, a later plan may move insects for it. So twice what it lacks is held back from experiments, out of each tray that any incubator within the limits could steer into that week, even one that's full today. Trays that develop alike count as one. Moves and eggs get that many extra, and nothing is held if no experiment is booked.
-- If the twentieths' needs differ, what's held is shared among the tray's days. For each moth that a week lacks, it's one more than the moths that it could take to get one into that week, in the coolest incubator within the limits. That's three if at least half of a tray is sure to emerge in the week that it's due in. Each such week adds 20 for rounding, and a move for an experiment leaves 21 more in such a tray. A split that would give a week only part of what it lacks, at a worse rate than that, isn't suggested.
+- If the twentieths' needs differ, what's held is shared among the tray's days. For each moth that a week lacks, it's one more than the moths that it could take to get one into that week, in the coolest incubator within the limits. That's three if at least half of a tray is sure to emerge in the week that it's due in. Each such week adds 20 for rounding, and a move for an experiment leaves 21 more in such a tray. That larger hold is the usual extra, even where it doubles the extra eggs. A split that would give a week only part of what it lacks, at a worse rate than that, isn't suggested.
 - A tray that has begun to emerge is never suggested for a move, and the place that a move frees isn't offered to another in the same plan.

@@ -99,11 +99,15 @@ pub spec fn Allocation.has_same_moths(self, other: Allocation) -> Bool {
   }
 }
 
+pub spec fn Allocation.has_same_lots(self, other: Allocation) -> Bool {
+  @stocks.size == other.stocks.size
+    and every at, stock in @stocks { stock.lot == other.stocks[at].lot }
+}
+
 // Whether it has the same lots, and promises each need as many moths.
 pub spec fn Allocation.serves_alike(self, other: Allocation) -> Bool {
   @needs == other.needs
-    and @stocks.size == other.stocks.size
-    and (every at, stock in @stocks { stock.lot == other.stocks[at].lot })
+    and @has_same_lots(other)
     and every need: Int { @promised(need) == other.promised(need) }
 }
 
@@ -292,9 +296,49 @@ pub fn Allocation.free(edit self, lot: Size, wanted: Size, kept: [Size]) -> Bool
   true
 }
 
+// Withdraws these moths, and returns how many fewer the `giver` then has. That's as few as can be.
+// It's none if any other need would lose one.
+pub fn Allocation.do_without(edit self, lost: [Lot], giver: Size?) -> Size? {
+  claim @needs == old @needs and @has_same_lots(old self)
+  claim every at, stock in @stocks { stock.left() <= (old @stocks)[at].left() }
+  claim if result is some(given_up) {
+    (giver is not none or given_up == 0)
+      and (every day: Int {
+        @moths_on(day) == (old self).moths_on(day) - moths_in(lost, day)
+      })
+      and every need: Int {
+        @promised(need) == (old self).promised(need) - if giver == need { given_up } else { 0 }
+      }
+  }
+
+  need = giver else return if @withdraw_all(lost) { 0 } else { none }
+  had = @release(need)
+  if not @withdraw_all(lost) { return none }
+
+  had - @serve(need, had)
+}
+
+// Takes back all of a need's moths, and returns how many it had.
+fn Allocation.release(edit self, need: Size) -> Size {
+  claim @needs == old @needs and @has_same_moths(old self)
+  claim every other: Int {
+    @promised(other) == (old self).promised(other) - if other == need { result } else { 0 }
+  }
+
+  var had = 0
+  for edit stock in @stocks {
+    moths = stock.share(need)
+    if moths > 0 { stock.take_back(need, moths) }
+
+    had += moths
+  }
+
+  had
+}
+
 // Withdraws these moths from the first lot of each one's day, by giving their needs spare ones.
 // Returns false if it runs out of exchanges first.
-pub fn Allocation.do_without(edit self, lost: [Lot]) -> Bool {
+fn Allocation.withdraw_all(edit self, lost: [Lot]) -> Bool {
   claim @serves_alike(old self)
   claim every at, stock in @stocks { stock.left() <= (old @stocks)[at].left() }
   claim if result {
@@ -463,6 +507,12 @@ pub fn Allocation.reach(self, window: Window) -> Window {
       reach.last = max(reach.last, @needs[need].window.last)
     }
   }
+}
+
+// Returns whether a need could have moths that a later one has.
+pub fn Allocation.could_take_from_later(self, need: Size) -> Bool {
+  (start, end) = @lots_in(@reach(@needs[need].window))
+  @stocks[start..end].any(stock => stock.shares.any((other, share) => other > need and share > 0))
 }
 
 // Returns the position of the first lot in the window, and the position after the last.

@@ -103,8 +103,15 @@ pub fn Outlook.offer_all(edit self, need: Size, edit lots: List<Lot>, most: Size
   taken
 }
 
-// Returns the outlook with some moths in place of others. It's none if a need would then lose any.
-pub fn Outlook.with_replaced(self, gone: [Lot], added: [Lot]) -> Outlook? {
+// Returns the outlook with some moths in place of others, once a need has given up so many. It's
+// none if that doesn't leave enough.
+pub fn Outlook.with_replaced(
+  self,
+  gone: [Lot],
+  added: [Lot],
+  giver: Size,
+  given_up: Size,
+) -> Outlook? {
   claim if result is some(next) {
     next.shared_out.needs == @shared_out.needs and every day: Int {
       next.moths_on(day)
@@ -112,10 +119,12 @@ pub fn Outlook.with_replaced(self, gone: [Lot], added: [Lot]) -> Outlook? {
     }
   }
 
-  var shared_out = copy @shared_out
+  var shared_out = copy @shared_out, lacking = copy @lacking
   for lot in added { _ = shared_out.add_spare(lot) }
+  if shared_out.do_without(gone, giver) != given_up { return none }
 
-  if shared_out.do_without(gone) { Outlook { shared_out, lacking: copy @lacking } } else { none }
+  lacking[giver] += given_up
+  Outlook { shared_out, lacking }
 }
 
 // Returns whether a need would gain from more moths on a day.

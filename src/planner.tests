@@ -1011,6 +1011,61 @@ test "a booking's move is the smallest of the splits that give it the most" (see
   expect planned_split(state) == best_split(state)
 }
 
+// Returns a lab whose bookings compete for a few trays of pupae, with somewhere warmer and cooler
+// to send them. In half of these, a tray for each week keeps the breeders from running short.
+fn draw_busy_lab(seed: u64) -> Lab {
+  var rng = random.new(seed +% 5), state = draw_lossy_lab(seed)
+  state.shelves = [
+    shelf(1, 25, room: 20),
+    shelf(2, 30),
+    shelf(3, Celsius.units(rng.between(180, 280))),
+  ]
+  state.broods = List.filled_by(rng.between(1, 3), id => {
+    brood(id, rng.between(50, 500), rng.between(22, 32))
+  })
+
+  for week in 0..rng.below(2) * 7 {
+    state.broods.push(brood(10 + week, state.colony.breeders_per_week * 2, 42 - week * 7))
+    state.broods[state.broods.size - 1].count *= if week >= 3 { 4 } else { 1 }
+  }
+
+  state.bookings = List.filled_by(rng.between(1, 8), id => {
+    young(id, rng.between(1, 150), rng.between(6, 26), rng.below(5))
+  })
+
+  with_drawn_timing(state, seed)
+}
+
+test "the plan keeps its word while bookings compete for a few trays" (seed: u64, luck: Luck) {
+  set_time_limit(120s)
+  expect broken_promise(draw_busy_lab(seed), each(true, false), luck) is none
+}
+
+// In these, a week would take a day that a booking gives up. That booking is still short, and could
+// then have had a later one's moths by an exchange with the week.
+test "promises are kept in the busy labs where a booking's move could break them" {
+  expect broken_promise(draw_busy_lab(each(26, 319, 760)), true, each(Luck.all)) is none
+}
+
+// Whether each demand's trays, moves and shortfall add up, and the moves leave it no worse off.
+fn do_moves_only_help(state: Lab) -> Bool {
+  (reserved, plan) = (Reserve(state), make_plan(state))
+  var unmoved = move_for_breeders(state, reserved, state.experiment_demands()).shared_out
+  for provision in plan.provisions[reserved.weeks.size..] { unmoved.add(provision.demand.need) }
+
+  every at, provision in plan.provisions {
+    (assigned, in_all) = (provision.assigned(), provision.assigned() + provision.from_moves)
+    left = provision.demand.need.moths - in_all - provision.short
+    is_booking = provision.demand.purpose is :experiment(_)
+    (left == 0 or (left > 0 and not provision.starts.is_empty()))
+      and (assigned == unmoved.served(at) or (is_booking and in_all > unmoved.served(at)))
+  }
+}
+
+test "only a booking gives up moths, and only for more" (seed: u64) {
+  expect do_moves_only_help(draw_busy_lab(seed))
+}
+
 // ## Breeders come first
 
 // The last place has room for one tray. Tray 1 has enough for the week of day 35, and tray 2

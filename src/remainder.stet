@@ -4,22 +4,24 @@ import ./allocation { Allocation, Lot }
 import ./crop
 import ./forecast { Forecast }
 
-// The tray's own lots, and the forecast of the insects that can be counted on for them.
-pub data Remainder { shared_out: Allocation, expected: Forecast }
+// The tray's own lots, and the forecast of the insects that can be counted on for them. Only the
+// `giver` may end up with fewer moths.
+pub data Remainder { shared_out: Allocation, expected: Forecast, giver: Size? }
+
+pub data Kept { shared_out: Allocation, given_up: Size }
 
 // Returns how its moths are shared out once `count` insects have left. It's none if there would be
 // too few.
-pub fn Remainder.without(self, count: Size) -> Allocation? {
-  claim if result is some(after) { after.serves_alike(@shared_out) }
-
+pub fn Remainder.without(self, count: Size) -> Kept? {
   staying = Forecast { ..@expected, count: try Size.of(@expected.count - count) }
   lost = @shared_out.stocks.map(stock => {
     Lot { day, moths } = stock.remaining()
     Lot { day, moths: max(moths - staying.moths_on(day), 0) }
   })
 
-  var after = @shared_out
-  if after.do_without(lost) { after } else { none }
+  var shared_out = copy @shared_out
+  given_up = try shared_out.do_without(lost, @giver)
+  Kept { shared_out, given_up }
 }
 
 pub fn Remainder.most_to_leave(self) -> Size {

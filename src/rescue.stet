@@ -9,8 +9,9 @@ import ./eggs { Rearing }
 import ./forecast { Forecast }
 import ./lab { Demand, Lab, Source }
 import ./moves { Move, Moves }
+import ./net_gain
 import ./outlook { Outlook }
-import ./remainder { Remainder }
+import ./remainder { Kept, Remainder }
 import ./rivals { Rivals }
 import ./shortage { Alike, Shortage }
 import ./survival
@@ -511,17 +512,19 @@ fn Rescue.spare_moths(self, shared_out: Allocation, tray: Size) -> Size {
   survival.survivors(@spare_insects(shared_out, tray), @moves.trays[tray].chance())
 }
 
-// Returns the insects that can leave a movable tray, once enough stay for each day's promises.
-fn Rescue.spare_insects(self, shared_out: Allocation, tray: Size) -> Size {
+// Returns the insects that can leave a movable tray, once enough stay for each day's promises. None
+// have to stay for the `giver`.
+fn Rescue.spare_insects(self, shared_out: Allocation, tray: Size, giver: Size? = none) -> Size {
   claim tray < @moves.trays.size and result <= @moves.unmoved[tray]
 
   expected = @moves.trays[tray].forecast
   var staying = 0
   for lot in @lots[tray] {
-    Lot { day, moths } = shared_out.stocks[lot].assigned_part()
+    stock = shared_out.stocks[lot]
+    moths = stock.assigned_part().moths - if giver is some(need) { stock.share(need) } else { 0 }
     if moths == 0 { continue }
 
-    twentieths = expected.spread.twentieths_on(day)
+    twentieths = expected.spread.twentieths_on(stock.lot.day)
     staying = max(staying, crop.insects_for(moths, expected.chance, twentieths))
   }
 

@@ -124,6 +124,15 @@ pub fn Rivals.left_for(edit self, expected: Outlook, need: Size, lots: [Lot]) ->
   right.sum(lot => lot.moths)
 }
 
+// Returns whether a rival from the position `first` on would take moths that a later need has.
+pub fn Rivals.is_anyone_at_risk(self, expected: Outlook, first: Size) -> Bool {
+  any rival in first..@is_rival.size {
+    @is_rival[rival]
+      and expected.lacking[rival] > 0
+      and expected.shared_out.could_take_from_later(rival)
+  }
+}
+
 // Returns the lots that are in the window, and then the others.
 fn by_age(lots: [Lot], window: Window) -> (List<Lot>, List<Lot>) {
   claim every day: Int {

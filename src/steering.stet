@@ -7,6 +7,9 @@ data Search {
   // The shelves that began with room, by temperature. A tray would do alike on any of one group.
   groups: List<List<Size>>,
 
+  // For each need, the movable trays that it's assigned moths from, most developed first.
+  trays_of: List<List<Size>>,
+
   // For each day, the positions of the moves that may have moths which nobody has been promised.
   unpromised: Map<Int, List<Size>> = Map(),
 }
@@ -20,10 +23,10 @@ fn Rescue.steer_by_day(edit self, edit shared_out: Allocation, first: Size) {
   proved require @leaves_enough(shared_out)
 
   claim @leaves_enough(shared_out) and @follows(old self)
-  claim shared_out.has_same_promises(old shared_out)
 
   var search = Search {
     groups: @open_shelves.group_by(shelf => @moves.shelves[shelf].celsius).values(),
+    trays_of: @trays_by_need(shared_out),
   }
 
   @soonest_first = @soonest_first.filter(tray => @can_spare_a_moth(shared_out, tray))
@@ -39,6 +42,19 @@ fn Rescue.steer_by_day(edit self, edit shared_out: Allocation, first: Size) {
     @use_unpromised(shared_out, edit search, booking)
     @steer_trays(edit shared_out, edit search, booking)
   }
+}
+
+fn Rescue.trays_by_need(self, shared_out: Allocation) -> List<List<Size>> {
+  var trays = List.filled(shared_out.needs.size, List<Size>())
+  for tray in @soonest_first {
+    for lot in @lots[tray] {
+      for need, share in shared_out.stocks[lot].shares {
+        if share > 0 and trays[need].last() != tray { trays[need].push(tray) }
+      }
+    }
+  }
+
+  trays
 }
 
 // Gives a booking the moths that the moves which are listed will have anyway.
@@ -61,11 +77,12 @@ fn Rescue.steer_trays(edit self, edit shared_out: Allocation, edit search: Searc
   proved require @leaves_enough(shared_out)
 
   claim @leaves_enough(shared_out) and @follows(old self)
-  claim shared_out.has_same_promises(old shared_out)
 
   if @outlook.lacking[booking] == 0 { return }
 
-  for (tray, group) in @most_helpful_first(shared_out, search, booking) {
+  spare = @options(shared_out, search.groups, @soonest_first, booking, none)
+  its_own = @options(shared_out, search.groups, search.trays_of[booking], booking, booking)
+  for Option { tray, group, .. } in (spare + its_own).sorted_by(option => option.rank) {
     choice = @choice_among(tray, search.groups[group]) else continue
     at = @steer(edit shared_out, choice, booking) else continue
     search.note(at, @moves.list[at])
@@ -80,39 +97,107 @@ fn Rescue.steer(edit self, edit shared_out: Allocation, choice: Choice, booking:
   proved require @leaves_enough(shared_out)
 
   claim @leaves_enough(shared_out) and @follows(old self)
-  claim shared_out.has_same_promises(old shared_out)
 
-  held = @to_hold(choice)
-  stay = @remainder(shared_out, choice.tray)
-  most = try Size.of(stay.most_to_leave() - held)
-  moved = @surplus_of(choice)
-  gain = min(@late.left_for(@outlook, booking, moved.lots(most)), @outlook.lacking[booking])
-  if gain == 0 { return none }
+  celsius = @moves.shelves[choice.shelf].celsius
+  giver: Size? = if @twentieths_gained(choice.tray, celsius, booking) > 0 { booking } else { none }
+  trade = Trade {
+    booking,
+    stay: @remainder(shared_out, choice.tray, giver),
+    spare: @spare_insects(shared_out, choice.tray),
+    moved: @surplus_of(choice),
+    held: @to_hold(choice),
+  }
 
-  count = crop.fewest(0, most, more => @late.left_for(@outlook, booking, moved.lots(more)) >= gain)
-  if count + held > @spare_insects(shared_out, choice.tray) {
-    after = try stay.without(count + held)
-    @outlook = try @outlook.with_replaced(stay.shared_out.assigned_lots(), after.assigned_lots())
-    shared_out.put_back(@lots[choice.tray], after)
+  // Others may have to take the days that the booking gives up. If that would expose a later
+  // booking's moths, only as many go as leave the others where they are.
+  var count = try @best_count(trade, trade.stay.most_to_leave())
+  if not @make_room(edit shared_out, choice.tray, trade, count) {
+    count = try @best_count(trade, @spare_insects(shared_out, choice.tray, giver))
+    if not @make_room(edit shared_out, choice.tray, trade, count) { return none }
   }
 
   at = @listed(choice) else panic("there was room for it")
-  @moves.add_held(at, held)
+  @moves.add_held(at, trade.held)
   @promise(at, count, booking)
   @withdraw_moved(edit shared_out, choice.tray)
   at
 }
 
-fn Rescue.can_spare_a_moth(self, shared_out: Allocation, tray: Size) -> Bool {
-  @has_a_moth_to_spare(shared_out, tray)
-    or @would_give_a_moth(tray, @remainder(shared_out, tray).most_to_leave())
+// What a booking would lose from a tray, and gain from a move. The `held` insects go in any case,
+// and the `spare` ones can go without any promise changing.
+data Trade { booking: Size, stay: Remainder, spare: Size, moved: Surplus, held: Size }
+
+// Returns how many insects should go, besides those that are held, if no more than `most` can in
+// all. It's none if the booking wouldn't gain.
+fn Rescue.best_count(edit self, trade: Trade, most: Size) -> Size? {
+  Trade { booking, stay, spare, moved, held } = trade
+  net_gain.fewest_for_most(
+    try Size.of(most - held),
+    @outlook.lacking[booking],
+    count => @late.left_for(@outlook, booking, moved.lots(count)),
+    count => if count + held <= spare { 0 } else { stay.without(count + held)?.given_up },
+  )
 }
 
-fn Rescue.remainder(self, shared_out: Allocation, tray: Size) -> Remainder {
+// Shares out the moths that would stay in a tray, if `count` insects left it besides those that are
+// held. Returns false, and changes nothing, if the next plan might then give another need fewer.
+fn Rescue.make_room(
+  edit self,
+  edit shared_out: Allocation,
+  tray: Size,
+  trade: Trade,
+  count: Size,
+) -> Bool {
+  Trade { booking, stay, spare, moved, held } = trade
+  if count + held <= spare { return true }
+
+  Kept { shared_out: after, given_up } = stay.without(count + held) else return false
+  (before_lots, after_lots) = (stay.shared_out.assigned_lots(), after.assigned_lots())
+  next = @outlook.with_replaced(before_lots, after_lots, booking, given_up) else return false
+
+  var late = copy @late, trial = copy next
+  _ = late.share_by_age(edit trial, booking, moved.lots(count))
+  if trial.lacking[booking] >= @outlook.lacking[booking] or late.is_anyone_at_risk(trial, booking) {
+    return false
+  }
+
+  @outlook = next
+  shared_out.put_back(@lots[tray], after)
+  true
+}
+
+// Returns how many more twentieths of a tray would be the right age for a booking, if it were at
+// this temperature. Unless some would, it could only gain by rounding from giving up its moths.
+fn Rescue.twentieths_gained(self, tray: Size, celsius: Celsius, booking: Size) -> Int {
+  @twentieths_for(booking, tray, celsius)
+    - @twentieths_for(booking, tray, @moves.trays[tray].brood.celsius)
+}
+
+fn Rescue.twentieths_for(self, booking: Size, tray: Size, celsius: Celsius) -> Int {
+  window = @outlook.shared_out.needs[booking].window
+  @moves.timing.twentieths_in(window, @moves.growth, @moves.trays[tray].brood.heat, celsius)
+}
+
+// Returns the adults to be had from the most insects that can leave a tray, if it's worth trying.
+fn Rescue.movable_moths(self, shared_out: Allocation, tray: Size, giver: Size?) -> Size {
+  count = @remainder(shared_out, tray, giver).most_to_leave()
+  if @would_give_a_moth(tray, count) {
+    survival.survivors(count, @moves.trays[tray].chance())
+  } else {
+    0
+  }
+}
+
+fn Rescue.can_spare_a_moth(self, shared_out: Allocation, tray: Size) -> Bool {
+  @has_a_moth_to_spare(shared_out, tray) or @movable_moths(shared_out, tray, none) > 0
+}
+
+fn Rescue.remainder(self, shared_out: Allocation, tray: Size, giver: Size?) -> Remainder {
   count = max(@moves.unmoved[tray] - @slack[tray], 0)
   Remainder {
     shared_out: shared_out.part(@lots[tray]),
     expected: Forecast { ..@moves.trays[tray].forecast, count },
+    giver,
   }
 }
 
@@ -160,41 +245,52 @@ fn Rescue.choice_among(self, tray: Size, shelves: [Size]) -> Choice? {
   }
 }
 
-// Returns each tray and group of shelves that would give a booking moths of the right age. It
-// prefers the most of what the booking lacks, then a tray that no experiment could use where it is,
-// then the fewest insects, then the fewest moves, then the middle of the window, and then the
-// gentlest change of temperature.
-fn Rescue.most_helpful_first(
+// A tray that could go to a group of shelves. The lowest rank is tried first.
+data Option { rank: (Int, Bool, Int, Bool, Int, Int), tray: Size, group: Size }
+
+// Returns the ways that these trays could give a booking more moths of the right age. It prefers
+// the most of what the booking lacks, then a tray that no experiment could use where it is, then
+// the fewest insects, then the fewest moves, then the middle of the window, and then the gentlest
+// change of temperature.
+fn Rescue.options(
   self,
   shared_out: Allocation,
-  search: Search,
+  groups: [List<Size>],
+  trays: [Size],
   booking: Size,
-) -> List<(Size, Size)> {
+  giver: Size?,
+) -> List<Option> {
   (window, lacking) = (shared_out.needs[booking].window, @outlook.lacking[booking])
-  var ranked = List<((Int, Bool, Int, Bool, Int, Int), (Size, Size))>()
-  for group, shelves in search.groups {
+  var options = List<Option>(), movable = Map<Size, Size>()
+  for group, shelves in groups {
     celsius = @moves.shelves[shelves[0]].celsius
-    for tray in @emerging_in(window, @soonest_first, celsius) {
+    for tray in @emerging_in(window, trays, celsius) {
+      twentieths = if giver is none {
+        @twentieths_for(booking, tray, celsius)
+      } else {
+        @twentieths_gained(tray, celsius, booking)
+      }
+
+      if twentieths <= 0 { continue }
+
       choice = @choice_among(tray, shelves) else continue
-      brood = @moves.trays[tray].brood
-      twentieths = @moves.timing.twentieths_in(window, @moves.growth, brood.heat, celsius)
-      moths = @spare_moths(shared_out, tray) * twentieths / 20
-      if twentieths == 0 { continue }
+      moths = movable.get_or_insert_by(tray, () => @movable_moths(shared_out, tray, giver))
+      if moths == 0 { continue }
 
       rank = (
-        -min(moths, lacking),
+        -min(moths * twentieths / 20, lacking),
         @suits_experiment[tray],
         -twentieths,
         not @listed_at.has(choice),
         (choice.day - window.middle()).abs(),
-        (celsius.units - brood.celsius.units).abs(),
+        (celsius.units - @moves.trays[tray].brood.celsius.units).abs(),
       )
 
-      ranked.push((rank, (tray, group)))
+      options.push(Option { rank, tray, group })
     }
   }
 
-  ranked.sorted().map(((_, option)) => option)
+  options
 }
 
 // Of trays that are most developed first, returns those that would be neither finished before the
