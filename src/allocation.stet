@@ -509,10 +509,17 @@ pub fn Allocation.reach(self, window: Window) -> Window {
   }
 }
 
-// Returns whether a need could have moths that a later one has.
-pub fn Allocation.could_take_from_later(self, need: Size) -> Bool {
+// Returns the last need whose moths this one could use, or itself if there's no later one.
+pub fn Allocation.last_within_reach(self, need: Size) -> Size {
   (start, end) = @lots_in(@reach(@needs[need].window))
-  @stocks[start..end].any(stock => stock.shares.any((other, share) => other > need and share > 0))
+  var last = need
+  for stock in @stocks[start..end] {
+    for other, share in stock.shares {
+      if share > 0 { last = max(last, other) }
+    }
+  }
+
+  last
 }
 
 // Returns the position of the first lot in the window, and the position after the last.

@@ -61,3 +61,18 @@ test "it finds what trying every count does" (steps: [(Step, Step); 30], wanted:
 
   expect found == best
 }
+
+test "it doesn't try every count of a million insects that give about what they cost" {
+  var tries = 0
+  gained = fewest_for_most(
+    1_000_000,
+    100,
+    count => {
+      tries += 1
+      count / 7 + count / 7
+    },
+    count => count * 2 / 7,
+  )
+
+  expect gained is none and tries < 10_000
+}

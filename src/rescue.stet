@@ -496,15 +496,15 @@ fn Rescue.withdraw_moved(self, edit shared_out: Allocation, tray: Size) {
 }
 
 fn Rescue.has_a_moth_to_spare(self, shared_out: Allocation, tray: Size) -> Bool {
-  @would_give_a_moth(tray, @spare_insects(shared_out, tray))
+  @fewest_for_a_moth(tray) is some(least) and @spare_insects(shared_out, tray) >= least
 }
 
 // Rounding leaves most trays a few spare insects. They're only worth trying if they'd give a moth
 // on the warmest shelf, where they'd be spread over the fewest days.
-fn Rescue.would_give_a_moth(self, tray: Size, count: Size) -> Bool {
-  warmest = @warmest_shelf else return false
-  spread = @moves.spread_if_moved(tray, warmest)
-  Crop.whole(spread, @moves.trays[tray].chance()).moths(count) > 0
+fn Rescue.fewest_for_a_moth(self, tray: Size) -> Size? {
+  spread = @moves.spread_if_moved(tray, try @warmest_shelf)
+  busiest = try spread.days().map(day => spread.twentieths_on(day)).max()
+  crop.insects_for(1, @moves.trays[tray].chance(), busiest)
 }
 
 // Returns the adults to be had from the insects that can go, once enough are left for its promises.

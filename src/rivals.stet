@@ -124,12 +124,13 @@ pub fn Rivals.left_for(edit self, expected: Outlook, need: Size, lots: [Lot]) ->
   right.sum(lot => lot.moths)
 }
 
-// Returns whether a rival from the position `first` on would take moths that a later need has.
-pub fn Rivals.is_anyone_at_risk(self, expected: Outlook, first: Size) -> Bool {
-  any rival in first..@is_rival.size {
+// Once a need has given up some of its days to others, this returns whether a rival would take
+// moths that a later need has. Only those within that need's reach can have come within another's.
+pub fn Rivals.is_anyone_at_risk(self, expected: Outlook, giver: Size) -> Bool {
+  any rival in giver..expected.shared_out.last_within_reach(giver) {
     @is_rival[rival]
       and expected.lacking[rival] > 0
-      and expected.shared_out.could_take_from_later(rival)
+      and expected.shared_out.last_within_reach(rival) > rival
   }
 }
 

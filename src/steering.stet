@@ -10,6 +10,9 @@ data Search {
   // For each need, the movable trays that it's assigned moths from, most developed first.
   trays_of: List<List<Size>>,
 
+  // For each tray, the most insects that can leave it, by the need that may give up moths for that.
+  most_to_leave: List<Map<Size?, Size>>,
+
   // For each day, the positions of the moves that may have moths which nobody has been promised.
   unpromised: Map<Int, List<Size>> = Map(),
 }
@@ -27,9 +30,10 @@ fn Rescue.steer_by_day(edit self, edit shared_out: Allocation, first: Size) {
   var search = Search {
     groups: @open_shelves.group_by(shelf => @moves.shelves[shelf].celsius).values(),
     trays_of: @trays_by_need(shared_out),
+    most_to_leave: List.filled(@lots.size, Map()),
   }
 
-  @soonest_first = @soonest_first.filter(tray => @can_spare_a_moth(shared_out, tray))
+  @soonest_first = @soonest_first.filter(tray => @can_spare_a_moth(shared_out, tray, none))
 
   // A move for the breeders has no extra insects, so its other moths may not be safe to promise.
   for at, Move { from, to, day, .. } in @moves.list {
@@ -80,37 +84,50 @@ fn Rescue.steer_trays(edit self, edit shared_out: Allocation, edit search: Searc
 
   if @outlook.lacking[booking] == 0 { return }
 
-  spare = @options(shared_out, search.groups, @soonest_first, booking, none)
-  its_own = @options(shared_out, search.groups, search.trays_of[booking], booking, booking)
+  spare = @options(shared_out, edit search, @soonest_first, booking, none)
+  its_own = @options(shared_out, edit search, search.trays_of[booking], booking, booking)
   for Option { tray, group, .. } in (spare + its_own).sorted_by(option => option.rank) {
     choice = @choice_among(tray, search.groups[group]) else continue
-    at = @steer(edit shared_out, choice, booking) else continue
+    at = @steer(edit shared_out, edit search, choice, booking) else continue
     search.note(at, @moves.list[at])
-    if not @can_spare_a_moth(shared_out, tray) { @soonest_first.retain(other => other != tray) }
+    search.most_to_leave[tray].clear()
+    if not @can_spare_a_moth(shared_out, tray, none) {
+      @soonest_first.retain(other => other != tray)
+    }
+
     if @outlook.lacking[booking] == 0 { return }
   }
 }
 
 // Has a choice's move take the fewest more insects that give a booking the most. Returns its
 // position, or none if the booking would gain nothing.
-fn Rescue.steer(edit self, edit shared_out: Allocation, choice: Choice, booking: Size) -> Size? {
+fn Rescue.steer(
+  edit self,
+  edit shared_out: Allocation,
+  edit search: Search,
+  choice: Choice,
+  booking: Size,
+) -> Size? {
   proved require @leaves_enough(shared_out)
 
   claim @leaves_enough(shared_out) and @follows(old self)
 
   celsius = @moves.shelves[choice.shelf].celsius
   giver: Size? = if @twentieths_gained(choice.tray, celsius, booking) > 0 { booking } else { none }
+  (most, moved) = (@most_to_leave(shared_out, edit search, choice.tray, giver), @surplus_of(choice))
+  if @late.left_for(@outlook, booking, moved.lots(most)) == 0 { return none }
+
   trade = Trade {
     booking,
     stay: @remainder(shared_out, choice.tray, giver),
     spare: @spare_insects(shared_out, choice.tray),
-    moved: @surplus_of(choice),
+    moved,
     held: @to_hold(choice),
   }
 
   // Others may have to take the days that the booking gives up. If that would expose a later
   // booking's moths, only as many go as leave the others where they are.
-  var count = try @best_count(trade, trade.stay.most_to_leave())
+  var count = try @best_count(trade, most)
   if not @make_room(edit shared_out, choice.tray, trade, count) {
     count = try @best_count(trade, @spare_insects(shared_out, choice.tray, giver))
     if not @make_room(edit shared_out, choice.tray, trade, count) { return none }
@@ -178,18 +195,26 @@ fn Rescue.twentieths_for(self, booking: Size, tray: Size, celsius: Celsius) -> I
   @moves.timing.twentieths_in(window, @moves.growth, @moves.trays[tray].brood.heat, celsius)
 }
 
-// Returns the adults to be had from the most insects that can leave a tray, if it's worth trying.
-fn Rescue.movable_moths(self, shared_out: Allocation, tray: Size, giver: Size?) -> Size {
-  count = @remainder(shared_out, tray, giver).most_to_leave()
-  if @would_give_a_moth(tray, count) {
-    survival.survivors(count, @moves.trays[tray].chance())
-  } else {
-    0
-  }
+// Returns whether enough insects can leave a tray for it to be worth trying.
+fn Rescue.can_spare_a_moth(self, shared_out: Allocation, tray: Size, giver: Size?) -> Bool {
+  least = @fewest_for_a_moth(tray) else return false
+  @spare_insects(shared_out, tray) >= least
+    or @remainder(shared_out, tray, giver).without(least) is not none
 }
 
-fn Rescue.can_spare_a_moth(self, shared_out: Allocation, tray: Size) -> Bool {
-  @has_a_moth_to_spare(shared_out, tray) or @movable_moths(shared_out, tray, none) > 0
+// Returns the most insects that can leave a tray, or 0 if that's too few to be worth trying.
+fn Rescue.most_to_leave(
+  self,
+  shared_out: Allocation,
+  edit search: Search,
+  tray: Size,
+  giver: Size?,
+) -> Size {
+  search.most_to_leave[tray].get_or_insert_by(giver, () => {
+    if not @can_spare_a_moth(shared_out, tray, giver) { return 0 }
+
+    @remainder(shared_out, tray, giver).most_to_leave()
+  })
 }
 
 fn Rescue.remainder(self, shared_out: Allocation, tray: Size, giver: Size?) -> Remainder {
@@ -255,15 +280,15 @@ data Option { rank: (Int, Bool, Int, Bool, Int, Int), tray: Size, group: Size }
 fn Rescue.options(
   self,
   shared_out: Allocation,
-  groups: [List<Size>],
+  edit search: Search,
   trays: [Size],
   booking: Size,
   giver: Size?,
 ) -> List<Option> {
   (window, lacking) = (shared_out.needs[booking].window, @outlook.lacking[booking])
-  var options = List<Option>(), movable = Map<Size, Size>()
-  for group, shelves in groups {
-    celsius = @moves.shelves[shelves[0]].celsius
+  var options = List<Option>()
+  for group in 0..search.groups.size {
+    celsius = @moves.shelves[search.groups[group][0]].celsius
     for tray in @emerging_in(window, trays, celsius) {
       twentieths = if giver is none {
         @twentieths_for(booking, tray, celsius)
@@ -273,12 +298,13 @@ fn Rescue.options(
 
       if twentieths <= 0 { continue }
 
-      choice = @choice_among(tray, shelves) else continue
-      moths = movable.get_or_insert_by(tray, () => @movable_moths(shared_out, tray, giver))
-      if moths == 0 { continue }
+      most = @most_to_leave(shared_out, edit search, tray, giver)
+      if most == 0 { continue }
 
+      choice = @choice_among(tray, search.groups[group]) else continue
+      moths = survival.survivors(most, @moves.trays[tray].chance()) * twentieths / 20
       rank = (
-        -min(moths * twentieths / 20, lacking),
+        -min(moths, lacking),
         @suits_experiment[tray],
         -twentieths,
         not @listed_at.has(choice),
