@@ -111,6 +111,20 @@ pub spec fn Allocation.serves_alike(self, other: Allocation) -> Bool {
     and every need: Int { @promised(need) == other.promised(need) }
 }
 
+// Whether it has the same lots, and only the giver may be promised fewer moths.
+pub spec fn Allocation.serves_others_alike(self, other: Allocation, giver: Int) -> Bool {
+  @needs == other.needs
+    and @has_same_lots(other)
+    and every need: Int { need == giver or @promised(need) == other.promised(need) }
+}
+
+// Whether it has the same lots, and promises each need before the position `end` as many moths.
+pub spec fn Allocation.serves_earlier_alike(self, other: Allocation, end: Int) -> Bool {
+  @needs == other.needs
+    and @has_same_lots(other)
+    and every need in 0..end { @promised(need) == other.promised(need) }
+}
+
 // Whether it differs just in spare moths that have been withdrawn.
 pub spec fn Allocation.has_same_promises(self, other: Allocation) -> Bool {
   @serves_alike(other) and every day: Int { @assigned_on(day) == other.assigned_on(day) }
@@ -124,8 +138,10 @@ pub spec fn Allocation.moths_on(self, day: Int) -> Int {
   @stocks.sum(stock => if stock.lot.day == day { stock.left() } else { 0 })
 }
 
-pub spec fn Allocation.assigned_on(self, day: Int) -> Int {
-  @stocks.sum(stock => if stock.lot.day == day { stock.assigned() } else { 0 })
+pub spec fn Allocation.assigned_on(self, day: Int) -> Int { assigned_in(@stocks, day) }
+
+spec fn assigned_in(stocks: [Stock], day: Int) -> Int {
+  stocks.sum(stock => if stock.lot.day == day { stock.assigned() } else { 0 })
 }
 
 pub proof fn same_moths_each_day(one: Allocation, other: Allocation) {
@@ -369,21 +385,67 @@ fn Allocation.withdraw_all(edit self, lost: [Lot]) -> Bool {
   true
 }
 
-// Returns an allocation of just these lots, which have to be in order.
-pub fn Allocation.part(self, lots: [Size]) -> Allocation {
-  require every at in 1..lots.size { lots[at - 1] < lots[at] }
-
-  claim result.needs == @needs and result.stocks.size == lots.size
-  claim every at, lot in lots {
-    lot < @stocks.size and identical(result.stocks[at], @stocks[lot])
+// Whether it has just these lots of the whole, with their shares.
+pub spec fn Allocation.is_part_of(self, whole: Allocation, lots: [Size]) -> Bool {
+  @needs == whole.needs and @stocks.size == lots.size and every at, lot in lots {
+    lot < whole.stocks.size
+      and identical(@stocks[at], whole.stocks[lot])
+      and every earlier in 0..at { lots[earlier] < lot }
   }
+}
+
+pub fn Allocation.part(self, lots: [Size]) -> Allocation {
+  require every second in 0..lots.size {
+    every first in 0..second { lots[first] < lots[second] }
+  }
+
+  claim result.is_part_of(self, lots)
 
   Allocation { stocks: lots.map(lot => @stocks[lot]), needs: @needs }
 }
 
-// Has these lots be as they are in a part that was made of them.
-pub fn Allocation.put_back(edit self, lots: [Size], part: Allocation) {
-  for at, lot in lots { @stocks[lot] = part.stocks[at] }
+// Has these lots be as they are in a part, after it has changed.
+pub fn Allocation.put_back(edit self, lots: [Size], before: Allocation, after: Allocation) {
+  proved require before.is_part_of(self, lots)
+  proved require after.needs == before.needs and after.has_same_lots(before)
+
+  claim @needs == old @needs and @has_same_lots(old self)
+  claim every at, lot in lots { identical(@stocks[lot], after.stocks[at]) }
+  claim every at, stock in @stocks { lots.has(at) or identical(stock, (old @stocks)[at]) }
+  claim every need: Int {
+    @promised(need) == (old self).promised(need) + after.promised(need) - before.promised(need)
+  }
+
+  claim every day: Int {
+    @assigned_on(day)
+      == (old self).assigned_on(day) + after.assigned_on(day) - before.assigned_on(day)
+  }
+
+  for at, lot in lots {
+    invariant @needs == old @needs and @has_same_lots(old self)
+    invariant every other, its_lot in lots {
+      identical(
+        @stocks[its_lot],
+        if other < at { after.stocks[other] } else { before.stocks[other] },
+      )
+    }
+
+    invariant every other, stock in @stocks {
+      lots.has(other) or identical(stock, (old @stocks)[other])
+    }
+
+    invariant every need: Int {
+      @promised(need) + before.stocks[..at].sum(stock => stock.share(need))
+        == (old self).promised(need) + after.stocks[..at].sum(stock => stock.share(need))
+    }
+
+    invariant every day: Int {
+      @assigned_on(day) + assigned_in(before.stocks[..at], day)
+        == (old self).assigned_on(day) + assigned_in(after.stocks[..at], day)
+    }
+
+    @stocks[lot] = after.stocks[at]
+  }
 }
 
 pub fn Allocation.assigned_lots(self) -> List<Lot> {

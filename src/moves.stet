@@ -43,21 +43,20 @@ pub data Move {
 pub fn Move.count(self) -> Int { @helping + @held }
 
 // Returns the moths that it promises.
-pub fn Move.lots(self) -> List<Lot> { @helps.flat_map(help => help.lots) }
-
-// Adds to what it promises a need, so that each is listed once.
-fn Move.add_help(edit self, help: Help) {
-  claim identical(self, Move { ..old self, helps: @helps })
+pub fn Move.lots(self) -> List<Lot> {
   claim every day: Int {
-    rivals.moths_on(@helps, day)
-      == rivals.moths_on(old @helps, day) + allocation.moths_in(help.lots, day)
+    allocation.moths_in(result, day) == rivals.moths_on(@helps, day)
   }
 
-  if @helps.find_where(listed => listed.need == help.need) is some(at) {
-    @helps[at].lots.extend(help.lots)
-  } else {
-    @helps.push(help)
-  }
+  @helps.flat_map(help => help.lots)
+}
+
+// The moths that it would have on a day beyond those that it promises, with `count` more insects.
+pub spec fn Move.surplus_on(self, day: Int, count: Int, chance: Chance) -> Int {
+  max(
+    crop.moths_of(@helping + count, chance, @spread.count_on(day)) - rivals.moths_on(@helps, day),
+    0,
+  )
 }
 
 pub fn Move.moths_for(self, need: Int) -> Int { @helps.sum(help => help.moths_for(need)) }
@@ -255,14 +254,7 @@ pub fn Moves.add_helps(edit self, at: Size, count: Size, helps: [Help]) {
 pub fn Moves.pool_helps(edit self, at: Size, count: Size, helps: [Help]) {
   proved require at < @list.size and count <= @unmoved[@list[at].from]
   proved require every day: Int {
-    rivals.moths_on(helps, day) <= max(
-      crop.moths_of(
-        @list[at].helping + count,
-        @trays[@list[at].from].chance(),
-        @list[at].spread.count_on(day),
-      ) - rivals.moths_on(@list[at].helps, day),
-      0,
-    )
+    rivals.moths_on(helps, day) <= @list[at].surplus_on(day, count, @trays[@list[at].from].chance())
   }
 
   claim @has_grown(old self, at)
@@ -271,8 +263,14 @@ pub fn Moves.pool_helps(edit self, at: Size, count: Size, helps: [Help]) {
     @moths_on(day) == (old self).moths_on(day) + rivals.moths_on(helps, day)
   }
 
+  pooled = rivals.joined(@list[at].helps, helps)
+  spec (move, chance) = (@list[at], @trays[@list[at].from].chance())
+  prove every day: Int {
+    rivals.moths_on(pooled, day) * 200_000
+      <= (move.helping + count) * chance.units * move.spread.count_on(day)
+  }
+
   @unmoved[@list[at].from] -= count
-  edit move = @list[at]
-  move.helping += count
-  for help in helps { move.add_help(help) }
+  @list[at].helping += count
+  @list[at].helps = pooled
 }

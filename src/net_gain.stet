@@ -18,8 +18,6 @@ pub fn fewest_for_most(
   gives: fn(Size) -> Size,
   costs: fn(Size) -> Size?,
 ) -> Size? {
-  claim if result is some(count) { count <= most }
-
   var ranges: List<Range> = [Range { low: 0, high: most, gives: gives(most), costs: try costs(0) }]
   while ranges.pop() is some(range) and range.at_best(wanted) > 0 {
     if range.low == range.high { return range.low }

@@ -13,6 +13,12 @@ pub data Kept { shared_out: Allocation, given_up: Size }
 // Returns how its moths are shared out once `count` insects have left. It's none if there would be
 // too few.
 pub fn Remainder.without(self, count: Size) -> Kept? {
+  claim if result is some(Kept { shared_out, .. }) {
+    shared_out.serves_others_alike(@shared_out, @giver else -1)
+      and (@giver is not none or shared_out.serves_alike(@shared_out))
+      and every at, stock in shared_out.stocks { stock.left() <= @shared_out.stocks[at].left() }
+  }
+
   staying = Forecast { ..@expected, count: try Size.of(@expected.count - count) }
   lost = @shared_out.stocks.map(stock => {
     Lot { day, moths } = stock.remaining()

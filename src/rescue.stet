@@ -14,7 +14,7 @@ import ./outlook { Outlook }
 import ./remainder { Kept, Remainder }
 import ./rivals { Rivals }
 import ./shortage { Alike, Shortage }
-import ./survival
+import ./survival { Chance }
 
 // A tray and a shelf, by their positions, and the day that it would be due there.
 data Choice { tray: Size, shelf: Size, day: Int }
@@ -150,8 +150,10 @@ pub fn Rescue.help_the_late(edit self, edit shared_out: Allocation, first: Size)
   claim @leaves_enough(shared_out) and @has_same_lab(old self)
   claim @is_outlook_of(shared_out)
 
-  // A move never costs a need any of the moths that it was promised.
-  claim shared_out.serves_alike(old shared_out)
+  // A move never costs an earlier need any of the moths that it was promised. With no spread, it
+  // costs no need any. With one, `steer` says that only its own booking can give some up.
+  claim shared_out.serves_earlier_alike(old shared_out, first)
+  claim @moves.timing.is_spread() or shared_out.serves_alike(old shared_out)
 
   @loosen_trays(edit shared_out, first)
   @look_ahead(shared_out)

@@ -17,6 +17,27 @@ pub spec fn moths_on(helps: [Help], day: Int) -> Int {
   helps.sum(help => allocation.moths_in(help.lots, day))
 }
 
+// Adds more helps to a list, so that a need which is in both is listed once.
+pub fn joined(take helps: List<Help>, more: [Help]) -> List<Help> {
+  claim every day: Int {
+    moths_on(result, day) == moths_on(old helps, day) + moths_on(more, day)
+  }
+
+  for done, help in more {
+    invariant every day: Int {
+      moths_on(helps, day) == moths_on(old helps, day) + moths_on(more[..done], day)
+    }
+
+    if helps.find_where(listed => listed.need == help.need) is some(at) {
+      helps[at].lots.extend(help.lots)
+    } else {
+      helps.push(help)
+    }
+  }
+
+  helps
+}
+
 // A need that has no use for a day's moths never will have, as more moths are added. So `first`
 // keeps, for each day, the first need that still might.
 pub type Rivals { is_rival: List<Bool>, first: Map<Int, Size> = Map() }

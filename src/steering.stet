@@ -21,11 +21,16 @@ fn Search.note(edit self, at: Size, move: Move) {
   for day in move.spread.days() { @unpromised.get_or_insert(day, []).push(at) }
 }
 
+spec fn Rescue.agrees_with(self, shared_out: Allocation) -> Bool {
+  @leaves_enough(shared_out) and @is_outlook_of(shared_out)
+}
+
 // Looks for moves for each booking, from the position `first` on, that's too late for eggs.
 fn Rescue.steer_by_day(edit self, edit shared_out: Allocation, first: Size) {
-  proved require @leaves_enough(shared_out)
+  proved require @agrees_with(shared_out)
 
-  claim @leaves_enough(shared_out) and @follows(old self)
+  claim @agrees_with(shared_out) and @has_same_lab(old self)
+  claim shared_out.serves_earlier_alike(old shared_out, first)
 
   var search = Search {
     groups: @open_shelves.group_by(shelf => @moves.shelves[shelf].celsius).values(),
@@ -63,9 +68,9 @@ fn Rescue.trays_by_need(self, shared_out: Allocation) -> List<List<Size>> {
 
 // Gives a booking the moths that the moves which are listed will have anyway.
 fn Rescue.use_unpromised(edit self, shared_out: Allocation, edit search: Search, booking: Size) {
-  proved require @leaves_enough(shared_out)
+  proved require @agrees_with(shared_out)
 
-  claim @leaves_enough(shared_out) and @follows(old self)
+  claim @agrees_with(shared_out) and @has_same_lab(old self)
 
   for day, edit listed in search.unpromised {
     if not shared_out.needs[booking].window.has(day) { continue }
@@ -78,9 +83,10 @@ fn Rescue.use_unpromised(edit self, shared_out: Allocation, edit search: Search,
 }
 
 fn Rescue.steer_trays(edit self, edit shared_out: Allocation, edit search: Search, booking: Size) {
-  proved require @leaves_enough(shared_out)
+  proved require @agrees_with(shared_out)
 
-  claim @leaves_enough(shared_out) and @follows(old self)
+  claim @agrees_with(shared_out) and @has_same_lab(old self)
+  claim shared_out.serves_others_alike(old shared_out, booking)
 
   if @outlook.lacking[booking] == 0 { return }
 
@@ -108,9 +114,12 @@ fn Rescue.steer(
   choice: Choice,
   booking: Size,
 ) -> Size? {
-  proved require @leaves_enough(shared_out)
+  proved require @agrees_with(shared_out)
 
-  claim @leaves_enough(shared_out) and @follows(old self)
+  claim @agrees_with(shared_out) and @has_same_lab(old self)
+
+  // It costs no week, and no other booking, a moth that it's assigned.
+  claim shared_out.serves_others_alike(old shared_out, booking)
 
   celsius = @moves.shelves[choice.shelf].celsius
   giver: Size? = if @twentieths_gained(choice.tray, celsius, booking) > 0 { booking } else { none }
@@ -165,6 +174,14 @@ fn Rescue.make_room(
   trade: Trade,
   count: Size,
 ) -> Bool {
+  proved require @agrees_with(shared_out) and tray < @lots.size
+  proved require trade.stay.shared_out.is_part_of(shared_out, @lots[tray])
+  proved require trade.stay.giver is none or trade.stay.giver == trade.booking
+
+  claim @agrees_with(shared_out) and @has_same_lab(old self)
+  claim shared_out.serves_others_alike(old shared_out, trade.booking)
+  claim result or identical(shared_out, old shared_out)
+
   Trade { booking, stay, spare, moved, held } = trade
   if count + held <= spare { return true }
 
@@ -179,7 +196,7 @@ fn Rescue.make_room(
   }
 
   @outlook = next
-  shared_out.put_back(@lots[tray], after)
+  shared_out.put_back(@lots[tray], stay.shared_out, after)
   true
 }
 
@@ -218,6 +235,9 @@ fn Rescue.most_to_leave(
 }
 
 fn Rescue.remainder(self, shared_out: Allocation, tray: Size, giver: Size?) -> Remainder {
+  claim tray < @lots.size and result.shared_out.is_part_of(shared_out, @lots[tray])
+  claim result.giver == giver
+
   count = max(@moves.unmoved[tray] - @slack[tray], 0)
   Remainder {
     shared_out: shared_out.part(@lots[tray]),
@@ -233,7 +253,13 @@ fn Rescue.promise(edit self, at: Size, count: Size, booking: Size) {
   claim @follows(old self) and @moves.has_grown(old @moves, at)
   claim count > 0 or @moves.unmoved == old @moves.unmoved
 
-  helps = @late.share_by_age(edit @outlook, booking, @surplus(@moves.list[at]).lots(count))
+  (move, chance) = (@moves.list[at], @moves.trays[@moves.list[at].from].chance())
+  lots = Surplus.of(move, chance).lots(count)
+  prove every day: Int {
+    allocation.moths_in(lots, day) <= move.surplus_on(day, count, chance)
+  }
+
+  helps = @late.share_by_age(edit @outlook, booking, lots)
   @moves.pool_helps(at, count, helps)
 }
 
@@ -243,19 +269,27 @@ data Surplus { given: Crop, helping: Size = 0, promised: List<Lot> = [] }
 // Returns its other moths, if it took more insects.
 fn Surplus.lots(self, more: Size) -> List<Lot> { @given.lots_beyond(@helping + more, @promised) }
 
-fn Rescue.surplus(self, move: Move) -> Surplus {
+fn Surplus.of(move: Move, chance: Chance) -> Surplus {
+  claim result.helping == move.helping
+  claim result.given.spread == move.spread
+    and result.given.chance == chance
+    and result.given.begins == 0
+  claim every day: Int {
+    allocation.moths_in(result.promised, day) == rivals.moths_on(move.helps, day)
+  }
+
   Surplus {
-    given: Crop.whole(move.spread, @moves.trays[move.from].chance()),
+    given: Crop.whole(move.spread, chance),
     helping: move.helping,
     promised: outlook.one_for_each_day(move.lots()),
   }
 }
 
 fn Rescue.surplus_of(self, choice: Choice) -> Surplus {
-  if @listed_at.get(choice) is some(at) { return @surplus(@moves.list[at]) }
+  chance = @moves.trays[choice.tray].chance()
+  if @listed_at.get(choice) is some(at) { return Surplus.of(@moves.list[at], chance) }
 
-  spread = @moves.spread_if_moved(choice.tray, choice.shelf)
-  Surplus { given: Crop.whole(spread, @moves.trays[choice.tray].chance()) }
+  Surplus { given: Crop.whole(@moves.spread_if_moved(choice.tray, choice.shelf), chance) }
 }
 
 // Of some shelves at one temperature, this chooses one that the tray is going to already, or else
