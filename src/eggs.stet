@@ -29,6 +29,16 @@ pub spec fn Rearing.is_thrifty(self, start: Start) -> Bool {
   }
 }
 
+// The adults that a start's eggs are expected to give in all.
+pub spec fn Rearing.moths_from(self, start: Start) -> Int { start.eggs * @chance.units / 10_000 }
+
+// Whether these starts give just so many moths in all, and any would give fewer with one egg fewer.
+pub spec fn Rearing.are_fewest_for(self, starts: [Start], moths: Int) -> Bool {
+  starts.sum(start => @moths_from(start)) == moths and every start in starts {
+    (start.eggs - 1) * @chance.units < @moths_from(start) * 10_000
+  }
+}
+
 // Returns the day in the window that's nearest to `aim`, of those that new eggs could be due on.
 pub fn Rearing.day_for(self, window: Window, aim: Int) -> Int? {
   require window.has(aim)
@@ -38,6 +48,19 @@ pub fn Rearing.day_for(self, window: Window, aim: Int) -> Int? {
   claim if result is some(day) { @can_be_due_by(day) and window.first <= day <= window.last }
 
   if @is_too_late(window) { none } else { max(aim, try @days()) }
+}
+
+pub fn Rearing.start_to_emerge_on(self, day: Int, moths: Size) -> Start {
+  proved require @can_be_due_by(day) and @spread.is_one_day() and moths > 0
+
+  // There are enough eggs, and one fewer wouldn't do.
+  claim (result.eggs - 1) * @chance.units < moths * 10_000 <= result.eggs * @chance.units
+  claim @moths_from(result) == moths and @is_thrifty(result)
+  claim crop.moths_of(result.eggs, @chance, @spread.count_on(day - result.day)) == moths
+
+  days = @days() else panic("they can be due")
+  prove @spread.count_on(days) == 20
+  Start { day: day - days, eggs: survival.needed_for(moths, @chance) }
 }
 
 // Returns what eggs that are started on a day would give a need.

@@ -107,6 +107,7 @@ pub fn Lab.supply(self) -> List<Source> {
 // Returns what becomes of eggs that are started now.
 pub fn Lab.rearing(self) -> Rearing {
   claim result.spread == @timing.spread(@colony.growth, 0, @colony.rearing_celsius)
+  claim if @timing.is_uniform() { result.spread.is_one_day() }
 
   // Their chance allows for every stage's losses and the margin, and is rounded down by under
   // 0.0003.

@@ -17,7 +17,8 @@ pub type Schedule {
   pub readonly rearing: Rearing,
 
   // This also has the moths that earlier demands would take from a start, on the days around its
-  // due day. They aren't promised those, since a later plan may ask for other eggs.
+  // due day. They aren't promised those, since a later plan may ask for other eggs. It isn't used
+  // if eggs all emerge on one day.
   later: Outlook,
   earlier: Rivals,
 }
@@ -29,7 +30,8 @@ pub spec fn Schedule.moths_on(self, day: Int) -> Int {
 }
 
 // Whether the outlook has gained no more moths than its eggs give, only for demands that have a
-// start, and no start has an egg to spare.
+// start, and no start has an egg to spare. If eggs all emerge on one day, each demand's are also
+// the fewest that give just what it no longer lacks.
 pub spec fn Schedule.accounts_for(self, before: Outlook) -> Bool {
   @outlook.shared_out.needs == before.shared_out.needs
     and (every day: Int {
@@ -37,7 +39,10 @@ pub spec fn Schedule.accounts_for(self, before: Outlook) -> Bool {
     })
     and every at, starts in @starts {
       (not starts.is_empty() or @outlook.lacking[at] == before.lacking[at])
-        and every start in starts { @rearing.is_thrifty(start) }
+        and (every start in starts { @rearing.is_thrifty(start) })
+        and if @rearing.spread.is_one_day() {
+          @rearing.are_fewest_for(starts, before.lacking[at] - @outlook.lacking[at])
+        }
     }
 }
 
@@ -167,6 +172,35 @@ fn Schedule.start_early(edit self, end: Size, day: Int) {
 // Starts eggs for all that a demand could gain from moths on `day`. Every start is made here.
 fn Schedule.start_for(edit self, at: Size, day: Int) {
   proved require @rearing.can_be_due_by(day)
+
+  claim @adds_to(old self) and at < @starts.size
+  claim every before: Outlook {
+    if (old self).accounts_for(before) { @accounts_for(before) }
+  }
+
+  claim if @outlook.shared_out.needs[at].window.has(day) { @outlook.lacking[at] == 0 }
+
+  if @rearing.spread.is_one_day() { @start_on_one_day(at, day) } else { @start_spread(at, day) }
+}
+
+// Earlier demands have had all that they can use of this day, so its moths all go to this one.
+fn Schedule.start_on_one_day(edit self, at: Size, day: Int) {
+  proved require @rearing.can_be_due_by(day) and @rearing.spread.is_one_day()
+
+  claim @adds_to(old self) and at < @starts.size
+  claim every before: Outlook {
+    if (old self).accounts_for(before) { @accounts_for(before) }
+  }
+
+  claim if @outlook.shared_out.needs[at].window.has(day) { @outlook.lacking[at] == 0 }
+
+  moths = @outlook.offer(at, day, @outlook.lacking[at])
+  if moths > 0 { @starts[at].push(@rearing.start_to_emerge_on(day, moths)) }
+}
+
+// Earlier demands may take some of the moths on the days around, so there are enough for them too.
+fn Schedule.start_spread(edit self, at: Size, day: Int) {
+  proved require @rearing.can_be_due_by(day) and not @rearing.spread.is_one_day()
 
   claim @adds_to(old self) and at < @starts.size
   claim every before: Outlook {

@@ -57,6 +57,11 @@ pub fn Timing.last(self) -> DegreeDays { @degree_days[19] }
 
 pub fn Timing.is_spread(self) -> Bool { @first() < @last() }
 
+// Whether every twentieth needs the same heat.
+pub spec fn Timing.is_uniform(self) -> Bool {
+  every need in @degree_days { need == @degree_days[9] }
+}
+
 // ## When a tray emerges
 
 pub type Twentieths = Int where 0 <= it <= 20
@@ -72,6 +77,8 @@ pub fn Timing.spread(self, growth: Growth, heat: DegreeDays, celsius: Celsius) -
       none => heat + growth.heat_per_day(celsius) * development.longest_forecast < need
     }
   }
+
+  claim if @is_uniform() { result.is_one_day() }
 
   var spread = Spread {}
   for at, need in @degree_days { spread.due[at] = growth.days_to_reach(need, heat, celsius) }
@@ -98,6 +105,9 @@ fn Timing.due_by(self, day: Int, growth: Growth, heat: DegreeDays, celsius: Cels
 }
 
 pub fn Spread.due_day(self) -> Int? { @due[9] }
+
+// Returns whether all of it is due on the same day, or none of it is counted on.
+pub fn Spread.is_one_day(self) -> Bool { @due.all(due => due == @due[9]) }
 
 // How many twentieths are due on a day.
 pub spec fn Spread.count_on(self, day: Int) -> Int {
