@@ -91,7 +91,12 @@ pub data Forecast {
 pub fn Brood.forecast(self, colony: Colony, rates: Survival, needs: Timing) -> Forecast {
   claim result.count == @count and result.emerged == @emerged
   claim result.chance == chance_to_emerge(colony, rates, @heat)
-  claim if @turnouts.days.is_empty() { result.in_margin == 0 }
+  claim if every turnout in @turnouts.days {
+    every need in needs.degree_days { turnout.heat < need }
+  } {
+    result.in_margin == 0
+  }
+
   claim if @is_overdue {
     every due in result.spread.due { due is none }
   } else {
@@ -113,6 +118,12 @@ pub fn Brood.forecast(self, colony: Colony, rates: Survival, needs: Timing) -> F
 // Each day's adults first make up what was forecast up to that day, and then the margin on that.
 // Returns those that went to a margin.
 fn Turnouts.in_margin(self, needs: Timing, chance: Chance, full: Chance) -> Parts {
+  claim if every turnout in @days {
+    every need in needs.degree_days { turnout.heat < need }
+  } {
+    result == 0
+  }
+
   brood = @count * 1_000_000 + @days.sum(day => day.adults.units)
   var seen = 0, in_margin = 0
   for Turnout { heat, adults } in @days {

@@ -93,3 +93,55 @@ test "the forecast is what following each adult gives" (adults: [Few; 4]) {
   later = max(162 - too_many, 0) / 4
   expect after_turnouts(adults).days() == [(0, forecast / 2), (1, later), (2, later)]
 }
+
+// Returns the moths that a day would lose, if so many of a tray were split off.
+fn Brood.lost_by_split(
+  self,
+  taken: PositiveCount,
+  day: Int,
+  forecast_of: fn(Brood) -> Forecast,
+) -> Int {
+  share = emergence.share_of(@emerged, taken, @count)
+  moved = Brood { ..self, count: taken, emerged: share }
+  left = Brood { ..self, count: @count - taken, emerged: @emerged - share }
+  forecast_of(self).moths_on(day)
+    - forecast_of(moved).moths_on(day)
+    - forecast_of(left).moths_on(day)
+}
+
+type Tenths = Int where 5 <= it <= 10
+type Width = DegreeDays where 1 <= it <= 90
+
+fn spread_by(width: Width) -> Timing {
+  Timing(Growth { ..hawkmoth, spread_degree_days: width }, [])
+}
+
+test "with a spread, a split loses at most one of a day's moths, or two if they divide exactly" (
+  adults: [Few; 3],
+  tenths: Tenths,
+  has_margin: Bool,
+  width: Width,
+) {
+  colony = Colony { ..plain_colony, margin_percent: if has_margin { 20 } else { 0 } }
+  rates = Survival { ..even_odds, pupa: Chance.units(tenths * 1000) }
+  (tray, needs) = (after_turnouts(adults), spread_by(width))
+  for Lot { day, moths } in tray.forecast(colony, rates, needs).lots() {
+    for taken in 1..=tray.count {
+      lost = tray.lost_by_split(taken, day, part => part.forecast(colony, rates, needs))
+      expect 0 <= lost <= if moths * taken % tray.count == 0 { 2 } else { 1 }
+    }
+  }
+}
+
+test "a split can lose two, since each tray's share of the adults is rounded to a millionth" {
+  // Just the 35 that were due have come out. A third of the tray should have 7 of tomorrow's 21.
+  turnout = Turnout { heat: brood(1, 165, 40).heat, adults: 35 }
+  tray = Brood {
+    ..brood(1, 165, 40),
+    emerged: 35,
+    turnouts: Turnouts { count: 165, days: [turnout] },
+  }
+
+  rates = Survival { ..even_odds, pupa: 0.7 }
+  expect tray.lost_by_split(55, 1, part => part.forecast(plain_colony, rates, spread_by(57))) == 2
+}

@@ -62,9 +62,9 @@ proof fn later_lots_fit(expected: Forecast, lots: [Lot], later: Int, due_later: 
   }
 }
 
-// Splitting a tray never adds a moth to any day, and in a simple case loses at most one of each
-// day's. What it requires is what `emergence.histories` and `emergence.split_keeps_the_adults`
-// claim.
+// Splitting a tray never adds a moth to any day. It loses at most one of today's, and of any day's
+// if every twentieth needs the same heat, or in a simple case. What it requires is what
+// `emergence.histories` and `emergence.split_keeps_the_adults` claim.
 pub proof fn split_keeps_the_forecast(
   whole: Brood,
   taken: PositiveCount,
@@ -86,9 +86,11 @@ pub proof fn split_keeps_the_forecast(
       and moved.forecast(colony, rates, needs) returns gone
       and left.forecast(colony, rates, needs) returns kept {
     gone.moths_on(day) + kept.moths_on(day) <= before.moths_on(day)
-      and if is_simple(before) {
-        gone.moths_on(day) + kept.moths_on(day) >= before.moths_on(day) - 1
-      }
+      and if day == 0
+          or (needs.is_uniform() and whole.has_only_past_turnouts())
+          or is_simple(before) {
+            gone.moths_on(day) + kept.moths_on(day) >= before.moths_on(day) - 1
+          }
   }
 
   if whole.forecast(colony, rates, needs) returns before
@@ -101,7 +103,13 @@ pub proof fn split_keeps_the_forecast(
 
     parts_add_no_moth(before, gone, kept, day)
     if is_simple(before) { parts_lose_one(before, gone, kept, day) }
+    parts_lose_one_today(before, gone, kept)
   }
+}
+
+// Whether its adults came out by today, as those of any tray that's loaded did.
+spec fn Brood.has_only_past_turnouts(self) -> Bool {
+  every turnout in @turnouts.days { turnout.heat <= @heat }
 }
 
 // Whether `part` is the share of `all` that goes with `count` of `of_all` insects, to within one.
@@ -153,6 +161,12 @@ spec fn left_at(expected: Forecast, rate: Int, counts_margin: Bool) -> Int {
     + if counts_margin { expected.in_margin } else { 0 }
 }
 
+// Whether the new tray has its share of `all`, and the old one lacks under a millionth of an adult.
+spec fn are_near_shares(went: Int, stayed: Int, all: Int, taken: Int, count: Int) -> Bool {
+  went * count > all * taken - count
+    and stayed * count > all * (count - taken) - (count - 1) * 200_000 - count
+}
+
 // Each part has its share of what's left, give or take a millionth of an adult. So if one's is
 // below zero and isn't counted, the other's is under one adult.
 proof fn parts_are_alike(
@@ -169,6 +183,7 @@ proof fn parts_are_alike(
   claim went + stayed <= all
   claim if went < 0 { stayed < parts_per_moth }
   claim if stayed < 0 { went < parts_per_moth }
+  claim are_near_shares(went, stayed, all, gone.count, whole.count)
 
   spec error = whole.emerged.units * gone.count - gone.emerged.units * whole.count
   spec drift = error * (200_000 - rate)
@@ -262,6 +277,63 @@ proof fn days_cancel(units: Int, due_later: Int) {
   require units >= 0 and 1 <= due_later <= 20
 
   claim units * 1_000_000 * due_later / (due_later * parts_per_moth) == units / 200_000
+}
+
+proof fn parts_lose_one_today(whole: Forecast, gone: Forecast, kept: Forecast) {
+  require are_parts(whole, gone, kept)
+
+  claim gone.moths_on(0) + kept.moths_on(0) >= whole.moths_on(0) - 1
+
+  spec less = whole.chance.units * (20 - whole.spread.count_on(0))
+  spec (counted, full) = (whole.chance.units * 20 - less, whole.full_chance.units * 20 - less)
+  moths_by_parts(whole, 0, less)
+  moths_by_parts(gone, 0, less)
+  moths_by_parts(kept, 0, less)
+
+  // Each tray goes by the lower of two amounts, and the two trays may not go by the same one.
+  spec moths = least_left(whole, less) / parts_per_moth
+  if moths > 0 {
+    parts_are_near_shares(whole, gone, kept, counted, true, moths)
+    parts_are_near_shares(whole, gone, kept, full, false, moths)
+    spec went = min(left_at(gone, counted, true), left_at(gone, full, false))
+    spec stayed = min(left_at(kept, counted, true), left_at(kept, full, false))
+    near_shares_lose_one(went, stayed, moths, gone.count, whole.count)
+  }
+}
+
+proof fn parts_are_near_shares(
+  whole: Forecast,
+  gone: Forecast,
+  kept: Forecast,
+  rate: Int,
+  counts_margin: Bool,
+  moths: Int,
+) {
+  require are_parts(whole, gone, kept) and 0 <= rate <= 200_000
+  require moths * parts_per_moth <= left_at(whole, rate, counts_margin)
+
+  spec (went, stayed) = (left_at(gone, rate, counts_margin), left_at(kept, rate, counts_margin))
+  claim are_near_shares(went, stayed, moths * parts_per_moth, gone.count, whole.count)
+
+  spec all = left_at(whole, rate, counts_margin)
+  parts_are_alike(whole, gone, kept, rate, counts_margin)
+  prove moths * parts_per_moth * gone.count <= all * gone.count
+  prove moths * parts_per_moth * kept.count <= all * kept.count
+}
+
+// If the new tray's share falls short of a whole moth, it does so by a millionth or more, since a
+// tray has at most a million insects. The old tray has that much over, which covers what it lacks.
+proof fn near_shares_lose_one(went: Int, stayed: Int, moths: Int, taken: Int, count: Int) {
+  require 1 <= taken <= count <= 1_000_000
+  require are_near_shares(went, stayed, moths * parts_per_moth, taken, count)
+
+  claim max(went, 0) / parts_per_moth + max(stayed, 0) / parts_per_moth >= moths - 1
+
+  spec next = max(went, 0) / parts_per_moth + 1
+  prove went * count <= (next * parts_per_moth - 1) * count
+  prove moths * taken <= next * count - 1
+  prove stayed * count > (moths - next) * parts_per_moth * count - count
+  prove stayed >= (moths - next) * parts_per_moth
 }
 
 // Whether no adult has gone to a margin, and none has come out while the tray is only partly due.
