@@ -429,10 +429,13 @@ fn Season.add_tray(edit self, insects: Brood) {
   @next_tray_id += 1
 }
 
-fn Season.plan(edit self) -> Plan {
+fn Season.count_trays(edit self) {
   for edit each_shelf in @state.shelves { each_shelf.trays = 0 }
   for tray in @state.broods { @state.shelves[tray.incubator_id - 1].trays += 1 }
+}
 
+fn Season.plan(edit self) -> Plan {
+  @count_trays()
   make_plan(@state)
 }
 
@@ -894,21 +897,35 @@ test "when trays emerge day by day, a demand has a start if the rest don't add u
 }
 
 test "a move's new tray has the moths that it promised, and one insect fewer wouldn't" (seed: u64) {
-  state = draw_spread_lab(seed)
+  check_moves(draw_spread_lab(seed))
+}
+
+test "a booking may have its own move's other days by an exchange, when a later one wants them" {
+  check_moves(draw_spread_lab(119226467499))
+}
+
+fn check_moves(state: Lab) {
   plan = make_plan(state)
   for move in plan.moves.list {
     moved = Brood { ..state.broods[move.from], celsius: state.shelves[move.to].celsius }
     expect has_moths(state, Brood { ..moved, count: move.count() }, move.lots())
     expect state.forecast_of(moved).spread.due_day() == move.day and move.helps.size > 0
 
-    // Each help is worked out by itself, so rounding may leave several with some to spare.
+    // A week's help is worked out by itself, so rounding may leave several with some to spare.
     [help] = move.helps else continue
     expect not has_moths(state, Brood { ..moved, count: move.helping - 1 }, help.lots)
 
     // They're the right age for its demand, or for a later one that it takes them from by an
-    // exchange.
+    // exchange. That may also be set off by a later booking that wants one of its days.
     windows = plan.provisions[help.need..].map(provision => provision.demand.need.window)
-    expect not windows[0].has(move.day)
+    is_wanted_later = plan.provisions[help.need + 1..].any(later => {
+      later.demand.purpose is :experiment(_)
+        and later.assigned() < later.demand.need.moths
+        and move.spread.days().any(day => later.demand.need.window.has(day))
+    })
+
+    expect is_wanted_later
+      or not windows[0].has(move.day)
       or windows.any(window => window.has(move.day) and help.lots.all(lot => window.has(lot.day)))
   }
 }
@@ -1009,6 +1026,22 @@ test "each of the first 200 such labs has the best split" {
 test "a booking's move is the smallest of the splits that give it the most" (seed: u64) {
   state = draw_one_tray(seed)
   expect planned_split(state) == best_split(state)
+}
+
+// Whether the plan fills booking 1 if one split would, with incubators at other temperatures too.
+fn is_filled_if_it_can_be(take state: Lab) -> Bool {
+  for celsius in [18, 21, 27, 29] {
+    state.shelves.push(shelf(celsius, Celsius.units(celsius * 10)))
+  }
+
+  provision = make_plan(state).of(:experiment(1))
+  provision.short == 0 or state.shelves.all(place => {
+    best_split(Lab { ..state, shelves: [place] }).0 < provision.demand.need.moths
+  })
+}
+
+test "a booking that one split would fill is filled, whichever incubator that's in" (seed: u64) {
+  expect is_filled_if_it_can_be(draw_one_tray(seed))
 }
 
 // Returns a lab whose bookings compete for a few trays of pupae, with somewhere warmer and cooler
@@ -1177,9 +1210,15 @@ fn is_allowed_in_the_end(take state: Lab, flown: Adults) -> Bool {
     plan = season.plan()
     if plan.moves.list.is_empty() { return false }
     season.make_moves(plan)
+    season.count_trays()
   }
 
   objection_to_flight(season.state, flown) is none
+}
+
+test "a flight doesn't wait for a move into the place that the last one has filled" {
+  state = with_drawn_timing(draw_flight_day(55310), 55310)
+  expect is_allowed_in_the_end(state, state.adults[0])
 }
 
 test "a flight of the moths that the plan assigns is allowed" (seed: u64) {
