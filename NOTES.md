@@ -1,7 +1,7 @@
 # Notes
 
 ## Open questions about the spec
-None.
+- **With a spread, may a split lose two of a day's moths?** For now it can, rarely. If a tray has given just what was due, and a later day's moths divide exactly, both trays round down, since each one's share of the adults is kept to a millionth. So 21 can become 6 and 13. The alternative is to keep those shares as exact fractions, which could also change a forecast with no spread by a moth.
 
 ## What must always hold
 1. No insect goes missing or is counted twice. A batch's starting count equals its living insects plus those used, dead or transferred out, and no count is below zero.
@@ -57,15 +57,16 @@ Plans:
 - Breeders are set aside as if they'll be caged on the first day that they can be. That wait is the days until the week's Monday, or their `min_age` if that's more, and never more than their `max_age` or the days until its Sunday. It stays at `min_age` even for moths that are already old enough. Plans and the check on flights both go by it.
 - Eggs are timed for the middle of the ages. The breeders' are brought forward if they'd otherwise take an experiment's moths, whether those come from eggs or from a move. Eggs are only planned at the rearing temperature. No room is kept for them, so a move can take the last place there on a day when eggs are to be started.
 - Assignments and the check on flights go by each day's moths, so a tray may be listed for several days.
-- A start or a move has the fewest insects whose moths of the right age make up what's lacking, once earlier demands have taken theirs. Its other moths aren't counted on until it's recorded. An earlier demand isn't promised what it would take from another's start, so its `short` may fall then.
+- A start or a move has the fewest insects whose moths of the right age make up what's lacking, or else give the most, once earlier demands have taken theirs. Its other moths aren't counted on for that demand until it's recorded. An earlier demand isn't promised what it would take from another's start, so its `short` may fall then.
 - If eggs have been learned to take over a year at the rearing temperature, it's too late for eggs for every demand, and none are asked for.
 - A move for a booking goes by each day's moths, to a warmer incubator or a cooler one, whether or not its `emerge_on` suits the booking. One for the breeders is only suggested if its `emerge_on` suits the week. No move is suggested whose `emerge_on` would be over a year away.
 - With a spread, a booking first has the moths of the right age that the moves already listed will give anyway. Then it takes the move that's likely to give the most of what it lacks. If an earlier demand that's short would take that move's moths, it's promised the other days' first.
 - A move for a booking may take insects whose moths are assigned to that booking, if it then has more in all, and more of the tray's twentieths would be of its ages in the other incubator. Its `assigned` and `trays` show only the moths that stay, and `from_moves` has the others. Other demands may be given the days that it gives up, unless a booking that's still short could then take a later one's moths.
-- A move leaves enough behind for each day that's assigned. Demands take the oldest moths first, but when a move is wanted they're spread evenly over the days of a tray that suit them, so that more of it can go. For a booking's move, they'll take whichever of that tray's days let the most go.
+- Otherwise a move leaves enough behind for each day that's assigned. Demands take the oldest moths first, but when a move is wanted they're spread evenly over the days of a tray that suit them, so that more of it can go. For a booking's move, they'll take whichever of that tray's days let the most go.
 - An experiment that's too late for eggs of its own is still given a `start` today, if those eggs would free moths for it that the breeders or an earlier experiment have now.
 - A move is suggested only if it's too late for eggs, and one for an experiment leaves enough in the tray for every other booking and week. One for the breeders may take another week's insects, if spare ones can stand in, but never those whose moths its own week needs. The breeders' moves are chosen before any experiment is served, and spare the trays that experiments could use unless that would cost some week a moth. The search is greedy, so it can miss a combination that would help more.
 - If an earlier demand that's short would get a move's moths by an exchange, the move has enough for that demand first, and says so.
+- Where more insects would cost a booking about as many moths as they'd give it, a large split may be a moth or two from the best.
 - While a week is short of breeders and it's too late for its eggs, a later plan may move insects for it. So twice what it lacks is held back from experiments, out of each tray that any incubator within the limits could steer into that week, even one that's full today. Trays that develop alike count as one. Moves and eggs get that many extra, and nothing is held if no experiment is booked.
 - If the twentieths' needs differ, what's held is shared among the tray's days. For each moth that a week lacks, it's one more than the moths that it could take to get one into that week, in the coolest incubator within the limits. That's three if at least half of a tray is sure to emerge in the week that it's due in. Each such week adds 20 for rounding, and a move for an experiment leaves 21 more in such a tray. That larger hold is the usual extra, even where it doubles the extra eggs. A split that would give a week only part of what it lacks, at a worse rate than that, isn't suggested.
 - A tray that has begun to emerge is never suggested for a move, and the place that a move frees isn't offered to another in the same plan.

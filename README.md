@@ -69,6 +69,8 @@ The adults that came out before a split are taken off both trays' forecasts, in 
 - `experiments` and `breeders` have an item for each booking and each week. `wanted` is the moths that it has yet to take, and `to_set_aside` adds some for adults that die while they wait. That's met by moths `assigned` from `trays`, which lists a tray once for each of its days, then by a `start` of new eggs or, if it's too late for those, `from_moves`. **`short` is what will be missing even if the plan is followed.** If you make the moves and start the eggs on their days, and the insects emerge day by day as forecast, no later plan shows more. The exceptions are newly learned survival or timing, larvae that die late, eggs or pupae that are found dead early, and the limits below.
 - A tray that has given more adults than were due, even allowing for the margin, is ahead of its forecast. Each morning those are taken off that day first, so a demand for that day's moths may show a `short` until they come out.
 - A `start` or a move only counts on its moths of the right age, so `short` may fall once it's recorded.
+- A move for a booking goes by each day's moths, so its `emerge_on` needn't suit the booking. It may take insects that the same booking was assigned, if that gives it more in all. `assigned` and `trays` then show only the moths that stay, and `from_moves` has the others.
+- **The search can miss a move.** One for the breeders is only suggested if its `emerge_on` suits the week, and never takes insects whose moths that week needs. What's held for short weeks goes by `emerge_on` too. One for a booking leaves enough in the tray for everyone else, so the search may still miss a move that needs another booking, or a week, to give up its moths, even if the move would replace them.
 - A week's `to_set_aside` only allows for the wait until its breeders can first be caged, so cage them on that day. Adults that die at the expected rate may still show as a small `short`:
   - from rounding to whole insects,
   - if they die before they're old enough to breed. The allowance stays at `min_age` days until they're caged, so that goes for any that die in the last `min_age` days before Monday too,
@@ -88,25 +90,27 @@ Proved, for every input:
 - **Ages.** A plan lists every week for 26 weeks or more, and every booking. Each is only assigned moths that are of its ages on its day, or on some day that's left of its week.
 - **Waiting.** A week's `to_set_aside` is the fewest moths of which its `wanted` are expected to outlive the longest wait that one could have, if each is caged on the first day that it can be. The chance of living that long is only tested, as is an experiment's `to_set_aside`.
 - **Forecasts.** Each twentieth is due on the first day that its tray has the degree-days that it needs, and not at all if that's over a year away. Until adults come out, each day has its twentieths of the expected survivors, rounded down. A tray's days together never have more moths than it has insects, or than its brood is expected to have left with no margin taken off. Which days the adults that have come out are taken off, and that no day is left out, are only tested.
-- **No moth twice.** No more moths are assigned from a tray, for any day, than were counted or forecast there. Its moves take no more insects than it has, and those that stay are expected to give all that's assigned from it on each day.
-- **Moves.** Every move is to a temperature within the colony's limits, and no incubator is sent more trays than it has room for. A move's insects are due on the day that it says, and there are enough for the moths that it promises on each day. That it takes no more than it needs is only tested. No tray is moved that's overdue or has begun to emerge.
+- **No moth twice.** No more moths are assigned from a tray, for any day, than were counted or forecast there. Its moves take no more insects than it has, and those that stay are expected to give all that's assigned from it on each day. So no moth is promised both where it is and from a move.
+- **Moves.** Every move is to a temperature within the colony's limits, and no incubator is sent more trays than it has room for. A move's insects are due on the day that it says, and there are enough for the moths that it promises on each day. Choosing a booking's move leaves every week and every other booking assigned as many moths. That it takes no more than it needs is only tested. No tray is moved that's overdue or has begun to emerge.
 - **`short`.** The trays, moves and eggs in a plan can be shared out so that every demand has all of its `to_set_aside` but its `short`, at once and of the right ages. That may take exchanges, so it needn't be the listed `trays`. `short` is 0 whenever there's still time for eggs. That it's otherwise no larger than it has to be, and that later plans share the moths out that way, are only tested.
-- **Eggs.** No start is in the past. Each one, including those that are early or for an exchange, would give fewer moths on some day with one egg fewer, before any extra is added for a week that's short. That allows for every stage's losses and the margin, unless they come to a chance below 0.0001. Which day is chosen, that a start has just enough once earlier demands have taken theirs, and how many extra, are only tested.
+- **Eggs.** No start is in the past. If every twentieth needs the same heat, each start is the fewest eggs that are expected to give the moths that it makes up, before any extra is added for a week that's short. That includes those that are early or for an exchange. With a spread, it's only proved that one egg fewer would give fewer moths on some day, and that it has the fewest is only tested. Both allow for every stage's losses and the margin, unless they come to a chance below 0.0001. Which day is chosen, and how many extra, are only tested.
 - **Larvae and pupae.** A batch that's known to have begun as larvae or pupae adds nothing to the evidence for that stage, or an earlier one. Saving and loading its first stage are only tested, as are that it develops like eggs of its age and teaches the later stages as they would.
-- **Splits.** When a split has just been recorded, the two trays have the tray's earlier adults between them, in proportion to their insects, and the same day of last emergence. Such shares never add a moth to any day. They lose at most one of a day's, if no adult has only made up a margin, and none has come out of a tray that's partly due. That the tray's earlier adults are all there is proved of one tray's entries, given what it inherited. Passing that down through several splits, and building each tray's forecast from it, are only tested.
+- **Splits.** When a split has just been recorded, the two trays have the tray's earlier adults between them, in proportion to their insects, and the same day of last emergence. Such shares never add a moth to any day. If every twentieth needs the same heat, they lose at most one, whatever has emerged up to today. With a spread, that's proved of today's moths, and of a later day's if no adult has only made up a margin, and none has come out of a tray that's partly due. Otherwise it's only tested that a day loses at most one, **or two if its moths divide exactly between the trays.** That the tray's earlier adults are all there is proved of one tray's entries, given what it inherited. Passing that down through several splits, and building each tray's forecast from it, are only tested.
 
 Checked at run time:
 - **Flights.** Each of today's flights is checked by working out the breeders and their moves, with and without its moths. It's proved that no route records one without that check, on the lab that was loaded in the same transaction. It's also proved that the next plan then assigns each week as many, and that the moves chosen for the breeders give each week as many. Taking the flight's moths out of the lab for that check is only tested, as are that the next plan shows those moves and that no harmless flight is refused.
+- A booking only gives up moths to a move after a trial has shown that it then lacks fewer. That the plan does as the trial did is only tested.
 - Each exchange or withdrawal that the planner's searches propose is checked as it's made.
 
 Only tested:
 - That each demand gets the most that it can without costing an earlier one a moth, against a slow model.
 - That each demand's `assigned`, `from_moves`, eggs and `short` add up to its `to_set_aside`. With a spread, only that it has a `start` if the others fall short.
-- That no later plan shows a demand shorter, over eight weeks in generated labs, whether the keeper follows each day's plan or only the first. Eggs, larvae and pupae die there, either at the expected rates or as fast as the forecast allows. Where survival is learned too, the promise is held from each change in the rates until the next. In other labs, the adults that are set aside die at the expected rate, rounded down, and a week's stop dying `min_age` days before its Monday. Each of those is also run with a guessed or learned spread, which stays the same all season. If new rates leave a tray ahead of its forecast, no promise is held until it has caught up.
+- That no later plan shows a demand shorter, over eight weeks in generated labs, whether the keeper follows each day's plan or only the first. Eggs, larvae and pupae die there, either at the expected rates or as fast as the forecast allows. Where survival is learned too, the promise is held from each change in the rates until the next. In other labs, the adults that are set aside die at the expected rate, rounded down, and a week's stop dying `min_age` days before its Monday. Each of those is also run with a guessed or learned spread, which stays the same all season, and so are labs whose bookings compete for a few trays. If new rates leave a tray ahead of its forecast, no promise is held until it has caught up.
 - That a keeper who follows the plan has the moths on the day, over generated bookings and one whole season, and that the plan's own flights are allowed once its moves are made.
+- That a booking's move gives it the most that a split could under those rules, with the fewest insects, by trying every count in generated labs with a spread, one tray and no short week. With several incubators, that a booking is filled if one split would fill it.
 - That no week is left short while one more move would help it at no cost to another, by trying each move in generated labs with no spread.
 - That a batch's counts agree with a plain tally, and that a recorded split keeps the forecast and what's overdue, over generated histories with undoing.
 - Records and flights that are made at once.
 - Degree-days, the timing and what emerged adults do to a forecast (each against a model), which batches teach the timing, the chance of larvae and pupae, learned survival (with deaths and transfers in any order), roles and retries.
 
-test/large_lab.py runs the built server with 1,000 trays and 1,000 experiments, with and without a spread, and checks its plans' JSON against these rules. With 10,000 trays in 40 incubators and 2,000 experiments, a plan took 0.2 to 0.4 s, or about a second with a spread and most experiments short. Asking that lab for 100,000 breeders a week, with a spread, took 10 s. Showing or adding a batch reads the whole lab, to learn from it. That took 0.08 s there, and 0.7 s once 10,000 finished batches were added, when a plan took 3 s. test/many_shelves.py runs the server with thousands of incubators, since the search for moves grows with trays times incubators.
+test/large_lab.py runs the built server with 1,000 trays and 1,000 experiments, with and without a spread, and checks its plans' JSON against these rules. With 10,000 trays in 40 incubators and 2,000 experiments, a plan took 0.2 to 0.4 s, or 1 to 2 s with a spread and most experiments short. Asking that lab for 100,000 breeders a week, with a spread, took 10 s. Showing or adding a batch reads the whole lab, to learn from it. That took 0.08 s there, and 0.7 s once 10,000 finished batches were added, when a plan took 3 s. test/many_shelves.py runs the server with thousands of incubators, since the search for moves grows with trays times incubators.
