@@ -224,9 +224,7 @@ pub fn Allocation.offer(edit self, need: Size, lot: Lot) -> Size {
   claim if @needs[need].window.has(lot.day) { result == lot.moths }
 
   at = @add_spare(lot)
-  spec grown = self
   used = @serve(need, lot.moths)
-  proof same_moths_each_day(self, grown)
   @stocks[at].withdraw(lot.moths - used)
   used
 }
@@ -422,16 +420,11 @@ pub fn Allocation.put_back(edit self, lots: [Size], before: Allocation, after: A
   }
 
   for at, lot in lots {
-    invariant @needs == old @needs and @has_same_lots(old self)
     invariant every other, its_lot in lots {
       identical(
         @stocks[its_lot],
         if other < at { after.stocks[other] } else { before.stocks[other] },
       )
-    }
-
-    invariant every other, stock in @stocks {
-      lots.has(other) or identical(stock, (old @stocks)[other])
     }
 
     invariant every need: Int {

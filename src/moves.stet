@@ -263,14 +263,7 @@ pub fn Moves.pool_helps(edit self, at: Size, count: Size, helps: [Help]) {
     @moths_on(day) == (old self).moths_on(day) + rivals.moths_on(helps, day)
   }
 
-  pooled = rivals.joined(@list[at].helps, helps)
-  spec (move, chance) = (@list[at], @trays[@list[at].from].chance())
-  prove every day: Int {
-    rivals.moths_on(pooled, day) * 200_000
-      <= (move.helping + count) * chance.units * move.spread.count_on(day)
-  }
-
   @unmoved[@list[at].from] -= count
   @list[at].helping += count
-  @list[at].helps = pooled
+  @list[at].helps = rivals.joined(@list[at].helps, helps)
 }

@@ -120,16 +120,7 @@ pub fn Outlook.with_replaced(
   }
 
   var shared_out = copy @shared_out, lacking = copy @lacking
-  for at, lot in added {
-    invariant shared_out.needs == @shared_out.needs
-    invariant every need: Int { shared_out.promised(need) == @shared_out.promised(need) }
-    invariant every day: Int {
-      shared_out.moths_on(day) == @moths_on(day) + allocation.moths_in(added[..at], day)
-    }
-
-    _ = shared_out.add_spare(lot)
-  }
-
+  for lot in added { _ = shared_out.add_spare(lot) }
   if shared_out.do_without(gone, giver) != given_up { return none }
 
   lacking[giver] += given_up

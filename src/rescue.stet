@@ -1,5 +1,6 @@
 // Finds moves for needs that new eggs would be too late for. It only moves insects that the other
-// needs can do without, and splits them off if the rest of their tray should stay.
+// needs can do without, and splits them off if the rest of their tray should stay. With a spread,
+// the bookings' moves are found in steering.stet.
 part steering
 
 import ./allocation { Allocation, Lot, Need, Window }

@@ -80,12 +80,6 @@ fn Rivals.serve(edit self, edit expected: Outlook, need: Size, edit lots: List<L
 
   var helps = List<Help>()
   while @first_for(lots, expected, need) is some(rival) {
-    invariant every day: Int {
-      expected.moths_on(day) == (old expected).moths_on(day) + moths_on(helps, day)
-        and moths_on(helps, day) + allocation.moths_in(lots, day)
-          == allocation.moths_in(old lots, day)
-    }
-
     taken = expected.offer_all(rival, edit lots, expected.lacking[rival])
     helps.push(Help { need: rival, lots: taken })
   }

@@ -21,6 +21,7 @@ fn Search.note(edit self, at: Size, move: Move) {
   for day in move.spread.days() { @unpromised.get_or_insert(day, []).push(at) }
 }
 
+// Whether its trays keep enough for what's assigned, and its outlook has just what's promised.
 spec fn Rescue.agrees_with(self, shared_out: Allocation) -> Bool {
   @leaves_enough(shared_out) and @is_outlook_of(shared_out)
 }
@@ -40,7 +41,8 @@ fn Rescue.steer_by_day(edit self, edit shared_out: Allocation, first: Size) {
 
   @soonest_first = @soonest_first.filter(tray => @can_spare_a_moth(shared_out, tray, none))
 
-  // A move for the breeders has no extra insects, so its other moths may not be safe to promise.
+  // A move for the breeders has no extra insects, so its other moths are only safe to promise if no
+  // later plan might move them again.
   for at, Move { from, to, day, .. } in @moves.list {
     if @to_hold(Choice { tray: from, shelf: to, day }) == 0 { search.note(at, @moves.list[at]) }
   }
@@ -104,6 +106,8 @@ fn Rescue.steer_trays(edit self, edit shared_out: Allocation, edit search: Searc
     if @outlook.lacking[booking] == 0 { return }
   }
 }
+
+// ## One move
 
 // Has a choice's move take the fewest more insects that give a booking the most. Returns its
 // position, or none if the booking would gain nothing.
@@ -255,10 +259,6 @@ fn Rescue.promise(edit self, at: Size, count: Size, booking: Size) {
 
   (move, chance) = (@moves.list[at], @moves.trays[@moves.list[at].from].chance())
   lots = Surplus.of(move, chance).lots(count)
-  prove every day: Int {
-    allocation.moths_in(lots, day) <= move.surplus_on(day, count, chance)
-  }
-
   helps = @late.share_by_age(edit @outlook, booking, lots)
   @moves.pool_helps(at, count, helps)
 }
@@ -291,6 +291,8 @@ fn Rescue.surplus_of(self, choice: Choice) -> Surplus {
 
   Surplus { given: Crop.whole(@moves.spread_if_moved(choice.tray, choice.shelf), chance) }
 }
+
+// ## What to try first
 
 // Of some shelves at one temperature, this chooses one that the tray is going to already, or else
 // the first with room.

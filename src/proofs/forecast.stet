@@ -315,10 +315,7 @@ proof fn parts_are_near_shares(
   spec (went, stayed) = (left_at(gone, rate, counts_margin), left_at(kept, rate, counts_margin))
   claim are_near_shares(went, stayed, moths * parts_per_moth, gone.count, whole.count)
 
-  spec all = left_at(whole, rate, counts_margin)
   parts_are_alike(whole, gone, kept, rate, counts_margin)
-  prove moths * parts_per_moth * gone.count <= all * gone.count
-  prove moths * parts_per_moth * kept.count <= all * kept.count
 }
 
 // If the new tray's share falls short of a whole moth, it does so by a millionth or more, since a
@@ -331,9 +328,10 @@ proof fn near_shares_lose_one(went: Int, stayed: Int, moths: Int, taken: Int, co
 
   spec next = max(went, 0) / parts_per_moth + 1
   prove went * count <= (next * parts_per_moth - 1) * count
+
+  // Both sides are whole numbers, which is where the millionth comes from.
   prove moths * taken <= next * count - 1
   prove stayed * count > (moths - next) * parts_per_moth * count - count
-  prove stayed >= (moths - next) * parts_per_moth
 }
 
 // Whether no adult has gone to a margin, and none has come out while the tray is only partly due.
