@@ -1320,6 +1320,7 @@ test "a split takes insects that a booking was assigned, if it then has more in 
     book_ages(60, 2, 4, in_days: 14)
     expect splits_into_b() == [(66, 12)] and set_aside_and_short("experiments.0") == (66, 0)
     expect provided() == [40, 26, 0] and assigned_days() == [(12, 40)]
+    expect plan().json_at("moves.0.helps") == `[{"experiment_id":1,"moths":26}]`
 
     record_splits_into_b()
     expect provided() == [66, 0, 0]

@@ -265,5 +265,5 @@ pub fn Moves.pool_helps(edit self, at: Size, count: Size, helps: [Help]) {
 
   @unmoved[@list[at].from] -= count
   @list[at].helping += count
-  @list[at].helps = rivals.joined(@list[at].helps, helps)
+  rivals.add_all(edit @list[at].helps, helps)
 }

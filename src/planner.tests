@@ -390,6 +390,11 @@ test "later bookings have a move's other days, and it only grows by what they st
   expect bookings.all(booked => plan.of(:experiment(booked.id)).from_moves == booked.moths)
 }
 
+test "a booking that a move helps twice is listed once" {
+  plan = make_plan(spread_lab_with_pupae(200, [young(1, 6, 14), young(2, 21, 15)]))
+  expect plan.moves.list[0].helps.map(help => help.moths()) == [6, 21]
+}
+
 test "the last place goes to the tray that fills a booking, whichever is due nearer to its day" {
   var state = spread_lab_with_pupae(200, [young(1, 20, 14)])
   state.shelves = [shelf(2, 30, room: 1)]

@@ -18,9 +18,9 @@ pub spec fn moths_on(helps: [Help], day: Int) -> Int {
 }
 
 // Adds more helps to a list, so that a need which is in both is listed once.
-pub fn joined(take helps: List<Help>, more: [Help]) -> List<Help> {
+pub fn add_all(edit helps: List<Help>, more: [Help]) {
   claim every day: Int {
-    moths_on(result, day) == moths_on(old helps, day) + moths_on(more, day)
+    moths_on(helps, day) == moths_on(old helps, day) + moths_on(more, day)
   }
 
   for done, help in more {
@@ -34,8 +34,6 @@ pub fn joined(take helps: List<Help>, more: [Help]) -> List<Help> {
       helps.push(help)
     }
   }
-
-  helps
 }
 
 // A need that has no use for a day's moths never will have, as more moths are added. So `first`
