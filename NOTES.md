@@ -65,7 +65,7 @@ Plans:
 - Otherwise a move leaves enough behind for each day that's assigned. Demands take the oldest moths first, but when a move is wanted they're spread evenly over the days of a tray that suit them, so that more of it can go. For a booking's move, they'll take whichever of that tray's days let the most go.
 - An experiment that's too late for eggs of its own is still given a `start` today, if those eggs would free moths for it that the breeders or an earlier experiment have now.
 - A move is suggested only if it's too late for eggs, and one for an experiment leaves enough in the tray for every other booking and week. One for the breeders may take another week's insects, if spare ones can stand in, but never those whose moths its own week needs. The breeders' moves are chosen before any experiment is served, and spare the trays that experiments could use unless that would cost some week a moth. The search is greedy, so it can miss a combination that would help more.
-- If an earlier demand that's short would get a move's moths by an exchange, the move has enough for that demand first, and says so.
+- If an earlier demand that's short would get a move's moths by an exchange, the move has enough for that demand first, and says so. If it's due on the booking's days, it's suggested even when that leaves the booking nothing.
 - Where more insects would cost a booking about as many moths as they'd give it, a large split may be a moth or two from the best.
 - While a week is short of breeders and it's too late for its eggs, a later plan may move insects for it. So twice what it lacks is held back from experiments, out of each tray that any incubator within the limits could steer into that week, even one that's full today. Trays that develop alike count as one. Moves and eggs get that many extra, and nothing is held if no experiment is booked.
 - If the twentieths' needs differ, what's held is shared among the tray's days. For each moth that a week lacks, it's one more than the moths that it could take to get one into that week, in the coolest incubator within the limits. That's three if at least half of a tray is sure to emerge in the week that it's due in. Each such week adds 20 for rounding, and a move for an experiment leaves 21 more in such a tray. That larger hold is the usual extra, even where it doubles the extra eggs. A split that would give a week only part of what it lacks, at a worse rate than that, isn't suggested.

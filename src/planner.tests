@@ -390,6 +390,20 @@ test "later bookings have a move's other days, and it only grows by what they st
   expect bookings.all(booked => plan.of(:experiment(booked.id)).from_moves == booked.moths)
 }
 
+test "a tray goes even if an earlier booking takes it all, so that the next tray's moths get through" {
+  // The week of day 14 has the moths that booking 1 needs, and would give them up for a move's.
+  var state = spread_lab_with_pupae(0, [young(1, 10, 12), young(2, 3, 15)])
+  state.colony.breeders_per_week = 10
+  state.colony.breeder_ages = Ages { min_age: 0, max_age: 5 }
+  state.adults =
+    List.filled_by(7, week => adults(50 + week, 10, if week == 2 { -12 } else { -7 * week }))
+  state.broods = List.filled_by(2, id => Brood { ..brood(id, 10, 22), celsius: 4 })
+
+  plan = make_plan(state)
+  expect plan.moved() == [(0, 9, 2), (1, 9, 2)]
+  expect [1, 2].map(id => plan.of(:experiment(id)).from_moves) == [10, 3]
+}
+
 test "a booking that a move helps twice is listed once" {
   plan = make_plan(spread_lab_with_pupae(200, [young(1, 6, 14), young(2, 21, 15)]))
   expect plan.moves.list[0].helps.map(help => help.moths()) == [6, 21]

@@ -1,35 +1,74 @@
 // What stays in a tray when some of its insects leave. The needs that were promised its moths may
 // take other days of it, so long as those suit them.
-import ./allocation { Allocation, Lot }
-import ./crop
-import ./forecast { Forecast }
+import ./allocation { Allocation, Lot, Need }
+import ./crop { Crop }
 
-// The tray's own lots, and the forecast of the insects that can be counted on for them. Only the
-// `giver` may end up with fewer moths.
-pub data Remainder { shared_out: Allocation, expected: Forecast, giver: Size? }
+// So many of its insects can be counted on. Only the `giver` may end up with fewer moths. The needs
+// are for the tray's moths alone, and are in order of their last days.
+pub type Remainder {
+  given: Crop,
+  insects: Size,
+  pub readonly giver: Size?,
+  others: List<Need>,
+  all: List<Need>,
+}
 
-pub data Kept { shared_out: Allocation, given_up: Size }
+pub fn Remainder.new(
+  shared_out: Allocation,
+  lots: [Size],
+  given: Crop,
+  insects: Size,
+  giver: Size?,
+) -> Remainder {
+  claim result.giver == giver
 
-// Returns how its moths are shared out once `count` insects have left. It's none if there would be
-// too few.
-pub fn Remainder.without(self, count: Size) -> Kept? {
-  claim if result is some(Kept { shared_out, .. }) {
-    shared_out.serves_others_alike(@shared_out, @giver else -1)
-      and (@giver is not none or shared_out.serves_alike(@shared_out))
-      and every at, stock in shared_out.stocks { stock.left() <= @shared_out.stocks[at].left() }
+  var others = List<Need>(), all = List<Need>()
+  for lot in lots {
+    for need, moths in shared_out.stocks[lot].shares {
+      all.push(Need { ..shared_out.needs[need], moths })
+      if giver != need { others.push(Need { ..shared_out.needs[need], moths }) }
+    }
   }
 
-  staying = Forecast { ..@expected, count: try Size.of(@expected.count - count) }
-  lost = @shared_out.stocks.map(stock => {
-    Lot { day, moths } = stock.remaining()
-    Lot { day, moths: max(moths - staying.moths_on(day), 0) }
-  })
+  others.sort_by(need => need.window.last)
+  all.sort_by(need => need.window.last)
+  Remainder { given, insects, giver, others, all }
+}
 
-  var shared_out = copy @shared_out
-  given_up = try shared_out.do_without(lost, @giver)
-  Kept { shared_out, given_up }
+// Returns how many moths the giver would lose if `count` insects left. It's none if there aren't so
+// many, or another need would lose any.
+pub fn Remainder.cost_of(self, count: Size) -> Size? {
+  lots = @given.lots(try Size.of(@insects - count))
+  if unmet(@others, lots) > 0 { none } else { unmet(@all, lots) }
+}
+
+// Returns the moths that each of the tray's lots would then have to do without.
+pub fn Remainder.lost_from(self, tray: Allocation, count: Size) -> List<Lot>? {
+  staying = try Size.of(@insects - count)
+  tray.stocks.map(stock => {
+    Lot { day, moths } = stock.remaining()
+    Lot { day, moths: max(moths - @given.moths_on(day, staying), 0) }
+  })
 }
 
 pub fn Remainder.most_to_leave(self) -> Size {
-  crop.fewest(0, @expected.count, count => @without(count + 1) is none)
+  crop.fewest(0, @insects, count => @cost_of(count + 1) is none)
+}
+
+// Returns how many moths these needs would lack in all. Serving the one that ends first from the
+// oldest moths leaves as few as an allocation would, and is much quicker for a search.
+fn unmet(needs: [Need], take lots: List<Lot>) -> Size {
+  var lacking = 0
+  for need in needs {
+    var wanted = need.moths
+    for edit lot in lots {
+      moths = if need.window.has(lot.day) { min(lot.moths, wanted) } else { 0 }
+      lot.moths -= moths
+      wanted -= moths
+    }
+
+    lacking += wanted
+  }
+
+  lacking
 }

@@ -7,12 +7,12 @@ import ./allocation { Allocation, Lot, Need, Window }
 import ./crop { Crop }
 import ./development { Celsius, DegreeDays }
 import ./eggs { Rearing }
-import ./forecast { Forecast }
+import ./forecast { Brood }
 import ./lab { Demand, Lab, Source }
 import ./moves { Move, Moves }
 import ./net_gain
 import ./outlook { Outlook }
-import ./remainder { Kept, Remainder }
+import ./remainder { Remainder }
 import ./rivals { Rivals }
 import ./shortage { Alike, Shortage }
 import ./survival { Chance }

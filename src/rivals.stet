@@ -128,12 +128,19 @@ pub fn Rivals.share_by_age(
 // Returns how many moths of the right age that would leave for the need, whatever it lacks.
 pub fn Rivals.left_for(edit self, expected: Outlook, need: Size, lots: [Lot]) -> Size {
   var (right, wrong) = by_age(lots, expected.shared_out.needs[need].window)
-  if @first_for(right, expected, need) is not none {
-    var rivals = copy self, trial = copy expected
-    _ = rivals.serve(edit trial, need, edit wrong)
-    _ = rivals.serve(edit trial, need, edit right)
-  }
 
+  // A rival that lacks more than all of them takes each of its own days, which needs no trial.
+  in_all = lots.sum(lot => lot.moths)
+  others = right.filter(lot => {
+    rival = @first_on(lot.day, expected, need) else return true
+    expected.lacking[rival] < in_all or not expected.shared_out.needs[rival].window.has(lot.day)
+  })
+
+  if @first_for(others, expected, need) is none { return others.sum(lot => lot.moths) }
+
+  var rivals = copy self, trial = copy expected
+  _ = rivals.serve(edit trial, need, edit wrong)
+  _ = rivals.serve(edit trial, need, edit right)
   right.sum(lot => lot.moths)
 }
 

@@ -10,8 +10,8 @@ data Search {
   // For each need, the movable trays that it's assigned moths from, most developed first.
   trays_of: List<List<Size>>,
 
-  // For each tray, the most insects that can leave it, by the need that may give up moths for that.
-  most_to_leave: List<Map<Size?, Size>>,
+  // The trays that have insects which no need has to keep, most developed first.
+  spare: List<Donor>,
 
   // For each day, the positions of the moves that may have moths which nobody has been promised.
   unpromised: Map<Int, List<Size>> = Map(),
@@ -19,6 +19,11 @@ data Search {
 
 fn Search.note(edit self, at: Size, move: Move) {
   for day in move.spread.days() { @unpromised.get_or_insert(day, []).push(at) }
+}
+
+fn Search.replace_spare(edit self, tray: Size, next: Donor?) {
+  at = @spare.find_where(donor => donor.tray == tray) else return
+  if next is some(donor) { @spare[at] = donor } else { _ = @spare.remove(at) }
 }
 
 // Whether its trays keep enough for what's assigned, and its outlook has just what's promised.
@@ -36,10 +41,8 @@ fn Rescue.steer_by_day(edit self, edit shared_out: Allocation, first: Size) {
   var search = Search {
     groups: @open_shelves.group_by(shelf => @moves.shelves[shelf].celsius).values(),
     trays_of: @trays_by_need(shared_out),
-    most_to_leave: List.filled(@lots.size, Map()),
+    spare: @soonest_first.filter_map(tray => @donor(shared_out, tray, none)),
   }
-
-  @soonest_first = @soonest_first.filter(tray => @can_spare_a_moth(shared_out, tray, none))
 
   // A move for the breeders has no extra insects, so its other moths are only safe to promise if no
   // later plan might move them again.
@@ -92,32 +95,34 @@ fn Rescue.steer_trays(edit self, edit shared_out: Allocation, edit search: Searc
 
   if @outlook.lacking[booking] == 0 { return }
 
-  spare = @options(shared_out, edit search, @soonest_first, booking, none)
-  its_own = @options(shared_out, edit search, search.trays_of[booking], booking, booking)
-  for Option { tray, group, .. } in (spare + its_own).sorted_by(option => option.rank) {
+  its_own = search.trays_of[booking].filter_map(tray => @donor(shared_out, tray, booking))
+  options =
+    @options(search.groups, search.spare, booking) + @options(search.groups, its_own, booking)
+  for Option { tray, group, most, .. } in options.sorted_by(option => option.rank) {
     choice = @choice_among(tray, search.groups[group]) else continue
-    at = @steer(edit shared_out, edit search, choice, booking) else continue
-    search.note(at, @moves.list[at])
-    search.most_to_leave[tray].clear()
-    if not @can_spare_a_moth(shared_out, tray, none) {
-      @soonest_first.retain(other => other != tray)
-    }
+    if not @may_help(choice, most, booking) { continue }
 
+    at = @steer(edit shared_out, choice, booking) else continue
+    search.note(at, @moves.list[at])
+    search.replace_spare(tray, @donor(shared_out, tray, none))
     if @outlook.lacking[booking] == 0 { return }
   }
+}
+
+// Returns false if so many insects are sure to be no use. In a large lab that goes for most
+// choices, and this is much quicker than `steer`.
+fn Rescue.may_help(edit self, choice: Choice, most: Size, booking: Size) -> Bool {
+  (window, moved) = (@outlook.shared_out.needs[booking].window, @surplus_of(choice))
+  if window.has(choice.day) { return moved.moths_in(window, most) > 0 }
+
+  @late.left_for(@outlook, booking, moved.lots(most)) > 0
 }
 
 // ## One move
 
 // Has a choice's move take the fewest more insects that give a booking the most. Returns its
 // position, or none if the booking would gain nothing.
-fn Rescue.steer(
-  edit self,
-  edit shared_out: Allocation,
-  edit search: Search,
-  choice: Choice,
-  booking: Size,
-) -> Size? {
+fn Rescue.steer(edit self, edit shared_out: Allocation, choice: Choice, booking: Size) -> Size? {
   proved require @agrees_with(shared_out)
 
   claim @agrees_with(shared_out) and @has_same_lab(old self)
@@ -125,22 +130,23 @@ fn Rescue.steer(
   // It costs no week, and no other booking, a moth that it's assigned.
   claim shared_out.serves_others_alike(old shared_out, booking)
 
-  celsius = @moves.shelves[choice.shelf].celsius
-  giver: Size? = if @twentieths_gained(choice.tray, celsius, booking) > 0 { booking } else { none }
-  (most, moved) = (@most_to_leave(shared_out, edit search, choice.tray, giver), @surplus_of(choice))
-  if @late.left_for(@outlook, booking, moved.lots(most)) == 0 { return none }
-
+  // Unless more of the tray would be the right age, giving up moths could only gain by rounding.
+  Brood { heat, celsius, .. } = @moves.trays[choice.tray].brood
+  suits_better = @twentieths_for(booking, heat, @moves.shelves[choice.shelf].celsius)
+    > @twentieths_for(booking, heat, celsius)
+  giver: Size? = if suits_better { booking } else { none }
   trade = Trade {
     booking,
     stay: @remainder(shared_out, choice.tray, giver),
     spare: @spare_insects(shared_out, choice.tray),
-    moved,
+    moved: @surplus_of(choice),
     held: @to_hold(choice),
   }
 
   // Others may have to take the days that the booking gives up. If that would expose a later
   // booking's moths, only as many go as leave the others where they are.
-  var count = try @best_count(trade, most)
+  var count =
+    try (@best_count(trade, trade.stay.most_to_leave()) else @count_for_rivals(trade, choice))
   if not @make_room(edit shared_out, choice.tray, trade, count) {
     count = try @best_count(trade, @spare_insects(shared_out, choice.tray, giver))
     if not @make_room(edit shared_out, choice.tray, trade, count) { return none }
@@ -165,8 +171,21 @@ fn Rescue.best_count(edit self, trade: Trade, most: Size) -> Size? {
     try Size.of(most - held),
     @outlook.lacking[booking],
     count => @late.left_for(@outlook, booking, moved.lots(count)),
-    count => if count + held <= spare { 0 } else { stay.without(count + held)?.given_up },
+    count => if count + held <= spare { 0 } else { stay.cost_of(count + held) },
   )
+}
+
+// A tray's spare insects may be too few for a booking's rivals, and leave it nothing. If they're
+// due on its days they go all the same, so that the next tray's moths can reach it.
+fn Rescue.count_for_rivals(self, trade: Trade, choice: Choice) -> Size? {
+  window = @outlook.shared_out.needs[trade.booking].window
+  if not window.has(choice.day) { return none }
+
+  most = try Size.of(trade.spare - trade.held)
+  moths = trade.moved.moths_in(window, most)
+  if moths == 0 { return none }
+
+  crop.fewest(0, most, count => trade.moved.moths_in(window, count) >= moths)
 }
 
 // Shares out the moths that would stay in a tray, if `count` insects left it besides those that are
@@ -178,8 +197,7 @@ fn Rescue.make_room(
   trade: Trade,
   count: Size,
 ) -> Bool {
-  proved require @agrees_with(shared_out) and tray < @lots.size
-  proved require trade.stay.shared_out.is_part_of(shared_out, @lots[tray])
+  proved require @agrees_with(shared_out)
   proved require trade.stay.giver is none or trade.stay.giver == trade.booking
 
   claim @agrees_with(shared_out) and @has_same_lab(old self)
@@ -189,9 +207,12 @@ fn Rescue.make_room(
   Trade { booking, stay, spare, moved, held } = trade
   if count + held <= spare { return true }
 
-  Kept { shared_out: after, given_up } = stay.without(count + held) else return false
-  (before_lots, after_lots) = (stay.shared_out.assigned_lots(), after.assigned_lots())
-  next = @outlook.with_replaced(before_lots, after_lots, booking, given_up) else return false
+  before = shared_out.part(@lots[tray])
+  var after = copy before
+  lost = stay.lost_from(before, count + held) else return false
+  given_up = after.do_without(lost, stay.giver) else return false
+  next = @outlook.with_replaced(before.assigned_lots(), after.assigned_lots(), booking, given_up)
+    else return false
 
   var late = copy @late, trial = copy next
   _ = late.share_by_age(edit trial, booking, moved.lots(count))
@@ -200,54 +221,15 @@ fn Rescue.make_room(
   }
 
   @outlook = next
-  shared_out.put_back(@lots[tray], stay.shared_out, after)
+  shared_out.put_back(@lots[tray], before, after)
   true
 }
 
-// Returns how many more twentieths of a tray would be the right age for a booking, if it were at
-// this temperature. Unless some would, it could only gain by rounding from giving up its moths.
-fn Rescue.twentieths_gained(self, tray: Size, celsius: Celsius, booking: Size) -> Int {
-  @twentieths_for(booking, tray, celsius)
-    - @twentieths_for(booking, tray, @moves.trays[tray].brood.celsius)
-}
-
-fn Rescue.twentieths_for(self, booking: Size, tray: Size, celsius: Celsius) -> Int {
-  window = @outlook.shared_out.needs[booking].window
-  @moves.timing.twentieths_in(window, @moves.growth, @moves.trays[tray].brood.heat, celsius)
-}
-
-// Returns whether enough insects can leave a tray for it to be worth trying.
-fn Rescue.can_spare_a_moth(self, shared_out: Allocation, tray: Size, giver: Size?) -> Bool {
-  least = @fewest_for_a_moth(tray) else return false
-  @spare_insects(shared_out, tray) >= least
-    or @remainder(shared_out, tray, giver).without(least) is not none
-}
-
-// Returns the most insects that can leave a tray, or 0 if that's too few to be worth trying.
-fn Rescue.most_to_leave(
-  self,
-  shared_out: Allocation,
-  edit search: Search,
-  tray: Size,
-  giver: Size?,
-) -> Size {
-  search.most_to_leave[tray].get_or_insert_by(giver, () => {
-    if not @can_spare_a_moth(shared_out, tray, giver) { return 0 }
-
-    @remainder(shared_out, tray, giver).most_to_leave()
-  })
-}
-
 fn Rescue.remainder(self, shared_out: Allocation, tray: Size, giver: Size?) -> Remainder {
-  claim tray < @lots.size and result.shared_out.is_part_of(shared_out, @lots[tray])
   claim result.giver == giver
 
-  count = max(@moves.unmoved[tray] - @slack[tray], 0)
-  Remainder {
-    shared_out: shared_out.part(@lots[tray]),
-    expected: Forecast { ..@moves.trays[tray].forecast, count },
-    giver,
-  }
+  insects = max(@moves.unmoved[tray] - @slack[tray], 0)
+  Remainder(shared_out, @lots[tray], @moves.trays[tray].crop(), insects, giver)
 }
 
 // Adds insects to a move, and shares out the moths that it then has and hasn't promised.
@@ -268,6 +250,10 @@ data Surplus { given: Crop, helping: Size = 0, promised: List<Lot> = [] }
 
 // Returns its other moths, if it took more insects.
 fn Surplus.lots(self, more: Size) -> List<Lot> { @given.lots_beyond(@helping + more, @promised) }
+
+fn Surplus.moths_in(self, window: Window, more: Size) -> Size {
+  @lots(more).sum(lot => if window.has(lot.day) { lot.moths } else { 0 })
+}
 
 fn Surplus.of(move: Move, chance: Chance) -> Surplus {
   claim result.helping == move.helping
@@ -306,49 +292,59 @@ fn Rescue.choice_among(self, tray: Size, shelves: [Size]) -> Choice? {
   }
 }
 
+// Returns how many twentieths of some insects would be the right age for a booking.
+fn Rescue.twentieths_for(self, booking: Size, heat: DegreeDays, celsius: Celsius) -> Int {
+  window = @outlook.shared_out.needs[booking].window
+  @moves.timing.twentieths_in(window, @moves.growth, heat, celsius)
+}
+
+// A tray, the most insects that can leave it, and the adults to be had from those. So many
+// twentieths of them suit the giver already.
+data Donor { tray: Size, heat: DegreeDays, most: Size, moths: Size, twentieths: Int }
+
+// It's none if too few can leave for the tray to be worth trying.
+fn Rescue.donor(self, shared_out: Allocation, tray: Size, giver: Size?) -> Donor? {
+  stay = @remainder(shared_out, tray, giver)
+  if stay.cost_of(try @fewest_for_a_moth(tray)) is none { return none }
+
+  Brood { heat, celsius, .. } = @moves.trays[tray].brood
+  most = stay.most_to_leave()
+  Donor {
+    tray,
+    heat,
+    most,
+    moths: survival.survivors(most, @moves.trays[tray].chance()),
+    twentieths: if giver is some(booking) { @twentieths_for(booking, heat, celsius) } else { 0 },
+  }
+}
+
 // A tray that could go to a group of shelves. The lowest rank is tried first.
-data Option { rank: (Int, Bool, Int, Bool, Int, Int), tray: Size, group: Size }
+data Option { rank: (Int, Bool, Int, Bool, Int, Int), tray: Size, most: Size, group: Size }
 
 // Returns the ways that these trays could give a booking more moths of the right age. It prefers
 // the most of what the booking lacks, then a tray that no experiment could use where it is, then
 // the fewest insects, then the fewest moves, then the middle of the window, and then the gentlest
 // change of temperature.
-fn Rescue.options(
-  self,
-  shared_out: Allocation,
-  edit search: Search,
-  trays: [Size],
-  booking: Size,
-  giver: Size?,
-) -> List<Option> {
-  (window, lacking) = (shared_out.needs[booking].window, @outlook.lacking[booking])
+fn Rescue.options(self, groups: [List<Size>], donors: [Donor], booking: Size) -> List<Option> {
+  (window, lacking) = (@outlook.shared_out.needs[booking].window, @outlook.lacking[booking])
   var options = List<Option>()
-  for group in 0..search.groups.size {
-    celsius = @moves.shelves[search.groups[group][0]].celsius
-    for tray in @emerging_in(window, trays, celsius) {
-      twentieths = if giver is none {
-        @twentieths_for(booking, tray, celsius)
-      } else {
-        @twentieths_gained(tray, celsius, booking)
-      }
+  for group, shelves in groups {
+    celsius = @moves.shelves[shelves[0]].celsius
+    for Donor { tray, heat, most, moths, twentieths } in @emerging_in(window, donors, celsius) {
+      there = @twentieths_for(booking, heat, celsius)
+      if there <= twentieths or (moths + 1) * there <= 20 { continue }
 
-      if twentieths <= 0 { continue }
-
-      most = @most_to_leave(shared_out, edit search, tray, giver)
-      if most == 0 { continue }
-
-      choice = @choice_among(tray, search.groups[group]) else continue
-      moths = survival.survivors(most, @moves.trays[tray].chance()) * twentieths / 20
+      choice = @choice_among(tray, shelves) else continue
       rank = (
-        -min(moths, lacking),
+        -min(moths * (there - twentieths) / 20, lacking),
         @suits_experiment[tray],
-        -twentieths,
+        twentieths - there,
         not @listed_at.has(choice),
         (choice.day - window.middle()).abs(),
         (celsius.units - @moves.trays[tray].brood.celsius.units).abs(),
       )
 
-      options.push(Option { rank, tray, group })
+      options.push(Option { rank, tray, most, group })
     }
   }
 
@@ -357,14 +353,13 @@ fn Rescue.options(
 
 // Of trays that are most developed first, returns those that would be neither finished before the
 // window at this temperature, nor yet to begin after it.
-fn Rescue.emerging_in(self, window: Window, trays: [Size], celsius: Celsius) -> [Size] {
+fn Rescue.emerging_in(self, window: Window, donors: [Donor], celsius: Celsius) -> [Donor] {
   per_day = @moves.growth.heat_per_day(celsius)
-  finished = trays.partition_point(tray => {
-    window.first > 0
-      and @moves.trays[tray].brood.heat + per_day * (window.first - 1) >= @moves.timing.last()
+  finished = donors.partition_point(donor => {
+    window.first > 0 and donor.heat + per_day * (window.first - 1) >= @moves.timing.last()
   })
 
-  trays[finished..].first_items(trays[finished..].partition_point(tray => {
-    @moves.trays[tray].brood.heat + per_day * window.last >= @moves.timing.first()
+  donors[finished..].first_items(donors[finished..].partition_point(donor => {
+    donor.heat + per_day * window.last >= @moves.timing.first()
   }))
 }
