@@ -121,7 +121,7 @@ fn Rescue.may_help(edit self, choice: Choice, most: Size, booking: Size) -> Bool
 // ## One move
 
 // Has a choice's move take the fewest more insects that give a booking the most. Returns its
-// position, or none if the booking would gain nothing.
+// position, or none if it would be no help.
 fn Rescue.steer(edit self, edit shared_out: Allocation, choice: Choice, booking: Size) -> Size? {
   proved require @agrees_with(shared_out)
 
