@@ -1,7 +1,7 @@
 # Notes
 
 ## Open questions about the spec
-- **With a spread, may a split lose two of a day's moths?** For now it can, rarely. If a tray has given just what was due, and a later day's moths divide exactly, both trays round down, since each one's share of the adults is kept to a millionth. So 21 can become 6 and 13. The alternative is to keep those shares as exact fractions, which could also change a forecast with no spread by a moth.
+- **What if a batch is corrected to fewer insects than have already left its first tray?** For now that's refused with 409 `too_few`, since the tray would go below zero (rule 1). So if 150 of 200 eggs were split off, the batch can't be corrected to 149 until the split is undone, even though all 200 are alive. The alternative is to take the rest from the trays that were split off, but the ticket says that those keep their counts.
 
 ## What must always hold
 1. No insect goes missing or is counted twice. A batch's starting count equals its living insects plus those used, dead or transferred out, and no count is below zero.
@@ -13,6 +13,7 @@
 7. A tray's days together never promise more adults than it's expected to have left, and splitting it never adds a moth to any day.
 8. Only a keeper changes the colony's records, and no other researcher can change my booking.
 9. Entering larvae or pupae never changes what's learned about the stage that they came in, or an earlier one.
+10. Once a batch is corrected, the service answers as if I had entered it with that count in the first place. No other batch's counts change.
 
 ## Other rules that a user would notice
 Records:
@@ -25,6 +26,8 @@ Records:
 - A tray that's split off shares its parent's temperatures before the split, even those that are recorded later.
 - A tray takes up one place for as long as anything in it is alive.
 - An entry can be undone unless its insects have since gone elsewhere. A batch can be deleted only if it has no entries.
+- A batch's starting count can be corrected, but not the stage that it began in. The difference goes to its first tray's developing insects, even if it had none left. A batch that was finished then stops teaching the timing until those are recorded too.
+- A correction isn't an entry, and the earlier count isn't kept. It leaves every entry as it is, even a flight that the right count would have had refused for the breeders' sake. Those moths are already gone, so the plan shows the week as short.
 - Breeders and flown moths count as used, so a moth flies once.
 - A flight is dated on its experiment's day, and its moths have to be of that experiment's ages. After that, the booking can't be canceled, or change its day or ages.
 - A flight today is refused if it would leave any week with fewer breeders, counting those that are forecast, and those from the moves that are chosen for the breeders before any experiment is served. If the next plan would merely choose worse moves for them, the flight is refused until today's have been recorded. It may take moths that the plan gave another experiment, and so undo a move that was suggested for one. A flight that's recorded on a later day isn't refused, since those moths are already gone, and nor is a transfer.
@@ -41,6 +44,7 @@ Estimates:
 - Adults that have come out are taken off the forecast for today and the days before, and any that are late are expected today. Those that only make up the margin of their own day, or earlier ones, don't lower a later day's forecast. Any more come off the days after today, in proportion.
 - Adults that came early on an earlier day come off today first. So if a tray of 40, 40, 40 and 40 gives 65 on its first day, it shows 33, 33 and 33 that evening, and 20, 40 and 40 the next morning.
 - A split of developing insects within one incubator leaves each day's forecast as it was, in all, except for what rounding loses, which is about one adult on each. The new tray takes its share of the adults that came out before the split, by its number of insects. It's overdue when its parent would have been, and has begun to emerge if its parent had. From then on each tray has its own history.
+- With a spread, a split may rarely lose two of a day's moths. If a tray has given just what was due, and a later day's moths divide exactly, both trays round down, since each one's share of the adults is kept to a millionth. So 21 can become 6 and 13.
 - Survival is learned from batches of the last two years, and a stage counts once the whole batch is past it. So the pupae that never emerge have to be recorded as dead. The keeper's guess counts as 20 insects.
 - A batch of larvae or pupae only teaches the stages after the one that it began in, adults included. Its two years run from the day that they hatched or pupated.
 - Insects that are transferred out take their share of that stage's deaths so far, so giving some away neither raises nor lowers the batch's rate. Entries go by their days, and then as they were recorded.
@@ -50,7 +54,7 @@ Estimates:
 - The margin is taken off forecast adults, and not off those that have been seen.
 
 Plans:
-- A plan is worked out afresh each time, so its assignments can change with any record. A new booking, a setting or a change in learned survival or timing can make a shortfall grow.
+- A plan is worked out afresh each time, so its assignments can change with any record. A new booking, a setting, a corrected count or a change in learned survival or timing can make a shortfall grow.
 - The keeper says how many breeders are needed in each week. That number doesn't grow by itself when more eggs are wanted, and moths have no sex.
 - After the breeders, the experiment whose moths have to emerge soonest is served first, and then the one that was booked first. One may be partly served.
 - An experiment's moths are set aside as if they'd wait as long as its ages allow.
