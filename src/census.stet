@@ -1,5 +1,5 @@
 // Where each of a batch's insects is. Every change takes some from one place and puts them in
-// another, so the batch always adds up.
+// another, or corrects one place along with the starting count, so the batch always adds up.
 import sql { Row }
 import time { Date }
 
@@ -76,5 +76,30 @@ pub fn Census.shift(edit self, from: Place, to: Place, count: Count) -> Bool {
     :transferred => @transferred += count
   }
 
+  true
+}
+
+// Returns how many of the batch's insects are no longer in the cohort that they all began in.
+pub fn Census.gone_from(self, first: Cohort) -> Count { @starting_count - @count(:alive(first)) }
+
+// Corrects the starting count, and gives the difference to the cohort that the batch began in.
+// Returns false if more than that many have left it.
+pub fn Census.correct(edit self, first: Cohort, starting_count: PositiveCount) -> Bool {
+  spec corrected = (old self).count(:alive(first)) + starting_count - old @starting_count
+  claim result == (corrected >= 0)
+  claim if not result { identical(self, old self) }
+  claim if result {
+    @starting_count == starting_count and @count(:alive(first)) == corrected
+  }
+
+  claim every other: Place {
+    other == :alive(first) or @count(other) == (old self).count(other)
+  }
+
+  gone = @gone_from(first)
+  if starting_count < gone { return false }
+
+  @living[first] = starting_count - gone
+  @starting_count = starting_count
   true
 }
