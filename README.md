@@ -24,6 +24,10 @@ To enter insects that you already have, give `larvae` or `pupae` in place of `eg
 
     api /batches --json '{"pupae": 200, "incubator_id": 1, "day": "'$(date -d '10 days ago' +%F)'"}'
 
+If you miscounted a batch, give the right count, in the field that it began with. The difference goes to its first tray, and its entries stay as they are. To take a correction back, correct it again.
+
+    api /batches/1 -X PATCH --json '{"eggs": 180}'
+
 The first settings are rough guesses for *Manduca sexta*. See them with `api /colony`, and set your own before you rely on a plan:
 
     api /colony -X PATCH --json '{"breeders_per_week": 30, "limits": {"max_celsius": 28}}'
@@ -46,6 +50,7 @@ Anyone who's signed in may read everything and book experiments. A booking is ch
 | `GET`, `POST /incubators/:id/temperatures` | `celsius`, `day?` |
 | `GET`, `POST /batches` | One of `eggs`, `larvae` and `pupae`, `incubator_id`, `day?`. The batch is shown with that field, and its day as `collected_on` |
 | `GET`, `DELETE /batches/:id` | Its counts, and each tray's adults and `estimate`: its stage, its due day, and an `emergence` that lists each `day` with its `moths` |
+| `PATCH /batches/:id` | The right starting count, as the one of `eggs`, `larvae` and `pupae` that it began with, such as `{"eggs": 180}`. Gives the batch. A count that would leave its first tray with fewer than 0 developing gets 409 `too_few` |
 | `POST /trays/:id/moves` | `incubator_id`, `day?` |
 | `POST /trays/:id/splits` | `count`, `emerged_on?` to take adults, `incubator_id?`, `day?` |
 | `POST /trays/:id/emergences` | `count`, `day?` |
@@ -66,7 +71,7 @@ The adults that came out before a split are taken off both trays' forecasts, in 
 
 ## Reading a plan
 - `eggs_to_start` has the eggs still to start in each of 26 weeks, and on which days. They're to be kept at the colony's `rearing_celsius`.
-- `experiments` and `breeders` have an item for each booking and each week. `wanted` is the moths that it has yet to take, and `to_set_aside` adds some for adults that die while they wait. That's met by moths `assigned` from `trays`, which lists a tray once for each of its days, then by a `start` of new eggs or, if it's too late for those, `from_moves`. **`short` is what will be missing even if the plan is followed.** If you make the moves and start the eggs on their days, and the insects emerge day by day as forecast, no later plan shows more. The exceptions are newly learned survival or timing, larvae that die late, eggs or pupae that are found dead early, and the limits below.
+- `experiments` and `breeders` have an item for each booking and each week. `wanted` is the moths that it has yet to take, and `to_set_aside` adds some for adults that die while they wait. That's met by moths `assigned` from `trays`, which lists a tray once for each of its days, then by a `start` of new eggs or, if it's too late for those, `from_moves`. **`short` is what will be missing even if the plan is followed.** If you make the moves and start the eggs on their days, and the insects emerge day by day as forecast, no later plan shows more. The exceptions are a corrected count, newly learned survival or timing, larvae that die late, eggs or pupae that are found dead early, and the limits below.
 - A tray that has given more adults than were due, even allowing for the margin, is ahead of its forecast. Each morning those are taken off that day first, so a demand for that day's moths may show a `short` until they come out.
 - A `start` or a move only counts on its moths of the right age, so `short` may fall once it's recorded.
 - A move for a booking goes by each day's moths, so its `emerge_on` needn't suit the booking. It may take insects that the same booking was assigned, if that gives it more in all. `assigned` and `trays` then show only the moths that stay, and `from_moves` has the others.

@@ -24,6 +24,7 @@ pub fn add_routes(edit router: http.Router<Text>) {
   router.with(http.Options { cpu: 10s }, group => {
     group.change("POST /batches", add_batch)
     group.query("GET /batches/:id", show_batch)
+    group.change("PATCH /batches/:id", correct_batch)
   })
 
   router.change("DELETE /batches/:id", delete_batch)
@@ -45,6 +46,11 @@ fn StartingCount.stage_and_count(self) -> (FirstStage, PositiveCount)? {
     (none, none, some(count)) => (:pupa, count)
     else => none
   }
+}
+
+// The same for a request's body, which gets 400 unless it has exactly one.
+fn StartingCount.required(self) -> (FirstStage, PositiveCount) {
+  @stage_and_count() else fail error.bad_request("Give exactly one of eggs, larvae and pupae.")
 }
 
 data Batch is Row {
@@ -101,8 +107,7 @@ fn list_batches(_: Member, paging: owned.Wanted<100>) -> Page<ListedBatch> {
 data NewBatch is Json { insects: format.Flat<StartingCount>, incubator_id: Int, day: Date? = none }
 
 fn add_batch(keeper: Keeper, edit tx: Tx, new: NewBatch) -> Created<BatchView> {
-  (first_stage, count) = new.insects.value.stage_and_count()
-    else fail error.bad_request("Give exactly one of eggs, larvae and pupae.")
+  (first_stage, count) = new.insects.value.required()
   day = calendar.day_of_record(new.day)
   id = row.required(tx.execute_one<Int>("""
     insert into {access.batches_to_change(keeper)} (collected_on, first_stage, eggs)
@@ -115,6 +120,17 @@ fn add_batch(keeper: Keeper, edit tx: Tx, new: NewBatch) -> Created<BatchView> {
 }
 
 fn show_batch(_: Member, edit tx: Tx, id: Int) -> BatchView { view(edit tx, id) }
+
+// This is for a batch that was miscounted. It gives the right count, and not the difference.
+fn correct_batch(keeper: Keeper, edit tx: Tx, id: Int, right: StartingCount) -> BatchView {
+  (stage, count) = right.required()
+  if stage != find(edit tx, id).first_stage {
+    fail error.bad_request("Give the one of eggs, larvae and pupae that the batch began with.")
+  }
+
+  ledger.correct(edit tx, keeper, id, count)
+  view(edit tx, id)
+}
 
 // This is for a batch that was entered by mistake.
 fn delete_batch(keeper: Keeper, edit tx: Tx, id: Int) {

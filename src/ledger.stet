@@ -6,7 +6,7 @@ import time { Date }
 import server/db { Tx }
 import server/row
 import ./access { Keeper }
-import ./census { Census, Cohort, Count, Place }
+import ./census { Census, Cohort, Count, Place, PositiveCount }
 import ./development { FirstStage, Stage }
 import ./trays { Tray }
 
@@ -118,6 +118,25 @@ pub fn undo(edit tx: Tx, keeper: Keeper, id: Int) {
 // Puts a new batch's insects in its first tray.
 pub fn open(edit tx: Tx, keeper: Keeper, batch_id: Int, tray_id: Int, count: Count) {
   save_cohort(edit tx, keeper, batch_id, Cohort { tray_id, emerged_on: none }, count)
+}
+
+// Corrects a batch's starting count, and gives the difference to its first tray. Fails with 409 if
+// more insects than that have already emerged there, or been taken from it.
+pub fn correct(edit tx: Tx, keeper: Keeper, batch_id: Int, count: PositiveCount) {
+  first = Cohort { tray_id: trays.first_of(edit tx, batch_id), emerged_on: none }
+  var counts = census_of(edit tx, batch_id)
+  if not counts.correct(first, count) {
+    fail error.conflict(
+      "The first tray's entries already account for {counts.gone_from(first)} insects.",
+      code: "too_few",
+    )
+  }
+
+  tx.must_change("""
+    update {access.batches_to_change(keeper)} set eggs = {counts.starting_count}
+    where id = {batch_id}
+    """)
+  save_places(edit tx, keeper, batch_id, counts, [:alive(first)])
 }
 
 data Totals is Row { starting_count: Count, used: Count, dead: Count, transferred: Count }

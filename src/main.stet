@@ -47,7 +47,13 @@ claim before ledger.record(_, _, tray, new) inside db.change {
 
 // Entries and counts are only written by the ledger.
 claim never uses access.entries_to_change except [ledger.record, ledger.undo]
-claim never uses access.cohorts_to_change except [ledger.record, ledger.undo, ledger.open]
+
+claim never uses access.cohorts_to_change except [
+  ledger.record,
+  ledger.undo,
+  ledger.open,
+  ledger.correct,
+]
 
 fn add_routes(edit router: http.Router<Text>) {
   accounts.add_routes(edit router)

@@ -1070,7 +1070,10 @@ test "a researcher can't change the colony's records" {
       expect ann.post(path, `{}`).status() == 403
     }
 
-    for path in ["/colony", "/incubators/1"] { expect ann.patch(path, `{}`).status() == 403 }
+    for path in ["/colony", "/incubators/1", "/batches/1"] {
+      expect ann.patch(path, `{}`).status() == 403
+    }
+
     for path in ["/entries/1", "/batches/1"] { expect ann.delete(path).status() == 403 }
   })
 }
@@ -1827,6 +1830,153 @@ test "an experiment that has flown more than it booked wants no more" {
   })
 }
 
+// ## Correcting a miscounted batch
+
+// These scenes start on Sunday 2027-03-07, with the first settings and one incubator at 25 °C.
+fn with_first_settings(scene: fn()) {
+  with_server(() => {
+    skip_days(6)
+    _ = add_incubator("A", 25)
+    scene()
+  })
+}
+
+fn correct(field: Str, count: Int, batch_id: Int = 1) -> Reply {
+  keeper().patch("/batches/{batch_id}", json.object().put(field, count).finish())
+}
+
+// Returns how many insects are developing in each of batch 1's trays.
+fn developing() -> List<Int> {
+  batch = json.parse(keeper().get("/batches/1").body)
+  batch.at("trays").items().map(tray => tray.at("developing").int())
+}
+
+fn bodies_of(paths: [Str]) -> List<Text> { paths.map(path => keeper().get(path).body) }
+
+test "a corrected count is shown, forecast and planned for at once" {
+  with_first_settings(() => {
+    _ = enter("pupae", 200, days_ago: 10)
+    book_ages(100, 2, 4, in_days: 12)
+    expect provided() == [109, 0, 0]
+
+    corrected = correct("pupae", 100)
+    expect corrected.status() == 200 and corrected.body == keeper().get("/batches/1").body
+    expect corrected.int_at("pupae") == 100 and corrected.int_at("living") == 100
+    expect keeper().get("/batches").json_at("items")
+      == `[{"id":1,"collected_on":"2027-02-25","pupae":100,"living":100}]`
+    expect emergence(1) == [(10, 81)] and provided() == [35, 0, 74]
+    for (week, in_days) in [(2, 8), (3, 15)] {
+      expect plan().text_at("breeders.{week}.week_of") == from_today(in_days)
+      expect plan().int_at("breeders.{week}.assigned") == 23
+    }
+
+    expect correct("pupae", 300).status() == 200
+    expect emergence(1) == [(10, 243)] and provided() == [109, 0, 0]
+  })
+}
+
+test "a correction goes to the first tray, and keeps entries that can still be undone" {
+  with_first_settings(() => {
+    _ = enter("eggs", 200, days_ago: 10)
+    _ = record(1, "splits", `{"count":50}`)
+    _ = record(1, "deaths", `{"count":20,"stage":"larva"}`)
+    entries = keeper().get("/batches/1/entries")
+    expect entries.int_at("items.size") == 2
+
+    expect correct("eggs", 260).status() == 200
+    expect counts(1) == [240, 0, 20, 0] and developing() == [190, 50]
+    expect keeper().get("/batches/1/entries").body == entries.body
+    expect correct("eggs", 150).status() == 200 and developing() == [80, 50]
+    expect keeper().delete("/entries/1").status() == 204 and developing() == [130, 0]
+  })
+}
+
+test "a finished batch that's corrected upward is developing again, and teaches accordingly" {
+  with_first_settings(() => {
+    _ = enter("eggs", 100, days_ago: 45)
+    dead_eggs = json.object().put("count", 20).put("stage", "egg").put("day", from_today(-41))
+    _ = (record(1, "deaths", dead_eggs.finish()), record(1, "emergences", `{"count":80}`))
+    expect stage_rates()[0] == "0.8000" and keeper().get("/timing").int_at("adults") == 80
+
+    expect correct("eggs", 120).status() == 200 and developing() == [20]
+    expect stage_rates()[0] == "0.8285" and stage_rates()[2] == "0.9000"
+    expect keeper().get("/timing").int_at("adults") == 0
+
+    _ = record(1, "deaths", `{"count":20,"stage":"pupa"}`)
+    expect stage_rates()[2] == "0.8166" and keeper().get("/timing").int_at("adults") == 80
+  })
+}
+
+test "a correction shares out a split's earlier adults afresh, and can be taken back" {
+  with_first_settings(() => {
+    _ = enter("pupae", 200, days_ago: 20)
+    _ = (record(1, "emergences", `{"count":40}`), record(1, "splits", `{"count":80}`))
+    expect emergence(1, 0) == [(0, 61)] and emergence(1, 1) == [(0, 61)]
+    before = bodies_of(["/batches/1", "/plan"])
+
+    expect correct("pupae", 280).status() == 200 and developing() == [160, 80]
+    expect emergence(1, 0) == [(0, 124)] and emergence(1, 1) == [(0, 62)]
+    expect correct("pupae", 200).status() == 200
+    expect bodies_of(["/batches/1", "/plan"]) == before
+  })
+}
+
+test "a correction can be repeated, and isn't an entry" {
+  with_first_settings(() => {
+    _ = enter("larvae", 90, days_ago: 0)
+    for _ in 0..2 {
+      corrected = correct("larvae", 900)
+      expect corrected.status() == 200
+      expect corrected.int_at("larvae") == 900 and corrected.int_at("living") == 900
+    }
+
+    expect keeper().get("/batches/1/entries").int_at("items.size") == 0
+    expect keeper().delete("/batches/1").status() == 204
+  })
+}
+
+test "a correction needs a keeper, a batch, and one possible count of its first stage" {
+  with_first_settings(() => {
+    entered = enter("eggs", 200, days_ago: 0)
+    for body in [
+      `{}`,
+      `{"eggs":0}`,
+      `{"eggs":1000001}`,
+      `{"eggs":2.5}`,
+      `{"eggs":null}`,
+      `{"pupae":210}`,
+      `{"eggs":210,"larvae":210}`,
+      `{"eggs":210,"eggs":220}`,
+      `{"eggs":210,"incubator_id":1}`,
+    ] {
+      expect keeper().patch("/batches/1", body).status() == 400
+    }
+
+    expect add_researcher("ann").patch("/batches/1", `{"eggs":210}`).status() == 403
+    expect anonymous().patch("/batches/1", `{"eggs":210}`).status() == 401
+    expect correct("eggs", 210, batch_id: 99).status() == 404
+    expect keeper().get("/batches/1").body == entered.body
+  })
+}
+
+test "a correction can empty the first tray, but can't take insects that have left it" {
+  with_first_settings(() => {
+    _ = enter("pupae", 200, days_ago: 20)
+    _ = (record(1, "splits", `{"count":100}`), record(1, "emergences", `{"count":30}`))
+    _ = record(1, "deaths", `{"count":20,"stage":"pupa"}`)
+    before = keeper().get("/batches/1")
+
+    refused = correct("pupae", 149)
+    expect refused.status() == 409 and refused.text_at("code") == "too_few"
+    expect refused.text_at("error") == "The first tray's entries already account for 150 insects."
+    expect keeper().get("/batches/1").body == before.body
+
+    expect correct("pupae", 150).status() == 200 and developing() == [0, 100]
+    expect keeper().delete("/entries/1").status() == 204
+    expect correct("pupae", 50).status() == 200 and developing() == [0, 0]
+  })
+}
+
 // ## A season
 
 // Takes the moths that the plan lists for one demand, if they've emerged and are old enough.
@@ -1930,7 +2080,9 @@ fn set_up_group(name: Str) -> Customer {
 
   _ = record(tray, "breeders", `{"count":1,"emerged_on":"2027-02-26"}`)
   _ = (move(tray, incubator, "2027-03-01"), collect(10, incubator))
-  _ = (enter("larvae", 10, days_ago: 0), enter("pupae", 10, days_ago: 0))
+  for field in ["eggs", "larvae", "pupae"] {
+    _ = correct(field, 20, batch_id: enter(field, 10, days_ago: 0).int_at("id"))
+  }
 
   experiment_id = book(researcher, "2027-03-01", 10).int_at("id")
   flight = json.object().put("experiment_id", experiment_id).put("count", 1)

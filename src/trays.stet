@@ -29,6 +29,13 @@ pub fn find(edit tx: Tx, id: Int) -> Tray {
   tx.find<Tray>(current(), id) else fail error.new(404, "There's no such tray.")
 }
 
+// Returns the id of the tray that a batch began in.
+pub fn first_of(edit tx: Tx, batch_id: Int) -> Int {
+  row.required(
+    tx.one<Int>("select id from {access.trays()} where batch_id = {batch_id} and parent_id is null")
+  )
+}
+
 // Returns the day of something that has happened to this tray.
 pub fn Tray.day_of_record(self, given: Date?) -> Date {
   day = calendar.day_of_record(given)
