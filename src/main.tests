@@ -249,7 +249,7 @@ test "mistakes are undone, unless later entries depend on them" {
   })
 }
 
-type Happening = emergence | split | death | transfer | breeding | flight | undoing
+type Happening = emergence | split | death | transfer | breeding | flight | undoing | correction
 type Handful = Int where 1 <= it <= 12
 data Step { happening: Happening, tray: u8, is_adult: Bool, count: Handful }
 type Steps = List<Step> where it.size <= 12
@@ -274,13 +274,15 @@ fn Step.request(self, tray: Int, next_tray: Int) -> (Text, Text, Text, Text) {
     :transfer => ("transfers", "transferred")
     :breeding => ("breeders", "used")
     :flight => ("flights", "used")
-    :undoing => panic("that isn't posted")
+    :undoing | :correction => panic("that isn't posted")
   }
 
   (route, body.finish(), "{stage} {tray}", to)
 }
 
-test "a batch's counts agree with a plain tally, whatever is recorded or undone" (steps: Steps) {
+test "a batch's counts agree with a plain tally, whatever is recorded, undone or corrected" (
+  steps: Steps,
+) {
   set_time_limit(120s)
   with_server(() => {
     var tray_ids: List<Int> = [collect(40, add_incubator("A", 25), "2027-01-15")]
@@ -293,7 +295,7 @@ test "a batch's counts agree with a plain tally, whatever is recorded or undone"
     _ = keeper().patch("/colony", `{"breeder_ages":{"min_age":0,"max_age":0}}`)
     _ = book(keeper(), "2027-03-01", 100)
 
-    var next_tray = 2
+    var next_tray = 2, starting_count = 40
     for step in steps {
       if step.happening == :undoing {
         if made.is_empty() { continue }
@@ -306,6 +308,12 @@ test "a batch's counts agree with a plain tally, whatever is recorded or undone"
           model.get_or_insert(from, 0) += count
           made.remove(at)
         }
+      } else if step.happening == :correction {
+        // From 18, which is always too few, to 47.
+        count = 16 + Int(step.tray) % 8 + step.count * 2
+        left = model["pupa 1"] + count - starting_count
+        expect correct("eggs", count).status() == if left >= 0 { 200 } else { 409 }
+        if left >= 0 { (model["pupa 1"], starting_count) = (left, count) }
       } else {
         tray = tray_ids[Int(step.tray) % tray_ids.size]
         (route, body, from, to) = step.request(tray, next_tray)
@@ -323,6 +331,7 @@ test "a batch's counts agree with a plain tally, whatever is recorded or undone"
       }
 
       expect shown_counts(1) == model.filter((_, count) => count > 0)
+      expect keeper().get("/batches").int_at("items.0.eggs") == starting_count
     }
   })
 }
@@ -1573,7 +1582,7 @@ fn TestTray.record(edit self, what: Str, part: Part, least: Int = 0) -> Reply? {
   @developing -= count
   day = from_saturday(-min(part.days_ago, @days_old))
   var body = json.object().put("count", count).put("day", day)
-  if what == "deaths" { body = body.put("stage", "pupa") }
+  if what == "deaths" or what == "transfers" { body = body.put("stage", "pupa") }
   reply = record(@id, what, body.finish())
   expect reply.status() == 201
   reply
@@ -1975,6 +1984,131 @@ test "a correction can empty the first tray, but can't take insects that have le
     expect keeper().delete("/entries/1").status() == 204
     expect correct("pupae", 50).status() == 200 and developing() == [0, 0]
   })
+}
+
+test "a correction is believed after a flight that it would have stopped, and the lack shows" {
+  with_server(() => {
+    _ = (add_incubator("A", 25), enter("pupae", 100, days_ago: 20))
+    _ = (
+      record(1, "emergences", `{"count":40,"day":"2027-02-26"}`),
+      book(keeper(), "2027-03-01", 40),
+    )
+    expect fly(40).status() == 201 and plan().int_at("breeders.0.short") == 0
+
+    expect correct("pupae", 40).status() == 200 and counts(1) == [0, 40, 0, 0]
+    expect plan().int_at("breeders.0.short") == 21
+  })
+}
+
+test "a correction and records that are made at once can't both take the same insects" {
+  with_server(() => {
+    tray = collect(10, add_incubator("A", 25))
+    statuses = simulate(only: [], () => tasks.map_index(3, at => {
+      if at == 1 { return correct("eggs", 5).status() }
+      record(tray, "deaths", `{"count":4,"stage":"egg"}`).status()
+    }))
+
+    // The last of the three is refused, whichever it is.
+    is_corrected = statuses[1] == 200
+    expect statuses.sorted() == if is_corrected { [200, 201, 409] } else { [201, 201, 409] }
+    expect counts(1) == if is_corrected { [1, 0, 4, 0] } else { [2, 0, 8, 0] }
+  })
+}
+
+test "keepers who correct at once are each shown their own count, and one of those stays" {
+  with_server(() => {
+    _ = record(collect(10, add_incubator("A", 25)), "deaths", `{"count":4,"stage":"egg"}`)
+    living = tasks.map_index(4, at => correct("eggs", (at + 1) * 100).int_at("living"))
+    expect living == [96, 196, 296, 396]
+
+    batch = keeper().get("/batches/1")
+    expect living.has(batch.int_at("living")) and developing() == [batch.int_at("eggs") - 4]
+  })
+}
+
+test "a retry doesn't bring back a count that has since been corrected again" {
+  with_server(() => {
+    _ = collect(10, add_incubator("A", 25))
+    client = keeper().with_header("idempotency-key", "k")
+    _ = simulate(only: [:lost_reply], () => client.patch("/batches/1", `{"eggs":20}`))
+    expect client.patch("/batches/1", `{"eggs":20}`).status() == 200 and developing() == [20]
+
+    _ = correct("eggs", 30)
+    expect client.patch("/batches/1", `{"eggs":20}`).status() == 200 and developing() == [30]
+  })
+}
+
+type Miscount = Int where 1 <= it <= 400
+
+// A batch and what happens to it. It's corrected before the round at `noticed_at`, or after all.
+data Story {
+  first_stage: EarlyStage,
+  days_old: SpreadAge,
+  has_spread: Bool,
+  rounds: [(Round, Part); 3],
+  noticed_at: u8,
+}
+
+// Tells the story of batch 2 on a new service, and returns all that the service then says. Its
+// entries take no more than `fewest` insects. It's corrected if it wasn't entered as `right`.
+fn Story.answers(self, entered: Int, right: Int, fewest: Int) -> List<Text> {
+  (field, days_before) = match @first_stage {
+    :egg => ("eggs", 0)
+    :larva => ("larvae", 4)
+    :pupa => ("pupae", 22)
+  }
+
+  var answers = List<Text>()
+  on_saturday(() => {
+    if @has_spread { set_spread() }
+    _ = (add_incubator("A", 25), add_incubator("B", 30), enter("eggs", 70, days_ago: 30))
+    _ = enter(field, entered, days_ago: @days_old - days_before)
+    _ = move(2, 2, from_saturday(-2))
+    book_ages(150, 0, 5, in_days: 2)
+
+    var made: List<TestTray> = [TestTray { id: 2, developing: fewest, days_old: 5 }]
+    for at in 0..=@rounds.size {
+      if entered != right and at == Int(@noticed_at) % (@rounds.size + 1) {
+        expect correct(field, right, batch_id: 2).status() == 200
+      }
+
+      (round, transferred) = @rounds.get(at) else break
+      edit tray = made[Int(round.tray) % made.size]
+      _ = (tray.record("emergences", round.emerged), tray.record("deaths", round.died))
+      _ = tray.record("transfers", transferred)
+      entry = tray.record("splits", round.split) else continue
+      (id, count) = (entry.int_at("new_tray_id"), entry.int_at("count"))
+      if round.is_undone {
+        expect keeper().delete("/entries/{entry.int_at("id")}").status() == 204
+        tray.developing += count
+      } else {
+        made.push(TestTray {
+          id,
+          developing: count,
+          days_old: min(round.split.days_ago, tray.days_old),
+        })
+      }
+    }
+
+    paths: List<Str> = [
+      "/batches", "/batches/1", "/batches/2", "/batches/2/entries", "/survival", "/timing", "/plan",
+    ]
+    answers = bodies_of(paths)
+    finish_batch(2)
+    answers.append(bodies_of(paths))
+  })
+
+  answers
+}
+
+test "a corrected batch is answered for as if it had been entered with that count" (
+  story: Story,
+  wrong: Miscount,
+  right: Miscount,
+) {
+  set_time_limit(120s)
+  fewest = min(wrong, right)
+  expect story.answers(wrong, right, fewest) == story.answers(right, right, fewest)
 }
 
 // ## A season
