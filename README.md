@@ -91,6 +91,7 @@ The proofs about plans start from the lab as it was loaded, and stop at the plan
 
 Proved, for every input:
 - **Counts.** A batch's starting count equals its living insects plus those used, dead or transferred out. An entry takes exactly its count from its own tray, and is refused just if there aren't that many. Deaths go to the dead, transfers to the transferred, breeders and flights to the used, and emergences and splits stay alive. Only the ledger writes entries and counts. Loading and saving them is only tested, but the database also checks the sum at every commit.
+- **Corrections.** A correction sets the starting count, and gives the whole difference to one tray's developing insects. It changes none of the batch's other counts, and is refused just if that one would go below zero. If it's allowed after an entry, it gives the same counts as if it had come before. Finding the batch's first tray is only tested, as is that other batches are left alone.
 - **Breeders.** A plan assigns each week's breeders exactly as many moths as if no experiment were booked. That a booking can't cost them a move's moths is only tested.
 - **Ages.** A plan lists every week for 26 weeks or more, and every booking. Each is only assigned moths that are of its ages on its day, or on some day that's left of its week.
 - **Waiting.** A week's `to_set_aside` is the fewest moths of which its `wanted` are expected to outlive the longest wait that one could have, if each is caged on the first day that it can be. The chance of living that long is only tested, as is an experiment's `to_set_aside`.
@@ -114,8 +115,9 @@ Only tested:
 - That a keeper who follows the plan has the moths on the day, over generated bookings and one whole season, and that the plan's own flights are allowed once its moves are made.
 - That a booking's move gives it the most that a split could under those rules, with the fewest insects, by trying every count in generated labs with a spread, one tray and no short week. With several incubators, that a booking is filled if one split would fill it.
 - That no week is left short while one more move would help it at no cost to another, by trying each move in generated labs with no spread.
-- That a batch's counts agree with a plain tally, and that a recorded split keeps the forecast and what's overdue, over generated histories with undoing.
-- Records and flights that are made at once.
+- That a batch's counts agree with a plain tally, and that a recorded split keeps the forecast and what's overdue, over generated histories with undoing. The tally has corrections too.
+- That a corrected batch has the forecasts, learned survival, timing and plan that it would have had if it were entered with that count, against a second service, over generated histories.
+- Records, corrections and flights that are made at once.
 - Degree-days, the timing and what emerged adults do to a forecast (each against a model), which batches teach the timing, the chance of larvae and pupae, learned survival (with deaths and transfers in any order), roles and retries.
 
 test/large_lab.py runs the built server with 1,000 trays and 1,000 experiments, with and without a spread, and checks its plans' JSON against these rules. With 10,000 trays in 40 incubators and 2,000 experiments, a plan took 0.2 to 0.4 s, or 1 to 2 s with a spread and most experiments short. With a margin of 90%, where thousands of trays each have a moth or two to spare, it took 2 to 6 s. Asking that lab for 100,000 breeders a week, with a spread, took 10 s. Showing or adding a batch reads the whole lab, to learn from it. That took 0.08 s there, and 0.7 s once 10,000 finished batches were added, when a plan took 3 s. test/many_shelves.py runs the server with thousands of incubators, since the search for moves grows with trays times incubators.

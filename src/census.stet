@@ -1,5 +1,7 @@
 // Where each of a batch's insects is. Every change takes some from one place and puts them in
 // another, or corrects one place along with the starting count, so the batch always adds up.
+part proofs/census
+
 import sql { Row }
 import time { Date }
 
