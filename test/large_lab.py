@@ -187,6 +187,24 @@ def fly_as_planned(plan):
     raise SystemExit("no experiment has moths today")
 
 
+def correct(batch_id, eggs):
+    began = time.monotonic()
+    batch = call("PATCH", f"/batches/{batch_id}", {"eggs": eggs})
+    print(f"correcting a batch of {len(batch['trays'])} trays took {time.monotonic() - began:.2f} s")
+    assert batch["eggs"] == eggs and batch == call("GET", f"/batches/{batch_id}"), batch
+    return batch
+
+
+def correct_and_take_back(held, plan):
+    """Corrects a batch that taught the timing to the largest count, and then to what it was."""
+    last = call("GET", "/batches")["items"][0]
+    tray = correct(last["id"], 1_000_000)["trays"][0]
+    assert tray["developing"] == 1_000_000 - last["eggs"], tray
+    check_plan({**held, tray["id"]: 1_000_000})
+    correct(last["id"], last["eggs"])
+    assert call("GET", "/plan") == plan
+
+
 def add_extremes(held):
     for collected in ["0001-01-01", day(-700), day(0)]:
         tray = post("/batches", eggs=1_000_000, incubator_id=1, day=collected)["trays"][0]["id"]
@@ -200,12 +218,16 @@ def add_extremes(held):
             post(f"/trays/{tray}/emergences", count=1000, day=collected)
             post(f"/trays/{tray}/deaths", count=900_000, stage=stage)
             call("POST", f"/trays/{tray}/deaths", {"count": 1, "stage": "egg"}, status=[409])
-    tray = post("/batches", eggs=1_000_000, incubator_id=10, day=day(-42))["trays"][0]["id"]
+    batch = post("/batches", eggs=1_000_000, incubator_id=10, day=day(-42))
+    tray = batch["trays"][0]["id"]
     held[tray] = 1_000_000
     post(f"/trays/{tray}/emergences", count=500_000)
     for count in range(499_999, 499_899, -1):
         tray = post(f"/trays/{tray}/splits", count=count)["new_tray_id"]
         held[tray] = count
+    call("PATCH", f"/batches/{batch['id']}", {"eggs": 999_998}, status=[409])
+    for eggs in [999_999, 1_000_000]:
+        assert correct(batch["id"], eggs)["trays"][0]["developing"] == eggs - 999_999
     call("POST", "/batches", {"eggs": 1, "incubator_id": 1, "day": "0000-01-01"}, status=[400])
     call("GET", "/experiments?from=0000-01-01", status=[400])
 
@@ -235,6 +257,7 @@ try:
     teach_timing(held)
     plan = check_plan(held)
     check_days(plan)
+    correct_and_take_back(held, plan)
     fly_as_planned(plan)
     add_extremes(held)
     check_plan(held)
