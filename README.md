@@ -91,7 +91,7 @@ The proofs about plans start from the lab as it was loaded, and stop at the plan
 
 Proved, for every input:
 - **Counts.** A batch's starting count equals its living insects plus those used, dead or transferred out. An entry takes exactly its count from its own tray, and is refused just if there aren't that many. Deaths go to the dead, transfers to the transferred, breeders and flights to the used, and emergences and splits stay alive. Only the ledger writes entries and counts. Loading and saving them is only tested, but the database also checks the sum at every commit.
-- **Corrections.** A correction sets the starting count, and gives the whole difference to one tray's developing insects. It changes none of the batch's other counts, and is refused just if that one would go below zero. If it's allowed after an entry, it gives the same counts as if it had come before. Finding the batch's first tray is only tested, as is that other batches are left alone.
+- **Corrections.** A correction sets the starting count, and gives the whole difference to one tray's developing insects. It changes none of the batch's other counts, and is refused just if that one would go below zero. If it's allowed after an entry that doesn't add to those insects, it gives the same counts as if it had come before. That the tray is the batch's first, that no entry adds to them, and that other batches are left alone are only tested.
 - **Breeders.** A plan assigns each week's breeders exactly as many moths as if no experiment were booked. That a booking can't cost them a move's moths is only tested.
 - **Ages.** A plan lists every week for 26 weeks or more, and every booking. Each is only assigned moths that are of its ages on its day, or on some day that's left of its week.
 - **Waiting.** A week's `to_set_aside` is the fewest moths of which its `wanted` are expected to outlive the longest wait that one could have, if each is caged on the first day that it can be. The chance of living that long is only tested, as is an experiment's `to_set_aside`.
