@@ -87,24 +87,28 @@ The adults that came out before a split are taken off both trays' forecasts, in 
 - `incubators` shows how full each is and whether it's within the limits, and `overdue_trays` are those that need counting.
 
 ## What's proved, and what isn't
-The proofs about plans start from the lab as it was loaded, and stop at the plan. The SQL that loads it and the JSON that shows it are only tested. They also take the learned survival and timing as given, and say nothing of a call that panics.
+The proofs are about the calculations, and say nothing of a call that panics. The code that loads their numbers, saves their answers and shows them as JSON is only tested. They take as given each tray's degree-days and chance of emerging, and the learned survival and timing. They also assume that new eggs are kept at `rearing_celsius`, and **nothing checks that an incubator is at that temperature, or has room for them.**
+
+Each rule about plans is proved of one plan at a time. What later plans do is only tested.
 
 Proved, for every input:
-- **Counts.** A batch's starting count equals its living insects plus those used, dead or transferred out. An entry takes exactly its count from its own tray, and is refused just if there aren't that many. Deaths go to the dead, transfers to the transferred, breeders and flights to the used, and emergences and splits stay alive. Only the ledger writes entries and counts. Loading and saving them is only tested, but the database also checks the sum at every commit.
-- **Corrections.** A correction sets the starting count, and gives the whole difference to one tray's developing insects. It changes none of the batch's other counts, and is refused just if that one would go below zero. If it's allowed after an entry that doesn't add to those insects, it gives the same counts as if it had come before. That the tray is the batch's first, that no entry adds to them, and that other batches are left alone are only tested.
-- **Breeders.** A plan assigns each week's breeders exactly as many moths as if no experiment were booked. That a booking can't cost them a move's moths is only tested.
-- **Ages.** A plan lists every week for 26 weeks or more, and every booking. Each is only assigned moths that are of its ages on its day, or on some day that's left of its week.
-- **Waiting.** A week's `to_set_aside` is the fewest moths of which its `wanted` are expected to outlive the longest wait that one could have, if each is caged on the first day that it can be. The chance of living that long is only tested, as is an experiment's `to_set_aside`.
-- **Forecasts.** Each twentieth is due on the first day that its tray has the degree-days that it needs, and not at all if that's over a year away. Until adults come out, each day has its twentieths of the expected survivors, rounded down. A tray's days together never have more moths than it has insects, or than its brood is expected to have left with no margin taken off. Which days the adults that have come out are taken off, and that no day is left out, are only tested.
+- **Counts.** A batch's starting count equals its living insects plus those used, dead or transferred out. The database also checks that at every commit. An entry takes exactly its count from its own tray, and gets `too_few` exactly when there aren't that many. Deaths go to the dead, transfers to the transferred, and breeders and flights to the used. Insects that emerge or are split off stay alive. One module, the ledger, writes all entries and living counts.
+- **Corrections.** A correction sets the starting count, and gives the whole difference to one tray's developing insects. It changes none of the batch's other counts, and gets `too_few` exactly when that one would go below zero. A correction that's allowed after an entry gives the same counts as if it had come first, so long as the entry didn't add to those insects. Tests check that no entry does, that the tray is the batch's first, and that other batches are left alone.
+- **Breeders.** A plan assigns each week's breeders exactly as many moths from trays as if no experiment were booked. That it leaves them no shorter once its moves are counted is only tested. **A booking can still cost them a move on a later day,** if its own move takes the last place in an incubator. REVIEWS.md has that bug.
+- **Ages.** A plan lists every week for 26 weeks or more, and every booking from today on. A booking is only assigned moths that are of its ages on its day. A week is only assigned moths that are of breeding age on some day that's left of it.
+- **Waiting.** A week's `to_set_aside` is the fewest moths that are expected to leave its `wanted` alive. That allows for the longest that one could wait, if each is caged on the first day that it can be. The chance of living that long is only tested, as is an experiment's `to_set_aside`.
+- **Forecasts.** Each twentieth of a tray is due on the first day that it has the degree-days that it needs. It isn't counted on if that's over a year away, or the tray is overdue. Until adults come out, each day has its twentieths of the expected survivors, rounded down. A tray's days together never have more moths than it has insects, or than it's expected to have left with no margin taken off. Which days lose the adults that have come out, and that no day is left out, are only tested.
 - **No moth twice.** No more moths are assigned from a tray, for any day, than were counted or forecast there. Its moves take no more insects than it has, and those that stay are expected to give all that's assigned from it on each day. So no moth is promised both where it is and from a move.
-- **Moves.** Every move is to a temperature within the colony's limits, and no incubator is sent more trays than it has room for. A move's insects are due on the day that it says, and there are enough for the moths that it promises on each day. Choosing a booking's move leaves every week and every other booking assigned as many moths. That it takes no more than it needs is only tested. No tray is moved that's overdue or has begun to emerge.
-- **`short`.** The trays, moves and eggs in a plan can be shared out so that every demand has all of its `to_set_aside` but its `short`, at once and of the right ages. That may take exchanges, so it needn't be the listed `trays`. `short` is 0 whenever there's still time for eggs. That it's otherwise no larger than it has to be, and that later plans share the moths out that way, are only tested.
-- **Eggs.** No start is in the past. If every twentieth needs the same heat, each start is the fewest eggs that are expected to give the moths that it makes up, before any extra is added for a week that's short. That includes those that are early or for an exchange. With a spread, it's only proved that one egg fewer would give fewer moths on some day, and that it has the fewest is only tested. Both allow for every stage's losses and the margin, unless they come to a chance below 0.0001. Which day is chosen, and how many extra, are only tested.
-- **Larvae and pupae.** A batch that's known to have begun as larvae or pupae adds nothing to the evidence for that stage, or an earlier one. Saving and loading its first stage are only tested, as are that it develops like eggs of its age and teaches the later stages as they would.
-- **Splits.** When a split has just been recorded, the two trays have the tray's earlier adults between them, in proportion to their insects, and the same day of last emergence. Such shares never add a moth to any day. If every twentieth needs the same heat, they lose at most one, whatever has emerged up to today. With a spread, that's proved of today's moths, and of a later day's if no adult has only made up a margin, and none has come out of a tray that's partly due. Otherwise it's only tested that a day loses at most one, **or two if its moths divide exactly between the trays.** That the tray's earlier adults are all there is proved of one tray's entries, given what it inherited. Passing that down through several splits, and building each tray's forecast from it, are only tested.
+- **Moves.** Every move is to a temperature within the colony's limits, and no incubator is sent more trays than it has room for. No tray is moved that's overdue or has begun to emerge. A move's insects are due on the day that it says, and there are enough for the moths that it promises on each day. Choosing a booking's move takes no assigned moth from a week, or from another booking. That a move takes no more insects than it needs is only tested.
+- **`short`.** A plan's trays, moves and eggs are enough to give every demand its `to_set_aside` less its `short`, all at once and of the right ages. That may take exchanges, so a demand may not get the very `trays` that are listed. `short` is 0 whenever eggs that are started today would be due in time. That it's otherwise no larger than it has to be is only tested, and the search for moves can miss some.
+- **Eggs.** No start is in the past. Each allows for every stage's losses and the margin, unless those leave an egg a chance below 0.0001. With no spread, guessed or learned, a start is the fewest eggs that are expected to give the moths that it's for, before any extra is added for a short week. With a spread, it's only proved that one egg fewer would give fewer moths on some day, and tests check that it's the fewest. Which day is chosen, and how many extra, are only tested.
+- **Larvae and pupae.** A batch that began as larvae or pupae teaches nothing about the survival of that stage, or an earlier one. That it develops like eggs of its age, and teaches the later stages as they would, is only tested.
+- **Splits.** A split shares the adults that have come out of a tray between the two trays, in proportion to their insects, and gives both the same day of last emergence. If both stay in the same incubator, that never adds a moth to any day's forecast. Passing the shares down through several splits, and into each tray's forecast, is only tested. Rounding may lose moths:
+  - With no spread, a day loses at most one.
+  - With a spread, today loses at most one, and so does any day if no adult has come out yet. For other trays and days, tests check that it's at most one, **or two if the day's moths divide exactly between the trays.**
 
 Checked at run time:
-- **Flights.** Each of today's flights is checked by working out the breeders and their moves, with and without its moths. It's proved that no route records one without that check, on the lab that was loaded in the same transaction. It's also proved that the next plan then assigns each week as many, and that the moves chosen for the breeders give each week as many. Taking the flight's moths out of the lab for that check is only tested, as are that the next plan shows those moves and that no harmless flight is refused.
+- **Flights.** Each of today's flights is checked by working out the breeders and their moves, with and without its moths. It's proved that no route records one without that check, on the lab as it is in the same transaction. It's also proved that a flight which passes leaves each week as many moths, both from trays and from the moves that are chosen for the breeders. Tests check that the right moths are left out for the comparison, that the next plan shows those moves, and that no harmless flight is refused. Transfers aren't checked, and nor are flights that are recorded on a later day.
 - A booking only gives up moths to a move after a trial has shown that it then lacks fewer. That the plan does as the trial did is only tested.
 - Each exchange or withdrawal that the planner's searches propose is checked as it's made.
 
