@@ -2193,6 +2193,64 @@ test "a keeper who follows the plan from the first eggs flies every experiment, 
   })
 }
 
+// ## Places for the breeders' later moves
+
+// Returns each of the plan's moves as its tray and its count. All are splits into B.
+fn trays_split_into_b() -> List<(Int, Int)> {
+  json.parse(plan().body).at("moves").items().map(split => {
+    expect split.at("is_split").bool() and split.at("to_incubator_id").int() == 2
+    (split.at("tray_id").int(), split.at("count").int())
+  })
+}
+
+// Records the adults that are forecast for today, and their trays' other pupae as dead.
+fn emerge_as_forecast() {
+  today = from_today(0)
+  for listed in json.parse(keeper().get("/batches").body).at("items").items() {
+    batch = json.parse(keeper().get("/batches/{listed.at("id").int()}").body)
+    for tray in batch.at("trays").items() {
+      due = tray.at("estimate").at("emergence").item(0)
+      if due.at("day").opt_text() != today { continue }
+
+      (id, moths) = (tray.at("id").int(), due.at("moths").int())
+      dead = json.object().put("count", tray.at("developing").int() - moths).put("stage", "pupa")
+      expect record(id, "emergences", json.object().put("count", moths).finish()).status() == 201
+      expect record(id, "deaths", dead.finish()).status() == 201
+    }
+  }
+}
+
+test "a booking's move leaves the place that the breeders will need in five days" {
+  set_time_limit(120s)
+  b_room = each(1, 20)
+  on_saturday(() => {
+    _ = (add_incubator("A", 25, capacity: 20), add_incubator("B", 18, capacity: b_room))
+    _ = (enter("pupae", 100, 3), enter("pupae", 60, 12), enter("pupae", 60, 15))
+    _ = (enter("eggs", 60, 12), enter("eggs", 60, 5))
+    book_ages(20, 4, 5, in_days: 20)
+    expect trays_split_into_b() == if b_room == 1 { [] } else { [(2, 29)] }
+    expect provided()[2] == if b_room == 1 { 23 } else { 0 }
+
+    for day in 0..=29 {
+      if day > 0 { skip_days(1) }
+
+      emerge_as_forecast()
+      if day == 5 { expect trays_split_into_b() == [(1, 29)] }
+
+      follow_plan()
+      planned = json.parse(plan().body)
+      take_moths(lab_today(), planned.at("breeders").item(0), 1, none)
+      if day == 20 {
+        take_moths(lab_today(), planned.at("experiments").item(0), 4, 1)
+      }
+    }
+
+    expect plan().text_at("breeders.0.week_of") == from_saturday(23)
+    expect plan().int_at("breeders.0.wanted") == 0
+    expect keeper().get("/experiments/1").int_at("flown") == if b_room == 1 { 0 } else { 20 }
+  })
+}
+
 // ## Roles on every route
 
 // The whole group shares one lab, so this only keeps roles apart. It finds new routes by itself.
