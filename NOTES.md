@@ -5,7 +5,7 @@
 
 ## What must always hold
 1. No insect goes missing or is counted twice. A batch's starting count equals its living insects plus those used, dead or transferred out, and no count is below zero.
-2. No experiment costs the colony a breeder. Breeders are reserved before any experiment is served.
+2. No booking costs the colony a breeder, today or later, by its move or by a flight that's recorded on its day. Breeders are reserved before any experiment is served. README.md gives the limits.
 3. No moth is promised twice, such as both where it is and from a move, or promised for a day on which it's forecast to be the wrong age.
 4. No suggested move puts a tray outside my temperature limits, or in an incubator that has no room for it. No move for a booking costs the colony a breeder, or another booking a moth that it's assigned.
 5. If I start the eggs that I'm told to, and they do as forecast, there are enough moths on the day.
@@ -68,9 +68,10 @@ Plans:
 - A move for a booking may take insects whose moths are assigned to that booking, if it then has more in all, and more of the tray's twentieths would be of its ages in the other incubator. Its `assigned` and `trays` show only the moths that stay, and `from_moves` has the others. Other demands may be given the days that it gives up, unless a booking that's still short could then take a later one's moths.
 - Otherwise a move leaves enough behind for each day that's assigned. Demands take the oldest moths first, but when a move is wanted they're spread evenly over the days of a tray that suit them, so that more of it can go. For a booking's move, they'll take whichever of that tray's days let the most go.
 - An experiment that's too late for eggs of its own is still given a `start` today, if those eggs would free moths for it that the breeders or an earlier experiment have now.
-- A move is suggested only if it's too late for eggs, and one for an experiment leaves enough in the tray for every other booking and week. One for the breeders may take another week's insects, if spare ones can stand in, but never those whose moths its own week needs. The breeders' moves are chosen before any experiment is served, and spare the trays that experiments could use unless that would cost some week a moth. The search is greedy, so it can miss a combination that would help more.
+- A move is suggested only if it's too late for eggs, and one for an experiment leaves enough in the tray for every other booking and week. One for the breeders may take another week's insects, if spare ones can stand in, but never those whose moths its own week needs. The breeders' moves are chosen before any experiment is served, and spare the trays that experiments could use unless that would cost some week a moth, or take a place that's kept for a short week. The search is greedy, so it can miss a combination that would help more.
 - If an earlier demand that's short would get a move's moths by an exchange, the move has enough for that demand first, and says so. If it's due on the booking's days, it's suggested even when that leaves the booking nothing.
 - Where more insects would cost a booking about as many moths as they'd give it, a large split may be a moth or two from the best.
 - While a week is short of breeders and it's too late for its eggs, a later plan may move insects for it. So twice what it lacks is held back from experiments, out of each tray that any incubator within the limits could steer into that week, even one that's full today. Trays that develop alike count as one. Moves and eggs get that many extra, and nothing is held if no experiment is booked.
 - If the twentieths' needs differ, what's held is shared among the tray's days. For each moth that a week lacks, it's one more than the moths that it could take to get one into that week, in the coolest incubator within the limits. That's three if at least half of a tray is sure to emerge in the week that it's due in. Each such week adds 20 for rounding, and a move for an experiment leaves 21 more in such a tray. That larger hold is the usual extra, even where it doubles the extra eggs. A split that would give a week only part of what it lacks, at a worse rate than that, isn't suggested.
+- Where an incubator has fewer places than are kept for short weeks, a booking can't even share a move that's made for the breeders, since its moths could be there for longer.
 - A tray that has begun to emerge is never suggested for a move, and the place that a move frees isn't offered to another in the same plan.

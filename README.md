@@ -83,6 +83,11 @@ The adults that came out before a split are taken off both trays' forecasts, in 
 - A week's `start` is only its next one, and it may have another. `eggs_to_start` has them all.
 - A `start` or a move can help by an exchange: its moths go to an earlier demand, which gives up others of the right age. So an experiment that's too late for eggs may still have a `start` today, and it's only `assigned` those moths once the eggs are recorded.
 - While some week is short of breeders, experiments aren't promised the insects that may yet be moved for it, and moves and starts have some extra. `short` can then fall as the days pass.
+- **Places are kept for short weeks too, even if a booking then goes without its move.** Each such week keeps one in an incubator for every tray that could be steered into it there, and one for new eggs if they could be, but no more than the moths that it lacks. Incubators at the same temperature share those. That rule has limits:
+  - It's cautious. It counts trays that other weeks need, and keeps places at every temperature that could help, so some are never used.
+  - It doesn't allow for a second split of the same tray for the same week, or for temperatures that you change later.
+  - It only binds moves. Eggs that are started for a booking can still fill the incubator that a later move needs.
+  - With any amount of room, rounding can leave a week that's already short with a breeder or two fewer than if nothing were booked.
 - `moves` are to be made today, in any order. If `is_split`, split `count` insects into the other incubator, and otherwise move the tray. Record them before the day's flights and breeders, since a plan that's made after those may choose other moves. A flight that would lose the breeders a move gets 409 `moves_come_first` until then.
 - `incubators` shows how full each is and whether it's within the limits, and `overdue_trays` are those that need counting.
 
@@ -94,12 +99,12 @@ Each rule about plans is proved of one plan at a time. What later plans do is on
 Proved, for every input:
 - **Counts.** A batch's starting count equals its living insects plus those used, dead or transferred out. The database also checks that at every commit. An entry takes exactly its count from its own tray, and gets `too_few` exactly when there aren't that many. Deaths go to the dead, transfers to the transferred, and breeders and flights to the used. Insects that emerge or are split off stay alive. One module, the ledger, writes all entries and living counts.
 - **Corrections.** A correction sets the starting count, and gives the whole difference to one tray's developing insects. It changes none of the batch's other counts, and gets `too_few` exactly when that one would go below zero. A correction that's allowed after an entry gives the same counts as if it had come first, so long as the entry didn't add to those insects. Tests check that no entry does, that the tray is the batch's first, and that other batches are left alone.
-- **Breeders.** A plan assigns each week's breeders exactly as many moths from trays as if no experiment were booked. That it leaves them no shorter once its moves are counted is only tested. **A booking can still cost them a move on a later day,** if its own move takes the last place in an incubator. REVIEWS.md has that bug.
+- **Breeders.** A plan assigns each week's breeders exactly as many moths from trays as if no experiment were booked. That it leaves them no shorter once its moves are counted is only tested.
 - **Ages.** A plan lists every week for 26 weeks or more, and every booking from today on. A booking is only assigned moths that are of its ages on its day. A week is only assigned moths that are of breeding age on some day that's left of it.
 - **Waiting.** A week's `to_set_aside` is the fewest moths that are expected to leave its `wanted` alive. That allows for the longest that one could wait, if each is caged on the first day that it can be. The chance of living that long is only tested, as is an experiment's `to_set_aside`.
 - **Forecasts.** Each twentieth of a tray is due on the first day that it has the degree-days that it needs. It isn't counted on if that's over a year away, or the tray is overdue. Until adults come out, each day has its twentieths of the expected survivors, rounded down. A tray's days together never have more moths than it has insects, or than it's expected to have left with no margin taken off. Which days lose the adults that have come out, and that no day is left out, are only tested.
 - **No moth twice.** No more moths are assigned from a tray, for any day, than were counted or forecast there. Its moves take no more insects than it has, and those that stay are expected to give all that's assigned from it on each day. So no moth is promised both where it is and from a move.
-- **Moves.** Every move is to a temperature within the colony's limits, and no incubator is sent more trays than it has room for. No tray is moved that's overdue or has begun to emerge. A move's insects are due on the day that it says, and there are enough for the moths that it promises on each day. Choosing a booking's move takes no assigned moth from a week, or from another booking. That a move takes no more insects than it needs is only tested.
+- **Moves.** Every move is to a temperature within the colony's limits, and no incubator is sent more trays than it has room for, besides the places that are kept for short weeks. How many are kept is only tested. No tray is moved that's overdue or has begun to emerge. A move's insects are due on the day that it says, and there are enough for the moths that it promises on each day. Choosing a booking's move takes no assigned moth from a week, or from another booking. That a move takes no more insects than it needs is only tested.
 - **`short`.** A plan's trays, moves and eggs are enough to give every demand its `to_set_aside` less its `short`, all at once and of the right ages. That may take exchanges, so a demand may not get the very `trays` that are listed. `short` is 0 whenever eggs that are started today would be due in time. That it's otherwise no larger than it has to be is only tested, and the search for moves can miss some.
 - **Eggs.** No start is in the past. Each allows for every stage's losses and the margin, unless those leave an egg a chance below 0.0001. With no spread, guessed or learned, a start is the fewest eggs that are expected to give the moths that it's for, before any extra is added for a short week. With a spread, it's only proved that one egg fewer would give fewer moths on some day, and tests check that it's the fewest. Which day is chosen, and how many extra, are only tested.
 - **Larvae and pupae.** A batch that began as larvae or pupae teaches nothing about the survival of that stage, or an earlier one. That it develops like eggs of its age, and teaches the later stages as they would, is only tested.
@@ -117,6 +122,7 @@ Only tested:
 - That each demand's `assigned`, `from_moves`, eggs and `short` add up to its `to_set_aside`. With a spread, only that it has a `start` if the others fall short.
 - That no later plan shows a demand shorter, over eight weeks in generated labs, whether the keeper follows each day's plan or only the first. Eggs, larvae and pupae die there, either at the expected rates or as fast as the forecast allows. Where survival is learned too, the promise is held from each change in the rates until the next. In other labs, the adults that are set aside die at the expected rate, rounded down, and a week's stop dying `min_age` days before its Monday. Each of those is also run with a guessed or learned spread, which stays the same all season, and so are labs whose bookings compete for a few trays. If new rates leave a tray ahead of its forecast, no promise is held until it has caught up.
 - That a keeper who follows the plan has the moths on the day, over generated bookings and one whole season, and that the plan's own flights are allowed once its moves are made.
+- That a keeper who follows each plan cages as many breeders in every week as if nothing were booked, over seven weeks in 800 generated labs with few places to steer insects in.
 - That a booking's move gives it the most that a split could under those rules, with the fewest insects, by trying every count in generated labs with a spread, one tray and no short week. With several incubators, that a booking is filled if one split would fill it.
 - That no week is left short while one more move would help it at no cost to another, by trying each move in generated labs with no spread.
 - That a batch's counts agree with a plain tally, and that a recorded split keeps the forecast and what's overdue, over generated histories with undoing. The tally has corrections too.

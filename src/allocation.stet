@@ -6,6 +6,10 @@ pub data Window { first: Int, last: Int }
 
 pub fn Window.has(self, day: Int) -> Bool { @first <= day <= @last }
 
+pub fn Window.overlaps(self, other: Window) -> Bool {
+  @first <= other.last and other.first <= @last
+}
+
 // The middle leaves the most room for a tray to be early or late.
 pub fn Window.middle(self) -> Int { (@first + @last).floor_div(2) }
 

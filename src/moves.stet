@@ -71,9 +71,11 @@ pub type Moves {
   pub readonly trays: List<Tray>,
   pub readonly list: List<Move>,
   pub readonly unmoved: List<Count>,
-  arrivals: List<Size>,
+  pub readonly arrivals: List<Size>,
+  kept: List<Size>,  // These places on each shelf are for the breeders' later moves.
 }
-  claim @arrivals.size == @shelves.size and @unmoved.size == @trays.size
+  claim @arrivals.size == @shelves.size and @kept.size == @shelves.size
+  claim @unmoved.size == @trays.size
   claim every at in 0..@shelves.size { @arrivals[at] == @list.count(move => move.to == at) }
 
   // Every move is to a temperature within the keeper's limits.
@@ -82,9 +84,10 @@ pub type Moves {
       and @limits.min_celsius <= @shelves[move.to].celsius <= @limits.max_celsius
   }
 
-  // No incubator is sent more trays than it has room for.
+  // No incubator is sent more trays than it has room for, besides the places that are kept.
   claim every at in 0..@shelves.size {
-    @list.count(move => move.to == at) <= max(@shelves[at].capacity - @shelves[at].trays, 0)
+    @list.count(move => move.to == at) + @kept[at]
+      <= max(@shelves[at].capacity - @shelves[at].trays, 0)
   }
 
   // A tray's moves take no more insects than it has.
@@ -145,6 +148,7 @@ pub fn Moves.new(state: Lab) -> Moves {
     list: [],
     unmoved: state.broods.map(brood => brood.count),
     arrivals: List.filled(state.shelves.size, 0),
+    kept: List.filled(state.shelves.size, 0),
   }
 }
 
@@ -172,9 +176,26 @@ pub fn Moves.moths_left_in(self, at: Size) -> Size {
 // Unless the whole tray goes, they're split into a new one.
 pub fn Moves.is_split(self, move: Move) -> Bool { move.count() < @trays[move.from].brood.count }
 
+// Returns the places on a shelf that are neither taken nor kept.
+fn Moves.room_on(self, at: Size) -> Size {
+  max(@shelves[at].capacity - @shelves[at].trays - @arrivals[at] - @kept[at], 0)
+}
+
 pub fn Moves.can_go_to(self, at: Size) -> Bool {
-  shelf = @shelves[at]
-  @limits.allow(shelf.celsius) and shelf.trays + @arrivals[at] < shelf.capacity
+  @limits.allow(@shelves[at].celsius) and @room_on(at) > 0
+}
+
+// Keeps up to so many places on these shelves, on the last ones first. Returns false if they have
+// too few.
+pub fn Moves.keep_places(edit self, shelves: [Size], places: Size) -> Bool {
+  var lacking = places
+  for at in reverse shelves {
+    kept = min(@room_on(at), lacking)
+    @kept[at] += kept
+    lacking -= kept
+  }
+
+  lacking == 0
 }
 
 // Returns the day that a tray would be due on a shelf, or none if it can't be steered by that.

@@ -216,12 +216,13 @@ inline fn Draft.help_the_breeders(edit self, spare_first: Bool) {
   @rescuer.help_the_breeders(edit @shared_out, spare_first)
 }
 
-// Chooses the breeders' moves. They spare the trays that experiments could use, unless some week
-// would then get fewer moths than if nothing were booked.
+// Chooses the breeders' moves, and what to hold back from experiments for later ones. They spare
+// the trays that experiments could use, unless some week would then get fewer moths than if nothing
+// were booked, or might lose a place.
 fn move_for_breeders(state: Lab, reserved: Reserve, experiments: [Demand]) -> Draft {
   proved require reserved.is_for(state)
 
-  claim result.is_for(reserved, []) and result.rescuer.held.is_empty()
+  claim result.is_for(reserved, [])
   claim result.rescuer.is_for(state, reserved.supply)
 
   rescuer = Rescue(state, reserved.supply, state.rearing())
@@ -232,13 +233,17 @@ fn move_for_breeders(state: Lab, reserved: Reserve, experiments: [Demand]) -> Dr
 
   considerate.rescuer.consider(experiments, reserved.supply)
   considerate.help_the_breeders(spare_first: true)
+  considerate.rescuer.hold_back(state, reserved.weeks)
   is_as_good = every week in 0..reserved.weeks.size {
     considerate.rescuer.moves.moths_for(week) >= unbooked.rescuer.moves.moths_for(week)
   }
 
-  if is_as_good { return considerate }
+  if is_as_good and not considerate.rescuer.crowds_more_than(unbooked.rescuer) {
+    return considerate
+  }
 
   unbooked.rescuer.consider(experiments, reserved.supply)
+  unbooked.rescuer.hold_back(state, reserved.weeks)
   unbooked
 }
 
@@ -251,8 +256,6 @@ fn allocate(state: Lab, reserved: Reserve, experiments: [Demand]) -> Draft {
   claim result.rescuer.is_for(state, reserved.supply)
 
   var draft = move_for_breeders(state, reserved, experiments)
-  if not experiments.is_empty() { draft.rescuer.hold_back(state, reserved.weeks) }
-
   others = draft.rescuer.held + experiments
   for at, demand in others {
     invariant draft.is_for(reserved, others[..at])

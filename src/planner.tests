@@ -1156,6 +1156,53 @@ test "no booking costs a breeder when trays emerge day by day" (seed: u64) {
   expect not do_bookings_cost_a_breeder(draw_spread_lab(seed))
 }
 
+// The week of day 28 has no breeders. At 18 °C tray 1 would emerge on day 38, so it can only be
+// moved for them in some days. Tray 2 would emerge on day 15 there, which suits the experiment.
+fn lab_with_a_later_move(shelves: List<Shelf>) -> Lab {
+  var state = lab_with_pupae([young(1, 5, 15)], shelves)
+  state.broods.retain(tray => tray.tray_id < 14)
+  state.broods.append([brood(15, 20, 5), brood(2, 20, 34)])
+  state
+}
+
+test "a place is kept for each tray that may yet be moved for a short week" {
+  (trays, room) = (each(1, 2, 12), each(1..=12))
+  var state = lab_with_a_later_move([shelf(2, 18, room)])
+  for id in 1..trays { state.broods.push(brood(20 + id, 5, 22)) }
+
+  // Tray 13 is counted too, but the week can't need more places than the 10 moths that it lacks.
+  expect make_plan(state).moved() == if room > min(trays + 1, 10) { [(2, 5, 2)] } else { [] }
+}
+
+test "incubators at one temperature share the places that are kept" {
+  shelves = List.filled_by(3, at => shelf(at + 2, 18, room: 1))
+  expect make_plan(lab_with_a_later_move(shelves)).moved() == [(2, 5, 2)]
+  expect make_plan(lab_with_a_later_move(shelves[..2])).moved().is_empty()
+}
+
+test "no place is kept in an incubator that could be no help to a short week" {
+  var state = lab_with_a_later_move([shelf(2, 18, room: 1), shelf(3, 24, room: 1)])
+  state.bookings.push(young(2, 5, 9))
+  expect make_plan(state).moved() == [(2, 5, 3)]
+}
+
+test "a booking only shares a move for the breeders if the kept places are still free" {
+  var state = lab_with_a_later_move([shelf(2, 18, room: each(1, 10))])
+  state.broods.retain(tray => tray.tray_id != 15)
+  state.bookings = [young(1, 5, 38)]
+  expect make_plan(state).moved() == [(1, if state.shelves[0].capacity == 4 { 10 } else { 15 }, 2)]
+}
+
+test "the breeders' moves only spare an experiment's tray if that takes no place that's kept" {
+  // Trays 3 and 4 together could stand in for tray 1, which the experiment can use where it is.
+  room = each(2, 10)
+  var state = lab_with_a_later_move([shelf(2, 18, room)])
+  state.broods.retain(tray => tray.tray_id != 15)
+  state.broods.append([3, 4].map(id => Brood { ..brood(id, 5, 22), celsius: 4 }))
+  state.bookings = [young(1, 5, 20)]
+  expect make_plan(state).moved() == if room == 2 { [(1, 10, 2)] } else { [(3, 5, 2), (4, 5, 2)] }
+}
+
 // Returns the breeders that are caged in each of seven weeks, by a keeper who follows each plan.
 fn breeders_caged(take state: Lab) -> List<Int> {
   var season = Season { state, luck: :worst }, caged = List<Int>()

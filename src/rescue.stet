@@ -37,6 +37,9 @@ pub type Rescue {
   open_shelves: List<Size>,
   warmest_shelf: Size?,
 
+  // The shelves that have fewer places than later moves for the breeders might take.
+  crowded: Set<Size> = Set(),
+
   listed_at: Map<Choice, Size> = Map(),
 
   // The needs that are too late for eggs, which would take moved moths from those after them.
@@ -186,7 +189,8 @@ pub fn Rescue.help_the_breeders(edit self, edit shared_out: Allocation, spare_fi
   }
 }
 
-// Once the breeders' moves are chosen, this finds the moths that later ones might take.
+// Once the breeders' moves are chosen, this finds the moths and the places that later ones might
+// take.
 pub fn Rescue.hold_back(edit self, state: Lab, weeks: [Demand]) {
   var lacking = List<Need>()
   for at, Demand { need, .. } in weeks {
@@ -205,6 +209,7 @@ pub fn Rescue.hold_back(edit self, state: Lab, weeks: [Demand]) {
     if not tray.is_movable() { continue }
 
     edit trays = alike.get_or_insert((tray.brood.heat, tray.brood.celsius), Alike {})
+    trays.count += 1
     trays.moths += @moves.moths_left_in(at)
     trays.lots.append(tray.crop().lots(@moves.unmoved[at]))
   }
@@ -213,6 +218,7 @@ pub fn Rescue.hold_back(edit self, state: Lab, weeks: [Demand]) {
     tray = @moves.trays[move.from]
     moved = survival.survivors(move.count(), tray.chance())
     edit trays = alike.get_or_insert((tray.brood.heat, @moves.shelves[move.to].celsius), Alike {})
+    trays.count += 1
     trays.moths += moved
 
     // A spread move's other moths aren't counted on yet, so none of those have to be held.
@@ -220,6 +226,14 @@ pub fn Rescue.hold_back(edit self, state: Lab, weeks: [Demand]) {
       if state.timing.is_spread() { move.lots() } else { [Lot { day: move.day, moths: moved }] }
     )
   }
+
+  for celsius, shelves in @open_shelves.group_by(shelf => @moves.shelves[shelf].celsius) {
+    has_enough = @moves.keep_places(shelves, @shortage.places_at(celsius, alike))
+    if not has_enough { @crowded.extend(shelves) }
+  }
+
+  // A booking can't even join a move for the breeders there, which would take its place for longer.
+  @open_shelves.retain(shelf => not @crowded.has(shelf))
 
   var by_day = Map<Int, Int>()
   for (heat, celsius), trays in alike {
@@ -233,6 +247,11 @@ pub fn Rescue.hold_back(edit self, state: Lab, weeks: [Demand]) {
     wanted: moths,
     need: Need { window: Window { first: day, last: day }, moths },
   })
+}
+
+// Returns whether its moves take a place that the breeders might need later, and the other's don't.
+pub fn Rescue.crowds_more_than(self, other: Rescue) -> Bool {
+  @crowded.any(shelf => @moves.arrivals[shelf] > other.moves.arrivals[shelf])
 }
 
 // Returns whether a need that's waiting for its eggs would take moths that were moved for another.

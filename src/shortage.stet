@@ -3,7 +3,7 @@
 // Breeders come first, so that plan would take the insects even if an experiment had been promised
 // them. A move that's no use today may be possible on another day: the timing changes as a tray
 // develops, a place comes free, or eggs are started that could go somewhere warmer.
-import ./allocation { Lot, Need }
+import ./allocation { Lot, Need, Window }
 import ./development { Celsius, DegreeDays, Growth }
 import ./lab { Lab }
 import ./survival { Chance }
@@ -79,14 +79,31 @@ fn Shortage.weeks_within(
   celsius: Celsius,
   day: Int,
 ) -> List<Need> {
-  soonest = @growth.days_to_reach(least, heat, max(celsius, @warmest)) else return []
-  latest =
-    @growth.days_to_reach(most, heat, min(celsius, @coolest)) else development.longest_forecast
-  @weeks.filter(week => week.window.first <= day + latest and day + soonest <= week.window.last)
+  due = @due_days(least, most, heat, min(celsius, @coolest), max(celsius, @warmest)) else return []
+  @weeks.filter(week => week.window.overlaps(Window {
+    first: day + due.first,
+    last: day + due.last,
+  }))
 }
 
-// Trays that develop alike: the moths that they give in all, and those that a plan counts on.
-pub data Alike { moths: Size = 0, lots: List<Lot> = [] }
+// Returns the days that they could be due on, if they're kept between these temperatures.
+fn Shortage.due_days(
+  self,
+  least: DegreeDays,
+  most: DegreeDays,
+  heat: DegreeDays,
+  coolest: Celsius,
+  warmest: Celsius,
+) -> Window? {
+  Window {
+    first: try @growth.days_to_reach(least, heat, warmest),
+    last: @growth.days_to_reach(most, heat, coolest) else development.longest_forecast,
+  }
+}
+
+// So many trays that develop alike: the moths that they give in all, and those that a plan counts
+// on.
+pub data Alike { count: Size = 0, moths: Size = 0, lots: List<Lot> = [] }
 
 // Returns the moths that each of their days would lose, if the most were taken.
 pub fn Shortage.to_hold(self, heat: DegreeDays, celsius: Celsius, trays: Alike) -> List<Lot> {
@@ -125,4 +142,28 @@ pub fn Shortage.extra(
 pub fn Shortage.slack(self, chance: Chance, heat: DegreeDays, celsius: Celsius) -> Size {
   is_held = @timing.is_spread() and @may_take(heat, celsius) > 0
   if is_held { survival.needed_for(21, chance) } else { 0 }
+}
+
+// Returns how many places later moves may take at a temperature. A week may need one for each tray
+// that could be steered into it there, and one for new eggs, but no more than the moths it lacks.
+pub fn Shortage.places_at(self, there: Celsius, alike: Map<(DegreeDays, Celsius), Alike>) -> Size {
+  middle = @timing.middle()
+  new_eggs = @growth.days_to_reach(middle, 0, there)
+  var places = @weeks.map(week => {
+    if new_eggs is some(days) and days <= week.window.last { 1 } else { 0 }
+  })
+
+  for (heat, here), trays in alike {
+    if here == there { continue }
+
+    due = @due_days(middle, middle, heat, min(here, there), max(here, there)) else continue
+    for at, Need { window, .. } in @weeks {
+      // A tray that will all emerge in a week can't give it any more.
+      if window.overlaps(due) and @timing.twentieths_in(window, @growth, heat, here) < 20 {
+        places[at] += trays.count
+      }
+    }
+  }
+
+  List.filled_by(@weeks.size, at => min(places[at], @weeks[at].moths)).sum()
 }
