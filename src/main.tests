@@ -1741,6 +1741,33 @@ test "a flight has to wait for the breeders' move, if the next plan would choose
   })
 }
 
+test "a flight can't take what's held for a short week, even if the incubator for it is full" {
+  on_saturday(() => {
+    _ = (add_incubator("A", 25, capacity: 20), add_incubator("B", 18, capacity: 1))
+    _ = enter("pupae", 50, days_ago: 22)
+    emerge(1, 50, days_ago: 2)
+    adults = json.object().put("emerged_on", from_saturday(-2))
+    expect record(1, "breeders", adults.put("count", 20).finish()).status() == 201
+    _ = enter("pupae", 30, days_ago: 17)
+    blocker = json.object().put("pupae", 10).put("incubator_id", 2).put("day", from_saturday(-60))
+    expect keeper().post("/batches", blocker.finish()).status() == 201
+    book_ages(30, 2, 4, in_days: 0)
+    expect plan().int_at("experiments.0.assigned") == 9
+
+    flight = adults.put("experiment_id", 1)
+    for count in [30, 10] {
+      refusal = record(1, "flights", flight.put("count", count).finish())
+      expect refusal.status() == 409 and refusal.text_at("code") == "reserved_for_breeding"
+    }
+
+    expect record(1, "flights", flight.put("count", 9).finish()).status() == 201
+    _ = record(3, "deaths", `{"count":10,"stage":"pupa"}`)
+    expect trays_split_into_b() == [(2, 26)]
+    expect plan().text_at("breeders.2.week_of") == from_saturday(9)
+    expect plan().int_at("breeders.2.from_moves") == 21 and plan().int_at("breeders.2.short") == 0
+  })
+}
+
 // Returns a demand's `to_set_aside` and its `short`.
 fn set_aside_and_short(demand: Str) -> (Int, Int) {
   planned = plan()
