@@ -1454,6 +1454,69 @@ test "no flight costs the breeders a move in the first 400 thin colonies" {
   }
 }
 
+// Returns a thin colony with a booking for today, whose cool incubator is full or nearly so.
+fn draw_blocked_colony(seed: u64, has_spread: Bool) -> Lab {
+  var rng = random.new(seed +% 7), state = draw_thin_colony(seed)
+  state.broods.truncate(rng.between(1, 6))
+  state.bookings.push(young(99, rng.between(1, 30), 0, max_age: 4))
+  if has_spread { state = with_drawn_timing(state, seed) }
+
+  state.broods.push(Brood { ..brood(9, 10, 60), incubator_id: 2, celsius: 18, is_overdue: true })
+  var season = Season { state, luck: :worst }
+  season.count_trays()
+  season.state.shelves[1].capacity = season.state.shelves[1].trays + rng.below(3) / 2
+  season.state
+}
+
+// Returns the plan once there's room for any move.
+fn plan_with_room(take state: Lab) -> Plan {
+  for edit place in state.shelves { place.capacity += 100 }
+
+  make_plan(state)
+}
+
+fn can_flight_cost_a_later_move(state: Lab) -> Bool {
+  unflown = plan_with_room(state)
+  state.adults.any(cage => any count in 1..=cage.count {
+    flown = Adults { ..cage, count }
+    objection_to_flight(state, flown) is none
+      and is_any_week_shorter(plan_with_room(state.without(flown)), unflown)
+  })
+}
+
+test "no flight that's allowed leaves a week shorter once a place comes free" (seed: u64) {
+  expect not can_flight_cost_a_later_move(draw_blocked_colony(seed, has_spread: false))
+}
+
+test "no flight costs the breeders a later move in the first 200 blocked colonies" {
+  set_time_limit(120s)
+  has_spread = each(false, true)
+  for seed in 0..200 {
+    expect not can_flight_cost_a_later_move(draw_blocked_colony(u64(seed), has_spread))
+  }
+}
+
+// Flies each share that the plan gives booking 99, once its moves are made. Returns whether all are
+// allowed.
+fn are_own_flights_allowed(take state: Lab) -> Bool {
+  var season = Season { state, luck: :worst }
+  season.make_moves(season.plan())
+  for Share { source, moths, .. } in season.plan().of(:experiment(99)).shares {
+    flown = adults(source.tray_id, moths, -source.lot.day)
+    if objection_to_flight(season.state, flown) is some(:reserved(_)) { return false }
+
+    season.state = season.state.without(flown)
+    edit booked = season.state.bookings.first_where(booked => booked.id == 99) else panic("it's on")
+    booked.moths = max(booked.moths - moths, 0)
+  }
+
+  true
+}
+
+test "the plan's own flights are allowed while moths are held" (seed: u64, has_spread: Bool) {
+  expect are_own_flights_allowed(draw_blocked_colony(seed, has_spread))
+}
+
 // Makes the plan's moves, and then tries moving two more moths from each tray to each incubator.
 // One alone could be lost to rounding. Returns whether that helps a week, at no cost to another.
 fn is_a_move_missed(take state: Lab) -> Bool {
