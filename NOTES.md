@@ -30,7 +30,7 @@ Records:
 - A correction isn't an entry, and the earlier count isn't kept. It leaves every entry as it is, even a flight that the right count would have had refused for the breeders' sake. Those moths are already gone, so the plan shows the week as short.
 - Breeders and flown moths count as used, so a moth flies once.
 - A flight is dated on its experiment's day, and its moths have to be of that experiment's ages. After that, the booking can't be canceled, or change its day or ages.
-- A flight today is refused if it would leave any week with fewer breeders, counting those that are forecast, and those from the moves that are chosen for the breeders before any experiment is served. If the next plan would merely choose worse moves for them, the flight is refused until today's have been recorded. It may take moths that the plan gave another experiment, and so undo a move that was suggested for one. A flight that's recorded on a later day isn't refused, since those moths are already gone, and nor is a transfer.
+- A flight today is refused if it would leave any week with fewer breeders, counting those that are forecast, and those from the moves that are chosen for the breeders before any experiment is served. It's also refused if it would leave less held for a short week, even where the incubator that could help is full today. If the next plan would merely choose worse moves for them, the flight is refused until today's have been recorded. It may take moths that the plan gave another experiment, and so undo a move that was suggested for one. A flight that's recorded on a later day isn't refused, since those moths are already gone, and nor is a transfer.
 - A batch has at most 1,000,000 insects, a booking at most 100,000 moths, an age is at most 365 days, and temperatures go from -20 to 60 °C in tenths.
 
 Estimates:

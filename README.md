@@ -82,7 +82,7 @@ The adults that came out before a split are taken off both trays' forecasts, in 
   - or if they're caged late.
 - A week's `start` is only its next one, and it may have another. `eggs_to_start` has them all.
 - A `start` or a move can help by an exchange: its moths go to an earlier demand, which gives up others of the right age. So an experiment that's too late for eggs may still have a `start` today, and it's only `assigned` those moths once the eggs are recorded.
-- While some week is short of breeders, experiments aren't promised the insects that may yet be moved for it, and moves and starts have some extra. `short` can then fall as the days pass.
+- While some week is short of breeders, experiments aren't promised the insects that may yet be moved for it, and moves and starts have some extra. `short` can then fall as the days pass. A flight that would leave less held for that week gets 409 `reserved_for_breeding`.
 - **Places are kept for short weeks too, even if a booking then goes without its move.** Each such week keeps one in an incubator for every tray that could be steered into it there, and one for new eggs if they could be, but no more than the moths that it lacks. Incubators at the same temperature share those. That rule has limits:
   - It's cautious. It counts trays that other weeks need, and keeps places at every temperature that could help, so some are never used.
   - It doesn't allow for a second split of the same tray for the same week, or for temperatures that you change later.
@@ -113,7 +113,7 @@ Proved, for every input:
   - With a spread, today loses at most one, and so does any day if no adult has come out yet. For other trays and days, tests check that it's at most one, **or two if the day's moths divide exactly between the trays.**
 
 Checked at run time:
-- **Flights.** Each of today's flights is checked by working out the breeders and their moves, with and without its moths. It's proved that no route records one without that check, on the lab as it is in the same transaction. It's also proved that a flight which passes leaves each week as many moths, both from trays and from the moves that are chosen for the breeders. Tests check that the right moths are left out for the comparison, that the next plan shows those moves, and that no harmless flight is refused. Transfers aren't checked, and nor are flights that are recorded on a later day.
+- **Flights.** Each of today's flights is checked by working out the breeders and their moves, with and without its moths. It's proved that no route records one without that check, on the lab as it is in the same transaction. It's also proved that a flight which passes leaves each week as many moths, both from trays and from the moves that are chosen for the breeders. Tests check that the right moths are left out for the comparison, that the next plan shows those moves, that a flight leaves what's held for short weeks, and that no harmless flight is refused. Transfers aren't checked, and nor are flights that are recorded on a later day.
 - A booking only gives up moths to a move after a trial has shown that it then lacks fewer. That the plan does as the trial did is only tested.
 - Each exchange or withdrawal that the planner's searches propose is checked as it's made.
 

@@ -189,11 +189,11 @@ pub fn Reserve.new(state: Lab) -> Reserve {
   Reserve { shared_out: share_out(lab.lots_of(supply), weeks), supply, weeks }
 }
 
-fn share_out(lots: [Lot], weeks: [Demand]) -> Allocation {
-  claim result.needs == needs_of(weeks) and result.is_of(lots)
+fn share_out(lots: [Lot], demands: [Demand]) -> Allocation {
+  claim result.needs == needs_of(demands) and result.is_of(lots)
 
   var shared_out = Allocation(lots)
-  for week in weeks { shared_out.add(week.need) }
+  for demand in demands { shared_out.add(demand.need) }
 
   shared_out
 }
@@ -326,7 +326,8 @@ fn moved_for_breeders(state: Lab) -> List<Int> {
 }
 
 // Divides the adults that emerged in a tray on one day into those that the breeders can't do
-// without, and the rest. Insects that are to be moved for one week can't stand in for another's.
+// without, and the rest. Insects that are to be moved for one week can't stand in for another's,
+// and nor can those that are held for a later move.
 fn reservation_in(state: Lab, reserved: Reserve, tray_id: Int, day: Int) -> Reservation {
   proved require reserved.is_for(state)
 
@@ -337,12 +338,13 @@ fn reservation_in(state: Lab, reserved: Reserve, tray_id: Int, day: Int) -> Rese
 
   draft = move_for_breeders(state, reserved, state.experiment_demands())
   var lots = draft.shared_out.stocks.map(stock => stock.remaining())
-  with_them = count_breeders(lots, weeks)
+  demands = weeks + draft.rescuer.held
+  with_them = count_breeders(lots, demands)
   lots[at].moths = 0
-  breeders = with_them - count_breeders(lots, weeks)
+  breeders = with_them - count_breeders(lots, demands)
   Reservation { breeders, spare: supply[at].lot.moths - breeders }
 }
 
-fn count_breeders(lots: [Lot], weeks: [Demand]) -> Int {
-  share_out(lots, weeks).stocks.sum(stock => stock.lot.moths - stock.spare)
+fn count_breeders(lots: [Lot], demands: [Demand]) -> Int {
+  share_out(lots, demands).stocks.sum(stock => stock.lot.moths - stock.spare)
 }

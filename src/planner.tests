@@ -1309,6 +1309,26 @@ test "a flight can't push the breeders onto pupae that are to be moved for anoth
     == :reserved(Reservation { breeders: 10, spare: 4 })
 }
 
+test "a flight may take another experiment's moths, but none that leave less held for a week" {
+  // Tray 2 is due in 3 days, and could be slowed for the week of day 9. It's all held for that, so
+  // the week of day 2 has 10 of the adults.
+  state = Lab {
+    ..plain_lab(),
+    monday: -5,
+    bred_this_week: 10,
+    adults: [adults(1, 30, 2)],
+    broods: [brood(2, 12, 39)],
+    bookings: [booking(1, 5, 0), booking(2, 15, 1)],
+    shelves: [shelf(2, 18, room: 0)],
+  }
+
+  expect [1, 2].map(id => make_plan(state).of(:experiment(id)).assigned()) == [5, 15]
+  expect objection_to_flight(state, adults(1, 20, 2)) is none
+  expect objection_to_flight(state, adults(1, 21, 2))
+    == :reserved(Reservation { breeders: 10, spare: 20 })
+  expect objection_to_flight(Lab { ..state, shelves: [] }, adults(1, 30, 2)) is none
+}
+
 // Returns a drawn lab that has some adults, and an experiment for them today.
 fn draw_flight_day(seed: u64) -> Lab {
   var rng = random.new(seed +% 2), state = draw_lossy_lab(seed)
@@ -1348,7 +1368,10 @@ fn is_allowed_in_the_end(take state: Lab, flown: Adults) -> Bool {
 
 test "a flight doesn't wait for a move into the place that the last one has filled" {
   state = with_drawn_timing(draw_flight_day(55310), 55310)
-  expect is_allowed_in_the_end(state, state.adults[0])
+  expect most_that_may_fly(state, state.adults[0]) == 9
+
+  // With no experiment booked, nothing is held for the short weeks.
+  expect is_allowed_in_the_end(Lab { ..state, bookings: [] }, state.adults[0])
 }
 
 test "a flight of the moths that the plan assigns is allowed" (seed: u64) {
