@@ -452,6 +452,36 @@ test "a tray is due by its incubator's latest temperature" {
   })
 }
 
+fn record_celsius(celsius: Int, days_ago: Int) {
+  body = json.object().put("celsius", celsius).put("day", from_today(-days_ago))
+  expect keeper().post("/incubators/1/temperatures", body.finish()).status() == 201
+}
+
+// Whether batch 1 is pupae with so many degree-days, which are due in so many days.
+fn has_pupae(degree_days: Int, due_in: Int) -> Bool {
+  shown = json.parse(whole_estimate(1))
+  shown.at("stage").text() == "pupa"
+    and shown.at("degree_days").json() == "{degree_days}.0"
+    and shown.at("due_on").text() == from_today(due_in)
+}
+
+test "a reading for yesterday's power cut only takes yesterday's heat" {
+  on_saturday(() => {
+    _ = (add_incubator("A", 25), enter("eggs", 200, days_ago: 30))
+    expect has_pupae(450, due_in: 12)
+    record_celsius(5, days_ago: 1)
+    expect has_pupae(435, due_in: 13)
+  })
+}
+
+test "a reading for the day that an incubator was added leaves the days before" {
+  on_saturday(() => {
+    _ = (add_incubator("A", 25), enter("eggs", 200, days_ago: 30))
+    record_celsius(18, days_ago: 0)
+    expect has_pupae(450, due_in: 23)
+  })
+}
+
 test "a tray that's overdue or held in the cold has no date" {
   with_server(() => {
     tray = collect(100, add_incubator("A", 25), "2027-01-14")
