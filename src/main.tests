@@ -482,6 +482,34 @@ test "a reading for the day that an incubator was added leaves the days before" 
   })
 }
 
+type PastDays = Int where 0 <= it <= 8
+type Warmth = Int where 5 <= it <= 32
+
+test "a reading only changes the heat from its own day until the next reading" (
+  added_at: Warmth,
+  days_old: PastDays,
+  readings: [(PastDays, Warmth); 5],
+) {
+  set_time_limit(120s)
+  with_server(() => {
+    _ = (add_incubator("A", added_at), enter("eggs", 10, days_old))
+
+    // These are by days ago. Adding the incubator gave it today's reading.
+    var temperatures = List<Int>.filled(9, added_at), read_on = Set<Int>.of([0])
+    for (days_ago, celsius) in readings {
+      record_celsius(celsius, days_ago)
+      read_on.add(days_ago)
+      for day in reverse 0..days_ago + 1 {
+        if day < days_ago and read_on.has(day) { break }
+        temperatures[day] = celsius
+      }
+
+      heat = temperatures[1..days_old + 1].sum(that_day => max(that_day - 10, 0))
+      expect json.parse(whole_estimate(1)).at("degree_days").json() == "{heat}.0"
+    }
+  })
+}
+
 test "a tray that's overdue or held in the cold has no date" {
   with_server(() => {
     tray = collect(100, add_incubator("A", 25), "2027-01-14")
