@@ -14,6 +14,7 @@
 8. Only a keeper changes the colony's records, and no other researcher can change my booking.
 9. Entering larvae or pupae never changes what's learned about the stage that they came in, or an earlier one.
 10. Once a batch is corrected, the service answers as if I had entered it with that count in the first place. No other batch's counts change.
+11. Recording a temperature never changes the degree-days that a tray had before that day.
 
 ## Other rules that a user would notice
 Records:
@@ -22,7 +23,7 @@ Records:
 - A move that a keeper has really made is recorded even if the incubator is full or outside the limits. Those only bind suggestions.
 - A batch begins as eggs, larvae or pupae. A death or transfer in an earlier stage than that is refused, in any of its trays.
 - A record can be dated in the past, but not in the future or before its tray was started.
-- A temperature holds until the incubator's next reading, and its first reading also covers the days before. A tray spends each day in one incubator. A second reading or move for the same day replaces the first.
+- A temperature holds until the incubator's next reading. Adding an incubator also records its temperature as that day's reading, which correcting `first_celsius` leaves alone. A tray spends each day in one incubator. A second reading or move for the same day replaces the first.
 - A tray that's split off shares its parent's temperatures before the split, even those that are recorded later.
 - A tray takes up one place for as long as anything in it is alive.
 - An entry can be undone unless its insects have since gone elsewhere. A batch can be deleted only if it has no entries.

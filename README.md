@@ -28,6 +28,10 @@ If you miscounted a batch, give the right count, in the field that it began with
 
     api /batches/1 -X PATCH --json '{"eggs": 180}'
 
+The temperature that an incubator is added with covers all the days before its earliest reading, and no reading changes that. If it was really warmer or cooler then, correct it. An incubator from before there was a `first_celsius` has that of its earliest reading.
+
+    api /incubators/1 -X PATCH --json '{"first_celsius": 22}'
+
 The first settings are rough guesses for *Manduca sexta*. See them with `api /colony`, and set your own before you rely on a plan:
 
     api /colony -X PATCH --json '{"breeders_per_week": 30, "limits": {"max_celsius": 28}}'
@@ -45,8 +49,8 @@ Anyone who's signed in may read everything and book experiments. A booking is ch
 | `POST /accounts` | `name`, `role` (`researcher` or `keeper`) |
 | `POST /accounts/:id/token` | Gives a new bearer token, and ends the last |
 | `GET`, `PATCH /colony` | Degree-days for each stage and their spread, first guesses at survival, temperature limits, breeders and the margin |
-| `GET`, `POST /incubators` | `name`, `capacity` in trays, `celsius` |
-| `PATCH /incubators/:id` | `name?`, `capacity?` |
+| `GET`, `POST /incubators` | `name`, `capacity` in trays, `celsius`. It's shown with its latest `celsius`, and with the one that it was added with as `first_celsius` |
+| `PATCH /incubators/:id` | `name?`, `capacity?`, `first_celsius?` |
 | `GET`, `POST /incubators/:id/temperatures` | `celsius`, `day?` |
 | `GET`, `POST /batches` | One of `eggs`, `larvae` and `pupae`, `incubator_id`, `day?`. The batch is shown with that field, and its day as `collected_on` |
 | `GET`, `DELETE /batches/:id` | Its counts, and each tray's adults and `estimate`: its stage, its due day, and an `emergence` that lists each `day` with its `moths` |
@@ -127,6 +131,7 @@ Only tested:
 - That no week is left short while one more move would help it at no cost to another, by trying each move in generated labs with no spread.
 - That a batch's counts agree with a plain tally, and that a recorded split keeps the forecast and what's overdue, over generated histories with undoing. The tally has corrections too.
 - That a corrected batch has the forecasts, learned survival, timing and plan that it would have had if it were entered with that count, against a second service, over generated histories.
+- That a reading only changes the degree-days from its own day until the next reading, over generated readings in any order.
 - Records, corrections and flights that are made at once.
 - Degree-days, the timing and what emerged adults do to a forecast (each against a model), which batches teach the timing, the chance of larvae and pupae, learned survival (with deaths and transfers in any order), roles and retries.
 

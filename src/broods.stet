@@ -4,7 +4,7 @@ import time { Date }
 import server/db { Tx }
 import ./access
 import ./census { Count }
-import ./development { DegreeDays, FirstStage, Growth, Reading, Stay }
+import ./development { Celsius, DegreeDays, FirstStage, Growth, Logbook, Reading, Stay }
 import ./emergence { Departure, History }
 import ./forecast { Brood, Turnout, Turnouts }
 import ./timing { Timing }
@@ -24,7 +24,8 @@ pub fn load(edit tx: Tx, growth: Growth, needs: Timing, today: Date) -> List<Bro
   developing.map(tray => {
     stay = past.stays.get(tray.tray_id)?.last() else panic("every tray has a stay")
     incubator_id = stay.incubator_id
-    latest = past.readings.get(incubator_id)?.last() else panic("every incubator has a reading")
+    latest =
+      past.logs.get(incubator_id)?.readings.last() else panic("every incubator has a reading")
     history = emergences.get(tray.tray_id) else History {}
     first_heat = growth.heat_to_begin(tray.first_stage)
     turnouts = history.diary.days.sorted_by(((day, _)) => day).map(((day, adults)) => {
@@ -63,19 +64,19 @@ fn load_emergences(edit tx: Tx, developing: [Developing]) -> Map<Int, History> {
 }
 
 // Where some batches' trays have been, and how warm it was there.
-pub type Temperatures { stays: Map<Int, List<Stay>>, readings: Map<Int, List<Reading>> }
+pub type Temperatures { stays: Map<Int, List<Stay>>, logs: Map<Int, Logbook> }
 
 // Returns none if there are no batches.
 pub fn load_temperatures(edit tx: Tx, batch_ids: [Int]) -> Temperatures? {
   stays = load_stays(edit tx, batch_ids)
   earliest = try stays.map((_, its_stays) => its_stays[0].since).min()
-  Temperatures { stays, readings: load_readings(edit tx, earliest) }
+  Temperatures { stays, logs: load_logs(edit tx, earliest) }
 }
 
 // Returns the heat that a tray had from the start of its batch, before the day `until`.
 pub fn Temperatures.heat_before(self, growth: Growth, tray_id: Int, until: Date) -> DegreeDays {
   stays = @stays.get(tray_id) else panic("every tray has a stay")
-  growth.heat_before(until, stays, @readings)
+  growth.heat_before(until, stays, @logs)
 }
 
 data TrayStay is Row { tray_id: Int, parent_id: Int?, stay: Stay }
@@ -103,10 +104,12 @@ fn load_stays(edit tx: Tx, batch_ids: [Int]) -> Map<Int, List<Stay>> {
   histories
 }
 
+data FirstTemperature is Row { id: Int, first_celsius: Celsius }
 data IncubatorReading is Row { incubator_id: Int, reading: Reading }
 
-// Returns each incubator's readings, from the one that was in force on the day `since`.
-fn load_readings(edit tx: Tx, since: Date) -> Map<Int, List<Reading>> {
+// Returns each incubator's logbook, without the readings that had ended by the day `since`.
+fn load_logs(edit tx: Tx, since: Date) -> Map<Int, Logbook> {
+  firsts = tx.all<FirstTemperature>("select id, first_celsius from {access.incubators()}")
   rows = tx.all<IncubatorReading>("""
     select incubator_id, day, celsius from {access.readings()} where day > {since}
     union all
@@ -115,10 +118,11 @@ fn load_readings(edit tx: Tx, since: Date) -> Map<Int, List<Reading>> {
     order by day
     """)
 
-  var readings = Map<Int, List<Reading>>()
+  var logs = Map.of(firsts, first => (first.id, Logbook { first_celsius: first.first_celsius }))
   for row in rows {
-    readings.get_or_insert(row.incubator_id, []).push(row.reading)
+    edit log = logs.get(row.incubator_id) else panic("every reading has an incubator")
+    log.readings.push(row.reading)
   }
 
-  readings
+  logs
 }

@@ -171,5 +171,14 @@ pub Migrations is db.Schema {
       "add_spread",
       "alter table colony add spread_degree_days numeric(6, 1) not null default 0",
     ),
+    db.step(
+      "add_first_celsius",
+      """
+        alter table incubator add first_celsius numeric(3, 1);
+        update incubator set first_celsius =
+          (select celsius from reading where incubator_id = incubator.id order by day limit 1);
+        alter table incubator alter first_celsius set not null
+        """,
+    ),
   ]
 }

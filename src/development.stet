@@ -90,10 +90,12 @@ pub fn Growth.days_to_emerge(self, heat: DegreeDays, celsius: Celsius) -> Int? {
 
 // ## What a tray has experienced
 
-// An incubator's temperature from this day until its next reading. Its first reading also stands
-// for the days before.
+// An incubator's temperature from this day until its next reading.
 pub data Reading { day: Date, celsius: Celsius }
 pub Reading is Json, Row
+
+// An incubator's readings in order of their days, and its temperature on all the days before those.
+pub data Logbook { first_celsius: Celsius, readings: List<Reading> = [] }
 
 // A tray is in this incubator from this day until its next stay.
 pub data Stay { since: Date, incubator_id: Int }
@@ -106,32 +108,27 @@ pub fn stays_with_parent(parent: [Stay], own: [Stay]) -> List<Stay> {
   parent.filter(stay => stay.since < own[0].since) + own
 }
 
-// Returns the heat that a tray had before the day `until`. Its stays are in order of their days, as
-// are each incubator's readings.
-pub fn Growth.heat_before(
-  self,
-  until: Date,
-  stays: [Stay],
-  readings: Map<Int, List<Reading>>,
-) -> DegreeDays {
+// Returns the heat that a tray had before the day `until`. Its stays are in order of their days.
+pub fn Growth.heat_before(self, until: Date, stays: [Stay], logs: Map<Int, Logbook>) -> DegreeDays {
   var heat: DegreeDays = 0
   for at, stay in stays {
     end = if stays.get(at + 1) is some(next) { min(next.since, until) } else { until }
-    log = readings.get(stay.incubator_id) else panic("every incubator has a reading")
+    log = logs.get(stay.incubator_id) else panic("every incubator has a logbook")
     heat += @heat_between(stay.since, end, log)
   }
 
   heat
 }
 
-fn Growth.heat_between(self, start: Date, end: Date, log: [Reading]) -> DegreeDays {
+fn Growth.heat_between(self, start: Date, end: Date, log: Logbook) -> DegreeDays {
   var heat: DegreeDays = 0, day = start
-  var at = max(log.partition_point(reading => reading.day <= start) - 1, 0)
+  var taken = log.readings.partition_point(reading => reading.day <= start)
   while day < end {
-    steady_until = if log.get(at + 1) is some(next) { min(next.day, end) } else { end }
-    heat += @heat_per_day(log[at].celsius) * time.days_between(day, steady_until)
+    celsius = if taken == 0 { log.first_celsius } else { log.readings[taken - 1].celsius }
+    steady_until = if log.readings.get(taken) is some(next) { min(next.day, end) } else { end }
+    heat += @heat_per_day(celsius) * time.days_between(day, steady_until)
     day = steady_until
-    at += 1
+    taken += 1
   }
 
   heat

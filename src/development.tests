@@ -21,14 +21,14 @@ data Diary { first: Celsius?, second: Celsius?, moves: Bool }
 
 test "heat is what adding up one day at a time gives" (diary: List<Diary>, start: u8, until: u8) {
   var temperatures: List<Celsius> = [25, 15], stays: List<Stay> = [stay(start % 4, 0)]
-  var logs = temperatures.map(celsius => List.filled(1, Reading { day: day(-1), celsius }))
+  var logs = temperatures.map(celsius => Logbook { first_celsius: celsius })
   var incubator = 0, expected: DegreeDays = 0
 
   for number in 0..max(diary.size, Int(until)) {
     if diary.get(number) is some(entry) {
       for id, reading in [entry.first, entry.second] {
         celsius = reading else continue
-        logs[id].push(Reading { day: day(number), celsius })
+        logs[id].readings.push(Reading { day: day(number), celsius })
         temperatures[id] = celsius
       }
 
@@ -43,11 +43,15 @@ test "heat is what adding up one day at a time gives" (diary: List<Diary>, start
     }
   }
 
-  readings = Map.of_pairs([(0, logs[0]), (1, logs[1])])
-  expect hawkmoth.heat_before(day(until), stays, readings) == expected
+  by_id = Map.of_pairs([(0, logs[0]), (1, logs[1])])
+  expect hawkmoth.heat_before(day(until), stays, by_id) == expected
 }
 
-test "an incubator's first reading also stands for the days before it" {
-  log: List<Reading> = [Reading { day: day(5), celsius: 20 }, Reading { day: day(7), celsius: 30 }]
-  expect hawkmoth.heat_before(day(8), [stay(0, 1)], Map.of_pairs([(1, log)])) == 90
+test "an incubator's first temperature stands for the days before its earliest reading" {
+  readings: List<Reading> = [
+    Reading { day: day(5), celsius: 20 },
+    Reading { day: day(7), celsius: 30 },
+  ]
+  logs = Map.of_pairs([(1, Logbook { first_celsius: 12, readings })])
+  expect hawkmoth.heat_before(day(8), [stay(0, 1)], logs) == 50
 }

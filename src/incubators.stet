@@ -30,12 +30,13 @@ pub data Incubator is Json, Row {
   name: Name,
   capacity: Capacity,
   celsius: Celsius,
+  first_celsius: Celsius,  // This covers all the days before its earliest reading.
 }
 
 // Each incubator as it is now. It gets its first reading when it's added, so it always has one.
 pub fn current() -> Rows<Incubator> {
   """
-    select id, name, capacity,
+    select id, name, capacity, first_celsius,
       (select celsius from {access.readings()} where reading.incubator_id = incubator.id
         order by day desc limit 1) as celsius
     from {access.incubators()}
@@ -54,8 +55,8 @@ data NewIncubator is Json { name: Name, capacity: Capacity, celsius: Celsius }
 
 fn add_incubator(keeper: Keeper, edit tx: Tx, new: NewIncubator) -> Created<Incubator> {
   id = tx.execute_one<Int>("""
-    insert into {access.incubators_to_change(keeper)} (name, capacity)
-    values ({new.name}, {new.capacity})
+    insert into {access.incubators_to_change(keeper)} (name, capacity, first_celsius)
+    values ({new.name}, {new.capacity}, {new.celsius})
     on conflict (name) do nothing returning id
     """)
     else fail error.conflict("Another incubator has that name.", code: "name_taken")
@@ -64,14 +65,15 @@ fn add_incubator(keeper: Keeper, edit tx: Tx, new: NewIncubator) -> Created<Incu
   Created(find(edit tx, id))
 }
 
-data Changes is Json { name: Name, capacity: Capacity }
+data Changes is Json { name: Name, capacity: Capacity, first_celsius: Celsius }
 
 fn change_incubator(keeper: Keeper, edit tx: Tx, id: Int, patch: http.Patch<Changes>) -> Incubator {
-  before = find(edit tx, id)
-  after = patch.applied_to(Changes { name: before.name, capacity: before.capacity })
+  Incubator { name, capacity, first_celsius, .. } = find(edit tx, id)
+  after = patch.applied_to(Changes { name, capacity, first_celsius })
   tx.must_change("""
     update {access.incubators_to_change(keeper)}
-    set name = {after.name}, capacity = {after.capacity} where id = {id}
+    set name = {after.name}, capacity = {after.capacity}, first_celsius = {after.first_celsius}
+    where id = {id}
     """)
   find(edit tx, id)
 }

@@ -3,6 +3,7 @@
 import error
 import json
 import keys { FakeKeys }
+import sql
 import tasks
 import time { Date }
 import server/access_test { Customer }
@@ -86,7 +87,7 @@ test "an incubator can be resized, but not given another's name" {
   with_server(() => {
     _ = (add_incubator("A", 25), add_incubator("B", 20))
     changed = keeper().patch("/incubators/1", `{"capacity":0}`)
-    expect changed.body == `{"id":1,"name":"A","capacity":0,"celsius":25.0}`
+    expect changed.body == `{"id":1,"name":"A","capacity":0,"celsius":25.0,"first_celsius":25.0}`
     expect keeper().patch("/incubators/1", `{"name":"B"}`).status() == 409
     expect keeper().patch("/incubators/3", `{"name":"C"}`).status() == 404
   })
@@ -471,14 +472,42 @@ test "a reading for yesterday's power cut only takes yesterday's heat" {
     expect has_pupae(450, due_in: 12)
     record_celsius(5, days_ago: 1)
     expect has_pupae(435, due_in: 13)
+    expect keeper().get("/incubators").json_at("items.0.celsius") == "25.0"
+    expect keeper().get("/incubators").json_at("items.0.first_celsius") == "25.0"
   })
 }
 
-test "a reading for the day that an incubator was added leaves the days before" {
+test "a reading for the day that an incubator was added leaves the days before, which a keeper corrects" {
   on_saturday(() => {
     _ = (add_incubator("A", 25), enter("eggs", 200, days_ago: 30))
     record_celsius(18, days_ago: 0)
     expect has_pupae(450, due_in: 23)
+
+    corrected = keeper().patch("/incubators/1", `{"first_celsius":22}`)
+    expect corrected.json_at("celsius") == "18.0" and corrected.json_at("first_celsius") == "22.0"
+    expect keeper().get("/incubators/1/temperatures").json_at("items")
+      == `[{"day":"2027-03-06","celsius":18.0}]`
+
+    expect keeper().patch("/incubators/1", `{"first_celsius":61}`).status() == 400
+    expect add_researcher("ann").patch("/incubators/1", `{"first_celsius":20}`).status() == 403
+    expect keeper().patch("/incubators/1", `{"capacity":3}`).status() == 200
+    expect has_pupae(360, due_in: 34)
+  })
+}
+
+test "an incubator from before there was a first temperature has that of its earliest reading" {
+  inserts: List<sql.Sql> = [
+    "insert into incubator (name, capacity) values ('A', 5), ('B', 5)",
+    """
+      insert into reading values
+        (1, '2027-02-27', 25), (1, '2027-02-10', 21.5), (1, '2027-02-20', 19), (2, '2027-02-01', 30)
+      """,
+  ]
+
+  test_db.run(main, database.Migrations.steps[..15], inserts: inserts, () => {
+    listed = keeper().get("/incubators")
+    expect [0, 1].map(at => listed.json_at("items.{at}.first_celsius")) == ["21.5", "30.0"]
+    expect listed.json_at("items.0.celsius") == "25.0"
   })
 }
 
