@@ -652,6 +652,33 @@ test "a stage's survival is the share that lived through each day, whatever was 
   })
 }
 
+// Whether so many days of adults have been learned from, and give this rate.
+fn has_adult_days(survived: Int, died: Int, rate: Str) -> Bool {
+  outcomes()[6..] == [survived, died]
+    and keeper().get("/survival").json_at("rates.adult_per_day") == rate
+}
+
+test "adults that die are gone at once, but are only learned from once that day is over" {
+  on_saturday(() => {
+    _ = (add_incubator("A", 25, capacity: 20), enter("pupae", 220, days_ago: 20))
+    emerge(1, 200)
+    book_ages(30, 2, 4, in_days: 45)
+    dead = json.object().put("count", 10).put("stage", "adult").put("emerged_on", from_today(0))
+    _ = record(1, "deaths", dead.finish())
+    expect counts(1) == [210, 0, 10, 0] and has_adult_days(0, 0, "0.9800")
+    expect plan().int_at("experiments.0.to_set_aside") == 33
+    expect plan().text_at("eggs_to_start.0.days.0.day") == from_today(0)
+    expect plan().int_at("eggs_to_start.0.days.0.eggs") == 164
+
+    skip_days(1)
+    expect has_adult_days(190, 10, "0.9527")
+    _ = record(1, "deaths", dead.finish())
+    expect has_adult_days(190, 10, "0.9527")
+    skip_days(1)
+    expect has_adult_days(370, 20, "0.9502")
+  })
+}
+
 test "a batch is forgotten after two years" {
   with_server(() => {
     a = add_incubator("A", 25)
