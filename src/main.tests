@@ -679,6 +679,37 @@ test "adults that die are gone at once, but are only learned from once that day 
   })
 }
 
+type AdultEnd = deaths | transfers | breeders | still_alive
+
+// Some adults, and what became of them so many days after they emerged, or else today.
+data Life { count: Handful, emerged_ago: DaysAgo, end: AdultEnd, days_later: DaysAgo }
+
+test "adults teach one outcome for each day that they lived through or died on, once it's over" (
+  lives: [Life; 5],
+) {
+  set_time_limit(120s)
+  on_saturday(() => {
+    _ = (add_incubator("A", 25), enter("pupae", 60, days_ago: 20))
+    var survived = 0, died = 0
+    for Life { count, emerged_ago, end, days_later } in lives {
+      emerge(1, count, emerged_ago)
+      ended_ago = max(emerged_ago - days_later, 0)
+      var body = json.object().put("count", count).put("emerged_on", from_today(-emerged_ago))
+      if end != :breeders { body = body.put("stage", "adult") }
+      if end != :still_alive {
+        expect record(1, end.name, body.put("day", from_today(-ended_ago)).finish()).status() == 201
+      }
+
+      for days_ago in 1..emerged_ago + 1 {
+        if end == :still_alive or days_ago > ended_ago { survived += count }
+        if end == :deaths and days_ago == ended_ago { died += count }
+      }
+    }
+
+    expect outcomes()[6..] == [survived, died]
+  })
+}
+
 test "a batch is forgotten after two years" {
   with_server(() => {
     a = add_incubator("A", 25)
