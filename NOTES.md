@@ -47,6 +47,7 @@ Estimates:
 - A split of developing insects within one incubator leaves each day's forecast as it was, in all, except for what rounding loses, which is about one adult on each. The new tray takes its share of the adults that came out before the split, by its number of insects. It's overdue when its parent would have been, and has begun to emerge if its parent had. From then on each tray has its own history.
 - With a spread, a split may rarely lose two of a day's moths. If a tray has given just what was due, and a later day's moths divide exactly, both trays round down, since each one's share of the adults is kept to a millionth. So 21 can become 6 and 13.
 - Survival is learned from batches of the last two years, and a stage counts once the whole batch is past it. So the pupae that never emerge have to be recorded as dead. The keeper's guess counts as 20 insects.
+- A day's adult deaths are only learned from once that day is over, as are its survivors. Counts and assignments lose the dead at once.
 - A batch of larvae or pupae only teaches the stages after the one that it began in, adults included. Its two years run from the day that they hatched or pupated.
 - Insects that are transferred out take their share of that stage's deaths so far, so giving some away neither raises nor lowers the batch's rate. Entries go by their days, and then as they were recorded.
 - Dead larvae are expected to be recorded as they die, and dead eggs and pupae by the end of their stage. A forecast allows for all of the egg or pupal stage's losses until that stage ends, and for the larval losses that are still to come.

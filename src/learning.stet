@@ -59,6 +59,7 @@ fn load_evidence(edit tx: Tx, growth: Growth, today: Date, developing: [Brood]) 
   since = calendar.after(today, -days_remembered)
 
   // Entries are added up between one transfer and the next, so that each transfer keeps its place.
+  // The adults that die today wait until the day is over, as those that live through it do.
   totals = tx.all<Total>("""
     select batch_id, kind, stage, sum(count)::bigint as count,
       sum(count * greatest({today}::date - day, 0))::bigint as days_ago
@@ -68,6 +69,7 @@ fn load_evidence(edit tx: Tx, growth: Growth, today: Date, developing: [Brood]) 
           over (partition by batch_id order by day, entry.id) as transfers
       from {access.entries()} join {access.batches()} on batch.id = entry.batch_id
       where collected_on >= {since} and stage is not null
+        and not (kind = 'died' and stage = 'adult' and day >= {today})
     ) entry
     group by batch_id, transfers, kind, stage order by batch_id, transfers, kind <> 'transferred'
     """)

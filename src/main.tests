@@ -1919,6 +1919,12 @@ fn set_aside_and_short(demand: Str) -> (Int, Int) {
   (planned.int_at("{demand}.to_set_aside"), planned.int_at("{demand}.short"))
 }
 
+// These are learned from at once, since their day is over.
+fn record_yesterdays_dead(tray_id: Int, count: Int, emerged_on: Str) {
+  body = json.object().put("count", count).put("stage", "adult").put("emerged_on", emerged_on)
+  expect record(tray_id, "deaths", body.put("day", from_today(-1)).finish()).status() == 201
+}
+
 test "a flight that the plan covered is allowed, after the deaths that it expected" {
   with_server(() => {
     skip_days(2)
@@ -1926,7 +1932,7 @@ test "a flight that the plan covered is allowed, after the deaths that it expect
     _ = book(keeper(), "2027-03-07", 30)
     tray = collect(246, add_incubator("A", 25), "2027-01-20")
     _ = record(tray, "emergences", `{"count":102,"day":"2027-03-02"}`)
-    _ = record(tray, "deaths", `{"count":2,"stage":"adult","emerged_on":"2027-03-02"}`)
+    record_yesterdays_dead(tray, 2, "2027-03-02")
     _ = record(tray, "breeders", `{"count":100,"emerged_on":"2027-03-02"}`)
     _ = record(tray, "emergences", `{"count":144}`)
     expect set_aside_and_short("breeders.1") == (111, 0)
@@ -1934,9 +1940,9 @@ test "a flight that the plan covered is allowed, after the deaths that it expect
 
     // These are Thursday to Sunday.
     wednesdays = json.object().put("emerged_on", "2027-03-03")
-    for (died, breeders, fliers) in [(2, 107, 32), (3, 106, 32), (3, 104, 31), (3, 102, 30)] {
+    for (died, breeders, fliers) in [(2, 107, 32), (3, 106, 32), (3, 104, 31), (3, 103, 30)] {
       skip_days(1)
-      _ = record(tray, "deaths", wednesdays.put("stage", "adult").put("count", died).finish())
+      record_yesterdays_dead(tray, died, "2027-03-03")
       expect set_aside_and_short("breeders.1") == (breeders, 0)
       expect set_aside_and_short("experiments.0") == (fliers, 0)
     }
@@ -1948,7 +1954,7 @@ test "a flight that the plan covered is allowed, after the deaths that it expect
 
     // The breeders are there on Monday. Until they're caged, a day's wait is still allowed for.
     skip_days(1)
-    _ = record(tray, "deaths", wednesdays.put("stage", "adult").put("count", 2).finish())
+    record_yesterdays_dead(tray, 2, "2027-03-03")
     expect set_aside_and_short("breeders.0") == (102, 1)
     expect record(tray, "breeders", wednesdays.put("count", 100).finish()).status() == 201
     expect set_aside_and_short("breeders.0") == (0, 0)
