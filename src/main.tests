@@ -1695,6 +1695,35 @@ test "adults came out before a split if they're dated earlier, or were recorded 
   })
 }
 
+test "an unrelated entry doesn't make later adults come out before a split" {
+  (what, position) = (each("deaths", "transfers"), each(0..3))
+  on_saturday(() => {
+    _ = (add_incubator("A", 25, capacity: 20), add_incubator("B", 18, capacity: 20))
+    _ = enter("pupae", 200, days_ago: 21)
+    into_b = json.object().put("count", 100).put("incubator_id", 2).put("day", from_today(-8))
+    var records: List<(Text, Text)> = [
+      ("splits", into_b.finish()),
+      ("emergences", json.object().put("count", 90).put("day", from_today(-1)).finish()),
+    ]
+
+    records.insert(position, (what, `{"count":1,"stage":"pupa"}`))
+    for (route, body) in records { expect record(1, route, body).status() == 201 }
+    expect emergence(1, 0).is_empty() and emergence(1, 1) == [(6, 81)]
+
+    book_ages(74, 1, 3, in_days: 0)
+    book_ages(20, 0, 2, in_days: 5)
+    expect provided(0)[0] == 69 and provided(1)[2] == 0
+    flight =
+      json.object().put("experiment_id", 1).put("count", 74).put("emerged_on", from_today(-1))
+    expect record(1, "flights", flight.finish()).text_at("code") == "reserved_for_breeding"
+
+    planned = plan()
+    expect planned.int_at("moves.size") == 1 and planned.json_at("moves.0.is_split") == "true"
+    expect ["tray_id", "count", "to_incubator_id"].map(field => planned.int_at("moves.0.{field}"))
+      == [2, 26, 1]
+  })
+}
+
 test "a tray that's split from one that has begun to emerge isn't suggested for a move" {
   with_server(() => {
     set_up_late_pupae()
