@@ -20,25 +20,78 @@ test "a split of a split takes its share of the adults that its parent inherited
 }
 
 type FewDays = Int where 0 <= it <= 3
+type Happening = emergence | split | death
+type Handful = Int where 1 <= it <= 30
+
+// Returns tray 1's entries. A split's new tray is its position plus 2.
+fn departures_of(entries: [(Happening, FewDays, Handful)]) -> List<Departure> {
+  List.filled_by(entries.size, at => {
+    (happening, on, count) = entries[at]
+    match happening {
+      :emergence => emerged(1, count, on)
+      :split => split(1, count, on, at + 2)
+      :death => Departure { ..emerged(1, count, on), is_emergence: false }
+    }
+  })
+}
+
+// This is README.md's rule, for the entries at two positions.
+fn is_before(recorded: [Departure], at: Size, split_at: Size) -> Bool {
+  recorded[at].day < recorded[split_at].day or at < split_at
+}
+
+// Checks that each new tray has just the adults that came out before its split, and that none is
+// lost.
+fn check_whose_adults(recorded: [Departure], living: Count) {
+  found = histories(recorded, Map.of_pairs([(1, living)]))
+  expect found.values().sum(history => history.emerged.units)
+    == recorded.filter(entry => entry.is_emergence).sum(entry => entry.count * 1_000_000)
+
+  for split_at, taken in recorded {
+    History { emerged: share, last_emerged_on, diary } = found[taken.new_tray_id else continue]
+    var days = Set<Date>()
+    for at, entry in recorded {
+      if entry.is_emergence and is_before(recorded, at, split_at) { days.add(entry.day) }
+    }
+
+    expect (share == 0) == days.is_empty() and last_emerged_on == days.keys().max()
+    expect Set.of(diary.days.map(((on, _)) => on)) == days
+  }
+}
 
 test "adults go before a split just if they're dated on an earlier day, or were recorded before it" (
-  entries: [(FewDays, Bool); 6],
+  entries: [(Happening, FewDays, Handful); 7],
+  living: Handful,
 ) {
-  // Each entry's count tells it from the others.
-  recorded = List.filled_by(6, at => {
-    (on, is_split) = entries[at]
-    if is_split { split(1, at + 1, on, at + 2) } else { emerged(1, at + 1, on) }
-  })
+  recorded = departures_of(entries)
+  check_whose_adults(recorded, living)
 
-  order = in_order(recorded).map(departure => departure.count)
+  // Each emergence is also tried alone, since another on its day could hide it.
+  for only, _ in recorded {
+    alone = List.filled_by(7, at => Departure {
+      ..recorded[at],
+      is_emergence: recorded[at].is_emergence and at == only,
+    })
+
+    check_whose_adults(alone, living)
+  }
+}
+
+test "trays have the shares that recording day by day gives, if the same go before each split" (
+  entries: [(Happening, FewDays, Handful); 5],
+  living: Handful,
+) {
+  (recorded, counts) = (departures_of(entries), Map.of_pairs([(1, Count(living))]))
   for split_at, taken in recorded {
-    for at, adults in recorded {
-      if taken.is_emergence or not adults.is_emergence { continue }
-
-      // A split that's dated before an earlier record counts as being on that record's day.
-      split_on = recorded[..split_at + 1].map(departure => departure.day).max() else taken.day
-      is_before = (order.find(adults.count) else 9) < (order.find(taken.count) else -1)
-      expect is_before == (adults.day < split_on or at < split_at)
+    if taken.new_tray_id is none { continue }
+    if recorded[..split_at].any(entry => entry.new_tray_id is none and entry.day > taken.day) {
+      return
     }
+  }
+
+  // Splits that follow each other may round in another order.
+  by_day = histories(recorded.sorted_by(entry => entry.day), counts)
+  for tray_id, history in histories(recorded, counts) {
+    expect (history.emerged.units - by_day[tray_id].emerged.units).abs() < 5
   }
 }
