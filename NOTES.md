@@ -15,6 +15,7 @@
 9. Entering larvae or pupae never changes what's learned about the stage that they came in, or an earlier one.
 10. Once a batch is corrected, the service answers as if I had entered it with that count in the first place. No other batch's counts change.
 11. Recording a temperature never changes the degree-days that a tray had before that day.
+12. Adults count as having come out before a split exactly when they're dated on an earlier day, or were recorded before it.
 
 ## Other rules that a user would notice
 Records:

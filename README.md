@@ -71,7 +71,7 @@ Anyone who's signed in may read everything and book experiments. A booking is ch
 | `GET /healthz` | Needs no token |
 
 ## Splitting a tray that has begun to emerge
-The adults that came out before a split are taken off both trays' forecasts, in proportion to their insects, and keep both from being overdue. **Adults count as having come out before a split if they're dated on an earlier day, or were recorded before it.** So record a day's events in the order that they happened.
+The adults that came out before a split are taken off both trays' forecasts, in proportion to their insects, and keep both from being overdue. **Adults count as having come out before a split if they're dated on an earlier day, or were recorded before it.** No other entry changes that. So record a day's events in the order that they happened.
 
 ## Reading a plan
 - `eggs_to_start` has the eggs still to start in each of 26 weeks, and on which days. They're to be kept at the colony's `rearing_celsius`.
@@ -112,7 +112,7 @@ Proved, for every input:
 - **`short`.** A plan's trays, moves and eggs are enough to give every demand its `to_set_aside` less its `short`, all at once and of the right ages. That may take exchanges, so a demand may not get the very `trays` that are listed. `short` is 0 whenever eggs that are started today would be due in time. That it's otherwise no larger than it has to be is only tested, and the search for moves can miss some.
 - **Eggs.** No start is in the past. Each allows for every stage's losses and the margin, unless those leave an egg a chance below 0.0001. With no spread, guessed or learned, a start is the fewest eggs that are expected to give the moths that it's for, before any extra is added for a short week. With a spread, it's only proved that one egg fewer would give fewer moths on some day, and tests check that it's the fewest. Which day is chosen, and how many extra, are only tested.
 - **Larvae and pupae.** A batch that began as larvae or pupae teaches nothing about the survival of that stage, or an earlier one. That it develops like eggs of its age, and teaches the later stages as they would, is only tested.
-- **Splits.** A split shares the adults that have come out of a tray between the two trays, in proportion to their insects, and gives both the same day of last emergence. If both stay in the same incubator, that never adds a moth to any day's forecast. Passing the shares down through several splits, and into each tray's forecast, is only tested. Rounding may lose moths:
+- **Splits.** A split shares the adults that have come out of a tray between the two trays, in proportion to their insects, and gives both the same day of last emergence. If both stay in the same incubator, that never adds a moth to any day's forecast. Which adults came out before a split is only tested, among generated entries on any days. Passing the shares down through several splits, and into each tray's forecast, is only tested. Rounding may lose moths:
   - With no spread, a day loses at most one.
   - With a spread, today loses at most one, and so does any day if no adult has come out yet. For other trays and days, tests check that it's at most one, **or two if the day's moths divide exactly between the trays.**
 

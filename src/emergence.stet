@@ -97,28 +97,31 @@ fn add_tray(edit by_tray: Map<Int, History>, recorded: [Departure], living: Map<
 
   tray_id = recorded[0].tray_id
   tally = Tally.of(by_tray.get(tray_id) else History {}, recorded, living.get(tray_id) else 0)
-  for at, (new_tray_id, history) in tally.split_off {
+  for at, new_tray in tally.split_off {
     invariant every other: Int {
       names(recorded, other) or by_tray.get(other) == (old by_tray).get(other)
     }
 
-    invariant at == 0 or by_tray.get(tally.split_off[at - 1].0) == tally.split_off[at - 1].1
+    invariant at == 0 or by_tray.get(tally.split_off[at - 1].id) == tally.split_off[at - 1].history
 
-    by_tray[new_tray_id] = history
+    by_tray[new_tray.id] = new_tray.history
   }
 
   by_tray[tray_id] = tally.history
 }
 
-// One tray after some of its entries: its insects, its history, and those of the trays split off.
-data Tally { count: Int, history: History, split_off: List<(Int, History)> = [] }
+// A tray that was split off on a day, with so many insects.
+data NewTray { id: Int, day: Date, count: PositiveCount, history: History }
+
+// One tray after some of its entries: its insects, its history, and the trays that were split off.
+data Tally { count: Int, history: History, split_off: List<NewTray> = [] }
 
 fn Tally.of(inherited: History, recorded: [Departure], living: Count) -> Tally {
-  claim every pair in result.split_off { names(recorded, pair.0) }
+  claim every new_tray in result.split_off { names(recorded, new_tray.id) }
   claim if recorded.last() is some(split) and split.new_tray_id is some(new_tray_id) {
-    result.split_off.last() is some((id, moved))
-      and id == new_tray_id
-      and are_shares(result.history, moved, living, split.count)
+    result.split_off.last() is some(moved)
+      and moved.id == new_tray_id
+      and are_shares(result.history, moved.history, living, split.count)
   }
 
   count = living + recorded.sum(departure => departure.count)
@@ -127,40 +130,62 @@ fn Tally.of(inherited: History, recorded: [Departure], living: Count) -> Tally {
 
 fn Tally.after_all(self, ordered: [Departure]) -> Tally {
   claim result.count == @count - ordered.sum(departure => departure.count)
-  claim every pair in result.split_off { @split_off.has(pair) or names(ordered, pair.0) }
+  claim every at, new_tray in result.split_off {
+    @split_off.get(at)?.id == new_tray.id or names(ordered, new_tray.id)
+  }
+
   claim if ordered.last() is some(split) and split.new_tray_id is some(new_tray_id) {
-    result.split_off.last() is some((id, moved))
-      and id == new_tray_id
-      and are_shares(result.history, moved, result.count, split.count)
+    result.split_off.last() is some(moved)
+      and moved.id == new_tray_id
+      and are_shares(result.history, moved.history, result.count, split.count)
   }
 
   var tally = self
-  for departure in ordered {
-    if departure.is_emergence { tally.history.add_adults(departure.count, departure.day) }
-    if departure.new_tray_id is some(new_tray_id) {
-      taken = share_of(tally.history.emerged, departure.count, tally.count)
-      tally.split_off.push((new_tray_id, History { ..tally.history, emerged: taken }))
+  for Departure { day, count, is_emergence, new_tray_id, .. } in ordered {
+    if new_tray_id is some(id) {
+      taken = share_of(tally.history.emerged, count, tally.count)
+      history = History { ..tally.history, emerged: taken }
+      tally.split_off.push(NewTray { id, day, count, history })
       tally.history.emerged -= taken
     } else {
-      tally.history.diary.add(departure, tally.count)
+      tally.history.diary.lose(count, tally.count)
+      if is_emergence { tally.share_adults(count, day, tally.count - count) }
     }
 
-    tally.count -= departure.count
+    tally.count -= count
   }
 
   tally
 }
 
-// A tray's entries go by day, and then as they were recorded. But a split never goes before one
-// that was recorded earlier, or dating it in the past would change the forecast.
-fn in_order(recorded: [Departure]) -> List<Departure> {
-  claim result.sum(departure => departure.count) == recorded.sum(departure => departure.count)
-  claim every departure in result {
-    any original in recorded { departure == Departure { ..original, day: departure.day } }
+// Shares adults between the insects that are `staying` and any that were split off on a later day.
+// There are only such trays if no one order could suit every split.
+fn Tally.share_adults(edit self, count: Count, day: Date, staying: Count) {
+  claim @count == old @count and @split_off.size == (old @split_off).size
+  claim every at, new_tray in @split_off { new_tray.id == (old @split_off)[at].id }
+
+  var adults = Emerged.units(count * 1_000_000)
+  var sharing = staying + @split_off.sum(tray => if day < tray.day { tray.count } else { 0 })
+  for edit tray in @split_off {
+    if tray.day <= day { continue }
+
+    taken = share_of(adults, tray.count, sharing)
+    tray.history.diary.lose(0, tray.count)
+    tray.history.add_adults(taken, day)
+    adults -= taken
+    sharing -= tray.count
   }
 
+  @history.add_adults(adults, day)
+}
+
+// Splits go as they were recorded, and other entries by day. But none of those goes after a split
+// that was recorded later, or dating that in the past would change the forecast.
+fn in_order(recorded: [Departure]) -> List<Departure> {
+  claim result.sum(departure => departure.count) == recorded.sum(departure => departure.count)
+  claim every departure in result { recorded.has(departure) }
   claim if recorded.last() is some(split) and split.new_tray_id is not none {
-    result.last() is some(last) and last == Departure { ..split, day: last.day }
+    result.last() == split
   }
 
   var ordered = List<Departure>()
@@ -168,32 +193,39 @@ fn in_order(recorded: [Departure]) -> List<Departure> {
     invariant ordered.sum(departure => departure.count)
       == recorded[..at].sum(departure => departure.count)
 
-    if next.new_tray_id is none {
-      ordered.insert(ordered.partition_point(earlier => earlier.day <= next.day), next)
-    } else {
-      ordered.push(Departure { ..next, day: max(next.day, ordered.last()?.day else next.day) })
-    }
+    if next.new_tray_id is none { insert_by_day(edit ordered, next) } else { ordered.push(next) }
   }
 
   ordered
 }
 
-fn History.add_adults(edit self, count: Count, day: Date) {
-  @emerged += Emerged.units(count * 1_000_000)
+// Puts an entry after all those that aren't dated later. Splits that follow each other can go in
+// any order, so those of a later day that are just before it make way.
+fn insert_by_day(edit ordered: List<Departure>, next: Departure) {
+  claim ordered.sum(departure => departure.count)
+    == (old ordered).sum(departure => departure.count) + next.count
+  claim every departure in ordered { departure == next or (old ordered).has(departure) }
+
+  at = (ordered.find_last_where(earlier => earlier.day <= next.day) else -1) + 1
+  first_split = (ordered[..at].find_last_where(earlier => earlier.new_tray_id is none) else -1) + 1
+  ordered.insert(at, next)
+  ordered[first_split..at + 1].sort_by(departure => departure.day > next.day)
+}
+
+fn History.add_adults(edit self, adults: Emerged, day: Date) {
+  @emerged += adults
   @last_emerged_on = max(@last_emerged_on else day, day)
+  if @diary.days.last()?.0 != day { @diary.days.push((day, 0)) }
+  @diary.days[@diary.days.size - 1].1 += adults
 }
 
 // Notes insects that have left a tray of `count` for good, after taking its share from any splits.
-fn Diary.add(edit self, departure: Departure, count: Count) {
+fn Diary.lose(edit self, gone: Count, count: Count) {
   if count < @count {
     @days = @days.map(((day, adults)) => (day, share_of(adults, count, @count)))
   }
 
-  @count = count - departure.count
-  if not departure.is_emergence { return }
-
-  if @days.last()?.0 != departure.day { @days.push((departure.day, 0)) }
-  @days[@days.size - 1].1 += Emerged.units(departure.count * 1_000_000)
+  @count = count - gone
 }
 
 // Returns the share that goes with `taken` of a tray's `count` developing insects.

@@ -19,6 +19,15 @@ test "a split of a split takes its share of the adults that its parent inherited
   expect found.get(3) == History { emerged: 5, last_emerged_on: day(2), diary: second }
 }
 
+test "two splits each have a share of adults that the other doesn't" {
+  // The 40 were recorded before tray 3 was split off, and the 30 are dated before tray 2 was.
+  departures = [split(1, 50, 5, 2), emerged(1, 40, 6), split(1, 40, 1, 3), emerged(1, 30, 2)]
+  found = histories(departures, Map.of_pairs([(1, 10)]))
+  expect [1, 2, 3].map(tray_id => found[tray_id].emerged) == [25, 25, 20]
+  expect found[2].diary == Diary { count: 50, days: [(day(2), 25)] }
+  expect [1, 2, 3].map(tray_id => found[tray_id].last_emerged_on) == [day(6), day(2), day(6)]
+}
+
 type FewDays = Int where 0 <= it <= 3
 type Happening = emergence | split | death
 type Handful = Int where 1 <= it <= 30

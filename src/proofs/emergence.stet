@@ -11,9 +11,9 @@ pub proof fn split_keeps_the_adults(inherited: History, recorded: [Departure], l
   spec earlier = recorded[..recorded.size - 1]
   claim if Tally.of(inherited, recorded, living) returns after
       and Tally.of(inherited, earlier, living + recorded[recorded.size - 1].count) returns before {
-    after.split_off.last() is some((_, moved))
+    after.split_off.last() is some(moved)
       and after.split_off[..after.split_off.size - 1] == before.split_off
-      and after.history.emerged.units + moved.emerged.units == before.history.emerged.units
+      and after.history.emerged.units + moved.history.emerged.units == before.history.emerged.units
       and after.history.last_emerged_on == before.history.last_emerged_on
       and after.history.diary == before.history.diary
   }
@@ -46,9 +46,9 @@ proof fn last_step(start: Tally, ordered: [Departure]) {
 
   claim if start.after_all(ordered) returns after
       and start.after_all(ordered[..ordered.size - 1]) returns before {
-    after.split_off.last() is some((_, moved))
+    after.split_off.last() is some(moved)
       and after.split_off[..after.split_off.size - 1] == before.split_off
-      and after.history.emerged.units + moved.emerged.units == before.history.emerged.units
+      and after.history.emerged.units + moved.history.emerged.units == before.history.emerged.units
       and after.history.last_emerged_on == before.history.last_emerged_on
       and after.history.diary == before.history.diary
   }
