@@ -1,7 +1,7 @@
 # Notes
 
 ## Open questions about the spec
-- **What if a batch is corrected to fewer insects than have already left its first tray?** For now that's refused with 409 `too_few`, since the tray would go below zero (rule 1). So if 150 of 200 eggs were split off, the batch can't be corrected to 149 until the split is undone, even though all 200 are alive. The alternative is to take the rest from the trays that were split off, but the ticket says that those keep their counts.
+None.
 
 ## What must always hold
 1. No insect goes missing or is counted twice. A batch's starting count equals its living insects plus those used, dead or transferred out, and no count is below zero.
@@ -29,6 +29,7 @@ Records:
 - A tray takes up one place for as long as anything in it is alive.
 - An entry can be undone unless its insects have since gone elsewhere. A batch can be deleted only if it has no entries.
 - A batch's starting count can be corrected, but not the stage that it began in. The difference goes to its first tray's developing insects, even if it had none left. A batch that was finished then stops teaching the timing until those are recorded too.
+- A correction to fewer insects than have left the first tray gets 409 `too_few`. So if 150 of 200 eggs were split off, the batch can't be corrected to 149 until the split is undone.
 - A correction isn't an entry, and the earlier count isn't kept. It leaves every entry as it is, even a flight that the right count would have had refused for the breeders' sake. Those moths are already gone, so the plan shows the week as short.
 - Breeders and flown moths count as used, so a moth flies once.
 - A flight is dated on its experiment's day, and its moths have to be of that experiment's ages. After that, the booking can't be canceled, or change its day or ages.
@@ -41,7 +42,7 @@ Estimates:
 - A batch that began as eggs in the last two years adds its adults, once nothing in it is still developing. Each needed the mean of its tray's degree-days on the day that it emerged and the day before, by the current settings. Needs are rounded up to a tenth, and one that's `pupa_degree_days` or more from the total is left out as a mistake.
 - With all N in order of need, the kth twentieth of every tray needs what the insect at place N × (2k − 1) / 40, rounded up, did. It's due on the first day that its tray has those degree-days, if the incubator stays as it is, and gives a twentieth of the tray's forecast adults. Each day's moths are rounded down, once, at the end.
 - A tray's `due_on`, a move's `emerge_on` and the timing of eggs go by the tenth twentieth.
-- A batch of larvae or pupae begins with the degree-days of the earlier stages, by the current settings. So changing those stages' degree-days doesn't change its due day.
+- A batch of larvae or pupae begins with the degree-days of the earlier stages, by the current settings. So changing those stages' degree-days doesn't change its due day until timing has been learned, and after that it may.
 - A twentieth isn't counted on if it would take over a year. Nor is a tray that's overdue: its last twentieth is more than three days late, with no emergence in the last three.
 - Adults that have come out are taken off the forecast for today and the days before, and any that are late are expected today. Those that only make up the margin of their own day, or earlier ones, don't lower a later day's forecast. Any more come off the days after today, in proportion.
 - Adults that came early on an earlier day come off today first. So if a tray of 40, 40, 40 and 40 gives 65 on its first day, it shows 33, 33 and 33 that evening, and 20, 40 and 40 the next morning.

@@ -1,4 +1,5 @@
 # Reviews
+The first review's bug, and the second's bugs 1 to 3 and limit 2, have since been fixed. The owner settled bug 4 as it's built. The other limits stand.
 
 ## 2027-01-09, at c8e43fe
 One bug was found. Every input below starts on a new service with the first settings, on a Saturday, with one incubator at 25 °C unless it says otherwise.

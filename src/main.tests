@@ -1020,6 +1020,16 @@ test "adults teach their own tray's heat, by the current settings, for two years
   })
 }
 
+test "once timing has been learned, the larvae's degree-days move the due day of pupae" {
+  with_server(() => {
+    _ = (add_incubator("A", 25), enter("eggs", 100, days_ago: 42))
+    emerge_ago(1, 100, days_ago: 0)
+    expect enter("pupae", 100, days_ago: 0).text_at("trays.0.estimate.due_on") == from_today(20)
+    _ = keeper().patch("/colony", `{"growth":{"larva_degree_days":360}}`)
+    expect keeper().get("/batches/2").text_at("trays.0.estimate.due_on") == from_today(14)
+  })
+}
+
 // ## Emerging day by day
 
 // Returns a tray's moths, with the days until they emerge.
