@@ -1,7 +1,7 @@
 # Notes
 
 ## Open questions about the spec
-None.
+- **Should a booking go without a move where only rounding could cost a breeder?** With a spread, a short week can gain a moth or two from the fractions that its days' forecasts round away, and a booking's split takes some of those fractions. That goes against rule 2, and happened in about one generated lab in 400. For now the move is suggested, since bookings are to get their moves where there's plenty of room. The alternative is to move nothing for a booking from a tray that has a day in a short week.
 
 ## What must always hold
 1. No insect goes missing or is counted twice. A batch's starting count equals its living insects plus those used, dead or transferred out, and no count is below zero.

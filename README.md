@@ -108,7 +108,7 @@ Proved, for every input:
 - **Waiting.** A week's `to_set_aside` is the fewest moths that are expected to leave its `wanted` alive. That allows for the longest that one could wait, if each is caged on the first day that it can be. The chance of living that long is only tested, as is an experiment's `to_set_aside`.
 - **Forecasts.** Each twentieth of a tray is due on the first day that it has the degree-days that it needs. It isn't counted on if that's over a year away, or the tray is overdue. Until adults come out, each day has its twentieths of the expected survivors, rounded down. A tray's days together never have more moths than it has insects, or than it's expected to have left with no margin taken off. Which days lose the adults that have come out, and that no day is left out, are only tested.
 - **No moth twice.** No more moths are assigned from a tray, for any day, than were counted or forecast there. Its moves take no more insects than it has, and those that stay are expected to give all that's assigned from it on each day. So no moth is promised both where it is and from a move.
-- **Moves.** Every move is to a temperature within the colony's limits, and no incubator is sent more trays than it has room for, besides the places that are kept for short weeks. How many are kept is only tested. No tray is moved that's overdue or has begun to emerge. A move's insects are due on the day that it says, and there are enough for the moths that it promises on each day. Choosing a booking's move takes no assigned moth from a week, or from another booking. That a move takes no more insects than it needs is only tested.
+- **Moves.** Every move is to a temperature within the colony's limits, and no incubator is sent more trays than it has room for. No move takes a place once it's kept for a short week, but that the right places are kept is only tested. No tray is moved that's overdue or has begun to emerge. A move's insects are due on the day that it says, and there are enough for the moths that it promises on each day. Choosing a booking's move takes no assigned moth from a week, or from another booking. That a move takes no more insects than it needs is only tested.
 - **`short`.** A plan's trays, moves and eggs are enough to give every demand its `to_set_aside` less its `short`, all at once and of the right ages. That may take exchanges, so a demand may not get the very `trays` that are listed. `short` is 0 whenever eggs that are started today would be due in time. That it's otherwise no larger than it has to be is only tested, and the search for moves can miss some.
 - **Eggs.** No start is in the past. Each allows for every stage's losses and the margin, unless those leave an egg a chance below 0.0001. With no spread, guessed or learned, a start is the fewest eggs that are expected to give the moths that it's for, before any extra is added for a short week. With a spread, it's only proved that one egg fewer would give fewer moths on some day, and tests check that it's the fewest. Which day is chosen, and how many extra, are only tested.
 - **Larvae and pupae.** A batch that began as larvae or pupae teaches nothing about the survival of that stage, or an earlier one. That it develops like eggs of its age, and teaches the later stages as they would, is only tested.
@@ -133,6 +133,6 @@ Only tested:
 - That a corrected batch has the forecasts, learned survival, timing and plan that it would have had if it were entered with that count, against a second service, over generated histories.
 - That a reading only changes the degree-days from its own day until the next reading, over generated readings in any order.
 - Records, corrections and flights that are made at once.
-- Degree-days, the timing and what emerged adults do to a forecast (each against a model), which batches teach the timing, the chance of larvae and pupae, learned survival (with deaths and transfers in any order), roles and retries.
+- Degree-days, the timing and what emerged adults do to a forecast (each against a model), which batches teach the timing, the chance of larvae and pupae, learned survival (with deaths and transfers in any order, and adults against a tally of the days that are over), roles and retries.
 
 test/large_lab.py runs the built server with 1,000 trays and 1,000 experiments, with and without a spread, and checks its plans' JSON against these rules. With 10,000 trays in 40 incubators and 2,000 experiments, a plan took 0.2 to 0.4 s, or 1 to 2 s with a spread and most experiments short. With a margin of 90%, where thousands of trays each have a moth or two to spare, it took 2 to 6 s. Asking that lab for 100,000 breeders a week, with a spread, took 10 s. Showing, adding or correcting a batch reads the whole lab, to learn from it. That took 0.08 s there, and 0.7 s once 10,000 finished batches were added, when a plan took 3 s. test/many_shelves.py runs the server with thousands of incubators, since the search for moves grows with trays times incubators.

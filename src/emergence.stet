@@ -179,8 +179,9 @@ fn Tally.share_adults(edit self, count: Count, day: Date, staying: Count) {
   @history.add_adults(adults, day)
 }
 
-// Splits go as they were recorded, and other entries by day. But none of those goes after a split
-// that was recorded later, or dating that in the past would change the forecast.
+// A tray's entries go by day, and then as they were recorded. But a split goes after all that was
+// recorded before it, or dating it in the past would change the forecast. Only other splits are
+// excepted.
 fn in_order(recorded: [Departure]) -> List<Departure> {
   claim result.sum(departure => departure.count) == recorded.sum(departure => departure.count)
   claim every departure in result { recorded.has(departure) }

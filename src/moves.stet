@@ -84,7 +84,7 @@ pub type Moves {
       and @limits.min_celsius <= @shelves[move.to].celsius <= @limits.max_celsius
   }
 
-  // No incubator is sent more trays than it has room for, besides the places that are kept.
+  // No incubator is sent more trays than it has room for, and the places that are kept stay free.
   claim every at in 0..@shelves.size {
     @list.count(move => move.to == at) + @kept[at]
       <= max(@shelves[at].capacity - @shelves[at].trays, 0)
