@@ -179,9 +179,8 @@ fn Tally.share_adults(edit self, count: Count, day: Date, staying: Count) {
   @history.add_adults(adults, day)
 }
 
-// A tray's entries go by day, and then as they were recorded. But a split goes after all that was
-// recorded before it, or dating it in the past would change the forecast. Only other splits are
-// excepted.
+// A tray's entries go by day, and then as they were recorded. But a split never goes before adults
+// or losses that were recorded earlier, or dating it in the past would change the forecast.
 fn in_order(recorded: [Departure]) -> List<Departure> {
   claim result.sum(departure => departure.count) == recorded.sum(departure => departure.count)
   claim every departure in result { recorded.has(departure) }
@@ -190,10 +189,7 @@ fn in_order(recorded: [Departure]) -> List<Departure> {
   }
 
   var ordered = List<Departure>()
-  for at, next in recorded {
-    invariant ordered.sum(departure => departure.count)
-      == recorded[..at].sum(departure => departure.count)
-
+  for next in recorded {
     if next.new_tray_id is none { insert_by_day(edit ordered, next) } else { ordered.push(next) }
   }
 
