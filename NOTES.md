@@ -1,8 +1,5 @@
 # Notes
 
-## Open questions about the spec
-- **Should a booking go without a move where only rounding could cost a breeder?** With a spread, a short week can gain a moth or two from the fractions that its days' forecasts round away, and a booking's split takes some of those fractions. That goes against rule 2, and happened in about one generated lab in 400. For now the move is suggested, since bookings are to get their moves where there's plenty of room. The alternative is to move nothing for a booking from a tray that has a day in a short week.
-
 ## What must always hold
 1. No insect goes missing or is counted twice. A batch's starting count equals its living insects plus those used, dead or transferred out, and no count is below zero.
 2. No booking costs the colony a breeder, today or later, by its move or by a flight that's recorded on its day. Breeders are reserved before any experiment is served. README.md gives the limits.
@@ -77,5 +74,6 @@ Plans:
 - Where more insects would cost a booking about as many moths as they'd give it, a large split may be a moth or two from the best.
 - While a week is short of breeders and it's too late for its eggs, a later plan may move insects for it. So twice what it lacks is held back from experiments, out of each tray that any incubator within the limits could steer into that week, even one that's full today. Trays that develop alike count as one. Moves and eggs get that many extra, and nothing is held if no experiment is booked.
 - If the twentieths' needs differ, what's held is shared among the tray's days. For each moth that a week lacks, it's one more than the moths that it could take to get one into that week, in the coolest incubator within the limits. That's three if at least half of a tray is sure to emerge in the week that it's due in. Each such week adds 20 for rounding, and a move for an experiment leaves 21 more in such a tray. That larger hold is the usual extra, even where it doubles the extra eggs. A split that would give a week only part of what it lacks, at a worse rate than that, isn't suggested.
+- A booking gets its move even where rounding may cost a short week a breeder or two. README.md gives that limit.
 - Where an incubator has fewer places than are kept for short weeks, a booking can't even share a move that's made for the breeders, since its moths could be there for longer.
 - A tray that has begun to emerge is never suggested for a move, and the place that a move frees isn't offered to another in the same plan.
