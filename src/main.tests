@@ -66,6 +66,17 @@ test "only keepers hand out tokens, and a new token ends the last one" {
   })
 }
 
+test "a repeated request for a token gives a new one, even with the same key" {
+  on_saturday(() => {
+    _ = keeper().post("/accounts", `{"name":"ann","role":"researcher"}`)
+    client = keeper().with_header("idempotency-key", "k")
+    (first, second) = (client.post("/accounts/2/token", ""), client.post("/accounts/2/token", ""))
+    expect first.status() == 201 and second.status() == 201
+    expect with_token("ann", first.text_at("token")).get("/colony").status() == 401
+    expect with_token("ann", second.text_at("token")).get("/colony").status() == 200
+  })
+}
+
 // ## Incubators
 
 fn add_incubator(name: Str, celsius: Int, capacity: Int = 10) -> Int {
@@ -138,6 +149,21 @@ test "collected eggs start a batch in one tray" {
     expect keeper().post("/batches", `{"eggs":5,"incubator_id":2}`).status() == 404
     expect keeper().get("/batches").json_at("items")
       == `[{"id":1,"collected_on":"2027-03-01","eggs":100,"living":100}]`
+  })
+}
+
+test "batches are listed a hundred at a time, newest first" {
+  on_saturday(() => {
+    _ = add_incubator("A", 25, capacity: 20)
+    for _ in 0..101 { _ = enter("eggs", 10, days_ago: 0) }
+
+    first = json.parse(keeper().get("/batches").body)
+    expect first.at("items").items().map(batch => batch.at("id").int())
+      == List.filled_by(100, at => 101 - at)
+
+    rest = json.parse(keeper().get("/batches?after={first.at("next").text()}").body)
+    expect rest.at("items").items().map(batch => batch.at("id").int()) == [1]
+    expect rest.at("next").opt_text() is none
   })
 }
 
@@ -439,6 +465,22 @@ test "each tray's estimate follows its own temperatures, and its parent's before
 
     expect estimate(1, 0).contains(`"degree_days":130.0`)
     expect estimate(1, 1).contains(`"degree_days":110.0`)
+  })
+}
+
+test "a move that's recorded late doesn't take along a tray that was split off afterwards" {
+  on_saturday(() => {
+    _ = (add_incubator("A", 25, capacity: 20), add_incubator("B", 18))
+    _ = enter("eggs", 200, days_ago: 30)
+    split(1, 100, days_ago: 20)
+    _ = move(1, 2, from_today(-25))
+
+    batch = keeper().get("/batches/1")
+    for (at, incubator_id, degree_days, due_in) in [(0, 2, "275.0", 45), (1, 1, "415.0", 15)] {
+      expect batch.int_at("trays.{at}.incubator_id") == incubator_id
+      expect batch.json_at("trays.{at}.estimate.degree_days") == degree_days
+      expect batch.text_at("trays.{at}.estimate.due_on") == from_today(due_in)
+    }
   })
 }
 
@@ -1020,6 +1062,19 @@ test "adults teach their own tray's heat, by the current settings, for two years
   })
 }
 
+test "correcting an incubator's first temperature changes the timing that it taught" {
+  on_saturday(() => {
+    _ = (add_incubator("A", 25, capacity: 20), enter("eggs", 100, days_ago: 42))
+    emerge(1, 100)
+    expect enter("eggs", 100, days_ago: 0).text_at("trays.0.estimate.due_on") == from_today(42)
+    expect has_timing(100, [("622.5", 17), ("630.0", 3)])
+
+    _ = keeper().patch("/incubators/1", `{"first_celsius":24}`)
+    expect has_timing(100, [("581.0", 17), ("630.0", 3)])
+    expect keeper().get("/batches/2").text_at("trays.0.estimate.due_on") == from_today(39)
+  })
+}
+
 test "once timing has been learned, the larvae's degree-days move the due day of pupae" {
   with_server(() => {
     _ = (add_incubator("A", 25), enter("eggs", 100, days_ago: 42))
@@ -1272,6 +1327,21 @@ test "the plan says how many eggs to start for an experiment, and assigns them o
   })
 }
 
+test "eggs that are kept cooler than the rearing temperature are asked for again" {
+  on_saturday(() => {
+    _ = add_incubator("A", 22, capacity: 20)
+    book_ages(30, 2, 4, in_days: 45)
+    todays_eggs = `[{"day":"2027-03-06","eggs":164}]`
+    expect plan().json_at("eggs_to_start.0.days") == todays_eggs
+
+    _ = enter("eggs", 164, days_ago: 0)
+    expect emergence(1) == [(53, 79)]
+    expect plan().json_at("eggs_to_start.0.days") == todays_eggs
+    expect plan().int_at("experiments.0.assigned") == 0
+      and plan().int_at("experiments.0.short") == 0
+  })
+}
+
 test "poor survival in one batch raises the eggs for the next" {
   with_server(() => {
     tray = collect(180, add_incubator("A", 25), "2027-02-24")
@@ -1303,6 +1373,18 @@ test "only the breeders that were caged since Monday count for this week" {
     expect planned.int_at("breeders.0.wanted") == 15
       and planned.int_at("breeders.0.to_set_aside") == 16
     expect planned.int_at("breeders.1.wanted") == 20
+  })
+}
+
+test "breeders of any age count for the week, though the plan doesn't assign them" {
+  on_saturday(() => {
+    _ = (add_incubator("A", 25, capacity: 20), enter("pupae", 20, days_ago: 60))
+    emerge(1, 20, days_ago: 40)
+    expect plan().int_at("breeders.0.assigned") == 0 and plan().int_at("breeders.0.short") == 21
+
+    caged = json.object().put("count", 20).put("emerged_on", from_today(-40))
+    expect record(1, "breeders", caged.finish()).status() == 201
+    expect plan().int_at("breeders.0.wanted") == 0 and plan().int_at("breeders.0.short") == 0
   })
 }
 
@@ -2025,6 +2107,22 @@ test "a flight is on its experiment's day, with moths of its ages, and then the 
     expect keeper().patch("/experiments/1", `{"ages":{"min_age":4}}`).text_at("code")
       == "already_flown"
     expect keeper().delete("/experiments/1").text_at("code") == "already_flown"
+  })
+}
+
+test "a booking can be canceled once its flight is undone" {
+  on_saturday(() => {
+    _ = (add_incubator("A", 25, capacity: 20), enter("pupae", 100, days_ago: 22))
+    emerge(1, 100, days_ago: 2)
+    book_ages(30, 2, 4, in_days: 0)
+    flight = json.object().put("experiment_id", 1).put("count", 30)
+    entry = record(1, "flights", flight.put("emerged_on", from_today(-2)).finish())
+    refused = keeper().delete("/experiments/1")
+    expect refused.status() == 409 and refused.text_at("code") == "already_flown"
+
+    expect keeper().delete("/entries/{entry.int_at("id")}").status() == 204
+    expect keeper().get("/experiments/1").int_at("flown") == 0 and counts(1) == [100, 0, 0, 0]
+    expect keeper().delete("/experiments/1").status() == 204
   })
 }
 
