@@ -36,9 +36,10 @@ fn on_saturday(scene: fn()) {
   })
 }
 
-fn from_saturday(days: Int) -> Text { "{fixtures.day(5 + days)}" }
-
-fn from_today(days: Int) -> Text { "{calendar.after(lab_today(), days)}" }
+// These three go by the scene's clock, so they follow any days that it has skipped.
+fn today() -> Text { in_days(0) }
+fn days_ago(days: Int) -> Text { in_days(-days) }
+fn in_days(days: Int) -> Text { "{calendar.after(lab_today(), days)}" }
 
 fn lab_today() -> Date { zone.Zone.new_utc().to_local(Clock.now()).date }
 
@@ -472,14 +473,14 @@ test "a move that's recorded late doesn't take along a tray that was split off a
   on_saturday(() => {
     _ = (add_incubator("A", 25, capacity: 20), add_incubator("B", 18))
     _ = enter("eggs", 200, days_ago: 30)
-    split(1, 100, days_ago: 20)
-    _ = move(1, 2, from_today(-25))
+    split(1, 100, days_ago(20))
+    _ = move(1, 2, days_ago(25))
 
     batch = keeper().get("/batches/1")
     for (at, incubator_id, degree_days, due_in) in [(0, 2, "275.0", 45), (1, 1, "415.0", 15)] {
       expect batch.int_at("trays.{at}.incubator_id") == incubator_id
       expect batch.json_at("trays.{at}.estimate.degree_days") == degree_days
-      expect batch.text_at("trays.{at}.estimate.due_on") == from_today(due_in)
+      expect batch.text_at("trays.{at}.estimate.due_on") == in_days(due_in)
     }
   })
 }
@@ -495,8 +496,8 @@ test "a tray is due by its incubator's latest temperature" {
   })
 }
 
-fn record_celsius(celsius: Int, days_ago: Int) {
-  body = json.object().put("celsius", celsius).put("day", from_today(-days_ago))
+fn record_celsius(celsius: Int, day: Str) {
+  body = json.object().put("celsius", celsius).put("day", day)
   expect keeper().post("/incubators/1/temperatures", body.finish()).status() == 201
 }
 
@@ -505,14 +506,14 @@ fn has_pupae(degree_days: Int, due_in: Int) -> Bool {
   shown = json.parse(whole_estimate(1))
   shown.at("stage").text() == "pupa"
     and shown.at("degree_days").json() == "{degree_days}.0"
-    and shown.at("due_on").text() == from_today(due_in)
+    and shown.at("due_on").text() == in_days(due_in)
 }
 
 test "a reading for yesterday's power cut only takes yesterday's heat" {
   on_saturday(() => {
     _ = (add_incubator("A", 25), enter("eggs", 200, days_ago: 30))
     expect has_pupae(450, due_in: 12)
-    record_celsius(5, days_ago: 1)
+    record_celsius(5, days_ago(1))
     expect has_pupae(435, due_in: 13)
     expect keeper().get("/incubators").json_at("items.0.celsius") == "25.0"
     expect keeper().get("/incubators").json_at("items.0.first_celsius") == "25.0"
@@ -522,7 +523,7 @@ test "a reading for yesterday's power cut only takes yesterday's heat" {
 test "a reading for the day that an incubator was added leaves the days before, which a keeper corrects" {
   on_saturday(() => {
     _ = (add_incubator("A", 25), enter("eggs", 200, days_ago: 30))
-    record_celsius(18, days_ago: 0)
+    record_celsius(18, today())
     expect has_pupae(450, due_in: 23)
 
     corrected = keeper().patch("/incubators/1", `{"first_celsius":22}`)
@@ -567,11 +568,11 @@ test "a reading only changes the heat from its own day until the next reading" (
 
     // These are by days ago. Adding the incubator gave it today's reading.
     var temperatures = List<Int>.filled(9, added_at), read_on = Set<Int>.of([0])
-    for (days_ago, celsius) in readings {
-      record_celsius(celsius, days_ago)
-      read_on.add(days_ago)
-      for day in reverse 0..days_ago + 1 {
-        if day < days_ago and read_on.has(day) { break }
+    for (ago, celsius) in readings {
+      record_celsius(celsius, days_ago(ago))
+      read_on.add(ago)
+      for day in reverse 0..ago + 1 {
+        if day < ago and read_on.has(day) { break }
         temperatures[day] = celsius
       }
 
@@ -703,13 +704,13 @@ fn has_adult_days(survived: Int, died: Int, rate: Str) -> Bool {
 test "adults that die are gone at once, but are only learned from once that day is over" {
   on_saturday(() => {
     _ = (add_incubator("A", 25, capacity: 20), enter("pupae", 220, days_ago: 20))
-    emerge(1, 200)
+    emerge(1, 200, today())
     book_ages(30, 2, 4, in_days: 45)
-    dead = json.object().put("count", 10).put("stage", "adult").put("emerged_on", from_today(0))
+    dead = json.object().put("count", 10).put("stage", "adult").put("emerged_on", today())
     _ = record(1, "deaths", dead.finish())
     expect counts(1) == [210, 0, 10, 0] and has_adult_days(0, 0, "0.9800")
     expect plan().int_at("experiments.0.to_set_aside") == 33
-    expect plan().text_at("eggs_to_start.0.days.0.day") == from_today(0)
+    expect plan().text_at("eggs_to_start.0.days.0.day") == today()
     expect plan().int_at("eggs_to_start.0.days.0.eggs") == 164
 
     skip_days(1)
@@ -734,17 +735,17 @@ test "adults teach one outcome for each day that they lived through or died on, 
     _ = (add_incubator("A", 25), enter("pupae", 60, days_ago: 20))
     var survived = 0, died = 0
     for Life { count, emerged_ago, end, days_later } in lives {
-      emerge(1, count, emerged_ago)
+      emerge(1, count, days_ago(emerged_ago))
       ended_ago = max(emerged_ago - days_later, 0)
-      var body = json.object().put("count", count).put("emerged_on", from_today(-emerged_ago))
+      var body = json.object().put("count", count).put("emerged_on", days_ago(emerged_ago))
       if end != :breeders { body = body.put("stage", "adult") }
       if end != :still_alive {
-        expect record(1, end.name, body.put("day", from_today(-ended_ago)).finish()).status() == 201
+        expect record(1, end.name, body.put("day", days_ago(ended_ago)).finish()).status() == 201
       }
 
-      for days_ago in 1..emerged_ago + 1 {
-        if end == :still_alive or days_ago > ended_ago { survived += count }
-        if end == :deaths and days_ago == ended_ago { died += count }
+      for ago in 1..emerged_ago + 1 {
+        if end == :still_alive or ago > ended_ago { survived += count }
+        if end == :deaths and ago == ended_ago { died += count }
       }
     }
 
@@ -765,7 +766,7 @@ test "a batch is forgotten after two years" {
 
 // Puts a batch in incubator 1. `field` is "eggs", "larvae" or "pupae".
 fn enter(field: Str, count: Int, days_ago: Int) -> Reply {
-  body = json.object().put(field, count).put("day", from_today(-days_ago))
+  body = json.object().put(field, count).put("day", in_days(-days_ago))
   keeper().post("/batches", body.put("incubator_id", 1).finish())
 }
 
@@ -892,10 +893,10 @@ data Event { deed: Deed, tray: u8, is_pupa: Bool, count: Handful, percent: Perce
 type Percent = Int where 0 <= it <= 100
 
 // Records what it can of a history, in the batch whose first tray this is. Returns each status.
-fn record_history(first_tray: Int, stage: LaterStage, days_ago: Int, events: [Event]) -> List<Int> {
+fn record_history(first_tray: Int, stage: LaterStage, days_old: Int, events: [Event]) -> List<Int> {
   var tray_ids: List<Int> = [first_tray], statuses = List<Int>()
   for Event { deed, tray, is_pupa, count, percent } in events {
-    day = "{fixtures.day(days_ago * percent / 100 - days_ago)}"
+    day = days_ago(days_old - days_old * percent / 100)
     (dated, counted) = (json.object().put("day", day), json.object().put("count", count))
     staged = counted.put("stage", if is_pupa { "pupa" } else { stage.name })
     (what, body) = match deed {
@@ -903,11 +904,9 @@ fn record_history(first_tray: Int, stage: LaterStage, days_ago: Int, events: [Ev
       :split => ("splits", dated.put("count", count * 3))
       :death => ("deaths", staged.put("day", day))
       :transfer => ("transfers", staged.put("day", day))
-      :emergence => ("emergences", counted.put("day", "{fixtures.day(-min(days_ago, 2))}"))
-      :adult_death => (
-        "deaths",
-        counted.put("stage", "adult").put("emerged_on", "{fixtures.day(-min(days_ago, 2))}"),
-      )
+      :emergence => ("emergences", counted.put("day", days_ago(min(days_old, 2))))
+      :adult_death =>
+        ("deaths", counted.put("stage", "adult").put("emerged_on", days_ago(min(days_old, 2))))
     }
 
     reply = record(tray_ids[Int(tray) % tray_ids.size], what, body.finish())
@@ -947,7 +946,7 @@ fn outcomes() -> List<Int> {
 
 test "larvae or pupae develop as eggs of their age would, and teach just the later stages" (
   stage: LaterStage,
-  days_ago: DaysSince,
+  days_old: DaysSince,
   events: [Event; 6],
   is_finished: Bool,
 ) {
@@ -960,15 +959,15 @@ test "larvae or pupae develop as eggs of their age would, and teach just the lat
   with_server(() => {
     _ = (add_incubator("A", 25), add_incubator("B", 20))
     statuses =
-      record_history(enter(field, 100, days_ago).int_at("trays.0.id"), stage, days_ago, events)
+      record_history(enter(field, 100, days_old).int_at("trays.0.id"), stage, days_old, events)
     estimated = estimates(1).map(shown => shown.map(without_emergence))
     if is_finished { finish_batch(1) }
     taught = outcomes()
     expect taught[..untaught].all(count => count == 0)
 
     // The same happens to a batch of eggs, which adds as much again to the later stages.
-    twin = enter("eggs", 100, days_ago + days_before).int_at("trays.0.id")
-    expect record_history(twin, stage, days_ago, events) == statuses
+    twin = enter("eggs", 100, days_old + days_before).int_at("trays.0.id")
+    expect record_history(twin, stage, days_old, events) == statuses
     expect estimates(2).map(shown => shown.map(without_emergence)) == estimated
     if is_finished { finish_batch(2) } else { expect estimates(2) == estimates(1) }
     expect outcomes()[untaught..] == taught[untaught..].map(count => count * 2)
@@ -1007,25 +1006,22 @@ test "the timing starts as the keeper's guess, whose spread has to fit in the pu
   })
 }
 
-// Records adults in a batch that was entered with `enter`.
-fn emerge_ago(tray_id: Int, count: Int, days_ago: Int) {
-  body = json.object().put("count", count).put("day", "{fixtures.day(-days_ago)}")
-  expect record(tray_id, "emergences", body.finish()).status() == 201
-}
-
 test "a batch of eggs teaches the timing once nothing in it is developing" {
   with_server(() => {
     _ = (add_incubator("A", 25), enter("eggs", 100, days_ago: 50))
-    for (count, days_old) in [(20, 44), (40, 45), (20, 46)] { emerge_ago(1, count, 50 - days_old) }
+    for (count, days_old) in [(20, 44), (40, 45), (20, 46)] {
+      emerge(1, count, days_ago(50 - days_old))
+    }
+
     expect has_timing(0, [("630.0", 20)])
 
     _ = record(1, "deaths", `{"count":20,"stage":"pupa"}`)
     expect has_timing(80, [("630.0", 4), ("652.5", 4), ("667.5", 8), ("682.5", 4)])
-    expect enter("eggs", 100, days_ago: 0).text_at("trays.0.estimate.due_on") == from_today(45)
+    expect enter("eggs", 100, days_ago: 0).text_at("trays.0.estimate.due_on") == in_days(45)
 
     expect keeper().delete("/entries/4").status() == 204
     expect has_timing(0, [("630.0", 20)])
-    expect keeper().get("/batches/2").text_at("trays.0.estimate.due_on") == from_today(42)
+    expect keeper().get("/batches/2").text_at("trays.0.estimate.due_on") == in_days(42)
   })
 }
 
@@ -1036,8 +1032,8 @@ test "the timing isn't learned from larvae, or from adults that are far too earl
       enter("larvae", 100, days_ago: 50),
       enter("eggs", 100, days_ago: 70),
     )
-    for (tray, count, days_ago) in [(1, 100, 5), (2, 50, 60), (2, 50, 7)] {
-      emerge_ago(tray, count, days_ago)
+    for (tray, count, ago) in [(1, 100, 5), (2, 50, 60), (2, 50, 7)] {
+      emerge(tray, count, days_ago(ago))
     }
 
     expect has_timing(0, [("630.0", 20)])
@@ -1048,11 +1044,11 @@ test "adults teach their own tray's heat, by the current settings, for two years
   with_server(() => {
     _ = (add_incubator("A", 25), add_incubator("B", 20), enter("eggs", 20, days_ago: 730))
     _ = record(1, "splits", `{"count":10,"incubator_id":2,"day":"2025-04-10"}`)
-    emerge_ago(1, 10, 730 - 44)
+    emerge(1, 10, days_ago(730 - 44))
     expect has_timing(0, [("630.0", 20)])
 
     // The new tray had 40 days in A, and then 4 in B.
-    emerge_ago(2, 10, 730 - 44)
+    emerge(2, 10, days_ago(730 - 44))
     expect has_timing(20, [("630.0", 10), ("635.0", 5), ("652.5", 5)])
     _ = keeper().patch("/colony", `{"growth":{"base_celsius":11}}`)
     expect has_timing(20, [("591.5", 5), ("609.0", 5), ("630.0", 10)])
@@ -1065,23 +1061,23 @@ test "adults teach their own tray's heat, by the current settings, for two years
 test "correcting an incubator's first temperature changes the timing that it taught" {
   on_saturday(() => {
     _ = (add_incubator("A", 25, capacity: 20), enter("eggs", 100, days_ago: 42))
-    emerge(1, 100)
-    expect enter("eggs", 100, days_ago: 0).text_at("trays.0.estimate.due_on") == from_today(42)
+    emerge(1, 100, today())
+    expect enter("eggs", 100, days_ago: 0).text_at("trays.0.estimate.due_on") == in_days(42)
     expect has_timing(100, [("622.5", 17), ("630.0", 3)])
 
     _ = keeper().patch("/incubators/1", `{"first_celsius":24}`)
     expect has_timing(100, [("581.0", 17), ("630.0", 3)])
-    expect keeper().get("/batches/2").text_at("trays.0.estimate.due_on") == from_today(39)
+    expect keeper().get("/batches/2").text_at("trays.0.estimate.due_on") == in_days(39)
   })
 }
 
 test "once timing has been learned, the larvae's degree-days move the due day of pupae" {
   with_server(() => {
     _ = (add_incubator("A", 25), enter("eggs", 100, days_ago: 42))
-    emerge_ago(1, 100, days_ago: 0)
-    expect enter("pupae", 100, days_ago: 0).text_at("trays.0.estimate.due_on") == from_today(20)
+    emerge(1, 100, today())
+    expect enter("pupae", 100, days_ago: 0).text_at("trays.0.estimate.due_on") == in_days(20)
     _ = keeper().patch("/colony", `{"growth":{"larva_degree_days":360}}`)
-    expect keeper().get("/batches/2").text_at("trays.0.estimate.due_on") == from_today(14)
+    expect keeper().get("/batches/2").text_at("trays.0.estimate.due_on") == in_days(14)
   })
 }
 
@@ -1099,7 +1095,7 @@ test "a tray emerges over several days, and a split shares each of them" {
   with_server(() => {
     set_spread()
     _ = add_incubator("A", 25)
-    expect enter("pupae", 200, days_ago: 10).text_at("trays.0.estimate.due_on") == from_today(10)
+    expect enter("pupae", 200, days_ago: 10).text_at("trays.0.estimate.due_on") == in_days(10)
     expect emergence(1) == [(9, 40), (10, 40), (11, 40), (12, 40)]
 
     _ = record(1, "splits", `{"count":50}`)
@@ -1120,7 +1116,7 @@ fn on_sunday(scene: fn()) {
 }
 
 fn book_ages(moths: Int, min_age: Int, max_age: Int, in_days: Int) {
-  body = json.object().put("title", "Flight").put("day", from_today(in_days)).put("moths", moths)
+  body = json.object().put("title", "Flight").put("day", days_ago(-in_days)).put("moths", moths)
   ages = json.object().put("min_age", min_age).put("max_age", max_age)
   expect keeper().post("/experiments", body.object("ages", ages).finish()).status() == 201
 }
@@ -1159,7 +1155,7 @@ test "a move takes just enough for the moths of the right age" {
 // Records all the eggs that the plan asks for today, as one batch.
 fn start_todays_eggs() {
   due = json.parse(plan().body).at("eggs_to_start").item(0).at("days").item(0)
-  expect due.at("day").text() == from_today(0)
+  expect due.at("day").text() == today()
   _ = enter("eggs", due.at("eggs").int(), days_ago: 0)
 }
 
@@ -1200,11 +1196,11 @@ test "adults that only make up the margin don't lower a later day, and any more 
     set_spread()
     _ = (add_incubator("A", 25), enter("pupae", 200, days_ago: 20))
     expect emergence(1) == [(0, 81), (1, 40), (2, 40)]
-    emerge_ago(1, 45, 1)
+    emerge(1, 45, days_ago(1))
     expect emergence(1) == [(0, 40), (1, 40), (2, 40)]
-    emerge_ago(1, 45, 0)
+    emerge(1, 45, today())
     expect emergence(1) == [(1, 40), (2, 40)]
-    emerge_ago(1, 20, 0)
+    emerge(1, 20, today())
     expect emergence(1) == [(1, 30), (2, 30)]
 
     _ = record(1, "splits", `{"count":30}`)
@@ -1379,10 +1375,10 @@ test "only the breeders that were caged since Monday count for this week" {
 test "breeders of any age count for the week, though the plan doesn't assign them" {
   on_saturday(() => {
     _ = (add_incubator("A", 25, capacity: 20), enter("pupae", 20, days_ago: 60))
-    emerge(1, 20, days_ago: 40)
+    emerge(1, 20, days_ago(40))
     expect plan().int_at("breeders.0.assigned") == 0 and plan().int_at("breeders.0.short") == 21
 
-    caged = json.object().put("count", 20).put("emerged_on", from_today(-40))
+    caged = json.object().put("count", 20).put("emerged_on", days_ago(40))
     expect record(1, "breeders", caged.finish()).status() == 201
     expect plan().int_at("breeders.0.wanted") == 0 and plan().int_at("breeders.0.short") == 0
   })
@@ -1627,8 +1623,8 @@ fn follow_plan() {
 // the breeders of the week that begins on that day.
 fn set_up_early_larvae(room: Int) {
   _ = (add_incubator("A", 25, capacity: 12), add_incubator("B", 22, capacity: room))
-  _ = collect(85, 1, from_saturday(-13))
-  _ = book(keeper(), from_saturday(39), 30)
+  _ = collect(85, 1, days_ago(13))
+  _ = book(keeper(), in_days(39), 30)
 }
 
 // Returns the experiment's shortfall, and then those of three weeks' breeders.
@@ -1636,7 +1632,7 @@ fn shortfalls() -> List<Int> {
   planned = json.parse(plan().body)
   var found: List<Int> = [planned.at("experiments").item(0).at("short").int()]
   for week in planned.at("breeders").items() {
-    if [30, 37, 44].any(days => week.at("week_of").text() == from_saturday(days)) {
+    if ["2027-04-05", "2027-04-12", "2027-04-19"].has(week.at("week_of").text()) {
       found.push(week.at("short").int())
     }
   }
@@ -1665,7 +1661,7 @@ test "a keeper who has made the move is still told to start all the eggs that it
     set_up_early_larvae(1)
     _ = record(1, "splits", `{"count":47,"incubator_id":2}`)
     expect shortfalls() == [0, 0, 0, 0] and plan().int_at("eggs_to_start.0.eggs") == 80
-    _ = collect(40, 1, from_saturday(0))
+    _ = collect(40, 1, today())
     expect shortfalls() == [0, 0, 0, 0] and plan().int_at("eggs_to_start.0.eggs") == 40
   })
 }
@@ -1674,24 +1670,20 @@ test "a keeper who has made the move is still told to start all the eggs that it
 
 // Tray 1 has 100 insects at 25 °C, and an experiment would take every moth that they give.
 fn set_up_pupae(days_old: Int) {
-  _ = collect(100, add_incubator("A", 25), from_saturday(-days_old))
+  _ = collect(100, add_incubator("A", 25), days_ago(days_old))
   ages = json.object().put("min_age", 0).put("max_age", 5)
-  body = json.object().put("title", "All").put("day", from_saturday(2)).put("moths", 200)
+  body = json.object().put("title", "All").put("day", in_days(2)).put("moths", 200)
   _ = keeper().post("/experiments", body.object("ages", ages).finish())
 }
 
-fn record_count(tray_id: Int, what: Str, count: Int, days_ago: Int) {
-  body = json.object().put("count", count).put("day", from_saturday(-days_ago))
+fn record_count(tray_id: Int, what: Str, count: Int, day: Str) {
+  body = json.object().put("count", count).put("day", day)
   expect record(tray_id, what, body.finish()).status() == 201
 }
 
-fn emerge(tray_id: Int, count: Int, days_ago: Int = 0) {
-  record_count(tray_id, "emergences", count, days_ago)
-}
+fn emerge(tray_id: Int, count: Int, day: Str) { record_count(tray_id, "emergences", count, day) }
 
-fn split(tray_id: Int, count: Int, days_ago: Int = 0) {
-  record_count(tray_id, "splits", count, days_ago)
-}
+fn split(tray_id: Int, count: Int, day: Str) { record_count(tray_id, "splits", count, day) }
 
 // Returns how many moths the plan counts on that haven't emerged yet.
 fn moths_forecast() -> Int {
@@ -1711,9 +1703,9 @@ fn moths_forecast() -> Int {
 test "the pupae that a spent tray leaves aren't counted on in a new tray" {
   on_saturday(() => {
     set_up_pupae(42)
-    emerge(1, 85)
+    emerge(1, 85, today())
     expect moths_forecast() == 0
-    split(1, 15)
+    split(1, 15, today())
     expect moths_forecast() == 0
   })
 }
@@ -1721,9 +1713,9 @@ test "the pupae that a spent tray leaves aren't counted on in a new tray" {
 test "a split shares out what's left of the forecast, and undoing it brings that back" {
   on_saturday(() => {
     set_up_pupae(42)
-    emerge(1, 50)
+    emerge(1, 50, today())
     expect moths_forecast() == 31
-    split(1, 45)
+    split(1, 45, today())
     expect 30 <= moths_forecast() <= 31
     expect keeper().delete("/entries/2").status() == 204
     expect moths_forecast() == 31
@@ -1733,8 +1725,8 @@ test "a split shares out what's left of the forecast, and undoing it brings that
 test "adults that leave a tray don't take any of its history with them" {
   on_saturday(() => {
     set_up_pupae(42)
-    emerge(1, 50)
-    adults = json.object().put("count", 40).put("emerged_on", from_saturday(0))
+    emerge(1, 50, today())
+    adults = json.object().put("count", 40).put("emerged_on", today())
     expect record(1, "splits", adults.finish()).status() == 201
     expect moths_forecast() == 31
   })
@@ -1743,10 +1735,10 @@ test "adults that leave a tray don't take any of its history with them" {
 test "a split of a split allows for the adults of both trays" {
   on_saturday(() => {
     set_up_pupae(42)
-    emerge(1, 30)
-    split(1, 70)
-    emerge(2, 30)
-    split(2, 40)
+    emerge(1, 30, today())
+    split(1, 70, today())
+    emerge(2, 30, today())
+    split(2, 40, today())
     expect 19 <= moths_forecast() <= 21
   })
 }
@@ -1754,8 +1746,8 @@ test "a split of a split allows for the adults of both trays" {
 test "late pupae in a new tray are overdue when they would have been in the old one" {
   on_saturday(() => {
     set_up_pupae(47)
-    emerge(1, 40, days_ago: 1)
-    split(1, 60)
+    emerge(1, 40, days_ago(1))
+    split(1, 60, today())
     expect 40 <= moths_forecast() <= 41 and plan().json_at("overdue_trays") == "[]"
     skip_days(2)
     expect plan().json_at("overdue_trays") == "[]"
@@ -1768,7 +1760,7 @@ test "a split before any adult has emerged keeps the forecast" {
   on_saturday(() => {
     set_up_pupae(42)
     expect moths_forecast() == 81
-    split(1, 40)
+    split(1, 40, today())
     expect 80 <= moths_forecast() <= 81
   })
 }
@@ -1780,9 +1772,9 @@ test "adults came out before a split if they're dated earlier, or were recorded 
 
   on_saturday(() => {
     set_up_pupae(42)
-    if is_split_first { split(1, 15, split_on) }
-    emerge(1, 85, emerged_on)
-    if not is_split_first { split(1, 15, split_on) }
+    if is_split_first { split(1, 15, days_ago(split_on)) }
+    emerge(1, 85, days_ago(emerged_on))
+    if not is_split_first { split(1, 15, days_ago(split_on)) }
     expect moths_forecast() == moths
   })
 }
@@ -1792,10 +1784,10 @@ test "an unrelated entry doesn't make later adults come out before a split" {
   on_saturday(() => {
     _ = (add_incubator("A", 25, capacity: 20), add_incubator("B", 18, capacity: 20))
     _ = enter("pupae", 200, days_ago: 21)
-    into_b = json.object().put("count", 100).put("incubator_id", 2).put("day", from_today(-8))
+    into_b = json.object().put("count", 100).put("incubator_id", 2).put("day", days_ago(8))
     var records: List<(Text, Text)> = [
       ("splits", into_b.finish()),
-      ("emergences", json.object().put("count", 90).put("day", from_today(-1)).finish()),
+      ("emergences", json.object().put("count", 90).put("day", days_ago(1)).finish()),
     ]
 
     records.insert(position, (what, `{"count":1,"stage":"pupa"}`))
@@ -1805,8 +1797,7 @@ test "an unrelated entry doesn't make later adults come out before a split" {
     book_ages(74, 1, 3, in_days: 0)
     book_ages(20, 0, 2, in_days: 5)
     expect provided(0)[0] == 69 and provided(1)[2] == 0
-    flight =
-      json.object().put("experiment_id", 1).put("count", 74).put("emerged_on", from_today(-1))
+    flight = json.object().put("experiment_id", 1).put("count", 74).put("emerged_on", days_ago(1))
     expect record(1, "flights", flight.finish()).text_at("code") == "reserved_for_breeding"
 
     planned = plan()
@@ -1846,7 +1837,7 @@ fn TestTray.record(edit self, what: Str, part: Part, least: Int = 0) -> Reply? {
   if count == 0 { return none }
 
   @developing -= count
-  day = from_saturday(-min(part.days_ago, @days_old))
+  day = days_ago(min(part.days_ago, @days_old))
   var body = json.object().put("count", count).put("day", day)
   if what == "deaths" or what == "transfers" { body = body.put("stage", "pupa") }
   reply = record(@id, what, body.finish())
@@ -2011,11 +2002,11 @@ test "a flight can't take what's held for a short week, even if the incubator fo
   on_saturday(() => {
     _ = (add_incubator("A", 25, capacity: 20), add_incubator("B", 18, capacity: 1))
     _ = enter("pupae", 50, days_ago: 22)
-    emerge(1, 50, days_ago: 2)
-    adults = json.object().put("emerged_on", from_saturday(-2))
+    emerge(1, 50, days_ago(2))
+    adults = json.object().put("emerged_on", days_ago(2))
     expect record(1, "breeders", adults.put("count", 20).finish()).status() == 201
     _ = enter("pupae", 30, days_ago: 17)
-    blocker = json.object().put("pupae", 10).put("incubator_id", 2).put("day", from_saturday(-60))
+    blocker = json.object().put("pupae", 10).put("incubator_id", 2).put("day", days_ago(60))
     expect keeper().post("/batches", blocker.finish()).status() == 201
     book_ages(30, 2, 4, in_days: 0)
     expect plan().int_at("experiments.0.assigned") == 9
@@ -2029,7 +2020,7 @@ test "a flight can't take what's held for a short week, even if the incubator fo
     expect record(1, "flights", flight.put("count", 9).finish()).status() == 201
     _ = record(3, "deaths", `{"count":10,"stage":"pupa"}`)
     expect trays_split_into_b() == [(2, 26)]
-    expect plan().text_at("breeders.2.week_of") == from_saturday(9)
+    expect plan().text_at("breeders.2.week_of") == in_days(9)
     expect plan().int_at("breeders.2.from_moves") == 21 and plan().int_at("breeders.2.short") == 0
   })
 }
@@ -2043,7 +2034,7 @@ fn set_aside_and_short(demand: Str) -> (Int, Int) {
 // These are learned from at once, since their day is over.
 fn record_yesterdays_dead(tray_id: Int, count: Int, emerged_on: Str) {
   body = json.object().put("count", count).put("stage", "adult").put("emerged_on", emerged_on)
-  expect record(tray_id, "deaths", body.put("day", from_today(-1)).finish()).status() == 201
+  expect record(tray_id, "deaths", body.put("day", days_ago(1)).finish()).status() == 201
 }
 
 test "a flight that the plan covered is allowed, after the deaths that it expected" {
@@ -2113,10 +2104,10 @@ test "a flight is on its experiment's day, with moths of its ages, and then the 
 test "a booking can be canceled once its flight is undone" {
   on_saturday(() => {
     _ = (add_incubator("A", 25, capacity: 20), enter("pupae", 100, days_ago: 22))
-    emerge(1, 100, days_ago: 2)
+    emerge(1, 100, days_ago(2))
     book_ages(30, 2, 4, in_days: 0)
     flight = json.object().put("experiment_id", 1).put("count", 30)
-    entry = record(1, "flights", flight.put("emerged_on", from_today(-2)).finish())
+    entry = record(1, "flights", flight.put("emerged_on", days_ago(2)).finish())
     refused = keeper().delete("/experiments/1")
     expect refused.status() == 409 and refused.text_at("code") == "already_flown"
 
@@ -2189,8 +2180,8 @@ test "a corrected count is shown, forecast and planned for at once" {
     expect keeper().get("/batches").json_at("items")
       == `[{"id":1,"collected_on":"2027-02-25","pupae":100,"living":100}]`
     expect emergence(1) == [(10, 81)] and provided() == [35, 0, 74]
-    for (week, in_days) in [(2, 8), (3, 15)] {
-      expect plan().text_at("breeders.{week}.week_of") == from_today(in_days)
+    for (week, days) in [(2, 8), (3, 15)] {
+      expect plan().text_at("breeders.{week}.week_of") == in_days(days)
       expect plan().int_at("breeders.{week}.assigned") == 23
     }
 
@@ -2218,7 +2209,7 @@ test "a correction goes to the first tray, and keeps entries that can still be u
 test "a finished batch that's corrected upward is developing again, and teaches accordingly" {
   with_first_settings(() => {
     _ = enter("eggs", 100, days_ago: 45)
-    dead_eggs = json.object().put("count", 20).put("stage", "egg").put("day", from_today(-41))
+    dead_eggs = json.object().put("count", 20).put("stage", "egg").put("day", days_ago(41))
     _ = (record(1, "deaths", dead_eggs.finish()), record(1, "emergences", `{"count":80}`))
     expect stage_rates()[0] == "0.8000" and keeper().get("/timing").int_at("adults") == 80
 
@@ -2378,7 +2369,7 @@ fn Story.answers(self, entered: Int, right: Int, fewest: Int) -> List<Text> {
     if @has_spread { set_spread() }
     _ = (add_incubator("A", 25), add_incubator("B", 30), enter("eggs", 70, days_ago: 30))
     _ = enter(field, entered, days_ago: @days_old - days_before)
-    _ = move(2, 2, from_saturday(-2))
+    _ = move(2, 2, days_ago(2))
     book_ages(150, 0, 5, in_days: 2)
 
     var made: List<TestTray> = [TestTray { id: 2, developing: fewest, days_old: 5 }]
@@ -2520,12 +2511,11 @@ fn trays_split_into_b() -> List<(Int, Int)> {
 
 // Records the adults that are forecast for today, and their trays' other pupae as dead.
 fn emerge_as_forecast() {
-  today = from_today(0)
   for listed in json.parse(keeper().get("/batches").body).at("items").items() {
     batch = json.parse(keeper().get("/batches/{listed.at("id").int()}").body)
     for tray in batch.at("trays").items() {
       due = tray.at("estimate").at("emergence").item(0)
-      if due.at("day").opt_text() != today { continue }
+      if due.at("day").opt_text() != today() { continue }
 
       (id, moths) = (tray.at("id").int(), due.at("moths").int())
       dead = json.object().put("count", tray.at("developing").int() - moths).put("stage", "pupa")
@@ -2560,7 +2550,7 @@ test "a booking's move leaves the place that the breeders will need in five days
       }
     }
 
-    expect plan().text_at("breeders.0.week_of") == from_saturday(23)
+    expect plan().text_at("breeders.0.week_of") == "2027-03-29"
     expect plan().int_at("breeders.0.wanted") == 0
     expect keeper().get("/experiments/1").int_at("flown") == if b_room == 1 { 0 } else { 20 }
   })
