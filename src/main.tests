@@ -128,11 +128,15 @@ test "the day is that of the lab's time zone" {
 
 // ## Batches and trays
 
-// Returns the id of the new batch's tray.
-fn collect(eggs: Int, incubator_id: Int, day: Str = "2027-03-01") -> Int {
-  body = json.object().put("eggs", eggs).put("incubator_id", incubator_id).put("day", day)
-  keeper().post("/batches", body.finish()).int_at("trays.0.id")
+// Adds a batch, and returns it as it's shown. `field` is "eggs", "larvae" or "pupae".
+fn enter(field: Str, count: Int, day: Str, incubator_id: Int = 1) -> Reply {
+  body = json.object().put(field, count).put("day", day).put("incubator_id", incubator_id)
+  batch = keeper().post("/batches", body.finish())
+  expect batch.status() == 201
+  batch
 }
+
+fn tray_of(new_batch: Reply) -> Int { new_batch.int_at("trays.0.id") }
 
 fn move(tray_id: Int, incubator_id: Int, day: Str) -> Reply {
   body = json.object().put("incubator_id", incubator_id).put("day", day)
@@ -141,7 +145,7 @@ fn move(tray_id: Int, incubator_id: Int, day: Str) -> Reply {
 
 test "collected eggs start a batch in one tray" {
   with_server(() => {
-    _ = collect(100, add_incubator("A", 25))
+    _ = enter("eggs", 100, today(), add_incubator("A", 25))
     batch = add_researcher("ann").get("/batches/1")
     expect batch.int_at("living") == 100 and batch.int_at("trays.0.developing") == 100
     expect keeper().get("/batches/2").status() == 404
@@ -156,7 +160,7 @@ test "collected eggs start a batch in one tray" {
 test "batches are listed a hundred at a time, newest first" {
   on_saturday(() => {
     _ = add_incubator("A", 25, capacity: 20)
-    for _ in 0..101 { _ = enter("eggs", 10, days_ago: 0) }
+    for _ in 0..101 { _ = enter("eggs", 10, today()) }
 
     first = json.parse(keeper().get("/batches").body)
     expect first.at("items").items().map(batch => batch.at("id").int())
@@ -171,7 +175,7 @@ test "batches are listed a hundred at a time, newest first" {
 test "a tray is where its latest move put it, whatever order the moves are recorded in" {
   with_server(() => {
     (a, b, c) = (add_incubator("A", 25), add_incubator("B", 20), add_incubator("C", 28))
-    tray = collect(100, a, "2027-02-20")
+    tray = tray_of(enter("eggs", 100, "2027-02-20", a))
     expect move(tray, b, "2027-02-25").int_at("incubator_id") == b
     expect move(tray, c, "2027-02-22").int_at("incubator_id") == b
     expect move(tray, c, "2027-02-25").int_at("incubator_id") == c
@@ -195,7 +199,7 @@ fn counts(batch_id: Int) -> List<Int> {
 
 test "a batch accounts for every egg" {
   with_server(() => {
-    tray = collect(100, add_incubator("A", 25), "2027-01-15")
+    tray = tray_of(enter("eggs", 100, "2027-01-15", add_incubator("A", 25)))
     _ = record(tray, "deaths", `{"count":10,"stage":"egg"}`)
     _ = record(tray, "transfers", `{"count":20,"stage":"larva"}`)
     _ = record(tray, "emergences", `{"count":30}`)
@@ -213,7 +217,7 @@ test "a batch accounts for every egg" {
 
 test "a record of insects that aren't there is refused" {
   with_server(() => {
-    tray = collect(10, add_incubator("A", 25), "2027-01-15")
+    tray = tray_of(enter("eggs", 10, "2027-01-15", add_incubator("A", 25)))
     _ = record(tray, "emergences", `{"count":4,"day":"2027-02-27"}`)
 
     for (what, body, status) in [
@@ -236,7 +240,7 @@ test "a record of insects that aren't there is refused" {
 test "a split shares a batch between trays, and a refused one leaves no tray behind" {
   with_server(() => {
     (a, b) = (add_incubator("A", 25), add_incubator("B", 20))
-    tray = collect(100, a, "2027-02-20")
+    tray = tray_of(enter("eggs", 100, "2027-02-20", a))
     _ = move(tray, b, "2027-02-25")
     expect record(tray, "splits", `{"count":30,"day":"2027-02-22"}`).int_at("new_tray_id") == 2
     expect record(tray, "splits", `{"count":71}`).text_at("code") == "too_few"
@@ -251,7 +255,7 @@ test "a split shares a batch between trays, and a refused one leaves no tray beh
 test "a split on the day of a move stays in the new incubator" {
   with_server(() => {
     (a, b) = (add_incubator("A", 25), add_incubator("B", 20))
-    tray = collect(100, a, "2027-02-20")
+    tray = tray_of(enter("eggs", 100, "2027-02-20", a))
     _ = (move(tray, b, "2027-03-01"), record(tray, "splits", `{"count":30}`))
     expect keeper().get("/batches/1").int_at("trays.1.incubator_id") == b
   })
@@ -259,7 +263,7 @@ test "a split on the day of a move stays in the new incubator" {
 
 test "mistakes are undone, unless later entries depend on them" {
   with_server(() => {
-    tray = collect(100, add_incubator("A", 25), "2027-01-15")
+    tray = tray_of(enter("eggs", 100, "2027-01-15", add_incubator("A", 25)))
     _ = record(tray, "emergences", `{"count":30}`)
     _ = record(tray, "splits", `{"count":20,"emerged_on":"2027-03-01"}`)
     _ = record(2, "deaths", `{"count":15,"stage":"adult","emerged_on":"2027-03-01"}`)
@@ -313,7 +317,7 @@ test "a batch's counts agree with a plain tally, whatever is recorded, undone or
 ) {
   set_time_limit(120s)
   with_server(() => {
-    var tray_ids: List<Int> = [collect(40, add_incubator("A", 25), "2027-01-15")]
+    var tray_ids: List<Int> = [tray_of(enter("eggs", 40, "2027-01-15", add_incubator("A", 25)))]
     var made = List<Shift>()
     _ = record(1, "emergences", `{"count":20,"day":"2027-02-26"}`)
     var model = Map<Text, Int>()
@@ -381,7 +385,7 @@ fn shown_counts(batch_id: Int) -> Map<Text, Int> {
 
 test "keepers who record at once can't take the same insects" {
   with_server(() => {
-    tray = collect(10, add_incubator("A", 25))
+    tray = tray_of(enter("eggs", 10, today(), add_incubator("A", 25)))
     statuses = tasks.map_index(4, _ => record(tray, "deaths", `{"count":4,"stage":"egg"}`).status())
     expect statuses.sorted() == [201, 201, 409, 409]
     expect counts(1) == [2, 0, 8, 0]
@@ -390,7 +394,7 @@ test "keepers who record at once can't take the same insects" {
 
 test "a retry doesn't count deaths twice, even if a reply is lost" {
   with_server(() => {
-    path = "/trays/{collect(10, add_incubator("A", 25))}/deaths"
+    path = "/trays/{tray_of(enter("eggs", 10, today(), add_incubator("A", 25)))}/deaths"
     (client, body) = (keeper().with_header("idempotency-key", "k"), `{"count":4,"stage":"egg"}`)
     _ = simulate(only: [:lost_reply], () => client.post(path, body))
     expect client.post(path, body).status() == 201
@@ -400,7 +404,7 @@ test "a retry doesn't count deaths twice, even if a reply is lost" {
 
 test "the database itself refuses a batch that doesn't add up" {
   with_server(() => {
-    _ = collect(10, add_incubator("A", 25))
+    _ = enter("eggs", 10, today(), add_incubator("A", 25))
     with db.Pool = db.new_pool(), db.Db = test_db.of_scene() {
       expect db.execute(db.unchecked("update cohort set living = 9")) fails error.Error { .. }
       expect db.execute(db.unchecked("update batch set eggs = 11")) fails error.Error { .. }
@@ -445,7 +449,7 @@ fn estimate(batch_id: Int, tray: Int = 0) -> Text {
 test "each tray's estimate follows its own temperatures, and its parent's before a split" {
   with_server(() => {
     (a, b) = (add_incubator("A", 25), add_incubator("B", 20))
-    tray = collect(100, a, "2027-02-19")
+    tray = tray_of(enter("eggs", 100, "2027-02-19", a))
     _ = record(tray, "splits", `{"count":40,"incubator_id":2,"day":"2027-02-25"}`)
     expect estimate(1, 0)
       == `{"stage":"larva","degree_days":150.0,"due_on":"2027-04-02","is_overdue":false}`
@@ -472,7 +476,7 @@ test "each tray's estimate follows its own temperatures, and its parent's before
 test "a move that's recorded late doesn't take along a tray that was split off afterwards" {
   on_saturday(() => {
     _ = (add_incubator("A", 25, capacity: 20), add_incubator("B", 18))
-    _ = enter("eggs", 200, days_ago: 30)
+    _ = enter("eggs", 200, days_ago(30))
     split(1, 100, days_ago(20))
     _ = move(1, 2, days_ago(25))
 
@@ -487,7 +491,7 @@ test "a move that's recorded late doesn't take along a tray that was split off a
 
 test "a tray is due by its incubator's latest temperature" {
   with_server(() => {
-    _ = collect(100, add_incubator("A", 20), "2027-02-19")
+    _ = enter("eggs", 100, "2027-02-19", add_incubator("A", 20))
     _ = keeper().post("/incubators/1/temperatures", `{"celsius":25,"day":"2027-02-01"}`)
 
     // It has had 150 degree-days, and the other 480 take 48 days at today's 20 °C.
@@ -511,7 +515,7 @@ fn has_pupae(degree_days: Int, due_in: Int) -> Bool {
 
 test "a reading for yesterday's power cut only takes yesterday's heat" {
   on_saturday(() => {
-    _ = (add_incubator("A", 25), enter("eggs", 200, days_ago: 30))
+    _ = (add_incubator("A", 25), enter("eggs", 200, days_ago(30)))
     expect has_pupae(450, due_in: 12)
     record_celsius(5, days_ago(1))
     expect has_pupae(435, due_in: 13)
@@ -522,7 +526,7 @@ test "a reading for yesterday's power cut only takes yesterday's heat" {
 
 test "a reading for the day that an incubator was added leaves the days before, which a keeper corrects" {
   on_saturday(() => {
-    _ = (add_incubator("A", 25), enter("eggs", 200, days_ago: 30))
+    _ = (add_incubator("A", 25), enter("eggs", 200, days_ago(30)))
     record_celsius(18, today())
     expect has_pupae(450, due_in: 23)
 
@@ -564,7 +568,7 @@ test "a reading only changes the heat from its own day until the next reading" (
 ) {
   set_time_limit(120s)
   with_server(() => {
-    _ = (add_incubator("A", added_at), enter("eggs", 10, days_old))
+    _ = (add_incubator("A", added_at), enter("eggs", 10, days_ago(days_old)))
 
     // These are by days ago. Adding the incubator gave it today's reading.
     var temperatures = List<Int>.filled(9, added_at), read_on = Set<Int>.of([0])
@@ -584,12 +588,12 @@ test "a reading only changes the heat from its own day until the next reading" (
 
 test "a tray that's overdue or held in the cold has no date" {
   with_server(() => {
-    tray = collect(100, add_incubator("A", 25), "2027-01-14")
+    tray = tray_of(enter("eggs", 100, "2027-01-14", add_incubator("A", 25)))
     expect estimate(1) == `{"stage":"pupa","degree_days":690.0,"is_overdue":true}`
     _ = record(tray, "emergences", `{"count":1}`)
     expect estimate(1).contains(`"due_on":"2027-03-01"`)
 
-    _ = collect(100, add_incubator("Fridge", 4), "2026-01-01")
+    _ = enter("eggs", 100, "2026-01-01", add_incubator("Fridge", 4))
     expect estimate(2) == `{"stage":"egg","degree_days":0.0,"is_overdue":false}`
   })
 }
@@ -601,7 +605,7 @@ test "survival starts at the keeper's guess, and is learned from the stages that
     expect keeper().get("/survival").json_at("egg_to_adult") == "0.5400"
 
     a = add_incubator("A", 25)
-    finished = collect(180, a, "2027-01-10")
+    finished = tray_of(enter("eggs", 180, "2027-01-10", a))
     _ = record(finished, "deaths", `{"count":90,"stage":"egg"}`)
     _ = record(finished, "deaths", `{"count":30,"stage":"larva"}`)
     _ = record(finished, "transfers", `{"count":10,"stage":"larva"}`)
@@ -615,9 +619,17 @@ test "survival starts at the keeper's guess, and is learned from the stages that
     _ = record(finished, "breeders", `{"count":15,"emerged_on":"2027-02-24","day":"2027-02-26"}`)
 
     // These are larvae, so they only tell of eggs. The next are too young, and the last too old.
-    _ = record(collect(100, a, "2027-02-20"), "deaths", `{"count":10,"stage":"larva"}`)
-    _ = record(collect(100, a), "deaths", `{"count":50,"stage":"egg"}`)
-    _ = record(collect(100, a, "2024-01-01"), "deaths", `{"count":100,"stage":"egg"}`)
+    _ = record(
+      tray_of(enter("eggs", 100, "2027-02-20", a)),
+      "deaths",
+      `{"count":10,"stage":"larva"}`,
+    )
+    _ = record(tray_of(enter("eggs", 100, today(), a)), "deaths", `{"count":50,"stage":"egg"}`)
+    _ = record(
+      tray_of(enter("eggs", 100, "2024-01-01", a)),
+      "deaths",
+      `{"count":100,"stage":"egg"}`,
+    )
 
     learned = keeper().get("/survival")
     expect learned.json_at("evidence.egg") == `{"survived":190,"died":90}`
@@ -633,7 +645,7 @@ test "giving away the larvae that survived doesn't make the stage look deadlier"
   given_away = each(0, 600, 750)
   with_server(() => {
     // These are pupae by now. They did just as the first settings guess.
-    tray = collect(1250, add_incubator("A", 25), "2027-02-04")
+    tray = tray_of(enter("eggs", 1250, "2027-02-04", add_incubator("A", 25)))
     _ = record(tray, "deaths", `{"count":250,"stage":"egg","day":"2027-02-08"}`)
     _ = record(tray, "deaths", `{"count":250,"stage":"larva","day":"2027-02-23"}`)
     if given_away > 0 {
@@ -680,7 +692,7 @@ test "a stage's survival is the share that lived through each day, whatever was 
   if is_recorded_backwards { diary.reverse() }
 
   with_server(() => {
-    tray = collect(1_000_000, add_incubator("A", 25), "2027-01-15")
+    tray = tray_of(enter("eggs", 1_000_000, "2027-01-15", add_incubator("A", 25)))
     for records in diary {
       for (what, body) in records { expect record(tray, what, body).status() == 201 }
     }
@@ -703,7 +715,7 @@ fn has_adult_days(survived: Int, died: Int, rate: Str) -> Bool {
 
 test "adults that die are gone at once, but are only learned from once that day is over" {
   on_saturday(() => {
-    _ = (add_incubator("A", 25, capacity: 20), enter("pupae", 220, days_ago: 20))
+    _ = (add_incubator("A", 25, capacity: 20), enter("pupae", 220, days_ago(20)))
     emerge(1, 200, today())
     book_ages(30, 2, 4, in_days: 45)
     dead = json.object().put("count", 10).put("stage", "adult").put("emerged_on", today())
@@ -732,7 +744,7 @@ test "adults teach one outcome for each day that they lived through or died on, 
 ) {
   set_time_limit(120s)
   on_saturday(() => {
-    _ = (add_incubator("A", 25), enter("pupae", 60, days_ago: 20))
+    _ = (add_incubator("A", 25), enter("pupae", 60, days_ago(20)))
     var survived = 0, died = 0
     for Life { count, emerged_ago, end, days_later } in lives {
       emerge(1, count, days_ago(emerged_ago))
@@ -756,19 +768,13 @@ test "adults teach one outcome for each day that they lived through or died on, 
 test "a batch is forgotten after two years" {
   with_server(() => {
     a = add_incubator("A", 25)
-    _ = record(collect(7, a, "2025-03-01"), "deaths", `{"count":7,"stage":"egg"}`)
-    _ = record(collect(5, a, "2025-02-28"), "deaths", `{"count":5,"stage":"egg"}`)
+    _ = record(tray_of(enter("eggs", 7, "2025-03-01", a)), "deaths", `{"count":7,"stage":"egg"}`)
+    _ = record(tray_of(enter("eggs", 5, "2025-02-28", a)), "deaths", `{"count":5,"stage":"egg"}`)
     expect keeper().get("/survival").int_at("evidence.egg.died") == 7
   })
 }
 
 // ## Insects that the lab already has
-
-// Puts a batch in incubator 1. `field` is "eggs", "larvae" or "pupae".
-fn enter(field: Str, count: Int, days_ago: Int) -> Reply {
-  body = json.object().put(field, count).put("day", in_days(-days_ago))
-  keeper().post("/batches", body.put("incubator_id", 1).finish())
-}
 
 // Returns the learned rates for eggs, larvae and pupae.
 fn stage_rates() -> List<Text> {
@@ -779,7 +785,7 @@ fn stage_rates() -> List<Text> {
 test "pupae that were bought don't change the eggs that the colony needs" {
   with_server(() => {
     _ = add_incubator("A", 25)
-    expect enter("pupae", 200, days_ago: 10).status() == 201
+    _ = enter("pupae", 200, days_ago(10))
     expect stage_rates() == ["0.8000", "0.7500", "0.9000"]
     expect plan().int_at("eggs_to_start.10.eggs") == 48
   })
@@ -802,7 +808,7 @@ test "a batch has exactly one starting count, and is shown with it" {
     }
 
     shown = `{"id":1,"collected_on":"2027-02-19","` + field + `":1000000,"living":1000000`
-    expect enter(field, 1_000_000, days_ago: 10).body.starts_with(shown)
+    expect enter(field, 1_000_000, days_ago(10)).body.starts_with(shown)
     expect keeper().get("/batches/1").body.starts_with(shown)
     expect keeper().get("/batches").json_at("items") == "[{shown}\}]"
   })
@@ -810,7 +816,7 @@ test "a batch has exactly one starting count, and is shown with it" {
 
 test "pupae begin with the degree-days of the earlier stages, by the current settings" {
   with_server(() => {
-    _ = (add_incubator("A", 25), enter("pupae", 200, days_ago: 10))
+    _ = (add_incubator("A", 25), enter("pupae", 200, days_ago(10)))
     expected = `{"stage":"pupa","degree_days":480.0,"due_on":"2027-03-11","is_overdue":false}`
     expect estimate(1) == expected
 
@@ -833,7 +839,7 @@ fn book_new_moths(day: Str) {
 
 test "larvae are forecast with the losses that are still to come" {
   with_server(() => {
-    _ = (add_incubator("A", 25), enter("larvae", 100, days_ago: 6))
+    _ = (add_incubator("A", 25), enter("larvae", 100, days_ago(6)))
     expect estimate(1)
       == `{"stage":"larva","degree_days":150.0,"due_on":"2027-04-02","is_overdue":false}`
     book_new_moths("2027-04-02")
@@ -843,7 +849,7 @@ test "larvae are forecast with the losses that are still to come" {
 
 test "larvae teach the survival of pupae, and not their own" {
   with_server(() => {
-    _ = (add_incubator("A", 25), enter("larvae", 100, days_ago: 38))
+    _ = (add_incubator("A", 25), enter("larvae", 100, days_ago(38)))
     _ = record(1, "deaths", `{"count":20,"stage":"larva"}`)
     _ = record(1, "deaths", `{"count":16,"stage":"pupa"}`)
     _ = record(1, "emergences", `{"count":64}`)
@@ -855,7 +861,7 @@ test "larvae teach the survival of pupae, and not their own" {
 test "a death or transfer is refused in a stage before the batch began, in any of its trays" {
   (field, refused) = each(("eggs", 0), ("larvae", 1), ("pupae", 2))
   with_server(() => {
-    _ = (add_incubator("A", 25), enter(field, 200, days_ago: 20))
+    _ = (add_incubator("A", 25), enter(field, 200, days_ago(20)))
     _ = record(1, "splits", `{"count":50}`)
     for tray in [1, 2] {
       for what in ["deaths", "transfers"] {
@@ -874,7 +880,7 @@ test "a death or transfer is refused in a stage before the batch began, in any o
 
 test "adults are entered as pupae that then emerged, and teach nothing about earlier stages" {
   with_server(() => {
-    _ = (add_incubator("A", 25), enter("pupae", 200, days_ago: 20))
+    _ = (add_incubator("A", 25), enter("pupae", 200, days_ago(20)))
     expect record(1, "deaths", `{"count":1,"stage":"larva"}`).status() == 409
     expect record(1, "transfers", `{"count":1,"stage":"egg"}`).status() == 409
     expect keeper().get("/batches/1/entries").int_at("items.size") == 0
@@ -959,14 +965,14 @@ test "larvae or pupae develop as eggs of their age would, and teach just the lat
   with_server(() => {
     _ = (add_incubator("A", 25), add_incubator("B", 20))
     statuses =
-      record_history(enter(field, 100, days_old).int_at("trays.0.id"), stage, days_old, events)
+      record_history(tray_of(enter(field, 100, days_ago(days_old))), stage, days_old, events)
     estimated = estimates(1).map(shown => shown.map(without_emergence))
     if is_finished { finish_batch(1) }
     taught = outcomes()
     expect taught[..untaught].all(count => count == 0)
 
     // The same happens to a batch of eggs, which adds as much again to the later stages.
-    twin = enter("eggs", 100, days_old + days_before).int_at("trays.0.id")
+    twin = tray_of(enter("eggs", 100, days_ago(days_old + days_before)))
     expect record_history(twin, stage, days_old, events) == statuses
     expect estimates(2).map(shown => shown.map(without_emergence)) == estimated
     if is_finished { finish_batch(2) } else { expect estimates(2) == estimates(1) }
@@ -1008,7 +1014,7 @@ test "the timing starts as the keeper's guess, whose spread has to fit in the pu
 
 test "a batch of eggs teaches the timing once nothing in it is developing" {
   with_server(() => {
-    _ = (add_incubator("A", 25), enter("eggs", 100, days_ago: 50))
+    _ = (add_incubator("A", 25), enter("eggs", 100, days_ago(50)))
     for (count, days_old) in [(20, 44), (40, 45), (20, 46)] {
       emerge(1, count, days_ago(50 - days_old))
     }
@@ -1017,7 +1023,7 @@ test "a batch of eggs teaches the timing once nothing in it is developing" {
 
     _ = record(1, "deaths", `{"count":20,"stage":"pupa"}`)
     expect has_timing(80, [("630.0", 4), ("652.5", 4), ("667.5", 8), ("682.5", 4)])
-    expect enter("eggs", 100, days_ago: 0).text_at("trays.0.estimate.due_on") == in_days(45)
+    expect enter("eggs", 100, today()).text_at("trays.0.estimate.due_on") == in_days(45)
 
     expect keeper().delete("/entries/4").status() == 204
     expect has_timing(0, [("630.0", 20)])
@@ -1029,8 +1035,8 @@ test "the timing isn't learned from larvae, or from adults that are far too earl
   with_server(() => {
     _ = (
       add_incubator("A", 25),
-      enter("larvae", 100, days_ago: 50),
-      enter("eggs", 100, days_ago: 70),
+      enter("larvae", 100, days_ago(50)),
+      enter("eggs", 100, days_ago(70)),
     )
     for (tray, count, ago) in [(1, 100, 5), (2, 50, 60), (2, 50, 7)] {
       emerge(tray, count, days_ago(ago))
@@ -1042,7 +1048,7 @@ test "the timing isn't learned from larvae, or from adults that are far too earl
 
 test "adults teach their own tray's heat, by the current settings, for two years" {
   with_server(() => {
-    _ = (add_incubator("A", 25), add_incubator("B", 20), enter("eggs", 20, days_ago: 730))
+    _ = (add_incubator("A", 25), add_incubator("B", 20), enter("eggs", 20, days_ago(730)))
     _ = record(1, "splits", `{"count":10,"incubator_id":2,"day":"2025-04-10"}`)
     emerge(1, 10, days_ago(730 - 44))
     expect has_timing(0, [("630.0", 20)])
@@ -1060,9 +1066,9 @@ test "adults teach their own tray's heat, by the current settings, for two years
 
 test "correcting an incubator's first temperature changes the timing that it taught" {
   on_saturday(() => {
-    _ = (add_incubator("A", 25, capacity: 20), enter("eggs", 100, days_ago: 42))
+    _ = (add_incubator("A", 25, capacity: 20), enter("eggs", 100, days_ago(42)))
     emerge(1, 100, today())
-    expect enter("eggs", 100, days_ago: 0).text_at("trays.0.estimate.due_on") == in_days(42)
+    expect enter("eggs", 100, today()).text_at("trays.0.estimate.due_on") == in_days(42)
     expect has_timing(100, [("622.5", 17), ("630.0", 3)])
 
     _ = keeper().patch("/incubators/1", `{"first_celsius":24}`)
@@ -1073,9 +1079,9 @@ test "correcting an incubator's first temperature changes the timing that it tau
 
 test "once timing has been learned, the larvae's degree-days move the due day of pupae" {
   with_server(() => {
-    _ = (add_incubator("A", 25), enter("eggs", 100, days_ago: 42))
+    _ = (add_incubator("A", 25), enter("eggs", 100, days_ago(42)))
     emerge(1, 100, today())
-    expect enter("pupae", 100, days_ago: 0).text_at("trays.0.estimate.due_on") == in_days(20)
+    expect enter("pupae", 100, today()).text_at("trays.0.estimate.due_on") == in_days(20)
     _ = keeper().patch("/colony", `{"growth":{"larva_degree_days":360}}`)
     expect keeper().get("/batches/2").text_at("trays.0.estimate.due_on") == in_days(14)
   })
@@ -1095,13 +1101,13 @@ test "a tray emerges over several days, and a split shares each of them" {
   with_server(() => {
     set_spread()
     _ = add_incubator("A", 25)
-    expect enter("pupae", 200, days_ago: 10).text_at("trays.0.estimate.due_on") == in_days(10)
+    expect enter("pupae", 200, days_ago(10)).text_at("trays.0.estimate.due_on") == in_days(10)
     expect emergence(1) == [(9, 40), (10, 40), (11, 40), (12, 40)]
 
     _ = record(1, "splits", `{"count":50}`)
     expect emergence(1, 0) == [(9, 30), (10, 30), (11, 30), (12, 30)]
     expect emergence(1, 1) == [(9, 10), (10, 10), (11, 10), (12, 10)]
-    expect enter("pupae", 4, days_ago: 10).json_at("trays.0.estimate.emergence") == "[]"
+    expect enter("pupae", 4, days_ago(10)).json_at("trays.0.estimate.emergence") == "[]"
   })
 }
 
@@ -1131,7 +1137,7 @@ fn assigned_days() -> List<(Int, Int)> {
 
 test "a booking is only assigned the days of a tray that are of its ages" {
   on_sunday(() => {
-    _ = enter("pupae", 200, days_ago: 10)
+    _ = enter("pupae", 200, days_ago(10))
     book_ages(100, 0, 1, in_days: 10)
     expect assigned_days() == [(9, 40), (10, 40)]
     expect set_aside_and_short("experiments.0") == (103, 23)
@@ -1140,7 +1146,7 @@ test "a booking is only assigned the days of a tray that are of its ages" {
 
 test "a move takes just enough for the moths of the right age" {
   on_sunday(() => {
-    _ = (enter("pupae", 400, days_ago: 10), add_incubator("Warm", 30))
+    _ = (enter("pupae", 400, days_ago(10)), add_incubator("Warm", 30))
     book_ages(40, 0, 0, in_days: 8)
     expect plan().json_at("moves")
       == `[{"tray_id":1,"count":165,"is_split":true,"from_incubator_id":1,"to_incubator_id":2,`
@@ -1156,7 +1162,7 @@ test "a move takes just enough for the moths of the right age" {
 fn start_todays_eggs() {
   due = json.parse(plan().body).at("eggs_to_start").item(0).at("days").item(0)
   expect due.at("day").text() == today()
-  _ = enter("eggs", due.at("eggs").int(), days_ago: 0)
+  _ = enter("eggs", due.at("eggs").int(), today())
 }
 
 test "a start has enough moths of the right age, even once the breeders have taken theirs" {
@@ -1181,7 +1187,7 @@ test "a flight may take the breeders that a tray's first day can replace, and no
   with_server(() => {
     // Tray 2 is due on Sunday, which is too late for this week.
     set_up_flight_day()
-    _ = enter("pupae", 80, days_ago: 14)
+    _ = enter("pupae", 80, days_ago(14))
     expect fly(30).text_at("code") == "reserved_for_breeding"
 
     set_spread()
@@ -1194,7 +1200,7 @@ test "a flight may take the breeders that a tray's first day can replace, and no
 test "adults that only make up the margin don't lower a later day, and any more do" {
   with_server(() => {
     set_spread()
-    _ = (add_incubator("A", 25), enter("pupae", 200, days_ago: 20))
+    _ = (add_incubator("A", 25), enter("pupae", 200, days_ago(20)))
     expect emergence(1) == [(0, 81), (1, 40), (2, 40)]
     emerge(1, 45, days_ago(1))
     expect emergence(1) == [(0, 40), (1, 40), (2, 40)]
@@ -1213,8 +1219,8 @@ test "late adults are expected today, until the last twentieth is overdue" {
     set_spread()
     _ = (
       add_incubator("A", 25),
-      enter("pupae", 200, days_ago: 25),
-      enter("pupae", 200, days_ago: 26),
+      enter("pupae", 200, days_ago(25)),
+      enter("pupae", 200, days_ago(26)),
     )
     expect emergence(1) == [(0, 162)] and estimate(1).contains(`"due_on":"2027-03-01"`)
     expect whole_estimate(2)
@@ -1227,7 +1233,7 @@ test "keepers who enter batches at once are each shown their own" {
   with_server(() => {
     _ = add_incubator("A", 25)
     moths = tasks.map_index(8, at => {
-      enter("pupae", (at + 1) * 100, days_ago: 10).int_at("trays.0.estimate.emergence.0.moths")
+      enter("pupae", (at + 1) * 100, days_ago(10)).int_at("trays.0.estimate.emergence.0.moths")
     })
 
     expect moths == List.filled_by(8, at => (at + 1) * 81)
@@ -1276,7 +1282,11 @@ test "a booking needs a day to come, some moths and ages in order" {
 test "a researcher can't change the colony's records" {
   with_server(() => {
     ann = add_researcher("ann")
-    _ = record(collect(10, add_incubator("A", 25)), "emergences", `{"count":1}`)
+    _ = record(
+      tray_of(enter("eggs", 10, today(), add_incubator("A", 25))),
+      "emergences",
+      `{"count":1}`,
+    )
     for what in ["moves", "splits", "emergences", "deaths", "transfers", "breeders", "flights"] {
       expect ann.post("/trays/1/{what}", `{}`).status() == 403
     }
@@ -1309,7 +1319,7 @@ test "the plan says how many eggs to start for an experiment, and assigns them o
       == `{"week_of":"2027-03-01","eggs":116,"days":[{"day":"2027-03-01","eggs":116}]}`
     expect before.int_at("eggs_to_start.1.eggs") == 48 and before.int_at("eggs_to_start.size") == 26
 
-    _ = collect(116, add_incubator("A", 25))
+    _ = enter("eggs", 116, today(), add_incubator("A", 25))
     after = plan()
     expect after.int_at("eggs_to_start.0.eggs") == 0
     expect after.int_at("breeders.6.assigned") == 23 and after.int_at("experiments.0.short") == 0
@@ -1330,7 +1340,7 @@ test "eggs that are kept cooler than the rearing temperature are asked for again
     todays_eggs = `[{"day":"2027-03-06","eggs":164}]`
     expect plan().json_at("eggs_to_start.0.days") == todays_eggs
 
-    _ = enter("eggs", 164, days_ago: 0)
+    _ = enter("eggs", 164, today())
     expect emergence(1) == [(53, 79)]
     expect plan().json_at("eggs_to_start.0.days") == todays_eggs
     expect plan().int_at("experiments.0.assigned") == 0
@@ -1340,7 +1350,7 @@ test "eggs that are kept cooler than the rearing temperature are asked for again
 
 test "poor survival in one batch raises the eggs for the next" {
   with_server(() => {
-    tray = collect(180, add_incubator("A", 25), "2027-02-24")
+    tray = tray_of(enter("eggs", 180, "2027-02-24", add_incubator("A", 25)))
     _ = record(tray, "deaths", `{"count":116,"stage":"egg"}`)
     expect keeper().get("/survival").json_at("rates.egg") == "0.4000"
     expect plan().int_at("eggs_to_start.2.eggs") == 95
@@ -1361,7 +1371,7 @@ test "eggs are listed in their week, whichever day of it they're for" {
 
 test "only the breeders that were caged since Monday count for this week" {
   with_server(() => {
-    tray = collect(50, add_incubator("A", 25), "2024-01-15")
+    tray = tray_of(enter("eggs", 50, "2024-01-15", add_incubator("A", 25)))
     _ = record(tray, "emergences", `{"count":50,"day":"2027-02-26"}`)
     _ = record(tray, "breeders", `{"count":7,"emerged_on":"2027-02-26","day":"2027-02-28"}`)
     _ = record(tray, "breeders", `{"count":5,"emerged_on":"2027-02-26"}`)
@@ -1374,7 +1384,7 @@ test "only the breeders that were caged since Monday count for this week" {
 
 test "breeders of any age count for the week, though the plan doesn't assign them" {
   on_saturday(() => {
-    _ = (add_incubator("A", 25, capacity: 20), enter("pupae", 20, days_ago: 60))
+    _ = (add_incubator("A", 25, capacity: 20), enter("pupae", 20, days_ago(60)))
     emerge(1, 20, days_ago(40))
     expect plan().int_at("breeders.0.assigned") == 0 and plan().int_at("breeders.0.short") == 21
 
@@ -1420,7 +1430,7 @@ test "an experiment on the last day of the calendar can be planned" {
 // Tray 1 has 200 young pupae that are due on March 21, which is five days too late for the
 // experiment.
 fn set_up_late_pupae() {
-  _ = collect(200, add_incubator("A", 25), "2027-02-07")
+  _ = enter("eggs", 200, "2027-02-07", add_incubator("A", 25))
   _ = keeper().patch("/colony", `{"breeders_per_week":1}`)
   _ = book(keeper(), "2027-03-18", 30)
 }
@@ -1451,7 +1461,7 @@ test "no move is suggested past the keeper's limits, or to an incubator that's f
     _ = keeper().patch("/colony", `{"limits":{"max_celsius":30}}`)
 
     // A tray takes up space for as long as anything in it is alive.
-    blocker = collect(5, warm, "2026-12-01")
+    blocker = tray_of(enter("eggs", 5, "2026-12-01", warm))
     expect plan().json_at("overdue_trays") == "[{blocker}]"
     expect plan().int_at("moves.size") == 0 and plan().int_at("incubators.1.trays") == 1
     _ = record(blocker, "deaths", `{"count":5,"stage":"pupa"}`)
@@ -1462,7 +1472,7 @@ test "no move is suggested past the keeper's limits, or to an incubator that's f
 test "every tray takes a place, even if it shares a batch or has only adults" {
   with_server(() => {
     set_up_late_pupae()
-    other = collect(5, add_incubator("Warm", 30, capacity: 2), "2026-12-01")
+    other = tray_of(enter("eggs", 5, "2026-12-01", add_incubator("Warm", 30, capacity: 2)))
     expect plan().int_at("moves.size") == 1
     _ = record(other, "emergences", `{"count":2,"day":"2027-01-01"}`)
     _ = record(other, "splits", `{"count":2,"emerged_on":"2027-01-01"}`)
@@ -1473,7 +1483,7 @@ test "every tray takes a place, even if it shares a batch or has only adults" {
 test "a tray that's needed whole is moved, and not split" {
   with_server(() => {
     _ = (add_incubator("A", 25), add_incubator("Fridge", 4))
-    _ = move(collect(10, 1, "2027-02-01"), 2, "2027-02-23")
+    _ = move(tray_of(enter("eggs", 10, "2027-02-01")), 2, "2027-02-23")
     planned = plan()
     expect planned.int_at("moves.0.count") == 10 and planned.json_at("moves.0.is_split") == "false"
     expect planned.int_at("moves.0.from_incubator_id") == 2
@@ -1487,7 +1497,7 @@ test "a tray that's needed whole is moved, and not split" {
 fn with_two_incubators(scene: fn(), pupae: Int = 400, b_celsius: Int = 30, b_room: Int = 10) {
   on_sunday(() => {
     _ = keeper().patch("/colony", `{"growth":{"spread_degree_days":57}}`)
-    _ = (add_incubator("B", b_celsius, b_room), enter("pupae", pupae, days_ago: 5))
+    _ = (add_incubator("B", b_celsius, b_room), enter("pupae", pupae, days_ago(5)))
     scene()
   })
 }
@@ -1615,7 +1625,7 @@ fn follow_plan() {
 
   today = planned.at("today").text()
   for due in planned.at("eggs_to_start").item(0).at("days").items() {
-    if due.at("day").text() == today { _ = collect(due.at("eggs").int(), 1, today) }
+    if due.at("day").text() == today { _ = enter("eggs", due.at("eggs").int(), today) }
   }
 }
 
@@ -1623,7 +1633,7 @@ fn follow_plan() {
 // the breeders of the week that begins on that day.
 fn set_up_early_larvae(room: Int) {
   _ = (add_incubator("A", 25, capacity: 12), add_incubator("B", 22, capacity: room))
-  _ = collect(85, 1, days_ago(13))
+  _ = enter("eggs", 85, days_ago(13))
   _ = book(keeper(), in_days(39), 30)
 }
 
@@ -1661,7 +1671,7 @@ test "a keeper who has made the move is still told to start all the eggs that it
     set_up_early_larvae(1)
     _ = record(1, "splits", `{"count":47,"incubator_id":2}`)
     expect shortfalls() == [0, 0, 0, 0] and plan().int_at("eggs_to_start.0.eggs") == 80
-    _ = collect(40, 1, today())
+    _ = enter("eggs", 40, today())
     expect shortfalls() == [0, 0, 0, 0] and plan().int_at("eggs_to_start.0.eggs") == 40
   })
 }
@@ -1670,7 +1680,7 @@ test "a keeper who has made the move is still told to start all the eggs that it
 
 // Tray 1 has 100 insects at 25 °C, and an experiment would take every moth that they give.
 fn set_up_pupae(days_old: Int) {
-  _ = collect(100, add_incubator("A", 25), days_ago(days_old))
+  _ = enter("eggs", 100, days_ago(days_old), add_incubator("A", 25))
   ages = json.object().put("min_age", 0).put("max_age", 5)
   body = json.object().put("title", "All").put("day", in_days(2)).put("moths", 200)
   _ = keeper().post("/experiments", body.object("ages", ages).finish())
@@ -1783,7 +1793,7 @@ test "an unrelated entry doesn't make later adults come out before a split" {
   (what, position) = (each("deaths", "transfers"), each(0..3))
   on_saturday(() => {
     _ = (add_incubator("A", 25, capacity: 20), add_incubator("B", 18, capacity: 20))
-    _ = enter("pupae", 200, days_ago: 21)
+    _ = enter("pupae", 200, days_ago(21))
     into_b = json.object().put("count", 100).put("incubator_id", 2).put("day", days_ago(8))
     var records: List<(Text, Text)> = [
       ("splits", into_b.finish()),
@@ -1925,7 +1935,7 @@ test "whatever a spread tray has been through, a split adds no moth to any day" 
 // Tray 1 has 50 adults that are 3 days old, and experiment 1 wants 40 of them today. The week's 20
 // breeders need 21 set aside.
 fn set_up_flight_day() {
-  tray = collect(50, add_incubator("A", 25), "2024-01-15")
+  tray = tray_of(enter("eggs", 50, "2024-01-15", add_incubator("A", 25)))
   _ = record(tray, "emergences", `{"count":50,"day":"2027-02-26"}`)
   _ = book(keeper(), "2027-03-01", 40)
 }
@@ -1957,7 +1967,7 @@ test "a flight leaves this week's breeders if the pupae that could stand in are 
     set_up_flight_day()
 
     // These are due tomorrow, in time for this week. At 18 °C they would suit next week.
-    _ = collect(29, 1, "2027-01-19")
+    _ = enter("eggs", 29, "2027-01-19")
     expect fly(51).text_at("code") == "too_few"
     _ = add_incubator("Cool", 18)
     expect plan().int_at("breeders.1.from_moves") == 23
@@ -1972,7 +1982,11 @@ test "a flight leaves this week's breeders if the pupae that could stand in are 
 fn set_up_move_for_breeders() {
   set_up_flight_day()
   cool = add_incubator("Cool", 18, capacity: 2)
-  _ = (collect(29, 1, "2027-01-21"), collect(29, 1, "2027-01-23"), collect(29, cool, "2026-12-19"))
+  _ = (
+    enter("eggs", 29, "2027-01-21"),
+    enter("eggs", 29, "2027-01-23"),
+    enter("eggs", 29, "2026-12-19", cool),
+  )
 }
 
 test "the breeders still have their move after a flight that the plan assigned" {
@@ -1989,7 +2003,7 @@ test "the breeders still have their move after a flight that the plan assigned" 
 test "a flight has to wait for the breeders' move, if the next plan would choose a worse one" {
   with_server(() => {
     set_up_move_for_breeders()
-    _ = collect(17, 1, "2027-01-26")  // This small tray could take the place instead.
+    _ = enter("eggs", 17, "2027-01-26")  // This small tray could take the place instead.
     expect fly(40).text_at("code") == "moves_come_first"
 
     follow_plan()
@@ -2001,13 +2015,12 @@ test "a flight has to wait for the breeders' move, if the next plan would choose
 test "a flight can't take what's held for a short week, even if the incubator for it is full" {
   on_saturday(() => {
     _ = (add_incubator("A", 25, capacity: 20), add_incubator("B", 18, capacity: 1))
-    _ = enter("pupae", 50, days_ago: 22)
+    _ = enter("pupae", 50, days_ago(22))
     emerge(1, 50, days_ago(2))
     adults = json.object().put("emerged_on", days_ago(2))
     expect record(1, "breeders", adults.put("count", 20).finish()).status() == 201
-    _ = enter("pupae", 30, days_ago: 17)
-    blocker = json.object().put("pupae", 10).put("incubator_id", 2).put("day", days_ago(60))
-    expect keeper().post("/batches", blocker.finish()).status() == 201
+    _ = enter("pupae", 30, days_ago(17))
+    _ = enter("pupae", 10, days_ago(60), incubator_id: 2)
     book_ages(30, 2, 4, in_days: 0)
     expect plan().int_at("experiments.0.assigned") == 9
 
@@ -2042,7 +2055,7 @@ test "a flight that the plan covered is allowed, after the deaths that it expect
     skip_days(2)
     _ = keeper().patch("/colony", `{"breeders_per_week":100}`)
     _ = book(keeper(), "2027-03-07", 30)
-    tray = collect(246, add_incubator("A", 25), "2027-01-20")
+    tray = tray_of(enter("eggs", 246, "2027-01-20", add_incubator("A", 25)))
     _ = record(tray, "emergences", `{"count":102,"day":"2027-03-02"}`)
     record_yesterdays_dead(tray, 2, "2027-03-02")
     _ = record(tray, "breeders", `{"count":100,"emerged_on":"2027-03-02"}`)
@@ -2076,7 +2089,11 @@ test "a flight that the plan covered is allowed, after the deaths that it expect
 test "experiments that take moths at once leave the breeders, even from different batches" {
   with_server(() => {
     set_up_flight_day()
-    _ = record(collect(50, 1, "2024-01-15"), "emergences", `{"count":50,"day":"2027-02-26"}`)
+    _ = record(
+      tray_of(enter("eggs", 50, "2024-01-15")),
+      "emergences",
+      `{"count":50,"day":"2027-02-26"}`,
+    )
     body = `{"experiment_id":1,"count":40,"emerged_on":"2027-02-26"}`
     statuses = tasks.map_index(2, at => record(at + 1, "flights", body).status())
     expect statuses.sorted() == [201, 409]
@@ -2103,7 +2120,7 @@ test "a flight is on its experiment's day, with moths of its ages, and then the 
 
 test "a booking can be canceled once its flight is undone" {
   on_saturday(() => {
-    _ = (add_incubator("A", 25, capacity: 20), enter("pupae", 100, days_ago: 22))
+    _ = (add_incubator("A", 25, capacity: 20), enter("pupae", 100, days_ago(22)))
     emerge(1, 100, days_ago(2))
     book_ages(30, 2, 4, in_days: 0)
     flight = json.object().put("experiment_id", 1).put("count", 30)
@@ -2170,7 +2187,7 @@ fn bodies_of(paths: [Str]) -> List<Text> { paths.map(path => keeper().get(path).
 
 test "a corrected count is shown, forecast and planned for at once" {
   with_first_settings(() => {
-    _ = enter("pupae", 200, days_ago: 10)
+    _ = enter("pupae", 200, days_ago(10))
     book_ages(100, 2, 4, in_days: 12)
     expect provided() == [109, 0, 0]
 
@@ -2192,7 +2209,7 @@ test "a corrected count is shown, forecast and planned for at once" {
 
 test "a correction goes to the first tray, and keeps entries that can still be undone" {
   with_first_settings(() => {
-    _ = enter("eggs", 200, days_ago: 10)
+    _ = enter("eggs", 200, days_ago(10))
     _ = record(1, "splits", `{"count":50}`)
     _ = record(1, "deaths", `{"count":20,"stage":"larva"}`)
     entries = keeper().get("/batches/1/entries")
@@ -2208,7 +2225,7 @@ test "a correction goes to the first tray, and keeps entries that can still be u
 
 test "a finished batch that's corrected upward is developing again, and teaches accordingly" {
   with_first_settings(() => {
-    _ = enter("eggs", 100, days_ago: 45)
+    _ = enter("eggs", 100, days_ago(45))
     dead_eggs = json.object().put("count", 20).put("stage", "egg").put("day", days_ago(41))
     _ = (record(1, "deaths", dead_eggs.finish()), record(1, "emergences", `{"count":80}`))
     expect stage_rates()[0] == "0.8000" and keeper().get("/timing").int_at("adults") == 80
@@ -2224,7 +2241,7 @@ test "a finished batch that's corrected upward is developing again, and teaches 
 
 test "a correction shares out a split's earlier adults afresh, and can be taken back" {
   with_first_settings(() => {
-    _ = enter("pupae", 200, days_ago: 20)
+    _ = enter("pupae", 200, days_ago(20))
     _ = (record(1, "emergences", `{"count":40}`), record(1, "splits", `{"count":80}`))
     expect emergence(1, 0) == [(0, 61)] and emergence(1, 1) == [(0, 61)]
     before = bodies_of(["/batches/1", "/plan"])
@@ -2238,7 +2255,7 @@ test "a correction shares out a split's earlier adults afresh, and can be taken 
 
 test "a correction can be repeated, and isn't an entry" {
   with_first_settings(() => {
-    _ = enter("larvae", 90, days_ago: 0)
+    _ = enter("larvae", 90, today())
     for _ in 0..2 {
       corrected = correct("larvae", 900)
       expect corrected.status() == 200
@@ -2252,7 +2269,7 @@ test "a correction can be repeated, and isn't an entry" {
 
 test "a correction needs a keeper, a batch, and one possible count of its first stage" {
   with_first_settings(() => {
-    entered = enter("eggs", 200, days_ago: 0)
+    entered = enter("eggs", 200, today())
     for body in [
       `{}`,
       `{"eggs":0}`,
@@ -2276,7 +2293,7 @@ test "a correction needs a keeper, a batch, and one possible count of its first 
 
 test "a correction can empty the first tray, but can't take insects that have left it" {
   with_first_settings(() => {
-    _ = enter("pupae", 200, days_ago: 20)
+    _ = enter("pupae", 200, days_ago(20))
     _ = (record(1, "splits", `{"count":100}`), record(1, "emergences", `{"count":30}`))
     _ = record(1, "deaths", `{"count":20,"stage":"pupa"}`)
     before = keeper().get("/batches/1")
@@ -2294,7 +2311,7 @@ test "a correction can empty the first tray, but can't take insects that have le
 
 test "a correction is believed after a flight that it would have stopped, and the lack shows" {
   with_server(() => {
-    _ = (add_incubator("A", 25), enter("pupae", 100, days_ago: 20))
+    _ = (add_incubator("A", 25), enter("pupae", 100, days_ago(20)))
     _ = (
       record(1, "emergences", `{"count":40,"day":"2027-02-26"}`),
       book(keeper(), "2027-03-01", 40),
@@ -2308,7 +2325,7 @@ test "a correction is believed after a flight that it would have stopped, and th
 
 test "a correction and records that are made at once can't both take the same insects" {
   with_server(() => {
-    tray = collect(10, add_incubator("A", 25))
+    tray = tray_of(enter("eggs", 10, today(), add_incubator("A", 25)))
     statuses = simulate(only: [], () => tasks.map_index(3, at => {
       if at == 1 { return correct("eggs", 5).status() }
       record(tray, "deaths", `{"count":4,"stage":"egg"}`).status()
@@ -2323,7 +2340,11 @@ test "a correction and records that are made at once can't both take the same in
 
 test "keepers who correct at once are each shown their own count, and one of those stays" {
   with_server(() => {
-    _ = record(collect(10, add_incubator("A", 25)), "deaths", `{"count":4,"stage":"egg"}`)
+    _ = record(
+      tray_of(enter("eggs", 10, today(), add_incubator("A", 25))),
+      "deaths",
+      `{"count":4,"stage":"egg"}`,
+    )
     living = tasks.map_index(4, at => correct("eggs", (at + 1) * 100).int_at("living"))
     expect living == [96, 196, 296, 396]
 
@@ -2334,7 +2355,7 @@ test "keepers who correct at once are each shown their own count, and one of tho
 
 test "a retry doesn't bring back a count that has since been corrected again" {
   with_server(() => {
-    _ = collect(10, add_incubator("A", 25))
+    _ = enter("eggs", 10, today(), add_incubator("A", 25))
     client = keeper().with_header("idempotency-key", "k")
     _ = simulate(only: [:lost_reply], () => client.patch("/batches/1", `{"eggs":20}`))
     expect client.patch("/batches/1", `{"eggs":20}`).status() == 200 and developing() == [20]
@@ -2367,8 +2388,8 @@ fn Story.answers(self, entered: Int, right: Int, fewest: Int) -> List<Text> {
   var answers = List<Text>()
   on_saturday(() => {
     if @has_spread { set_spread() }
-    _ = (add_incubator("A", 25), add_incubator("B", 30), enter("eggs", 70, days_ago: 30))
-    _ = enter(field, entered, days_ago: @days_old - days_before)
+    _ = (add_incubator("A", 25), add_incubator("B", 30), enter("eggs", 70, days_ago(30)))
+    _ = enter(field, entered, days_ago(@days_old - days_before))
     _ = move(2, 2, days_ago(2))
     book_ages(150, 0, 5, in_days: 2)
 
@@ -2477,7 +2498,7 @@ test "a keeper who follows the plan from the first eggs flies every experiment, 
       for due in planned.at("eggs_to_start").item(0).at("days").items() {
         if due.at("day").text() != "{today}" { continue }
         eggs = due.at("eggs").int()
-        living[(collect(eggs, incubator, "{today}"), number)] = eggs
+        living[(tray_of(enter("eggs", eggs, "{today}", incubator)), number)] = eggs
       }
 
       take_moths(today, planned.at("breeders").item(0), 1, none)
@@ -2530,8 +2551,12 @@ test "a booking's move leaves the place that the breeders will need in five days
   b_room = each(1, 20)
   on_saturday(() => {
     _ = (add_incubator("A", 25, capacity: 20), add_incubator("B", 18, capacity: b_room))
-    _ = (enter("pupae", 100, 3), enter("pupae", 60, 12), enter("pupae", 60, 15))
-    _ = (enter("eggs", 60, 12), enter("eggs", 60, 5))
+    _ = (
+      enter("pupae", 100, days_ago(3)),
+      enter("pupae", 60, days_ago(12)),
+      enter("pupae", 60, days_ago(15)),
+    )
+    _ = (enter("eggs", 60, days_ago(12)), enter("eggs", 60, days_ago(5)))
     book_ages(20, 4, 5, in_days: 20)
     expect trays_split_into_b() == if b_room == 1 { [] } else { [(2, 29)] }
     expect provided()[2] == if b_room == 1 { 23 } else { 0 }
@@ -2567,7 +2592,7 @@ test "the only routes that a researcher can write to are those for bookings" {
 fn set_up_group(name: Str) -> Customer {
   researcher = add_researcher(name)
   incubator = add_incubator(name, 25)
-  tray = collect(500, incubator, "2027-01-15")
+  tray = tray_of(enter("eggs", 500, "2027-01-15", incubator))
   _ = record(tray, "emergences", `{"count":400,"day":"2027-02-26"}`)
   _ = record(tray, "splits", `{"count":1}`)
   for what in ["deaths", "transfers"] {
@@ -2576,9 +2601,9 @@ fn set_up_group(name: Str) -> Customer {
   }
 
   _ = record(tray, "breeders", `{"count":1,"emerged_on":"2027-02-26"}`)
-  _ = (move(tray, incubator, "2027-03-01"), collect(10, incubator))
+  _ = (move(tray, incubator, "2027-03-01"), enter("eggs", 10, today(), incubator))
   for field in ["eggs", "larvae", "pupae"] {
-    _ = correct(field, 20, batch_id: enter(field, 10, days_ago: 0).int_at("id"))
+    _ = correct(field, 20, batch_id: enter(field, 10, today()).int_at("id"))
   }
 
   experiment_id = book(researcher, "2027-03-01", 10).int_at("id")
