@@ -325,7 +325,7 @@ test "a batch's counts agree with a plain tally, whatever is recorded, undone or
 
     // These moths are too old to breed, so none are reserved.
     _ = keeper().patch("/colony", `{"breeder_ages":{"min_age":0,"max_age":0}}`)
-    _ = book(keeper(), "2027-03-01", 100)
+    book(100, "2027-03-01")
 
     var next_tray = 2, starting_count = 40
     for step in steps {
@@ -717,7 +717,7 @@ test "adults that die are gone at once, but are only learned from once that day 
   on_saturday(() => {
     _ = (add_incubator("A", 25, capacity: 20), enter("pupae", 220, days_ago(20)))
     emerge(1, 200, today())
-    book_ages(30, 2, 4, in_days: 45)
+    book(30, in_days(45))
     dead = json.object().put("count", 10).put("stage", "adult").put("emerged_on", today())
     _ = record(1, "deaths", dead.finish())
     expect counts(1) == [210, 0, 10, 0] and has_adult_days(0, 0, "0.9800")
@@ -820,7 +820,7 @@ test "pupae begin with the degree-days of the earlier stages, by the current set
     expected = `{"stage":"pupa","degree_days":480.0,"due_on":"2027-03-11","is_overdue":false}`
     expect estimate(1) == expected
 
-    book_new_moths("2027-03-11")
+    book(500, "2027-03-11", ages: (0, 0))  // This takes all that emerge on the day.
     expect moths_forecast() == 162
 
     _ = record(1, "splits", `{"count":50}`)
@@ -830,19 +830,12 @@ test "pupae begin with the degree-days of the earlier stages, by the current set
   })
 }
 
-// Books more moths than there are, of those that emerge on the day.
-fn book_new_moths(day: Str) {
-  body = json.object().put("title", "All").put("day", day).put("moths", 500)
-  ages = json.object().put("min_age", 0).put("max_age", 0)
-  expect keeper().post("/experiments", body.object("ages", ages).finish()).status() == 201
-}
-
 test "larvae are forecast with the losses that are still to come" {
   with_server(() => {
     _ = (add_incubator("A", 25), enter("larvae", 100, days_ago(6)))
     expect estimate(1)
       == `{"stage":"larva","degree_days":150.0,"due_on":"2027-04-02","is_overdue":false}`
-    book_new_moths("2027-04-02")
+    book(500, "2027-04-02", ages: (0, 0))  // This takes all that emerge on the day.
     expect moths_forecast() == 67 and emergence(1) == [(32, 67)]
   })
 }
@@ -1121,12 +1114,6 @@ fn on_sunday(scene: fn()) {
   })
 }
 
-fn book_ages(moths: Int, min_age: Int, max_age: Int, in_days: Int) {
-  body = json.object().put("title", "Flight").put("day", days_ago(-in_days)).put("moths", moths)
-  ages = json.object().put("min_age", min_age).put("max_age", max_age)
-  expect keeper().post("/experiments", body.object("ages", ages).finish()).status() == 201
-}
-
 // Returns the moths that are assigned to the first experiment, with the days until they emerge.
 fn assigned_days() -> List<(Int, Int)> {
   (today, planned) = (lab_today(), json.parse(plan().body))
@@ -1138,7 +1125,7 @@ fn assigned_days() -> List<(Int, Int)> {
 test "a booking is only assigned the days of a tray that are of its ages" {
   on_sunday(() => {
     _ = enter("pupae", 200, days_ago(10))
-    book_ages(100, 0, 1, in_days: 10)
+    book(100, in_days(10), ages: (0, 1))
     expect assigned_days() == [(9, 40), (10, 40)]
     expect set_aside_and_short("experiments.0") == (103, 23)
   })
@@ -1147,7 +1134,7 @@ test "a booking is only assigned the days of a tray that are of its ages" {
 test "a move takes just enough for the moths of the right age" {
   on_sunday(() => {
     _ = (enter("pupae", 400, days_ago(10)), add_incubator("Warm", 30))
-    book_ages(40, 0, 0, in_days: 8)
+    book(40, in_days(8), ages: (0, 0))
     expect plan().json_at("moves")
       == `[{"tray_id":1,"count":165,"is_split":true,"from_incubator_id":1,"to_incubator_id":2,`
         + `"to_celsius":30.0,"emerge_on":"2027-03-15","helps":[{"experiment_id":1,"moths":40}]}]`
@@ -1171,7 +1158,7 @@ test "a start has enough moths of the right age, even once the breeders have tak
     skip_days(weekday)
     set_spread()
     _ = add_incubator("A", 25)
-    book_ages(30, 2, 4, in_days: 45)
+    book(30, in_days(45))
     if weekday == 0 {
       expect plan().json_at("experiments.0.start") == `{"day":"2027-03-01","eggs":91}`
     }
@@ -1242,17 +1229,23 @@ test "keepers who enter batches at once are each shown their own" {
 
 // ## Experiments
 
-// Books moths that are 2 to 4 days old.
-fn book(client: TestClient, day: Str, moths: Int) -> Reply {
-  ages = json.object().put("min_age", 2).put("max_age", 4)
+const usual_ages: (Int, Int) = (2, 4)
+
+fn try_booking(client: TestClient, moths: Int, day: Str, ages: (Int, Int) = usual_ages) -> Reply {
+  range = json.object().put("min_age", ages.0).put("max_age", ages.1)
   body = json.object().put("title", "Plume tracking").put("day", day).put("moths", moths)
-  client.post("/experiments", body.object("ages", ages).finish())
+  client.post("/experiments", body.object("ages", range).finish())
+}
+
+// The keeper makes this booking, and it has to be accepted.
+fn book(moths: Int, day: Str, ages: (Int, Int) = usual_ages) {
+  expect try_booking(keeper(), moths, day, ages).status() == 201
 }
 
 test "a booking is changed or canceled by whoever made it, or by a keeper" {
   with_server(() => {
     (ann, bo) = (add_researcher("ann"), add_researcher("bo"))
-    _ = (book(ann, "2027-05-03", 30), book(ann, "2027-04-05", 30))
+    _ = (try_booking(ann, 30, "2027-05-03"), try_booking(ann, 30, "2027-04-05"))
     expect bo.get("/experiments").int_at("items.0.id") == 2
     expect bo.get("/experiments?from=2027-04-06").int_at("items.size") == 1
 
@@ -1267,9 +1260,9 @@ test "a booking is changed or canceled by whoever made it, or by a keeper" {
 
 test "a booking needs a day to come, some moths and ages in order" {
   with_server(() => {
-    expect book(keeper(), "2027-02-28", 30).text_at("code") == "in_the_past"
-    expect book(keeper(), "2027-03-01", 0).status() == 400
-    expect book(keeper(), "2027-03-01", 30).status() == 201
+    expect try_booking(keeper(), 30, "2027-02-28").text_at("code") == "in_the_past"
+    expect try_booking(keeper(), 0, "2027-03-01").status() == 400
+    expect try_booking(keeper(), 30, "2027-03-01").status() == 201
     expect keeper().patch("/experiments/1", `{"ages":{"min_age":5}}`).status() == 400
     expect keeper().patch("/experiments/1", `{"day":"2027-02-28"}`).status() == 400
 
@@ -1309,7 +1302,7 @@ fn plan() -> Reply { keeper().get("/plan") }
 
 test "the plan says how many eggs to start for an experiment, and assigns them once they are" {
   with_server(() => {
-    _ = book(add_researcher("ann"), "2027-04-15", 30)
+    _ = try_booking(add_researcher("ann"), 30, "2027-04-15")
 
     // 33 adults leave 30 after four days. Of the eggs 54% become adults, less a margin of 10%.
     before = plan()
@@ -1336,7 +1329,7 @@ test "the plan says how many eggs to start for an experiment, and assigns them o
 test "eggs that are kept cooler than the rearing temperature are asked for again" {
   on_saturday(() => {
     _ = add_incubator("A", 22, capacity: 20)
-    book_ages(30, 2, 4, in_days: 45)
+    book(30, in_days(45))
     todays_eggs = `[{"day":"2027-03-06","eggs":164}]`
     expect plan().json_at("eggs_to_start.0.days") == todays_eggs
 
@@ -1360,7 +1353,7 @@ test "poor survival in one batch raises the eggs for the next" {
 test "eggs are listed in their week, whichever day of it they're for" {
   weekday = each(0..7)
   with_server(() => {
-    _ = book(keeper(), "{fixtures.day(weekday + 7 + 45)}", 30)
+    book(30, "{fixtures.day(weekday + 7 + 45)}")
     planned = plan()
     expect planned.text_at("experiments.0.start.day") == "{fixtures.day(weekday + 7)}"
 
@@ -1413,14 +1406,14 @@ test "breeders are set aside for the wait until they can first be caged" {
 
 test "the plan lists experiments by their days" {
   with_server(() => {
-    for day in ["2027-05-03", "2027-04-05"] { _ = book(keeper(), day, 30) }
+    for day in ["2027-05-03", "2027-04-05"] { book(30, day) }
     expect plan().int_at("experiments.0.id") == 2
   })
 }
 
 test "an experiment on the last day of the calendar can be planned" {
   with_server(() => {
-    _ = book(keeper(), "9999-12-31", 30)
+    book(30, "9999-12-31")
     expect plan().text_at("experiments.0.start.day") == "9999-11-16"
   })
 }
@@ -1432,7 +1425,7 @@ test "an experiment on the last day of the calendar can be planned" {
 fn set_up_late_pupae() {
   _ = enter("eggs", 200, "2027-02-07", add_incubator("A", 25))
   _ = keeper().patch("/colony", `{"breeders_per_week":1}`)
-  _ = book(keeper(), "2027-03-18", 30)
+  book(30, "2027-03-18")
 }
 
 test "a suggested split, once it's made, provides for the experiment" {
@@ -1532,7 +1525,7 @@ fn provided(experiment: Int = 0) -> List<Int> {
 
 test "a split fills a booking from its first days, though it's due too late for it" {
   with_two_incubators(() => {
-    book_ages(30, 2, 4, in_days: 13)
+    book(30, in_days(13))
     expect splits_into_b() == [(91, 12)] and provided() == [0, 33, 0]
 
     record_splits_into_b()
@@ -1542,7 +1535,7 @@ test "a split fills a booking from its first days, though it's due too late for 
 
 test "a split into a cooler incubator fills a booking from its last days" {
   with_two_incubators(pupae: 600, b_celsius: 20, () => {
-    book_ages(30, 2, 4, in_days: 28)
+    book(30, in_days(28))
     expect splits_into_b().map(((_, due)) => due) == [23] and provided() == [0, 33, 0]
 
     record_splits_into_b()
@@ -1552,7 +1545,7 @@ test "a split into a cooler incubator fills a booking from its last days" {
 
 test "a split gives a booking what it can, if only its first day suits" {
   with_two_incubators(() => {
-    book_ages(100, 2, 4, in_days: 11)
+    book(100, in_days(11))
     short = provided()[2]
     expect splits_into_b().size == 1 and 61 < short < 109
 
@@ -1562,9 +1555,9 @@ test "a split gives a booking what it can, if only its first day suits" {
 }
 
 test "no split is suggested if no moth could be ready, or it would be too warm or have no room" {
-  (in_days, b_celsius, b_room) = each((10, 30, 10), (13, 31, 10), (13, 30, 0))
+  (days, b_celsius, b_room) = each((10, 30, 10), (13, 31, 10), (13, 30, 0))
   with_two_incubators(b_celsius: b_celsius, b_room: b_room, () => {
-    book_ages(30, 2, 4, in_days)
+    book(30, in_days(days))
     expect splits_into_b().is_empty() and provided() == [0, 0, 33]
     record_splits_into_b()
   })
@@ -1572,7 +1565,7 @@ test "no split is suggested if no moth could be ready, or it would be too warm o
 
 test "a split takes insects that a booking was assigned, if it then has more in all" {
   with_two_incubators(() => {
-    book_ages(60, 2, 4, in_days: 14)
+    book(60, in_days(14))
     expect splits_into_b() == [(66, 12)] and set_aside_and_short("experiments.0") == (66, 0)
     expect provided() == [40, 26, 0] and assigned_days() == [(12, 40)]
     expect plan().json_at("moves.0.helps") == `[{"experiment_id":1,"moths":26}]`
@@ -1584,7 +1577,7 @@ test "a split takes insects that a booking was assigned, if it then has more in 
 
 test "a week takes the day that a booking gives up, if the split leaves too few on its own" {
   with_two_incubators(() => {
-    book_ages(90, 2, 4, in_days: 14)
+    book(90, in_days(14))
     expect splits_into_b().size == 1 and provided()[2] == 0
 
     record_splits_into_b()
@@ -1594,7 +1587,7 @@ test "a week takes the day that a booking gives up, if the split leaves too few 
 
 test "a split doesn't take the insects that another booking is assigned" {
   with_two_incubators(() => {
-    for moths in [44, 30] { book_ages(moths, 2, 4, in_days: 14) }
+    for moths in [44, 30] { book(moths, in_days(14)) }
     expect provided() == [48, 0, 0]
 
     record_splits_into_b()
@@ -1604,7 +1597,7 @@ test "a split doesn't take the insects that another booking is assigned" {
 
 test "nothing is split for a booking that its tray fills where it is" {
   with_two_incubators(() => {
-    book_ages(30, 2, 4, in_days: 14)
+    book(30, in_days(14))
     expect splits_into_b().is_empty() and assigned_days() == [(12, 33)]
     record_splits_into_b()
   })
@@ -1634,7 +1627,7 @@ fn follow_plan() {
 fn set_up_early_larvae(room: Int) {
   _ = (add_incubator("A", 25, capacity: 12), add_incubator("B", 22, capacity: room))
   _ = enter("eggs", 85, days_ago(13))
-  _ = book(keeper(), in_days(39), 30)
+  book(30, in_days(39))
 }
 
 // Returns the experiment's shortfall, and then those of three weeks' breeders.
@@ -1681,9 +1674,7 @@ test "a keeper who has made the move is still told to start all the eggs that it
 // Tray 1 has 100 insects at 25 °C, and an experiment would take every moth that they give.
 fn set_up_pupae(days_old: Int) {
   _ = enter("eggs", 100, days_ago(days_old), add_incubator("A", 25))
-  ages = json.object().put("min_age", 0).put("max_age", 5)
-  body = json.object().put("title", "All").put("day", in_days(2)).put("moths", 200)
-  _ = keeper().post("/experiments", body.object("ages", ages).finish())
+  book(200, in_days(2), ages: (0, 5))
 }
 
 fn record_count(tray_id: Int, what: Str, count: Int, day: Str) {
@@ -1804,8 +1795,8 @@ test "an unrelated entry doesn't make later adults come out before a split" {
     for (route, body) in records { expect record(1, route, body).status() == 201 }
     expect emergence(1, 0).is_empty() and emergence(1, 1) == [(6, 81)]
 
-    book_ages(74, 1, 3, in_days: 0)
-    book_ages(20, 0, 2, in_days: 5)
+    book(74, today(), ages: (1, 3))
+    book(20, in_days(5), ages: (0, 2))
     expect provided(0)[0] == 69 and provided(1)[2] == 0
     flight = json.object().put("experiment_id", 1).put("count", 74).put("emerged_on", days_ago(1))
     expect record(1, "flights", flight.finish()).text_at("code") == "reserved_for_breeding"
@@ -1937,7 +1928,7 @@ test "whatever a spread tray has been through, a split adds no moth to any day" 
 fn set_up_flight_day() {
   tray = tray_of(enter("eggs", 50, "2024-01-15", add_incubator("A", 25)))
   _ = record(tray, "emergences", `{"count":50,"day":"2027-02-26"}`)
-  _ = book(keeper(), "2027-03-01", 40)
+  book(40, "2027-03-01")
 }
 
 fn fly(count: Int, experiment_id: Int = 1) -> Reply {
@@ -2021,7 +2012,7 @@ test "a flight can't take what's held for a short week, even if the incubator fo
     expect record(1, "breeders", adults.put("count", 20).finish()).status() == 201
     _ = enter("pupae", 30, days_ago(17))
     _ = enter("pupae", 10, days_ago(60), incubator_id: 2)
-    book_ages(30, 2, 4, in_days: 0)
+    book(30, today())
     expect plan().int_at("experiments.0.assigned") == 9
 
     flight = adults.put("experiment_id", 1)
@@ -2054,7 +2045,7 @@ test "a flight that the plan covered is allowed, after the deaths that it expect
   with_server(() => {
     skip_days(2)
     _ = keeper().patch("/colony", `{"breeders_per_week":100}`)
-    _ = book(keeper(), "2027-03-07", 30)
+    book(30, "2027-03-07")
     tray = tray_of(enter("eggs", 246, "2027-01-20", add_incubator("A", 25)))
     _ = record(tray, "emergences", `{"count":102,"day":"2027-03-02"}`)
     record_yesterdays_dead(tray, 2, "2027-03-02")
@@ -2103,7 +2094,7 @@ test "experiments that take moths at once leave the breeders, even from differen
 test "a flight is on its experiment's day, with moths of its ages, and then the booking stays" {
   with_server(() => {
     set_up_flight_day()
-    _ = book(keeper(), "2027-03-02", 10)
+    book(10, "2027-03-02")
     expect fly(5, experiment_id: 2).text_at("code") == "in_the_future"
     _ = keeper().patch("/experiments/2", `{"day":"2027-03-01","ages":{"min_age":4}}`)
     expect fly(5, experiment_id: 2).text_at("code") == "wrong_age"
@@ -2122,7 +2113,7 @@ test "a booking can be canceled once its flight is undone" {
   on_saturday(() => {
     _ = (add_incubator("A", 25, capacity: 20), enter("pupae", 100, days_ago(22)))
     emerge(1, 100, days_ago(2))
-    book_ages(30, 2, 4, in_days: 0)
+    book(30, today())
     flight = json.object().put("experiment_id", 1).put("count", 30)
     entry = record(1, "flights", flight.put("emerged_on", days_ago(2)).finish())
     refused = keeper().delete("/experiments/1")
@@ -2146,7 +2137,7 @@ test "a flight that's recorded late is believed, and the lack of breeders shows"
 test "a late record of a flight goes by the moths' age on the experiment's day" {
   with_server(() => {
     set_up_flight_day()
-    _ = book(keeper(), "2027-03-03", 10)
+    book(10, "2027-03-03")
     skip_days(2)
     expect fly(5).status() == 201
     expect fly(5, experiment_id: 2).text_at("code") == "wrong_age"
@@ -2156,7 +2147,7 @@ test "a late record of a flight goes by the moths' age on the experiment's day" 
 test "an experiment that has flown more than it booked wants no more" {
   with_server(() => {
     set_up_flight_day()
-    _ = book(keeper(), "2027-03-01", 10)
+    book(10, "2027-03-01")
     expect fly(12, experiment_id: 2).status() == 201
     expect plan().int_at("experiments.1.wanted") == 0 and plan().int_at("experiments.1.short") == 0
   })
@@ -2188,7 +2179,7 @@ fn bodies_of(paths: [Str]) -> List<Text> { paths.map(path => keeper().get(path).
 test "a corrected count is shown, forecast and planned for at once" {
   with_first_settings(() => {
     _ = enter("pupae", 200, days_ago(10))
-    book_ages(100, 2, 4, in_days: 12)
+    book(100, in_days(12))
     expect provided() == [109, 0, 0]
 
     corrected = correct("pupae", 100)
@@ -2312,10 +2303,8 @@ test "a correction can empty the first tray, but can't take insects that have le
 test "a correction is believed after a flight that it would have stopped, and the lack shows" {
   with_server(() => {
     _ = (add_incubator("A", 25), enter("pupae", 100, days_ago(20)))
-    _ = (
-      record(1, "emergences", `{"count":40,"day":"2027-02-26"}`),
-      book(keeper(), "2027-03-01", 40),
-    )
+    emerge(1, 40, "2027-02-26")
+    book(40, "2027-03-01")
     expect fly(40).status() == 201 and plan().int_at("breeders.0.short") == 0
 
     expect correct("pupae", 40).status() == 200 and counts(1) == [0, 40, 0, 0]
@@ -2391,7 +2380,7 @@ fn Story.answers(self, entered: Int, right: Int, fewest: Int) -> List<Text> {
     _ = (add_incubator("A", 25), add_incubator("B", 30), enter("eggs", 70, days_ago(30)))
     _ = enter(field, entered, days_ago(@days_old - days_before))
     _ = move(2, 2, days_ago(2))
-    book_ages(150, 0, 5, in_days: 2)
+    book(150, in_days(2), ages: (0, 5))
 
     var made: List<TestTray> = [TestTray { id: 2, developing: fewest, days_old: 5 }]
     for at in 0..=@rounds.size {
@@ -2485,7 +2474,7 @@ test "a keeper who follows the plan from the first eggs flies every experiment, 
   set_time_limit(120s)
   with_server(() => {
     incubator = add_incubator("A", 25, capacity: 100)
-    for day in ["2027-04-16", "2027-04-20", "2027-04-21"] { _ = book(keeper(), day, 30) }
+    for day in ["2027-04-16", "2027-04-20", "2027-04-21"] { book(30, day) }
 
     var living = Map<(Int, Int), Int>()
     for number in 0..56 {
@@ -2557,7 +2546,7 @@ test "a booking's move leaves the place that the breeders will need in five days
       enter("pupae", 60, days_ago(15)),
     )
     _ = (enter("eggs", 60, days_ago(12)), enter("eggs", 60, days_ago(5)))
-    book_ages(20, 4, 5, in_days: 20)
+    book(20, in_days(20), ages: (4, 5))
     expect trays_split_into_b() == if b_room == 1 { [] } else { [(2, 29)] }
     expect provided()[2] == if b_room == 1 { 23 } else { 0 }
 
@@ -2606,10 +2595,10 @@ fn set_up_group(name: Str) -> Customer {
     _ = correct(field, 20, batch_id: enter(field, 10, today()).int_at("id"))
   }
 
-  experiment_id = book(researcher, "2027-03-01", 10).int_at("id")
+  experiment_id = try_booking(researcher, 10, "2027-03-01").int_at("id")
   flight = json.object().put("experiment_id", experiment_id).put("count", 1)
   _ = record(tray, "flights", flight.put("emerged_on", "2027-02-26").finish())
-  _ = book(researcher, "2027-05-03", 10)
+  _ = try_booking(researcher, 10, "2027-05-03")
 
   Customer {
     people: [keeper(), researcher],
