@@ -28,10 +28,13 @@ fn skip_days(days: Int) {
   start([])
 }
 
-// These scenes start on Saturday 2027-03-06.
-fn on_saturday(scene: fn()) {
+// These start a scene later in that week, and set nothing up.
+fn on_saturday(scene: fn()) { after_days(5, scene) }
+fn on_sunday(scene: fn()) { after_days(6, scene) }
+
+fn after_days(days: Int, scene: fn()) {
   with_server(() => {
-    skip_days(5)
+    skip_days(days)
     scene()
   })
 }
@@ -975,9 +978,10 @@ test "larvae or pupae develop as eggs of their age would, and teach just the lat
 
 // ## Timing
 
-// At 25 °C this spreads a tray evenly over four days.
-fn set_spread() {
-  expect keeper().patch("/colony", `{"growth":{"spread_degree_days":28.5}}`).status() == 200
+// At 25 °C the usual one spreads a tray evenly over four days.
+fn set_spread(degree_days: F64 = 28.5) {
+  body = json.object().object("growth", json.object().put("spread_degree_days", degree_days))
+  expect keeper().patch("/colony", body.finish()).status() == 200
 }
 
 // Each run is some degree-days, and how many twentieths need them.
@@ -1104,16 +1108,6 @@ test "a tray emerges over several days, and a split shares each of them" {
   })
 }
 
-// These scenes start on Sunday 2027-03-07, with a spread and one incubator at 25 °C.
-fn on_sunday(scene: fn()) {
-  with_server(() => {
-    skip_days(6)
-    set_spread()
-    _ = add_incubator("A", 25)
-    scene()
-  })
-}
-
 // Returns the moths that are assigned to the first experiment, with the days until they emerge.
 fn assigned_days() -> List<(Int, Int)> {
   (today, planned) = (lab_today(), json.parse(plan().body))
@@ -1124,7 +1118,8 @@ fn assigned_days() -> List<(Int, Int)> {
 
 test "a booking is only assigned the days of a tray that are of its ages" {
   on_sunday(() => {
-    _ = enter("pupae", 200, days_ago(10))
+    set_spread()
+    _ = (add_incubator("A", 25), enter("pupae", 200, days_ago(10)))
     book(100, in_days(10), ages: (0, 1))
     expect assigned_days() == [(9, 40), (10, 40)]
     expect set_aside_and_short("experiments.0") == (103, 23)
@@ -1133,7 +1128,8 @@ test "a booking is only assigned the days of a tray that are of its ages" {
 
 test "a move takes just enough for the moths of the right age" {
   on_sunday(() => {
-    _ = (enter("pupae", 400, days_ago(10)), add_incubator("Warm", 30))
+    set_spread()
+    _ = (add_incubator("A", 25), add_incubator("Warm", 30), enter("pupae", 400, days_ago(10)))
     book(40, in_days(8), ages: (0, 0))
     expect plan().json_at("moves")
       == `[{"tray_id":1,"count":165,"is_split":true,"from_incubator_id":1,"to_incubator_id":2,`
@@ -1154,8 +1150,7 @@ fn start_todays_eggs() {
 
 test "a start has enough moths of the right age, even once the breeders have taken theirs" {
   weekday = each(0..7)
-  with_server(() => {
-    skip_days(weekday)
+  after_days(weekday, () => {
     set_spread()
     _ = add_incubator("A", 25)
     book(30, in_days(45))
@@ -1396,8 +1391,7 @@ test "breeders are set aside for the wait until they can first be caged" {
     (6, 3, 7, [20, 22, 24]),
   )
 
-  with_server(() => {
-    skip_days(weekday)
+  after_days(weekday, () => {
     ages = json.object().put("min_age", min_age).put("max_age", max_age)
     _ = keeper().patch("/colony", json.object().object("breeder_ages", ages).finish())
     expect [0, 1, 2].map(week => plan().int_at("breeders.{week}.to_set_aside")) == moths
@@ -1485,14 +1479,12 @@ test "a tray that's needed whole is moved, and not split" {
 
 // ## Moves that go by each day's moths
 
-// It's a Sunday. Tray 1 is in A, where 400 pupae would give 48 and 32 moths in turn, in 12 to 19
-// days. At 30 °C they would emerge in 9 to 15 days, and be due in 12.
-fn with_two_incubators(scene: fn(), pupae: Int = 400, b_celsius: Int = 30, b_room: Int = 10) {
-  on_sunday(() => {
-    _ = keeper().patch("/colony", `{"growth":{"spread_degree_days":57}}`)
-    _ = (add_incubator("B", b_celsius, b_room), enter("pupae", pupae, days_ago(5)))
-    scene()
-  })
+// Tray 1 is in A, where 400 pupae would give 48 and 32 moths in turn, in 12 to 19 days. At 30 °C
+// they would emerge in 9 to 15 days, and be due in 12.
+fn set_up_spread_pupae(pupae: Int = 400, b_celsius: Int = 30, b_room: Int = 10) {
+  set_spread(57)
+  _ = (add_incubator("A", 25), add_incubator("B", b_celsius, b_room))
+  _ = enter("pupae", pupae, days_ago(5))
 }
 
 // Returns each of the plan's moves as its count and the days until it's due. All are splits into B.
@@ -1524,7 +1516,8 @@ fn provided(experiment: Int = 0) -> List<Int> {
 }
 
 test "a split fills a booking from its first days, though it's due too late for it" {
-  with_two_incubators(() => {
+  on_sunday(() => {
+    set_up_spread_pupae()
     book(30, in_days(13))
     expect splits_into_b() == [(91, 12)] and provided() == [0, 33, 0]
 
@@ -1534,7 +1527,8 @@ test "a split fills a booking from its first days, though it's due too late for 
 }
 
 test "a split into a cooler incubator fills a booking from its last days" {
-  with_two_incubators(pupae: 600, b_celsius: 20, () => {
+  on_sunday(() => {
+    set_up_spread_pupae(pupae: 600, b_celsius: 20)
     book(30, in_days(28))
     expect splits_into_b().map(((_, due)) => due) == [23] and provided() == [0, 33, 0]
 
@@ -1544,7 +1538,8 @@ test "a split into a cooler incubator fills a booking from its last days" {
 }
 
 test "a split gives a booking what it can, if only its first day suits" {
-  with_two_incubators(() => {
+  on_sunday(() => {
+    set_up_spread_pupae()
     book(100, in_days(11))
     short = provided()[2]
     expect splits_into_b().size == 1 and 61 < short < 109
@@ -1556,7 +1551,8 @@ test "a split gives a booking what it can, if only its first day suits" {
 
 test "no split is suggested if no moth could be ready, or it would be too warm or have no room" {
   (days, b_celsius, b_room) = each((10, 30, 10), (13, 31, 10), (13, 30, 0))
-  with_two_incubators(b_celsius: b_celsius, b_room: b_room, () => {
+  on_sunday(() => {
+    set_up_spread_pupae(b_celsius: b_celsius, b_room: b_room)
     book(30, in_days(days))
     expect splits_into_b().is_empty() and provided() == [0, 0, 33]
     record_splits_into_b()
@@ -1564,7 +1560,8 @@ test "no split is suggested if no moth could be ready, or it would be too warm o
 }
 
 test "a split takes insects that a booking was assigned, if it then has more in all" {
-  with_two_incubators(() => {
+  on_sunday(() => {
+    set_up_spread_pupae()
     book(60, in_days(14))
     expect splits_into_b() == [(66, 12)] and set_aside_and_short("experiments.0") == (66, 0)
     expect provided() == [40, 26, 0] and assigned_days() == [(12, 40)]
@@ -1576,7 +1573,8 @@ test "a split takes insects that a booking was assigned, if it then has more in 
 }
 
 test "a week takes the day that a booking gives up, if the split leaves too few on its own" {
-  with_two_incubators(() => {
+  on_sunday(() => {
+    set_up_spread_pupae()
     book(90, in_days(14))
     expect splits_into_b().size == 1 and provided()[2] == 0
 
@@ -1586,7 +1584,8 @@ test "a week takes the day that a booking gives up, if the split leaves too few 
 }
 
 test "a split doesn't take the insects that another booking is assigned" {
-  with_two_incubators(() => {
+  on_sunday(() => {
+    set_up_spread_pupae()
     for moths in [44, 30] { book(moths, in_days(14)) }
     expect provided() == [48, 0, 0]
 
@@ -1596,7 +1595,8 @@ test "a split doesn't take the insects that another booking is assigned" {
 }
 
 test "nothing is split for a booking that its tray fills where it is" {
-  with_two_incubators(() => {
+  on_sunday(() => {
+    set_up_spread_pupae()
     book(30, in_days(14))
     expect splits_into_b().is_empty() and assigned_days() == [(12, 33)]
     record_splits_into_b()
@@ -2042,8 +2042,7 @@ fn record_yesterdays_dead(tray_id: Int, count: Int, emerged_on: Str) {
 }
 
 test "a flight that the plan covered is allowed, after the deaths that it expected" {
-  with_server(() => {
-    skip_days(2)
+  after_days(2, () => {
     _ = keeper().patch("/colony", `{"breeders_per_week":100}`)
     book(30, "2027-03-07")
     tray = tray_of(enter("eggs", 246, "2027-01-20", add_incubator("A", 25)))
@@ -2155,15 +2154,6 @@ test "an experiment that has flown more than it booked wants no more" {
 
 // ## Correcting a miscounted batch
 
-// These scenes start on Sunday 2027-03-07, with the first settings and one incubator at 25 °C.
-fn with_first_settings(scene: fn()) {
-  with_server(() => {
-    skip_days(6)
-    _ = add_incubator("A", 25)
-    scene()
-  })
-}
-
 fn correct(field: Str, count: Int, batch_id: Int = 1) -> Reply {
   keeper().patch("/batches/{batch_id}", json.object().put(field, count).finish())
 }
@@ -2177,8 +2167,8 @@ fn developing() -> List<Int> {
 fn bodies_of(paths: [Str]) -> List<Text> { paths.map(path => keeper().get(path).body) }
 
 test "a corrected count is shown, forecast and planned for at once" {
-  with_first_settings(() => {
-    _ = enter("pupae", 200, days_ago(10))
+  on_sunday(() => {
+    _ = (add_incubator("A", 25), enter("pupae", 200, days_ago(10)))
     book(100, in_days(12))
     expect provided() == [109, 0, 0]
 
@@ -2199,8 +2189,8 @@ test "a corrected count is shown, forecast and planned for at once" {
 }
 
 test "a correction goes to the first tray, and keeps entries that can still be undone" {
-  with_first_settings(() => {
-    _ = enter("eggs", 200, days_ago(10))
+  on_sunday(() => {
+    _ = (add_incubator("A", 25), enter("eggs", 200, days_ago(10)))
     _ = record(1, "splits", `{"count":50}`)
     _ = record(1, "deaths", `{"count":20,"stage":"larva"}`)
     entries = keeper().get("/batches/1/entries")
@@ -2215,8 +2205,8 @@ test "a correction goes to the first tray, and keeps entries that can still be u
 }
 
 test "a finished batch that's corrected upward is developing again, and teaches accordingly" {
-  with_first_settings(() => {
-    _ = enter("eggs", 100, days_ago(45))
+  on_sunday(() => {
+    _ = (add_incubator("A", 25), enter("eggs", 100, days_ago(45)))
     dead_eggs = json.object().put("count", 20).put("stage", "egg").put("day", days_ago(41))
     _ = (record(1, "deaths", dead_eggs.finish()), record(1, "emergences", `{"count":80}`))
     expect stage_rates()[0] == "0.8000" and keeper().get("/timing").int_at("adults") == 80
@@ -2231,8 +2221,8 @@ test "a finished batch that's corrected upward is developing again, and teaches 
 }
 
 test "a correction shares out a split's earlier adults afresh, and can be taken back" {
-  with_first_settings(() => {
-    _ = enter("pupae", 200, days_ago(20))
+  on_sunday(() => {
+    _ = (add_incubator("A", 25), enter("pupae", 200, days_ago(20)))
     _ = (record(1, "emergences", `{"count":40}`), record(1, "splits", `{"count":80}`))
     expect emergence(1, 0) == [(0, 61)] and emergence(1, 1) == [(0, 61)]
     before = bodies_of(["/batches/1", "/plan"])
@@ -2245,8 +2235,8 @@ test "a correction shares out a split's earlier adults afresh, and can be taken 
 }
 
 test "a correction can be repeated, and isn't an entry" {
-  with_first_settings(() => {
-    _ = enter("larvae", 90, today())
+  on_sunday(() => {
+    _ = (add_incubator("A", 25), enter("larvae", 90, today()))
     for _ in 0..2 {
       corrected = correct("larvae", 900)
       expect corrected.status() == 200
@@ -2259,7 +2249,8 @@ test "a correction can be repeated, and isn't an entry" {
 }
 
 test "a correction needs a keeper, a batch, and one possible count of its first stage" {
-  with_first_settings(() => {
+  on_sunday(() => {
+    _ = add_incubator("A", 25)
     entered = enter("eggs", 200, today())
     for body in [
       `{}`,
@@ -2283,8 +2274,8 @@ test "a correction needs a keeper, a batch, and one possible count of its first 
 }
 
 test "a correction can empty the first tray, but can't take insects that have left it" {
-  with_first_settings(() => {
-    _ = enter("pupae", 200, days_ago(20))
+  on_sunday(() => {
+    _ = (add_incubator("A", 25), enter("pupae", 200, days_ago(20)))
     _ = (record(1, "splits", `{"count":100}`), record(1, "emergences", `{"count":30}`))
     _ = record(1, "deaths", `{"count":20,"stage":"pupa"}`)
     before = keeper().get("/batches/1")
