@@ -44,6 +44,8 @@ fn today() -> Text { in_days(0) }
 fn days_ago(days: Int) -> Text { in_days(-days) }
 fn in_days(days: Int) -> Text { "{calendar.after(lab_today(), days)}" }
 
+fn days_until(day: json.Node) -> Int { time.days_between(lab_today(), day.decode<Date>()) }
+
 fn lab_today() -> Date { zone.Zone.new_utc().to_local(Clock.now()).date }
 
 fn with_token(name: Str, token: Str) -> TestClient {
@@ -1088,10 +1090,8 @@ test "once timing has been learned, the larvae's degree-days move the due day of
 
 // Returns a tray's moths, with the days until they emerge.
 fn emergence(batch_id: Int, tray: Int = 0) -> List<(Int, Int)> {
-  (today, shown) = (lab_today(), json.parse(whole_estimate(batch_id, tray)))
-  shown.at("emergence").items().map(due => {
-    (time.days_between(today, due.at("day").decode<Date>()), due.at("moths").int())
-  })
+  shown = json.parse(whole_estimate(batch_id, tray))
+  shown.at("emergence").items().map(due => (days_until(due.at("day")), due.at("moths").int()))
 }
 
 test "a tray emerges over several days, and a split shares each of them" {
@@ -1110,10 +1110,12 @@ test "a tray emerges over several days, and a split shares each of them" {
 
 // Returns the moths that are assigned to the first experiment, with the days until they emerge.
 fn assigned_days() -> List<(Int, Int)> {
-  (today, planned) = (lab_today(), json.parse(plan().body))
-  planned.at("experiments").item(0).at("trays").items().map(share => {
-    (time.days_between(today, share.at("emerge_on").decode<Date>()), share.at("moths").int())
-  })
+  json.parse(plan().body)
+    .at("experiments")
+    .item(0)
+    .at("trays")
+    .items()
+    .map(share => { (days_until(share.at("emerge_on")), share.at("moths").int()) })
 }
 
 test "a booking is only assigned the days of a tray that are of its ages" {
@@ -1487,21 +1489,21 @@ fn set_up_spread_pupae(pupae: Int = 400, b_celsius: Int = 30, b_room: Int = 10) 
   _ = enter("pupae", pupae, days_ago(5))
 }
 
-// Returns each of the plan's moves as its count and the days until it's due. All are splits into B.
-fn splits_into_b() -> List<(Int, Int)> {
-  (today, planned) = (lab_today(), json.parse(plan().body))
-  planned.at("moves").items().map(split => {
-    expect split.at("is_split").bool() and split.at("to_incubator_id").int() == 2
-    (split.at("count").int(), time.days_between(today, split.at("emerge_on").decode<Date>()))
+// Returns each of the plan's moves as its tray, its count and the days until it's due. All have to
+// be splits into incubator 2.
+fn splits_into_b() -> List<(Int, Int, Int)> {
+  json.parse(plan().body).at("moves").items().map(move => {
+    expect move.at("is_split").bool() and move.at("to_incubator_id").int() == 2
+    (move.at("tray_id").int(), move.at("count").int(), days_until(move.at("emerge_on")))
   })
 }
 
 // The weeks that begin in 8, 15 and 22 days have their breeders, both before and after.
 fn record_splits_into_b() {
   expect [2, 3, 4].map(week => plan().int_at("breeders.{week}.assigned")) == [23, 23, 23]
-  for (count, _) in splits_into_b() {
+  for (tray, count, _) in splits_into_b() {
     body = json.object().put("count", count).put("incubator_id", 2)
-    expect record(1, "splits", body.finish()).status() == 201
+    expect record(tray, "splits", body.finish()).status() == 201
   }
 
   expect [2, 3, 4].map(week => plan().int_at("breeders.{week}.assigned")) == [23, 23, 23]
@@ -1519,7 +1521,7 @@ test "a split fills a booking from its first days, though it's due too late for 
   on_sunday(() => {
     set_up_spread_pupae()
     book(30, in_days(13))
-    expect splits_into_b() == [(91, 12)] and provided() == [0, 33, 0]
+    expect splits_into_b() == [(1, 91, 12)] and provided() == [0, 33, 0]
 
     record_splits_into_b()
     expect assigned_days() == [(9, 11), (10, 11), (11, 11)] and splits_into_b().is_empty()
@@ -1530,7 +1532,7 @@ test "a split into a cooler incubator fills a booking from its last days" {
   on_sunday(() => {
     set_up_spread_pupae(pupae: 600, b_celsius: 20)
     book(30, in_days(28))
-    expect splits_into_b().map(((_, due)) => due) == [23] and provided() == [0, 33, 0]
+    expect splits_into_b().map(((_, _, due)) => due) == [23] and provided() == [0, 33, 0]
 
     record_splits_into_b()
     expect provided() == [33, 0, 0]
@@ -1563,7 +1565,7 @@ test "a split takes insects that a booking was assigned, if it then has more in 
   on_sunday(() => {
     set_up_spread_pupae()
     book(60, in_days(14))
-    expect splits_into_b() == [(66, 12)] and set_aside_and_short("experiments.0") == (66, 0)
+    expect splits_into_b() == [(1, 66, 12)] and set_aside_and_short("experiments.0") == (66, 0)
     expect provided() == [40, 26, 0] and assigned_days() == [(12, 40)]
     expect plan().json_at("moves.0.helps") == `[{"experiment_id":1,"moths":26}]`
 
@@ -2023,7 +2025,7 @@ test "a flight can't take what's held for a short week, even if the incubator fo
 
     expect record(1, "flights", flight.put("count", 9).finish()).status() == 201
     _ = record(3, "deaths", `{"count":10,"stage":"pupa"}`)
-    expect trays_split_into_b() == [(2, 26)]
+    expect splits_into_b() == [(2, 26, 6)]
     expect plan().text_at("breeders.2.week_of") == in_days(9)
     expect plan().int_at("breeders.2.from_moves") == 21 and plan().int_at("breeders.2.short") == 0
   })
@@ -2502,14 +2504,6 @@ test "a keeper who follows the plan from the first eggs flies every experiment, 
 
 // ## Places for the breeders' later moves
 
-// Returns each of the plan's moves as its tray and its count. All are splits into B.
-fn trays_split_into_b() -> List<(Int, Int)> {
-  json.parse(plan().body).at("moves").items().map(split => {
-    expect split.at("is_split").bool() and split.at("to_incubator_id").int() == 2
-    (split.at("tray_id").int(), split.at("count").int())
-  })
-}
-
 // Records the adults that are forecast for today, and their trays' other pupae as dead.
 fn emerge_as_forecast() {
   for listed in json.parse(keeper().get("/batches").body).at("items").items() {
@@ -2538,14 +2532,14 @@ test "a booking's move leaves the place that the breeders will need in five days
     )
     _ = (enter("eggs", 60, days_ago(12)), enter("eggs", 60, days_ago(5)))
     book(20, in_days(20), ages: (4, 5))
-    expect trays_split_into_b() == if b_room == 1 { [] } else { [(2, 29)] }
+    expect splits_into_b() == if b_room == 1 { [] } else { [(2, 29, 15)] }
     expect provided()[2] == if b_room == 1 { 23 } else { 0 }
 
     for day in 0..=29 {
       if day > 0 { skip_days(1) }
 
       emerge_as_forecast()
-      if day == 5 { expect trays_split_into_b() == [(1, 29)] }
+      if day == 5 { expect splits_into_b() == [(1, 29, 23)] }
 
       follow_plan()
       planned = json.parse(plan().body)
