@@ -1830,7 +1830,8 @@ type Sevenths = Int where 0 <= it <= 7
 // A part of a tray's developing insects, and the day that their record is dated.
 data Part { sevenths: Sevenths, days_ago: DaysAgo }
 
-// In one of the trays some adults emerge, some pupae die, and then some are split off.
+// In one of the trays some adults emerge, some pupae die, and then some are split off. That split
+// may be undone.
 data Round { tray: u8, emerged: Part, died: Part, split: Part, is_undone: Bool }
 data TestTray { id: Int, developing: Int, days_old: Int }
 
@@ -1848,6 +1849,48 @@ fn TestTray.record(edit self, what: Str, part: Part, least: Int = 0) -> Reply? {
   reply
 }
 
+// Where a test can look at the service, or change something, while rounds are played.
+type Pause =
+  | between_rounds(played: Int)
+  | before_split(tray_id: Int)
+  | after_split(new_tray_id: Int)
+  | after_undoing
+
+// Records each round, in a tray or in those that are split from it. A split takes at least
+// `least_split` insects. Any `transfers` go with the rounds in turn, and come just before the
+// split.
+fn play(
+  first: TestTray,
+  rounds: [Round],
+  at_pause: fn(Pause),
+  least_split: Int = 0,
+  transfers: [Part] = [],
+) {
+  var made: List<TestTray> = [first]
+  for at, round in rounds {
+    at_pause(:between_rounds(at))
+    edit tray = made[Int(round.tray) % made.size]
+    _ = (tray.record("emergences", round.emerged), tray.record("deaths", round.died))
+    if transfers.get(at) is some(part) { _ = tray.record("transfers", part) }
+
+    at_pause(:before_split(tray.id))
+    entry = tray.record("splits", round.split, least_split) else continue
+    (id, count) = (entry.int_at("new_tray_id"), entry.int_at("count"))
+    at_pause(:after_split(id))
+
+    if round.is_undone {
+      expect keeper().delete("/entries/{entry.int_at("id")}").status() == 204
+      tray.developing += count
+      at_pause(:after_undoing)
+    } else {
+      days_old = min(round.split.days_ago, tray.days_old)
+      made.push(TestTray { id, developing: count, days_old })
+    }
+  }
+
+  at_pause(:between_rounds(rounds.size))
+}
+
 fn is_overdue(tray_id: Int) -> Bool {
   json.parse(plan().body).at("overdue_trays").decode<List<Int>>().has(tray_id)
 }
@@ -1859,28 +1902,19 @@ test "whatever a tray has been through, a split changes neither the forecast nor
   set_time_limit(120s)
   on_saturday(() => {
     set_up_pupae(days_old)
-    var made: List<TestTray> = [TestTray { id: 1, developing: 100, days_old }]
-    for round in rounds {
-      edit tray = made[Int(round.tray) % made.size]
-      _ = (tray.record("emergences", round.emerged), tray.record("deaths", round.died))
-
-      (before, was_overdue) = (moths_forecast(), is_overdue(tray.id))
-      entry = tray.record("splits", round.split, least: 1) else continue
-      (id, count) = (entry.int_at("new_tray_id"), entry.int_at("count"))
-      expect before - 1 <= moths_forecast() <= before and is_overdue(id) == was_overdue
-
-      if round.is_undone {
-        expect keeper().delete("/entries/{entry.int_at("id")}").status() == 204
-        expect moths_forecast() == before
-        tray.developing += count
-      } else {
-        made.push(TestTray {
-          id,
-          developing: count,
-          days_old: min(round.split.days_ago, tray.days_old),
-        })
-      }
-    }
+    var before = 0, was_overdue = false
+    play(
+      TestTray { id: 1, developing: 100, days_old },
+      rounds,
+      least_split: 1,
+      pause => match pause {
+        :between_rounds(_) => {}
+        :before_split(id) => (before, was_overdue) = (moths_forecast(), is_overdue(id))
+        :after_split(id) =>
+          expect before - 1 <= moths_forecast() <= before and is_overdue(id) == was_overdue
+        :after_undoing => expect moths_forecast() == before
+      },
+    )
   })
 }
 
@@ -1905,21 +1939,15 @@ test "whatever a spread tray has been through, a split adds no moth to any day" 
   on_saturday(() => {
     set_spread()
     set_up_pupae(days_old)
-    var made: List<TestTray> = [TestTray { id: 1, developing: 100, days_old }]
-    for round in rounds {
-      edit tray = made[Int(round.tray) % made.size]
-      _ = (tray.record("emergences", round.emerged), tray.record("deaths", round.died))
-
-      before = moths_by_day()
-      entry = tray.record("splits", round.split, least: 1) else continue
-      for day, moths in moths_by_day() { expect before[day] - 1 <= moths <= before[day] }
-
-      made.push(TestTray {
-        id: entry.int_at("new_tray_id"),
-        developing: entry.int_at("count"),
-        days_old: min(round.split.days_ago, tray.days_old),
-      })
-    }
+    kept = rounds.map(round => Round { ..round, is_undone: false })
+    var before = List<Int>()
+    play(TestTray { id: 1, developing: 100, days_old }, kept, least_split: 1, pause => match pause {
+      :between_rounds(_) | :after_undoing => {}
+      :before_split(_) => before = moths_by_day()
+      :after_split(_) => for day, moths in moths_by_day() {
+        expect before[day] - 1 <= moths <= before[day]
+      }
+    })
   })
 }
 
@@ -2354,7 +2382,8 @@ data Story {
   first_stage: EarlyStage,
   days_old: SpreadAge,
   has_spread: Bool,
-  rounds: [(Round, Part); 3],
+  rounds: [Round; 3],
+  transfers: [Part; 3],
   noticed_at: u8,
 }
 
@@ -2375,29 +2404,12 @@ fn Story.answers(self, entered: Int, right: Int, fewest: Int) -> List<Text> {
     _ = move(2, 2, days_ago(2))
     book(150, in_days(2), ages: (0, 5))
 
-    var made: List<TestTray> = [TestTray { id: 2, developing: fewest, days_old: 5 }]
-    for at in 0..=@rounds.size {
-      if entered != right and at == Int(@noticed_at) % (@rounds.size + 1) {
+    first = TestTray { id: 2, developing: fewest, days_old: 5 }
+    play(first, @rounds, transfers: @transfers, pause => {
+      if entered != right and pause == :between_rounds(Int(@noticed_at) % (@rounds.size + 1)) {
         expect correct(field, right, batch_id: 2).status() == 200
       }
-
-      (round, transferred) = @rounds.get(at) else break
-      edit tray = made[Int(round.tray) % made.size]
-      _ = (tray.record("emergences", round.emerged), tray.record("deaths", round.died))
-      _ = tray.record("transfers", transferred)
-      entry = tray.record("splits", round.split) else continue
-      (id, count) = (entry.int_at("new_tray_id"), entry.int_at("count"))
-      if round.is_undone {
-        expect keeper().delete("/entries/{entry.int_at("id")}").status() == 204
-        tray.developing += count
-      } else {
-        made.push(TestTray {
-          id,
-          developing: count,
-          days_old: min(round.split.days_ago, tray.days_old),
-        })
-      }
-    }
+    })
 
     paths: List<Str> = [
       "/batches", "/batches/1", "/batches/2", "/batches/2/entries", "/survival", "/timing", "/plan",
