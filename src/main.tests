@@ -1,64 +1,27 @@
-// These tests run the real server beside an empty database, on a simulated network and clock. Each
-// scene starts on Monday 2027-03-01.
+// A scene runs the real server beside an empty database, on a simulated network and clock. This
+// file has those about the service as a whole, and scenes/ has the others, by subject.
 import error
 import json
-import keys { FakeKeys }
 import sql
 import tasks
-import time { Date }
 import server/access_test { Customer }
 import server/db { Schema }
-import server/scenarios { Reply, TestClient, anonymous, as_user, kill, start, wait }
+import server/scenarios { Reply, anonymous }
 import server/test_db
 import ./fixtures
-
-with scenarios
-
-const admin_token: Str = "the admin's token for tests"
-
-// The test database accepts any client, so its password is empty.
-with Keys, KeyChecks =
-  FakeKeys.with_keys([("DATABASE_URL", "".bytes), ("ADMIN_TOKEN", admin_token.bytes)])
-
-fn with_server(scene: fn()) { test_db.run(main, database.Migrations.steps, scene) }
-
-fn skip_days(days: Int) {
-  kill()
-  wait(24h * days)
-  start([])
+import ./scenes/helpers {
+  DaysAgo, EarlyStage, Handful, add_incubator, add_researcher, after_days, assigned_days, book,
+  correct, counts, days_ago, emerge, emergence, enter, estimate, estimates, finish_batch, fly,
+  follow_plan, in_days, keeper, lab_today, moths_forecast, move, on_saturday, on_sunday, outcomes,
+  plan, provided, record, set_aside_and_short, set_spread, skip_days, split, splits_into_b,
+  stage_rates, take_moths, today, tray_of, try_booking, whole_estimate, with_token,
+  without_emergence,
 }
 
-// These start a scene later in that week, and set nothing up.
-fn on_saturday(scene: fn()) { after_days(5, scene) }
-fn on_sunday(scene: fn()) { after_days(6, scene) }
+with main
 
-fn after_days(days: Int, scene: fn()) {
-  with_server(() => {
-    skip_days(days)
-    scene()
-  })
-}
-
-// These three go by the scene's clock, so they follow any days that it has skipped.
-fn today() -> Text { in_days(0) }
-fn days_ago(days: Int) -> Text { in_days(-days) }
-fn in_days(days: Int) -> Text { "{calendar.after(lab_today(), days)}" }
-
-fn days_until(day: json.Node) -> Int { time.days_between(lab_today(), day.decode<Date>()) }
-
-fn lab_today() -> Date { zone.Zone.new_utc().to_local(Clock.now()).date }
-
-fn with_token(name: Str, token: Str) -> TestClient {
-  as_user(name).with_header("authorization", "Bearer {token}")
-}
-
-fn keeper() -> TestClient { with_token("admin", admin_token) }
-
-fn add_researcher(name: Str) -> TestClient {
-  body = json.object().put("name", name).put("role", "researcher").finish()
-  id = keeper().post("/accounts", body).int_at("id")
-  with_token(name, keeper().post("/accounts/{id}/token", "").text_at("token"))
-}
+// The scene starts on Monday 2027-03-01.
+pub fn with_server(scene: fn()) { test_db.run(main, database.Migrations.steps, scene) }
 
 // ## Accounts
 
@@ -84,11 +47,6 @@ test "a repeated request for a token gives a new one, even with the same key" {
 }
 
 // ## Incubators
-
-fn add_incubator(name: Str, celsius: Int, capacity: Int = 10) -> Int {
-  body = json.object().put("name", name).put("celsius", celsius).put("capacity", capacity)
-  keeper().post("/incubators", body.finish()).int_at("id")
-}
 
 test "a keeper adds an incubator, under a name of its own" {
   with_server(() => {
@@ -133,21 +91,6 @@ test "the day is that of the lab's time zone" {
 
 // ## Batches and trays
 
-// Adds a batch, and returns it as it's shown. `field` is "eggs", "larvae" or "pupae".
-fn enter(field: Str, count: Int, day: Str, incubator_id: Int = 1) -> Reply {
-  body = json.object().put(field, count).put("day", day).put("incubator_id", incubator_id)
-  batch = keeper().post("/batches", body.finish())
-  expect batch.status() == 201
-  batch
-}
-
-fn tray_of(new_batch: Reply) -> Int { new_batch.int_at("trays.0.id") }
-
-fn move(tray_id: Int, incubator_id: Int, day: Str) -> Reply {
-  body = json.object().put("incubator_id", incubator_id).put("day", day)
-  keeper().post("/trays/{tray_id}/moves", body.finish())
-}
-
 test "collected eggs start a batch in one tray" {
   with_server(() => {
     _ = enter("eggs", 100, today(), add_incubator("A", 25))
@@ -190,17 +133,6 @@ test "a tray is where its latest move put it, whatever order the moves are recor
 }
 
 // ## Counts
-
-// Posts to one of a tray's routes, such as "deaths".
-fn record(tray_id: Int, what: Str, body: Str) -> Reply {
-  keeper().post("/trays/{tray_id}/{what}", body)
-}
-
-// Returns how many of a batch are living, used, dead and transferred.
-fn counts(batch_id: Int) -> List<Int> {
-  batch = keeper().get("/batches/{batch_id}")
-  ["living", "used", "dead", "transferred"].map(field => batch.int_at(field))
-}
 
 test "a batch accounts for every egg" {
   with_server(() => {
@@ -287,7 +219,6 @@ test "mistakes are undone, unless later entries depend on them" {
 }
 
 type Happening = emergence | split | death | transfer | breeding | flight | undoing | correction
-type Handful = Int where 1 <= it <= 12
 data Step { happening: Happening, tray: u8, is_adult: Bool, count: Handful }
 type Steps = List<Step> where it.size <= 12
 
@@ -439,17 +370,6 @@ test "a keeper changes some settings, and they have to make sense together" {
 }
 
 // ## Development
-
-fn whole_estimate(batch_id: Int, tray: Int = 0) -> Text {
-  keeper().get("/batches/{batch_id}").json_at("trays.{tray}.estimate")
-}
-
-// Leaves out an estimate's last field, which goes by survival as well as development.
-fn without_emergence(whole: Str) -> Text { whole.cut_text(`,"emergence":`).0 + "\}" }
-
-fn estimate(batch_id: Int, tray: Int = 0) -> Text {
-  without_emergence(whole_estimate(batch_id, tray))
-}
 
 test "each tray's estimate follows its own temperatures, and its parent's before a split" {
   with_server(() => {
@@ -664,7 +584,6 @@ test "giving away the larvae that survived doesn't make the stage look deadlier"
 }
 
 type Tenths = Int where 0 <= it <= 6
-type EarlyStage = egg | larva | pupa
 
 // On one day some of a tray's insects are found dead, and some are given away.
 data Losses { died: Tenths, transferred: Tenths, is_transfer_first: Bool }
@@ -780,12 +699,6 @@ test "a batch is forgotten after two years" {
 }
 
 // ## Insects that the lab already has
-
-// Returns the learned rates for eggs, larvae and pupae.
-fn stage_rates() -> List<Text> {
-  learned = keeper().get("/survival")
-  ["egg", "larva", "pupa"].map(stage => learned.json_at("rates.{stage}"))
-}
 
 test "pupae that were bought don't change the eggs that the colony needs" {
   with_server(() => {
@@ -921,33 +834,6 @@ fn record_history(first_tray: Int, stage: LaterStage, days_old: Int, events: [Ev
   statuses
 }
 
-// Has all that are still developing in a batch emerge.
-fn finish_batch(batch_id: Int) {
-  for tray in json.parse(keeper().get("/batches/{batch_id}").body).at("trays").items() {
-    count = tray.at("developing").int()
-    if count == 0 { continue }
-
-    body = json.object().put("count", count).finish()
-    expect record(tray.at("id").int(), "emergences", body).status() == 201
-  }
-}
-
-// Returns each tray's estimate, if it has one.
-fn estimates(batch_id: Int) -> List<Text?> {
-  batch = json.parse(keeper().get("/batches/{batch_id}").body)
-  batch.at("trays").items().map(tray => {
-    if tray.at("developing").int() > 0 { tray.at("estimate").json() } else { none }
-  })
-}
-
-// Returns the survivors and the deaths that have been learned from, for each stage in turn.
-fn outcomes() -> List<Int> {
-  learned = keeper().get("/survival")
-  ["egg", "larva", "pupa", "adult_days"].flat_map(stage => {
-    ["survived", "died"].map(outcome => learned.int_at("evidence.{stage}.{outcome}"))
-  })
-}
-
 test "larvae or pupae develop as eggs of their age would, and teach just the later stages" (
   stage: LaterStage,
   days_old: DaysSince,
@@ -979,12 +865,6 @@ test "larvae or pupae develop as eggs of their age would, and teach just the lat
 }
 
 // ## Timing
-
-// At 25 °C the usual one spreads a tray evenly over four days.
-fn set_spread(degree_days: F64 = 28.5) {
-  body = json.object().object("growth", json.object().put("spread_degree_days", degree_days))
-  expect keeper().patch("/colony", body.finish()).status() == 200
-}
 
 // Each run is some degree-days, and how many twentieths need them.
 fn has_timing(adults: Int, runs: [(Str, Int)]) -> Bool {
@@ -1088,12 +968,6 @@ test "once timing has been learned, the larvae's degree-days move the due day of
 
 // ## Emerging day by day
 
-// Returns a tray's moths, with the days until they emerge.
-fn emergence(batch_id: Int, tray: Int = 0) -> List<(Int, Int)> {
-  shown = json.parse(whole_estimate(batch_id, tray))
-  shown.at("emergence").items().map(due => (days_until(due.at("day")), due.at("moths").int()))
-}
-
 test "a tray emerges over several days, and a split shares each of them" {
   with_server(() => {
     set_spread()
@@ -1106,16 +980,6 @@ test "a tray emerges over several days, and a split shares each of them" {
     expect emergence(1, 1) == [(9, 10), (10, 10), (11, 10), (12, 10)]
     expect enter("pupae", 4, days_ago(10)).json_at("trays.0.estimate.emergence") == "[]"
   })
-}
-
-// Returns the moths that are assigned to the first experiment, with the days until they emerge.
-fn assigned_days() -> List<(Int, Int)> {
-  json.parse(plan().body)
-    .at("experiments")
-    .item(0)
-    .at("trays")
-    .items()
-    .map(share => { (days_until(share.at("emerge_on")), share.at("moths").int()) })
 }
 
 test "a booking is only assigned the days of a tray that are of its ages" {
@@ -1226,19 +1090,6 @@ test "keepers who enter batches at once are each shown their own" {
 
 // ## Experiments
 
-const usual_ages: (Int, Int) = (2, 4)
-
-fn try_booking(client: TestClient, moths: Int, day: Str, ages: (Int, Int) = usual_ages) -> Reply {
-  range = json.object().put("min_age", ages.0).put("max_age", ages.1)
-  body = json.object().put("title", "Plume tracking").put("day", day).put("moths", moths)
-  client.post("/experiments", body.object("ages", range).finish())
-}
-
-// The keeper makes this booking, and it has to be accepted.
-fn book(moths: Int, day: Str, ages: (Int, Int) = usual_ages) {
-  expect try_booking(keeper(), moths, day, ages).status() == 201
-}
-
 test "a booking is changed or canceled by whoever made it, or by a keeper" {
   with_server(() => {
     (ann, bo) = (add_researcher("ann"), add_researcher("bo"))
@@ -1294,8 +1145,6 @@ test "a researcher can't change the colony's records" {
 }
 
 // ## The plan
-
-fn plan() -> Reply { keeper().get("/plan") }
 
 test "the plan says how many eggs to start for an experiment, and assigns them once they are" {
   with_server(() => {
@@ -1489,15 +1338,6 @@ fn set_up_spread_pupae(pupae: Int = 400, b_celsius: Int = 30, b_room: Int = 10) 
   _ = enter("pupae", pupae, days_ago(5))
 }
 
-// Returns each of the plan's moves as its tray, its count and the days until it's due. All have to
-// be splits into incubator 2.
-fn splits_into_b() -> List<(Int, Int, Int)> {
-  json.parse(plan().body).at("moves").items().map(move => {
-    expect move.at("is_split").bool() and move.at("to_incubator_id").int() == 2
-    (move.at("tray_id").int(), move.at("count").int(), days_until(move.at("emerge_on")))
-  })
-}
-
 // The weeks that begin in 8, 15 and 22 days have their breeders, both before and after.
 fn record_splits_into_b() {
   expect [2, 3, 4].map(week => plan().int_at("breeders.{week}.assigned")) == [23, 23, 23]
@@ -1507,14 +1347,6 @@ fn record_splits_into_b() {
   }
 
   expect [2, 3, 4].map(week => plan().int_at("breeders.{week}.assigned")) == [23, 23, 23]
-}
-
-// Returns a booking's `assigned`, `from_moves` and `short`.
-fn provided(experiment: Int = 0) -> List<Int> {
-  planned = plan()
-  ["assigned", "from_moves", "short"].map(field => {
-    planned.int_at("experiments.{experiment}.{field}")
-  })
 }
 
 test "a split fills a booking from its first days, though it's due too late for it" {
@@ -1607,23 +1439,6 @@ test "nothing is split for a booking that its tray fills where it is" {
 
 // ## Following the plan
 
-// Makes the plan's moves, and starts today's eggs in incubator 1.
-fn follow_plan() {
-  planned = json.parse(plan().body)
-  for suggested in planned.at("moves").items() {
-    var body = json.object().put("incubator_id", suggested.at("to_incubator_id").int())
-    is_split = suggested.at("is_split").bool()
-    if is_split { body = body.put("count", suggested.at("count").int()) }
-    what = if is_split { "splits" } else { "moves" }
-    expect record(suggested.at("tray_id").int(), what, body.finish()).status() <= 201
-  }
-
-  today = planned.at("today").text()
-  for due in planned.at("eggs_to_start").item(0).at("days").items() {
-    if due.at("day").text() == today { _ = enter("eggs", due.at("eggs").int(), today) }
-  }
-}
-
 // Tray 1 is due in 29 days. In incubator 2 it would take 37, which suits the experiment, but also
 // the breeders of the week that begins on that day.
 fn set_up_early_larvae(room: Int) {
@@ -1677,30 +1492,6 @@ test "a keeper who has made the move is still told to start all the eggs that it
 fn set_up_pupae(days_old: Int) {
   _ = enter("eggs", 100, days_ago(days_old), add_incubator("A", 25))
   book(200, in_days(2), ages: (0, 5))
-}
-
-fn record_count(tray_id: Int, what: Str, count: Int, day: Str) {
-  body = json.object().put("count", count).put("day", day)
-  expect record(tray_id, what, body.finish()).status() == 201
-}
-
-fn emerge(tray_id: Int, count: Int, day: Str) { record_count(tray_id, "emergences", count, day) }
-
-fn split(tray_id: Int, count: Int, day: Str) { record_count(tray_id, "splits", count, day) }
-
-// Returns how many moths the plan counts on that haven't emerged yet.
-fn moths_forecast() -> Int {
-  planned = json.parse(plan().body)
-  var moths = 0
-  for list in ["breeders", "experiments"] {
-    for demand in planned.at(list).items() {
-      for share in demand.at("trays").items() {
-        if share.at("is_forecast").bool() { moths += share.at("moths").int() }
-      }
-    }
-  }
-
-  moths
 }
 
 test "the pupae that a spent tray leaves aren't counted on in a new tray" {
@@ -1824,7 +1615,6 @@ test "a tray that's split from one that has begun to emerge isn't suggested for 
 }
 
 type PupaeAge = Int where 42 <= it <= 50
-type DaysAgo = Int where 0 <= it <= 5
 type Sevenths = Int where 0 <= it <= 7
 
 // A part of a tray's developing insects, and the day that their record is dated.
@@ -1961,11 +1751,6 @@ fn set_up_flight_day() {
   book(40, "2027-03-01")
 }
 
-fn fly(count: Int, experiment_id: Int = 1) -> Reply {
-  body = json.object().put("experiment_id", experiment_id).put("count", count)
-  record(1, "flights", body.put("emerged_on", "2027-02-26").finish())
-}
-
 test "an experiment can't take the breeders" {
   with_server(() => {
     set_up_flight_day()
@@ -2057,12 +1842,6 @@ test "a flight can't take what's held for a short week, even if the incubator fo
     expect plan().text_at("breeders.2.week_of") == in_days(9)
     expect plan().int_at("breeders.2.from_moves") == 21 and plan().int_at("breeders.2.short") == 0
   })
-}
-
-// Returns a demand's `to_set_aside` and its `short`.
-fn set_aside_and_short(demand: Str) -> (Int, Int) {
-  planned = plan()
-  (planned.int_at("{demand}.to_set_aside"), planned.int_at("{demand}.short"))
 }
 
 // These are learned from at once, since their day is over.
@@ -2183,10 +1962,6 @@ test "an experiment that has flown more than it booked wants no more" {
 }
 
 // ## Correcting a miscounted batch
-
-fn correct(field: Str, count: Int, batch_id: Int = 1) -> Reply {
-  keeper().patch("/batches/{batch_id}", json.object().put(field, count).finish())
-}
 
 // Returns how many insects are developing in each of batch 1's trays.
 fn developing() -> List<Int> {
@@ -2433,26 +2208,6 @@ test "a corrected batch is answered for as if it had been entered with that coun
 }
 
 // ## A season
-
-// Takes the moths that the plan lists for one demand, if they've emerged and are old enough.
-fn take_moths(today: Date, planned: json.Node, min_age: Int, experiment_id: Int?) {
-  var wanted = planned.at("wanted").int()
-  for share in planned.at("trays").items() {
-    emerged_on = share.at("emerge_on").decode<Date>()
-    count = min(share.at("moths").int(), wanted)
-    if count == 0 or time.days_between(emerged_on, today) < min_age { continue }
-
-    body = json.object().put("count", count).put("emerged_on", "{emerged_on}")
-    tray = share.at("tray_id").int()
-    reply = match experiment_id {
-      some(id) => record(tray, "flights", body.put("experiment_id", id).finish())
-      none => record(tray, "breeders", body.finish())
-    }
-
-    expect reply.status() == 201
-    wanted -= count
-  }
-}
 
 // The insects do just as the first settings guess. Returns how many are still developing.
 fn tend(tray: Int, living: Int, days_old: Int) -> Int {
