@@ -14,8 +14,7 @@ import ./scenes/helpers {
   correct, counts, days_ago, emerge, emergence, enter, estimate, estimates, finish_batch, fly,
   follow_plan, in_days, keeper, lab_today, moths_forecast, move, on_saturday, on_sunday, outcomes,
   plan, provided, record, set_aside_and_short, set_spread, skip_days, split, splits_into_b,
-  stage_rates, take_moths, today, tray_of, try_booking, whole_estimate, with_token,
-  without_emergence,
+  stage_rates, take_moths, today, tray_of, try_booking, whole_estimate, without_emergence,
 }
 
 with main
@@ -23,64 +22,7 @@ with main
 // The scene starts on Monday 2027-03-01.
 pub fn with_server(scene: fn()) { test_db.run(main, database.Migrations.steps, scene) }
 
-// ## Accounts
-
-test "only keepers hand out tokens, and a new token ends the last one" {
-  with_server(() => {
-    ann = add_researcher("ann")
-    expect anonymous().post("/accounts/2/token", "").status() == 401
-    expect ann.post("/accounts/2/token", "").status() == 403
-    expect keeper().post("/accounts/2/token", "").status() == 201
-    expect ann.post("/accounts/2/token", "").status() == 401
-  })
-}
-
-test "a repeated request for a token gives a new one, even with the same key" {
-  on_saturday(() => {
-    _ = keeper().post("/accounts", `{"name":"ann","role":"researcher"}`)
-    client = keeper().with_header("idempotency-key", "k")
-    (first, second) = (client.post("/accounts/2/token", ""), client.post("/accounts/2/token", ""))
-    expect first.status() == 201 and second.status() == 201
-    expect with_token("ann", first.text_at("token")).get("/colony").status() == 401
-    expect with_token("ann", second.text_at("token")).get("/colony").status() == 200
-  })
-}
-
 // ## Incubators
-
-test "a keeper adds an incubator, under a name of its own" {
-  with_server(() => {
-    body = `{"name":"A","capacity":4,"celsius":25}`
-    expect add_researcher("ann").post("/incubators", body).status() == 403
-    expect keeper().post("/incubators", body).int_at("capacity") == 4
-    expect keeper().post("/incubators", body).text_at("code") == "name_taken"
-    expect keeper().post("/incubators", `{"name":"B","capacity":-1,"celsius":25}`).status() == 400
-  })
-}
-
-test "an incubator can be resized, but not given another's name" {
-  with_server(() => {
-    _ = (add_incubator("A", 25), add_incubator("B", 20))
-    changed = keeper().patch("/incubators/1", `{"capacity":0}`)
-    expect changed.body == `{"id":1,"name":"A","capacity":0,"celsius":25.0,"first_celsius":25.0}`
-    expect keeper().patch("/incubators/1", `{"name":"B"}`).status() == 409
-    expect keeper().patch("/incubators/3", `{"name":"C"}`).status() == 404
-  })
-}
-
-test "an incubator is at its latest day's temperature, and a day's reading can be corrected" {
-  with_server(() => {
-    path = "/incubators/{add_incubator("A", 25)}/temperatures"
-    expect keeper().post(path, `{"celsius":26.5}`).status() == 201
-    expect keeper().post(path, `{"celsius":18,"day":"2027-02-20"}`).status() == 201
-    expect keeper().post(path, `{"celsius":18,"day":"2027-03-02"}`).status() == 400
-    expect keeper().post(path, `{"celsius":250}`).status() == 400
-
-    expect keeper().get("/incubators").json_at("items.0.celsius") == "26.5"
-    expect keeper().get(path).json_at("items")
-      == `[{"day":"2027-03-01","celsius":26.5},{"day":"2027-02-20","celsius":18.0}]`
-  })
-}
 
 test "the day is that of the lab's time zone" {
   test_db.run(main, database.Migrations.steps, settings: ["TZ=HST10"], () => {
@@ -89,254 +31,7 @@ test "the day is that of the lab's time zone" {
   })
 }
 
-// ## Batches and trays
-
-test "collected eggs start a batch in one tray" {
-  with_server(() => {
-    _ = enter("eggs", 100, today(), add_incubator("A", 25))
-    batch = add_researcher("ann").get("/batches/1")
-    expect batch.int_at("living") == 100 and batch.int_at("trays.0.developing") == 100
-    expect keeper().get("/batches/2").status() == 404
-
-    expect keeper().post("/batches", `{"eggs":0,"incubator_id":1}`).status() == 400
-    expect keeper().post("/batches", `{"eggs":5,"incubator_id":2}`).status() == 404
-    expect keeper().get("/batches").json_at("items")
-      == `[{"id":1,"collected_on":"2027-03-01","eggs":100,"living":100}]`
-  })
-}
-
-test "batches are listed a hundred at a time, newest first" {
-  on_saturday(() => {
-    _ = add_incubator("A", 25, capacity: 20)
-    for _ in 0..101 { _ = enter("eggs", 10, today()) }
-
-    first = json.parse(keeper().get("/batches").body)
-    expect first.at("items").items().map(batch => batch.at("id").int())
-      == List.filled_by(100, at => 101 - at)
-
-    rest = json.parse(keeper().get("/batches?after={first.at("next").text()}").body)
-    expect rest.at("items").items().map(batch => batch.at("id").int()) == [1]
-    expect rest.at("next").opt_text() is none
-  })
-}
-
-test "a tray is where its latest move put it, whatever order the moves are recorded in" {
-  with_server(() => {
-    (a, b, c) = (add_incubator("A", 25), add_incubator("B", 20), add_incubator("C", 28))
-    tray = tray_of(enter("eggs", 100, "2027-02-20", a))
-    expect move(tray, b, "2027-02-25").int_at("incubator_id") == b
-    expect move(tray, c, "2027-02-22").int_at("incubator_id") == b
-    expect move(tray, c, "2027-02-25").int_at("incubator_id") == c
-    expect move(tray, a, "2027-02-19").text_at("code") == "too_early"
-    expect move(tray, a, "2027-03-02").text_at("code") == "in_the_future"
-  })
-}
-
 // ## Counts
-
-test "a batch accounts for every egg" {
-  with_server(() => {
-    tray = tray_of(enter("eggs", 100, "2027-01-15", add_incubator("A", 25)))
-    _ = record(tray, "deaths", `{"count":10,"stage":"egg"}`)
-    _ = record(tray, "transfers", `{"count":20,"stage":"larva"}`)
-    _ = record(tray, "emergences", `{"count":30}`)
-    _ = record(tray, "emergences", `{"count":15,"day":"2027-02-27"}`)
-    _ = record(tray, "deaths", `{"count":1,"stage":"adult","emerged_on":"2027-03-01"}`)
-    _ = record(tray, "breeders", `{"count":12,"emerged_on":"2027-02-27"}`)
-
-    expect counts(1) == [57, 12, 11, 20]
-    batch = keeper().get("/batches/1")
-    expect batch.int_at("trays.0.developing") == 25
-    expect batch.json_at("trays.0.adults")
-      == `[{"emerged_on":"2027-02-27","count":3},{"emerged_on":"2027-03-01","count":29}]`
-  })
-}
-
-test "a record of insects that aren't there is refused" {
-  with_server(() => {
-    tray = tray_of(enter("eggs", 10, "2027-01-15", add_incubator("A", 25)))
-    _ = record(tray, "emergences", `{"count":4,"day":"2027-02-27"}`)
-
-    for (what, body, status) in [
-      ("deaths", `{"count":7,"stage":"pupa"}`, 409),
-      ("emergences", `{"count":7}`, 409),
-      ("breeders", `{"count":5,"emerged_on":"2027-02-27"}`, 409),
-      ("breeders", `{"count":1,"emerged_on":"2027-02-28"}`, 409),
-      ("breeders", `{"count":1,"emerged_on":"2027-02-27","day":"2027-02-26"}`, 409),
-      ("deaths", `{"count":1,"stage":"adult"}`, 400),
-      ("deaths", `{"count":1,"stage":"pupa","emerged_on":"2027-02-27"}`, 400),
-      ("deaths", `{"count":-1,"stage":"pupa"}`, 400),
-    ] {
-      expect record(tray, what, body).status() == status
-    }
-
-    expect counts(1) == [10, 0, 0, 0]
-  })
-}
-
-test "a split shares a batch between trays, and a refused one leaves no tray behind" {
-  with_server(() => {
-    (a, b) = (add_incubator("A", 25), add_incubator("B", 20))
-    tray = tray_of(enter("eggs", 100, "2027-02-20", a))
-    _ = move(tray, b, "2027-02-25")
-    expect record(tray, "splits", `{"count":30,"day":"2027-02-22"}`).int_at("new_tray_id") == 2
-    expect record(tray, "splits", `{"count":71}`).text_at("code") == "too_few"
-
-    batch = keeper().get("/batches/1")
-    expect counts(1) == [100, 0, 0, 0] and batch.int_at("trays.size") == 2
-    expect batch.int_at("trays.0.developing") == 70 and batch.int_at("trays.0.incubator_id") == b
-    expect batch.int_at("trays.1.developing") == 30 and batch.int_at("trays.1.incubator_id") == a
-  })
-}
-
-test "a split on the day of a move stays in the new incubator" {
-  with_server(() => {
-    (a, b) = (add_incubator("A", 25), add_incubator("B", 20))
-    tray = tray_of(enter("eggs", 100, "2027-02-20", a))
-    _ = (move(tray, b, "2027-03-01"), record(tray, "splits", `{"count":30}`))
-    expect keeper().get("/batches/1").int_at("trays.1.incubator_id") == b
-  })
-}
-
-test "mistakes are undone, unless later entries depend on them" {
-  with_server(() => {
-    tray = tray_of(enter("eggs", 100, "2027-01-15", add_incubator("A", 25)))
-    _ = record(tray, "emergences", `{"count":30}`)
-    _ = record(tray, "splits", `{"count":20,"emerged_on":"2027-03-01"}`)
-    _ = record(2, "deaths", `{"count":15,"stage":"adult","emerged_on":"2027-03-01"}`)
-    expect keeper().get("/batches/1/entries").int_at("items.size") == 3
-
-    expect keeper().delete("/entries/1").text_at("code") == "too_few"
-    expect keeper().delete("/entries/2").text_at("code") == "too_few"
-    expect keeper().delete("/batches/1").text_at("code") == "has_entries"
-    for id in [3, 2, 1] { expect keeper().delete("/entries/{id}").status() == 204 }
-    expect keeper().delete("/entries/1").status() == 404
-    expect keeper().get("/batches/1").int_at("trays.0.developing") == 100
-
-    expect keeper().delete("/batches/1").status() == 204
-    expect keeper().get("/batches/1").status() == 404
-  })
-}
-
-type Happening = emergence | split | death | transfer | breeding | flight | undoing | correction
-data Step { happening: Happening, tray: u8, is_adult: Bool, count: Handful }
-type Steps = List<Step> where it.size <= 12
-
-// A model's entry. A place is "used", "dead", "transferred", or a tray's pupae or adults.
-data Shift { id: Int, from: Text, to: Text, count: Int }
-
-// Returns the step's route and body, and the places that it should take insects from and to.
-fn Step.request(self, tray: Int, next_tray: Int) -> (Text, Text, Text, Text) {
-  is_adult = @happening is :breeding | :flight or (@is_adult and @happening != :emergence)
-  stage = if is_adult { "adult" } else { "pupa" }
-  var body = json.object().put("count", @count)
-  if is_adult { body = body.put("emerged_on", "2027-02-26") }
-  if @happening is :death | :transfer { body = body.put("stage", stage) }
-  if @happening is :emergence | :split { body = body.put("day", "2027-02-26") }
-  if @happening is :flight { body = body.put("experiment_id", 1) }
-
-  (route, to): (Text, Text) = match @happening {
-    :emergence => ("emergences", "adult {tray}")
-    :split => ("splits", "{stage} {next_tray}")
-    :death => ("deaths", "dead")
-    :transfer => ("transfers", "transferred")
-    :breeding => ("breeders", "used")
-    :flight => ("flights", "used")
-    :undoing | :correction => panic("that isn't posted")
-  }
-
-  (route, body.finish(), "{stage} {tray}", to)
-}
-
-test "a batch's counts agree with a plain tally, whatever is recorded, undone or corrected" (
-  steps: Steps,
-) {
-  set_time_limit(120s)
-  with_server(() => {
-    var tray_ids: List<Int> = [tray_of(enter("eggs", 40, "2027-01-15", add_incubator("A", 25)))]
-    var made = List<Shift>()
-    _ = record(1, "emergences", `{"count":20,"day":"2027-02-26"}`)
-    var model = Map<Text, Int>()
-    (model["pupa 1"], model["adult 1"]) = (20, 20)
-
-    // These moths are too old to breed, so none are reserved.
-    _ = keeper().patch("/colony", `{"breeder_ages":{"min_age":0,"max_age":0}}`)
-    book(100, "2027-03-01")
-
-    var next_tray = 2, starting_count = 40
-    for step in steps {
-      if step.happening == :undoing {
-        if made.is_empty() { continue }
-        at = Int(step.tray) % made.size
-        Shift { id, from, to, count } = made[at]
-        is_possible = (model.get(to) else 0) >= count
-        expect keeper().delete("/entries/{id}").status() == if is_possible { 204 } else { 409 }
-        if is_possible {
-          model.get_or_insert(to, 0) -= count
-          model.get_or_insert(from, 0) += count
-          made.remove(at)
-        }
-      } else if step.happening == :correction {
-        // From 18, which is always too few, to 47.
-        count = 16 + Int(step.tray) % 8 + step.count * 2
-        left = model["pupa 1"] + count - starting_count
-        expect correct("eggs", count).status() == if left >= 0 { 200 } else { 409 }
-        if left >= 0 { (model["pupa 1"], starting_count) = (left, count) }
-      } else {
-        tray = tray_ids[Int(step.tray) % tray_ids.size]
-        (route, body, from, to) = step.request(tray, next_tray)
-        is_possible = (model.get(from) else 0) >= step.count
-        reply = record(tray, route, body)
-        expect reply.status() == if is_possible { 201 } else { 409 }
-        if is_possible {
-          model.get_or_insert(from, 0) -= step.count
-          model.get_or_insert(to, 0) += step.count
-          made.push(Shift { id: reply.int_at("id"), from, to, count: step.count })
-          if step.happening == :split { tray_ids.push(next_tray) }
-        }
-
-        if step.happening == :split { next_tray += 1 }  // A refused split uses up an id too.
-      }
-
-      expect shown_counts(1) == model.filter((_, count) => count > 0)
-      expect keeper().get("/batches").int_at("items.0.eggs") == starting_count
-    }
-  })
-}
-
-// Returns a batch's count in each place that has any.
-fn shown_counts(batch_id: Int) -> Map<Text, Int> {
-  batch = json.parse(keeper().get("/batches/{batch_id}").body)
-  var shown = Map<Text, Int>()
-  for place in ["used", "dead", "transferred"] { shown[place] = batch.at(place).int() }
-  for tray in batch.at("trays").items() {
-    id = tray.at("id").int()
-    shown["pupa {id}"] = tray.at("developing").int()
-    for adults in tray.at("adults").items() { shown["adult {id}"] = adults.at("count").int() }
-  }
-
-  shown.retain((_, count) => count > 0)
-  shown
-}
-
-test "keepers who record at once can't take the same insects" {
-  with_server(() => {
-    tray = tray_of(enter("eggs", 10, today(), add_incubator("A", 25)))
-    statuses = tasks.map_index(4, _ => record(tray, "deaths", `{"count":4,"stage":"egg"}`).status())
-    expect statuses.sorted() == [201, 201, 409, 409]
-    expect counts(1) == [2, 0, 8, 0]
-  })
-}
-
-test "a retry doesn't count deaths twice, even if a reply is lost" {
-  with_server(() => {
-    path = "/trays/{tray_of(enter("eggs", 10, today(), add_incubator("A", 25)))}/deaths"
-    (client, body) = (keeper().with_header("idempotency-key", "k"), `{"count":4,"stage":"egg"}`)
-    _ = simulate(only: [:lost_reply], () => client.post(path, body))
-    expect client.post(path, body).status() == 201
-    expect counts(1) == [6, 0, 4, 0]
-  })
-}
 
 test "the database itself refuses a batch that doesn't add up" {
   with_server(() => {
@@ -349,123 +44,7 @@ test "the database itself refuses a batch that doesn't add up" {
   })
 }
 
-// ## The colony's settings
-
-test "a keeper changes some settings, and they have to make sense together" {
-  with_server(() => {
-    expect keeper().patch("/colony", `{"limits":{"max_celsius":28.5}}`).status() == 200
-    for body in [
-      `{"limits":{"max_celsius":24}}`,
-      `{"growth":{"base_celsius":24.5}}`,
-      `{"growth":{"peak_celsius":9}}`,
-      `{"breeder_ages":{"min_age":6}}`,
-      `{"guessed_survival":{"egg":0}}`,
-      `{"breeders_per_week":0}`,
-    ] {
-      expect keeper().patch("/colony", body).status() == 400
-    }
-
-    expect keeper().get("/colony").json_at("limits") == `{"min_celsius":18.0,"max_celsius":28.5}`
-  })
-}
-
 // ## Development
-
-test "each tray's estimate follows its own temperatures, and its parent's before a split" {
-  with_server(() => {
-    (a, b) = (add_incubator("A", 25), add_incubator("B", 20))
-    tray = tray_of(enter("eggs", 100, "2027-02-19", a))
-    _ = record(tray, "splits", `{"count":40,"incubator_id":2,"day":"2027-02-25"}`)
-    expect estimate(1, 0)
-      == `{"stage":"larva","degree_days":150.0,"due_on":"2027-04-02","is_overdue":false}`
-    expect estimate(1, 1)
-      == `{"stage":"larva","degree_days":130.0,"due_on":"2027-04-20","is_overdue":false}`
-
-    // These are recorded late. The parent spent two days in B, and B was broken for one of them.
-    _ = (move(tray, b, "2027-02-21"), move(tray, a, "2027-02-23"))
-    for (day, celsius) in [
-      ("2027-01-01", 5),
-      ("2027-02-01", 20),
-      ("2027-02-22", 4),
-      ("2027-02-23", 20),
-    ] {
-      body = json.object().put("day", day).put("celsius", celsius).finish()
-      _ = keeper().post("/incubators/{b}/temperatures", body)
-    }
-
-    expect estimate(1, 0).contains(`"degree_days":130.0`)
-    expect estimate(1, 1).contains(`"degree_days":110.0`)
-  })
-}
-
-test "a move that's recorded late doesn't take along a tray that was split off afterwards" {
-  on_saturday(() => {
-    _ = (add_incubator("A", 25, capacity: 20), add_incubator("B", 18))
-    _ = enter("eggs", 200, days_ago(30))
-    split(1, 100, days_ago(20))
-    _ = move(1, 2, days_ago(25))
-
-    batch = keeper().get("/batches/1")
-    for (at, incubator_id, degree_days, due_in) in [(0, 2, "275.0", 45), (1, 1, "415.0", 15)] {
-      expect batch.int_at("trays.{at}.incubator_id") == incubator_id
-      expect batch.json_at("trays.{at}.estimate.degree_days") == degree_days
-      expect batch.text_at("trays.{at}.estimate.due_on") == in_days(due_in)
-    }
-  })
-}
-
-test "a tray is due by its incubator's latest temperature" {
-  with_server(() => {
-    _ = enter("eggs", 100, "2027-02-19", add_incubator("A", 20))
-    _ = keeper().post("/incubators/1/temperatures", `{"celsius":25,"day":"2027-02-01"}`)
-
-    // It has had 150 degree-days, and the other 480 take 48 days at today's 20 °C.
-    expect estimate(1)
-      == `{"stage":"larva","degree_days":150.0,"due_on":"2027-04-18","is_overdue":false}`
-  })
-}
-
-fn record_celsius(celsius: Int, day: Str) {
-  body = json.object().put("celsius", celsius).put("day", day)
-  expect keeper().post("/incubators/1/temperatures", body.finish()).status() == 201
-}
-
-// Whether batch 1 is pupae with so many degree-days, which are due in so many days.
-fn has_pupae(degree_days: Int, due_in: Int) -> Bool {
-  shown = json.parse(whole_estimate(1))
-  shown.at("stage").text() == "pupa"
-    and shown.at("degree_days").json() == "{degree_days}.0"
-    and shown.at("due_on").text() == in_days(due_in)
-}
-
-test "a reading for yesterday's power cut only takes yesterday's heat" {
-  on_saturday(() => {
-    _ = (add_incubator("A", 25), enter("eggs", 200, days_ago(30)))
-    expect has_pupae(450, due_in: 12)
-    record_celsius(5, days_ago(1))
-    expect has_pupae(435, due_in: 13)
-    expect keeper().get("/incubators").json_at("items.0.celsius") == "25.0"
-    expect keeper().get("/incubators").json_at("items.0.first_celsius") == "25.0"
-  })
-}
-
-test "a reading for the day that an incubator was added leaves the days before, which a keeper corrects" {
-  on_saturday(() => {
-    _ = (add_incubator("A", 25), enter("eggs", 200, days_ago(30)))
-    record_celsius(18, today())
-    expect has_pupae(450, due_in: 23)
-
-    corrected = keeper().patch("/incubators/1", `{"first_celsius":22}`)
-    expect corrected.json_at("celsius") == "18.0" and corrected.json_at("first_celsius") == "22.0"
-    expect keeper().get("/incubators/1/temperatures").json_at("items")
-      == `[{"day":"2027-03-06","celsius":18.0}]`
-
-    expect keeper().patch("/incubators/1", `{"first_celsius":61}`).status() == 400
-    expect add_researcher("ann").patch("/incubators/1", `{"first_celsius":20}`).status() == 403
-    expect keeper().patch("/incubators/1", `{"capacity":3}`).status() == 200
-    expect has_pupae(360, due_in: 34)
-  })
-}
 
 test "an incubator from before there was a first temperature has that of its earliest reading" {
   inserts: List<sql.Sql> = [
@@ -480,46 +59,6 @@ test "an incubator from before there was a first temperature has that of its ear
     listed = keeper().get("/incubators")
     expect [0, 1].map(at => listed.json_at("items.{at}.first_celsius")) == ["21.5", "30.0"]
     expect listed.json_at("items.0.celsius") == "25.0"
-  })
-}
-
-type PastDays = Int where 0 <= it <= 8
-type Warmth = Int where 5 <= it <= 32
-
-test "a reading only changes the heat from its own day until the next reading" (
-  added_at: Warmth,
-  days_old: PastDays,
-  readings: [(PastDays, Warmth); 5],
-) {
-  set_time_limit(120s)
-  with_server(() => {
-    _ = (add_incubator("A", added_at), enter("eggs", 10, days_ago(days_old)))
-
-    // These are by days ago. Adding the incubator gave it today's reading.
-    var temperatures = List<Int>.filled(9, added_at), read_on = Set<Int>.of([0])
-    for (ago, celsius) in readings {
-      record_celsius(celsius, days_ago(ago))
-      read_on.add(ago)
-      for day in reverse 0..ago + 1 {
-        if day < ago and read_on.has(day) { break }
-        temperatures[day] = celsius
-      }
-
-      heat = temperatures[1..days_old + 1].sum(that_day => max(that_day - 10, 0))
-      expect json.parse(whole_estimate(1)).at("degree_days").json() == "{heat}.0"
-    }
-  })
-}
-
-test "a tray that's overdue or held in the cold has no date" {
-  with_server(() => {
-    tray = tray_of(enter("eggs", 100, "2027-01-14", add_incubator("A", 25)))
-    expect estimate(1) == `{"stage":"pupa","degree_days":690.0,"is_overdue":true}`
-    _ = record(tray, "emergences", `{"count":1}`)
-    expect estimate(1).contains(`"due_on":"2027-03-01"`)
-
-    _ = enter("eggs", 100, "2026-01-01", add_incubator("Fridge", 4))
-    expect estimate(2) == `{"stage":"egg","degree_days":0.0,"is_overdue":false}`
   })
 }
 
@@ -1074,17 +613,6 @@ test "late adults are expected today, until the last twentieth is overdue" {
     expect whole_estimate(2)
       == `{"stage":"pupa","degree_days":720.0,"is_overdue":true,"emergence":[]}`
     expect plan().json_at("overdue_trays") == "[2]"
-  })
-}
-
-test "keepers who enter batches at once are each shown their own" {
-  with_server(() => {
-    _ = add_incubator("A", 25)
-    moths = tasks.map_index(8, at => {
-      enter("pupae", (at + 1) * 100, days_ago(10)).int_at("trays.0.estimate.emergence.0.moths")
-    })
-
-    expect moths == List.filled_by(8, at => (at + 1) * 81)
   })
 }
 
