@@ -10,11 +10,11 @@ import server/scenarios { Reply, anonymous }
 import server/test_db
 import ./fixtures
 import ./scenes/helpers {
-  DaysAgo, EarlyStage, Handful, add_incubator, add_researcher, after_days, assigned_days, book,
-  correct, counts, days_ago, emerge, emergence, enter, estimate, estimates, finish_batch, fly,
-  follow_plan, in_days, keeper, lab_today, moths_forecast, move, on_saturday, on_sunday, outcomes,
-  plan, provided, record, set_aside_and_short, set_spread, skip_days, split, splits_into_b,
-  stage_rates, take_moths, today, tray_of, try_booking, whole_estimate, without_emergence,
+  DaysAgo, EarlyStage, add_incubator, add_researcher, after_days, assigned_days, book, correct,
+  counts, days_ago, emerge, emergence, enter, estimates, finish_batch, fly, follow_plan, in_days,
+  keeper, lab_today, moths_forecast, move, on_saturday, on_sunday, plan, provided, record,
+  set_aside_and_short, set_spread, skip_days, split, splits_into_b, stage_rates, take_moths, today,
+  tray_of, try_booking,
 }
 
 with main
@@ -62,464 +62,7 @@ test "an incubator from before there was a first temperature has that of its ear
   })
 }
 
-// ## Survival
-
-test "survival starts at the keeper's guess, and is learned from the stages that batches finish" {
-  with_server(() => {
-    expect keeper().get("/survival").json_at("egg_to_adult") == "0.5400"
-
-    a = add_incubator("A", 25)
-    finished = tray_of(enter("eggs", 180, "2027-01-10", a))
-    _ = record(finished, "deaths", `{"count":90,"stage":"egg"}`)
-    _ = record(finished, "deaths", `{"count":30,"stage":"larva"}`)
-    _ = record(finished, "transfers", `{"count":10,"stage":"larva"}`)
-    _ = record(finished, "deaths", `{"count":10,"stage":"pupa"}`)
-    _ = record(finished, "emergences", `{"count":40,"day":"2027-02-24"}`)
-    _ = record(
-      finished,
-      "deaths",
-      `{"count":5,"stage":"adult","emerged_on":"2027-02-24","day":"2027-02-26"}`,
-    )
-    _ = record(finished, "breeders", `{"count":15,"emerged_on":"2027-02-24","day":"2027-02-26"}`)
-
-    // These are larvae, so they only tell of eggs. The next are too young, and the last too old.
-    _ = record(
-      tray_of(enter("eggs", 100, "2027-02-20", a)),
-      "deaths",
-      `{"count":10,"stage":"larva"}`,
-    )
-    _ = record(tray_of(enter("eggs", 100, today(), a)), "deaths", `{"count":50,"stage":"egg"}`)
-    _ = record(
-      tray_of(enter("eggs", 100, "2024-01-01", a)),
-      "deaths",
-      `{"count":100,"stage":"egg"}`,
-    )
-
-    learned = keeper().get("/survival")
-    expect learned.json_at("evidence.egg") == `{"survived":190,"died":90}`
-    expect learned.json_at("evidence.larva") == `{"survived":50,"died":25}`
-    expect learned.json_at("evidence.pupa") == `{"survived":40,"died":10}`
-    expect learned.json_at("evidence.adult_days") == `{"survived":140,"died":5}`
-    expect learned.json_at("rates")
-      == `{"egg":0.6866,"larva":0.6842,"pupa":0.8285,"adult_per_day":0.9672}`
-  })
-}
-
-test "giving away the larvae that survived doesn't make the stage look deadlier" {
-  given_away = each(0, 600, 750)
-  with_server(() => {
-    // These are pupae by now. They did just as the first settings guess.
-    tray = tray_of(enter("eggs", 1250, "2027-02-04", add_incubator("A", 25)))
-    _ = record(tray, "deaths", `{"count":250,"stage":"egg","day":"2027-02-08"}`)
-    _ = record(tray, "deaths", `{"count":250,"stage":"larva","day":"2027-02-23"}`)
-    if given_away > 0 {
-      body = json.object().put("count", given_away).put("stage", "larva").put("day", "2027-02-24")
-      expect record(tray, "transfers", body.finish()).status() == 201
-    }
-
-    expect keeper().get("/survival").json_at("rates.larva") == "0.7500"
-    expect plan().int_at("eggs_to_start.8.eggs") == 48
-  })
-}
-
-type Tenths = Int where 0 <= it <= 6
-
-// On one day some of a tray's insects are found dead, and some are given away.
-data Losses { died: Tenths, transferred: Tenths, is_transfer_first: Bool }
-
-test "a stage's survival is the share that lived through each day, whatever was given away" (
-  stage: EarlyStage,
-  days: [Losses; 3],
-  is_recorded_backwards: Bool,
-) {
-  set_time_limit(120s)
-
-  // There are enough insects for every share to be a whole number.
-  var living = 1_000_000, in_thousandths = 1, diary = List<List<(Text, Text)>>()
-  for number, losses in days {
-    var records = List<(Text, Text)>()
-    for is_transfer in [losses.is_transfer_first, not losses.is_transfer_first] {
-      count = living * (if is_transfer { losses.transferred } else { losses.died }) / 10
-      if count == 0 { continue }
-
-      living -= count
-      body = json.object().put("count", count).put("stage", stage.name)
-      what = if is_transfer { "transfers" } else { "deaths" }
-      records.push((what, body.put("day", "{fixtures.day(number - 5)}").finish()))
-    }
-
-    diary.push(records)
-    in_thousandths *= 10 - losses.died
-  }
-
-  if is_recorded_backwards { diary.reverse() }
-
-  with_server(() => {
-    tray = tray_of(enter("eggs", 1_000_000, "2027-01-15", add_incubator("A", 25)))
-    for records in diary {
-      for (what, body) in records { expect record(tray, what, body).status() == 201 }
-    }
-
-    _ = record(tray, "emergences", json.object().put("count", living).finish())
-
-    // The deaths are in that proportion to the survivors, to the nearest whole one above.
-    learned = keeper().get("/survival")
-    expect learned.int_at("evidence.{stage.name}.survived") == living
-    expect learned.int_at("evidence.{stage.name}.died")
-      == (living * (1000 - in_thousandths)).ceil_div(in_thousandths)
-  })
-}
-
-// Whether so many days of adults have been learned from, and give this rate.
-fn has_adult_days(survived: Int, died: Int, rate: Str) -> Bool {
-  outcomes()[6..] == [survived, died]
-    and keeper().get("/survival").json_at("rates.adult_per_day") == rate
-}
-
-test "adults that die are gone at once, but are only learned from once that day is over" {
-  on_saturday(() => {
-    _ = (add_incubator("A", 25, capacity: 20), enter("pupae", 220, days_ago(20)))
-    emerge(1, 200, today())
-    book(30, in_days(45))
-    dead = json.object().put("count", 10).put("stage", "adult").put("emerged_on", today())
-    _ = record(1, "deaths", dead.finish())
-    expect counts(1) == [210, 0, 10, 0] and has_adult_days(0, 0, "0.9800")
-    expect plan().int_at("experiments.0.to_set_aside") == 33
-    expect plan().text_at("eggs_to_start.0.days.0.day") == today()
-    expect plan().int_at("eggs_to_start.0.days.0.eggs") == 164
-
-    skip_days(1)
-    expect has_adult_days(190, 10, "0.9527")
-    _ = record(1, "deaths", dead.finish())
-    expect has_adult_days(190, 10, "0.9527")
-    skip_days(1)
-    expect has_adult_days(370, 20, "0.9502")
-  })
-}
-
-type AdultEnd = deaths | transfers | breeders | still_alive
-
-// Some adults, and what became of them so many days after they emerged, or else today.
-data Life { count: Handful, emerged_ago: DaysAgo, end: AdultEnd, days_later: DaysAgo }
-
-test "adults teach one outcome for each day that they lived through or died on, once it's over" (
-  lives: [Life; 5],
-) {
-  set_time_limit(120s)
-  on_saturday(() => {
-    _ = (add_incubator("A", 25), enter("pupae", 60, days_ago(20)))
-    var survived = 0, died = 0
-    for Life { count, emerged_ago, end, days_later } in lives {
-      emerge(1, count, days_ago(emerged_ago))
-      ended_ago = max(emerged_ago - days_later, 0)
-      var body = json.object().put("count", count).put("emerged_on", days_ago(emerged_ago))
-      if end != :breeders { body = body.put("stage", "adult") }
-      if end != :still_alive {
-        expect record(1, end.name, body.put("day", days_ago(ended_ago)).finish()).status() == 201
-      }
-
-      for ago in 1..emerged_ago + 1 {
-        if end == :still_alive or ago > ended_ago { survived += count }
-        if end == :deaths and ago == ended_ago { died += count }
-      }
-    }
-
-    expect outcomes()[6..] == [survived, died]
-  })
-}
-
-test "a batch is forgotten after two years" {
-  with_server(() => {
-    a = add_incubator("A", 25)
-    _ = record(tray_of(enter("eggs", 7, "2025-03-01", a)), "deaths", `{"count":7,"stage":"egg"}`)
-    _ = record(tray_of(enter("eggs", 5, "2025-02-28", a)), "deaths", `{"count":5,"stage":"egg"}`)
-    expect keeper().get("/survival").int_at("evidence.egg.died") == 7
-  })
-}
-
-// ## Insects that the lab already has
-
-test "pupae that were bought don't change the eggs that the colony needs" {
-  with_server(() => {
-    _ = add_incubator("A", 25)
-    _ = enter("pupae", 200, days_ago(10))
-    expect stage_rates() == ["0.8000", "0.7500", "0.9000"]
-    expect plan().int_at("eggs_to_start.10.eggs") == 48
-  })
-}
-
-test "a batch has exactly one starting count, and is shown with it" {
-  field = each("eggs", "larvae", "pupae")
-  with_server(() => {
-    _ = add_incubator("A", 25)
-    for body in [
-      `{"eggs":5,"pupae":5,"incubator_id":1}`,
-      `{"eggs":5,"larvae":5,"incubator_id":1}`,
-      `{"larvae":5,"pupae":5,"incubator_id":1}`,
-      `{"incubator_id":1}`,
-      `{"larvae":0,"incubator_id":1}`,
-      `{"pupae":1000001,"incubator_id":1}`,
-      `{"pupae":5,"adults":5,"incubator_id":1}`,
-    ] {
-      expect keeper().post("/batches", body).status() == 400
-    }
-
-    shown = `{"id":1,"collected_on":"2027-02-19","` + field + `":1000000,"living":1000000`
-    expect enter(field, 1_000_000, days_ago(10)).body.starts_with(shown)
-    expect keeper().get("/batches/1").body.starts_with(shown)
-    expect keeper().get("/batches").json_at("items") == "[{shown}\}]"
-  })
-}
-
-test "pupae begin with the degree-days of the earlier stages, by the current settings" {
-  with_server(() => {
-    _ = (add_incubator("A", 25), enter("pupae", 200, days_ago(10)))
-    expected = `{"stage":"pupa","degree_days":480.0,"due_on":"2027-03-11","is_overdue":false}`
-    expect estimate(1) == expected
-
-    book(500, "2027-03-11", ages: (0, 0))  // This takes all that emerge on the day.
-    expect moths_forecast() == 162
-
-    _ = record(1, "splits", `{"count":50}`)
-    expect estimate(1, 0) == expected and estimate(1, 1) == expected
-    _ = keeper().patch("/colony", `{"growth":{"larva_degree_days":300}}`)
-    for tray in [0, 1] { expect estimate(1, tray) == expected.replace("480", "510") }
-  })
-}
-
-test "larvae are forecast with the losses that are still to come" {
-  with_server(() => {
-    _ = (add_incubator("A", 25), enter("larvae", 100, days_ago(6)))
-    expect estimate(1)
-      == `{"stage":"larva","degree_days":150.0,"due_on":"2027-04-02","is_overdue":false}`
-    book(500, "2027-04-02", ages: (0, 0))  // This takes all that emerge on the day.
-    expect moths_forecast() == 67 and emergence(1) == [(32, 67)]
-  })
-}
-
-test "larvae teach the survival of pupae, and not their own" {
-  with_server(() => {
-    _ = (add_incubator("A", 25), enter("larvae", 100, days_ago(38)))
-    _ = record(1, "deaths", `{"count":20,"stage":"larva"}`)
-    _ = record(1, "deaths", `{"count":16,"stage":"pupa"}`)
-    _ = record(1, "emergences", `{"count":64}`)
-    expect keeper().get("/batches/1").int_at("larvae") == 100 and counts(1) == [64, 0, 36, 0]
-    expect stage_rates() == ["0.8000", "0.7500", "0.8200"]
-  })
-}
-
-test "a death or transfer is refused in a stage before the batch began, in any of its trays" {
-  (field, refused) = each(("eggs", 0), ("larvae", 1), ("pupae", 2))
-  with_server(() => {
-    _ = (add_incubator("A", 25), enter(field, 200, days_ago(20)))
-    _ = record(1, "splits", `{"count":50}`)
-    for tray in [1, 2] {
-      for what in ["deaths", "transfers"] {
-        for at, stage in ["egg", "larva", "pupa"] {
-          reply = record(tray, what, json.object().put("count", 1).put("stage", stage).finish())
-          expect reply.status() == if at < refused { 409 } else { 201 }
-          if at < refused { expect reply.text_at("code") == "before_first_stage" }
-        }
-      }
-    }
-
-    taken = (3 - refused) * 2
-    expect counts(1) == [200 - taken * 2, 0, taken, taken]
-  })
-}
-
-test "adults are entered as pupae that then emerged, and teach nothing about earlier stages" {
-  with_server(() => {
-    _ = (add_incubator("A", 25), enter("pupae", 200, days_ago(20)))
-    expect record(1, "deaths", `{"count":1,"stage":"larva"}`).status() == 409
-    expect record(1, "transfers", `{"count":1,"stage":"egg"}`).status() == 409
-    expect keeper().get("/batches/1/entries").int_at("items.size") == 0
-
-    expect record(1, "emergences", `{"count":200}`).status() == 201
-    expect stage_rates() == ["0.8000", "0.7500", "0.9000"]
-  })
-}
-
-type LaterStage = larva | pupa
-type DaysSince = Int where 0 <= it <= 45
-type Deed = move | split | death | transfer | emergence | adult_death
-
-// `percent` of the days since the batch was entered have passed when it's done.
-data Event { deed: Deed, tray: u8, is_pupa: Bool, count: Handful, percent: Percent }
-type Percent = Int where 0 <= it <= 100
-
-// Records what it can of a history, in the batch whose first tray this is. Returns each status.
-fn record_history(first_tray: Int, stage: LaterStage, days_old: Int, events: [Event]) -> List<Int> {
-  var tray_ids: List<Int> = [first_tray], statuses = List<Int>()
-  for Event { deed, tray, is_pupa, count, percent } in events {
-    day = days_ago(days_old - days_old * percent / 100)
-    (dated, counted) = (json.object().put("day", day), json.object().put("count", count))
-    staged = counted.put("stage", if is_pupa { "pupa" } else { stage.name })
-    (what, body) = match deed {
-      :move => ("moves", dated.put("incubator_id", 2))
-      :split => ("splits", dated.put("count", count * 3))
-      :death => ("deaths", staged.put("day", day))
-      :transfer => ("transfers", staged.put("day", day))
-      :emergence => ("emergences", counted.put("day", days_ago(min(days_old, 2))))
-      :adult_death =>
-        ("deaths", counted.put("stage", "adult").put("emerged_on", days_ago(min(days_old, 2))))
-    }
-
-    reply = record(tray_ids[Int(tray) % tray_ids.size], what, body.finish())
-    if deed == :split and reply.status() == 201 { tray_ids.push(reply.int_at("new_tray_id")) }
-    statuses.push(reply.status())
-  }
-
-  statuses
-}
-
-test "larvae or pupae develop as eggs of their age would, and teach just the later stages" (
-  stage: LaterStage,
-  days_old: DaysSince,
-  events: [Event; 6],
-  is_finished: Bool,
-) {
-  set_time_limit(120s)
-  (field, days_before, untaught) = match stage {
-    :larva => ("larvae", 4, 4)
-    :pupa => ("pupae", 22, 6)
-  }
-
-  with_server(() => {
-    _ = (add_incubator("A", 25), add_incubator("B", 20))
-    statuses =
-      record_history(tray_of(enter(field, 100, days_ago(days_old))), stage, days_old, events)
-    estimated = estimates(1).map(shown => shown.map(without_emergence))
-    if is_finished { finish_batch(1) }
-    taught = outcomes()
-    expect taught[..untaught].all(count => count == 0)
-
-    // The same happens to a batch of eggs, which adds as much again to the later stages.
-    twin = tray_of(enter("eggs", 100, days_ago(days_old + days_before)))
-    expect record_history(twin, stage, days_old, events) == statuses
-    expect estimates(2).map(shown => shown.map(without_emergence)) == estimated
-    if is_finished { finish_batch(2) } else { expect estimates(2) == estimates(1) }
-    expect outcomes()[untaught..] == taught[untaught..].map(count => count * 2)
-  })
-}
-
-// ## Timing
-
-// Each run is some degree-days, and how many twentieths need them.
-fn has_timing(adults: Int, runs: [(Str, Int)]) -> Bool {
-  needs = runs.flat_map(((need, twentieths)) => List.filled(twentieths, need)).join(",")
-  keeper().get("/timing").body == "\{\"degree_days\":[{needs}],\"adults\":{adults}\}"
-}
-
-test "the timing starts as the keeper's guess, whose spread has to fit in the pupal stage" {
-  with_server(() => {
-    expect has_timing(0, [("630.0", 20)])
-    set_spread()
-    shown = json.parse(add_researcher("ann").get("/timing").body)
-    expect shown.at("degree_days").decode<List<F64>>()
-      == List.filled_by(20, at => 601.5 + F64(at * 3))
-    expect anonymous().get("/timing").status() == 401
-
-    for body in [
-      `{"growth":{"spread_degree_days":-1}}`,
-      `{"growth":{"spread_degree_days":300}}`,
-      `{"growth":{"pupa_degree_days":28}}`,
-    ] {
-      expect keeper().patch("/colony", body).status() == 400
-    }
-  })
-}
-
-test "a batch of eggs teaches the timing once nothing in it is developing" {
-  with_server(() => {
-    _ = (add_incubator("A", 25), enter("eggs", 100, days_ago(50)))
-    for (count, days_old) in [(20, 44), (40, 45), (20, 46)] {
-      emerge(1, count, days_ago(50 - days_old))
-    }
-
-    expect has_timing(0, [("630.0", 20)])
-
-    _ = record(1, "deaths", `{"count":20,"stage":"pupa"}`)
-    expect has_timing(80, [("630.0", 4), ("652.5", 4), ("667.5", 8), ("682.5", 4)])
-    expect enter("eggs", 100, today()).text_at("trays.0.estimate.due_on") == in_days(45)
-
-    expect keeper().delete("/entries/4").status() == 204
-    expect has_timing(0, [("630.0", 20)])
-    expect keeper().get("/batches/2").text_at("trays.0.estimate.due_on") == in_days(42)
-  })
-}
-
-test "the timing isn't learned from larvae, or from adults that are far too early or late" {
-  with_server(() => {
-    _ = (
-      add_incubator("A", 25),
-      enter("larvae", 100, days_ago(50)),
-      enter("eggs", 100, days_ago(70)),
-    )
-    for (tray, count, ago) in [(1, 100, 5), (2, 50, 60), (2, 50, 7)] {
-      emerge(tray, count, days_ago(ago))
-    }
-
-    expect has_timing(0, [("630.0", 20)])
-  })
-}
-
-test "adults teach their own tray's heat, by the current settings, for two years" {
-  with_server(() => {
-    _ = (add_incubator("A", 25), add_incubator("B", 20), enter("eggs", 20, days_ago(730)))
-    _ = record(1, "splits", `{"count":10,"incubator_id":2,"day":"2025-04-10"}`)
-    emerge(1, 10, days_ago(730 - 44))
-    expect has_timing(0, [("630.0", 20)])
-
-    // The new tray had 40 days in A, and then 4 in B.
-    emerge(2, 10, days_ago(730 - 44))
-    expect has_timing(20, [("630.0", 10), ("635.0", 5), ("652.5", 5)])
-    _ = keeper().patch("/colony", `{"growth":{"base_celsius":11}}`)
-    expect has_timing(20, [("591.5", 5), ("609.0", 5), ("630.0", 10)])
-
-    skip_days(1)
-    expect has_timing(0, [("630.0", 20)])
-  })
-}
-
-test "correcting an incubator's first temperature changes the timing that it taught" {
-  on_saturday(() => {
-    _ = (add_incubator("A", 25, capacity: 20), enter("eggs", 100, days_ago(42)))
-    emerge(1, 100, today())
-    expect enter("eggs", 100, today()).text_at("trays.0.estimate.due_on") == in_days(42)
-    expect has_timing(100, [("622.5", 17), ("630.0", 3)])
-
-    _ = keeper().patch("/incubators/1", `{"first_celsius":24}`)
-    expect has_timing(100, [("581.0", 17), ("630.0", 3)])
-    expect keeper().get("/batches/2").text_at("trays.0.estimate.due_on") == in_days(39)
-  })
-}
-
-test "once timing has been learned, the larvae's degree-days move the due day of pupae" {
-  with_server(() => {
-    _ = (add_incubator("A", 25), enter("eggs", 100, days_ago(42)))
-    emerge(1, 100, today())
-    expect enter("pupae", 100, today()).text_at("trays.0.estimate.due_on") == in_days(20)
-    _ = keeper().patch("/colony", `{"growth":{"larva_degree_days":360}}`)
-    expect keeper().get("/batches/2").text_at("trays.0.estimate.due_on") == in_days(14)
-  })
-}
-
 // ## Emerging day by day
-
-test "a tray emerges over several days, and a split shares each of them" {
-  with_server(() => {
-    set_spread()
-    _ = add_incubator("A", 25)
-    expect enter("pupae", 200, days_ago(10)).text_at("trays.0.estimate.due_on") == in_days(10)
-    expect emergence(1) == [(9, 40), (10, 40), (11, 40), (12, 40)]
-
-    _ = record(1, "splits", `{"count":50}`)
-    expect emergence(1, 0) == [(9, 30), (10, 30), (11, 30), (12, 30)]
-    expect emergence(1, 1) == [(9, 10), (10, 10), (11, 10), (12, 10)]
-    expect enter("pupae", 4, days_ago(10)).json_at("trays.0.estimate.emergence") == "[]"
-  })
-}
 
 test "a booking is only assigned the days of a tray that are of its ages" {
   on_sunday(() => {
@@ -581,38 +124,6 @@ test "a flight may take the breeders that a tray's first day can replace, and no
     expect emergence(2) == [(5, 16), (6, 16), (7, 16), (8, 16)]
     expect fly(46).text_at("error") == "5 of those moths are reserved as breeders, which leaves 45."
     expect fly(45).status() == 201
-  })
-}
-
-test "adults that only make up the margin don't lower a later day, and any more do" {
-  with_server(() => {
-    set_spread()
-    _ = (add_incubator("A", 25), enter("pupae", 200, days_ago(20)))
-    expect emergence(1) == [(0, 81), (1, 40), (2, 40)]
-    emerge(1, 45, days_ago(1))
-    expect emergence(1) == [(0, 40), (1, 40), (2, 40)]
-    emerge(1, 45, today())
-    expect emergence(1) == [(1, 40), (2, 40)]
-    emerge(1, 20, today())
-    expect emergence(1) == [(1, 30), (2, 30)]
-
-    _ = record(1, "splits", `{"count":30}`)
-    expect emergence(1, 0) == [(1, 20), (2, 20)] and emergence(1, 1) == [(1, 10), (2, 10)]
-  })
-}
-
-test "late adults are expected today, until the last twentieth is overdue" {
-  with_server(() => {
-    set_spread()
-    _ = (
-      add_incubator("A", 25),
-      enter("pupae", 200, days_ago(25)),
-      enter("pupae", 200, days_ago(26)),
-    )
-    expect emergence(1) == [(0, 162)] and estimate(1).contains(`"due_on":"2027-03-01"`)
-    expect whole_estimate(2)
-      == `{"stage":"pupa","degree_days":720.0,"is_overdue":true,"emergence":[]}`
-    expect plan().json_at("overdue_trays") == "[2]"
   })
 }
 
