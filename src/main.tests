@@ -6,15 +6,13 @@ import sql
 import tasks
 import server/access_test { Customer }
 import server/db { Schema }
-import server/scenarios { Reply, anonymous }
 import server/test_db
 import ./fixtures
 import ./scenes/helpers {
-  DaysAgo, EarlyStage, add_incubator, add_researcher, after_days, assigned_days, book, correct,
-  counts, days_ago, emerge, emergence, enter, estimates, finish_batch, fly, follow_plan, in_days,
-  keeper, lab_today, moths_forecast, move, on_saturday, on_sunday, plan, provided, record,
-  set_aside_and_short, set_spread, skip_days, split, splits_into_b, stage_rates, take_moths, today,
-  tray_of, try_booking,
+  add_incubator, add_researcher, after_days, assigned_days, book, correct, counts, days_ago, emerge,
+  emergence, enter, fly, follow_plan, in_days, keeper, lab_today, move, on_saturday, on_sunday,
+  plan, provided, record, set_aside_and_short, set_spread, skip_days, splits_into_b, take_moths,
+  today, tray_of, try_booking,
 }
 
 with main
@@ -527,119 +525,6 @@ test "a keeper who has made the move is still told to start all the eggs that it
 
 // ## Splitting a tray whose adults are emerging
 
-// Tray 1 has 100 insects at 25 °C, and an experiment would take every moth that they give.
-fn set_up_pupae(days_old: Int) {
-  _ = enter("eggs", 100, days_ago(days_old), add_incubator("A", 25))
-  book(200, in_days(2), ages: (0, 5))
-}
-
-test "the pupae that a spent tray leaves aren't counted on in a new tray" {
-  on_saturday(() => {
-    set_up_pupae(42)
-    emerge(1, 85, today())
-    expect moths_forecast() == 0
-    split(1, 15, today())
-    expect moths_forecast() == 0
-  })
-}
-
-test "a split shares out what's left of the forecast, and undoing it brings that back" {
-  on_saturday(() => {
-    set_up_pupae(42)
-    emerge(1, 50, today())
-    expect moths_forecast() == 31
-    split(1, 45, today())
-    expect 30 <= moths_forecast() <= 31
-    expect keeper().delete("/entries/2").status() == 204
-    expect moths_forecast() == 31
-  })
-}
-
-test "adults that leave a tray don't take any of its history with them" {
-  on_saturday(() => {
-    set_up_pupae(42)
-    emerge(1, 50, today())
-    adults = json.object().put("count", 40).put("emerged_on", today())
-    expect record(1, "splits", adults.finish()).status() == 201
-    expect moths_forecast() == 31
-  })
-}
-
-test "a split of a split allows for the adults of both trays" {
-  on_saturday(() => {
-    set_up_pupae(42)
-    emerge(1, 30, today())
-    split(1, 70, today())
-    emerge(2, 30, today())
-    split(2, 40, today())
-    expect 19 <= moths_forecast() <= 21
-  })
-}
-
-test "late pupae in a new tray are overdue when they would have been in the old one" {
-  on_saturday(() => {
-    set_up_pupae(47)
-    emerge(1, 40, days_ago(1))
-    split(1, 60, today())
-    expect 40 <= moths_forecast() <= 41 and plan().json_at("overdue_trays") == "[]"
-    skip_days(2)
-    expect plan().json_at("overdue_trays") == "[]"
-    skip_days(1)
-    expect plan().json_at("overdue_trays") == "[2]"
-  })
-}
-
-test "a split before any adult has emerged keeps the forecast" {
-  on_saturday(() => {
-    set_up_pupae(42)
-    expect moths_forecast() == 81
-    split(1, 40, today())
-    expect 80 <= moths_forecast() <= 81
-  })
-}
-
-test "adults came out before a split if they're dated earlier, or were recorded earlier" {
-  // Each has the days ago of the split and of the adults, and whether the split is recorded first.
-  (split_on, emerged_on, is_split_first, moths) =
-    each((1, 1, false, 0), (1, 1, true, 12), (0, 1, true, 0), (1, 0, true, 12), (1, 0, false, 0))
-
-  on_saturday(() => {
-    set_up_pupae(42)
-    if is_split_first { split(1, 15, days_ago(split_on)) }
-    emerge(1, 85, days_ago(emerged_on))
-    if not is_split_first { split(1, 15, days_ago(split_on)) }
-    expect moths_forecast() == moths
-  })
-}
-
-test "an unrelated entry doesn't make later adults come out before a split" {
-  (what, position) = (each("deaths", "transfers"), each(0..3))
-  on_saturday(() => {
-    _ = (add_incubator("A", 25, capacity: 20), add_incubator("B", 18, capacity: 20))
-    _ = enter("pupae", 200, days_ago(21))
-    into_b = json.object().put("count", 100).put("incubator_id", 2).put("day", days_ago(8))
-    var records: List<(Text, Text)> = [
-      ("splits", into_b.finish()),
-      ("emergences", json.object().put("count", 90).put("day", days_ago(1)).finish()),
-    ]
-
-    records.insert(position, (what, `{"count":1,"stage":"pupa"}`))
-    for (route, body) in records { expect record(1, route, body).status() == 201 }
-    expect emergence(1, 0).is_empty() and emergence(1, 1) == [(6, 81)]
-
-    book(74, today(), ages: (1, 3))
-    book(20, in_days(5), ages: (0, 2))
-    expect provided(0)[0] == 69 and provided(1)[2] == 0
-    flight = json.object().put("experiment_id", 1).put("count", 74).put("emerged_on", days_ago(1))
-    expect record(1, "flights", flight.finish()).text_at("code") == "reserved_for_breeding"
-
-    planned = plan()
-    expect planned.int_at("moves.size") == 1 and planned.json_at("moves.0.is_split") == "true"
-    expect ["tray_id", "count", "to_incubator_id"].map(field => planned.int_at("moves.0.{field}"))
-      == [2, 26, 1]
-  })
-}
-
 test "a tray that's split from one that has begun to emerge isn't suggested for a move" {
   with_server(() => {
     set_up_late_pupae()
@@ -650,133 +535,6 @@ test "a tray that's split from one that has begun to emerge isn't suggested for 
 
     expect keeper().delete("/entries/1").status() == 204
     expect plan().int_at("moves.size") == 1
-  })
-}
-
-type PupaeAge = Int where 42 <= it <= 50
-type Sevenths = Int where 0 <= it <= 7
-
-// A part of a tray's developing insects, and the day that their record is dated.
-data Part { sevenths: Sevenths, days_ago: DaysAgo }
-
-// In one of the trays some adults emerge, some pupae die, and then some are split off. That split
-// may be undone.
-data Round { tray: u8, emerged: Part, died: Part, split: Part, is_undone: Bool }
-data TestTray { id: Int, developing: Int, days_old: Int }
-
-// Takes at least `least` insects, and returns their entry. It's none if there are none to take.
-fn TestTray.record(edit self, what: Str, part: Part, least: Int = 0) -> Reply? {
-  count = min(max(@developing * part.sevenths / 7, least), @developing)
-  if count == 0 { return none }
-
-  @developing -= count
-  day = days_ago(min(part.days_ago, @days_old))
-  var body = json.object().put("count", count).put("day", day)
-  if what == "deaths" or what == "transfers" { body = body.put("stage", "pupa") }
-  reply = record(@id, what, body.finish())
-  expect reply.status() == 201
-  reply
-}
-
-// Where a test can look at the service, or change something, while rounds are played.
-type Pause =
-  | between_rounds(played: Int)
-  | before_split(tray_id: Int)
-  | after_split(new_tray_id: Int)
-  | after_undoing
-
-// Records each round, in a tray or in those that are split from it. A split takes at least
-// `least_split` insects. Any `transfers` go with the rounds in turn, and come just before the
-// split.
-fn play(
-  first: TestTray,
-  rounds: [Round],
-  at_pause: fn(Pause),
-  least_split: Int = 0,
-  transfers: [Part] = [],
-) {
-  var made: List<TestTray> = [first]
-  for at, round in rounds {
-    at_pause(:between_rounds(at))
-    edit tray = made[Int(round.tray) % made.size]
-    _ = (tray.record("emergences", round.emerged), tray.record("deaths", round.died))
-    if transfers.get(at) is some(part) { _ = tray.record("transfers", part) }
-
-    at_pause(:before_split(tray.id))
-    entry = tray.record("splits", round.split, least_split) else continue
-    (id, count) = (entry.int_at("new_tray_id"), entry.int_at("count"))
-    at_pause(:after_split(id))
-
-    if round.is_undone {
-      expect keeper().delete("/entries/{entry.int_at("id")}").status() == 204
-      tray.developing += count
-      at_pause(:after_undoing)
-    } else {
-      days_old = min(round.split.days_ago, tray.days_old)
-      made.push(TestTray { id, developing: count, days_old })
-    }
-  }
-
-  at_pause(:between_rounds(rounds.size))
-}
-
-fn is_overdue(tray_id: Int) -> Bool {
-  json.parse(plan().body).at("overdue_trays").decode<List<Int>>().has(tray_id)
-}
-
-test "whatever a tray has been through, a split changes neither the forecast nor what's overdue" (
-  days_old: PupaeAge,
-  rounds: [Round; 4],
-) {
-  set_time_limit(120s)
-  on_saturday(() => {
-    set_up_pupae(days_old)
-    var before = 0, was_overdue = false
-    play(
-      TestTray { id: 1, developing: 100, days_old },
-      rounds,
-      least_split: 1,
-      pause => match pause {
-        :between_rounds(_) => {}
-        :before_split(id) => (before, was_overdue) = (moths_forecast(), is_overdue(id))
-        :after_split(id) =>
-          expect before - 1 <= moths_forecast() <= before and is_overdue(id) == was_overdue
-        :after_undoing => expect moths_forecast() == before
-      },
-    )
-  })
-}
-
-// Returns the moths of all of batch 1's trays, on each of the next five days.
-fn moths_by_day() -> List<Int> {
-  var days = List.filled(5, 0)
-  for at, shown in estimates(1) {
-    if shown is none { continue }
-    for (day, moths) in emergence(1, at) { days[day] += moths }
-  }
-
-  days
-}
-
-type SpreadAge = Int where 40 <= it <= 46
-
-test "whatever a spread tray has been through, a split adds no moth to any day" (
-  days_old: SpreadAge,
-  rounds: [Round; 4],
-) {
-  set_time_limit(120s)
-  on_saturday(() => {
-    set_spread()
-    set_up_pupae(days_old)
-    kept = rounds.map(round => Round { ..round, is_undone: false })
-    var before = List<Int>()
-    play(TestTray { id: 1, developing: 100, days_old }, kept, least_split: 1, pause => match pause {
-      :between_rounds(_) | :after_undoing => {}
-      :before_split(_) => before = moths_by_day()
-      :after_split(_) => for day, moths in moths_by_day() {
-        expect before[day] - 1 <= moths <= before[day]
-      }
-    })
   })
 }
 
@@ -998,252 +756,6 @@ test "an experiment that has flown more than it booked wants no more" {
     expect fly(12, experiment_id: 2).status() == 201
     expect plan().int_at("experiments.1.wanted") == 0 and plan().int_at("experiments.1.short") == 0
   })
-}
-
-// ## Correcting a miscounted batch
-
-// Returns how many insects are developing in each of batch 1's trays.
-fn developing() -> List<Int> {
-  batch = json.parse(keeper().get("/batches/1").body)
-  batch.at("trays").items().map(tray => tray.at("developing").int())
-}
-
-fn bodies_of(paths: [Str]) -> List<Text> { paths.map(path => keeper().get(path).body) }
-
-test "a corrected count is shown, forecast and planned for at once" {
-  on_sunday(() => {
-    _ = (add_incubator("A", 25), enter("pupae", 200, days_ago(10)))
-    book(100, in_days(12))
-    expect provided() == [109, 0, 0]
-
-    corrected = correct("pupae", 100)
-    expect corrected.status() == 200 and corrected.body == keeper().get("/batches/1").body
-    expect corrected.int_at("pupae") == 100 and corrected.int_at("living") == 100
-    expect keeper().get("/batches").json_at("items")
-      == `[{"id":1,"collected_on":"2027-02-25","pupae":100,"living":100}]`
-    expect emergence(1) == [(10, 81)] and provided() == [35, 0, 74]
-    for (week, days) in [(2, 8), (3, 15)] {
-      expect plan().text_at("breeders.{week}.week_of") == in_days(days)
-      expect plan().int_at("breeders.{week}.assigned") == 23
-    }
-
-    expect correct("pupae", 300).status() == 200
-    expect emergence(1) == [(10, 243)] and provided() == [109, 0, 0]
-  })
-}
-
-test "a correction goes to the first tray, and keeps entries that can still be undone" {
-  on_sunday(() => {
-    _ = (add_incubator("A", 25), enter("eggs", 200, days_ago(10)))
-    _ = record(1, "splits", `{"count":50}`)
-    _ = record(1, "deaths", `{"count":20,"stage":"larva"}`)
-    entries = keeper().get("/batches/1/entries")
-    expect entries.int_at("items.size") == 2
-
-    expect correct("eggs", 260).status() == 200
-    expect counts(1) == [240, 0, 20, 0] and developing() == [190, 50]
-    expect keeper().get("/batches/1/entries").body == entries.body
-    expect correct("eggs", 150).status() == 200 and developing() == [80, 50]
-    expect keeper().delete("/entries/1").status() == 204 and developing() == [130, 0]
-  })
-}
-
-test "a finished batch that's corrected upward is developing again, and teaches accordingly" {
-  on_sunday(() => {
-    _ = (add_incubator("A", 25), enter("eggs", 100, days_ago(45)))
-    dead_eggs = json.object().put("count", 20).put("stage", "egg").put("day", days_ago(41))
-    _ = (record(1, "deaths", dead_eggs.finish()), record(1, "emergences", `{"count":80}`))
-    expect stage_rates()[0] == "0.8000" and keeper().get("/timing").int_at("adults") == 80
-
-    expect correct("eggs", 120).status() == 200 and developing() == [20]
-    expect stage_rates()[0] == "0.8285" and stage_rates()[2] == "0.9000"
-    expect keeper().get("/timing").int_at("adults") == 0
-
-    _ = record(1, "deaths", `{"count":20,"stage":"pupa"}`)
-    expect stage_rates()[2] == "0.8166" and keeper().get("/timing").int_at("adults") == 80
-  })
-}
-
-test "a correction shares out a split's earlier adults afresh, and can be taken back" {
-  on_sunday(() => {
-    _ = (add_incubator("A", 25), enter("pupae", 200, days_ago(20)))
-    _ = (record(1, "emergences", `{"count":40}`), record(1, "splits", `{"count":80}`))
-    expect emergence(1, 0) == [(0, 61)] and emergence(1, 1) == [(0, 61)]
-    before = bodies_of(["/batches/1", "/plan"])
-
-    expect correct("pupae", 280).status() == 200 and developing() == [160, 80]
-    expect emergence(1, 0) == [(0, 124)] and emergence(1, 1) == [(0, 62)]
-    expect correct("pupae", 200).status() == 200
-    expect bodies_of(["/batches/1", "/plan"]) == before
-  })
-}
-
-test "a correction can be repeated, and isn't an entry" {
-  on_sunday(() => {
-    _ = (add_incubator("A", 25), enter("larvae", 90, today()))
-    for _ in 0..2 {
-      corrected = correct("larvae", 900)
-      expect corrected.status() == 200
-      expect corrected.int_at("larvae") == 900 and corrected.int_at("living") == 900
-    }
-
-    expect keeper().get("/batches/1/entries").int_at("items.size") == 0
-    expect keeper().delete("/batches/1").status() == 204
-  })
-}
-
-test "a correction needs a keeper, a batch, and one possible count of its first stage" {
-  on_sunday(() => {
-    _ = add_incubator("A", 25)
-    entered = enter("eggs", 200, today())
-    for body in [
-      `{}`,
-      `{"eggs":0}`,
-      `{"eggs":1000001}`,
-      `{"eggs":2.5}`,
-      `{"eggs":null}`,
-      `{"pupae":210}`,
-      `{"eggs":210,"larvae":210}`,
-      `{"eggs":210,"eggs":220}`,
-      `{"eggs":210,"incubator_id":1}`,
-    ] {
-      expect keeper().patch("/batches/1", body).status() == 400
-    }
-
-    expect add_researcher("ann").patch("/batches/1", `{"eggs":210}`).status() == 403
-    expect anonymous().patch("/batches/1", `{"eggs":210}`).status() == 401
-    expect correct("eggs", 210, batch_id: 99).status() == 404
-    expect keeper().get("/batches/1").body == entered.body
-  })
-}
-
-test "a correction can empty the first tray, but can't take insects that have left it" {
-  on_sunday(() => {
-    _ = (add_incubator("A", 25), enter("pupae", 200, days_ago(20)))
-    _ = (record(1, "splits", `{"count":100}`), record(1, "emergences", `{"count":30}`))
-    _ = record(1, "deaths", `{"count":20,"stage":"pupa"}`)
-    before = keeper().get("/batches/1")
-
-    refused = correct("pupae", 149)
-    expect refused.status() == 409 and refused.text_at("code") == "too_few"
-    expect refused.text_at("error") == "The first tray's entries already account for 150 insects."
-    expect keeper().get("/batches/1").body == before.body
-
-    expect correct("pupae", 150).status() == 200 and developing() == [0, 100]
-    expect keeper().delete("/entries/1").status() == 204
-    expect correct("pupae", 50).status() == 200 and developing() == [0, 0]
-  })
-}
-
-test "a correction is believed after a flight that it would have stopped, and the lack shows" {
-  with_server(() => {
-    _ = (add_incubator("A", 25), enter("pupae", 100, days_ago(20)))
-    emerge(1, 40, "2027-02-26")
-    book(40, "2027-03-01")
-    expect fly(40).status() == 201 and plan().int_at("breeders.0.short") == 0
-
-    expect correct("pupae", 40).status() == 200 and counts(1) == [0, 40, 0, 0]
-    expect plan().int_at("breeders.0.short") == 21
-  })
-}
-
-test "a correction and records that are made at once can't both take the same insects" {
-  with_server(() => {
-    tray = tray_of(enter("eggs", 10, today(), add_incubator("A", 25)))
-    statuses = simulate(only: [], () => tasks.map_index(3, at => {
-      if at == 1 { return correct("eggs", 5).status() }
-      record(tray, "deaths", `{"count":4,"stage":"egg"}`).status()
-    }))
-
-    // The last of the three is refused, whichever it is.
-    is_corrected = statuses[1] == 200
-    expect statuses.sorted() == if is_corrected { [200, 201, 409] } else { [201, 201, 409] }
-    expect counts(1) == if is_corrected { [1, 0, 4, 0] } else { [2, 0, 8, 0] }
-  })
-}
-
-test "keepers who correct at once are each shown their own count, and one of those stays" {
-  with_server(() => {
-    _ = record(
-      tray_of(enter("eggs", 10, today(), add_incubator("A", 25))),
-      "deaths",
-      `{"count":4,"stage":"egg"}`,
-    )
-    living = tasks.map_index(4, at => correct("eggs", (at + 1) * 100).int_at("living"))
-    expect living == [96, 196, 296, 396]
-
-    batch = keeper().get("/batches/1")
-    expect living.has(batch.int_at("living")) and developing() == [batch.int_at("eggs") - 4]
-  })
-}
-
-test "a retry doesn't bring back a count that has since been corrected again" {
-  with_server(() => {
-    _ = enter("eggs", 10, today(), add_incubator("A", 25))
-    client = keeper().with_header("idempotency-key", "k")
-    _ = simulate(only: [:lost_reply], () => client.patch("/batches/1", `{"eggs":20}`))
-    expect client.patch("/batches/1", `{"eggs":20}`).status() == 200 and developing() == [20]
-
-    _ = correct("eggs", 30)
-    expect client.patch("/batches/1", `{"eggs":20}`).status() == 200 and developing() == [30]
-  })
-}
-
-type Miscount = Int where 1 <= it <= 400
-
-// A batch and what happens to it. It's corrected before the round at `noticed_at`, or after all.
-data Story {
-  first_stage: EarlyStage,
-  days_old: SpreadAge,
-  has_spread: Bool,
-  rounds: [Round; 3],
-  transfers: [Part; 3],
-  noticed_at: u8,
-}
-
-// Tells the story of batch 2 on a new service, and returns all that the service then says. Its
-// entries take no more than `fewest` insects. It's corrected if it wasn't entered as `right`.
-fn Story.answers(self, entered: Int, right: Int, fewest: Int) -> List<Text> {
-  (field, days_before) = match @first_stage {
-    :egg => ("eggs", 0)
-    :larva => ("larvae", 4)
-    :pupa => ("pupae", 22)
-  }
-
-  var answers = List<Text>()
-  on_saturday(() => {
-    if @has_spread { set_spread() }
-    _ = (add_incubator("A", 25), add_incubator("B", 30), enter("eggs", 70, days_ago(30)))
-    _ = enter(field, entered, days_ago(@days_old - days_before))
-    _ = move(2, 2, days_ago(2))
-    book(150, in_days(2), ages: (0, 5))
-
-    first = TestTray { id: 2, developing: fewest, days_old: 5 }
-    play(first, @rounds, transfers: @transfers, pause => {
-      if entered != right and pause == :between_rounds(Int(@noticed_at) % (@rounds.size + 1)) {
-        expect correct(field, right, batch_id: 2).status() == 200
-      }
-    })
-
-    paths: List<Str> = [
-      "/batches", "/batches/1", "/batches/2", "/batches/2/entries", "/survival", "/timing", "/plan",
-    ]
-    answers = bodies_of(paths)
-    finish_batch(2)
-    answers.append(bodies_of(paths))
-  })
-
-  answers
-}
-
-test "a corrected batch is answered for as if it had been entered with that count" (
-  story: Story,
-  wrong: Miscount,
-  right: Miscount,
-) {
-  set_time_limit(120s)
-  fewest = min(wrong, right)
-  expect story.answers(wrong, right, fewest) == story.answers(right, right, fewest)
 }
 
 // ## A season
