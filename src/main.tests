@@ -58,11 +58,8 @@ test "an incubator from before there was a first temperature has that of its ear
 test "a researcher can't change the colony's records" {
   with_server(() => {
     ann = add_researcher("ann")
-    _ = record(
-      tray_of(enter("eggs", 10, today(), add_incubator("A", 25))),
-      "emergences",
-      `{"count":1}`,
-    )
+    tray = tray_of(enter("eggs", 10, today(), add_incubator("A", 25)))
+    _ = record(tray, "emergences", `{"count":1}`)
     for what in ["moves", "splits", "emergences", "deaths", "transfers", "breeders", "flights"] {
       expect ann.post("/trays/1/{what}", `{}`).status() == 403
     }

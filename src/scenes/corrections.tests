@@ -176,11 +176,8 @@ test "a correction and records that are made at once can't both take the same in
 
 test "keepers who correct at once are each shown their own count, and one of those stays" {
   with_server(() => {
-    _ = record(
-      tray_of(enter("eggs", 10, today(), add_incubator("A", 25))),
-      "deaths",
-      `{"count":4,"stage":"egg"}`,
-    )
+    tray = tray_of(enter("eggs", 10, today(), add_incubator("A", 25)))
+    _ = record(tray, "deaths", `{"count":4,"stage":"egg"}`)
     living = tasks.map_index(4, at => correct("eggs", (at + 1) * 100).int_at("living"))
     expect living == [96, 196, 296, 396]
 

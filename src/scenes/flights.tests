@@ -171,11 +171,8 @@ test "a flight that the plan covered is allowed, after the deaths that it expect
 test "experiments that take moths at once leave the breeders, even from different batches" {
   with_server(() => {
     set_up_flight_day()
-    _ = record(
-      tray_of(enter("eggs", 50, "2024-01-15")),
-      "emergences",
-      `{"count":50,"day":"2027-02-26"}`,
-    )
+    tray = tray_of(enter("eggs", 50, "2024-01-15"))
+    _ = record(tray, "emergences", `{"count":50,"day":"2027-02-26"}`)
     body = `{"experiment_id":1,"count":40,"emerged_on":"2027-02-26"}`
     statuses = tasks.map_index(2, at => record(at + 1, "flights", body).status())
     expect statuses.sorted() == [201, 409]

@@ -1,4 +1,4 @@
-// What the scenes in this folder share. A helper that only one file uses is in that file.
+// The helpers that scenes share. One that serves a single subject is beside its tests.
 import json
 import time { Date }
 import zone
@@ -14,7 +14,7 @@ pub fn skip_days(days: Int) {
   start([])
 }
 
-// These start a scene later in that week, and set nothing up.
+// `with_server` starts a scene on Monday 2027-03-01. These start it later, and set nothing up.
 pub fn on_saturday(scene: fn()) { after_days(5, scene) }
 pub fn on_sunday(scene: fn()) { after_days(6, scene) }
 
@@ -125,6 +125,7 @@ pub fn book(moths: Int, day: Str, ages: (Int, Int) = usual_ages) {
   expect try_booking(keeper(), moths, day, ages).status() == 201
 }
 
+// Flies adults that emerged in tray 1 on 2027-02-26, which are 3 days old as a scene starts.
 pub fn fly(count: Int, experiment_id: Int = 1) -> Reply {
   body = json.object().put("experiment_id", experiment_id).put("count", count)
   record(1, "flights", body.put("emerged_on", "2027-02-26").finish())
@@ -199,12 +200,9 @@ pub fn set_aside_and_short(demand: Str) -> (Int, Int) {
 
 // Returns the moths that are assigned to the first experiment, with the days until they emerge.
 pub fn assigned_days() -> List<(Int, Int)> {
-  json.parse(plan().body)
-    .at("experiments")
-    .item(0)
-    .at("trays")
-    .items()
-    .map(share => { (days_until(share.at("emerge_on")), share.at("moths").int()) })
+  planned = json.parse(plan().body)
+  shares = planned.at("experiments").item(0).at("trays").items()
+  shares.map(share => (days_until(share.at("emerge_on")), share.at("moths").int()))
 }
 
 // Returns how many moths the plan counts on that haven't emerged yet.
@@ -273,7 +271,5 @@ pub fn take_moths(today: Date, planned: json.Node, min_age: Int, experiment_id: 
 // ## Types for generated tests
 
 pub type Handful = Int where 1 <= it <= 12
-
 pub type DaysAgo = Int where 0 <= it <= 5
-
 pub type EarlyStage = egg | larva | pupa

@@ -1,11 +1,9 @@
 // Generated histories of a tray whose adults are emerging.
 import json
 import server/scenarios { Reply }
-import /src/main
 import ./helpers { DaysAgo, days_ago, keeper, record }
 
 pub type SpreadAge = Int where 40 <= it <= 46
-
 pub type Sevenths = Int where 0 <= it <= 7
 
 // A part of a tray's developing insects, and the day that their record is dated.

@@ -30,17 +30,13 @@ test "survival starts at the keeper's guess, and is learned from the stages that
     _ = record(finished, "breeders", `{"count":15,"emerged_on":"2027-02-24","day":"2027-02-26"}`)
 
     // These are larvae, so they only tell of eggs. The next are too young, and the last too old.
-    _ = record(
-      tray_of(enter("eggs", 100, "2027-02-20", a)),
-      "deaths",
-      `{"count":10,"stage":"larva"}`,
-    )
-    _ = record(tray_of(enter("eggs", 100, today(), a)), "deaths", `{"count":50,"stage":"egg"}`)
-    _ = record(
-      tray_of(enter("eggs", 100, "2024-01-01", a)),
-      "deaths",
-      `{"count":100,"stage":"egg"}`,
-    )
+    for (day, deaths) in [
+      ("2027-02-20", `{"count":10,"stage":"larva"}`),
+      ("2027-03-01", `{"count":50,"stage":"egg"}`),
+      ("2024-01-01", `{"count":100,"stage":"egg"}`),
+    ] {
+      _ = record(tray_of(enter("eggs", 100, day, a)), "deaths", deaths)
+    }
 
     learned = keeper().get("/survival")
     expect learned.json_at("evidence.egg") == `{"survived":190,"died":90}`
