@@ -9,9 +9,9 @@ import ./access { Keeper }
 import ./calendar
 import ./census { PositiveCount }
 import ./experiments
+import ./flight_check { Reservation }
 import ./lab { Adults }
 import ./ledger { Entry, NewEntry }
-import ./planner { Reservation }
 import ./planning
 import ./trays { Tray }
 
@@ -50,10 +50,10 @@ fn refuse_breeders(edit tx: Tx, today: Date, tray: Tray, flight: Flight) {
   state = planning.load_lab(edit tx, today)
   day = time.days_between(today, flight.emerged_on)
   flown = Adults { batch_id: tray.batch_id, tray_id: tray.id, day, count: flight.count }
-  objection = planner.objection_to_flight(state, flown) else return
+  objection = flight_check.objection_to_flight(state, flown) else return
   fail match objection {
-    :reserved(Reservation { breeders, spare }) => error.conflict(
-      "{breeders} of those moths are reserved as breeders, which leaves {spare}.",
+    :reserved(Reservation { reserved, spare }) => error.conflict(
+      "{reserved} of those moths are reserved as breeders, which leaves {spare}.",
       code: "reserved_for_breeding",
     )
     :moves_come_first => error.conflict(

@@ -25,9 +25,9 @@ import ./batches
 import ./incubators
 import ./calendar
 import ./ledger
-import ./planner
+import ./flight_check
 
-// Whatever the route, today's flight is only recorded if the planner has let it take those moths,
+// Whatever the route, today's flight is only recorded if the check has let it take those moths,
 // from the lab as it was loaded in the same transaction.
 claim before ledger.record(_, _, tray, new) inside db.change {
   if new.kind == :flown {
@@ -35,7 +35,7 @@ claim before ledger.record(_, _, tray, new) inside db.change {
       and if new.day == today {
         last planning.load_lab(_, loaded_for) returned loaded
           and loaded_for == today
-          and last planner.objection_to_flight(state, flown) returned none
+          and last flight_check.objection_to_flight(state, flown) returned none
           and identical(state, loaded)
           and flown.tray_id == tray.id
           and flown.count == new.count

@@ -1,7 +1,7 @@
 // Makes the plan. Breeders are reserved first, and experiments are served from what's left.
 import ./allocation { Allocation, Lot, Need }
 import ./eggs { Rearing, Start }
-import ./lab { Adults, Booking, Demand, Lab, Source }
+import ./lab { Booking, Demand, Lab, Source }
 import ./moves { Moves }
 import ./rescue { Rescue }
 import ./schedule { Schedule }
@@ -171,12 +171,16 @@ pub fn Plan.eggs_by_day(self) -> Map<Int, Int> {
 // ## Breeders
 
 // The lab's moths, each week's demand, and what it would get if no experiment were booked.
-pub type Reserve { supply: List<Source>, weeks: List<Demand>, shared_out: Allocation }
+pub type Reserve {
+  pub readonly supply: List<Source>,
+  pub readonly weeks: List<Demand>,
+  pub readonly shared_out: Allocation,
+}
   claim @shared_out.needs == needs_of(@weeks) and @shared_out.is_of(lab.lots_of(@supply))
 
 spec fn needs_of(demands: [Demand]) -> [Need] { demands.map(demand => demand.need) }
 
-spec fn Reserve.is_for(self, state: Lab) -> Bool {
+pub spec fn Reserve.is_for(self, state: Lab) -> Bool {
   lab.has_no_repeats(@supply) and every source in @supply { state.has_source(source) }
 }
 
@@ -189,7 +193,7 @@ pub fn Reserve.new(state: Lab) -> Reserve {
   Reserve { shared_out: share_out(lab.lots_of(supply), weeks), supply, weeks }
 }
 
-fn share_out(lots: [Lot], demands: [Demand]) -> Allocation {
+pub fn share_out(lots: [Lot], demands: [Demand]) -> Allocation {
   claim result.needs == needs_of(demands) and result.is_of(lots)
 
   var shared_out = Allocation(lots)
@@ -199,7 +203,7 @@ fn share_out(lots: [Lot], demands: [Demand]) -> Allocation {
 }
 
 // The moths that have been shared out so far, and the moves that have been chosen.
-data Draft { shared_out: Allocation, rescuer: Rescue }
+pub data Draft { shared_out: Allocation, rescuer: Rescue }
 
 // Whether it shares the reserve's moths among its weeks and then the others, at no cost to any
 // week.
@@ -219,7 +223,7 @@ inline fn Draft.help_the_breeders(edit self, spare_first: Bool) {
 // Chooses the breeders' moves, and what to hold back from experiments for later ones. They spare
 // the trays that experiments could use, unless some week would then get fewer moths than if nothing
 // were booked, or might lose a place.
-fn move_for_breeders(state: Lab, reserved: Reserve, experiments: [Demand]) -> Draft {
+pub fn move_for_breeders(state: Lab, reserved: Reserve, experiments: [Demand]) -> Draft {
   proved require reserved.is_for(state)
 
   claim result.is_for(reserved, [])
@@ -265,86 +269,4 @@ fn allocate(state: Lab, reserved: Reserve, experiments: [Demand]) -> Draft {
 
   draft.rescuer.help_the_late(edit draft.shared_out, reserved.weeks.size + draft.rescuer.held.size)
   draft
-}
-
-// ## Taking moths today
-
-pub data Reservation { breeders: Size, spare: Size }
-
-// Either a flight would take moths that the breeders need, or the next plan wouldn't find moves for
-// them that are as good as today's. Those can't be lost once they've been made.
-pub type Objection = reserved(Reservation) | moves_come_first
-
-pub fn objection_to_flight(state: Lab, flown: Adults) -> Objection? {
-  claim if result is none { Reserve(state.without(flown)).serves_as_many(Reserve(state)) }
-
-  // Nor would the moves that are then chosen for the breeders give any week fewer.
-  claim if result is none {
-    every week, moths in moved_for_breeders(state) {
-      moved_for_breeders(state.without(flown))[week] >= moths
-    }
-  }
-
-  (before, left) = (Reserve(state), state.without(flown))
-  reservation = reservation_in(state, before, flown.tray_id, flown.day)
-  takes_reserved = reservation.breeders > 0 and flown.count > reservation.spare
-  if takes_reserved or not Reserve(left).serves_as_many(before) { return :reserved(reservation) }
-
-  (moved, then_moved) = (moved_for_breeders(state), moved_for_breeders(left))
-  keeps_the_moves = every week, moths in moved { then_moved[week] >= moths }
-  if keeps_the_moves { none } else { :moves_come_first }
-}
-
-// After a flight that's allowed, the next plan assigns each week as many breeders. The flight also
-// changes its booking, so this is for any bookings.
-pub proof fn flights_cost_no_breeder(state: Lab, flown: Adults, bookings: List<Booking>) {
-  claim if objection_to_flight(state, flown) returns none
-      and state.without(flown) returns left
-      and make_plan(state) returns plan
-      and make_plan(Lab { ..left, bookings }) returns next_plan
-      and Reserve(state) returns alone {
-    every week in 0..alone.weeks.size { next_plan.assigned_to(week) == plan.assigned_to(week) }
-  }
-}
-
-fn Reserve.serves_as_many(self, other: Reserve) -> Bool {
-  claim if result {
-    @weeks.size == other.weeks.size and every week in 0..@weeks.size {
-      @shared_out.promised(week) == other.shared_out.promised(week)
-    }
-  }
-
-  @weeks.size == other.weeks.size
-    and every week in 0..@weeks.size { @shared_out.served(week) == other.shared_out.served(week) }
-}
-
-// Returns the moths that each week gets from the moves that are chosen for the breeders.
-fn moved_for_breeders(state: Lab) -> List<Int> {
-  reserved = Reserve(state)
-  draft = move_for_breeders(state, reserved, state.experiment_demands())
-  List.filled_by(reserved.weeks.size, week => draft.rescuer.moves.moths_for(week))
-}
-
-// Divides the adults that emerged in a tray on one day into those that the breeders can't do
-// without, and the rest. Insects that are to be moved for one week can't stand in for another's,
-// and nor can those that are held for a later move.
-fn reservation_in(state: Lab, reserved: Reserve, tray_id: Int, day: Int) -> Reservation {
-  proved require reserved.is_for(state)
-
-  Reserve { supply, weeks, .. } = reserved
-  at = supply.find_where(source => {
-    source.tray_id == tray_id and source.lot.day == day and not source.is_forecast()
-  }) else return Reservation { breeders: 0, spare: 0 }
-
-  draft = move_for_breeders(state, reserved, state.experiment_demands())
-  var lots = draft.shared_out.stocks.map(stock => stock.remaining())
-  demands = weeks + draft.rescuer.held
-  with_them = count_breeders(lots, demands)
-  lots[at].moths = 0
-  breeders = with_them - count_breeders(lots, demands)
-  Reservation { breeders, spare: supply[at].lot.moths - breeders }
-}
-
-fn count_breeders(lots: [Lot], demands: [Demand]) -> Int {
-  share_out(lots, demands).stocks.sum(stock => stock.lot.moths - stock.spare)
 }

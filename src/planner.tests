@@ -5,6 +5,7 @@ import ./colony { Age, Ages, Colony }
 import ./development { Celsius, DegreeDays }
 import ./fixtures { adults, booking, brood, even_odds, plain_colony, plain_lab }
 import ./emergence { Emerged }
+import ./flight_check { Reservation, objection_to_flight }
 import ./forecast { Brood, Forecast, Turnout, Turnouts }
 import ./lab { Adults, Booking, Purpose }
 import ./moves { Shelf }
@@ -1286,7 +1287,7 @@ test "moths are spare exactly if taking them costs no week a breeder" (
   for tray_id, (count, age) in cages { state.adults.push(adults(tray_id, count, age / 2)) }
 
   before = make_plan(state).breeders()
-  spare = reservation_in(state, Reserve(state), 0, state.adults[0].day).spare
+  spare = flight_check.spare_for_a_flight(state, state.adults[0])
   var after = copy state
   for taken in 1..=cages[0].0 {
     after.adults[0].count -= 1
@@ -1306,7 +1307,7 @@ test "a flight can't push the breeders onto pupae that are to be moved for anoth
   expect make_plan(state).of(:breeders(7)).from_moves == 10
   expect objection_to_flight(state, adults(1, 4, 3)) is none
   expect objection_to_flight(state, adults(1, 5, 3))
-    == :reserved(Reservation { breeders: 10, spare: 4 })
+    == :reserved(Reservation { reserved: 10, spare: 4 })
 }
 
 test "a flight may take another experiment's moths, but none that leave less held for a week" {
@@ -1325,7 +1326,7 @@ test "a flight may take another experiment's moths, but none that leave less hel
   expect [1, 2].map(id => make_plan(state).of(:experiment(id)).assigned()) == [5, 15]
   expect objection_to_flight(state, adults(1, 20, 2)) is none
   expect objection_to_flight(state, adults(1, 21, 2))
-    == :reserved(Reservation { breeders: 10, spare: 20 })
+    == :reserved(Reservation { reserved: 10, spare: 20 })
   expect objection_to_flight(Lab { ..state, shelves: [] }, adults(1, 30, 2)) is none
 }
 
