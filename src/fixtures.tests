@@ -1,10 +1,12 @@
-// Values that the tests of several modules share.
+// Values and helpers that the tests of several modules share.
 import time { Date }
 import ./census { Count }
-import ./colony { Ages, Colony, Limits }
-import ./development { Growth }
+import ./colony { Age, Ages, Colony, Limits }
+import ./development { Celsius, Growth }
 import ./forecast { Brood }
-import ./lab { Adults, Booking, Lab }
+import ./lab { Adults, Booking, Lab, Purpose }
+import ./moves { Shelf }
+import ./planner { Plan, Provision }
 import ./survival { Survival }
 import ./timing { Timing }
 
@@ -64,4 +66,26 @@ pub fn adults(tray_id: Int, count: Count, days_old: Int) -> Adults {
 // It flies moths that are 2 to 4 days old.
 pub fn booking(id: Int, moths: Size, in_days: Int) -> Booking {
   Booking { id, day: in_days, moths, ages: Ages { min_age: 2, max_age: 4 } }
+}
+
+// It flies moths on the day that they emerge, or up to `max_age` days later.
+pub fn young(id: Int, moths: Size, in_days: Int, max_age: Age = 0) -> Booking {
+  Booking { id, day: in_days, moths, ages: Ages { min_age: 0, max_age } }
+}
+
+pub fn shelf(incubator_id: Int, celsius: Celsius, room: Size = 5) -> Shelf {
+  Shelf { incubator_id, celsius, capacity: 3 + room, trays: 3 }
+}
+
+pub fn provision_for(plan: Plan, purpose: Purpose) -> Provision {
+  plan.provisions.first_where(each_one => each_one.demand.purpose == purpose)
+    else panic("it's planned")
+}
+
+// Whether some week is shorter of breeders in a plan than in the other.
+pub fn is_any_week_shorter(plan: Plan, other: Plan) -> Bool {
+  other.provisions.any(week => {
+    week.demand.purpose is :breeders(_)
+      and provision_for(plan, week.demand.purpose).short > week.short
+  })
 }

@@ -1,20 +1,24 @@
-import random
 import tasks
 import ./census { Count }
-import ./colony { Age, Ages, Colony }
-import ./development { Celsius, DegreeDays }
-import ./fixtures { adults, booking, brood, even_odds, plain_colony, plain_lab }
+import ./colony { Ages, Colony }
+import ./development { Celsius }
+import ./drawn_labs {
+  draw_blocked_colony, draw_busy_lab, draw_cramped_lab, draw_flight_day, draw_lab, draw_lossy_lab,
+  draw_mortal_lab, draw_one_tray, draw_spread_lab, draw_thin_colony, with_drawn_timing,
+}
+import ./fixtures {
+  adults, booking, brood, even_odds, is_any_week_shorter, plain_colony, plain_lab, provision_for,
+  shelf, young,
+}
 import ./flight_check { Reservation, objection_to_flight, spare_for_a_flight }
 import ./forecast { Brood }
 import ./lab { Adults, Purpose }
 import ./moves { Shelf }
 import ./seasons { Luck, Season, is_source_of }
-import ./survival { Chance, Survival }
+import ./survival { Survival }
 import ./timing { Sample, Timing }
 
-fn Plan.of(self, purpose: Purpose) -> Provision {
-  @provisions.first_where(each_one => each_one.demand.purpose == purpose) else panic("it's planned")
-}
+fn Plan.of(self, purpose: Purpose) -> Provision { provision_for(self, purpose) }
 
 // Returns each tray that's assigned, with its number of moths.
 fn Plan.trays(self, purpose: Purpose) -> List<(Int, Int)> {
@@ -172,10 +176,6 @@ test "a keeper who follows the plan has moths for every experiment and every wee
 }
 
 // ## Moves
-
-fn shelf(incubator_id: Int, celsius: Celsius, room: Size = 5) -> Shelf {
-  Shelf { incubator_id, celsius, capacity: 3 + room, trays: 3 }
-}
 
 // Trays 10 to 15 have just the breeders for the first six weeks. Tray 1 has 50 pupae that would
 // emerge on day 20, or on day 15 at 30 °C, or on day 30 at 20 °C.
@@ -348,11 +348,6 @@ fn spread_lab_with_pupae(pupae: Count, bookings: List<Booking>) -> Lab {
   state
 }
 
-// It flies moths on the day that they emerge, or up to `max_age` days later.
-fn young(id: Int, moths: Size, in_days: Int, max_age: Age = 0) -> Booking {
-  Booking { id, day: in_days, moths, ages: Ages { min_age: 0, max_age } }
-}
-
 test "a move leaves enough behind for each day that's assigned" {
   plan = make_plan(spread_lab_with_pupae(200, [young(1, 60, 15), young(2, 30, 22)]))
   expect plan.moved() == [(1, 80, 2)] and plan.of(:experiment(2)).assigned() == 30
@@ -512,62 +507,9 @@ test "promises are kept in the drawn labs that once broke them" {
   expect broken_promise(draw_lab(each(274, 2050)), follows_each_plan: each(true, false)) is none
 }
 
-// Returns a small lab, which may be short of breeders, of moths or of room.
-fn draw_lab(seed: u64) -> Lab {
-  var rng = random.new(seed), state = plain_lab()
-  state.monday = -rng.below(7)
-  state.rates = Survival {
-    ..even_odds,
-    egg: 1,
-    larva: 1,
-    pupa: Chance.units(rng.between(5, 10) * 1000),
-  }
-
-  state.colony.margin_percent = rng.below(2) * 10
-  state.colony.breeders_per_week = rng.between(1, 25)
-  state.colony.breeder_ages.max_age = rng.between(1, 9)
-
-  for id in 1..=rng.between(1, 4) {
-    celsius = if id == 1 { 25 } else { rng.between(16, 32) }
-    capacity = rng.below(2) * 20 + rng.below(4)
-    state.shelves.push(Shelf {
-      incubator_id: id,
-      celsius: Celsius.units(celsius * 10),
-      capacity,
-      trays: 0,
-    })
-  }
-
-  for id in 0..rng.below(10) {
-    Shelf { incubator_id, celsius, .. } = state.shelves[rng.below(state.shelves.size)]
-    state.broods.push(Brood {
-      ..brood(id, rng.between(1, 120), rng.below(42)),
-      incubator_id,
-      celsius,
-    })
-  }
-
-  for id in 0..rng.below(8) {
-    min_age = rng.below(4)
-    ages = Ages { min_age, max_age: min_age + rng.below(5) }
-    state.bookings.push(Booking { id, day: rng.between(5, 55), moths: rng.between(1, 50), ages })
-  }
-
-  state
-}
-
 test "if the plan is followed, no later plan shows a demand shorter" (seed: u64) {
   set_time_limit(120s)
   expect broken_promise(draw_lab(seed), follows_each_plan: each(true, false)) is none
-}
-
-// Returns a lab like that, in which eggs and larvae die too.
-fn draw_lossy_lab(seed: u64) -> Lab {
-  var rng = random.new(seed +% 1), state = draw_lab(seed)
-  state.rates.egg = Chance.units(rng.between(4000, 10_000))
-  state.rates.larva = Chance.units(rng.between(4000, 10_000))
-  state.colony.guessed_survival = state.rates
-  state
 }
 
 test "a drawn season does lose eggs and larvae, and learns from them" {
@@ -598,49 +540,9 @@ test "the plan keeps its word between one change in learned survival and the nex
   expect broken_promise(draw_lossy_lab(seed), true, luck, learns: true) is none
 }
 
-// Returns a lab like that, in which adults die too.
-fn draw_mortal_lab(seed: u64) -> Lab {
-  var rng = random.new(seed +% 3), state = draw_lossy_lab(seed)
-  state.rates.adult_per_day = Chance.units(rng.between(7000, 9900))
-  min_age = rng.below(4)
-  state.colony.breeder_ages = Ages { min_age, max_age: min_age + rng.below(8) }
-  state
-}
-
 test "the plan keeps its word while adults die" (seed: u64, luck: Luck) {
   set_time_limit(120s)
   expect broken_promise(draw_mortal_lab(seed), each(true, false), luck) is none
-}
-
-// Gives a drawn lab a timing, which is either a guess or has been learned from uneven adults. Its
-// trays have more insects, since they're shared among more days.
-fn with_drawn_timing(take state: Lab, seed: u64) -> Lab {
-  var rng = random.new(seed +% 4)
-  state.colony.growth.spread_degree_days = DegreeDays.units(rng.between(1, 700))
-  seen = List.filled_by(rng.below(2) * 6, _ => Sample {
-    need: DegreeDays.units(rng.between(5800, 7100)),
-    count: rng.below(40),
-  })
-
-  for edit tray in state.broods { tray.count *= rng.between(1, 4) }
-  if seed % 7 == 0 { state.colony.growth.spread_degree_days *= 4 }
-
-  state.timing = Timing(state.colony.growth, seen)
-  var season = Season { state, luck: :worst }
-  season.emerge()
-  season.state
-}
-
-// In half of these, there's more to move and experiments want every moth.
-fn draw_spread_lab(seed: u64) -> Lab {
-  var state = draw_lossy_lab(seed)
-  if seed % 8 >= 4 {
-    for edit place in state.shelves { place.capacity += 3 }
-    for edit tray in state.broods { tray.count *= 3 }
-    for edit booked in state.bookings { booked.moths *= 4 }
-  }
-
-  with_drawn_timing(state, seed)
 }
 
 test "the plan keeps its word while trays emerge day by day" (seed: u64, luck: Luck) {
@@ -741,35 +643,6 @@ fn has_moths(state: Lab, tray: Brood, lots: [Lot]) -> Bool {
 
 // ## No split that would help a booking is missed
 
-// Returns a lab with one tray of pupae, one other incubator, and booking 1. There may be an earlier
-// booking too. A week that the tray can't fill has moths of its own, so nothing is held.
-fn draw_one_tray(seed: u64) -> Lab {
-  var rng = random.new(seed), state = plain_lab()
-  state.monday = -rng.below(7)
-  state.rates.pupa = Chance.units(rng.between(5000, 10_000))
-  state.colony.breeders_per_week = rng.between(1, 30)
-  state.colony.growth.spread_degree_days = DegreeDays.units(rng.between(100, 900))
-  state.timing = Timing(state.colony.growth, [])
-  state.broods.push(brood(1, rng.between(20, 500), rng.between(22, 34)))
-  for week in make_plan(state).provisions {
-    state.adults.push(adults(50 + state.adults.size, week.short, -week.demand.need.window.middle()))
-  }
-
-  celsius = Celsius.units(if rng.below(2) == 0 { rng.between(180, 240) } else { 300 })
-  state.shelves.push(shelf(2, celsius))
-
-  // It's for moths that emerge at about the time that the tray would there.
-  days = state.timing.spread(state.colony.growth, state.broods[0].heat, celsius).days()
-  day = min(rng.between(days[0], days[days.size - 1] + 3), 41)
-  earlier = young(2, rng.between(1, 10), max(day - rng.between(1, 9), 0), rng.below(5))
-  if make_plan(Lab { ..state, bookings: [earlier], shelves: [] }).of(:experiment(2)).short == 0 {
-    state.bookings.push(earlier)
-  }
-
-  state.bookings.push(young(1, rng.between(1, 100), day, rng.below(5)))
-  state
-}
-
 // Tries every split of the lab's one tray into its one incubator. Returns the most moths that
 // booking 1 could have, and the fewest insects that it takes.
 fn best_split(state: Lab) -> (Int, Int) {
@@ -847,31 +720,6 @@ test "a booking that one split would fill is filled, whichever incubator that's 
   expect is_filled_if_it_can_be(draw_one_tray(seed))
 }
 
-// Returns a lab whose bookings compete for a few trays of pupae, with somewhere warmer and cooler
-// to send them. In half of these, a tray for each week keeps the breeders from running short.
-fn draw_busy_lab(seed: u64) -> Lab {
-  var rng = random.new(seed +% 5), state = draw_lossy_lab(seed)
-  state.shelves = [
-    shelf(1, 25, room: 20),
-    shelf(2, 30),
-    shelf(3, Celsius.units(rng.between(180, 280))),
-  ]
-  state.broods = List.filled_by(rng.between(1, 3), id => {
-    brood(id, rng.between(50, 500), rng.between(22, 32))
-  })
-
-  for week in 0..rng.below(2) * 7 {
-    state.broods.push(brood(10 + week, state.colony.breeders_per_week * 2, 42 - week * 7))
-    state.broods[state.broods.size - 1].count *= if week >= 3 { 4 } else { 1 }
-  }
-
-  state.bookings = List.filled_by(rng.between(1, 8), id => {
-    young(id, rng.between(1, 150), rng.between(6, 26), rng.below(5))
-  })
-
-  with_drawn_timing(state, seed)
-}
-
 test "the plan keeps its word while bookings compete for a few trays" (seed: u64, luck: Luck) {
   set_time_limit(120s)
   expect broken_promise(draw_busy_lab(seed), each(true, false), luck) is none
@@ -918,12 +766,6 @@ test "an experiment's tray is only left where it is if the breeders lose nothing
 
   plan = make_plan(lab_with_one_place(9))
   expect plan.moved() == [(1, 10, 2)] and plan.of(:breeders(35)).short == 0
-}
-
-fn is_any_week_shorter(plan: Plan, other: Plan) -> Bool {
-  other.provisions.any(week => {
-    week.demand.purpose is :breeders(_) and plan.of(week.demand.purpose).short > week.short
-  })
 }
 
 fn do_bookings_cost_a_breeder(state: Lab) -> Bool {
@@ -1008,39 +850,6 @@ fn do_bookings_cost_a_later_breeder(state: Lab) -> Bool {
   any week, caged in booked { caged < unbooked[week] }
 }
 
-// Returns a lab with a few trays, and a place or two to steer insects in besides those that the
-// breeders take today. Each booking is for moths that some tray would give in one of those.
-fn draw_cramped_lab(seed: u64, has_spread: Bool) -> Lab {
-  var rng = random.new(seed +% 6), state = draw_lossy_lab(seed)
-  state.colony.breeder_ages.max_age = rng.between(1, 5)
-  state.broods = List.filled_by(rng.between(2, 6), id => {
-    brood(id, state.colony.breeders_per_week * rng.between(1, 10), rng.between(5, 36))
-  })
-
-  state.shelves = [shelf(1, 25, room: 60)]
-  for id in 2..=rng.between(2, 3) {
-    celsius = if rng.below(5) == 0 { 300 } else { rng.between(180, 200) }
-    state.shelves.push(shelf(id, Celsius.units(celsius), room: 60))
-  }
-
-  state.bookings.clear()
-  if has_spread { state = with_drawn_timing(state, seed) }
-
-  unbooked = make_plan(state)
-  for at in 1..state.shelves.size {
-    edit place = state.shelves[at]
-    place.capacity = unbooked.moves.list.count(move => move.to == at) + rng.between(1, 2)
-    for tray in state.broods {
-      due = state.timing.spread(state.colony.growth, tray.heat, place.celsius).due_day()
-      if due is some(day) and day < 42 {
-        state.bookings.push(young(state.bookings.size, rng.between(1, 20), day, rng.below(3)))
-      }
-    }
-  }
-
-  state
-}
-
 // About one lab in a hundred puts this to the test, so a short run could miss them all. The seeds
 // are fixed because rounding costs a rare lab a breeder or two, which is a limit in README.md.
 test "no week ends with fewer breeders than if nothing were booked, in the first cramped labs" {
@@ -1111,19 +920,6 @@ test "a flight may take another experiment's moths, but none that leave less hel
   expect objection_to_flight(state, adults(1, 21, 2))
     == :reserved(Reservation { reserved: 10, spare: 20 })
   expect objection_to_flight(Lab { ..state, shelves: [] }, adults(1, 30, 2)) is none
-}
-
-// Returns a drawn lab that has some adults, and an experiment for them today.
-fn draw_flight_day(seed: u64) -> Lab {
-  var rng = random.new(seed +% 2), state = draw_lossy_lab(seed)
-  state.rates.adult_per_day = Chance.units(rng.between(95, 100) * 100)
-  state.bred_this_week = rng.below(2) * rng.below(25)
-  state.bookings.push(booking(99, rng.between(1, 50), 0))
-  for id in 50..rng.between(51, 54) {
-    state.adults.push(adults(id, rng.between(1, 30), rng.below(6)))
-  }
-
-  state
 }
 
 fn most_that_may_fly(state: Lab, cage: Adults) -> Count {
@@ -1203,31 +999,6 @@ test "when trays emerge day by day, the plan's flights are allowed, and none cos
   expect not can_flight_cost_a_move(with_drawn_timing(draw_thin_colony(seed), seed))
 }
 
-// Returns a lab with a few adults and trays for the next weeks' breeders, and too few after those.
-fn draw_thin_colony(seed: u64) -> Lab {
-  var rng = random.new(seed), state = plain_lab()
-  state.monday = -rng.below(7)
-  state.rates.pupa = Chance.units(rng.between(8, 10) * 1000)
-  state.colony.breeder_ages.max_age = rng.between(5, 9)
-  state.adults = List.filled_by(2, id => adults(id + 50, rng.between(1, 15), rng.below(5)))
-  state.shelves = [
-    Shelf { incubator_id: 1, celsius: 25, capacity: 20, trays: 0 },
-    Shelf { incubator_id: 2, celsius: 18, capacity: rng.between(4, 9), trays: 0 },
-  ]
-
-  for id in 0..6 {
-    edit place = state.shelves[rng.below(2)]
-    place.trays += 1
-    state.broods.push(Brood {
-      ..brood(id, rng.between(5, 20), rng.between(34, 41)),
-      incubator_id: place.incubator_id,
-      celsius: place.celsius,
-    })
-  }
-
-  state
-}
-
 fn can_flight_cost_a_move(state: Lab) -> Bool {
   plan = make_plan(state)
   for cage in state.adults {
@@ -1260,20 +1031,6 @@ test "no flight costs the breeders a move in the first 400 thin colonies" {
   for seed in 0..400 {
     expect not can_flight_cost_a_move(draw_thin_colony(u64(seed)))
   }
-}
-
-// Returns a thin colony with a booking for today, whose cool incubator is full or nearly so.
-fn draw_blocked_colony(seed: u64, has_spread: Bool) -> Lab {
-  var rng = random.new(seed +% 7), state = draw_thin_colony(seed)
-  state.broods.truncate(rng.between(1, 6))
-  state.bookings.push(young(99, rng.between(1, 30), 0, max_age: 4))
-  if has_spread { state = with_drawn_timing(state, seed) }
-
-  state.broods.push(Brood { ..brood(9, 10, 60), incubator_id: 2, celsius: 18, is_overdue: true })
-  var season = Season { state, luck: :worst }
-  season.count_trays()
-  season.state.shelves[1].capacity = season.state.shelves[1].trays + rng.below(3) / 2
-  season.state
 }
 
 // Returns the plan once there's room for any move.
