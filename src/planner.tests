@@ -3,8 +3,8 @@ import ./census { Count }
 import ./colony { Ages, Colony }
 import ./development { Celsius }
 import ./drawn_labs {
-  draw_blocked_colony, draw_busy_lab, draw_cramped_lab, draw_flight_day, draw_lab, draw_lossy_lab,
-  draw_mortal_lab, draw_one_tray, draw_spread_lab, draw_thin_colony, with_drawn_timing,
+  draw_blocked_colony, draw_busy_lab, draw_flight_day, draw_lossy_lab, draw_spread_lab,
+  draw_thin_colony, with_drawn_timing,
 }
 import ./fixtures {
   adults, booking, brood, even_odds, is_any_week_shorter, plain_colony, plain_lab, provision_for,
@@ -14,7 +14,8 @@ import ./flight_check { Reservation, objection_to_flight, spare_for_a_flight }
 import ./forecast { Brood }
 import ./lab { Adults, Purpose }
 import ./moves { Shelf }
-import ./seasons { Luck, Season, is_source_of }
+import ./promises { broken_promise }
+import ./seasons { Season, is_source_of }
 import ./survival { Survival }
 import ./timing { Sample, Timing }
 
@@ -423,54 +424,6 @@ test "no eggs are asked for once they've been learned to take over a year" {
 
 // ## Keeping promises
 
-// Returns the first demand that a plan shows shorter than it was promised, with the day. The keeper
-// follows either each day's plan, or only the first.
-fn broken_promise(
-  take state: Lab,
-  follows_each_plan: Bool,
-  luck: Luck = :worst,
-  learns: Bool = false,
-) -> (Int, Purpose)? {
-  require follows_each_plan or not learns
-
-  var season = Season { state, luck }
-  first = season.plan()
-  var promised = season.shortfalls(first)
-  for today in 0..56 {
-    // New rates are news, which may change a shortfall. The deaths that taught them mustn't have.
-    if learns and season.learned_rates() != season.state.rates {
-      unlearned = season.plan()
-      if season.shorter_than(promised, unlearned) is some(purpose) { return (today, purpose) }
-      season.state.rates = season.learned_rates()
-      season.emerge()  // Any more that are now expected today come out today.
-      promised.clear()
-    }
-
-    morning = season.plan()
-    if follows_each_plan or today == 0 { season.make_moves(morning) }
-    season.start_eggs(
-      if follows_each_plan { morning.eggs_by_day().get(0) } else { first.eggs_by_day().get(today) }
-    )
-
-    if season.shorter_than(promised, morning) is some(purpose) { return (today, purpose) }
-    if follows_each_plan { promised = season.shortfalls(morning) }
-
-    evening = season.plan()
-    if season.shorter_than(promised, evening) is some(purpose) { return (today, purpose) }
-    is_followed = evening.moves.list.is_empty() and not evening.eggs_by_day().has(0)
-    if follows_each_plan and is_followed { promised = season.shortfalls(evening) }
-
-    // New rates can leave a tray ahead of its forecast, which is a limit in README.md.
-    if learns and season.is_any_tray_ahead() { promised.clear() }
-
-    season.take_moths(evening)
-    season.lose_adults(evening)
-    season.next_day()
-  }
-
-  none
-}
-
 test "an experiment isn't promised pupae that can be moved for the breeders in a few days" {
   // At 18 °C tray 1 would emerge on day 38. That's too late for the week of day 28, but it won't be
   // once the tray has spent six more days where it is.
@@ -499,79 +452,6 @@ test "an experiment's eggs allow for those that will be moved somewhere warm for
   booked = Lab { ..state, bookings: [booking(1, 30, 44)] }
   expect make_plan(booked).eggs_by_day().get(0) == 20 + 60 + 80
   expect broken_promise(booked, follows_each_plan: each(true, false)) is none
-}
-
-// In the first, a place comes free. In the other, a split for the breeders loses a moth to
-// rounding.
-test "promises are kept in the drawn labs that once broke them" {
-  expect broken_promise(draw_lab(each(274, 2050)), follows_each_plan: each(true, false)) is none
-}
-
-test "if the plan is followed, no later plan shows a demand shorter" (seed: u64) {
-  set_time_limit(120s)
-  expect broken_promise(draw_lab(seed), follows_each_plan: each(true, false)) is none
-}
-
-test "a drawn season does lose eggs and larvae, and learns from them" {
-  var season = Season {
-    state: Lab { ..plain_lab(), broods: [brood(1, 200, 0)] },
-    luck: each(Luck.all),
-  }
-
-  season.state.colony.guessed_survival.egg = 0.25
-  for _ in 0..42 { season.next_day() }
-
-  fates = season.fates[1]
-  expect fates.egg.died == 40 and fates.emerged >= 100
-  expect fates.larva.died >= if season.luck == :worst { 60 } else { 50 }
-  expect season.learned_rates().egg == 0.75
-}
-
-test "the plan keeps its word while eggs and larvae die" (seed: u64, luck: Luck) {
-  set_time_limit(120s)
-  expect broken_promise(draw_lossy_lab(seed), each(true, false), luck) is none
-}
-
-test "the plan keeps its word between one change in learned survival and the next" (
-  seed: u64,
-  luck: Luck,
-) {
-  set_time_limit(120s)
-  expect broken_promise(draw_lossy_lab(seed), true, luck, learns: true) is none
-}
-
-test "the plan keeps its word while adults die" (seed: u64, luck: Luck) {
-  set_time_limit(120s)
-  expect broken_promise(draw_mortal_lab(seed), each(true, false), luck) is none
-}
-
-test "the plan keeps its word while trays emerge day by day" (seed: u64, luck: Luck) {
-  set_time_limit(120s)
-  expect broken_promise(draw_spread_lab(seed), each(true, false), luck) is none
-}
-
-test "the plan keeps its word while trays emerge day by day, and adults die" (
-  seed: u64,
-  luck: Luck,
-) {
-  set_time_limit(120s)
-  state = with_drawn_timing(draw_mortal_lab(seed), seed)
-  expect broken_promise(state, each(true, false), luck) is none
-}
-
-test "the plan keeps its word while trays emerge day by day, and survival is learned" (
-  seed: u64,
-  luck: Luck,
-) {
-  set_time_limit(120s)
-  expect broken_promise(draw_spread_lab(seed), true, luck, learns: true) is none
-}
-
-// These broke by rounding in what's held, or by an exchange for moths that were held.
-test "promises are kept in the spread labs that once broke them" {
-  set_time_limit(120s)
-  seed: u64 = each(1030, 2897, 4535, 4849, 6002, 6701, 10413)
-  expect broken_promise(draw_spread_lab(seed), each(true, false), each(Luck.all)) is none
 }
 
 // There are only extra eggs if a week is short of breeders before any experiment is served.
@@ -642,94 +522,6 @@ fn has_moths(state: Lab, tray: Brood, lots: [Lot]) -> Bool {
 }
 
 // ## No split that would help a booking is missed
-
-// Tries every split of the lab's one tray into its one incubator. Returns the most moths that
-// booking 1 could have, and the fewest insects that it takes.
-fn best_split(state: Lab) -> (Int, Int) {
-  (tray, unmoved) = (state.broods[0], make_plan(Lab { ..state, shelves: [] }))
-  (wish, assigned) = (unmoved.of(:experiment(1)).demand.need, unmoved.of(:experiment(1)).assigned())
-
-  // These are the tray's moths that each demand has. Booking 1's are last.
-  promised = unmoved.provisions.map(provision => Need {
-    window: provision.demand.need.window,
-    moths: provision.shares.filter(share => share.source.is_forecast()).sum(share => share.moths),
-  })
-
-  (moved, last) = (Brood { ..tray, celsius: state.shelves[0].celsius }, promised.size - 1)
-  suits_better = twentieths_for(wish, state, moved) > twentieths_for(wish, state, tray)
-  var best: (Int, Int) = (assigned, 0)
-  for count in 1..=tray.count {
-    var stay = Allocation(state.forecast_of(Brood { ..tray, count: tray.count - count }).lots())
-    for need in promised { stay.add(need) }
-
-    given_up = promised[last].moths - stay.served(last)
-    if any at in 0..last { stay.served(at) < promised[at].moths } { break }
-    if given_up > 0 and not suits_better { break }
-
-    lots = state.forecast_of(Brood { ..moved, count }).lots()
-    from_move = lots.filter(lot => wish.window.has(lot.day)).sum(lot => lot.moths)
-    in_all = min(assigned - given_up + from_move, wish.moths)
-    if in_all > best.0 { best = (in_all, count) }
-  }
-
-  best
-}
-
-fn twentieths_for(need: Need, state: Lab, tray: Brood) -> Int {
-  state.forecast_of(tray).spread.due.count(due => due is some(day) and need.window.has(day))
-}
-
-fn planned_split(state: Lab) -> (Int, Int) {
-  plan = make_plan(state)
-  provision = plan.of(:experiment(1))
-  (provision.assigned() + provision.from_moves, plan.moves.list.sum(move => move.count()))
-}
-
-// In these, a week has to take other days of the tray for the most to go.
-test "no split is missed in the drawn labs where one was" {
-  state = draw_one_tray(each(20, 73, 277))
-  expect planned_split(state) == best_split(state)
-}
-
-test "each of the first 200 such labs has the best split" {
-  set_time_limit(120s)
-  for seed in 0..200 {
-    state = draw_one_tray(u64(seed))
-    expect planned_split(state) == best_split(state)
-  }
-}
-
-test "a booking's move is the smallest of the splits that give it the most" (seed: u64) {
-  state = draw_one_tray(seed)
-  expect planned_split(state) == best_split(state)
-}
-
-// Whether the plan fills booking 1 if one split would, with incubators at other temperatures too.
-fn is_filled_if_it_can_be(take state: Lab) -> Bool {
-  for celsius in [18, 21, 27, 29] {
-    state.shelves.push(shelf(celsius, Celsius.units(celsius * 10)))
-  }
-
-  provision = make_plan(state).of(:experiment(1))
-  provision.short == 0 or state.shelves.all(place => {
-    best_split(Lab { ..state, shelves: [place] }).0 < provision.demand.need.moths
-  })
-}
-
-test "a booking that one split would fill is filled, whichever incubator that's in" (seed: u64) {
-  expect is_filled_if_it_can_be(draw_one_tray(seed))
-}
-
-test "the plan keeps its word while bookings compete for a few trays" (seed: u64, luck: Luck) {
-  set_time_limit(120s)
-  expect broken_promise(draw_busy_lab(seed), each(true, false), luck) is none
-}
-
-// In these, a week would take a day that a booking gives up. That booking is still short, and could
-// then have had a later one's moths by an exchange with the week.
-test "promises are kept in the busy labs where a booking's move could break them" {
-  expect broken_promise(draw_busy_lab(each(26, 319, 760)), true, each(Luck.all)) is none
-}
 
 // Whether each demand's trays, moves and shortfall add up, and the moves leave it no worse off.
 fn do_moves_only_help(state: Lab) -> Bool {
@@ -827,37 +619,6 @@ test "the breeders' moves only spare an experiment's tray if that takes no place
   state.broods.append([3, 4].map(id => Brood { ..brood(id, 5, 22), celsius: 4 }))
   state.bookings = [young(1, 5, 20)]
   expect make_plan(state).moved() == if room == 2 { [(1, 10, 2)] } else { [(3, 5, 2), (4, 5, 2)] }
-}
-
-// Returns the breeders that are caged in each of seven weeks, by a keeper who follows each plan.
-fn breeders_caged(take state: Lab) -> List<Int> {
-  var season = Season { state, luck: :worst }, caged = List<Int>()
-  while caged.size < 7 {
-    morning = season.plan()
-    season.make_moves(morning)
-    season.start_eggs(morning.eggs_by_day().get(0))
-    season.take_moths(season.plan())
-    if season.state.monday == -6 { caged.push(season.state.bred_this_week) }
-
-    season.next_day()
-  }
-
-  caged
-}
-
-fn do_bookings_cost_a_later_breeder(state: Lab) -> Bool {
-  (booked, unbooked) = (breeders_caged(state), breeders_caged(Lab { ..state, bookings: [] }))
-  any week, caged in booked { caged < unbooked[week] }
-}
-
-// About one lab in a hundred puts this to the test, so a short run could miss them all. The seeds
-// are fixed because rounding costs a rare lab a breeder or two, which is a limit in README.md.
-test "no week ends with fewer breeders than if nothing were booked, in the first cramped labs" {
-  set_time_limit(120s)
-  (first, has_spread) = (each(0, 100, 200, 300), each(false, true))
-  for seed in first..first + 100 {
-    expect not do_bookings_cost_a_later_breeder(draw_cramped_lab(u64(seed), has_spread))
-  }
 }
 
 // ## Taking moths today
@@ -1080,46 +841,4 @@ fn are_own_flights_allowed(take state: Lab) -> Bool {
 
 test "the plan's own flights are allowed while moths are held" (seed: u64, has_spread: Bool) {
   expect are_own_flights_allowed(draw_blocked_colony(seed, has_spread))
-}
-
-// Makes the plan's moves, and then tries moving two more moths from each tray to each incubator.
-// One alone could be lost to rounding. Returns whether that helps a week, at no cost to another.
-fn is_a_move_missed(take state: Lab) -> Bool {
-  var season = Season { state, luck: :worst }
-  plan = season.plan()
-  season.make_moves(plan)
-
-  // The place that a move frees isn't offered to another in the same plan.
-  for move in plan.moves.list { season.state.shelves[move.to].trays += 1 }
-
-  moved = Lab { ..season.state, shelves: [] }
-  before = make_plan(moved)
-  for Shelf { celsius, capacity, trays, .. } in season.state.shelves {
-    if trays >= capacity { continue }
-
-    for at, tray in moved.broods {
-      count = survival.needed_for(2, moved.forecast_of(tray).chance)
-      if count > tray.count { continue }
-
-      var tried = copy moved
-      tried.broods[at].count -= count
-      if is_any_week_shorter(make_plan(tried), before) { continue }
-
-      day = moved.colony.growth.days_to_emerge(tray.heat, celsius) else continue
-      if before.provisions.any(week => week.short > 0 and week.demand.need.window.has(day)) {
-        return true
-      }
-    }
-  }
-
-  false
-}
-
-// In these, a tray leaves a full incubator.
-expect not is_a_move_missed(draw_thin_colony(each(59758, 101146)))
-
-test "no week is left short while insects that the others can do without could be moved for it" (
-  seed: u64,
-) {
-  expect not is_a_move_missed(draw_thin_colony(seed))
 }
