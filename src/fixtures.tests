@@ -10,6 +10,9 @@ import ./planner { Plan, Provision }
 import ./survival { Survival }
 import ./timing { Timing }
 
+pub type FewDays = Int where 0 <= it <= 9
+pub type FewMoths = Int where 1 <= it <= 40
+
 // At 25 °C these are eggs for 4 days, larvae for 18 and pupae for 20.
 pub const hawkmoth = Growth {
   base_celsius: 10,

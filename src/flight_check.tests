@@ -1,7 +1,9 @@
 import ./census { Count }
 import ./drawn_labs { draw_blocked_colony, draw_flight_day, draw_thin_colony, with_drawn_timing }
-import ./fixtures { adults, booking, brood, is_any_week_shorter, plain_lab, provision_for, shelf }
-import ./planner { FewDays, FewMoths, Plan }
+import ./fixtures {
+  FewDays, FewMoths, adults, booking, brood, is_any_week_shorter, plain_lab, provision_for, shelf,
+}
+import ./planner { Plan }
 import ./seasons { Season, is_source_of }
 import ./shares { Share }
 
@@ -111,7 +113,7 @@ test "a flight of the moths that the plan assigns is allowed" (seed: u64) {
   state = draw_flight_day(seed)
   for Share { source, moths, .. } in provision_for(make_plan(state), :experiment(99)).shares {
     cage =
-      state.adults.first_where(cage => cage.tray_id == source.tray_id) else panic("they've emerged")
+      state.adults.first_where(cage => is_source_of(cage, source)) else panic("they've emerged")
     expect most_that_may_fly(state, cage) >= moths
   }
 }
@@ -146,8 +148,8 @@ test "the plan's own flights are allowed while moths are held" (seed: u64, has_s
 
 // ## Flights that are allowed leave no week shorter
 
-// Each of these three returns whether some flight is allowed, and then leaves a week shorter of
-// breeders. They differ in what becomes of the plan's moves.
+// The three `is_shorter_` functions return whether some flight is allowed, and then leaves a week
+// shorter of breeders. They differ in what becomes of the plan's moves.
 
 // The plan's moves are made, and there can be no others. Each tray flies the most that it may,
 // either after those moves, or before the ones that the breeders have anyway.

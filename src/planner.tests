@@ -4,8 +4,8 @@ import ./colony { Ages, Colony }
 import ./development { Celsius }
 import ./drawn_labs { draw_busy_lab, draw_flight_day, draw_lossy_lab, draw_spread_lab }
 import ./fixtures {
-  adults, booking, brood, even_odds, is_any_week_shorter, plain_colony, plain_lab, provision_for,
-  shelf, young,
+  FewDays, FewMoths, adults, booking, brood, even_odds, is_any_week_shorter, plain_colony,
+  plain_lab, provision_for, shelf, young,
 }
 import ./forecast { Brood }
 import ./lab { Adults, Purpose }
@@ -20,6 +20,26 @@ fn Plan.of(self, purpose: Purpose) -> Provision { provision_for(self, purpose) }
 fn Plan.trays(self, purpose: Purpose) -> List<(Int, Int)> {
   @of(purpose).shares.map(share => (share.source.tray_id, Int(share.moths)))
 }
+
+// Trays 10 to 15 have just the breeders for the first six weeks. Tray 1 has 50 pupae that would
+// emerge on day 20, or on day 15 at 30 °C, or on day 30 at 20 °C.
+fn lab_with_pupae(bookings: List<Booking>, shelves: List<Shelf>) -> Lab {
+  var broods = List.filled_by(6, week => brood(week + 10, 10, min(45 - week * 7, 42)))
+  for edit breeders in broods {
+    breeders.count =
+      survival.needed_for(10, forecast.chance_to_emerge(plain_colony, even_odds, breeders.heat))
+  }
+
+  Lab { ..plain_lab(), broods: broods + [brood(1, 50, 22)], bookings, shelves }
+}
+
+// At 25 °C this spreads a tray evenly over the days 41 to 44.
+fn with_spread(take state: Lab) -> Lab {
+  state.colony.growth.spread_degree_days = 28.5
+  Lab { ..state, timing: Timing(state.colony.growth, []) }
+}
+
+// ## Assigning moths
 
 test "breeders are reserved first, even from an experiment that's today" {
   state = Lab { ..plain_lab(), adults: [adults(1, 25, 3)], bookings: [booking(1, 20, 0)] }
@@ -133,9 +153,36 @@ test "an empty lab is told to start eggs for its breeders in every week" {
   for week in 0..lab.weeks_ahead { expect by_day.any((day, _) => day / 7 == week) }
 }
 
+test "a start has just enough more for a week that would take its first day's moths" {
+  // On a Sunday, the week of day 36 is too late for eggs, but can use the moths of day 41. The next
+  // two have tray 1's, from day 45 on.
+  var state = with_spread(Lab { ..plain_lab(), monday: -6, bookings: [booking(1, 30, 44)] })
+  state.broods.push(Brood { ..brood(1, 9000, 0), celsius: 23.5 })
+  (breeders, eggs) = each((1, 128), (4, 136), (10, 160), (29, 240), (1000, 240))
+  state.colony.breeders_per_week = breeders
+
+  plan = make_plan(state)
+  expect plan.of(:experiment(1)).start() == Start { day: 0, eggs }
+  expect plan.of(:breeders(36)).start() is none and plan.of(:breeders(36)).short == breeders
+
+  state.broods.push(brood(2, eggs, 0))
+  expect make_plan(state).of(:experiment(1)).assigned() == 30
+  state.broods[1].count -= 1
+  expect make_plan(state).of(:experiment(1)).assigned() < 30
+}
+
+test "no eggs are asked for once they've been learned to take over a year" {
+  var state = Lab { ..plain_lab(), bookings: [booking(1, 30, 500)] }
+  state.colony.limits.min_celsius = 10
+  state.colony.rearing_celsius = 11.8
+  expect make_plan(state).of(:experiment(1)).short == 0
+
+  state.timing = Timing(state.colony.growth, [Sample { need: 700, count: 100 }])
+  expect make_plan(state).of(:experiment(1)).short == 30
+    and make_plan(state).eggs_by_day().is_empty()
+}
+
 type DaysAhead = Int where 0 <= it <= 20
-pub type FewDays = Int where 0 <= it <= 9
-pub type FewMoths = Int where 1 <= it <= 40
 
 // The experiment is booked on the day `made_on`, with `slack` days more notice than it has to have.
 data Wish { made_on: DaysAhead, slack: DaysAhead, moths: FewMoths, min_age: FewDays, span: FewDays }
@@ -171,19 +218,7 @@ test "a keeper who follows the plan has moths for every experiment and every wee
   }
 }
 
-// ## Moves
-
-// Trays 10 to 15 have just the breeders for the first six weeks. Tray 1 has 50 pupae that would
-// emerge on day 20, or on day 15 at 30 °C, or on day 30 at 20 °C.
-fn lab_with_pupae(bookings: List<Booking>, shelves: List<Shelf>) -> Lab {
-  var broods = List.filled_by(6, week => brood(week + 10, 10, min(45 - week * 7, 42)))
-  for edit breeders in broods {
-    breeders.count =
-      survival.needed_for(10, forecast.chance_to_emerge(plain_colony, even_odds, breeders.heat))
-  }
-
-  Lab { ..plain_lab(), broods: broods + [brood(1, 50, 22)], bookings, shelves }
-}
+// ## Moves with no spread
 
 // Returns each move's tray, number of insects and incubator.
 fn Plan.moved(self) -> List<(Int, Int, Int)> {
@@ -297,40 +332,7 @@ test "a keeper who makes the moves stays within the limits, and gets what the pl
   }
 }
 
-// ## Emerging day by day
-
-// At 25 °C this spreads a tray evenly over the days 41 to 44.
-fn with_spread(take state: Lab) -> Lab {
-  state.colony.growth.spread_degree_days = 28.5
-  Lab { ..state, timing: Timing(state.colony.growth, []) }
-}
-
-test "a start has just enough more for a week that would take its first day's moths" {
-  // On a Sunday, the week of day 36 is too late for eggs, but can use the moths of day 41. The next
-  // two have tray 1's, from day 45 on.
-  var state = with_spread(Lab { ..plain_lab(), monday: -6, bookings: [booking(1, 30, 44)] })
-  state.broods.push(Brood { ..brood(1, 9000, 0), celsius: 23.5 })
-  (breeders, eggs) = each((1, 128), (4, 136), (10, 160), (29, 240), (1000, 240))
-  state.colony.breeders_per_week = breeders
-
-  plan = make_plan(state)
-  expect plan.of(:experiment(1)).start() == Start { day: 0, eggs }
-  expect plan.of(:breeders(36)).start() is none and plan.of(:breeders(36)).short == breeders
-
-  state.broods.push(brood(2, eggs, 0))
-  expect make_plan(state).of(:experiment(1)).assigned() == 30
-  state.broods[1].count -= 1
-  expect make_plan(state).of(:experiment(1)).assigned() < 30
-}
-
-test "more is held for a short week if a move's moths would be spread over days" {
-  // At 30 °C today's eggs would be due in 32 days, which suits the weeks of days 28 and 35.
-  state =
-    with_spread(Lab { ..plain_lab(), bookings: [booking(1, 30, 45)], shelves: [shelf(1, 25)] })
-  usual = make_plan(state).eggs_by_day()[0]
-  warm = Lab { ..state, shelves: [shelf(1, 25), shelf(2, 30)] }
-  expect make_plan(warm).eggs_by_day()[0] == usual + ((3 * 10 + 20) * 2 + 1) * 2
-}
+// ## Moves with a spread
 
 // Returns a lab that needs one breeder a week, and has adults for the next 90 days. Tray 1 would
 // give a quarter of its pupae on each of the days 19 to 22. At 30 °C it would give 3, 7, 7 and 3
@@ -406,18 +408,7 @@ test "the last place goes to the tray that fills a booking, whichever is due nea
   expect make_plan(state).moved() == [(1, 134, 2)]
 }
 
-test "no eggs are asked for once they've been learned to take over a year" {
-  var state = Lab { ..plain_lab(), bookings: [booking(1, 30, 500)] }
-  state.colony.limits.min_celsius = 10
-  state.colony.rearing_celsius = 11.8
-  expect make_plan(state).of(:experiment(1)).short == 0
-
-  state.timing = Timing(state.colony.growth, [Sample { need: 700, count: 100 }])
-  expect make_plan(state).of(:experiment(1)).short == 30
-    and make_plan(state).eggs_by_day().is_empty()
-}
-
-// ## Keeping promises
+// ## What's held for short weeks
 
 test "an experiment isn't promised pupae that can be moved for the breeders in a few days" {
   // At 18 °C tray 1 would emerge on day 38. That's too late for the week of day 28, but it won't be
@@ -449,92 +440,13 @@ test "an experiment's eggs allow for those that will be moved somewhere warm for
   expect broken_promise(booked, follows_each_plan: each(true, false)) is none
 }
 
-// There are only extra eggs if a week is short of breeders before any experiment is served.
-fn does_each_demand_add_up(state: Lab) -> Bool {
-  is_week_short = make_plan(Lab { ..state, bookings: [] }).provisions.any(week => week.short > 0)
-  make_plan(state).provisions.all(provision => {
-    left =
-      provision.demand.need.moths - provision.assigned() - provision.from_moves - provision.short
-    from_eggs =
-      provision.starts.sum(start => survival.survivors(start.eggs, state.rearing().chance))
-    left == from_eggs or (0 < left < from_eggs and is_week_short)
-  })
-}
-
-// Here a move that's made for an experiment makes up the week, after the extra has been decided.
-expect does_each_demand_add_up(draw_flight_day(4963))
-
-test "each demand's trays, moves, eggs and shortfall add up to what it needs" (seed: u64) {
-  expect does_each_demand_add_up(draw_flight_day(seed))
-}
-
-test "when trays emerge day by day, a demand has a start if the rest don't add up" (seed: u64) {
-  for provision in make_plan(draw_spread_lab(seed)).provisions {
-    left =
-      provision.demand.need.moths - provision.assigned() - provision.from_moves - provision.short
-    expect left == 0 or (left > 0 and not provision.starts.is_empty())
-  }
-}
-
-test "a move's new tray has the moths that it promised, and one insect fewer wouldn't" (seed: u64) {
-  check_moves(draw_spread_lab(seed))
-}
-
-test "a booking may have its own move's other days by an exchange, when a later one wants them" {
-  check_moves(draw_spread_lab(119226467499))
-}
-
-fn check_moves(state: Lab) {
-  plan = make_plan(state)
-  for move in plan.moves.list {
-    moved = Brood { ..state.broods[move.from], celsius: state.shelves[move.to].celsius }
-    expect has_moths(state, Brood { ..moved, count: move.count() }, move.lots())
-    expect state.forecast_of(moved).spread.due_day() == move.day and move.helps.size > 0
-
-    // A week's help is worked out by itself, so rounding may leave several with some to spare.
-    [help] = move.helps else continue
-    expect not has_moths(state, Brood { ..moved, count: move.helping - 1 }, help.lots)
-
-    // They're the right age for its demand, or for a later one that it takes them from by an
-    // exchange. That may also be set off by a later booking that wants one of its days.
-    windows = plan.provisions[help.need..].map(provision => provision.demand.need.window)
-    is_wanted_later = plan.provisions[help.need + 1..].any(later => {
-      later.demand.purpose is :experiment(_)
-        and later.assigned() < later.demand.need.moths
-        and move.spread.days().any(day => later.demand.need.window.has(day))
-    })
-
-    expect is_wanted_later
-      or not windows[0].has(move.day)
-      or windows.any(window => window.has(move.day) and help.lots.all(lot => window.has(lot.day)))
-  }
-}
-
-fn has_moths(state: Lab, tray: Brood, lots: [Lot]) -> Bool {
-  lots.group_by(lot => lot.day).all((day, its_lots) => {
-    its_lots.sum(lot => lot.moths) <= state.forecast_of(tray).moths_on(day)
-  })
-}
-
-// ## No split that would help a booking is missed
-
-// Whether each demand's trays, moves and shortfall add up, and the moves leave it no worse off.
-fn do_moves_only_help(state: Lab) -> Bool {
-  (reserved, plan) = (Reserve(state), make_plan(state))
-  var unmoved = move_for_breeders(state, reserved, state.experiment_demands()).shared_out
-  for provision in plan.provisions[reserved.weeks.size..] { unmoved.add(provision.demand.need) }
-
-  every at, provision in plan.provisions {
-    (assigned, in_all) = (provision.assigned(), provision.assigned() + provision.from_moves)
-    left = provision.demand.need.moths - in_all - provision.short
-    is_booking = provision.demand.purpose is :experiment(_)
-    (left == 0 or (left > 0 and not provision.starts.is_empty()))
-      and (assigned == unmoved.served(at) or (is_booking and in_all > unmoved.served(at)))
-  }
-}
-
-test "only a booking gives up moths, and only for more" (seed: u64) {
-  expect do_moves_only_help(draw_busy_lab(seed))
+test "more is held for a short week if a move's moths would be spread over days" {
+  // At 30 °C today's eggs would be due in 32 days, which suits the weeks of days 28 and 35.
+  state =
+    with_spread(Lab { ..plain_lab(), bookings: [booking(1, 30, 45)], shelves: [shelf(1, 25)] })
+  usual = make_plan(state).eggs_by_day()[0]
+  warm = Lab { ..state, shelves: [shelf(1, 25), shelf(2, 30)] }
+  expect make_plan(warm).eggs_by_day()[0] == usual + ((3 * 10 + 20) * 2 + 1) * 2
 }
 
 // ## Breeders come first
@@ -568,6 +480,8 @@ test "no week is shorter of breeders than if nothing were booked" (seed: u64) {
 test "no booking costs a breeder when trays emerge day by day" (seed: u64) {
   expect not do_bookings_cost_a_breeder(draw_spread_lab(seed))
 }
+
+// ## Places for the breeders' later moves
 
 // The week of day 28 has no breeders. At 18 °C tray 1 would emerge on day 38, so it can only be
 // moved for them in some days. Tray 2 would emerge on day 15 there, which suits the experiment.
@@ -614,4 +528,92 @@ test "the breeders' moves only spare an experiment's tray if that takes no place
   state.broods.append([3, 4].map(id => Brood { ..brood(id, 5, 22), celsius: 4 }))
   state.bookings = [young(1, 5, 20)]
   expect make_plan(state).moved() == if room == 2 { [(1, 10, 2)] } else { [(3, 5, 2), (4, 5, 2)] }
+}
+
+// ## In drawn labs, a plan adds up
+
+// There are only extra eggs if a week is short of breeders before any experiment is served.
+fn does_each_demand_add_up(state: Lab) -> Bool {
+  is_week_short = make_plan(Lab { ..state, bookings: [] }).provisions.any(week => week.short > 0)
+  make_plan(state).provisions.all(provision => {
+    left =
+      provision.demand.need.moths - provision.assigned() - provision.from_moves - provision.short
+    from_eggs =
+      provision.starts.sum(start => survival.survivors(start.eggs, state.rearing().chance))
+    left == from_eggs or (0 < left < from_eggs and is_week_short)
+  })
+}
+
+// Here a move that's made for an experiment makes up the week, after the extra has been decided.
+expect does_each_demand_add_up(draw_flight_day(4963))
+
+test "each demand's trays, moves, eggs and shortfall add up to what it needs" (seed: u64) {
+  expect does_each_demand_add_up(draw_flight_day(seed))
+}
+
+test "when trays emerge day by day, a demand has a start if the rest don't add up" (seed: u64) {
+  for provision in make_plan(draw_spread_lab(seed)).provisions {
+    left =
+      provision.demand.need.moths - provision.assigned() - provision.from_moves - provision.short
+    expect left == 0 or (left > 0 and not provision.starts.is_empty())
+  }
+}
+
+fn has_moths(state: Lab, tray: Brood, lots: [Lot]) -> Bool {
+  lots.group_by(lot => lot.day).all((day, its_lots) => {
+    its_lots.sum(lot => lot.moths) <= state.forecast_of(tray).moths_on(day)
+  })
+}
+
+fn check_moves(state: Lab) {
+  plan = make_plan(state)
+  for move in plan.moves.list {
+    moved = Brood { ..state.broods[move.from], celsius: state.shelves[move.to].celsius }
+    expect has_moths(state, Brood { ..moved, count: move.count() }, move.lots())
+    expect state.forecast_of(moved).spread.due_day() == move.day and move.helps.size > 0
+
+    // A week's help is worked out by itself, so rounding may leave several with some to spare.
+    [help] = move.helps else continue
+    expect not has_moths(state, Brood { ..moved, count: move.helping - 1 }, help.lots)
+
+    // They're the right age for its demand, or for a later one that it takes them from by an
+    // exchange. That may also be set off by a later booking that wants one of its days.
+    windows = plan.provisions[help.need..].map(provision => provision.demand.need.window)
+    is_wanted_later = plan.provisions[help.need + 1..].any(later => {
+      later.demand.purpose is :experiment(_)
+        and later.assigned() < later.demand.need.moths
+        and move.spread.days().any(day => later.demand.need.window.has(day))
+    })
+
+    expect is_wanted_later
+      or not windows[0].has(move.day)
+      or windows.any(window => window.has(move.day) and help.lots.all(lot => window.has(lot.day)))
+  }
+}
+
+test "a move's new tray has the moths that it promised, and one insect fewer wouldn't" (seed: u64) {
+  check_moves(draw_spread_lab(seed))
+}
+
+test "a booking may have its own move's other days by an exchange, when a later one wants them" {
+  check_moves(draw_spread_lab(119226467499))
+}
+
+// Whether each demand's trays, moves and shortfall add up, and the moves leave it no worse off.
+fn do_moves_only_help(state: Lab) -> Bool {
+  (reserved, plan) = (Reserve(state), make_plan(state))
+  var unmoved = move_for_breeders(state, reserved, state.experiment_demands()).shared_out
+  for provision in plan.provisions[reserved.weeks.size..] { unmoved.add(provision.demand.need) }
+
+  every at, provision in plan.provisions {
+    (assigned, in_all) = (provision.assigned(), provision.assigned() + provision.from_moves)
+    left = provision.demand.need.moths - in_all - provision.short
+    is_booking = provision.demand.purpose is :experiment(_)
+    (left == 0 or (left > 0 and not provision.starts.is_empty()))
+      and (assigned == unmoved.served(at) or (is_booking and in_all > unmoved.served(at)))
+  }
+}
+
+test "only a booking gives up moths, and only for more" (seed: u64) {
+  expect do_moves_only_help(draw_busy_lab(seed))
 }
