@@ -3,49 +3,16 @@
 and checks each plan against the rules. It does so with no spread, and then with one."""
 import collections
 import datetime
-import http.client
-import json
 import os
 import random
-import subprocess
 import time
 
-TOKEN = "the-token-for-this-script"
+from lab_server import call, day, post, running_server, timed_plan, today
+
 INCUBATORS, BATCHES, EXPERIMENTS = 40, int(os.environ.get("BATCHES", 1000)), 1000
 
-# The server's zone is one where it's now about noon, so that its day can't change during the run.
-hours_east = 12 - datetime.datetime.now(datetime.timezone.utc).hour
-today = datetime.datetime.now(datetime.timezone(datetime.timedelta(hours=hours_east))).date()
-connection = http.client.HTTPConnection("127.0.0.1", int(os.environ["PORT"]))
 rng = random.Random(1)
 booked = {}
-
-
-def day(offset):
-    return str(today + datetime.timedelta(offset))
-
-
-def call(method, path, body=None, status=(200, 201)):
-    headers = {"authorization": f"Bearer {TOKEN}", "content-type": "application/json"}
-    connection.request(method, path, None if body is None else json.dumps(body), headers)
-    reply = connection.getresponse()
-    text = reply.read()
-    assert reply.status in status, (method, path, body, reply.status, text)
-    return json.loads(text)
-
-
-def post(path, **body):
-    return call("POST", path, body)
-
-
-def wait_for_server():
-    for _ in range(600):
-        try:
-            return call("GET", "/colony")
-        except OSError:
-            connection.close()
-            time.sleep(0.1)
-    raise SystemExit("the server didn't start")
 
 
 def book(offset, moths, min_age, max_age):
@@ -125,10 +92,7 @@ def check_breeders_come_first(plan, unbooked):
 
 
 def check_plan(held):
-    began = time.monotonic()
-    plan = call("GET", "/plan")
-    print(f"a plan with {len(plan['moves'])} moves took {time.monotonic() - began:.2f} s")
-
+    plan = timed_plan()
     taken, arriving = collections.Counter(), collections.Counter()
     for demand in plan["breeders"] + plan["experiments"]:
         covered = demand["assigned"] + demand["from_moves"] + demand["short"]
@@ -242,11 +206,7 @@ def add_extremes(held):
     })
 
 
-settings = dict(os.environ, ADMIN_TOKEN=TOKEN, TZ=f"LAB{-hours_east}")
-with open("server.log", "w") as log:
-    server = subprocess.Popen([os.environ["PROGRAM"]], env=settings, stderr=log)
-try:
-    wait_for_server()
+with running_server():
     held = fill()
     unbooked = check_plan(held)
     book_experiments()
@@ -264,6 +224,3 @@ try:
     call("PATCH", "/colony", {"growth": {"spread_degree_days": 5144.9}})
     check_plan(held)
     call("GET", "/survival")
-finally:
-    server.terminate()
-    server.wait()
