@@ -164,7 +164,7 @@ data TrayView is Json {
   incubator_id: Int,
   developing: Count,
   estimate: Estimate?,
-  adults: List<Adults>,
+  adults: List<AdultsView>,
 }
 
 // There's no `due_on` if the tray is overdue, or too cold to emerge within a year.
@@ -173,12 +173,12 @@ data Estimate is Json {
   degree_days: DegreeDays,
   due_on: Date?,
   is_overdue: Bool,
-  emergence: List<Emergence>,
+  emergence: List<ForecastDayView>,
 }
 
-data Emergence is Json { day: Date, moths: Int }
+data ForecastDayView is Json { day: Date, moths: Int }
 
-data Adults is Json { emerged_on: Date, count: Count }
+data AdultsView is Json { emerged_on: Date, count: Count }
 
 fn view(edit tx: Tx, id: Int) -> BatchView {
   batch = find(edit tx, id)
@@ -217,18 +217,18 @@ fn estimates_by_tray(edit tx: Tx, batch_id: Int) -> Map<Int, Estimate> {
       is_overdue: brood.is_overdue,
       emergence: expected.lots()
         .filter(lot => lot.moths > 0)
-        .map(lot => Emergence { day: calendar.after(today, lot.day), moths: lot.moths }),
+        .map(lot => ForecastDayView { day: calendar.after(today, lot.day), moths: lot.moths }),
     }
 
     (brood.tray_id, estimate)
   })
 }
 
-fn adults_by_tray(counts: Census) -> Map<Int, List<Adults>> {
-  var adults = Map<Int, List<Adults>>()
+fn adults_by_tray(counts: Census) -> Map<Int, List<AdultsView>> {
+  var adults = Map<Int, List<AdultsView>>()
   for cohort, count in counts.living {
     if cohort.emerged_on is some(emerged_on) and count > 0 {
-      adults.get_or_insert(cohort.tray_id, []).push(Adults { emerged_on, count })
+      adults.get_or_insert(cohort.tray_id, []).push(AdultsView { emerged_on, count })
     }
   }
 

@@ -111,10 +111,10 @@ fn add_tray(edit by_tray: Map<Int, History>, recorded: [Departure], living: Map<
 }
 
 // A tray that was split off on a day, with so many insects.
-data NewTray { id: Int, day: Date, count: PositiveCount, history: History }
+data SplitOff { id: Int, day: Date, count: PositiveCount, history: History }
 
 // One tray after some of its entries: its insects, its history, and the trays that were split off.
-data Tally { count: Int, history: History, split_off: List<NewTray> = [] }
+data Tally { count: Int, history: History, split_off: List<SplitOff> = [] }
 
 fn Tally.of(inherited: History, recorded: [Departure], living: Count) -> Tally {
   claim every new_tray in result.split_off { names(recorded, new_tray.id) }
@@ -145,7 +145,7 @@ fn Tally.after_all(self, ordered: [Departure]) -> Tally {
     if new_tray_id is some(id) {
       taken = share_of(tally.history.emerged, count, tally.count)
       history = History { ..tally.history, emerged: taken }
-      tally.split_off.push(NewTray { id, day, count, history })
+      tally.split_off.push(SplitOff { id, day, count, history })
       tally.history.emerged -= taken
     } else {
       tally.history.diary.lose(count, tally.count)

@@ -58,7 +58,7 @@ fn list_experiments(_: Member, filter: Filter, paging: owned.Wanted<100>) -> Pag
 
 fn show_experiment(_: Member, edit tx: Tx, id: Int) -> Experiment { find(edit tx, id) }
 
-data Booking is Json { title: Title, day: Date, moths: Moths, ages: Ages }
+data NewExperiment is Json { title: Title, day: Date, moths: Moths, ages: Ages }
 
 fn refuse_past(day: Date) {
   if day < calendar.today() {
@@ -66,7 +66,7 @@ fn refuse_past(day: Date) {
   }
 }
 
-fn book(member: Member, edit tx: Tx, new: Booking) -> Created<Experiment> {
+fn book(member: Member, edit tx: Tx, new: NewExperiment) -> Created<Experiment> {
   refuse_past(new.day)
   id = row.required(tx.execute_one<Int>("""
     insert into {access.own_experiments(member)} (title, day, moths, min_age, max_age, booked_by)
@@ -83,9 +83,14 @@ fn refuse_flown(flown: Size) {
   }
 }
 
-fn rebook(user: MaybeStaff<Text>, edit tx: Tx, id: Int, patch: http.Patch<Booking>) -> Experiment {
+fn rebook(
+  user: MaybeStaff<Text>,
+  edit tx: Tx,
+  id: Int,
+  patch: http.Patch<NewExperiment>,
+) -> Experiment {
   Experiment { title, day, moths, ages, flown, .. } = find(edit tx, id)
-  new = patch.applied_to(Booking { title, day, moths, ages })
+  new = patch.applied_to(NewExperiment { title, day, moths, ages })
   if new.day != day { refuse_past(new.day) }
   if new.day != day or new.ages != ages { refuse_flown(flown) }
 

@@ -123,12 +123,12 @@ fn show_timing(_: Member, edit tx: Tx) -> Timing {
 }
 
 // The adults that came out of one tray on one day.
-data Emergence is Row { batch_id: Int, tray_id: Int, day: Date, count: Size }
+data DayOfAdults is Row { batch_id: Int, tray_id: Int, day: Date, count: Size }
 
 // A batch only counts once nothing in it is developing, since its fastest insects come out first.
 // Larvae and pupae never do, since their earlier heat is a guess.
 fn load_timing(edit tx: Tx, growth: Growth, today: Date) -> Timing {
-  emergences = tx.all<Emergence>("""
+  emergences = tx.all<DayOfAdults>("""
     select batch_id, tray_id, day, sum(count)::bigint as count
     from {access.entries()} join {access.batches()} on batch.id = entry.batch_id
     where kind = 'emerged' and first_stage = 'egg'
@@ -140,7 +140,7 @@ fn load_timing(edit tx: Tx, growth: Growth, today: Date) -> Timing {
 
   batch_ids = Set.of(emergences.map(emergence => emergence.batch_id)).keys()
   past = broods.load_temperatures(edit tx, batch_ids) else return Timing(growth, [])
-  samples = emergences.map((Emergence { tray_id, day, count, .. }) => {
+  samples = emergences.map((DayOfAdults { tray_id, day, count, .. }) => {
     heat_the_day_before = past.heat_before(growth, tray_id, calendar.after(day, -1))
     Sample.between(heat_the_day_before, past.heat_before(growth, tray_id, day), count)
   })

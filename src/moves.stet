@@ -17,16 +17,18 @@ pub data Shelf { incubator_id: Int, celsius: Celsius, capacity: Size, trays: Siz
 pub Shelf is Json, Row
 
 // A tray's developing insects, and what they'd give if they all stayed.
-pub data Tray { brood: Brood, forecast: Forecast }
+pub data TrayForecast { brood: Brood, forecast: Forecast }
 
 // Returns the chance that each of them has of becoming an adult.
-pub fn Tray.chance(self) -> Chance { @forecast.chance }
+pub fn TrayForecast.chance(self) -> Chance { @forecast.chance }
 
 // Returns what its insects give where they are, if it's movable.
-pub fn Tray.crop(self) -> Crop { Crop.whole(@forecast.spread, @chance()) }
+pub fn TrayForecast.crop(self) -> Crop { Crop.whole(@forecast.spread, @chance()) }
 
 // It's too late to steer a tray whose adults have begun to emerge, or should have.
-pub fn Tray.is_movable(self) -> Bool { not @brood.has_begun_to_emerge and not @brood.is_overdue }
+pub fn TrayForecast.is_movable(self) -> Bool {
+  not @brood.has_begun_to_emerge and not @brood.is_overdue
+}
 
 // Takes insects from the tray at position `from` to the shelf at position `to`, where they should
 // be due on `day`.
@@ -68,7 +70,7 @@ pub type Moves {
   pub readonly growth: Growth,
   pub readonly timing: Timing,
   pub readonly shelves: List<Shelf>,
-  pub readonly trays: List<Tray>,
+  pub readonly trays: List<TrayForecast>,
   pub readonly list: List<Move>,
   pub readonly unmoved: List<Count>,
   pub readonly arrivals: List<Size>,
@@ -144,7 +146,7 @@ pub fn Moves.new(state: Lab) -> Moves {
     growth: state.colony.growth,
     timing: state.timing,
     shelves: state.shelves,
-    trays: state.broods.map(brood => Tray { brood, forecast: state.forecast_of(brood) }),
+    trays: state.broods.map(brood => TrayForecast { brood, forecast: state.forecast_of(brood) }),
     list: [],
     unmoved: state.broods.map(brood => brood.count),
     arrivals: List.filled(state.shelves.size, 0),

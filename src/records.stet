@@ -20,9 +20,9 @@ pub fn add_routes(edit router: http.Router<Text>) {
   router.change("DELETE /entries/:id", undo_entry)
 }
 
-data Emergence is Json { count: PositiveCount, day: Date? = none }
+data NewEmergence is Json { count: PositiveCount, day: Date? = none }
 
-fn record_emergence(keeper: Keeper, edit tx: Tx, id: Int, new: Emergence) -> Created<Entry> {
+fn record_emergence(keeper: Keeper, edit tx: Tx, id: Int, new: NewEmergence) -> Created<Entry> {
   tray = trays.find(edit tx, id)
   day = tray.day_of_record(new.day)
   entry = NewEntry { kind: :emerged, day, count: new.count, stage: :adult, emerged_on: day }

@@ -67,9 +67,9 @@ pub fn incubator_on(edit tx: Tx, tray_id: Int, day: Date) -> Int {
     """))
 }
 
-data Move is Json { incubator_id: Int, day: Date? = none }
+data NewStay is Json { incubator_id: Int, day: Date? = none }
 
-fn move(keeper: Keeper, edit tx: Tx, id: Int, made: Move) -> Tray {
+fn move(keeper: Keeper, edit tx: Tx, id: Int, made: NewStay) -> Tray {
   day = find(edit tx, id).day_of_record(made.day)
   put_in(edit tx, keeper, id, made.incubator_id, day)
   find(edit tx, id)
