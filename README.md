@@ -135,4 +135,4 @@ Only tested:
 - Records, corrections and flights that are made at once.
 - Degree-days, the timing and what emerged adults do to a forecast (each against a model), which batches teach the timing, the chance of larvae and pupae, learned survival (with deaths and transfers in any order, and adults against a tally of the days that are over), roles and retries.
 
-test/large_lab.py runs the built server with 1,000 trays and 1,000 experiments, with and without a spread, and checks its plans' JSON against these rules. With 10,000 trays in 40 incubators and 2,000 experiments, a plan took 0.2 to 0.4 s, or 1 to 2 s with a spread and most experiments short. With a margin of 90%, where thousands of trays each have a moth or two to spare, it took 2 to 6 s. Asking that lab for 100,000 breeders a week, with a spread, took 10 s. Showing, adding or correcting a batch reads the whole lab, to learn from it. That took 0.08 s there, and 0.7 s once 10,000 finished batches were added, when a plan took 3 s. test/many_shelves.py runs the server with thousands of incubators, since the search for moves grows with trays times incubators.
+test/large_lab.py runs the built server with 1,000 trays and 1,000 experiments, with and without a spread, and checks its plans' JSON against these rules. With 10,000 trays in 40 incubators and 2,000 experiments, a plan took 0.2 to 0.4 s, or 1 to 2 s with a spread and most experiments short. With a margin of 90%, where thousands of trays each have a moth or two to spare, it took 2 to 6 s. Asking that lab for 100,000 breeders a week, with a spread, took 10 s. Showing, adding or correcting a batch reads the whole lab, to learn from it. That took 0.08 s there, and 0.7 s once 10,000 finished batches were added, when a plan took 3 s. test/many_incubators.py runs the server with thousands of incubators, since the search for moves grows with trays times incubators.

@@ -3,10 +3,10 @@
 import random
 import ./colony { Ages }
 import ./development { Celsius, DegreeDays }
-import ./fixtures { adults, booking, brood, even_odds, plain_lab, provision_for, shelf, young }
+import ./fixtures { adults, booking, brood, even_odds, plain_lab, provision_for, incubator, young }
 import ./forecast { Brood }
 import ./lab { Booking, Lab }
-import ./moves { Shelf }
+import ./moves { IncubatorStatus }
 import ./planner { make_plan }
 import ./seasons { Season }
 import ./survival { Chance, Survival }
@@ -33,7 +33,7 @@ pub fn draw_lab(seed: u64) -> Lab {
   for id in 1..=rng.between(1, 4) {
     celsius = if id == 1 { 25 } else { rng.between(16, 32) }
     capacity = rng.below(2) * 20 + rng.below(4)
-    state.shelves.push(Shelf {
+    state.incubators.push(IncubatorStatus {
       incubator_id: id,
       celsius: Celsius.units(celsius * 10),
       capacity,
@@ -42,7 +42,8 @@ pub fn draw_lab(seed: u64) -> Lab {
   }
 
   for id in 0..rng.below(10) {
-    Shelf { incubator_id, celsius, .. } = state.shelves[rng.below(state.shelves.size)]
+    IncubatorStatus { incubator_id, celsius, .. } =
+      state.incubators[rng.below(state.incubators.size)]
     state.broods.push(Brood {
       ..brood(id, rng.between(1, 120), rng.below(42)),
       incubator_id,
@@ -101,7 +102,7 @@ pub fn with_drawn_timing(take state: Lab, seed: u64) -> Lab {
 pub fn draw_spread_lab(seed: u64) -> Lab {
   var state = draw_lossy_lab(seed)
   if seed % 8 >= 4 {
-    for edit place in state.shelves { place.capacity += 3 }
+    for edit place in state.incubators { place.capacity += 3 }
     for edit tray in state.broods { tray.count *= 3 }
     for edit booked in state.bookings { booked.moths *= 4 }
   }
@@ -126,13 +127,13 @@ pub fn draw_one_tray(seed: u64) -> Lab {
   }
 
   celsius = Celsius.units(if rng.below(2) == 0 { rng.between(180, 240) } else { 300 })
-  state.shelves.push(shelf(2, celsius))
+  state.incubators.push(incubator(2, celsius))
 
   // It's for moths that emerge at about the time that the tray would there.
   days = state.timing.spread(state.colony.growth, state.broods[0].heat, celsius).days()
   day = min(rng.between(days[0], days[days.size - 1] + 3), 41)
   earlier = young(2, rng.between(1, 10), max(day - rng.between(1, 9), 0), rng.below(5))
-  alone = make_plan(Lab { ..state, bookings: [earlier], shelves: [] })
+  alone = make_plan(Lab { ..state, bookings: [earlier], incubators: [] })
   if provision_for(alone, :experiment(2)).short == 0 { state.bookings.push(earlier) }
 
   state.bookings.push(young(1, rng.between(1, 100), day, rng.below(5)))
@@ -143,10 +144,10 @@ pub fn draw_one_tray(seed: u64) -> Lab {
 // to send them. In half of these, a tray for each week keeps the breeders from running short.
 pub fn draw_busy_lab(seed: u64) -> Lab {
   var rng = random.new(seed +% 5), state = draw_lossy_lab(seed)
-  state.shelves = [
-    shelf(1, 25, room: 20),
-    shelf(2, 30),
-    shelf(3, Celsius.units(rng.between(180, 280))),
+  state.incubators = [
+    incubator(1, 25, room: 20),
+    incubator(2, 30),
+    incubator(3, Celsius.units(rng.between(180, 280))),
   ]
   state.broods = List.filled_by(rng.between(1, 3), id => {
     brood(id, rng.between(50, 500), rng.between(22, 32))
@@ -173,18 +174,18 @@ pub fn draw_cramped_lab(seed: u64, has_spread: Bool) -> Lab {
     brood(id, state.colony.breeders_per_week * rng.between(1, 10), rng.between(5, 36))
   })
 
-  state.shelves = [shelf(1, 25, room: 60)]
+  state.incubators = [incubator(1, 25, room: 60)]
   for id in 2..=rng.between(2, 3) {
     celsius = if rng.below(5) == 0 { 300 } else { rng.between(180, 200) }
-    state.shelves.push(shelf(id, Celsius.units(celsius), room: 60))
+    state.incubators.push(incubator(id, Celsius.units(celsius), room: 60))
   }
 
   state.bookings.clear()
   if has_spread { state = with_drawn_timing(state, seed) }
 
   unbooked = make_plan(state)
-  for at in 1..state.shelves.size {
-    edit place = state.shelves[at]
+  for at in 1..state.incubators.size {
+    edit place = state.incubators[at]
     place.capacity = unbooked.moves.list.count(move => move.to == at) + rng.between(1, 2)
     for tray in state.broods {
       due = state.timing.spread(state.colony.growth, tray.heat, place.celsius).due_day()
@@ -219,13 +220,13 @@ pub fn draw_thin_colony(seed: u64) -> Lab {
   state.rates.pupa = Chance.units(rng.between(8, 10) * 1000)
   state.colony.breeder_ages.max_age = rng.between(5, 9)
   state.adults = List.filled_by(2, id => adults(id + 50, rng.between(1, 15), rng.below(5)))
-  state.shelves = [
-    Shelf { incubator_id: 1, celsius: 25, capacity: 20, trays: 0 },
-    Shelf { incubator_id: 2, celsius: 18, capacity: rng.between(4, 9), trays: 0 },
+  state.incubators = [
+    IncubatorStatus { incubator_id: 1, celsius: 25, capacity: 20, trays: 0 },
+    IncubatorStatus { incubator_id: 2, celsius: 18, capacity: rng.between(4, 9), trays: 0 },
   ]
 
   for id in 0..6 {
-    edit place = state.shelves[rng.below(2)]
+    edit place = state.incubators[rng.below(2)]
     place.trays += 1
     state.broods.push(Brood {
       ..brood(id, rng.between(5, 20), rng.between(34, 41)),
@@ -247,6 +248,6 @@ pub fn draw_blocked_colony(seed: u64, has_spread: Bool) -> Lab {
   state.broods.push(Brood { ..brood(9, 10, 60), incubator_id: 2, celsius: 18, is_overdue: true })
   var season = Season { state, luck: :worst }
   season.count_trays()
-  season.state.shelves[1].capacity = season.state.shelves[1].trays + rng.below(3) / 2
+  season.state.incubators[1].capacity = season.state.incubators[1].trays + rng.below(3) / 2
   season.state
 }

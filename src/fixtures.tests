@@ -5,7 +5,7 @@ import ./colony { Age, Ages, Colony, Limits }
 import ./development { Celsius, Growth }
 import ./forecast { Brood }
 import ./lab { Adults, Booking, Lab, Purpose }
-import ./moves { Shelf }
+import ./moves { IncubatorStatus }
 import ./planner { Plan, Provision }
 import ./survival { Survival }
 import ./timing { Timing }
@@ -76,8 +76,8 @@ pub fn young(id: Int, moths: Size, in_days: Int, max_age: Age = 0) -> Booking {
   Booking { id, day: in_days, moths, ages: Ages { min_age: 0, max_age } }
 }
 
-pub fn shelf(incubator_id: Int, celsius: Celsius, room: Size = 5) -> Shelf {
-  Shelf { incubator_id, celsius, capacity: 3 + room, trays: 3 }
+pub fn incubator(incubator_id: Int, celsius: Celsius, room: Size = 5) -> IncubatorStatus {
+  IncubatorStatus { incubator_id, celsius, capacity: 3 + room, trays: 3 }
 }
 
 pub fn provision_for(plan: Plan, purpose: Purpose) -> Provision {

@@ -1,7 +1,8 @@
 import ./census { Count }
 import ./drawn_labs { draw_blocked_colony, draw_flight_day, draw_thin_colony, with_drawn_timing }
 import ./fixtures {
-  FewDays, FewMoths, adults, booking, brood, is_any_week_shorter, plain_lab, provision_for, shelf,
+  FewDays, FewMoths, adults, booking, brood, is_any_week_shorter, plain_lab, provision_for,
+  incubator,
 }
 import ./planner { Plan }
 import ./seasons { Season, is_source_of }
@@ -47,7 +48,7 @@ test "a flight can't push the breeders onto pupae that are to be moved for anoth
   var state = Lab { ..plain_lab(), adults: [adults(1, 14, 3)], broods: [brood(2, 10, 41)] }
   expect objection_to_flight(state, state.adults[0]) is none
 
-  state.shelves.push(shelf(2, 18))
+  state.incubators.push(incubator(2, 18))
   expect provision_for(make_plan(state), :breeders(7)).from_moves == 10
   expect objection_to_flight(state, adults(1, 4, 3)) is none
   expect objection_to_flight(state, adults(1, 5, 3))
@@ -64,14 +65,14 @@ test "a flight may take another experiment's moths, but none that leave less hel
     adults: [adults(1, 30, 2)],
     broods: [brood(2, 12, 39)],
     bookings: [booking(1, 5, 0), booking(2, 15, 1)],
-    shelves: [shelf(2, 18, room: 0)],
+    incubators: [incubator(2, 18, room: 0)],
   }
 
   expect [1, 2].map(id => provision_for(make_plan(state), :experiment(id)).assigned()) == [5, 15]
   expect objection_to_flight(state, adults(1, 20, 2)) is none
   expect objection_to_flight(state, adults(1, 21, 2))
     == :reserved(Reservation { reserved: 10, spare: 20 })
-  expect objection_to_flight(Lab { ..state, shelves: [] }, adults(1, 30, 2)) is none
+  expect objection_to_flight(Lab { ..state, incubators: [] }, adults(1, 30, 2)) is none
 }
 
 // ## Flights that have to be allowed
@@ -160,7 +161,7 @@ fn is_shorter_with_moves_made(take state: Lab, is_after_moves: Bool) -> Bool {
   var moved = Season { state, luck: :worst }
   moved.make_moves(plan)
   for at, cage in state.adults {
-    var flown = Lab { ..moved.state, shelves: [] }
+    var flown = Lab { ..moved.state, incubators: [] }
     flown.adults[at].count -= most_that_may_fly(if is_after_moves { flown } else { state }, cage)
     if is_any_week_shorter(make_plan(flown), plan) { return true }
   }
@@ -184,7 +185,7 @@ fn is_shorter_with_moves_unmade(state: Lab) -> Bool {
 
 // Returns the plan once there's room for any move.
 fn plan_with_room(take state: Lab) -> Plan {
-  for edit place in state.shelves { place.capacity += 100 }
+  for edit place in state.incubators { place.capacity += 100 }
 
   make_plan(state)
 }

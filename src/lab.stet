@@ -7,7 +7,7 @@ import ./colony { Ages, Colony }
 import ./development
 import ./eggs { Rearing }
 import ./forecast { Brood, Forecast }
-import ./moves { Shelf }
+import ./moves { IncubatorStatus }
 import ./survival { Survival }
 import ./timing { Timing }
 
@@ -30,7 +30,7 @@ pub data Lab {
   broods: List<Brood> = [],
   adults: List<Adults> = [],
   bookings: List<Booking> = [],
-  shelves: List<Shelf> = [],
+  incubators: List<IncubatorStatus> = [],
 }
 
 // Returns the lab once these adults have left it.

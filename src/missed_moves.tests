@@ -2,10 +2,10 @@
 import ./allocation { Allocation, Need }
 import ./development { Celsius }
 import ./drawn_labs { draw_one_tray, draw_thin_colony }
-import ./fixtures { is_any_week_shorter, provision_for, shelf }
+import ./fixtures { is_any_week_shorter, provision_for, incubator }
 import ./forecast { Brood }
 import ./lab { Lab }
-import ./moves { Shelf }
+import ./moves { IncubatorStatus }
 import ./planner { make_plan }
 import ./seasons { Season }
 import ./survival
@@ -15,7 +15,7 @@ import ./survival
 // Tries every split of the lab's one tray into its one incubator. Returns the most moths that
 // booking 1 could have, and the fewest insects that it takes.
 fn best_split(state: Lab) -> (Int, Int) {
-  (tray, unmoved) = (state.broods[0], make_plan(Lab { ..state, shelves: [] }))
+  (tray, unmoved) = (state.broods[0], make_plan(Lab { ..state, incubators: [] }))
   (wish, assigned) = (
     provision_for(unmoved, :experiment(1)).demand.need,
     provision_for(unmoved, :experiment(1)).assigned(),
@@ -27,7 +27,7 @@ fn best_split(state: Lab) -> (Int, Int) {
     moths: provision.shares.filter(share => share.source.is_forecast()).sum(share => share.moths),
   })
 
-  (moved, last) = (Brood { ..tray, celsius: state.shelves[0].celsius }, promised.size - 1)
+  (moved, last) = (Brood { ..tray, celsius: state.incubators[0].celsius }, promised.size - 1)
   suits_better = twentieths_for(wish, state, moved) > twentieths_for(wish, state, tray)
   var best: (Int, Int) = (assigned, 0)
   for count in 1..=tray.count {
@@ -79,12 +79,12 @@ test "a booking's move is the smallest of the splits that give it the most" (see
 // Whether the plan fills booking 1 if one split would, with incubators at other temperatures too.
 fn is_filled_if_it_can_be(take state: Lab) -> Bool {
   for celsius in [18, 21, 27, 29] {
-    state.shelves.push(shelf(celsius, Celsius.units(celsius * 10)))
+    state.incubators.push(incubator(celsius, Celsius.units(celsius * 10)))
   }
 
   provision = provision_for(make_plan(state), :experiment(1))
-  provision.short == 0 or state.shelves.all(place => {
-    best_split(Lab { ..state, shelves: [place] }).0 < provision.demand.need.moths
+  provision.short == 0 or state.incubators.all(place => {
+    best_split(Lab { ..state, incubators: [place] }).0 < provision.demand.need.moths
   })
 }
 
@@ -102,11 +102,11 @@ fn is_a_move_missed(take state: Lab) -> Bool {
   season.make_moves(plan)
 
   // The place that a move frees isn't offered to another in the same plan.
-  for move in plan.moves.list { season.state.shelves[move.to].trays += 1 }
+  for move in plan.moves.list { season.state.incubators[move.to].trays += 1 }
 
-  moved = Lab { ..season.state, shelves: [] }
+  moved = Lab { ..season.state, incubators: [] }
   before = make_plan(moved)
-  for Shelf { celsius, capacity, trays, .. } in season.state.shelves {
+  for IncubatorStatus { celsius, capacity, trays, .. } in season.state.incubators {
     if trays >= capacity { continue }
 
     for at, tray in moved.broods {

@@ -13,8 +13,8 @@ import ./survival { Chance }
 import ./timing { Spread, Timing }
 
 // An incubator as it is now. Only trays with living insects take up space.
-pub data Shelf { incubator_id: Int, celsius: Celsius, capacity: Size, trays: Size }
-pub Shelf is Json, Row
+pub data IncubatorStatus { incubator_id: Int, celsius: Celsius, capacity: Size, trays: Size }
+pub IncubatorStatus is Json, Row
 
 // A tray's developing insects, and what they'd give if they all stayed.
 pub data TrayForecast { brood: Brood, forecast: Forecast }
@@ -30,8 +30,8 @@ pub fn TrayForecast.is_movable(self) -> Bool {
   not @brood.has_begun_to_emerge and not @brood.is_overdue
 }
 
-// Takes insects from the tray at position `from` to the shelf at position `to`, where they should
-// be due on `day`.
+// Takes insects from the tray at position `from` to the incubator at position `to`, where they
+// should be due on `day`.
 pub data Move {
   from: Size,
   to: Size,
@@ -69,27 +69,27 @@ pub type Moves {
   pub readonly limits: Limits,
   pub readonly growth: Growth,
   pub readonly timing: Timing,
-  pub readonly shelves: List<Shelf>,
+  pub readonly incubators: List<IncubatorStatus>,
   pub readonly trays: List<TrayForecast>,
   pub readonly list: List<Move>,
   pub readonly unmoved: List<Count>,
   pub readonly arrivals: List<Size>,
-  kept: List<Size>,  // These places on each shelf are for the breeders' later moves.
+  kept: List<Size>,  // These places in each incubator are for the breeders' later moves.
 }
-  claim @arrivals.size == @shelves.size and @kept.size == @shelves.size
+  claim @arrivals.size == @incubators.size and @kept.size == @incubators.size
   claim @unmoved.size == @trays.size
-  claim every at in 0..@shelves.size { @arrivals[at] == @list.count(move => move.to == at) }
+  claim every at in 0..@incubators.size { @arrivals[at] == @list.count(move => move.to == at) }
 
   // Every move is to a temperature within the keeper's limits.
   claim every move in @list {
-    move.to < @shelves.size
-      and @limits.min_celsius <= @shelves[move.to].celsius <= @limits.max_celsius
+    move.to < @incubators.size
+      and @limits.min_celsius <= @incubators[move.to].celsius <= @limits.max_celsius
   }
 
   // No incubator is sent more trays than it has room for, and the places that are kept stay free.
-  claim every at in 0..@shelves.size {
+  claim every at in 0..@incubators.size {
     @list.count(move => move.to == at) + @kept[at]
-      <= max(@shelves[at].capacity - @shelves[at].trays, 0)
+      <= max(@incubators[at].capacity - @incubators[at].trays, 0)
   }
 
   // A tray's moves take no more insects than it has.
@@ -110,7 +110,7 @@ pub type Moves {
   claim every move in @list {
     move.from < @trays.size
       and move.spread
-        == @timing.spread(@growth, @trays[move.from].brood.heat, @shelves[move.to].celsius)
+        == @timing.spread(@growth, @trays[move.from].brood.heat, @incubators[move.to].celsius)
       and move.spread.due_day() == move.day
       and every day: Int {
         rivals.moths_on(move.helps, day) * 200_000
@@ -123,7 +123,7 @@ pub spec fn Moves.is_for(self, state: Lab) -> Bool {
   @limits == state.colony.limits
     and @growth == state.colony.growth
     and @timing == state.timing
-    and @shelves == state.shelves
+    and @incubators == state.incubators
     and @trays.size == state.broods.size
     and every at, tray in @trays {
       tray.brood == state.broods[at] and tray.forecast == state.forecast_of(tray.brood)
@@ -134,7 +134,7 @@ pub spec fn Moves.has_same_lab(self, other: Moves) -> Bool {
   @limits == other.limits
     and @growth == other.growth
     and @timing == other.timing
-    and @shelves == other.shelves
+    and @incubators == other.incubators
     and @trays == other.trays
 }
 
@@ -145,12 +145,12 @@ pub fn Moves.new(state: Lab) -> Moves {
     limits: state.colony.limits,
     growth: state.colony.growth,
     timing: state.timing,
-    shelves: state.shelves,
+    incubators: state.incubators,
     trays: state.broods.map(brood => TrayForecast { brood, forecast: state.forecast_of(brood) }),
     list: [],
     unmoved: state.broods.map(brood => brood.count),
-    arrivals: List.filled(state.shelves.size, 0),
-    kept: List.filled(state.shelves.size, 0),
+    arrivals: List.filled(state.incubators.size, 0),
+    kept: List.filled(state.incubators.size, 0),
   }
 }
 
@@ -178,21 +178,21 @@ pub fn Moves.moths_left_in(self, at: Size) -> Size {
 // Unless the whole tray goes, they're split into a new one.
 pub fn Moves.is_split(self, move: Move) -> Bool { move.count() < @trays[move.from].brood.count }
 
-// Returns the places on a shelf that are neither taken nor kept.
-fn Moves.room_on(self, at: Size) -> Size {
-  max(@shelves[at].capacity - @shelves[at].trays - @arrivals[at] - @kept[at], 0)
+// Returns the places in an incubator that are neither taken nor kept.
+fn Moves.room_in(self, at: Size) -> Size {
+  max(@incubators[at].capacity - @incubators[at].trays - @arrivals[at] - @kept[at], 0)
 }
 
 pub fn Moves.can_go_to(self, at: Size) -> Bool {
-  @limits.allow(@shelves[at].celsius) and @room_on(at) > 0
+  @limits.allow(@incubators[at].celsius) and @room_in(at) > 0
 }
 
-// Keeps up to so many places on these shelves, on the last ones first. Returns false if they have
-// too few.
-pub fn Moves.keep_places(edit self, shelves: [Size], places: Size) -> Bool {
+// Keeps up to so many places in these incubators, in the last ones first. Returns false if they
+// have too few.
+pub fn Moves.keep_places(edit self, incubators: [Size], places: Size) -> Bool {
   var lacking = places
-  for at in reverse shelves {
-    kept = min(@room_on(at), lacking)
+  for at in reverse incubators {
+    kept = min(@room_in(at), lacking)
     @kept[at] += kept
     lacking -= kept
   }
@@ -200,17 +200,17 @@ pub fn Moves.keep_places(edit self, shelves: [Size], places: Size) -> Bool {
   lacking == 0
 }
 
-// Returns the day that a tray would be due on a shelf, or none if it can't be steered by that.
+// Returns the day that a tray would be due in an incubator, or none if it can't be steered by that.
 pub fn Moves.day_if_moved(self, from: Size, to: Size) -> Int? {
   if not @trays[from].is_movable() { return none }
-  @growth.days_to_reach(@timing.middle(), @trays[from].brood.heat, @shelves[to].celsius)
+  @growth.days_to_reach(@timing.middle(), @trays[from].brood.heat, @incubators[to].celsius)
 }
 
 pub fn Moves.spread_if_moved(self, from: Size, to: Size) -> Spread {
-  @timing.spread(@growth, @trays[from].brood.heat, @shelves[to].celsius)
+  @timing.spread(@growth, @trays[from].brood.heat, @incubators[to].celsius)
 }
 
-// Returns what a tray's insects would give a need with this window, if they went to a shelf.
+// Returns what a tray's insects would give a need with this window, if they went to an incubator.
 pub fn Moves.crop_if_moved(self, from: Size, to: Size, window: Window) -> Crop {
   Crop(@spread_if_moved(from, to), @trays[from].chance(), 0, window)
 }

@@ -5,11 +5,11 @@ import ./development { Celsius }
 import ./drawn_labs { draw_busy_lab, draw_flight_day, draw_lossy_lab, draw_spread_lab }
 import ./fixtures {
   FewDays, FewMoths, adults, booking, brood, even_odds, is_any_week_shorter, plain_colony,
-  plain_lab, provision_for, shelf, young,
+  plain_lab, provision_for, incubator, young,
 }
 import ./forecast { Brood }
 import ./lab { Adults, Purpose }
-import ./moves { Shelf }
+import ./moves { IncubatorStatus }
 import ./promises { broken_promise }
 import ./survival { Survival }
 import ./timing { Sample, Timing }
@@ -23,14 +23,14 @@ fn Plan.trays(self, purpose: Purpose) -> List<(Int, Int)> {
 
 // Trays 10 to 15 have just the breeders for the first six weeks. Tray 1 has 50 pupae that would
 // emerge on day 20, or on day 15 at 30 °C, or on day 30 at 20 °C.
-fn lab_with_pupae(bookings: List<Booking>, shelves: List<Shelf>) -> Lab {
+fn lab_with_pupae(bookings: List<Booking>, incubators: List<IncubatorStatus>) -> Lab {
   var broods = List.filled_by(6, week => brood(week + 10, 10, min(45 - week * 7, 42)))
   for edit breeders in broods {
     breeders.count =
       survival.needed_for(10, forecast.chance_to_emerge(plain_colony, even_odds, breeders.heat))
   }
 
-  Lab { ..plain_lab(), broods: broods + [brood(1, 50, 22)], bookings, shelves }
+  Lab { ..plain_lab(), broods: broods + [brood(1, 50, 22)], bookings, incubators }
 }
 
 // At 25 °C this spreads a tray evenly over the days 41 to 44.
@@ -226,28 +226,32 @@ fn Plan.moved(self) -> List<(Int, Int, Int)> {
     move => (
       @moves.trays[move.from].brood.tray_id,
       move.count(),
-      @moves.shelves[move.to].incubator_id,
+      @moves.incubators[move.to].incubator_id,
     )
   )
 }
 
-test "spare pupae are split between a warmer shelf and a cooler one" {
+test "spare pupae are split between a warmer incubator and a cooler one" {
   bookings: List<Booking> = [booking(1, 20, 18), booking(2, 20, 33), booking(3, 15, 23)]
-  plan = make_plan(lab_with_pupae(bookings, [shelf(1, 25), shelf(2, 30), shelf(3, 20)]))
+  plan = make_plan(lab_with_pupae(bookings, [incubator(1, 25), incubator(2, 30), incubator(3, 20)]))
 
   // Experiment 3 can use them where they are, so it keeps its 15.
   expect plan.moved() == [(1, 20, 2), (1, 15, 3)]
   expect [1, 2, 3].map(id => plan.of(:experiment(id)).short) == [0, 5, 0]
 }
 
-test "nothing is moved to a shelf that's too warm or full" {
+test "nothing is moved to an incubator that's too warm or full" {
   bookings: List<Booking> = [booking(1, 20, 18), booking(2, 20, 18)]
-  for refused in [shelf(2, 30.1), shelf(2, 30, room: 0), Shelf { ..shelf(2, 30), capacity: 1 }] {
+  for refused in [
+    incubator(2, 30.1),
+    incubator(2, 30, room: 0),
+    IncubatorStatus { ..incubator(2, 30), capacity: 1 },
+  ] {
     expect make_plan(lab_with_pupae(bookings, [refused])).moved().is_empty()
   }
 
   // Insects from one tray share the last place, but those from another can't.
-  var state = lab_with_pupae(bookings, [shelf(2, 30, room: 1)])
+  var state = lab_with_pupae(bookings, [incubator(2, 30, room: 1)])
   expect make_plan(state).moved() == [(1, 40, 2)]
   state.broods[6].count = 20
   state.broods.push(brood(2, 20, 22))
@@ -255,14 +259,14 @@ test "nothing is moved to a shelf that's too warm or full" {
 }
 
 test "a tray is moved for the breeders, even if an experiment could have used it where it is" {
-  var state = lab_with_pupae([booking(1, 50, 23)], [shelf(2, 20)])
+  var state = lab_with_pupae([booking(1, 50, 23)], [incubator(2, 20)])
   state.broods.retain(breeders => breeders.tray_id != 15)
   plan = make_plan(state)
   expect plan.of(:breeders(35)).from_moves == 10 and plan.of(:experiment(1)).short == 10
 }
 
 test "a tray that's held in the cold is brought out whole" {
-  var state = lab_with_pupae([booking(1, 50, 23)], [shelf(1, 25)])
+  var state = lab_with_pupae([booking(1, 50, 23)], [incubator(1, 25)])
   state.broods[6].celsius = 4
   plan = make_plan(state)
   expect plan.moved() == [(1, 50, 1)] and not plan.moves.is_split(plan.moves.list[0])
@@ -270,7 +274,7 @@ test "a tray that's held in the cold is brought out whole" {
 
 test "a move has enough for an earlier experiment that would get its moths by an exchange" {
   // The breeders have the moths that experiment 1 needs, and would give them up for tray 1's.
-  var state = lab_with_pupae([booking(1, 10, 20), booking(2, 20, 23)], [shelf(1, 25)])
+  var state = lab_with_pupae([booking(1, 10, 20), booking(2, 20, 23)], [incubator(1, 25)])
   state.broods[6].celsius = 4
   plan = make_plan(state)
   expect plan.moved() == [(1, 30, 1)]
@@ -280,17 +284,17 @@ test "a move has enough for an earlier experiment that would get its moths by an
   expect [1, 2].map(id => make_plan(state).of(:experiment(id)).short) == [0, 5]
 }
 
-test "a plan that needs no moves takes memory for its trays plus its shelves, not for each pair" {
-  (trays, shelves) = each((4000, 100), (1000, 1000), (100, 4000))
+test "a plan that needs no moves takes memory for its trays plus its incubators, not for each pair" {
+  (trays, incubators) = each((4000, 100), (1000, 1000), (100, 4000))
   state = Lab {
     ..plain_lab(),
     bred_this_week: 10,
     broods: List.filled_by(trays, id => brood(id, 100, id % 42)),
-    shelves: List.filled_by(shelves, id => shelf(id + 1, Celsius.units(180 + id % 121))),
+    incubators: List.filled_by(incubators, id => incubator(id + 1, Celsius.units(180 + id % 121))),
     bookings: [booking(1, 10, 20)],
   }
 
-  limits = tasks.Limits { memory: (trays + shelves) * 2000 }
+  limits = tasks.Limits { memory: (trays + incubators) * 2000 }
   expect tasks.isolated(limits: limits, () => make_plan(state).moves.list.size) == 0
 }
 
@@ -307,12 +311,12 @@ test "a keeper who makes the moves stays within the limits, and gets what the pl
   for id, (count, days_old) in trays { state.broods.push(brood(id, count * 3, days_old)) }
   for id, (moths, day) in wishes { state.bookings.push(booking(id, moths, day + 4)) }
   for id, (warmth, room) in incubators {
-    state.shelves.push(shelf(id + 2, Celsius.units(warmth * 10), room / 2))
+    state.incubators.push(incubator(id + 2, Celsius.units(warmth * 10), room / 2))
   }
 
   plan = make_plan(state)
   for move in plan.moves.list {
-    edit destination = state.shelves[move.to]
+    edit destination = state.incubators[move.to]
     destination.trays += 1
     expect destination.trays <= destination.capacity and 18 <= destination.celsius <= 30
 
@@ -325,7 +329,7 @@ test "a keeper who makes the moves stays within the limits, and gets what the pl
 
   if plan.eggs_by_day().get(0) is some(count) { state.broods.push(brood(99, count, 0)) }
 
-  followed = make_plan(Lab { ..state, shelves: [] })
+  followed = make_plan(Lab { ..state, incubators: [] })
   for each_one in plan.provisions {
     if each_one.demand.purpose is :held(_) { continue }
     expect followed.of(each_one.demand.purpose).short <= each_one.short
@@ -338,7 +342,7 @@ test "a keeper who makes the moves stays within the limits, and gets what the pl
 // give a quarter of its pupae on each of the days 19 to 22. At 30 °C it would give 3, 7, 7 and 3
 // twentieths on the days 14 to 17.
 fn spread_lab_with_pupae(pupae: Count, bookings: List<Booking>) -> Lab {
-  var state = with_spread(Lab { ..plain_lab(), bookings, shelves: [shelf(2, 30)] })
+  var state = with_spread(Lab { ..plain_lab(), bookings, incubators: [incubator(2, 30)] })
   state.colony.breeders_per_week = 1
   state.colony.breeder_ages.max_age = 100
   state.adults.push(adults(50, 100, 10))
@@ -362,7 +366,7 @@ test "an experiment that could use any of a tray's days doesn't keep it all from
 test "nor does a week, if another week needs the move" {
   // The weeks of days 14 and 21 have the first two of tray 1's days, and the next week has none.
   var state =
-    with_spread(Lab { ..plain_lab(), broods: [brood(1, 40, 22)], shelves: [shelf(2, 22)] })
+    with_spread(Lab { ..plain_lab(), broods: [brood(1, 40, 22)], incubators: [incubator(2, 22)] })
   state.colony.breeder_ages.min_age = 0
   expect make_plan(state).of(:breeders(28)).from_moves == 10
 }
@@ -403,7 +407,7 @@ test "a booking that a move helps twice is listed once" {
 
 test "the last place goes to the tray that fills a booking, whichever is due nearer to its day" {
   var state = spread_lab_with_pupae(200, [young(1, 20, 14)])
-  state.shelves = [shelf(2, 30, room: 1)]
+  state.incubators = [incubator(2, 30, room: 1)]
   state.broods.push(brood(2, 30, 24))
   expect make_plan(state).moved() == [(1, 134, 2)]
 }
@@ -413,7 +417,7 @@ test "the last place goes to the tray that fills a booking, whichever is due nea
 test "an experiment isn't promised pupae that can be moved for the breeders in a few days" {
   // At 18 °C tray 1 would emerge on day 38. That's too late for the week of day 28, but it won't be
   // once the tray has spent six more days where it is.
-  var state = lab_with_pupae([booking(1, 40, 23)], [shelf(1, 25), shelf(2, 18)])
+  var state = lab_with_pupae([booking(1, 40, 23)], [incubator(1, 25), incubator(2, 18)])
   state.broods.retain(tray => tray.tray_id < 14)
   plan = make_plan(state)
   expect plan.of(:breeders(35)).from_moves == 10 and plan.of(:breeders(28)).short == 10
@@ -426,13 +430,13 @@ test "an experiment isn't promised pupae that can be moved for the breeders in a
   state.broods[4].count = 25
   state.broods.push(brood(2, 25, 22))
   expect make_plan(state).of(:experiment(1)).assigned() == 10
-  state.shelves[1].capacity = 0
+  state.incubators[1].capacity = 0
   expect make_plan(state).of(:experiment(1)).assigned() == 40
 }
 
 test "an experiment's eggs allow for those that will be moved somewhere warm for the breeders" {
   // At 30 °C today's eggs would take 32 days, which suits the weeks of days 28 and 35.
-  state = Lab { ..plain_lab(), shelves: [shelf(1, 25), shelf(2, 30)] }
+  state = Lab { ..plain_lab(), incubators: [incubator(1, 25), incubator(2, 30)] }
   expect make_plan(state).eggs_by_day().get(0) == 20
 
   booked = Lab { ..state, bookings: [booking(1, 30, 44)] }
@@ -442,10 +446,14 @@ test "an experiment's eggs allow for those that will be moved somewhere warm for
 
 test "more is held for a short week if a move's moths would be spread over days" {
   // At 30 °C today's eggs would be due in 32 days, which suits the weeks of days 28 and 35.
-  state =
-    with_spread(Lab { ..plain_lab(), bookings: [booking(1, 30, 45)], shelves: [shelf(1, 25)] })
+  state = with_spread(Lab {
+    ..plain_lab(),
+    bookings: [booking(1, 30, 45)],
+    incubators: [incubator(1, 25)],
+  })
+
   usual = make_plan(state).eggs_by_day()[0]
-  warm = Lab { ..state, shelves: [shelf(1, 25), shelf(2, 30)] }
+  warm = Lab { ..state, incubators: [incubator(1, 25), incubator(2, 30)] }
   expect make_plan(warm).eggs_by_day()[0] == usual + ((3 * 10 + 20) * 2 + 1) * 2
 }
 
@@ -454,7 +462,7 @@ test "more is held for a short week if a move's moths would be spread over days"
 // The last place has room for one tray. Tray 1 has enough for the week of day 35, and tray 2
 // hasn't.
 fn lab_with_one_place(small_tray: Count) -> Lab {
-  var state = lab_with_pupae([booking(1, 50, 23)], [shelf(2, 20, room: 1)])
+  var state = lab_with_pupae([booking(1, 50, 23)], [incubator(2, 20, room: 1)])
   state.broods.retain(breeders => breeders.tray_id != 15)
   state.broods.push(Brood { ..brood(2, small_tray, 22), celsius: 4 })
   state
@@ -485,8 +493,8 @@ test "no booking costs a breeder when trays emerge day by day" (seed: u64) {
 
 // The week of day 28 has no breeders. At 18 °C tray 1 would emerge on day 38, so it can only be
 // moved for them in some days. Tray 2 would emerge on day 15 there, which suits the experiment.
-fn lab_with_a_later_move(shelves: List<Shelf>) -> Lab {
-  var state = lab_with_pupae([young(1, 5, 15)], shelves)
+fn lab_with_a_later_move(incubators: List<IncubatorStatus>) -> Lab {
+  var state = lab_with_pupae([young(1, 5, 15)], incubators)
   state.broods.retain(tray => tray.tray_id < 14)
   state.broods.append([brood(15, 20, 5), brood(2, 20, 34)])
   state
@@ -494,7 +502,7 @@ fn lab_with_a_later_move(shelves: List<Shelf>) -> Lab {
 
 test "a place is kept for each tray that may yet be moved for a short week" {
   (trays, room) = (each(1, 2, 12), each(1..=12))
-  var state = lab_with_a_later_move([shelf(2, 18, room)])
+  var state = lab_with_a_later_move([incubator(2, 18, room)])
   for id in 1..trays { state.broods.push(brood(20 + id, 5, 22)) }
 
   // Tray 13 is counted too, but the week can't need more places than the 10 moths that it lacks.
@@ -502,28 +510,29 @@ test "a place is kept for each tray that may yet be moved for a short week" {
 }
 
 test "incubators at one temperature share the places that are kept" {
-  shelves = List.filled_by(3, at => shelf(at + 2, 18, room: 1))
-  expect make_plan(lab_with_a_later_move(shelves)).moved() == [(2, 5, 2)]
-  expect make_plan(lab_with_a_later_move(shelves[..2])).moved().is_empty()
+  incubators = List.filled_by(3, at => incubator(at + 2, 18, room: 1))
+  expect make_plan(lab_with_a_later_move(incubators)).moved() == [(2, 5, 2)]
+  expect make_plan(lab_with_a_later_move(incubators[..2])).moved().is_empty()
 }
 
 test "no place is kept in an incubator that could be no help to a short week" {
-  var state = lab_with_a_later_move([shelf(2, 18, room: 1), shelf(3, 24, room: 1)])
+  var state = lab_with_a_later_move([incubator(2, 18, room: 1), incubator(3, 24, room: 1)])
   state.bookings.push(young(2, 5, 9))
   expect make_plan(state).moved() == [(2, 5, 3)]
 }
 
 test "a booking only shares a move for the breeders if the kept places are still free" {
-  var state = lab_with_a_later_move([shelf(2, 18, room: each(1, 10))])
+  var state = lab_with_a_later_move([incubator(2, 18, room: each(1, 10))])
   state.broods.retain(tray => tray.tray_id != 15)
   state.bookings = [young(1, 5, 38)]
-  expect make_plan(state).moved() == [(1, if state.shelves[0].capacity == 4 { 10 } else { 15 }, 2)]
+  expect make_plan(state).moved()
+    == [(1, if state.incubators[0].capacity == 4 { 10 } else { 15 }, 2)]
 }
 
 test "the breeders' moves only spare an experiment's tray if that takes no place that's kept" {
   // Trays 3 and 4 together could stand in for tray 1, which the experiment can use where it is.
   room = each(2, 10)
-  var state = lab_with_a_later_move([shelf(2, 18, room)])
+  var state = lab_with_a_later_move([incubator(2, 18, room)])
   state.broods.retain(tray => tray.tray_id != 15)
   state.broods.append([3, 4].map(id => Brood { ..brood(id, 5, 22), celsius: 4 }))
   state.bookings = [young(1, 5, 20)]
@@ -568,7 +577,7 @@ fn has_moths(state: Lab, tray: Brood, lots: [Lot]) -> Bool {
 fn check_moves(state: Lab) {
   plan = make_plan(state)
   for move in plan.moves.list {
-    moved = Brood { ..state.broods[move.from], celsius: state.shelves[move.to].celsius }
+    moved = Brood { ..state.broods[move.from], celsius: state.incubators[move.to].celsius }
     expect has_moths(state, Brood { ..moved, count: move.count() }, move.lots())
     expect state.forecast_of(moved).spread.due_day() == move.day and move.helps.size > 0
 

@@ -14,7 +14,7 @@ import ./experiments
 import ./incubators
 import ./lab { Adults, Booking, Lab }
 import ./learning
-import ./moves { Move, Shelf }
+import ./moves { IncubatorStatus, Move }
 import ./planner { Plan, Provision }
 import ./trays
 
@@ -46,12 +46,12 @@ pub fn load_lab(edit tx: Tx, today: Date) -> Lab {
     broods: learned.broods,
     adults,
     bookings,
-    shelves: load_shelves(edit tx),
+    incubators: load_incubators(edit tx),
   }
 }
 
-fn load_shelves(edit tx: Tx) -> List<Shelf> {
-  tx.all<Shelf>("""
+fn load_incubators(edit tx: Tx) -> List<IncubatorStatus> {
+  tx.all<IncubatorStatus>("""
     select incubator.id as incubator_id, celsius, capacity, coalesce(held.trays, 0) as trays
     from {incubators.current()} incubator left join (
       select tray.incubator_id, count(*) as trays from {trays.current()} tray
@@ -76,7 +76,7 @@ data PlanView is Json {
   experiments: List<ExperimentView>,
   breeders: List<BreedersView>,
   moves: List<MoveView>,
-  incubators: List<ShelfView>,
+  incubators: List<IncubatorView>,
   overdue_trays: List<Int>,
 }
 
@@ -117,7 +117,7 @@ data MoveView is Json {
 // It's either for an experiment, or for the breeders of a week.
 data HelpView is Json { experiment_id: Int? = none, breeders_of: Date? = none, moths: Int }
 
-data ShelfView is Json { shelf: format.Flat<Shelf>, is_within_limits: Bool }
+data IncubatorView is Json { incubator: format.Flat<IncubatorStatus>, is_within_limits: Bool }
 
 fn view(plan: Plan, state: Lab, today: Date) -> PlanView {
   days = Map.of(state.bookings, booking => (booking.id, calendar.after(today, booking.day)))
@@ -127,9 +127,9 @@ fn view(plan: Plan, state: Lab, today: Date) -> PlanView {
     experiments: [],
     breeders: [],
     moves: plan.moves.list.map(move => view_move(move, plan, today)),
-    incubators: state.shelves.map(shelf => ShelfView {
-      shelf: format.Flat(shelf),
-      is_within_limits: state.colony.limits.allow(shelf.celsius),
+    incubators: state.incubators.map(incubator => IncubatorView {
+      incubator: format.Flat(incubator),
+      is_within_limits: state.colony.limits.allow(incubator.celsius),
     }),
     overdue_trays: state.broods.filter(brood => brood.is_overdue).map(brood => brood.tray_id),
   }
@@ -186,14 +186,14 @@ fn view_provision(provision: Provision, today: Date) -> ProvisionView {
 }
 
 fn view_move(move: Move, plan: Plan, today: Date) -> MoveView {
-  (brood, shelf) = (plan.moves.trays[move.from].brood, plan.moves.shelves[move.to])
+  (brood, incubator) = (plan.moves.trays[move.from].brood, plan.moves.incubators[move.to])
   MoveView {
     tray_id: brood.tray_id,
     count: move.count(),
     is_split: plan.moves.is_split(move),
     from_incubator_id: brood.incubator_id,
-    to_incubator_id: shelf.incubator_id,
-    to_celsius: shelf.celsius,
+    to_incubator_id: incubator.incubator_id,
+    to_celsius: incubator.celsius,
     emerge_on: calendar.after(today, move.day),
     helps: move.helps.filter_map(help => match plan.provisions[help.need].demand.purpose {
       :held(_) => none

@@ -17,8 +17,8 @@ import ./rivals { Rivals }
 import ./shortage { Alike, Shortage }
 import ./survival { Chance }
 
-// A tray and a shelf, by their positions, and the day that it would be due there.
-data Choice { tray: Size, shelf: Size, day: Int }
+// A tray and an incubator, by their positions, and the day that it would be due there.
+data Choice { tray: Size, incubator: Size, day: Int }
 
 pub type Rescue {
   pub readonly moves: Moves,
@@ -32,12 +32,12 @@ pub type Rescue {
   suits_experiment: List<Bool>,
   slack: List<Size>,
 
-  // The trays that can be moved, most developed first, and the shelves that began with room.
+  // The trays that can be moved, most developed first, and the incubators that began with room.
   soonest_first: List<Size>,
-  open_shelves: List<Size>,
-  warmest_shelf: Size?,
+  open_incubators: List<Size>,
+  warmest_incubator: Size?,
 
-  // The shelves that have fewer places than later moves for the breeders might take.
+  // The incubators that have fewer places than later moves for the breeders might take.
   crowded: Set<Size> = Set(),
 
   listed_at: Map<Choice, Size> = Map(),
@@ -123,9 +123,9 @@ pub fn Rescue.new(state: Lab, supply: [Source], rearing: Rearing) -> Rescue {
     .filled_by(state.broods.size, tray => tray)
     .filter(tray => none_yet.trays[tray].is_movable())
     .sorted_by(tray => -state.broods[tray].heat.units)
-  open_shelves = List<Size>
-    .filled_by(state.shelves.size, shelf => shelf)
-    .filter(shelf => none_yet.can_go_to(shelf))
+  open_incubators = List<Size>
+    .filled_by(state.incubators.size, incubator => incubator)
+    .filter(incubator => none_yet.can_go_to(incubator))
 
   Rescue {
     moves: none_yet,
@@ -135,8 +135,10 @@ pub fn Rescue.new(state: Lab, supply: [Source], rearing: Rearing) -> Rescue {
     suits_experiment: List.filled(state.broods.size, false),
     slack: List.filled(state.broods.size, 0),
     soonest_first,
-    open_shelves,
-    warmest_shelf: open_shelves.max_by(shelf => state.shelves[shelf].celsius.units),
+    open_incubators,
+    warmest_incubator: open_incubators.max_by(
+      incubator => state.incubators[incubator].celsius.units
+    ),
   }
 }
 
@@ -217,7 +219,8 @@ pub fn Rescue.hold_back(edit self, state: Lab, weeks: [Demand]) {
   for move in @moves.list {
     tray = @moves.trays[move.from]
     moved = survival.survivors(move.count(), tray.chance())
-    edit trays = alike.get_or_insert((tray.brood.heat, @moves.shelves[move.to].celsius), Alike {})
+    edit trays =
+      alike.get_or_insert((tray.brood.heat, @moves.incubators[move.to].celsius), Alike {})
     trays.count += 1
     trays.moths += moved
 
@@ -227,13 +230,15 @@ pub fn Rescue.hold_back(edit self, state: Lab, weeks: [Demand]) {
     )
   }
 
-  for celsius, shelves in @open_shelves.group_by(shelf => @moves.shelves[shelf].celsius) {
-    has_enough = @moves.keep_places(shelves, @shortage.places_at(celsius, alike))
-    if not has_enough { @crowded.extend(shelves) }
+  for celsius, incubators in @open_incubators.group_by(
+    incubator => @moves.incubators[incubator].celsius
+  ) {
+    has_enough = @moves.keep_places(incubators, @shortage.places_at(celsius, alike))
+    if not has_enough { @crowded.extend(incubators) }
   }
 
   // A booking can't even join a move for the breeders there, which would take its place for longer.
-  @open_shelves.retain(shelf => not @crowded.has(shelf))
+  @open_incubators.retain(incubator => not @crowded.has(incubator))
 
   var by_day = Map<Int, Int>()
   for (heat, celsius), trays in alike {
@@ -251,7 +256,7 @@ pub fn Rescue.hold_back(edit self, state: Lab, weeks: [Demand]) {
 
 // Returns whether its moves take a place that the breeders might need later, and the other's don't.
 pub fn Rescue.crowds_more_than(self, other: Rescue) -> Bool {
-  @crowded.any(shelf => @moves.arrivals[shelf] > other.moves.arrivals[shelf])
+  @crowded.any(incubator => @moves.arrivals[incubator] > other.moves.arrivals[incubator])
 }
 
 // Returns whether a need that's waiting for its eggs would take moths that were moved for another.
@@ -418,7 +423,7 @@ fn Rescue.send(edit self, edit shared_out: Allocation, at: Size, need: Size) {
   claim shared_out.has_same_promises(old shared_out)
 
   Move { from, to, day, .. } = @moves.list[at]
-  given = @crop_of(Choice { tray: from, shelf: to, day }, need)
+  given = @crop_of(Choice { tray: from, incubator: to, day }, need)
   spare = @spare_insects(shared_out, from)
   moths = @late.moths_needed(@outlook, need, given, spare)
   if moths == 0 { return }
@@ -431,7 +436,7 @@ fn Rescue.send(edit self, edit shared_out: Allocation, at: Size, need: Size) {
 }
 
 fn Rescue.crop_of(self, choice: Choice, need: Size) -> Crop {
-  @moves.crop_if_moved(choice.tray, choice.shelf, @outlook.shared_out.needs[need].window)
+  @moves.crop_if_moved(choice.tray, choice.incubator, @outlook.shared_out.needs[need].window)
 }
 
 // Returns how many more insects a choice's move has to take, to cover those that might be moved
@@ -440,7 +445,7 @@ fn Rescue.to_hold(self, choice: Choice) -> Size {
   if @listed_at.get(choice) is some(at) and @moves.list[at].held > 0 { return 0 }
 
   tray = @moves.trays[choice.tray]
-  @shortage.extra(tray.chance(), tray.brood.heat, @moves.shelves[choice.shelf].celsius)
+  @shortage.extra(tray.chance(), tray.brood.heat, @moves.incubators[choice.incubator].celsius)
 }
 
 // Returns the position of a choice's move, which it lists if that's new. It's none if there's no
@@ -453,13 +458,13 @@ fn Rescue.listed(edit self, choice: Choice) -> Size? {
 
   if @listed_at.get(choice) is some(at) { return at }
 
-  at = try @moves.add(choice.tray, choice.shelf)
+  at = try @moves.add(choice.tray, choice.incubator)
   @listed_at[choice] = at
   at
 }
 
 fn Rescue.has_room_for(self, choice: Choice) -> Bool {
-  @moves.can_go_to(choice.shelf) or @listed_at.has(choice)
+  @moves.can_go_to(choice.incubator) or @listed_at.has(choice)
 }
 
 // Returns the choices that are due in a need's window. It prefers a tray that no experiment could
@@ -474,23 +479,23 @@ fn Rescue.best_first(
 ) -> List<Choice> {
   (window, lacking) = (shared_out.needs[need].window, @outlook.lacking[need])
   var choices = List<Choice>()
-  for shelf in @open_shelves {
+  for incubator in @open_incubators {
     too_soon = @soonest_first.partition_point(tray => {
-      @moves.day_if_moved(tray, shelf) is some(day) and day < window.first
+      @moves.day_if_moved(tray, incubator) is some(day) and day < window.first
     })
 
     for tray in @soonest_first[too_soon..] {
-      day = @moves.day_if_moved(tray, shelf) else break
+      day = @moves.day_if_moved(tray, incubator) else break
       if day > window.last { break }
 
-      choice = Choice { tray, shelf, day }
+      choice = Choice { tray, incubator, day }
       if @has_room_for(choice) and most_from(tray) > 0 { choices.push(choice) }
     }
   }
 
   choices.sorted_by(choice => {
     tray = @moves.trays[choice.tray]
-    celsius = @moves.shelves[choice.shelf].celsius
+    celsius = @moves.incubators[choice.incubator].celsius
     twentieths = @moves.timing.twentieths_in(window, @moves.growth, tray.brood.heat, celsius)
     (
       @suits_experiment[choice.tray],
@@ -500,7 +505,7 @@ fn Rescue.best_first(
       -twentieths,
       (choice.day - window.middle()).abs(),
       (celsius.units - tray.brood.celsius.units).abs(),
-      (choice.day, choice.shelf, choice.tray),
+      (choice.day, choice.incubator, choice.tray),
     )
   })
 }
@@ -522,9 +527,9 @@ fn Rescue.has_a_moth_to_spare(self, shared_out: Allocation, tray: Size) -> Bool 
 }
 
 // Rounding leaves most trays a few spare insects. They're only worth trying if they'd give a moth
-// on the warmest shelf, where they'd be spread over the fewest days.
+// in the warmest incubator, where they'd be spread over the fewest days.
 fn Rescue.fewest_for_a_moth(self, tray: Size) -> Size? {
-  spread = @moves.spread_if_moved(tray, try @warmest_shelf)
+  spread = @moves.spread_if_moved(tray, try @warmest_incubator)
   busiest = try spread.days().map(day => spread.twentieths_on(day)).max()
   crop.insects_for(1, @moves.trays[tray].chance(), busiest)
 }

@@ -7,7 +7,7 @@ import ./emergence { Emerged }
 import ./fixtures { adults, brood }
 import ./forecast { Brood, Forecast, Turnout, Turnouts }
 import ./lab { Adults, Lab, Purpose, Source }
-import ./moves { Shelf }
+import ./moves { IncubatorStatus }
 import ./planner { Plan, make_plan }
 import ./shares { Share }
 import ./survival { BatchFates, Chance, Evidence, Survival }
@@ -32,8 +32,8 @@ fn Season.add_tray(edit self, insects: Brood) {
 }
 
 pub fn Season.count_trays(edit self) {
-  for edit each_shelf in @state.shelves { each_shelf.trays = 0 }
-  for tray in @state.broods { @state.shelves[tray.incubator_id - 1].trays += 1 }
+  for edit each_incubator in @state.incubators { each_incubator.trays = 0 }
+  for tray in @state.broods { @state.incubators[tray.incubator_id - 1].trays += 1 }
 }
 
 // ## What the keeper does
@@ -47,7 +47,7 @@ pub fn Season.make_moves(edit self, plan: Plan) {
   for move in plan.moves.list {
     tray_id = plan.moves.trays[move.from].brood.tray_id
     at = @state.broods.find_where(tray => tray.tray_id == tray_id) else panic("it's there")
-    Shelf { incubator_id, celsius, .. } = @state.shelves[move.to]
+    IncubatorStatus { incubator_id, celsius, .. } = @state.incubators[move.to]
     @state.broods[at].count -= move.count()
     @add_tray(Brood { ..@state.broods[at], count: move.count(), incubator_id, celsius })
   }

@@ -20,9 +20,9 @@ pub type Shortage {
 
 // `weeks` has what each week lacks, if it's too late for eggs.
 pub fn Shortage.new(state: Lab, weeks: [Need]) -> Shortage {
-  usable = state.shelves
-    .filter(shelf => shelf.capacity > 0 and state.colony.limits.allow(shelf.celsius))
-    .map(shelf => shelf.celsius)
+  usable = state.incubators
+    .filter(incubator => incubator.capacity > 0 and state.colony.limits.allow(incubator.celsius))
+    .map(incubator => incubator.celsius)
 
   // With nowhere to go, no temperature is cooler or warmer than a tray's own.
   (coolest, warmest) = (usable.min() else 60, usable.max() else -20)

@@ -4,7 +4,7 @@ part of rescue
 
 // What the search keeps from one booking to the next.
 data Search {
-  // The shelves that began with room, by temperature. A tray would do alike on any of one group.
+  // The incubators that began with room, by temperature. A tray would do alike in any of one group.
   groups: List<List<Size>>,
 
   // For each need, the movable trays that it's assigned moths from, most developed first.
@@ -39,7 +39,7 @@ fn Rescue.steer_by_day(edit self, edit shared_out: Allocation, first: Size) {
   claim shared_out.serves_earlier_alike(old shared_out, first)
 
   var search = Search {
-    groups: @open_shelves.group_by(shelf => @moves.shelves[shelf].celsius).values(),
+    groups: @open_incubators.group_by(incubator => @moves.incubators[incubator].celsius).values(),
     trays_of: @trays_by_need(shared_out),
     spare: @soonest_first.filter_map(tray => @donor(shared_out, tray, none)),
   }
@@ -47,7 +47,7 @@ fn Rescue.steer_by_day(edit self, edit shared_out: Allocation, first: Size) {
   // A move for the breeders has no extra insects, so its other moths are only safe to promise if no
   // later plan might move them again.
   for at, Move { from, to, day, .. } in @moves.list {
-    if @to_hold(Choice { tray: from, shelf: to, day }) == 0 { search.note(at, @moves.list[at]) }
+    if @to_hold(Choice { tray: from, incubator: to, day }) == 0 { search.note(at, @moves.list[at]) }
   }
 
   for booking in first..shared_out.needs.size {
@@ -132,7 +132,7 @@ fn Rescue.steer(edit self, edit shared_out: Allocation, choice: Choice, booking:
 
   // Unless more of the tray would be the right age, giving up moths could only gain by rounding.
   Brood { heat, celsius, .. } = @moves.trays[choice.tray].brood
-  suits_better = @twentieths_for(booking, heat, @moves.shelves[choice.shelf].celsius)
+  suits_better = @twentieths_for(booking, heat, @moves.incubators[choice.incubator].celsius)
     > @twentieths_for(booking, heat, celsius)
   giver: Size? = if suits_better { booking } else { none }
   trade = Trade {
@@ -275,19 +275,19 @@ fn Rescue.surplus_of(self, choice: Choice) -> Surplus {
   chance = @moves.trays[choice.tray].chance()
   if @listed_at.get(choice) is some(at) { return Surplus.of(@moves.list[at], chance) }
 
-  Surplus { given: Crop.whole(@moves.spread_if_moved(choice.tray, choice.shelf), chance) }
+  Surplus { given: Crop.whole(@moves.spread_if_moved(choice.tray, choice.incubator), chance) }
 }
 
 // ## What to try first
 
-// Of some shelves at one temperature, this chooses one that the tray is going to already, or else
-// the first with room.
-fn Rescue.choice_among(self, tray: Size, shelves: [Size]) -> Choice? {
-  day = try @moves.day_if_moved(tray, shelves[0])
-  listed = shelves.first_where(shelf => @listed_at.has(Choice { tray, shelf, day }))
+// Of some incubators at one temperature, this chooses one that the tray is going to already, or
+// else the first with room.
+fn Rescue.choice_among(self, tray: Size, incubators: [Size]) -> Choice? {
+  day = try @moves.day_if_moved(tray, incubators[0])
+  listed = incubators.first_where(incubator => @listed_at.has(Choice { tray, incubator, day }))
   Choice {
     tray,
-    shelf: try (listed else shelves.first_where(shelf => @moves.can_go_to(shelf))),
+    incubator: try (listed else incubators.first_where(incubator => @moves.can_go_to(incubator))),
     day,
   }
 }
@@ -318,7 +318,7 @@ fn Rescue.donor(self, shared_out: Allocation, tray: Size, giver: Size?) -> Donor
   }
 }
 
-// A tray that could go to a group of shelves. The lowest rank is tried first.
+// A tray that could go to a group of incubators. The lowest rank is tried first.
 data Option { rank: (Int, Bool, Int, Bool, Int, Int), tray: Size, most: Size, group: Size }
 
 // Returns the ways that these trays could give a booking more moths of the right age. It prefers
@@ -328,13 +328,13 @@ data Option { rank: (Int, Bool, Int, Bool, Int, Int), tray: Size, most: Size, gr
 fn Rescue.options(self, groups: [List<Size>], donors: [Donor], booking: Size) -> List<Option> {
   (window, lacking) = (@outlook.shared_out.needs[booking].window, @outlook.lacking[booking])
   var options = List<Option>()
-  for group, shelves in groups {
-    celsius = @moves.shelves[shelves[0]].celsius
+  for group, incubators in groups {
+    celsius = @moves.incubators[incubators[0]].celsius
     for Donor { tray, heat, most, moths, twentieths } in @emerging_in(window, donors, celsius) {
       there = @twentieths_for(booking, heat, celsius)
       if there <= twentieths or (moths + 1) * there <= 20 { continue }
 
-      choice = @choice_among(tray, shelves) else continue
+      choice = @choice_among(tray, incubators) else continue
       rank = (
         -min(moths * (there - twentieths) / 20, lacking),
         @suits_experiment[tray],

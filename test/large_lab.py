@@ -25,7 +25,7 @@ def fill():
     """Returns how many insects each tray holds."""
     for number in range(1, INCUBATORS + 1):
         celsius = 16 + number % 17
-        post("/incubators", name=f"Shelf {number}", capacity=BATCHES // 20, celsius=celsius)
+        post("/incubators", name=f"Incubator {number}", capacity=BATCHES // 20, celsius=celsius)
         for offset in range(-40, 0, 2):
             reading = celsius + rng.randint(-9, 9) / 10
             post(f"/incubators/{number}/temperatures", day=day(offset), celsius=reading)
@@ -107,8 +107,8 @@ def check_plan(held):
     check_ages(plan)
     check_lists_agree(plan)
     assert all(count <= held[tray] for tray, count in taken.items())
-    for shelf in plan["incubators"]:
-        assert arriving[shelf["incubator_id"]] <= max(shelf["capacity"] - shelf["trays"], 0), shelf
+    for incubator in plan["incubators"]:
+        assert arriving[incubator["incubator_id"]] <= max(incubator["capacity"] - incubator["trays"], 0), incubator
     return plan
 
 

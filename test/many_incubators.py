@@ -1,20 +1,20 @@
 #!/usr/bin/env python3
 """Asks the built server for a plan and a flight, in a lab with five million ways to move a tray.
-TRAYS=10000 gives 500 shelves, and takes longer to fill."""
+TRAYS=10000 gives 500 incubators, and takes longer to fill."""
 import os
 
 from lab_server import call, day, post, running_server, timed_plan
 
 TRAYS = int(os.environ.get("TRAYS", 2000))
-SHELVES = 5_000_000 // TRAYS
+INCUBATORS = 5_000_000 // TRAYS
 
 
 def check():
-    for number in range(SHELVES):
+    for number in range(INCUBATORS):
         celsius = (180 + number % 121) / 10
-        post("/incubators", name=f"Shelf {number}", capacity=25, celsius=celsius)
+        post("/incubators", name=f"Incubator {number}", capacity=25, celsius=celsius)
     for number in range(TRAYS):
-        post("/batches", eggs=200, incubator_id=number % SHELVES + 1, day=day(-(number % 37)))
+        post("/batches", eggs=200, incubator_id=number % INCUBATORS + 1, day=day(-(number % 37)))
 
     # The second experiment wants more than are due in time, so it needs moves.
     ages = {"min_age": 0, "max_age": 2}
