@@ -11,7 +11,7 @@ import ./timing { Timing }
 
 data Developing is Row { batch_id: Int, tray_id: Int, living: Count, first_stage: FirstStage }
 
-pub fn load(edit tx: Tx, growth: Growth, needs: Timing, today: Date) -> List<Brood> {
+pub fn load(edit tx: Tx, growth: Growth, timing: Timing, today: Date) -> List<Brood> {
   cohorts = access.cohorts().where("emerged_on is null and living > 0")
   developing = tx.all<Developing>("""
     select batch_id, tray_id, living, first_stage
@@ -42,7 +42,7 @@ pub fn load(edit tx: Tx, growth: Growth, needs: Timing, today: Date) -> List<Bro
       turnouts: Turnouts { count: history.diary.count, days: turnouts },
       has_begun_to_emerge: history.last_emerged_on is not none,
       heat: first_heat + past.heat_before(growth, tray.tray_id, today),
-      is_overdue: forecast.is_overdue(needs, today, history.last_emerged_on, day => {
+      is_overdue: forecast.is_overdue(timing, today, history.last_emerged_on, day => {
         first_heat + past.heat_before(growth, tray.tray_id, day)
       }),
     }

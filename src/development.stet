@@ -57,25 +57,25 @@ pub fn Growth.heat_to_begin(self, stage: FirstStage) -> DegreeDays {
 // Insects that would take longer than this to emerge count as held in the cold, and get no date.
 pub const longest_forecast = 365
 
-// Whether insects with this much heat first have what they `need` after so many days.
+// Whether insects with this much heat first have the heat that's `needed` after so many days.
 pub spec fn Growth.is_due_in(
   self,
   days: Int,
-  need: DegreeDays,
+  needed: DegreeDays,
   heat: DegreeDays,
   celsius: Celsius,
 ) -> Bool {
   0 <= days <= longest_forecast
-    and heat + @heat_per_day(celsius) * days >= need
-    and (days == 0 or heat + @heat_per_day(celsius) * (days - 1) < need)
+    and heat + @heat_per_day(celsius) * days >= needed
+    and (days == 0 or heat + @heat_per_day(celsius) * (days - 1) < needed)
 }
 
 // Returns the days until insects with this much heat have what they need, at a steady temperature.
-pub fn Growth.days_to_reach(self, need: DegreeDays, heat: DegreeDays, celsius: Celsius) -> Int? {
-  claim if result is some(days) { @is_due_in(days, need, heat, celsius) }
-  claim (result is none) == (heat + @heat_per_day(celsius) * longest_forecast < need)
+pub fn Growth.days_to_reach(self, needed: DegreeDays, heat: DegreeDays, celsius: Celsius) -> Int? {
+  claim if result is some(days) { @is_due_in(days, needed, heat, celsius) }
+  claim (result is none) == (heat + @heat_per_day(celsius) * longest_forecast < needed)
 
-  lacking = need - heat
+  lacking = needed - heat
   if lacking <= 0 { return 0 }
 
   per_day = @heat_per_day(celsius)

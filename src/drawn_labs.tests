@@ -84,7 +84,7 @@ pub fn with_drawn_timing(take state: Lab, seed: u64) -> Lab {
   var rng = random.new(seed +% 4)
   state.colony.growth.spread_degree_days = DegreeDays.units(rng.between(1, 700))
   seen = List.filled_by(rng.below(2) * 6, _ => Sample {
-    need: DegreeDays.units(rng.between(5800, 7100)),
+    needed: DegreeDays.units(rng.between(5800, 7100)),
     count: rng.below(40),
   })
 

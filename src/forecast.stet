@@ -38,14 +38,14 @@ const grace_days = 3
 // All of an overdue tray should have emerged a while ago, and nothing has come out of it lately.
 // What's left in it is likely to be dead. `heat_before` gives the heat that it had before a day.
 pub fn is_overdue(
-  needs: Timing,
+  timing: Timing,
   today: Date,
   last_emerged_on: Date?,
   heat_before: fn(Date) -> DegreeDays,
 ) -> Bool {
   cutoff = calendar.after(today, -grace_days - 1)
   if last_emerged_on is some(day) and day > cutoff { return false }
-  heat_before(cutoff) >= needs.last()
+  heat_before(cutoff) >= timing.last()
 }
 
 // Returns each insect's chance of becoming an adult, less the keeper's margin.
@@ -88,11 +88,11 @@ pub data Forecast {
   in_margin: Parts,  // Of the adults that have emerged, these only made up the margin.
 } where chance <= full_chance
 
-pub fn Brood.forecast(self, colony: Colony, rates: Survival, needs: Timing) -> Forecast {
+pub fn Brood.forecast(self, colony: Colony, rates: Survival, timing: Timing) -> Forecast {
   claim result.count == @count and result.emerged == @emerged
   claim result.chance == chance_to_emerge(colony, rates, @heat)
   claim if every turnout in @turnouts.days {
-    every need in needs.degree_days { turnout.heat < need }
+    every needed in timing.degree_days { turnout.heat < needed }
   } {
     result.in_margin == 0
   }
@@ -100,26 +100,26 @@ pub fn Brood.forecast(self, colony: Colony, rates: Survival, needs: Timing) -> F
   claim if @is_overdue {
     every due in result.spread.due { due is none }
   } else {
-    result.spread == needs.spread(colony.growth, @heat, @celsius)
+    result.spread == timing.spread(colony.growth, @heat, @celsius)
   }
 
   full = full_chance(colony.growth, rates, @heat)
   chance = colony.with_margin(full)
   Forecast {
-    spread: if @is_overdue { Spread {} } else { needs.spread(colony.growth, @heat, @celsius) },
+    spread: if @is_overdue { Spread {} } else { timing.spread(colony.growth, @heat, @celsius) },
     chance,
     full_chance: full,
     count: @count,
     emerged: @emerged,
-    in_margin: share_of(@turnouts.in_margin(needs, chance, full), @count, @turnouts.count),
+    in_margin: share_of(@turnouts.in_margin(timing, chance, full), @count, @turnouts.count),
   }
 }
 
 // Each day's adults first make up what was forecast up to that day, and then the margin on that.
 // Returns those that went to a margin.
-fn Turnouts.in_margin(self, needs: Timing, chance: Chance, full: Chance) -> Parts {
+fn Turnouts.in_margin(self, timing: Timing, chance: Chance, full: Chance) -> Parts {
   claim if every turnout in @days {
-    every need in needs.degree_days { turnout.heat < need }
+    every needed in timing.degree_days { turnout.heat < needed }
   } {
     result == 0
   }
@@ -128,7 +128,7 @@ fn Turnouts.in_margin(self, needs: Timing, chance: Chance, full: Chance) -> Part
   var seen = 0, in_margin = 0
   for Turnout { heat, adults } in @days {
     seen += parts_of(adults)
-    due = brood * needs.degree_days.count(need => need <= heat)
+    due = brood * timing.degree_days.count(needed => needed <= heat)
     beyond_forecast = min(seen, due * full.units) - due * chance.units
     in_margin += (beyond_forecast - in_margin).clamp(0, parts_of(adults))
   }

@@ -124,10 +124,10 @@ test "with a spread, a split loses at most one of a day's moths, or two if they 
 ) {
   colony = Colony { ..plain_colony, margin_percent: if has_margin { 20 } else { 0 } }
   rates = Survival { ..even_odds, pupa: Chance.units(tenths * 1000) }
-  (tray, needs) = (after_turnouts(adults), spread_by(width))
-  for Lot { day, moths } in tray.forecast(colony, rates, needs).lots() {
+  (tray, timing) = (after_turnouts(adults), spread_by(width))
+  for Lot { day, moths } in tray.forecast(colony, rates, timing).lots() {
     for taken in 1..=tray.count {
-      lost = tray.lost_by_split(taken, day, part => part.forecast(colony, rates, needs))
+      lost = tray.lost_by_split(taken, day, part => part.forecast(colony, rates, timing))
       expect 0 <= lost <= if moths * taken % tray.count == 0 { 2 } else { 1 }
     }
   }

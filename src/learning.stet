@@ -26,10 +26,10 @@ pub data Learned { colony: Colony, rates: Survival, timing: Timing, broods: List
 
 pub fn load(edit tx: Tx, today: Date) -> Learned {
   colony = colony_routes.load(edit tx)
-  needs = load_timing(edit tx, colony.growth, today)
-  developing = broods.load(edit tx, colony.growth, needs, today)
+  timing = load_timing(edit tx, colony.growth, today)
+  developing = broods.load(edit tx, colony.growth, timing, today)
   rates = load_evidence(edit tx, colony.growth, today, developing).survival(colony.guessed_survival)
-  Learned { colony, rates, timing: needs, broods: developing }
+  Learned { colony, rates, timing, broods: developing }
 }
 
 // ## Survival

@@ -177,7 +177,7 @@ test "no eggs are asked for once they've been learned to take over a year" {
   state.colony.rearing_celsius = 11.8
   expect make_plan(state).of(:experiment(1)).short == 0
 
-  state.timing = Timing(state.colony.growth, [Sample { need: 700, count: 100 }])
+  state.timing = Timing(state.colony.growth, [Sample { needed: 700, count: 100 }])
   expect make_plan(state).of(:experiment(1)).short == 30
     and make_plan(state).eggs_by_day().is_empty()
 }

@@ -41,11 +41,11 @@ pub fn Shortage.new(state: Lab, weeks: [Need]) -> Shortage {
 }
 
 // Returns the fewest twentieths of a tray that are sure to emerge in any week that it's due in.
-fn fewest_in_a_week(needs: Timing, per_day: DegreeDays) -> Int {
+fn fewest_in_a_week(timing: Timing, per_day: DegreeDays) -> Int {
   var fewest = 20
   for days_before in 0..=6 {
-    first = needs.middle() - per_day * days_before
-    fewest = min(fewest, needs.degree_days.count(need => first <= need <= first + per_day * 6))
+    first = timing.middle() - per_day * days_before
+    fewest = min(fewest, timing.degree_days.count(needed => first <= needed <= first + per_day * 6))
   }
 
   fewest

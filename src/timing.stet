@@ -4,47 +4,47 @@ import ./allocation { Window }
 import ./development { Celsius, DegreeDays, Growth }
 
 // Insects that needed the same heat to emerge.
-pub data Sample { need: DegreeDays, count: Size }
+pub data Sample { needed: DegreeDays, count: Size }
 
 // Adults got the heat that they needed at some time in their last day, so this takes the mean.
 pub fn Sample.between(heat_the_day_before: DegreeDays, heat: DegreeDays, count: Size) -> Sample {
-  Sample { need: DegreeDays.units((heat_the_day_before + heat).units.ceil_div(2)), count }
+  Sample { needed: DegreeDays.units((heat_the_day_before + heat).units.ceil_div(2)), count }
 }
 
 // What each twentieth of a tray needs, in order, and how many adults that was learned from.
 pub data Timing is Json { degree_days: [DegreeDays; 20], adults: Size }
 
 pub fn Timing.new(growth: Growth, seen: [Sample]) -> Timing {
-  // A need that's a whole pupal stage from the keeper's total is a mistake in the records.
+  // A sample that's a whole pupal stage from the keeper's total is a mistake in the records.
   believed = seen.filter(sample => {
-    (sample.need.units - growth.heat_to_emerge().units).abs() < growth.pupa_degree_days.units
+    (sample.needed.units - growth.heat_to_emerge().units).abs() < growth.pupa_degree_days.units
   })
 
-  in_order = (guess(growth) + believed).sorted_by(sample => sample.need.units)
+  in_order = (guess(growth) + believed).sorted_by(sample => sample.needed.units)
   adults = believed.sum(sample => sample.count)
   var degree_days = [DegreeDays.units(0); 20]
   for at in 0..20 {
-    degree_days[at] = need_at(in_order, ((adults + 20) * (2 * at + 1)).ceil_div(40))
+    degree_days[at] = needed_at(in_order, ((adults + 20) * (2 * at + 1)).ceil_div(40))
   }
 
   Timing { degree_days, adults }
 }
 
-// The keeper's guess counts as 20 insects, whose needs are evenly spaced and rounded up.
+// The keeper's guess counts as 20 insects, whose degree-days are evenly spaced and rounded up.
 fn guess(growth: Growth) -> List<Sample> {
   (total, spread) = (growth.heat_to_emerge().units, growth.spread_degree_days.units)
   List.filled_by(20, at => Sample {
-    need: DegreeDays.units(total - spread + (2 * spread * at).ceil_div(19)),
+    needed: DegreeDays.units(total - spread + (2 * spread * at).ceil_div(19)),
     count: 1,
   })
 }
 
 // The first insect's place is 1.
-fn need_at(in_order: [Sample], place: Int) -> DegreeDays {
+fn needed_at(in_order: [Sample], place: Int) -> DegreeDays {
   var passed = 0
   for sample in in_order {
     passed += sample.count
-    if passed >= place { return sample.need }
+    if passed >= place { return sample.needed }
   }
 
   panic("no place is after the last insect's")
@@ -59,7 +59,7 @@ pub fn Timing.is_spread(self) -> Bool { @first() < @last() }
 
 // Whether every twentieth needs the same heat.
 pub spec fn Timing.is_uniform(self) -> Bool {
-  every need in @degree_days { need == @degree_days[9] }
+  every needed in @degree_days { needed == @degree_days[9] }
 }
 
 // ## When a tray emerges
@@ -71,17 +71,17 @@ pub data Spread { due: [Int?; 20] = [none; 20] }
 
 // It's for insects that have had this much heat, and stay at this temperature.
 pub fn Timing.spread(self, growth: Growth, heat: DegreeDays, celsius: Celsius) -> Spread {
-  claim every at, need in @degree_days {
+  claim every at, needed in @degree_days {
     match result.due[at] {
-      some(days) => growth.is_due_in(days, need, heat, celsius)
-      none => heat + growth.heat_per_day(celsius) * development.longest_forecast < need
+      some(days) => growth.is_due_in(days, needed, heat, celsius)
+      none => heat + growth.heat_per_day(celsius) * development.longest_forecast < needed
     }
   }
 
   claim if @is_uniform() { result.is_one_day() }
 
   var spread = Spread {}
-  for at, need in @degree_days { spread.due[at] = growth.days_to_reach(need, heat, celsius) }
+  for at, needed in @degree_days { spread.due[at] = growth.days_to_reach(needed, heat, celsius) }
 
   spread
 }
@@ -101,7 +101,7 @@ fn Timing.due_by(self, day: Int, growth: Growth, heat: DegreeDays, celsius: Cels
   if day < 0 { return 0 }
 
   by_then = heat + growth.heat_per_day(celsius) * min(day, development.longest_forecast)
-  @degree_days.count(need => need <= by_then)
+  @degree_days.count(needed => needed <= by_then)
 }
 
 pub fn Spread.due_day(self) -> Int? { @due[9] }

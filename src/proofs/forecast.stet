@@ -72,7 +72,7 @@ pub proof fn split_keeps_the_forecast(
   new_tray: History,
   colony: Colony,
   rates: Survival,
-  needs: Timing,
+  timing: Timing,
   day: Int,
 ) {
   require taken <= whole.count
@@ -82,21 +82,21 @@ pub proof fn split_keeps_the_forecast(
 
   spec moved = Brood { ..whole, count: taken, emerged: new_tray.emerged }
   spec left = Brood { ..whole, count: whole.count - taken, emerged: old_tray.emerged }
-  claim if whole.forecast(colony, rates, needs) returns before
-      and moved.forecast(colony, rates, needs) returns gone
-      and left.forecast(colony, rates, needs) returns kept {
+  claim if whole.forecast(colony, rates, timing) returns before
+      and moved.forecast(colony, rates, timing) returns gone
+      and left.forecast(colony, rates, timing) returns kept {
     gone.moths_on(day) + kept.moths_on(day) <= before.moths_on(day)
       and if day == 0
-          or (needs.is_uniform() and whole.has_only_past_turnouts())
+          or (timing.is_uniform() and whole.has_only_past_turnouts())
           or is_simple(before) {
             gone.moths_on(day) + kept.moths_on(day) >= before.moths_on(day) - 1
           }
   }
 
-  if whole.forecast(colony, rates, needs) returns before
-      and moved.forecast(colony, rates, needs) returns gone
-      and left.forecast(colony, rates, needs) returns kept {
-    if whole.turnouts.in_margin(needs, before.chance, before.full_chance) returns parts
+  if whole.forecast(colony, rates, timing) returns before
+      and moved.forecast(colony, rates, timing) returns gone
+      and left.forecast(colony, rates, timing) returns kept {
+    if whole.turnouts.in_margin(timing, before.chance, before.full_chance) returns parts
         and not whole.turnouts.days.is_empty() {
       margin_is_shared(parts, whole.count, taken, whole.turnouts.count)
     }

@@ -13,8 +13,8 @@ with main
 
 // Each run is some degree-days, and how many twentieths need them.
 fn has_timing(adults: Int, runs: [(Str, Int)]) -> Bool {
-  needs = runs.flat_map(((need, twentieths)) => List.filled(twentieths, need)).join(",")
-  keeper().get("/timing").body == "\{\"degree_days\":[{needs}],\"adults\":{adults}\}"
+  listed = runs.flat_map(((needed, twentieths)) => List.filled(twentieths, needed)).join(",")
+  keeper().get("/timing").body == "\{\"degree_days\":[{listed}],\"adults\":{adults}\}"
 }
 
 test "the timing starts as the keeper's guess, whose spread has to fit in the pupal stage" {
