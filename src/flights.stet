@@ -12,7 +12,7 @@ import ./experiments
 import ./flight_check { Reservation }
 import ./lab { Adults }
 import ./ledger { Entry, NewEntry }
-import ./planning
+import ./plan_routes
 import ./trays { Tray }
 
 pub fn add_routes(edit router: http.Router<Text>) {
@@ -47,7 +47,7 @@ fn record_flight(keeper: Keeper, edit tx: Tx, id: Int, new: Flight) -> Created<E
 }
 
 fn refuse_breeders(edit tx: Tx, today: Date, tray: Tray, flight: Flight) {
-  state = planning.load_lab(edit tx, today)
+  state = plan_routes.load_lab(edit tx, today)
   day = time.days_between(today, flight.emerged_on)
   flown = Adults { batch_id: tray.batch_id, tray_id: tray.id, day, count: flight.count }
   objection = flight_check.objection_to_flight(state, flown) else return

@@ -15,7 +15,7 @@ import ./access { Role }
 import ./accounts
 import ./database
 import ./flights
-import ./planning
+import ./plan_routes
 import ./experiments
 import ./learning
 import ./colony_routes
@@ -33,7 +33,7 @@ claim before ledger.record(_, _, tray, new) inside db.change {
   if new.kind == :flown {
     last calendar.today() returned today
       and if new.day == today {
-        last planning.load_lab(_, loaded_for) returned loaded
+        last plan_routes.load_lab(_, loaded_for) returned loaded
           and loaded_for == today
           and last flight_check.objection_to_flight(state, flown) returned none
           and identical(state, loaded)
@@ -64,7 +64,7 @@ fn add_routes(edit router: http.Router<Text>) {
   colony_routes.add_routes(edit router)
   learning.add_routes(edit router)
   experiments.add_routes(edit router)
-  planning.add_routes(edit router)
+  plan_routes.add_routes(edit router)
   flights.add_routes(edit router)
   router.health("/healthz", () => true)
 }
