@@ -54,7 +54,7 @@ pub fn Growth.heat_to_begin(self, stage: FirstStage) -> DegreeDays {
   if stage == :egg { 0 } else if stage == :larva { @egg_degree_days } else { @heat_to_pupate() }
 }
 
-// Insects that would take longer than this to emerge count as held in the cold, and get no date.
+// Insects that would take longer than this to emerge count as kept in the cold, and get no date.
 pub const longest_forecast = 365
 
 // Whether insects with this much heat first have the heat that's `needed` after so many days.

@@ -39,10 +39,10 @@ pub data Move {
   spread: Spread,
   helps: List<Help> = [],
   helping: Count = 0,  // These insects give the moths of its helps.
-  held: Count = 0,     // These go too, in case some are moved again for the breeders.
+  extra: Count = 0,    // These go too, in case some are moved again for the breeders.
 }
 
-pub fn Move.count(self) -> Int { @helping + @held }
+pub fn Move.count(self) -> Int { @helping + @extra }
 
 // Returns the moths that it promises.
 pub fn Move.lots(self) -> List<Lot> {
@@ -245,14 +245,14 @@ pub spec fn Moves.has_grown(self, before: Moves, at: Int) -> Bool {
     and every tray, count in @unmoved { tray == @list[at].from or count == before.unmoved[tray] }
 }
 
-pub fn Moves.add_held(edit self, at: Size, count: Size) {
+pub fn Moves.add_extra(edit self, at: Size, count: Size) {
   proved require at < @list.size and count <= @unmoved[@list[at].from]
 
   claim @has_grown(old self, at)
   claim every day: Int { @moths_on(day) == (old self).moths_on(day) }
 
   @unmoved[@list[at].from] -= count
-  @list[at].held += count
+  @list[at].extra += count
 }
 
 // Has a move that's listed take `count` more insects, which give these helps.

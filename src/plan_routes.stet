@@ -52,12 +52,12 @@ pub fn load_lab(edit tx: Tx, today: Date) -> Lab {
 
 fn load_incubators(edit tx: Tx) -> List<IncubatorStatus> {
   tx.all<IncubatorStatus>("""
-    select incubator.id as incubator_id, celsius, capacity, coalesce(held.trays, 0) as trays
+    select incubator.id as incubator_id, celsius, capacity, coalesce(occupied.trays, 0) as trays
     from {incubators.current()} incubator left join (
       select tray.incubator_id, count(*) as trays from {trays.current()} tray
       where tray.id in (select cohort.tray_id from {access.cohorts()} where cohort.living > 0)
       group by tray.incubator_id
-    ) held on held.incubator_id = incubator.id
+    ) occupied on occupied.incubator_id = incubator.id
     order by incubator.id
     """)
 }

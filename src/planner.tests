@@ -265,7 +265,7 @@ test "a tray is moved for the breeders, even if an experiment could have used it
   expect plan.of(:breeders(35)).from_moves == 10 and plan.of(:experiment(1)).short == 10
 }
 
-test "a tray that's held in the cold is brought out whole" {
+test "a tray that's kept in the cold is brought out whole" {
   var state = lab_with_pupae([booking(1, 50, 23)], [incubator(1, 25)])
   state.broods[6].celsius = 4
   plan = make_plan(state)

@@ -242,7 +242,7 @@ pub fn Rescue.hold_back(edit self, state: Lab, weeks: [Demand]) {
 
   var by_day = Map<Int, Int>()
   for (heat, celsius), trays in alike {
-    for Lot { day, moths } in @shortage.to_hold(heat, celsius, trays) {
+    for Lot { day, moths } in @shortage.held_lots(heat, celsius, trays) {
       if moths > 0 { by_day.get_or_insert(day, 0) += moths }
     }
   }
@@ -366,7 +366,7 @@ fn Rescue.loosen_trays(self, edit shared_out: Allocation, first: Size) {
   for tray in @soonest_first { shared_out.even_out(@lots[tray]) }
 }
 
-// Has a choice's move take the insects that it has to hold, and returns its position. It's none if
+// Has a choice's move take its extra insects, and returns its position. It's none if
 // there's no room, or if there would be too few moths to spare.
 fn Rescue.begin_move(
   edit self,
@@ -380,12 +380,12 @@ fn Rescue.begin_move(
   claim @leaves_enough(shared_out) and @follows(old self)
   claim shared_out.has_same_promises(old shared_out)
 
-  held = @to_hold(choice)
+  extra = @extra_for(choice)
   spare = @spare_insects(shared_out, choice.tray)
-  if spare <= held { return none }
+  if spare <= extra { return none }
 
   given = @crop_of(choice, need)
-  moths = given.moths(spare - held)
+  moths = given.moths(spare - extra)
   is_part = is_week and moths < @outlook.lacking[need]
   if moths == 0
       or (is_part and not @shortage.covers(given.fewest_for(moths), given.chance, moths)) {
@@ -393,7 +393,7 @@ fn Rescue.begin_move(
   }
 
   at = try @listed(choice)
-  @moves.add_held(at, held)
+  @moves.add_extra(at, extra)
   @withdraw_moved(edit shared_out, choice.tray)
   at
 }
@@ -441,8 +441,8 @@ fn Rescue.crop_of(self, choice: Choice, need: Size) -> Crop {
 
 // Returns how many more insects a choice's move has to take, to cover those that might be moved
 // again for the breeders.
-fn Rescue.to_hold(self, choice: Choice) -> Size {
-  if @listed_at.get(choice) is some(at) and @moves.list[at].held > 0 { return 0 }
+fn Rescue.extra_for(self, choice: Choice) -> Size {
+  if @listed_at.get(choice) is some(at) and @moves.list[at].extra > 0 { return 0 }
 
   tray = @moves.trays[choice.tray]
   @shortage.extra(tray.chance(), tray.brood.heat, @moves.incubators[choice.incubator].celsius)

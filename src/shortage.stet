@@ -106,7 +106,7 @@ fn Shortage.due_days(
 pub data Alike { count: Size = 0, moths: Size = 0, lots: List<Lot> = [] }
 
 // Returns the moths that each of their days would lose, if the most were taken.
-pub fn Shortage.to_hold(self, heat: DegreeDays, celsius: Celsius, trays: Alike) -> List<Lot> {
+pub fn Shortage.held_lots(self, heat: DegreeDays, celsius: Celsius, trays: Alike) -> List<Lot> {
   taken = @may_take(heat, celsius)
   if taken == 0 { return [] }
 

@@ -47,7 +47,9 @@ fn Rescue.steer_by_day(edit self, edit shared_out: Allocation, first: Size) {
   // A move for the breeders has no extra insects, so its other moths are only safe to promise if no
   // later plan might move them again.
   for at, Move { from, to, day, .. } in @moves.list {
-    if @to_hold(Choice { tray: from, incubator: to, day }) == 0 { search.note(at, @moves.list[at]) }
+    if @extra_for(Choice { tray: from, incubator: to, day }) == 0 {
+      search.note(at, @moves.list[at])
+    }
   }
 
   for booking in first..shared_out.needs.size {
@@ -140,7 +142,7 @@ fn Rescue.steer(edit self, edit shared_out: Allocation, choice: Choice, booking:
     stay: @remainder(shared_out, choice.tray, giver),
     spare: @spare_insects(shared_out, choice.tray),
     moved: @surplus_of(choice),
-    held: @to_hold(choice),
+    extra: @extra_for(choice),
   }
 
   // Others may have to take the days that the booking gives up. If that would expose a later
@@ -153,25 +155,25 @@ fn Rescue.steer(edit self, edit shared_out: Allocation, choice: Choice, booking:
   }
 
   at = @listed(choice) else panic("there was room for it")
-  @moves.add_held(at, trade.held)
+  @moves.add_extra(at, trade.extra)
   @promise(at, count, booking)
   @withdraw_moved(edit shared_out, choice.tray)
   at
 }
 
-// What a booking would lose from a tray, and gain from a move. The `held` insects go in any case,
+// What a booking would lose from a tray, and gain from a move. The `extra` insects go in any case,
 // and the `spare` ones can go without any promise changing.
-data Trade { booking: Size, stay: Remainder, spare: Size, moved: Surplus, held: Size }
+data Trade { booking: Size, stay: Remainder, spare: Size, moved: Surplus, extra: Size }
 
-// Returns how many insects should go, besides those that are held, if no more than `most` can in
+// Returns how many insects should go, besides the extra ones, if no more than `most` can in
 // all. It's none if the booking wouldn't gain.
 fn Rescue.best_count(edit self, trade: Trade, most: Size) -> Size? {
-  Trade { booking, stay, spare, moved, held } = trade
+  Trade { booking, stay, spare, moved, extra } = trade
   net_gain.fewest_for_most(
-    try Size.of(most - held),
+    try Size.of(most - extra),
     @outlook.lacking[booking],
     count => @late.left_for(@outlook, booking, moved.lots(count)),
-    count => if count + held <= spare { 0 } else { stay.cost_of(count + held) },
+    count => if count + extra <= spare { 0 } else { stay.cost_of(count + extra) },
   )
 }
 
@@ -181,15 +183,15 @@ fn Rescue.count_for_rivals(self, trade: Trade, choice: Choice) -> Size? {
   window = @outlook.shared_out.needs[trade.booking].window
   if not window.has(choice.day) { return none }
 
-  most = try Size.of(trade.spare - trade.held)
+  most = try Size.of(trade.spare - trade.extra)
   moths = trade.moved.moths_in(window, most)
   if moths == 0 { return none }
 
   crop.fewest(0, most, count => trade.moved.moths_in(window, count) >= moths)
 }
 
-// Shares out the moths that would stay in a tray, if `count` insects left it besides those that are
-// held. Returns false, and changes nothing, if the next plan might then give another need fewer.
+// Shares out the moths that would stay in a tray, if `count` insects left it besides the extra
+// ones. Returns false, and changes nothing, if the next plan might then give another need fewer.
 fn Rescue.make_room(
   edit self,
   edit shared_out: Allocation,
@@ -204,12 +206,12 @@ fn Rescue.make_room(
   claim shared_out.serves_others_alike(old shared_out, trade.booking)
   claim result or identical(shared_out, old shared_out)
 
-  Trade { booking, stay, spare, moved, held } = trade
-  if count + held <= spare { return true }
+  Trade { booking, stay, spare, moved, extra } = trade
+  if count + extra <= spare { return true }
 
   before = shared_out.part(@lots[tray])
   var after = copy before
-  lost = stay.lost_from(before, count + held) else return false
+  lost = stay.lost_from(before, count + extra) else return false
   given_up = after.do_without(lost, stay.giver) else return false
   next = @outlook.with_replaced(before.assigned_lots(), after.assigned_lots(), booking, given_up)
     else return false

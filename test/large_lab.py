@@ -22,7 +22,7 @@ def book(offset, moths, min_age, max_age):
 
 
 def fill():
-    """Returns how many insects each tray holds."""
+    """Returns how many insects are in each tray."""
     for number in range(1, INCUBATORS + 1):
         celsius = 16 + number % 17
         post("/incubators", name=f"Incubator {number}", capacity=BATCHES // 20, celsius=celsius)
@@ -30,15 +30,15 @@ def fill():
             reading = celsius + rng.randint(-9, 9) / 10
             post(f"/incubators/{number}/temperatures", day=day(offset), celsius=reading)
 
-    held = {}
+    insects = {}
     for _ in range(BATCHES):
         incubator, days_old = rng.randint(1, INCUBATORS), rng.randint(0, 45)
         tray = post("/batches", eggs=200, incubator_id=incubator, day=day(-days_old))["trays"][0]
-        held[tray["id"]] = 200
+        insects[tray["id"]] = 200
         if days_old > 40:
             post(f"/trays/{tray['id']}/emergences", count=100, day=day(-rng.randint(0, 3)))
 
-    return held
+    return insects
 
 
 def book_experiments():
@@ -91,7 +91,7 @@ def check_breeders_come_first(plan, unbooked):
         assert week["assigned"] == alone["assigned"] and week["short"] <= alone["short"], week
 
 
-def check_plan(held):
+def check_plan(insects):
     plan = timed_plan()
     taken, arriving = collections.Counter(), collections.Counter()
     for demand in plan["breeders"] + plan["experiments"]:
@@ -106,7 +106,7 @@ def check_plan(held):
 
     check_ages(plan)
     check_lists_agree(plan)
-    assert all(count <= held[tray] for tray, count in taken.items())
+    assert all(count <= insects[tray] for tray, count in taken.items())
     for incubator in plan["incubators"]:
         assert arriving[incubator["incubator_id"]] <= max(incubator["capacity"] - incubator["trays"], 0), incubator
     return plan
@@ -128,13 +128,13 @@ def check_days(plan):
         assert all(moths <= shown[on] for (tray, on), moths in assigned.items() if tray == tray_id)
 
 
-def teach_timing(held):
+def teach_timing(insects):
     """Adds old batches that emerged over a week, in the incubator that's at about 25 °C."""
     call("PATCH", "/colony", {"growth": {"spread_degree_days": 50}})
     for _ in range(BATCHES // 20):
         started = -rng.randint(60, 730)
         tray = post("/batches", eggs=160, incubator_id=9, day=day(started))["trays"][0]["id"]
-        held[tray] = 160
+        insects[tray] = 160
         for days_old, count in enumerate([10, 20, 30, 40, 30, 20, 10], start=41):
             post(f"/trays/{tray}/emergences", count=count, day=day(started + days_old))
     assert call("GET", "/timing")["adults"] == BATCHES // 20 * 160
@@ -159,36 +159,36 @@ def correct(batch_id, eggs):
     return batch
 
 
-def correct_and_take_back(held, plan):
+def correct_and_take_back(insects, plan):
     """Corrects a batch that taught the timing to the largest count, and then to what it was."""
     last = call("GET", "/batches")["items"][0]
     tray = correct(last["id"], 1_000_000)["trays"][0]
     assert tray["developing"] == 1_000_000 - last["eggs"], tray
-    check_plan({**held, tray["id"]: 1_000_000})
+    check_plan({**insects, tray["id"]: 1_000_000})
     correct(last["id"], last["eggs"])
     assert call("GET", "/plan") == plan
 
 
-def add_extremes(held):
+def add_extremes(insects):
     for collected in ["0001-01-01", day(-700), day(0)]:
         tray = post("/batches", eggs=1_000_000, incubator_id=1, day=collected)["trays"][0]["id"]
-        held[tray] = 1_000_000
+        insects[tray] = 1_000_000
         post(f"/trays/{tray}/emergences", count=1000, day=collected)
         post(f"/trays/{tray}/deaths", count=900_000, stage="egg")
         for field, stage in [("larvae", "larva"), ("pupae", "pupa")]:
             batch = post("/batches", incubator_id=9, day=collected, **{field: 1_000_000})
             tray = batch["trays"][0]["id"]
-            held[tray] = batch[field]
+            insects[tray] = batch[field]
             post(f"/trays/{tray}/emergences", count=1000, day=collected)
             post(f"/trays/{tray}/deaths", count=900_000, stage=stage)
             call("POST", f"/trays/{tray}/deaths", {"count": 1, "stage": "egg"}, status=[409])
     batch = post("/batches", eggs=1_000_000, incubator_id=10, day=day(-42))
     tray = batch["trays"][0]["id"]
-    held[tray] = 1_000_000
+    insects[tray] = 1_000_000
     post(f"/trays/{tray}/emergences", count=500_000)
     for count in range(499_999, 499_899, -1):
         tray = post(f"/trays/{tray}/splits", count=count)["new_tray_id"]
-        held[tray] = count
+        insects[tray] = count
     call("PATCH", f"/batches/{batch['id']}", {"eggs": 999_998}, status=[409])
     for eggs in [999_999, 1_000_000]:
         assert correct(batch["id"], eggs)["trays"][0]["developing"] == eggs - 999_999
@@ -207,20 +207,20 @@ def add_extremes(held):
 
 
 with running_server():
-    held = fill()
-    unbooked = check_plan(held)
+    insects = fill()
+    unbooked = check_plan(insects)
     book_experiments()
-    plan = check_plan(held)
+    plan = check_plan(insects)
     check_breeders_come_first(plan, unbooked)
     assert plan["today"] == day(0) and plan["moves"]
     fly_as_planned(plan)
-    teach_timing(held)
-    plan = check_plan(held)
+    teach_timing(insects)
+    plan = check_plan(insects)
     check_days(plan)
-    correct_and_take_back(held, plan)
+    correct_and_take_back(insects, plan)
     fly_as_planned(plan)
-    add_extremes(held)
-    check_plan(held)
+    add_extremes(insects)
+    check_plan(insects)
     call("PATCH", "/colony", {"growth": {"spread_degree_days": 5144.9}})
-    check_plan(held)
+    check_plan(insects)
     call("GET", "/survival")

@@ -64,7 +64,7 @@ test "a tray is due by its incubator's latest temperature" {
   })
 }
 
-test "a tray that's overdue or held in the cold has no date" {
+test "a tray that's overdue or kept in the cold has no date" {
   with_server(() => {
     tray = tray_of(enter("eggs", 100, "2027-01-14", add_incubator("A", 25)))
     expect estimate(1) == `{"stage":"pupa","degree_days":690.0,"is_overdue":true}`
