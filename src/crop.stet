@@ -13,14 +13,19 @@ pub type Crop {
 }
   claim timing.is_ascending(@days)
 
-// How many moths `count` insects give on a day, if so many twentieths of them are due on it.
+// A chance's units times some twentieths of a tray is this much, for an insect that's sure to
+// emerge on one day.
+pub const certain_on_one_day = survival.certain * 20
+
+// How many moths `count` insects give on a day, if so many twentieths of them are due on it. A
+// chance is in ten-thousandths. Claims spell such numbers out, so that they check the code's.
 pub spec fn moths_of(count: Int, chance: Chance, twentieths: Int) -> Int {
-  count * chance.units * twentieths / 200_000
+  count * chance.units * twentieths / (10_000 * 20)
 }
 
 // Returns the fewest insects that give these moths on such a day.
 pub fn insects_for(moths: Size, chance: Chance, twentieths: Int) -> Size {
-  (moths * 200_000).ceil_div(chance.units * twentieths)
+  (moths * certain_on_one_day).ceil_div(chance.units * twentieths)
 }
 
 // A need whose window it's due in counts on the moths of the right age. Any other is helped by an
@@ -51,7 +56,7 @@ pub spec fn Crop.gives(self, count: Int) -> Int { @days.sum(day => @gives_on(day
 pub fn Crop.moths_on(self, day: Int, count: Size) -> Size {
   claim result == @gives_on(day, count)
 
-  count * @chance.units * @spread.twentieths_on(day - @begins) / 200_000
+  count * @chance.units * @spread.twentieths_on(day - @begins) / certain_on_one_day
 }
 
 pub fn Crop.lots(self, count: Size) -> List<Lot> {

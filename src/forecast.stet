@@ -59,10 +59,10 @@ fn full_chance(growth: Growth, rates: Survival, heat: DegreeDays) -> Chance {
   match growth.stage_at(heat) {
     :egg => rates.egg_to_adult()
     :larva => {
-      loss = 10_000 - rates.larva.units
+      loss = survival.certain - rates.larva.units
       to_come =
         (loss * (growth.heat_to_pupate() - heat).units).ceil_div(growth.larva_degree_days.units)
-      survival.both(Chance.units(10_000 - to_come), rates.pupa)
+      survival.both(Chance.units(survival.certain - to_come), rates.pupa)
     }
     :pupa | :adult => rates.pupa
   }
@@ -74,9 +74,9 @@ fn full_chance(growth: Growth, rates: Survival, heat: DegreeDays) -> Chance {
 // `Emerged`, the four of a chance, and twentieths.
 type Parts = Int where 0 <= it <= 1_000_000 * parts_per_moth
 
-const parts_per_moth = 1_000_000 * 10_000 * 20
+const parts_per_moth = 1_000_000 * crop.certain_on_one_day
 
-fn parts_of(adults: Emerged) -> Parts { adults.units * 200_000 }
+fn parts_of(adults: Emerged) -> Parts { adults.units * crop.certain_on_one_day }
 
 // What a brood is expected to give, if its incubator stays as it is.
 pub data Forecast {

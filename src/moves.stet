@@ -106,14 +106,14 @@ pub type Moves {
   }
 
   // A move's insects are due on its day, and there are enough for the moths that it promises on
-  // each day.
+  // each day. A chance is in ten-thousandths, and a spread in twentieths.
   claim every move in @list {
     move.from < @trays.size
       and move.spread
         == @timing.spread(@growth, @trays[move.from].brood.heat, @incubators[move.to].celsius)
       and move.spread.due_day() == move.day
       and every day: Int {
-        rivals.moths_on(move.helps, day) * 200_000
+        rivals.moths_on(move.helps, day) * (10_000 * 20)
           <= move.helping * @trays[move.from].chance().units * move.spread.count_on(day)
       }
   }

@@ -7,8 +7,8 @@ import ./development { FirstStage, Stage }
 // A chance is never zero, so that some number of eggs is always enough.
 pub type Chance = Decimal(4) where 0.0001 <= it <= 1
 
-// A chance of 1, in its units.
-const certain = 10_000
+// A chance of 1, in its units, which are ten-thousandths.
+pub const certain = 10_000
 
 // Returns the chance that both things happen, rounded down as far as a chance can be.
 pub fn both(first: Chance, second: Chance) -> Chance {

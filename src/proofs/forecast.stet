@@ -1,4 +1,6 @@
 // What a tray's days add up to, and what a split does to them.
+//
+// Here 200_000 is the parts in a millionth of an adult: ten-thousandths of a chance, by twentieths.
 part of forecast
 
 // A tray's days together never promise more adults than it has insects, or than it's expected to
