@@ -3,10 +3,11 @@ import sql { Row }
 import time { Date }
 import server/db { Tx }
 import ./access
-import ./census { Count }
+import ./census { Count, PositiveCount }
 import ./development { Celsius, DegreeDays, FirstStage, Growth, Logbook, Reading, Stay }
-import ./emergence { Departure, History }
+import ./emergence { Departure, History, Way }
 import ./forecast { Brood, Turnout, Turnouts }
+import ./ledger { Kind }
 import ./timing { Timing }
 
 data Developing is Row { batch_id: Int, tray_id: Int, living: Count, first_stage: FirstStage }
@@ -49,17 +50,36 @@ pub fn load(edit tx: Tx, growth: Growth, timing: Timing, today: Date) -> List<Br
   })
 }
 
+data DepartureRow is Row {
+  tray_id: Int,
+  day: Date,
+  count: PositiveCount,
+  kind: Kind,
+  new_tray_id: Int?,
+}
+
+fn DepartureRow.departure(self) -> Departure {
+  way: Way = match @kind {
+    :emerged => :emergence
+    :split => :split(@new_tray_id else panic("the database gives each split a new tray"))
+    :died | :transferred | :bred | :flown => :loss
+  }
+
+  Departure { tray_id: @tray_id, day: @day, count: @count, way }
+}
+
 // It leaves out the batches that no adult has come out of.
 fn load_emergences(edit tx: Tx, developing: [Developing]) -> Map<Int, History> {
   batch_ids = developing.map(tray => tray.batch_id)
-  departures = tx.all<Departure>("""
-    select tray_id, day, count, kind = 'emerged' as is_emergence, new_tray_id
+  rows = tx.all<DepartureRow>("""
+    select tray_id, day, count, kind, new_tray_id
     from {access.entries()}
     where (kind = 'emerged' or emerged_on is null) and batch_id in (
       select batch_id from {access.entries()} where kind = 'emerged' and batch_id = any({batch_ids}))
     order by tray_id, id
     """)
 
+  departures = rows.map(row => row.departure())
   emergence.histories(departures, Map.of(developing, tray => (tray.tray_id, tray.living)))
 }
 

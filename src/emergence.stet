@@ -2,7 +2,6 @@
 // share of that history with them, so that it doesn't matter which cage they wait in.
 part proofs/emergence
 
-import sql { Row }
 import time { Date }
 import ./census { Count, PositiveCount }
 
@@ -15,16 +14,11 @@ pub data Diary { count: Count = 0, days: List<(Date, Emerged)> = [] }
 
 pub data History { emerged: Emerged = 0, last_emerged_on: Date? = none, diary: Diary = Diary {} }
 
-// An entry that took developing insects from a tray. Only a split has a new tray.
-pub data Departure {
-  tray_id: Int,
-  day: Date,
-  count: PositiveCount,
-  is_emergence: Bool,
-  new_tray_id: Int?,
-}
+// Insects that die or are transferred out are both a loss to their tray.
+pub type Way = emergence | loss | split(new_tray_id: Int)
 
-pub Departure is Row
+// An entry that took developing insects from a tray.
+pub data Departure { tray_id: Int, day: Date, count: PositiveCount, way: Way }
 
 // Returns the history of each tray that the departures name. They're in order of their trays' ids,
 // so a parent comes first, and then as they were recorded. A tray with none left isn't in `living`.
@@ -54,12 +48,12 @@ pub fn histories(departures: [Departure], living: Map<Int, Count>) -> Map<Int, H
 
 spec fn names(recorded: [Departure], tray_id: Int) -> Bool {
   any departure in recorded {
-    departure.tray_id == tray_id or departure.new_tray_id == tray_id
+    departure.tray_id == tray_id or departure.way == :split(tray_id)
   }
 }
 
 spec fn leaves_alone(later: [Departure], recorded: [Departure]) -> Bool {
-  if recorded.last() is some(split) and split.new_tray_id is some(new_tray_id) {
+  if recorded.last() is some(split) and split.way is :split(new_tray_id) {
     not names(later, recorded[0].tray_id) and not names(later, new_tray_id)
   }
 }
@@ -70,7 +64,7 @@ spec fn has_shares(
   living: Map<Int, Count>,
 ) -> Bool {
   if recorded.last() is some(split)
-      and split.new_tray_id is some(new_tray_id)
+      and split.way is :split(new_tray_id)
       and new_tray_id != recorded[0].tray_id {
     by_tray.get(recorded[0].tray_id) is some(left)
       and by_tray.get(new_tray_id) is some(moved)
@@ -118,7 +112,7 @@ data Tally { count: Int, history: History, split_off: List<SplitOff> = [] }
 
 fn Tally.of(inherited: History, recorded: [Departure], living: Count) -> Tally {
   claim every new_tray in result.split_off { names(recorded, new_tray.id) }
-  claim if recorded.last() is some(split) and split.new_tray_id is some(new_tray_id) {
+  claim if recorded.last() is some(split) and split.way is :split(new_tray_id) {
     result.split_off.last() is some(moved)
       and moved.id == new_tray_id
       and are_shares(result.history, moved.history, living, split.count)
@@ -134,22 +128,26 @@ fn Tally.after_all(self, ordered: [Departure]) -> Tally {
     @split_off.get(at)?.id == new_tray.id or names(ordered, new_tray.id)
   }
 
-  claim if ordered.last() is some(split) and split.new_tray_id is some(new_tray_id) {
+  claim if ordered.last() is some(split) and split.way is :split(new_tray_id) {
     result.split_off.last() is some(moved)
       and moved.id == new_tray_id
       and are_shares(result.history, moved.history, result.count, split.count)
   }
 
   var tally = self
-  for Departure { day, count, is_emergence, new_tray_id, .. } in ordered {
-    if new_tray_id is some(id) {
-      taken = share_of(tally.history.emerged, count, tally.count)
-      history = History { ..tally.history, emerged: taken }
-      tally.split_off.push(SplitOff { id, day, count, history })
-      tally.history.emerged -= taken
-    } else {
-      tally.history.diary.lose(count, tally.count)
-      if is_emergence { tally.share_adults(count, day, tally.count - count) }
+  for Departure { day, count, way, .. } in ordered {
+    match way {
+      :split(id) => {
+        taken = share_of(tally.history.emerged, count, tally.count)
+        history = History { ..tally.history, emerged: taken }
+        tally.split_off.push(SplitOff { id, day, count, history })
+        tally.history.emerged -= taken
+      }
+      :loss => tally.history.diary.lose(count, tally.count)
+      :emergence => {
+        tally.history.diary.lose(count, tally.count)
+        tally.share_adults(count, day, tally.count - count)
+      }
     }
 
     tally.count -= count
@@ -184,13 +182,11 @@ fn Tally.share_adults(edit self, count: Count, day: Date, staying: Count) {
 fn in_order(recorded: [Departure]) -> List<Departure> {
   claim result.sum(departure => departure.count) == recorded.sum(departure => departure.count)
   claim every departure in result { recorded.has(departure) }
-  claim if recorded.last() is some(split) and split.new_tray_id is not none {
-    result.last() == split
-  }
+  claim if recorded.last() is some(split) and split.way is :split(_) { result.last() == split }
 
   var ordered = List<Departure>()
   for next in recorded {
-    if next.new_tray_id is none { insert_by_day(edit ordered, next) } else { ordered.push(next) }
+    if next.way is not :split(_) { insert_by_day(edit ordered, next) } else { ordered.push(next) }
   }
 
   ordered
@@ -204,7 +200,7 @@ fn insert_by_day(edit ordered: List<Departure>, next: Departure) {
   claim every departure in ordered { departure == next or (old ordered).has(departure) }
 
   at = (ordered.find_last_where(earlier => earlier.day <= next.day) else -1) + 1
-  first_split = (ordered[..at].find_last_where(earlier => earlier.new_tray_id is none) else -1) + 1
+  first_split = (ordered[..at].find_last_where(earlier => earlier.way is not :split(_)) else -1) + 1
   ordered.insert(at, next)
   ordered[first_split..at + 1].sort_by(departure => departure.day > next.day)
 }

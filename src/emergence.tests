@@ -1,11 +1,15 @@
 import ./fixtures { day }
 
 fn emerged(tray_id: Int, count: PositiveCount, on: Int) -> Departure {
-  Departure { tray_id, day: day(on), count, is_emergence: true, new_tray_id: none }
+  Departure { tray_id, day: day(on), count, way: :emergence }
+}
+
+fn lost(tray_id: Int, count: PositiveCount, on: Int) -> Departure {
+  Departure { tray_id, day: day(on), count, way: :loss }
 }
 
 fn split(tray_id: Int, count: PositiveCount, on: Int, new_tray_id: Int) -> Departure {
-  Departure { tray_id, day: day(on), count, is_emergence: false, new_tray_id }
+  Departure { tray_id, day: day(on), count, way: :split(new_tray_id) }
 }
 
 test "a split of a split takes its share of the adults that its parent inherited" {
@@ -39,7 +43,7 @@ fn departures_of(entries: [(Happening, FewDays, Handful)]) -> List<Departure> {
     match happening {
       :emergence => emerged(1, count, on)
       :split => split(1, count, on, at + 2)
-      :death => Departure { ..emerged(1, count, on), is_emergence: false }
+      :death => lost(1, count, on)
     }
   })
 }
@@ -54,13 +58,14 @@ fn is_before(recorded: [Departure], at: Size, split_at: Size) -> Bool {
 fn check_whose_adults(recorded: [Departure], living: Count) {
   found = histories(recorded, Map.of_pairs([(1, living)]))
   expect found.values().sum(history => history.emerged.units)
-    == recorded.filter(entry => entry.is_emergence).sum(entry => entry.count * 1_000_000)
+    == recorded.filter(entry => entry.way == :emergence).sum(entry => entry.count * 1_000_000)
 
   for split_at, taken in recorded {
-    History { emerged: share, last_emerged_on, diary } = found[taken.new_tray_id else continue]
+    :split(new_tray_id) = taken.way else continue
+    History { emerged: share, last_emerged_on, diary } = found[new_tray_id]
     var days = Set<Date>()
     for at, entry in recorded {
-      if entry.is_emergence and is_before(recorded, at, split_at) { days.add(entry.day) }
+      if entry.way == :emergence and is_before(recorded, at, split_at) { days.add(entry.day) }
     }
 
     expect (share == 0) == days.is_empty() and last_emerged_on == days.keys().max()
@@ -79,7 +84,7 @@ test "adults go before a split just if they're dated on an earlier day, or were 
   for only, _ in recorded {
     alone = List.filled_by(7, at => Departure {
       ..recorded[at],
-      is_emergence: recorded[at].is_emergence and at == only,
+      way: if recorded[at].way == :emergence and at != only { :loss } else { recorded[at].way },
     })
 
     check_whose_adults(alone, living)
@@ -92,8 +97,8 @@ test "trays have the shares that recording day by day gives, if the same go befo
 ) {
   (recorded, counts) = (departures_of(entries), Map.of_pairs([(1, Count(living))]))
   for split_at, taken in recorded {
-    if taken.new_tray_id is none { continue }
-    if recorded[..split_at].any(entry => entry.new_tray_id is none and entry.day > taken.day) {
+    if taken.way is not :split(_) { continue }
+    if recorded[..split_at].any(entry => entry.way is not :split(_) and entry.day > taken.day) {
       return
     }
   }

@@ -3,9 +3,7 @@ part of emergence
 
 // The two trays' adults add up to those that the one had before the split was recorded.
 pub proof fn split_keeps_the_adults(inherited: History, recorded: [Departure], living: Count) {
-  require recorded.last() is some(split)
-    and split.new_tray_id is not none
-    and not split.is_emergence
+  require recorded.last() is some(split) and split.way is :split(_)
   require living + recorded[recorded.size - 1].count <= 1_000_000
 
   spec earlier = recorded[..recorded.size - 1]
@@ -27,7 +25,7 @@ pub proof fn split_keeps_the_adults(inherited: History, recorded: [Departure], l
 
 // A split doesn't change the order of the entries that were recorded before it.
 proof fn split_goes_last(recorded: [Departure]) {
-  require recorded.last() is some(split) and split.new_tray_id is not none
+  require recorded.last() is some(split) and split.way is :split(_)
 
   claim if in_order(recorded) returns all and in_order(recorded[..recorded.size - 1]) returns most {
     all[..all.size - 1] == most
@@ -42,7 +40,7 @@ proof fn split_goes_last(recorded: [Departure]) {
 }
 
 proof fn last_step(start: Tally, ordered: [Departure]) {
-  require ordered.last() is some(split) and split.new_tray_id is not none and not split.is_emergence
+  require ordered.last() is some(split) and split.way is :split(_)
 
   claim if start.after_all(ordered) returns after
       and start.after_all(ordered[..ordered.size - 1]) returns before {
