@@ -1,5 +1,6 @@
 // Works out which adults have come out of each tray's brood. Insects that are split off take their
 // share of that history with them, so that it doesn't matter which cage they wait in.
+// `Step.is_before_split` is the rule on which adults they take a share of.
 part proofs/emergence
 
 import time { Date }
@@ -104,8 +105,24 @@ fn add_tray(edit by_tray: Map<Int, History>, recorded: [Departure], living: Map<
   by_tray[tray_id] = tally.history
 }
 
-// A tray that was split off on a day, with so many insects.
-data SplitOff { id: Int, day: Date, count: PositiveCount, history: History }
+// ## Which adults came out before a split
+
+// A departure, and how many of its tray's were recorded before it.
+data Step { departure: Departure, number: Size }
+
+fn Step.is_split(self) -> Bool { @departure.way is :split(_) }
+
+// Adults came out before a split if they're dated on an earlier day, or were recorded before it.
+// Without the second half, dating a split in the past would change the forecast. Losses go by the
+// same rule.
+fn Step.is_before_split(self, split: Step) -> Bool {
+  @departure.day < split.departure.day or @number < split.number
+}
+
+// ## Sharing adults between trays
+
+// A tray that was split off by this step.
+data SplitOff { id: Int, split: Step, history: History }
 
 // One tray after some of its entries: its insects, its history, and the trays that were split off.
 data Tally { count: Int, history: History, split_off: List<SplitOff> = [] }
@@ -122,31 +139,35 @@ fn Tally.of(inherited: History, recorded: [Departure], living: Count) -> Tally {
   Tally { count, history: inherited }.after_all(in_order(recorded))
 }
 
-fn Tally.after_all(self, ordered: [Departure]) -> Tally {
-  claim result.count == @count - ordered.sum(departure => departure.count)
+// A split takes its share of the adults that have been tallied so far, which all came out before
+// it. Any others that did reach its tray when their own step comes.
+fn Tally.after_all(self, steps: [Step]) -> Tally {
+  claim result.count == @count - steps.sum(step => step.departure.count)
   claim every at, new_tray in result.split_off {
-    @split_off.get(at)?.id == new_tray.id or names(ordered, new_tray.id)
+    @split_off.get(at)?.id == new_tray.id
+      or any step in steps { step.departure.way == :split(new_tray.id) }
   }
 
-  claim if ordered.last() is some(split) and split.way is :split(new_tray_id) {
+  claim if steps.last() is some(split) and split.departure.way is :split(new_tray_id) {
     result.split_off.last() is some(moved)
       and moved.id == new_tray_id
-      and are_shares(result.history, moved.history, result.count, split.count)
+      and are_shares(result.history, moved.history, result.count, split.departure.count)
   }
 
   var tally = self
-  for Departure { day, count, way, .. } in ordered {
-    match way {
+  for step in steps {
+    count = step.departure.count
+    match step.departure.way {
       :split(id) => {
         taken = share_of(tally.history.emerged, count, tally.count)
         history = History { ..tally.history, emerged: taken }
-        tally.split_off.push(SplitOff { id, day, count, history })
+        tally.split_off.push(SplitOff { id, split: step, history })
         tally.history.emerged -= taken
       }
       :loss => tally.history.diary.lose(count, tally.count)
       :emergence => {
         tally.history.diary.lose(count, tally.count)
-        tally.share_adults(count, day, tally.count - count)
+        tally.share_adults(step, tally.count - count)
       }
     }
 
@@ -156,54 +177,102 @@ fn Tally.after_all(self, ordered: [Departure]) -> Tally {
   tally
 }
 
-// Shares adults between the insects that are `staying` and any that were split off on a later day.
-// There are only such trays if no one order could suit every split.
-fn Tally.share_adults(edit self, count: Count, day: Date, staying: Count) {
+// Shares an emergence's adults between the insects that are `staying`, and those of each split so
+// far that it came before.
+fn Tally.share_adults(edit self, emergence: Step, staying: Count) {
   claim @count == old @count and @split_off.size == (old @split_off).size
   claim every at, new_tray in @split_off { new_tray.id == (old @split_off)[at].id }
 
+  Departure { day, count, .. } = emergence.departure
   var adults = Emerged.units(count * 1_000_000)
-  var sharing = staying + @split_off.sum(tray => if day < tray.day { tray.count } else { 0 })
-  for edit tray in @split_off {
-    if tray.day <= day { continue }
+  var sharing = staying + @split_off.sum(tray => {
+    if emergence.is_before_split(tray.split) { tray.split.departure.count } else { 0 }
+  })
 
-    taken = share_of(adults, tray.count, sharing)
-    tray.history.diary.lose(0, tray.count)
+  for edit tray in @split_off {
+    if not emergence.is_before_split(tray.split) { continue }
+
+    insects = tray.split.departure.count
+    taken = share_of(adults, insects, sharing)
+
+    // Its diary is still for all the insects before the split, but these adults are its own share.
+    tray.history.diary.narrow_to(insects)
     tray.history.add_adults(taken, day)
     adults -= taken
-    sharing -= tray.count
+    sharing -= insects
   }
 
   @history.add_adults(adults, day)
 }
 
-// A tray's entries go by day, and then as they were recorded. But a split never goes before adults
-// or losses that were recorded earlier, or dating it in the past would change the forecast.
-fn in_order(recorded: [Departure]) -> List<Departure> {
-  claim result.sum(departure => departure.count) == recorded.sum(departure => departure.count)
-  claim every departure in result { recorded.has(departure) }
-  claim if recorded.last() is some(split) and split.way is :split(_) { result.last() == split }
+// ## The order of a tray's entries
 
-  var ordered = List<Departure>()
-  for next in recorded {
-    if next.way is not :split(_) { insert_by_day(edit ordered, next) } else { ordered.push(next) }
+// The order decides how many insects a tray has at each step, and so how large each share is. A
+// split goes after the entries that came before it, as far as one order can suit every split.
+fn in_order(recorded: [Departure]) -> List<Step> {
+  claim result.sum(step => step.departure.count) == recorded.sum(departure => departure.count)
+  claim every step in result { recorded.has(step.departure) }
+  claim if recorded.last() is some(split) and split.way is :split(_) {
+    result.last()?.departure == split
   }
 
-  ordered
+  var steps = List<Step>()
+  for number, departure in recorded {
+    invariant every step in steps { step.number < number }
+    invariant if recorded[..number].last() is some(split) and split.way is :split(_) {
+      steps.last()?.departure == split
+    }
+
+    insert(edit steps, Step { departure, number })
+  }
+
+  steps
 }
 
-// Puts an entry after all those that aren't dated later. Splits that follow each other can go in
-// any order, so those of a later day that are just before it make way.
-fn insert_by_day(edit ordered: List<Departure>, next: Departure) {
-  claim ordered.sum(departure => departure.count)
-    == (old ordered).sum(departure => departure.count) + next.count
-  claim every departure in ordered { departure == next or (old ordered).has(departure) }
-
-  at = (ordered.find_last_where(earlier => earlier.day <= next.day) else -1) + 1
-  first_split = (ordered[..at].find_last_where(earlier => earlier.way is not :split(_)) else -1) + 1
-  ordered.insert(at, next)
-  ordered[first_split..at + 1].sort_by(departure => departure.day > next.day)
+// Whether a step has to stay ahead of one that was recorded later.
+fn Step.stays_ahead_of(self, next: Step) -> Bool {
+  match (@is_split(), next.is_split()) {
+    (false, true) => @is_before_split(next)
+    (true, false) => not next.is_before_split(self)
+    (false, false) => @departure.day <= next.departure.day
+    (true, true) => true
+  }
 }
+
+// Puts the latest record just behind the last step that has to stay ahead of it.
+fn insert(edit steps: List<Step>, next: Step) {
+  claim steps.sum(step => step.departure.count)
+    == (old steps).sum(step => step.departure.count) + next.departure.count
+  claim every step in steps { step == next or (old steps).has(step) }
+  claim if next.is_split() and every step in old steps { step.number < next.number } {
+    steps == old steps + [next]
+  }
+
+  behind = steps.split_off(after_last(steps, step => step.stays_ahead_of(next)))
+  if next.is_split() { steps.push(next) } else { overtake_splits(edit steps, next) }
+
+  steps.append(behind)
+}
+
+// Adds an emergence or a loss at the end, but ahead of those of the last splits that it came
+// before. Splits that follow each other can go in any order.
+fn overtake_splits(edit steps: List<Step>, next: Step) {
+  claim steps.sum(step => step.departure.count)
+    == (old steps).sum(step => step.departure.count) + next.departure.count
+  claim every step in steps { step == next or (old steps).has(step) }
+
+  splits = steps.split_off(after_last(steps, step => not step.is_split()))
+  steps.append(splits.filter(split => not next.is_before_split(split)))
+  steps.push(next)
+  steps.append(splits.filter(split => next.is_before_split(split)))
+}
+
+// Returns the position after the last step that matches, or 0 if none does.
+inline fn after_last(steps: [Step], matches: fn(Step) -> Bool) -> Size {
+  (steps.find_last_where(step => matches(step)) else -1) + 1
+}
+
+// ## Histories
 
 fn History.add_adults(edit self, adults: Emerged, day: Date) {
   @emerged += adults
@@ -212,13 +281,19 @@ fn History.add_adults(edit self, adults: Emerged, day: Date) {
   @diary.days[@diary.days.size - 1].1 += adults
 }
 
-// Notes insects that have left a tray of `count` for good, after taking its share from any splits.
+// Notes insects that have left a tray of `count` for good.
 fn Diary.lose(edit self, gone: Count, count: Count) {
+  @narrow_to(count)
+  @count -= gone
+}
+
+// Makes it the diary of just `count` insects, if splits have taken the others.
+fn Diary.narrow_to(edit self, count: Count) {
   if count < @count {
     @days = @days.map(((day, adults)) => (day, share_of(adults, count, @count)))
   }
 
-  @count = count - gone
+  @count = count
 }
 
 // Returns the share that goes with `taken` of a tray's `count` developing insects.

@@ -34,13 +34,13 @@ proof fn split_goes_last(recorded: [Departure]) {
   spec earlier = recorded[..recorded.size - 1]
   prove every n in 0..recorded.size {
     if in_order.given(recorded).reaches(n) and in_order.given(earlier).reaches(n) {
-      identical(in_order.given(recorded).after(n).ordered, in_order.given(earlier).after(n).ordered)
+      identical(in_order.given(recorded).after(n).steps, in_order.given(earlier).after(n).steps)
     }
   }
 }
 
-proof fn last_step(start: Tally, ordered: [Departure]) {
-  require ordered.last() is some(split) and split.way is :split(_)
+proof fn last_step(start: Tally, ordered: [Step]) {
+  require ordered.last() is some(split) and split.departure.way is :split(_)
 
   claim if start.after_all(ordered) returns after
       and start.after_all(ordered[..ordered.size - 1]) returns before {
