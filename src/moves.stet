@@ -30,6 +30,9 @@ pub fn TrayForecast.is_movable(self) -> Bool {
   not @brood.has_begun_to_emerge and not @brood.is_overdue
 }
 
+// A tray and an incubator, by their positions, and the day that it would be due there.
+pub data Choice { tray: Size, incubator: Size, day: Int }
+
 // Takes insects from the tray at position `from` to the incubator at position `to`, where they
 // should be due on `day`.
 pub data Move {
@@ -41,6 +44,8 @@ pub data Move {
   helping: Count = 0,  // These insects give the moths of its helps.
   extra: Count = 0,    // These go too, in case some are moved again for the breeders.
 }
+
+pub fn Move.choice(self) -> Choice { Choice { tray: @from, incubator: @to, day: @day } }
 
 pub fn Move.count(self) -> Int { @helping + @extra }
 
@@ -75,9 +80,11 @@ pub type Moves {
   pub readonly unmoved: List<Count>,
   pub readonly arrivals: List<Size>,
   kept: List<Size>,  // These places in each incubator are for the breeders' later moves.
+  positions: Map<Choice, Size> = Map(),  // These are in the list, which has each choice once.
 }
   claim @arrivals.size == @incubators.size and @kept.size == @incubators.size
   claim @unmoved.size == @trays.size
+  claim every choice, at in @positions { at < @list.size and @list[at].from == choice.tray }
   claim every at in 0..@incubators.size { @arrivals[at] == @list.count(move => move.to == at) }
 
   // Every move is to a temperature within the keeper's limits.
@@ -215,22 +222,36 @@ pub fn Moves.crop_if_moved(self, from: Size, to: Size, window: Window) -> Crop {
   Crop(@spread_if_moved(from, to), @trays[from].chance(), 0, window)
 }
 
-// Lists a move that takes no insects yet, and returns its position. It's none if it isn't safe.
-pub fn Moves.add(edit self, from: Size, to: Size) -> Size? {
+pub fn Moves.position_of(self, choice: Choice) -> Size? { @positions.get(choice) }
+
+pub fn Moves.has(self, choice: Choice) -> Bool { @positions.has(choice) }
+
+// More insects can join a move that's listed, without another place.
+pub fn Moves.has_room_for(self, choice: Choice) -> Bool {
+  @can_go_to(choice.incubator) or @has(choice)
+}
+
+// Returns the position of a choice's move. If that's new, it's listed with no insects yet, and
+// it's none if it isn't safe.
+pub fn Moves.add(edit self, choice: Choice) -> Size? {
   claim @has_same_lab(old self) and @unmoved == old @unmoved
   claim every day: Int { @moths_on(day) == (old self).moths_on(day) }
+  claim @list.size >= (old @list).size and @list[..(old @list).size] == old @list
   claim if result is some(at) {
-    at == (old @list).size
-      and @list.size == at + 1
-      and @list[..at] == old @list
-      and @list[at].from == from
+    at < @list.size
+      and @list[at].from == choice.tray
+      and @list.size == max((old @list).size, at + 1)
   } else {
     @list == old @list
   }
 
+  if @position_of(choice) is some(at) { return at }
+
+  (from, to) = (choice.tray, choice.incubator)
   if not @can_go_to(to) { return none }
 
   move = Move { from, to, day: try @day_if_moved(from, to), spread: @spread_if_moved(from, to) }
+  @positions[choice] = @list.size
   @arrivals[to] += 1
   @list.push(move)
   @list.size - 1

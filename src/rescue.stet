@@ -9,16 +9,13 @@ import ./development { Celsius, DegreeDays }
 import ./eggs { Rearing }
 import ./forecast { Brood }
 import ./lab { Demand, Lab, Source }
-import ./moves { Move, Moves }
+import ./moves { Choice, Move, Moves }
 import ./net_gain
 import ./outlook { Outlook }
 import ./remainder { Remainder }
 import ./rivals { Rivals }
 import ./shortage { Alike, Shortage }
 import ./survival { Chance }
-
-// A tray and an incubator, by their positions, and the day that it would be due there.
-data Choice { tray: Size, incubator: Size, day: Int }
 
 pub type Rescue {
   pub readonly moves: Moves,
@@ -40,16 +37,11 @@ pub type Rescue {
   // The incubators that have fewer places than later moves for the breeders might take.
   crowded: Set<Size> = Set(),
 
-  listed_at: Map<Choice, Size> = Map(),
-
   // The needs that are too late for eggs, which would take moved moths from those after them.
   late: Rivals = Rivals([]),
 }
   claim @lots.size == @moves.trays.size
   claim every demand in @held { demand.purpose is :held(_) }
-  claim every choice, at in @listed_at {
-    at < @moves.list.size and @moves.list[at].from == choice.tray
-  }
 
 // Whether `lots` gives the positions in the supply of each tray's days, and of no others.
 spec fn are_lots_in(lots: [List<Size>], supply: [Source]) -> Bool {
@@ -319,7 +311,7 @@ fn Rescue.help_by_exchange(edit self, edit shared_out: Allocation, need: Size) {
   // If one lot can't be freed, nor can the others of its day.
   var tied_days = Set<Int>()
   for choice in @best_first(shared_out, need, tray => @moves.moths_left_in(tray)) {
-    if not @has_room_for(choice) { continue }
+    if not @moves.has_room_for(choice) { continue }
 
     count = @crop_of(choice, need).fewest_for(@outlook.lacking[need])
     @free(edit shared_out, choice.tray, count, edit tied_days)
@@ -392,7 +384,7 @@ fn Rescue.begin_move(
     return none
   }
 
-  at = try @listed(choice)
+  at = try @moves.add(choice)
   @moves.add_extra(at, extra)
   @withdraw_moved(edit shared_out, choice.tray)
   at
@@ -422,9 +414,9 @@ fn Rescue.send(edit self, edit shared_out: Allocation, at: Size, need: Size) {
   claim @leaves_enough(shared_out) and @follows(old self)
   claim shared_out.has_same_promises(old shared_out)
 
-  Move { from, to, day, .. } = @moves.list[at]
-  given = @crop_of(Choice { tray: from, incubator: to, day }, need)
-  spare = @spare_insects(shared_out, from)
+  choice = @moves.list[at].choice()
+  given = @crop_of(choice, need)
+  spare = @spare_insects(shared_out, choice.tray)
   moths = @late.moths_needed(@outlook, need, given, spare)
   if moths == 0 { return }
 
@@ -432,7 +424,7 @@ fn Rescue.send(edit self, edit shared_out: Allocation, at: Size, need: Size) {
   proof crop.more_give_no_fewer(given, spare, count - 1)
   helps = @late.share(edit @outlook, need, given.lots(count))
   @moves.add_helps(at, count, helps)
-  @withdraw_moved(edit shared_out, from)
+  @withdraw_moved(edit shared_out, choice.tray)
 }
 
 fn Rescue.crop_of(self, choice: Choice, need: Size) -> Crop {
@@ -442,29 +434,10 @@ fn Rescue.crop_of(self, choice: Choice, need: Size) -> Crop {
 // Returns how many more insects a choice's move has to take, to cover those that might be moved
 // again for the breeders.
 fn Rescue.extra_for(self, choice: Choice) -> Size {
-  if @listed_at.get(choice) is some(at) and @moves.list[at].extra > 0 { return 0 }
+  if @moves.position_of(choice) is some(at) and @moves.list[at].extra > 0 { return 0 }
 
   tray = @moves.trays[choice.tray]
   @shortage.extra(tray.chance(), tray.brood.heat, @moves.incubators[choice.incubator].celsius)
-}
-
-// Returns the position of a choice's move, which it lists if that's new. It's none if there's no
-// room.
-fn Rescue.listed(edit self, choice: Choice) -> Size? {
-  claim @follows(old self) and @moves.unmoved == old @moves.unmoved
-  claim if result is some(at) {
-    at < @moves.list.size and @moves.list[at].from == choice.tray
-  }
-
-  if @listed_at.get(choice) is some(at) { return at }
-
-  at = try @moves.add(choice.tray, choice.incubator)
-  @listed_at[choice] = at
-  at
-}
-
-fn Rescue.has_room_for(self, choice: Choice) -> Bool {
-  @moves.can_go_to(choice.incubator) or @listed_at.has(choice)
 }
 
 // Returns the choices that are due in a need's window. It prefers a tray that no experiment could
@@ -489,7 +462,7 @@ fn Rescue.best_first(
       if day > window.last { break }
 
       choice = Choice { tray, incubator, day }
-      if @has_room_for(choice) and most_from(tray) > 0 { choices.push(choice) }
+      if @moves.has_room_for(choice) and most_from(tray) > 0 { choices.push(choice) }
     }
   }
 
@@ -499,7 +472,7 @@ fn Rescue.best_first(
     twentieths = @moves.timing.twentieths_in(window, @moves.growth, tray.brood.heat, celsius)
     (
       @suits_experiment[choice.tray],
-      not @listed_at.has(choice),
+      not @moves.has(choice),
       -min(@spare_moths(shared_out, choice.tray) * twentieths / 20, lacking),
       -min(most_from(choice.tray) * twentieths / 20, lacking),
       -twentieths,

@@ -46,10 +46,8 @@ fn Rescue.steer_by_day(edit self, edit shared_out: Allocation, first: Size) {
 
   // A move for the breeders has no extra insects, so its other moths are only safe to promise if no
   // later plan might move them again.
-  for at, Move { from, to, day, .. } in @moves.list {
-    if @extra_for(Choice { tray: from, incubator: to, day }) == 0 {
-      search.note(at, @moves.list[at])
-    }
+  for at, move in @moves.list {
+    if @extra_for(move.choice()) == 0 { search.note(at, move) }
   }
 
   for booking in first..shared_out.needs.size {
@@ -154,7 +152,7 @@ fn Rescue.steer(edit self, edit shared_out: Allocation, choice: Choice, booking:
     if not @make_room(edit shared_out, choice.tray, trade, count) { return none }
   }
 
-  at = @listed(choice) else panic("there was room for it")
+  at = @moves.add(choice) else panic("there was room for it")
   @moves.add_extra(at, trade.extra)
   @promise(at, count, booking)
   @withdraw_moved(edit shared_out, choice.tray)
@@ -275,7 +273,7 @@ fn Surplus.of(move: Move, chance: Chance) -> Surplus {
 
 fn Rescue.surplus_of(self, choice: Choice) -> Surplus {
   chance = @moves.trays[choice.tray].chance()
-  if @listed_at.get(choice) is some(at) { return Surplus.of(@moves.list[at], chance) }
+  if @moves.position_of(choice) is some(at) { return Surplus.of(@moves.list[at], chance) }
 
   Surplus { given: Crop.whole(@moves.spread_if_moved(choice.tray, choice.incubator), chance) }
 }
@@ -286,7 +284,7 @@ fn Rescue.surplus_of(self, choice: Choice) -> Surplus {
 // else the first with room.
 fn Rescue.choice_among(self, tray: Size, incubators: [Size]) -> Choice? {
   day = try @moves.day_if_moved(tray, incubators[0])
-  listed = incubators.first_where(incubator => @listed_at.has(Choice { tray, incubator, day }))
+  listed = incubators.first_where(incubator => @moves.has(Choice { tray, incubator, day }))
   Choice {
     tray,
     incubator: try (listed else incubators.first_where(incubator => @moves.can_go_to(incubator))),
@@ -341,7 +339,7 @@ fn Rescue.options(self, groups: [List<Size>], donors: [Donor], booking: Size) ->
         -min(moths * (there - twentieths) / 20, lacking),
         @suits_experiment[tray],
         twentieths - there,
-        not @listed_at.has(choice),
+        not @moves.has(choice),
         (choice.day - window.middle()).abs(),
         (celsius.units - @moves.trays[tray].brood.celsius.units).abs(),
       )
