@@ -2,7 +2,8 @@
 // with and without them.
 import ./allocation { Lot }
 import ./lab { Adults, Booking, Demand, Lab }
-import ./planner { Draft, Reserve, make_plan, move_for_breeders }
+import ./planner { Draft, make_plan, move_for_breeders }
+import ./reserve { Reserve, share_out }
 
 // Divides the adults that emerged in one tray on one day. The `reserved` ones are needed as
 // breeders, or to keep as many held for short weeks.
@@ -84,5 +85,5 @@ fn reservation_of(flown: Adults, reserve: Reserve, moved: Draft) -> Reservation 
 
 // Returns how many of these moths the demands would be given in all.
 fn count_served(lots: [Lot], demands: [Demand]) -> Int {
-  planner.share_out(lots, demands).stocks.sum(stock => stock.lot.moths - stock.spare)
+  share_out(lots, demands).stocks.sum(stock => stock.lot.moths - stock.spare)
 }

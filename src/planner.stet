@@ -6,6 +6,7 @@ import ./moves { Moves }
 import ./rescue { Rescue }
 import ./schedule { Schedule }
 import ./shares { Share }
+import ./reserve { Reserve, needs_of }
 
 // How one demand is to be met.
 pub data Provision {
@@ -169,38 +170,6 @@ pub fn Plan.eggs_by_day(self) -> Map<Int, Int> {
 }
 
 // ## Breeders
-
-// The lab's moths, each week's demand, and what it would get if no experiment were booked.
-pub type Reserve {
-  pub readonly supply: List<Source>,
-  pub readonly weeks: List<Demand>,
-  pub readonly shared_out: Allocation,
-}
-  claim @shared_out.needs == needs_of(@weeks) and @shared_out.is_of(lab.lots_of(@supply))
-
-spec fn needs_of(demands: [Demand]) -> [Need] { demands.map(demand => demand.need) }
-
-pub spec fn Reserve.is_for(self, state: Lab) -> Bool {
-  lab.has_no_repeats(@supply) and every source in @supply { state.has_source(source) }
-}
-
-pub fn Reserve.new(state: Lab) -> Reserve {
-  claim result.is_for(state)
-  claim result.supply == state.supply() and result.weeks == state.breeder_demands(state.supply())
-
-  supply = state.supply()
-  weeks = state.breeder_demands(supply)
-  Reserve { shared_out: share_out(lab.lots_of(supply), weeks), supply, weeks }
-}
-
-pub fn share_out(lots: [Lot], demands: [Demand]) -> Allocation {
-  claim result.needs == needs_of(demands) and result.is_of(lots)
-
-  var shared_out = Allocation(lots)
-  for demand in demands { shared_out.add(demand.need) }
-
-  shared_out
-}
 
 // The moths that have been shared out so far, and the moves that have been chosen.
 pub data Draft { shared_out: Allocation, rescuer: Rescue }

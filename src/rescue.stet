@@ -15,7 +15,8 @@ import ./outlook { Outlook }
 import ./remainder { Remainder }
 import ./rivals { Rivals }
 import ./shortage { Alike, Shortage }
-import ./survival { Chance }
+import ./surplus { Surplus }
+import ./survival
 
 pub type Rescue {
   pub readonly moves: Moves,

@@ -112,7 +112,7 @@ fn Rescue.steer_trays(edit self, edit shared_out: Allocation, edit search: Searc
 // Returns false if so many insects are sure to be no use. In a large lab that goes for most
 // choices, and this is much quicker than `steer`.
 fn Rescue.may_help(edit self, choice: Choice, most: Size, booking: Size) -> Bool {
-  (window, moved) = (@outlook.shared_out.needs[booking].window, @surplus_of(choice))
+  (window, moved) = (@outlook.shared_out.needs[booking].window, Surplus.of_choice(@moves, choice))
   if window.has(choice.day) { return moved.moths_in(window, most) > 0 }
 
   @late.left_for(@outlook, booking, moved.lots(most)) > 0
@@ -139,7 +139,7 @@ fn Rescue.steer(edit self, edit shared_out: Allocation, choice: Choice, booking:
     booking,
     stay: @remainder(shared_out, choice.tray, giver),
     spare: @spare_insects(shared_out, choice.tray),
-    moved: @surplus_of(choice),
+    moved: Surplus.of_choice(@moves, choice),
     extra: @extra_for(choice),
   }
 
@@ -243,39 +243,6 @@ fn Rescue.promise(edit self, at: Size, count: Size, booking: Size) {
   lots = Surplus.of(move, chance).lots(count)
   helps = @late.share_by_age(edit @outlook, booking, lots)
   @moves.pool_helps(at, count, helps)
-}
-
-// The insects that a move has for its helps, and the moths that it has promised from them.
-data Surplus { given: Crop, helping: Size = 0, promised: List<Lot> = [] }
-
-// Returns its other moths, if it took more insects.
-fn Surplus.lots(self, more: Size) -> List<Lot> { @given.lots_beyond(@helping + more, @promised) }
-
-fn Surplus.moths_in(self, window: Window, more: Size) -> Size {
-  @lots(more).sum(lot => if window.has(lot.day) { lot.moths } else { 0 })
-}
-
-fn Surplus.of(move: Move, chance: Chance) -> Surplus {
-  claim result.helping == move.helping
-  claim result.given.spread == move.spread
-    and result.given.chance == chance
-    and result.given.begins == 0
-  claim every day: Int {
-    allocation.moths_in(result.promised, day) == rivals.moths_on(move.helps, day)
-  }
-
-  Surplus {
-    given: Crop.whole(move.spread, chance),
-    helping: move.helping,
-    promised: outlook.one_for_each_day(move.lots()),
-  }
-}
-
-fn Rescue.surplus_of(self, choice: Choice) -> Surplus {
-  chance = @moves.trays[choice.tray].chance()
-  if @moves.position_of(choice) is some(at) { return Surplus.of(@moves.list[at], chance) }
-
-  Surplus { given: Crop.whole(@moves.spread_if_moved(choice.tray, choice.incubator), chance) }
 }
 
 // ## What to try first
