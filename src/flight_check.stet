@@ -76,7 +76,7 @@ fn reservation_of(flown: Adults, reserve: Reserve, moved: Draft) -> Reservation 
   }) else return Reservation { reserved: 0, spare: 0 }
 
   var lots = moved.shared_out.stocks.map(stock => stock.remaining())
-  demands = reserve.weeks + moved.rescuer.held
+  demands = reserve.weeks + moved.rescuer.hold.demands
   with_them = count_served(lots, demands)
   lots[at].moths = 0
   reserved = with_them - count_served(lots, demands)

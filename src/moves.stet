@@ -194,6 +194,13 @@ pub fn Moves.can_go_to(self, at: Size) -> Bool {
   @limits.allow(@incubators[at].celsius) and @room_in(at) > 0
 }
 
+// Returns the incubators that are within the limits, and had room before any move was listed.
+pub fn Moves.open_incubators(self) -> List<Size> {
+  List<Size>.filled_by(@incubators.size, at => at).filter(at => {
+    @limits.allow(@incubators[at].celsius) and @incubators[at].trays < @incubators[at].capacity
+  })
+}
+
 // Keeps up to so many places in these incubators, in the last ones first. Returns false if they
 // have too few.
 pub fn Moves.keep_places(edit self, incubators: [Size], places: Size) -> Bool {

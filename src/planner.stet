@@ -112,10 +112,10 @@ pub fn make_plan(state: Lab) -> Plan {
   (reserved, experiments) = (Reserve(state), state.experiment_demands())
   Draft { shared_out, rescuer } = allocate(state, reserved, experiments)
 
-  demands = reserved.weeks + rescuer.held + experiments
+  demands = reserved.weeks + rescuer.hold.demands + experiments
   var planned =
     Schedule(demands, rescuer.outlook, state.rearing(), rescuer.would_lose_moths(shared_out))
-  planned.allow_for(rescuer.shortage, state.colony.rearing_celsius)
+  planned.allow_for(rescuer.hold.shortage, state.colony.rearing_celsius)
 
   assigned = shares.by_need(shared_out, reserved.supply)
   provisions = List.filled_by(demands.size, at => Provision {
@@ -224,18 +224,21 @@ fn allocate(state: Lab, reserved: Reserve, experiments: [Demand]) -> Draft {
   proved require reserved.is_for(state)
 
   // No experiment costs any week a breeder.
-  claim result.is_for(reserved, result.rescuer.held + experiments)
+  claim result.is_for(reserved, result.rescuer.hold.demands + experiments)
   claim result.rescuer.is_outlook_of(result.shared_out)
   claim result.rescuer.is_for(state, reserved.supply)
 
   var draft = move_for_breeders(state, reserved, experiments)
-  others = draft.rescuer.held + experiments
+  others = draft.rescuer.hold.demands + experiments
   for at, demand in others {
     invariant draft.is_for(reserved, others[..at])
 
     draft.shared_out.add(demand.need)
   }
 
-  draft.rescuer.help_the_late(edit draft.shared_out, reserved.weeks.size + draft.rescuer.held.size)
+  draft.rescuer.help_the_late(
+    edit draft.shared_out,
+    reserved.weeks.size + draft.rescuer.hold.demands.size,
+  )
   draft
 }

@@ -8,41 +8,35 @@ import ./crop { Crop }
 import ./development { Celsius, DegreeDays }
 import ./eggs { Rearing }
 import ./forecast { Brood }
+import ./hold { Hold }
 import ./lab { Demand, Lab, Source }
 import ./moves { Choice, Move, Moves }
 import ./net_gain
 import ./outlook { Outlook }
 import ./remainder { Remainder }
 import ./rivals { Rivals }
-import ./shortage { Alike, Shortage }
 import ./surplus { Surplus }
 import ./survival
 
 pub type Rescue {
   pub readonly moves: Moves,
   pub readonly outlook: Outlook = Outlook([], []),
-  pub readonly shortage: Shortage,
-  pub readonly held: List<Demand> = [],
+  pub readonly hold: Hold,
   rearing: Rearing,
 
   // These are by the position of their tray. It has a lot for each day that it's due to give some.
   lots: List<List<Size>>,
   suits_experiment: List<Bool>,
-  slack: List<Size>,
 
   // The trays that can be moved, most developed first, and the incubators that began with room.
   soonest_first: List<Size>,
   open_incubators: List<Size>,
   warmest_incubator: Size?,
 
-  // The incubators that have fewer places than later moves for the breeders might take.
-  crowded: Set<Size> = Set(),
-
   // The needs that are too late for eggs, which would take moved moths from those after them.
   late: Rivals = Rivals([]),
 }
   claim @lots.size == @moves.trays.size
-  claim every demand in @held { demand.purpose is :held(_) }
 
 // Whether `lots` gives the positions in the supply of each tray's days, and of no others.
 spec fn are_lots_in(lots: [List<Size>], supply: [Source]) -> Bool {
@@ -63,7 +57,7 @@ pub spec fn Rescue.is_for(self, state: Lab, supply: [Source]) -> Bool {
 }
 
 pub spec fn Rescue.has_same_lab(self, other: Rescue) -> Bool {
-  @moves.has_same_lab(other.moves) and @lots == other.lots and @held == other.held
+  @moves.has_same_lab(other.moves) and @lots == other.lots and @hold.demands == other.hold.demands
 }
 
 // Whether its outlook has just the moths that are assigned, and those that its moves promise.
@@ -97,7 +91,7 @@ spec fn Rescue.leaves_enough_of(self, shared_out: Allocation, tray: Size, lot: S
 pub fn Rescue.new(state: Lab, supply: [Source], rearing: Rearing) -> Rescue {
   proved require lab.has_no_repeats(supply) and every source in supply { state.has_source(source) }
 
-  claim result.is_for(state, supply) and result.held.is_empty()
+  claim result.is_for(state, supply) and result.hold.demands.is_empty()
   claim every tray, its_lots in result.lots {
     every at in its_lots {
       supply[at].lot.moths == result.moves.moths_left_on(tray, supply[at].lot.day)
@@ -116,17 +110,14 @@ pub fn Rescue.new(state: Lab, supply: [Source], rearing: Rearing) -> Rescue {
     .filled_by(state.broods.size, tray => tray)
     .filter(tray => none_yet.trays[tray].is_movable())
     .sorted_by(tray => -state.broods[tray].heat.units)
-  open_incubators = List<Size>
-    .filled_by(state.incubators.size, incubator => incubator)
-    .filter(incubator => none_yet.can_go_to(incubator))
+  open_incubators = none_yet.open_incubators()
 
   Rescue {
     moves: none_yet,
-    shortage: Shortage(state, []),
+    hold: Hold.nothing(state),
     rearing,
     lots,
     suits_experiment: List.filled(state.broods.size, false),
-    slack: List.filled(state.broods.size, 0),
     soonest_first,
     open_incubators,
     warmest_incubator: open_incubators.max_by(
@@ -194,62 +185,15 @@ pub fn Rescue.hold_back(edit self, state: Lab, weeks: [Demand]) {
     }
   }
 
-  @shortage = Shortage(state, lacking)
-  @slack =
-    @moves.trays.map(tray => @shortage.slack(tray.chance(), tray.brood.heat, tray.brood.celsius))
-
-  // Trays that develop alike count as one, so that splitting one doesn't hold back more.
-  var alike = Map<(DegreeDays, Celsius), Alike>()
-  for at, tray in @moves.trays {
-    if not tray.is_movable() { continue }
-
-    edit trays = alike.get_or_insert((tray.brood.heat, tray.brood.celsius), Alike {})
-    trays.count += 1
-    trays.moths += @moves.moths_left_in(at)
-    trays.lots.append(tray.crop().lots(@moves.unmoved[at]))
-  }
-
-  for move in @moves.list {
-    tray = @moves.trays[move.from]
-    moved = survival.survivors(move.count(), tray.chance())
-    edit trays =
-      alike.get_or_insert((tray.brood.heat, @moves.incubators[move.to].celsius), Alike {})
-    trays.count += 1
-    trays.moths += moved
-
-    // A spread move's other moths aren't counted on yet, so none of those have to be held.
-    trays.lots.append(
-      if state.timing.is_spread() { move.lots() } else { [Lot { day: move.day, moths: moved }] }
-    )
-  }
-
-  for celsius, incubators in @open_incubators.group_by(
-    incubator => @moves.incubators[incubator].celsius
-  ) {
-    has_enough = @moves.keep_places(incubators, @shortage.places_at(celsius, alike))
-    if not has_enough { @crowded.extend(incubators) }
-  }
+  @hold = hold.hold_back(state, lacking, edit @moves)
 
   // A booking can't even join a move for the breeders there, which would take its place for longer.
-  @open_incubators.retain(incubator => not @crowded.has(incubator))
-
-  var by_day = Map<Int, Int>()
-  for (heat, celsius), trays in alike {
-    for Lot { day, moths } in @shortage.held_lots(heat, celsius, trays) {
-      if moths > 0 { by_day.get_or_insert(day, 0) += moths }
-    }
-  }
-
-  @held = by_day.map((day, moths) => Demand {
-    purpose: :held(day),
-    wanted: moths,
-    need: Need { window: Window { first: day, last: day }, moths },
-  })
+  @open_incubators.retain(incubator => not @hold.crowded.has(incubator))
 }
 
 // Returns whether its moves take a place that the breeders might need later, and the other's don't.
 pub fn Rescue.crowds_more_than(self, other: Rescue) -> Bool {
-  @crowded.any(incubator => @moves.arrivals[incubator] > other.moves.arrivals[incubator])
+  @hold.crowded.any(incubator => @moves.arrivals[incubator] > other.moves.arrivals[incubator])
 }
 
 // Returns whether a need that's waiting for its eggs would take moths that were moved for another.
@@ -373,7 +317,7 @@ fn Rescue.begin_move(
   claim @leaves_enough(shared_out) and @follows(old self)
   claim shared_out.has_same_promises(old shared_out)
 
-  extra = @extra_for(choice)
+  extra = @hold.extra_for(@moves, choice)
   spare = @spare_insects(shared_out, choice.tray)
   if spare <= extra { return none }
 
@@ -381,7 +325,7 @@ fn Rescue.begin_move(
   moths = given.moths(spare - extra)
   is_part = is_week and moths < @outlook.lacking[need]
   if moths == 0
-      or (is_part and not @shortage.covers(given.fewest_for(moths), given.chance, moths)) {
+      or (is_part and not @hold.shortage.covers(given.fewest_for(moths), given.chance, moths)) {
     return none
   }
 
@@ -430,15 +374,6 @@ fn Rescue.send(edit self, edit shared_out: Allocation, at: Size, need: Size) {
 
 fn Rescue.crop_of(self, choice: Choice, need: Size) -> Crop {
   @moves.crop_if_moved(choice.tray, choice.incubator, @outlook.shared_out.needs[need].window)
-}
-
-// Returns how many more insects a choice's move has to take, to cover those that might be moved
-// again for the breeders.
-fn Rescue.extra_for(self, choice: Choice) -> Size {
-  if @moves.position_of(choice) is some(at) and @moves.list[at].extra > 0 { return 0 }
-
-  tray = @moves.trays[choice.tray]
-  @shortage.extra(tray.chance(), tray.brood.heat, @moves.incubators[choice.incubator].celsius)
 }
 
 // Returns the choices that are due in a need's window. It prefers a tray that no experiment could
@@ -529,5 +464,5 @@ fn Rescue.spare_insects(self, shared_out: Allocation, tray: Size, giver: Size? =
     staying = max(staying, crop.insects_for(moths, expected.chance, twentieths))
   }
 
-  max(@moves.unmoved[tray] - staying - @slack[tray], 0)
+  max(@moves.unmoved[tray] - staying - @hold.slack[tray], 0)
 }

@@ -105,6 +105,12 @@ fn Shortage.due_days(
 // on.
 pub data Alike { count: Size = 0, moths: Size = 0, lots: List<Lot> = [] }
 
+pub fn Alike.add(edit self, moths: Size, take lots: List<Lot>) {
+  @count += 1
+  @moths += moths
+  @lots.append(lots)
+}
+
 // Returns the moths that each of their days would lose, if the most were taken.
 pub fn Shortage.held_lots(self, heat: DegreeDays, celsius: Celsius, trays: Alike) -> List<Lot> {
   taken = @may_take(heat, celsius)

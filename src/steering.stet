@@ -47,7 +47,7 @@ fn Rescue.steer_by_day(edit self, edit shared_out: Allocation, first: Size) {
   // A move for the breeders has no extra insects, so its other moths are only safe to promise if no
   // later plan might move them again.
   for at, move in @moves.list {
-    if @extra_for(move.choice()) == 0 { search.note(at, move) }
+    if @hold.extra_for(@moves, move.choice()) == 0 { search.note(at, move) }
   }
 
   for booking in first..shared_out.needs.size {
@@ -140,7 +140,7 @@ fn Rescue.steer(edit self, edit shared_out: Allocation, choice: Choice, booking:
     stay: @remainder(shared_out, choice.tray, giver),
     spare: @spare_insects(shared_out, choice.tray),
     moved: Surplus.of_choice(@moves, choice),
-    extra: @extra_for(choice),
+    extra: @hold.extra_for(@moves, choice),
   }
 
   // Others may have to take the days that the booking gives up. If that would expose a later
@@ -228,7 +228,7 @@ fn Rescue.make_room(
 fn Rescue.remainder(self, shared_out: Allocation, tray: Size, giver: Size?) -> Remainder {
   claim result.giver == giver
 
-  insects = max(@moves.unmoved[tray] - @slack[tray], 0)
+  insects = max(@moves.unmoved[tray] - @hold.slack[tray], 0)
   Remainder(shared_out, @lots[tray], @moves.trays[tray].crop(), insects, giver)
 }
 
