@@ -204,7 +204,7 @@ pub fn move_for_breeders(state: Lab, reserved: Reserve, experiments: [Demand]) -
   unbooked.help_the_breeders(spare_first: false)
   if experiments.is_empty() { return unbooked }
 
-  considerate.rescuer.consider(experiments, reserved.supply)
+  considerate.rescuer.consider(experiments)
   considerate.help_the_breeders(spare_first: true)
   considerate.rescuer.hold_back(state, reserved.weeks)
   is_as_good = every week in 0..reserved.weeks.size {
@@ -215,7 +215,7 @@ pub fn move_for_breeders(state: Lab, reserved: Reserve, experiments: [Demand]) -
     return considerate
   }
 
-  unbooked.rescuer.consider(experiments, reserved.supply)
+  unbooked.rescuer.consider(experiments)
   unbooked.rescuer.hold_back(state, reserved.weeks)
   unbooked
 }

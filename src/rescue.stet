@@ -4,6 +4,7 @@
 part steering
 
 import ./allocation { Allocation, Lot, Need, Window }
+import ./candidates { Candidates }
 import ./crop { Crop }
 import ./development { Celsius, DegreeDays }
 import ./eggs { Rearing }
@@ -26,12 +27,7 @@ pub type Rescue {
 
   // These are by the position of their tray. It has a lot for each day that it's due to give some.
   lots: List<List<Size>>,
-  suits_experiment: List<Bool>,
-
-  // The trays that can be moved, most developed first, and the incubators that began with room.
-  soonest_first: List<Size>,
-  open_incubators: List<Size>,
-  warmest_incubator: Size?,
+  candidates: Candidates,
 
   // The needs that are too late for eggs, which would take moved moths from those after them.
   late: Rivals = Rivals([]),
@@ -106,31 +102,18 @@ pub fn Rescue.new(state: Lab, supply: [Source], rearing: Rearing) -> Rescue {
   }
 
   none_yet = Moves(state)
-  soonest_first = List<Size>
-    .filled_by(state.broods.size, tray => tray)
-    .filter(tray => none_yet.trays[tray].is_movable())
-    .sorted_by(tray => -state.broods[tray].heat.units)
-  open_incubators = none_yet.open_incubators()
-
   Rescue {
+    candidates: Candidates(none_yet),
     moves: none_yet,
     hold: Hold.nothing(state),
     rearing,
     lots,
-    suits_experiment: List.filled(state.broods.size, false),
-    soonest_first,
-    open_incubators,
-    warmest_incubator: open_incubators.max_by(
-      incubator => state.incubators[incubator].celsius.units
-    ),
   }
 }
 
 // From now on, a tray that an experiment could use where it is will be the last to be moved.
-pub fn Rescue.consider(edit self, experiments: [Demand], supply: [Source]) {
-  @suits_experiment = @lots.map(its_lots => its_lots.any(at => {
-    experiments.any(experiment => experiment.need.window.has(supply[at].lot.day))
-  }))
+pub fn Rescue.consider(edit self, experiments: [Demand]) {
+  @candidates = @candidates.sparing(experiments, @moves)
 }
 
 // Looks for moves for each need, from the position `first` on, that new eggs would be too late for.
@@ -149,7 +132,8 @@ pub fn Rescue.help_the_late(edit self, edit shared_out: Allocation, first: Size)
   @look_ahead(shared_out)
   if @moves.timing.is_spread() { return @steer_by_day(edit shared_out, first) }
 
-  @soonest_first = @soonest_first.filter(tray => @has_a_moth_to_spare(shared_out, tray))
+  spare = Set.of(@candidates.trays.filter(tray => @has_a_moth_to_spare(shared_out, tray)))
+  @candidates.retain_trays(tray => spare.has(tray))
   for late in first..shared_out.needs.size {
     if @rearing.is_too_late(shared_out.needs[late].window) {
       @help(edit shared_out, late, is_week: false)
@@ -188,7 +172,7 @@ pub fn Rescue.hold_back(edit self, state: Lab, weeks: [Demand]) {
   @hold = hold.hold_back(state, lacking, edit @moves)
 
   // A booking can't even join a move for the breeders there, which would take its place for longer.
-  @open_incubators.retain(incubator => not @hold.crowded.has(incubator))
+  @candidates = @candidates.without_incubators(@hold.crowded)
 }
 
 // Returns whether its moves take a place that the breeders might need later, and the other's don't.
@@ -236,7 +220,7 @@ fn Rescue.help(edit self, edit shared_out: Allocation, need: Size, is_week: Bool
 
     // Only the breeders can free more of a tray.
     if not is_week and not @has_a_moth_to_spare(shared_out, choice.tray) {
-      @soonest_first.retain(tray => tray != choice.tray)
+      @candidates.retain_trays(tray => tray != choice.tray)
     }
 
     if @outlook.lacking[need] == 0 { return }
@@ -300,7 +284,7 @@ fn Rescue.loosen_trays(self, edit shared_out: Allocation, first: Size) {
   }
 
   if not is_move_wanted { return }
-  for tray in @soonest_first { shared_out.even_out(@lots[tray]) }
+  for tray in @candidates.trays { shared_out.even_out(@lots[tray]) }
 }
 
 // Has a choice's move take its extra insects, and returns its position. It's none if
@@ -388,12 +372,12 @@ fn Rescue.best_first(
 ) -> List<Choice> {
   (window, lacking) = (shared_out.needs[need].window, @outlook.lacking[need])
   var choices = List<Choice>()
-  for incubator in @open_incubators {
-    too_soon = @soonest_first.partition_point(tray => {
+  for incubator in @candidates.incubators {
+    too_soon = @candidates.trays.partition_point(tray => {
       @moves.day_if_moved(tray, incubator) is some(day) and day < window.first
     })
 
-    for tray in @soonest_first[too_soon..] {
+    for tray in @candidates.trays[too_soon..] {
       day = @moves.day_if_moved(tray, incubator) else break
       if day > window.last { break }
 
@@ -407,7 +391,7 @@ fn Rescue.best_first(
     celsius = @moves.incubators[choice.incubator].celsius
     twentieths = @moves.timing.twentieths_in(window, @moves.growth, tray.brood.heat, celsius)
     (
-      @suits_experiment[choice.tray],
+      @candidates.suits_experiment[choice.tray],
       not @moves.has(choice),
       -min(@spare_moths(shared_out, choice.tray) * twentieths / 20, lacking),
       -min(most_from(choice.tray) * twentieths / 20, lacking),
@@ -432,15 +416,8 @@ fn Rescue.withdraw_moved(self, edit shared_out: Allocation, tray: Size) {
 }
 
 fn Rescue.has_a_moth_to_spare(self, shared_out: Allocation, tray: Size) -> Bool {
-  @fewest_for_a_moth(tray) is some(least) and @spare_insects(shared_out, tray) >= least
-}
-
-// Rounding leaves most trays a few spare insects. They're only worth trying if they'd give a moth
-// in the warmest incubator, where they'd be spread over the fewest days.
-fn Rescue.fewest_for_a_moth(self, tray: Size) -> Size? {
-  spread = @moves.spread_if_moved(tray, try @warmest_incubator)
-  busiest = try spread.days().map(day => spread.twentieths_on(day)).max()
-  crop.insects_for(1, @moves.trays[tray].chance(), busiest)
+  @candidates.fewest_for_a_moth(@moves, tray) is some(least)
+    and @spare_insects(shared_out, tray) >= least
 }
 
 // Returns the adults to be had from the insects that can go, once enough are left for its promises.

@@ -39,9 +39,11 @@ fn Rescue.steer_by_day(edit self, edit shared_out: Allocation, first: Size) {
   claim shared_out.serves_earlier_alike(old shared_out, first)
 
   var search = Search {
-    groups: @open_incubators.group_by(incubator => @moves.incubators[incubator].celsius).values(),
+    groups: @candidates.incubators
+      .group_by(incubator => @moves.incubators[incubator].celsius)
+      .values(),
     trays_of: @trays_by_need(shared_out),
-    spare: @soonest_first.filter_map(tray => @donor(shared_out, tray, none)),
+    spare: @candidates.trays.filter_map(tray => @donor(shared_out, tray, none)),
   }
 
   // A move for the breeders has no extra insects, so its other moths are only safe to promise if no
@@ -60,7 +62,7 @@ fn Rescue.steer_by_day(edit self, edit shared_out: Allocation, first: Size) {
 
 fn Rescue.trays_by_need(self, shared_out: Allocation) -> List<List<Size>> {
   var trays = List.filled(shared_out.needs.size, List<Size>())
-  for tray in @soonest_first {
+  for tray in @candidates.trays {
     for lot in @lots[tray] {
       for need, share in shared_out.stocks[lot].shares {
         if share > 0 and trays[need].last() != tray { trays[need].push(tray) }
@@ -272,7 +274,7 @@ data Donor { tray: Size, heat: DegreeDays, most: Size, moths: Size, twentieths: 
 // It's none if too few can leave for the tray to be worth trying.
 fn Rescue.donor(self, shared_out: Allocation, tray: Size, giver: Size?) -> Donor? {
   stay = @remainder(shared_out, tray, giver)
-  if stay.cost_of(try @fewest_for_a_moth(tray)) is none { return none }
+  if stay.cost_of(try @candidates.fewest_for_a_moth(@moves, tray)) is none { return none }
 
   Brood { heat, celsius, .. } = @moves.trays[tray].brood
   most = stay.most_to_leave()
@@ -304,7 +306,7 @@ fn Rescue.options(self, groups: [List<Size>], donors: [Donor], booking: Size) ->
       choice = @choice_among(tray, incubators) else continue
       rank = (
         -min(moths * (there - twentieths) / 20, lacking),
-        @suits_experiment[tray],
+        @candidates.suits_experiment[tray],
         twentieths - there,
         not @moves.has(choice),
         (choice.day - window.middle()).abs(),
