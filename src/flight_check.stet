@@ -1,8 +1,9 @@
 // Decides whether a flight may take some moths today, by working out what the breeders would get
 // with and without them.
 import ./allocation { Lot }
+import ./breeder_moves { AfterBreeders, move_for_breeders }
 import ./lab { Adults, Booking, Demand, Lab }
-import ./planner { Draft, make_plan, move_for_breeders }
+import ./planner { make_plan }
 import ./reserve { Reserve, share_out }
 
 // Divides the adults that emerged in one tray on one day. The `reserved` ones are needed as
@@ -23,7 +24,7 @@ pub fn objection_to_flight(state: Lab, flown: Adults) -> Objection? {
   spec chosen_later = move_for_breeders(later, Reserve(later), later.experiment_demands())
   claim if result is none {
     every week in 0..Reserve(state).weeks.size {
-      chosen_later.rescuer.moves.moths_for(week) >= chosen.rescuer.moves.moths_for(week)
+      chosen_later.draft.moves.moths_for(week) >= chosen.draft.moves.moths_for(week)
     }
   }
 
@@ -38,7 +39,7 @@ pub fn objection_to_flight(state: Lab, flown: Adults) -> Objection? {
 
   then_moved = move_for_breeders(left, after, left.experiment_demands())
   keeps_the_moves = every week in 0..before.weeks.size {
-    then_moved.rescuer.moves.moths_for(week) >= moved.rescuer.moves.moths_for(week)
+    then_moved.draft.moves.moths_for(week) >= moved.draft.moves.moths_for(week)
   }
 
   if keeps_the_moves { none } else { :moves_come_first }
@@ -70,13 +71,13 @@ fn serves_as_many(one: Reserve, other: Reserve) -> Bool {
 
 // Goes by all the adults of the flown ones' tray and day. Insects that are to be moved for one week
 // can't stand in for another's, and nor can those that are held for a later move.
-fn reservation_of(flown: Adults, reserve: Reserve, moved: Draft) -> Reservation {
+fn reservation_of(flown: Adults, reserve: Reserve, moved: AfterBreeders) -> Reservation {
   at = reserve.supply.find_where(source => {
     source.tray_id == flown.tray_id and source.lot.day == flown.day and not source.is_forecast()
   }) else return Reservation { reserved: 0, spare: 0 }
 
-  var lots = moved.shared_out.stocks.map(stock => stock.remaining())
-  demands = reserve.weeks + moved.rescuer.hold.demands
+  var lots = moved.draft.shared_out.stocks.map(stock => stock.remaining())
+  demands = reserve.weeks + moved.hold.demands
   with_them = count_served(lots, demands)
   lots[at].moths = 0
   reserved = with_them - count_served(lots, demands)

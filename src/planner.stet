@@ -1,12 +1,15 @@
 // Makes the plan. Breeders are reserved first, and experiments are served from what's left.
-import ./allocation { Allocation, Lot, Need }
+import ./allocation { Allocation }
+import ./booking_moves { move_for_bookings }
+import ./breeder_moves { AfterBreeders, move_for_breeders }
+import ./draft { Draft }
 import ./eggs { Rearing, Start }
-import ./lab { Booking, Demand, Lab, Source }
+import ./hold { Hold }
+import ./lab { Booking, Demand, Lab }
 import ./moves { Moves }
-import ./rescue { Rescue }
+import ./reserve { Reserve }
 import ./schedule { Schedule }
 import ./shares { Share }
-import ./reserve { Reserve, needs_of }
 
 // How one demand is to be met.
 pub data Provision {
@@ -110,27 +113,40 @@ pub fn make_plan(state: Lab) -> Plan {
   claim any sharing: Allocation { result.is_kept_by(sharing, state.rearing()) }
 
   (reserved, experiments) = (Reserve(state), state.experiment_demands())
-  Draft { shared_out, rescuer } = allocate(state, reserved, experiments)
+  (draft, hold) = allocate(state, reserved, experiments)
 
-  demands = reserved.weeks + rescuer.hold.demands + experiments
-  var planned =
-    Schedule(demands, rescuer.outlook, state.rearing(), rescuer.would_lose_moths(shared_out))
-  planned.allow_for(rescuer.hold.shortage, state.colony.rearing_celsius)
+  demands = reserved.weeks + hold.demands + experiments
+  var planned = Schedule(demands, draft.outlook, state.rearing(), draft.would_lose_moths())
+  planned.allow_for(hold.shortage, state.colony.rearing_celsius)
 
-  assigned = shares.by_need(shared_out, reserved.supply)
+  assigned = shares.by_need(draft.shared_out, reserved.supply)
   provisions = List.filled_by(demands.size, at => Provision {
     demand: demands[at],
     shares: assigned[at],
-    from_moves: rescuer.moves.moths_for(at),
+    from_moves: draft.moves.moths_for(at),
     starts: planned.starts[at],
     short: planned.outlook.lacking[at],
   })
 
   prove provisions.map(provision => provision.shares) == assigned
   prove provisions.map(provision => provision.starts) == planned.starts
-  plan = Plan { provisions, moves: rescuer.moves }
+  plan = Plan { provisions, moves: draft.moves }
   prove plan.is_kept_by(planned.outlook.shared_out, state.rearing())
   plan
+}
+
+// Assigns every demand its moths, and chooses the moves. The breeders have theirs first.
+fn allocate(state: Lab, reserved: Reserve, experiments: [Demand]) -> (Draft, Hold) {
+  proved require reserved.is_for(state)
+
+  // No experiment costs any week a breeder.
+  claim result.0.is_for(state, reserved, result.1.demands + experiments)
+  claim result.0.has_exact_outlook()
+
+  var AfterBreeders { draft, hold, candidates } = move_for_breeders(state, reserved, experiments)
+  draft.serve(hold.demands + experiments)
+  move_for_bookings(edit draft, reserved.weeks.size + hold.demands.size, hold, candidates)
+  (draft, hold)
 }
 
 // Whatever is booked, each week's breeders are assigned as many moths.
@@ -167,78 +183,4 @@ pub fn Plan.eggs_by_day(self) -> Map<Int, Int> {
   }
 
   by_day
-}
-
-// ## Breeders
-
-// The moths that have been shared out so far, and the moves that have been chosen.
-pub data Draft { shared_out: Allocation, rescuer: Rescue }
-
-// Whether it shares the reserve's moths among its weeks and then the others, at no cost to any
-// week.
-spec fn Draft.is_for(self, reserved: Reserve, others: [Demand]) -> Bool {
-  @shared_out.is_of(lab.lots_of(reserved.supply))
-    and @rescuer.leaves_enough(@shared_out)
-    and @shared_out.needs == needs_of(reserved.weeks + others)
-    and every week in 0..reserved.weeks.size {
-      @shared_out.promised(week) == reserved.shared_out.promised(week)
-    }
-}
-
-inline fn Draft.help_the_breeders(edit self, spare_first: Bool) {
-  @rescuer.help_the_breeders(edit @shared_out, spare_first)
-}
-
-// Chooses the breeders' moves, and what to hold back from experiments for later ones. They spare
-// the trays that experiments could use, unless some week would then get fewer moths than if nothing
-// were booked, or might lose a place.
-pub fn move_for_breeders(state: Lab, reserved: Reserve, experiments: [Demand]) -> Draft {
-  proved require reserved.is_for(state)
-
-  claim result.is_for(reserved, [])
-  claim result.rescuer.is_for(state, reserved.supply)
-
-  rescuer = Rescue(state, reserved.supply, state.rearing())
-  var unbooked = Draft { shared_out: reserved.shared_out, rescuer }
-  var considerate = copy unbooked
-  unbooked.help_the_breeders(spare_first: false)
-  if experiments.is_empty() { return unbooked }
-
-  considerate.rescuer.consider(experiments)
-  considerate.help_the_breeders(spare_first: true)
-  considerate.rescuer.hold_back(state, reserved.weeks)
-  is_as_good = every week in 0..reserved.weeks.size {
-    considerate.rescuer.moves.moths_for(week) >= unbooked.rescuer.moves.moths_for(week)
-  }
-
-  if is_as_good and not considerate.rescuer.crowds_more_than(unbooked.rescuer) {
-    return considerate
-  }
-
-  unbooked.rescuer.consider(experiments)
-  unbooked.rescuer.hold_back(state, reserved.weeks)
-  unbooked
-}
-
-fn allocate(state: Lab, reserved: Reserve, experiments: [Demand]) -> Draft {
-  proved require reserved.is_for(state)
-
-  // No experiment costs any week a breeder.
-  claim result.is_for(reserved, result.rescuer.hold.demands + experiments)
-  claim result.rescuer.is_outlook_of(result.shared_out)
-  claim result.rescuer.is_for(state, reserved.supply)
-
-  var draft = move_for_breeders(state, reserved, experiments)
-  others = draft.rescuer.hold.demands + experiments
-  for at, demand in others {
-    invariant draft.is_for(reserved, others[..at])
-
-    draft.shared_out.add(demand.need)
-  }
-
-  draft.rescuer.help_the_late(
-    edit draft.shared_out,
-    reserved.weeks.size + draft.rescuer.hold.demands.size,
-  )
-  draft
 }

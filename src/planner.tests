@@ -1,4 +1,6 @@
 import tasks
+import ./allocation { Lot }
+import ./breeder_moves { move_for_breeders }
 import ./census { Count }
 import ./colony { Ages, Colony }
 import ./development { Celsius }
@@ -611,7 +613,7 @@ test "a booking may have its own move's other days by an exchange, when a later 
 // Whether each demand's trays, moves and shortfall add up, and the moves leave it no worse off.
 fn do_moves_only_help(state: Lab) -> Bool {
   (reserved, plan) = (Reserve(state), make_plan(state))
-  var unmoved = move_for_breeders(state, reserved, state.experiment_demands()).shared_out
+  var unmoved = move_for_breeders(state, reserved, state.experiment_demands()).draft.shared_out
   for provision in plan.provisions[reserved.weeks.size..] { unmoved.add(provision.demand.need) }
 
   every at, provision in plan.provisions {
