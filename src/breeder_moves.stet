@@ -26,7 +26,7 @@ pub fn move_for_breeders(state: Lab, reserved: Reserve, experiments: [Demand]) -
     return AfterBreeders { draft, hold: Hold.nothing(state), candidates: any_tray }
   }
 
-  sparing = any_tray.sparing(experiments, start.moves)
+  sparing = any_tray.sparing(experiments, start)
   unbooked = as_if_unbooked(start, any_tray, shortage)
   considerate = with_hold(state, with_spare_insects_first(start, sparing, shortage), sparing)
   if considerate.is_as_good_as(unbooked) { return considerate }

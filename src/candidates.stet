@@ -8,8 +8,7 @@ pub type Candidates {
   pub readonly trays: List<Size>,  // These can be moved, and the most developed come first.
   pub readonly incubators: List<Size>,
 
-  // For each of the lab's trays, whether an experiment could use it where it is. Those are tried
-  // last.
+  // For each of the lab's trays, whether an experiment could use it where it is.
   pub readonly suits_experiment: List<Bool>,
 
   // This is the warmest of all that are open, whichever of those a search may try.
@@ -30,11 +29,10 @@ pub fn Candidates.new(listed: Moves) -> Candidates {
   }
 }
 
-pub fn Candidates.sparing(self, experiments: [Demand], listed: Moves) -> Candidates {
-  suits_experiment = listed.trays.map(tray => tray.forecast.spread.days().any(day => {
-    experiments.any(experiment => experiment.need.window.has(day))
-  }))
-
+// Returns the same ones, in which a tray that these experiments could use is tried last.
+pub fn Candidates.sparing(self, experiments: [Demand], draft: Draft) -> Candidates {
+  suits_experiment =
+    List.filled_by(draft.moves.trays.size, tray => draft.suits_any(tray, experiments))
   Candidates { ..self, suits_experiment }
 }
 

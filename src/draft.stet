@@ -128,6 +128,14 @@ pub fn Draft.is_too_late(self, need: Size) -> Bool { @rearing.is_too_late(@windo
 
 pub fn Draft.wants_a_move(self, need: Size) -> Bool { @lacking(need) > 0 and @is_too_late(need) }
 
+// Returns whether any of these demands could use a tray's moths where it is.
+pub fn Draft.suits_any(self, tray: Size, demands: [Demand]) -> Bool {
+  @lots[tray].any(lot => {
+    day = @shared_out.stocks[lot].lot.day
+    demands.any(demand => demand.need.window.has(day))
+  })
+}
+
 // Returns what a choice's insects would give a need.
 pub fn Draft.crop_of(self, choice: Choice, need: Size) -> Crop {
   @moves.crop_if_moved(choice.tray, choice.incubator, @window_of(need))
