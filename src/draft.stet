@@ -97,16 +97,17 @@ pub fn Draft.new(state: Lab, reserved: Reserve) -> Draft {
 
   claim result.is_for(state, reserved, [])
 
-  var lots = List.filled(state.broods.size, List<Size>())
-  for at, source in reserved.supply {
-    invariant lots.size == state.broods.size and are_lots_in(lots, reserved.supply[..at])
-
-    if source.origin is :brood(tray) { lots[tray].push(at) }
+  none_yet = Moves(state)
+  lots = lots_by_tray(state, reserved.supply)
+  prove every tray, its_lots in lots {
+    every at in its_lots {
+      reserved.supply[at].lot.moths == none_yet.moths_left_on(tray, reserved.supply[at].lot.day)
+    }
   }
 
   var draft = Draft {
     shared_out: reserved.shared_out,
-    moves: Moves(state),
+    moves: none_yet,
     outlook: Outlook([], []),
     late: Rivals([]),
     rearing: state.rearing(),
@@ -115,6 +116,21 @@ pub fn Draft.new(state: Lab, reserved: Reserve) -> Draft {
 
   draft.look_ahead()
   draft
+}
+
+fn lots_by_tray(state: Lab, supply: [Source]) -> List<List<Size>> {
+  proved require every source in supply { state.has_source(source) }
+
+  claim result.size == state.broods.size and are_lots_in(result, supply)
+
+  var lots = List.filled(state.broods.size, List<Size>())
+  for at, source in supply {
+    invariant lots.size == state.broods.size and are_lots_in(lots, supply[..at])
+
+    if source.origin is :brood(tray) { lots[tray].push(at) }
+  }
+
+  lots
 }
 
 // ## What a search can ask
@@ -230,7 +246,8 @@ pub fn Draft.serve(edit self, demands: [Demand]) {
 // Needs take the oldest moths first, and one day that's all assigned keeps a whole tray where it
 // is. So this spreads them over each of these trays' days.
 pub fn Draft.loosen(edit self, trays: [Size]) {
-  claim @serves_alike(old self) and @has_exact_outlook()
+  claim @serves_alike(old self) and @shared_out.has_same_moths(old @shared_out)
+  claim @has_exact_outlook()
 
   for tray in trays { @shared_out.even_out(@lots[tray]) }
 
@@ -247,7 +264,7 @@ inline fn Draft.look_ahead(edit self) {
 // still says what each one lacks. If a lot can't be freed, nor can the others of its day, which is
 // added to `tied_days`.
 pub fn Draft.free(edit self, tray: Size, count: Size, edit tied_days: Set<Int>) {
-  claim @serves_alike(old self)
+  claim @serves_alike(old self) and @shared_out.has_same_moths(old @shared_out)
 
   (lots, leaving) = (@lots[tray], @moves.trays[tray].crop())
   for lot in lots {
@@ -347,7 +364,8 @@ fn Draft.send(edit self, at: Size, need: Size) {
 pub fn Draft.promise_surplus(edit self, at: Size, count: Size, booking: Size) {
   require at < @moves.list.size and count <= @moves.unmoved[@moves.list[at].from]
 
-  claim @only_moves_more_than(old self)
+  claim @only_moves_more_than(old self) and @moves.has_grown(old @moves, at)
+  claim count > 0 or @moves.unmoved == old @moves.unmoved
 
   tray = @moves.list[at].from
   lots = Surplus.of(@moves.list[at], @moves.trays[tray].chance()).lots(count)

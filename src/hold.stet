@@ -24,6 +24,8 @@ pub type Hold {
 
 // This is for a lab with no bookings.
 pub fn Hold.nothing(state: Lab) -> Hold {
+  claim result.demands.is_empty()
+
   slack = List<Size>.filled(state.broods.size, 0)
   Hold { shortage: Shortage(state, []), demands: [], slack, crowded: Set() }
 }
