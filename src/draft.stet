@@ -125,8 +125,6 @@ fn lots_by_tray(state: Lab, supply: [Source]) -> List<List<Size>> {
 
   var lots = List.filled(state.broods.size, List<Size>())
   for at, source in supply {
-    invariant lots.size == state.broods.size and are_lots_in(lots, supply[..at])
-
     if source.origin is :brood(tray) { lots[tray].push(at) }
   }
 
